@@ -1,0 +1,44 @@
+# Notes
+
+## Open questions about the spec
+
+- **Is there one thread for a note, or one for each recipient?** The brief says "a thread of their own", and also "its thread", which everyone who was reached can read. We give each note one thread, which its recipients share.
+- **What is "everything above or below"?** We take it to be the apartments at the sender's position on the other floors, as a leak would travel, and not those floors from end to end. It carries on past an empty position. The sender picks above, below or both.
+- **Can the people who live with the sender read the note?** The brief doesn't list them, and a reach never includes the sender's own apartment, so they can't. The page says so before the note is sent.
+- **Does someone who has moved out keep their old notes?** They lived there when the note was sent, so they do. To shut them out, the superintendent disables their account.
+
+## Rules that always hold
+
+### Who may see and do what
+
+| Person | Sees | Does |
+|-|-|-|
+| A visitor | The sign-in form | Joins, signs in, or resets their password |
+| Someone with no apartment | The notes that they sent or got while they had one | Replies to those |
+| A resident | The building, who lives where, and the notes that they sent or got | Sends notes from their apartment, replies, and ticks whether they're affected |
+| A superintendent | All of that, every note, and everyone's email address | Enters the apartments, assigns their residents, looks after accounts, and replies to any note |
+
+### The building
+
+- Only a superintendent changes the apartments, or who lives in them.
+- No two apartments have the same floor and position, or the same name.
+- Nobody lives in two apartments, or in one that doesn't exist.
+
+### Reach
+
+- Adjoining means directly beside, above or below. It never includes a diagonal neighbor, and never skips an empty position.
+- A note is sent in its sender's own name, from the apartment that they live in.
+- A note goes to everyone who lives in the reached apartments at that moment, and to nobody else.
+- A note goes to the people whom the diagram showed. If they've changed meanwhile, it isn't sent until the sender has seen that.
+- Once a note is sent, its words and its audience never change, whoever moves and however the apartments are rearranged.
+
+### Threads
+
+- Only the sender, a superintendent, and the people who lived in the reached apartments when a note was sent can read it, its replies or its ticks.
+- Only those who can read a note reply to it, and only in their own name.
+- Only a recipient ticks whether they're affected, and only for themselves.
+- An apartment is shaded exactly when someone who got the note there has ticked that they're affected.
+
+## Other rules that a user would notice
+
+- Floors are counted without gaps. If a building has no 13th floor, enter 14A on floor 13, or it won't adjoin 12A.
