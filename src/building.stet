@@ -1,0 +1,42 @@
+// The building's apartments, which the superintendent enters.
+import calls
+import unicode
+import server/backend { Staff, Tx }
+import ../share/places { Place }
+import ./state { State }
+
+pub type ApartmentName = state.ApartmentName
+
+// What the superintendent enters for an apartment.
+pub data Details { name: ApartmentName, place: Place }
+
+pub data Home { key id: Text, name: ApartmentName, place: Place }
+
+export query homes(_: Staff, db: State) -> List<Home> {
+  db.apartments.all_by(it => it.place).map(row => {
+    apartment = row.value()
+    Home { id: row.key(), name: apartment.name, place: apartment.place }
+  })
+}
+
+export mutation add(_: Staff, edit db: State, edit tx: Tx, details: Details) -> Text {
+  id = tx.new_id()
+  save(edit db, id, details)
+  id
+}
+
+// The indexes would refuse a clash too, but couldn't say which apartment is in the way.
+fn save(edit db: State, id: Str, details: Details) {
+  Details { name, place } = details
+  at_place = db.apartments.find(it => it.place, (place.floor, place.position))
+  if at_place is some((other_id, other)) and other_id != id {
+    fail calls.invalid("{other.name} is already at position {place.position} on that floor.")
+  }
+
+  with_name = db.apartments.find(it => it.name, unicode.name_key(name))
+  if with_name is some((other_id, other)) and other_id != id {
+    fail calls.invalid("There's already an apartment called {other.name}.")
+  }
+
+  db.apartments.put(id, state.Apartment { name, place })
+}
