@@ -33,6 +33,11 @@ pub type State {
 
 pub State is store.Tables
 
+// A name is only missing once an invitation has been withdrawn.
+pub fn State.name_of(self, user_id: Str) -> UserName {
+  @names.get(user_id) else "A former resident"
+}
+
 pub const database = saved_state.Database<State>.new()
 
 // Users sign in with an email address that they've shown is theirs. Their session is in a cookie.
@@ -40,33 +45,33 @@ pub const store_options: saved_state.Options = saved_state.Options {
   members: members.Options {
     token_transport: :cookie,
     names: :confirmed_emails,
-    // So that an admin who leaves can be removed by another. Any admin can then demote or disable
-    // the rest, so say that in your README.
-    top_role: Role.admin.rank(),
+    // This lets one superintendent remove another who has left.
+    top_role: Role.superintendent.rank(),
   },
 }
 
 pub State is saved_state.Stored {
   keeps_members = true
   keeps_jobs = true
-  staff_role = Role.staff.rank()  // The lowest rank for an export that takes `Staff`.
+  staff_role = Role.superintendent.rank()  // The lowest rank for an export that takes `Staff`.
 
   // This runs after every change, whichever mutation, job or sign-up made it. If a rule is broken,
   // nothing is saved. To add a rule, copy one of these, and test it in state.tests.
   fn rules(before: State, after: State, edit tx: saved_state.Tx) {
     // A new table won't compile until it's listed here. Give it a rule, or write `name: _`.
     State { names, apartments } = after
+    is_superintendent = roles.is_superintendent(tx.role)
 
     only_own_name = names.all_changes(before.names, (member_id, _, _) => member_id == tx.user_id)
     tx.guard_rule(
-      "only staff can set someone else's name",
-      only_own_name or tx.role >= Role.staff.rank(),
+      "only a superintendent sets someone else's name",
+      only_own_name or is_superintendent,
     )
 
     same_apartments = apartments.all_changes(before.apartments, (_, _, _) => false)
     tx.guard_rule(
-      "only staff change the apartments",
-      same_apartments or tx.role >= Role.staff.rank(),
+      "only a superintendent changes the apartments",
+      same_apartments or is_superintendent,
     )
   }
 }
