@@ -1,5 +1,5 @@
 // Joining, signing in, and a user's own account.
-import calls
+import calls { Edit }
 import server/backend { Password, Session, User }
 import ../share/joining { anyone_may_join }
 import ./account_mail
@@ -12,6 +12,12 @@ pub data Me { name: UserName, is_superintendent: Bool }
 
 export query me(user: User, db: State) -> Me {
   Me { name: db.name_of(user.id), is_superintendent: roles.is_superintendent(user.role) }
+}
+
+export mutation rename(user: User, edit db: State, change: Edit<UserName>) -> UserName {
+  name = change.over(db.name_of(user.id))
+  db.names.put(user.id, name)
+  name
 }
 
 // The page calls this twice: the first call mails a code, and the second brings it. Without that, a

@@ -6,9 +6,9 @@ import widgets/dialog
 import widgets/menus
 import ../../src/people { Person }
 import ./invite_dialog { InviteDialog }
-import ./layout { Layout }
+import ./layout { Shell }
 
-view PeopleScreen() at "/people" in Layout {
+view PeopleScreen() at "/people" in Shell {
   live everyone = await Server.people.list()
   live columns = [
     data_table.column("name", "Name"),
