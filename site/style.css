@@ -1,4 +1,5 @@
 @import "stet/look";
+@import "./facade.css";
 
 /* The colors are brick and paper, with lamplight for the windows that a note reaches. */
 @palette { color: #a8452c; gray: warm }
@@ -14,6 +15,8 @@
 h1, h2 { overflow-wrap: anywhere }
 
 .person { display: inline-flex; align-items: center; gap: .5rem; color: inherit; text-decoration: none }
+.panel { display: grid; grid-template-columns: minmax(0, 1fr); gap: 1rem; padding: 1.25rem; border-radius: 1rem; background: var(--paper) }
+.side-by-side { display: grid; grid-auto-flow: column; grid-auto-columns: minmax(0, 1fr); gap: .75rem }
 .settings { max-width: 32rem }
 
 .sign-in { width: 100%; max-width: 24rem; margin-inline: auto }

@@ -1,3 +1,4 @@
+import test_tabs { BrowserTab, css }
 import server/scenarios
 import ./account { joined, signed_in }
 import ./main { play }
@@ -24,5 +25,37 @@ test "only the superintendent adds an apartment" with scenarios {
   play(() => {
     expect joined("ann").send(Server.building.add(details("2A", 2, 1))) fails e
       and e.kind is :forbidden
+  })
+}
+
+// ## Through the page
+
+// The names on one floor of the diagram, from the first position on.
+pub fn drawn_floor(tab: BrowserTab, floor: Int) -> List<Text> {
+  row: Text = ".floor[aria-label='Floor {floor}']"
+  tab.texts(css("{row} .window > b, {row} .gap"))
+}
+
+test "the superintendent adds apartments where they click, or where they type"
+    with scenarios, test_tabs {
+  play(() => {
+    tab = signed_in("admin").open_tab("/building")
+    tab.click("Add an apartment on floor 1 at position 2")
+    tab.type("Name", "1B")
+    tab.click("Add")
+
+    tab.click("Add an apartment on floor 2 at position 1")
+    tab.type("Name", "3C")
+    tab.type("Floor", "300")
+    tab.type("Position", "3")
+    tab.click("Add")
+    expect tab.is_visible("Enter a floor from -9 to 150.")
+    tab.type("Floor", "3")
+    tab.click("Add")
+
+    expect tab.texts(css(".window > b")) == ["3C", "1B"]
+    expect drawn_floor(tab, 3) == ["", "", "3C", ""]
+    expect drawn_floor(tab, 2) == ["", "", "", ""]
+    expect drawn_floor(tab, 1) == ["", "1B", "", ""]
   })
 }

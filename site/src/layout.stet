@@ -44,6 +44,10 @@ pub view Shell(children: view()) in Layout {
           "Notes"
         </a>
         if @me.is_superintendent {
+          <a href="/building" aria-current={if @section == "building" { "page" }}>
+            <Icon name={icons.building}/>
+            "Building"
+          </a>
           <a href="/people" aria-current={if @section == "people" { "page" }}>
             <Icon name={icons.users}/>
             "People"

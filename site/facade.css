@@ -1,0 +1,78 @@
+/* The drawing of the building. Its colors are the same by day and by night, apart from the wall. */
+
+.street { overflow-x: auto; padding: .9rem .75rem 0 2rem; border-bottom: 4px solid light-dark(#cfc4b4, #4a423b) }
+
+.facade {
+  --window-height: 3.1rem;
+  position: relative;
+  display: grid;
+  width: fit-content;
+  min-width: min-content;
+  margin-inline: auto;
+  padding-block: .3rem .5rem;
+  background:
+    repeating-linear-gradient(transparent 0 7px, #0000000f 7px 8px),
+    light-dark(#c4795c, #6b3c2c);
+}
+
+.facade.tall { --window-height: 1.9rem }
+
+/* The cornice. */
+.facade::before {
+  content: "";
+  position: absolute;
+  inset: -.8rem -.45rem auto;
+  height: .8rem;
+  border-radius: 3px 3px 0 0;
+  border-top: .4rem solid #5c4036;
+  background: repeating-linear-gradient(90deg, #5c4036 0 6px, #8a6555 6px 12px);
+}
+
+.floor {
+  position: relative;
+  display: grid;
+  grid-auto-flow: column;
+  grid-auto-columns: minmax(2.3rem, var(--window-width, 5.5rem));
+  gap: .4rem;
+  padding: .25rem .55rem;
+}
+
+.floor-number {
+  position: absolute;
+  inset: 50% calc(100% + .55rem) auto auto;
+  translate: 0 -50%;
+  font-size: .75rem;
+  color: var(--muted-foreground);
+}
+
+.window, .gap {
+  container-type: inline-size;
+  display: flex;
+  flex-direction: column;
+  align-items: center;
+  justify-content: center;
+  gap: 0;
+  height: var(--window-height);
+  min-height: 0;
+  padding: 0;
+  border-radius: 5px 5px 2px 2px;
+  line-height: 1.2;
+}
+
+.window {
+  position: relative;
+  background: var(--glass, #f6efe3);
+  color: var(--ink, #3b2c25);
+  box-shadow: 0 2px 0 #00000038;
+  transition: background-color .25s, color .25s;
+}
+
+.window > b, .window > small { max-width: 94%; overflow: hidden; text-overflow: ellipsis; white-space: nowrap }
+.window > b { font-size: .85rem }
+.window > small { font-size: .7rem; color: inherit }
+.tall .window > small { display: none }
+@container (width < 3.2rem) { .window > small { display: none } }
+
+button.window:hover { --glass: var(--lamplight); --ink: #3b2c25 }
+button.gap { border: 1px dashed #ffffff99; color: #fff }
+button.gap:hover { background: #ffffff33 }

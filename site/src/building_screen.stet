@@ -1,0 +1,47 @@
+// The superintendent's drawing of the building, where a click adds an apartment.
+import icons { Icon }
+import ../../share/places { Bounds, Place }
+import ../../src/building { Home }
+import ./apartment_dialogs { NewApartmentDialog }
+import ./facade { Facade }
+import ./layout { Shell }
+
+view BuildingScreen() at "/building" in Shell {
+  live homes = await Server.building.homes()
+
+  <title>"The building"</title>
+  <BuildingEditor homes={@homes}/>
+}
+
+view BuildingEditor(homes: List<Home>) {
+  live bounds = Bounds.around(homes.map(home => home.place)).with_room_to_grow()
+  live by_place = Map.of(homes, home => (home.place, home))
+  var adding_at: Place? = none
+
+  <header>
+    <hgroup>
+      <h1>"The building"</h1>
+      <p>"Leave a position empty for a stairwell or an elevator. Homes across it don't adjoin."</p>
+    </hgroup>
+  </header>
+  <div class="panel">
+    <Facade bounds={@bounds} label="The apartments">
+      view opening(place) {
+        if @by_place.get(place) is some(home) {
+          <div class="window"><b>{home.name}</b></div>
+        } else {
+          <button
+            class="plain gap"
+            aria-label="Add an apartment on floor {place.floor} at position {place.position}"
+            on.click={@adding_at = place}
+          >
+            <Icon name={icons.plus}/>
+          </button>
+        }
+      }
+    </Facade>
+  </div>
+  if @adding_at is some(place) {
+    <NewApartmentDialog place={place} on.close={@adding_at = none}/>
+  }
+}
