@@ -1,6 +1,6 @@
 /* The drawing of the building. Its colors are the same by day and by night, apart from the wall. */
 
-.street { overflow-x: auto; padding: .9rem .75rem 0 2rem; border-bottom: 4px solid light-dark(#cfc4b4, #4a423b) }
+.street { overflow-x: auto; padding: .9rem .75rem 0 2rem; border-bottom: 4px solid var(--sidewalk) }
 
 .facade {
   --window-height: 3.1rem;
@@ -12,7 +12,7 @@
   padding-block: .3rem .5rem;
   background:
     repeating-linear-gradient(transparent 0 7px, #0000000f 7px 8px),
-    light-dark(#c4795c, #6b3c2c);
+    var(--brick);
 }
 
 .facade.tall { --window-height: 1.9rem }

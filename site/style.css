@@ -6,8 +6,14 @@
 
 :root {
   --font-heading: "Iowan Old Style", Charter, "Palatino Linotype", Georgia, serif;
-  --paper: light-dark(#faf5ec, #26211d);
+  --paper: #faf5ec;
+  --brick: #c4795c;
+  --sidewalk: #cfc4b4;
   --lamplight: #ffd66b;
+}
+
+@media (prefers-color-scheme: dark) {
+  :root { --paper: #26211d; --brick: #6b3c2c; --sidewalk: #4a423b }
 }
 
 .shell > main { max-width: 76rem }

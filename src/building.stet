@@ -2,7 +2,8 @@
 import calls
 import unicode
 import server/backend { Staff, Tx }
-import ../share/places { Place }
+import ../share/numbering { Numbering }
+import ../share/places { Bounds, Place }
 import ./state { State }
 
 pub type ApartmentName = state.ApartmentName
@@ -23,6 +24,31 @@ export mutation add(_: Staff, edit db: State, edit tx: Tx, details: Details) -> 
   id = tx.new_id()
   save(edit db, id, details)
   id
+}
+
+// Puts an apartment at each empty place within `bounds`, and returns how many that was.
+export mutation add_floors(
+  _: Staff,
+  edit db: State,
+  edit tx: Tx,
+  bounds: Bounds,
+  numbering: Numbering,
+) -> Int {
+  if bounds.top < bounds.bottom {
+    fail calls.invalid("The last floor can't be below the first.", field: "top")
+  }
+
+  count_before = db.apartments.size()
+  for floor in bounds.floors() {
+    for position in bounds.positions() {
+      if db.apartments.find(it => it.place, (floor, position)) is not none { continue }
+      place = Place { floor, position }
+      name = ApartmentName.of(numbering.name_for(place)) else panic("those names are all short")
+      save(edit db, tx.new_id(), Details { name, place })
+    }
+  }
+
+  db.apartments.size() - count_before
 }
 
 // The indexes would refuse a clash too, but couldn't say which apartment is in the way.

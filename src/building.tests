@@ -28,6 +28,16 @@ test "only the superintendent adds an apartment" with scenarios {
   })
 }
 
+test "whole floors are added completely or not at all" with scenarios {
+  play(() => {
+    admin = signed_in("admin")
+    _ = admin.send(Server.building.add(details("1B", 5, 1)))
+    adding = Server.building.add_floors(Bounds { bottom: 1, top: 2, width: 2 }, :letters)
+    expect admin.send(adding) fails e and e.message == "There's already an apartment called 1B."
+    expect admin.send(Server.building.homes()).size == 1
+  })
+}
+
 // ## Through the page
 
 // The names on one floor of the diagram, from the first position on.
@@ -57,5 +67,25 @@ test "the superintendent adds apartments where they click, or where they type"
     expect drawn_floor(tab, 3) == ["", "", "3C", ""]
     expect drawn_floor(tab, 2) == ["", "", "", ""]
     expect drawn_floor(tab, 1) == ["", "1B", "", ""]
+  })
+}
+
+test "whole floors are added around the apartments that are there" with scenarios, test_tabs {
+  play(() => {
+    admin = signed_in("admin")
+    _ = admin.send(Server.building.add(details("Office", 1, 2)))
+    tab = admin.open_tab("/building")
+    tab.click("Add floors")
+    tab.type("To floor", "0")
+    tab.type("Apartments on each", "3")
+    tab.type("Named like", "numbers")
+    tab.click("Add")
+    expect tab.is_visible("The last floor can't be below the first.")
+
+    tab.type("To floor", "2")
+    tab.click("Add")
+    expect tab.is_visible("Added 5 apartments.")
+    expect drawn_floor(tab, 2) == ["201", "202", "203", ""]
+    expect drawn_floor(tab, 1) == ["101", "Office", "103", ""]
   })
 }

@@ -4,6 +4,7 @@ import ../../share/places { Bounds, Place }
 import ../../src/building { Home }
 import ./apartment_dialogs { NewApartmentDialog }
 import ./facade { Facade }
+import ./floors_dialog { FloorsDialog }
 import ./layout { Shell }
 
 view BuildingScreen() at "/building" in Shell {
@@ -17,14 +18,24 @@ view BuildingEditor(homes: List<Home>) {
   live bounds = Bounds.around(homes.map(home => home.place)).with_room_to_grow()
   live by_place = Map.of(homes, home => (home.place, home))
   var adding_at: Place? = none
+  var is_adding_floors = false
 
   <header>
     <hgroup>
       <h1>"The building"</h1>
       <p>"Leave a position empty for a stairwell or an elevator. Homes across it don't adjoin."</p>
     </hgroup>
+    <button class="primary" on.click={@is_adding_floors = true}>
+      <Icon name={icons.layers}/>
+      "Add floors"
+    </button>
   </header>
   <div class="panel">
+    if homes.is_empty() {
+      <p class="empty">
+        "There are no apartments yet. Add whole floors, or one at a time with a +."
+      </p>
+    }
     <Facade bounds={@bounds} label="The apartments">
       view opening(place) {
         if @by_place.get(place) is some(home) {
@@ -41,6 +52,7 @@ view BuildingEditor(homes: List<Home>) {
       }
     </Facade>
   </div>
+  if @is_adding_floors { <FloorsDialog on.close={@is_adding_floors = false}/> }
   if @adding_at is some(place) {
     <NewApartmentDialog place={place} on.close={@adding_at = none}/>
   }
