@@ -13,6 +13,7 @@ test "each route keeps users apart" with scenarios {
   access_test.run(play, set_up_users, [
     :shared("/_calls/account/join"),
     :shared("/_calls/reset/*"),
+    :shared_reply("/_calls/building/homes"),  // Residents see who lives where.
   ])
 }
 
@@ -26,8 +27,8 @@ test "only a superintendent can tell what a resident's email address is" with sc
     _ = worlds.secretly_either(
       owner: admin,
       outsiders: [bo, anonymous()],
-      () => admin.post_call(Server.people.invite("Ann", "ann@example.com")),
-      () => admin.post_call(Server.people.invite("Ann", "amy@example.com")),
+      () => admin.post_call(Server.people.invite("Ann", "ann@example.com", none)),
+      () => admin.post_call(Server.people.invite("Ann", "amy@example.com", none)),
     )
   })
 }
@@ -44,7 +45,11 @@ fn set_up_users(name: Str) -> Customer {
   Customer {
     people: [user],
     staff: [copy admin],  // They may see every user's data.
-    staff_only: ["/_calls/people/*", "/_calls/building/*"],
+    staff_only: [
+      "/_calls/people/*",
+      "/_calls/residents/*",
+      "/_calls/building/* except /_calls/building/homes",
+    ],
     refused: [(signed_out, "/_calls/account/me")],
     leavers: [(leaver, admin.new_call(Server.people.set_disabled(leaver_id, true)))],
   }

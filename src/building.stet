@@ -1,9 +1,10 @@
 // The building's apartments, which the superintendent enters.
 import calls
 import unicode
-import server/backend { Staff, Tx }
+import server/backend { Staff, Tx, User }
 import ../share/numbering { Numbering }
 import ../share/places { Bounds, Place }
+import ./access
 import ./state { State }
 
 pub type ApartmentName = state.ApartmentName
@@ -11,13 +12,21 @@ pub type ApartmentName = state.ApartmentName
 // What the superintendent enters for an apartment.
 pub data Details { name: ApartmentName, place: Place }
 
-pub data Home { key id: Text, name: ApartmentName, place: Place }
+pub data Resident { key id: Text, name: Text }
+pub data Home { key id: Text, name: ApartmentName, place: Place, residents: List<Resident> }
 
-export query homes(_: Staff, db: State) -> List<Home> {
-  db.apartments.all_by(it => it.place).map(row => {
-    apartment = row.value()
-    Home { id: row.key(), name: apartment.name, place: apartment.place }
+export query homes(user: User, db: State) -> List<Home> {
+  access.apartments(db, user).map((id, apartment) => Home {
+    id,
+    name: apartment.name,
+    place: apartment.place,
+    residents: residents_of(db, id),
   })
+}
+
+fn residents_of(db: State, apartment_id: Str) -> List<Resident> {
+  ids = db.homes.all_with_key(it => it.apartment, apartment_id).keys()
+  ids.map(id => Resident { id, name: db.name_of(id) }).sorted_by(resident => resident.name[..])
 }
 
 export mutation add(_: Staff, edit db: State, edit tx: Tx, details: Details) -> Text {

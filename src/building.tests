@@ -1,10 +1,34 @@
 import test_tabs { BrowserTab, css }
-import server/scenarios
+import server/scenarios { TestClient }
 import ./account { joined, signed_in }
 import ./main { play }
 
 pub fn details(name: Str, floor: Int, position: Int) -> Details {
   Details { name, place: Place { floor, position } }
+}
+
+// Enters the building that most scenes use, and returns the superintendent. It has no 2D or 3B.
+//
+//     4A 4B 4C 4D 4E
+//     3A    3C 3D 3E
+//     2A 2B 2C    2E
+//     1A 1B 1C 1D 1E
+pub fn lay_out() -> TestClient {
+  admin = signed_in("admin")
+  for floor in 1..=4 {
+    for index, letter in ["A", "B", "C", "D", "E"] {
+      name: Text = "{floor}{letter}"
+      if name == "2D" or name == "3B" { continue }
+      _ = admin.send(Server.building.add(details(name, floor, index + 1)))
+    }
+  }
+
+  admin
+}
+
+pub fn apartment_id(client: TestClient, name: Str) -> Text {
+  homes = client.send(Server.building.homes())
+  copy (homes.first_where(home => home.name == name) else panic("no such apartment")).id
 }
 
 test "two apartments can't have the same place or the same name" with scenarios {

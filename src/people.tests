@@ -9,7 +9,7 @@ import ./roles { Role }
 // Returns someone whom the admin has invited, and their account's id.
 pub fn invited(name: Str, role: Role = :resident) -> (TestClient, Text) {
   (admin, since) = (signed_in("admin"), checkpoint())
-  admin.send(Server.people.invite(name, "{name}@example.com"))
+  admin.send(Server.people.invite(name, "{name}@example.com", none))
   anonymous().send(Server.reset.set_password(mailed_code(name, since), "a-password"))
   id = id_of(admin, name)
   if role is not :resident { admin.send(Server.people.set_role(id, role)) }
@@ -51,7 +51,7 @@ test "a resident can't invite, promote or disable anyone" with scenarios {
   play(() => {
     ((ann, ann_id), (_, bo_id)) = (invited("ann"), invited("bo"))
     for call in [
-      Server.people.invite("cy", "cy@example.com"),
+      Server.people.invite("cy", "cy@example.com", none),
       Server.people.set_role(ann_id, :superintendent),
       Server.people.set_disabled(bo_id, true),
       Server.people.withdraw(bo_id),

@@ -6,6 +6,7 @@ import server/saved_state
 import server/store
 import ../share/places { Place }
 import ./roles { Role }
+import ./rules
 
 // A form shows the message that follows each `where`.
 pub type UserName = Text
@@ -25,10 +26,19 @@ pub ApartmentIndexes is store.Indexes<Text, Apartment> {
   }
 }
 
+pub data HomeIndexes { apartment: store.Index<Text> }
+
+pub HomeIndexes is store.Indexes<Text, Text> {
+  fn add_keys(edit self, _user_id: Text, apartment_id: Text) { @apartment.add(apartment_id) }
+}
+
 pub type State {
   // By user id. Show these to others, and not email addresses.
   pub names: store.Table<Text, UserName> = store.Table(),
   pub apartments: store.Table<Text, Apartment, store.InMemory, ApartmentIndexes> = store.Table(),
+
+  // The id of each resident's apartment, by user id, so that nobody can live in two.
+  pub homes: store.Table<Text, Text, store.InMemory, HomeIndexes> = store.Table(),
 }
 
 pub State is store.Tables
@@ -37,6 +47,8 @@ pub State is store.Tables
 pub fn State.name_of(self, user_id: Str) -> UserName {
   @names.get(user_id) else "A former resident"
 }
+
+pub fn State.home_of(self, user_id: Str) -> Apartment? { @apartments.get(try @homes.get(user_id)) }
 
 pub const database = saved_state.Database<State>.new()
 
@@ -55,23 +67,16 @@ pub State is saved_state.Stored {
   keeps_jobs = true
   staff_role = Role.superintendent.rank()  // The lowest rank for an export that takes `Staff`.
 
-  // This runs after every change, whichever mutation, job or sign-up made it. If a rule is broken,
-  // nothing is saved. To add a rule, copy one of these, and test it in state.tests.
+  // These run after every change, whichever mutation, job or sign-up made it. If a rule is broken,
+  // nothing is saved.
   fn rules(before: State, after: State, edit tx: saved_state.Tx) {
-    // A new table won't compile until it's listed here. Give it a rule, or write `name: _`.
-    State { names, apartments } = after
-    is_superintendent = roles.is_superintendent(tx.role)
+    // A new table won't compile until it's listed here. Give it a rule in rules.stet.
+    State { names: _, apartments: _, homes: _ } = after
 
-    only_own_name = names.all_changes(before.names, (member_id, _, _) => member_id == tx.user_id)
-    tx.guard_rule(
-      "only a superintendent sets someone else's name",
-      only_own_name or is_superintendent,
-    )
+    rules.for_building(before, after, edit tx)
+  }
 
-    same_apartments = apartments.all_changes(before.apartments, (_, _, _) => false)
-    tx.guard_rule(
-      "only a superintendent changes the apartments",
-      same_apartments or is_superintendent,
-    )
+  fn invariants(before: State, after: State, edit checks: saved_state.Checks) {
+    rules.homes_exist(before, after, edit checks)
   }
 }

@@ -1,0 +1,77 @@
+import server/scenarios { TestClient }
+import ./account { joined, signed_in }
+import ./building { apartment_id, lay_out }
+import ./main { play }
+import ./people { id_of, invited }
+
+// Returns a new resident of that apartment.
+pub fn resident(name: Str, apartment: Str) -> TestClient {
+  (client, _) = invited(name)
+  move(name, apartment)
+  client
+}
+
+pub fn move(name: Str, apartment: Str?) {
+  admin = signed_in("admin")
+  person = copy (admin.send(Server.people.list()).first_where(it => it.name == name) else never)
+  to: Text? = if apartment is some(wanted) { apartment_id(admin, wanted) } else { none }
+  admin.send(Server.residents.assign(person.id, person.home_id, to))
+}
+
+// Each line is an apartment and one of its residents.
+fn directory(client: TestClient) -> List<Text> {
+  homes = client.send(Server.building.homes())
+  homes.flat_map(home => home.residents.map(person => Text("{home.name} {person.name}")))
+}
+
+test "someone who moves is only in their new apartment" with scenarios {
+  play(() => {
+    _ = lay_out()
+    (ann, _) = (resident("ann", "2B"), resident("bo", "2B"))
+    expect directory(ann) == ["2B ann", "2B bo"]
+    move("bo", "1A")
+    expect directory(ann) == ["1A bo", "2B ann"]
+    move("bo", none)
+    expect directory(ann) == ["2B ann"]
+  })
+}
+
+test "a stranger sees nothing of the building, and can't move in by themselves" with scenarios {
+  play(() => {
+    (admin, _, stranger) = (lay_out(), resident("ann", "2B"), joined("mal"))
+    expect stranger.send(Server.building.homes()).is_empty()
+    moving_in = Server.residents.assign(id_of(admin, "mal"), none, apartment_id(admin, "2A"))
+    expect stranger.send(moving_in) fails e and e.kind is :forbidden
+  })
+}
+
+test "a screen that's out of date doesn't move someone out of their new home" with scenarios {
+  play(() => {
+    (admin, _) = (lay_out(), resident("ann", "2B"))
+    moving_out = Server.residents.assign(id_of(admin, "ann"), apartment_id(admin, "2B"), none)
+    move("ann", "3A")
+    expect admin.send(moving_out) fails e and e.message.starts_with("ann has been moved")
+    expect directory(admin) == ["3A ann"]
+  })
+}
+
+test "disabling an account moves its owner out" with scenarios {
+  play(() => {
+    (admin, _) = (lay_out(), resident("ann", "2B"))
+    ann_id = id_of(admin, "ann")
+    admin.send(Server.people.set_disabled(ann_id, true))
+    expect directory(admin).is_empty()
+    expect admin.send(Server.residents.assign(ann_id, none, apartment_id(admin, "2B"))) fails e
+      and e.message == "Enable ann's account first."
+  })
+}
+
+test "an invitation can come with an apartment, until it's withdrawn" with scenarios {
+  play(() => {
+    admin = lay_out()
+    admin.send(Server.people.invite("ann", "ann@example.com", apartment_id(admin, "1A")))
+    expect directory(admin) == ["1A ann"]
+    admin.send(Server.people.withdraw(id_of(admin, "ann")))
+    expect directory(admin).is_empty()
+  })
+}
