@@ -70,13 +70,27 @@ pub State is saved_state.Stored {
   // These run after every change, whichever mutation, job or sign-up made it. If a rule is broken,
   // nothing is saved.
   fn rules(before: State, after: State, edit tx: saved_state.Tx) {
-    // A new table won't compile until it's listed here. Give it a rule in rules.stet.
+    // A new table won't compile until it's listed here. Give it a rule too.
     State { names: _, apartments: _, homes: _ } = after
 
-    rules.for_building(before, after, edit tx)
+    kept_names = tx.keeps_rule(
+      "only a superintendent sets someone else's name",
+      rules.names_are_own(before, after, tx),
+    )
+    proved require kept_names
+
+    kept_building = tx.keeps_rule(
+      "only a superintendent changes the apartments, or who lives in them",
+      rules.superintendent_runs_building(before, after, tx),
+    )
+    proved require kept_building
   }
 
   fn invariants(before: State, after: State, edit checks: saved_state.Checks) {
-    rules.homes_exist(before, after, edit checks)
+    kept_homes = checks.keeps_rule(
+      "nobody lives in an apartment that doesn't exist",
+      rules.homes_exist(before, after),
+    )
+    proved require kept_homes
   }
 }
