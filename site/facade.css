@@ -73,6 +73,9 @@
 .tall .window > small { display: none }
 @container (width < 3.2rem) { .window > small { display: none } }
 
+.window.vacant > small { font-style: italic }
+.window.vacant { --glass: #dcc7b6 }
+
 button.window:hover { --glass: var(--lamplight); --ink: #3b2c25 }
 button.gap { border: 1px dashed #ffffff99; color: #fff }
 button.gap:hover { background: #ffffff33 }

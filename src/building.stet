@@ -1,5 +1,5 @@
 // The building's apartments, which the superintendent enters.
-import calls
+import calls { Edit, Seen }
 import unicode
 import server/backend { Staff, Tx, User }
 import ../share/numbering { Numbering }
@@ -58,6 +58,24 @@ export mutation add_floors(
   }
 
   db.apartments.size() - count_before
+}
+
+// An apartment's residents move with it.
+export mutation change(_: Staff, edit db: State, id: Text, typed: Edit<Details>) -> Details {
+  saved = db.apartments.get(id) else fail calls.not_found("That apartment has been removed.")
+  details = typed.over(Details { name: saved.name, place: saved.place })
+  save(edit db, id, details)
+  details
+}
+
+export mutation remove(_: Staff, edit db: State, id: Text, seen: Seen<Details>) {
+  saved = db.apartments.get(id) else return
+  seen.check_unchanged(Details { name: saved.name, place: saved.place })
+  if db.homes.count_by(it => it.apartment, id) > 0 {
+    fail calls.invalid("Move everyone out of {saved.name} before you remove it.")
+  }
+
+  db.apartments.remove(id)
 }
 
 // The indexes would refuse a clash too, but couldn't say which apartment is in the way.

@@ -1,7 +1,8 @@
 import test_tabs { BrowserTab, css }
 import server/scenarios { TestClient }
-import ./account { joined, signed_in }
+import ./account { signed_in }
 import ./main { play }
+import ./residents { resident }
 
 pub fn details(name: Str, floor: Int, position: Int) -> Details {
   Details { name, place: Place { floor, position } }
@@ -45,10 +46,31 @@ test "two apartments can't have the same place or the same name" with scenarios 
   })
 }
 
-test "only the superintendent adds an apartment" with scenarios {
+test "only the superintendent adds, changes or removes an apartment" with scenarios {
   play(() => {
-    expect joined("ann").send(Server.building.add(details("2A", 2, 1))) fails e
+    (_, ann) = (lay_out(), resident("ann", "2B"))
+    (id, saved) = (apartment_id(ann, "1A"), details("1A", 1, 1))
+    expect ann.send(Server.building.add(details("2D", 2, 4))) fails e and e.kind is :forbidden
+    expect ann.send(
+      Server.building.add_floors(Bounds { bottom: 5, top: 5, width: 1 }, :letters)
+    ) fails e and e.kind is :forbidden
+    expect ann.send(Server.building.change(id, Edit.of(saved, details("2D", 2, 4)))) fails e
       and e.kind is :forbidden
+    expect ann.send(Server.building.remove(id, Seen.of(saved))) fails e and e.kind is :forbidden
+  })
+}
+
+test "an apartment isn't removed if it has changed, or someone has moved in" with scenarios {
+  play(() => {
+    admin = lay_out()
+    (id, saved, renamed) = (apartment_id(admin, "1A"), details("1A", 1, 1), details("Shop", 1, 1))
+    _ = admin.send(Server.building.change(id, Edit.of(saved, renamed)))
+    expect admin.send(Server.building.remove(id, Seen.of(saved))) fails e
+      and e.code == "changed_elsewhere"
+
+    _ = resident("ann", "Shop")
+    expect admin.send(Server.building.remove(id, Seen.of(renamed))) fails e
+      and e.message == "Move everyone out of Shop before you remove it."
   })
 }
 
@@ -111,5 +133,21 @@ test "whole floors are added around the apartments that are there" with scenario
     expect tab.is_visible("Added 5 apartments.")
     expect drawn_floor(tab, 2) == ["201", "202", "203", ""]
     expect drawn_floor(tab, 1) == ["101", "Office", "103", ""]
+  })
+}
+
+test "the superintendent moves one apartment and removes another" with scenarios, test_tabs {
+  play(() => {
+    tab = lay_out().open_tab("/building")
+    tab.click("Edit 2A")
+    tab.type("Position", "3")
+    tab.click("Save")
+    expect tab.is_visible("2C is already at position 3 on that floor.")
+    tab.type("Position", "4")
+    tab.click("Save")
+
+    tab.click("Edit 2E")
+    tab.click("Remove apartment")
+    expect drawn_floor(tab, 2) == ["", "2B", "2C", "2A", "", ""]
   })
 }

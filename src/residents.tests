@@ -1,3 +1,4 @@
+import test_tabs { css, role }
 import server/scenarios { TestClient }
 import ./account { joined, signed_in }
 import ./building { apartment_id, lay_out }
@@ -73,5 +74,38 @@ test "an invitation can come with an apartment, until it's withdrawn" with scena
     expect directory(admin) == ["1A ann"]
     admin.send(Server.people.withdraw(id_of(admin, "ann")))
     expect directory(admin).is_empty()
+  })
+}
+
+// ## Through the page
+
+test "the superintendent moves people in and out from an apartment's window"
+    with scenarios, test_tabs {
+  play(() => {
+    (admin, _, _) = (lay_out(), joined("zed"), resident("bo", "1A"))
+    tab = admin.open_tab("/building")
+    tab.click("Edit 2B")
+    for name in ["zed", "bo"] {
+      tab.type("Move someone in", name)
+      tab.click(css("[role=option]"))
+    }
+
+    expect directory(admin) == ["2B bo", "2B zed"]
+    expect not tab.is_visible("Remove apartment")
+    tab.click("Move bo out")
+    tab.click("Close")
+    expect tab.texts(css(".window:not(.vacant) > *")) == ["2B", "zed"]
+  })
+}
+
+test "the superintendent gives a newcomer an apartment from the list of people"
+    with scenarios, test_tabs {
+  play(() => {
+    (admin, _) = (lay_out(), joined("ann"))
+    tab = admin.open_tab("/people")
+    tab.click("Apartment of ann@example.com")
+    tab.click(role(:option, "3C"))
+    expect directory(admin) == ["3C ann"]
+    expect tab.has_text("Apartment of ann@example.com", "3C")
   })
 }

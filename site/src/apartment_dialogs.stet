@@ -1,9 +1,12 @@
 // The superintendent's forms for one apartment.
+import calls
 import editing { Draft }
+import icons { Icon }
 import widgets/dialog
 import ../../share/places { Place }
-import ../../src/building { Details }
+import ../../src/building { Details, Home }
 import ./layout { Field }
+import ./residents_field { ResidentsField }
 
 pub view NewApartmentDialog(place: Place, on.close) {
   var draft = Draft<Details>.blank().preset((edit new) => new.place.set(place))
@@ -24,6 +27,47 @@ pub view NewApartmentDialog(place: Place, on.close) {
         <button class="primary">"Add"</button>
       </footer>
     </form>
+  </dialog.Dialog>
+}
+
+pub view ApartmentDialog(home: Home, on.close) {
+  live details = Details { name: home.name, place: home.place }
+  live decision = calls.deciding_on(@details)
+  var draft = Draft.of(@details)
+
+  <dialog.Dialog aria-label="Apartment {home.name}" on.close={on.close()}>
+    <div class="stack">
+      <div class="row">
+        <h2>"Apartment {home.name}"</h2>
+        <button class="ghost icon end" aria-label="Close" on.click={on.close()}>
+          <Icon name={icons.x}/>
+        </button>
+      </div>
+      <ResidentsField home={home}/>
+      <h3>"Where it is"</h3>
+      <form
+        edits={edit @draft}
+        key={home.id}
+        on.submit={
+          await Server.building.change(home.id, form)
+          on.close()
+        }
+      >
+        <ApartmentFields details={edit @draft}/>
+        <footer>
+          if home.residents.is_empty() {
+            <button
+              type="button"
+              class="ghost danger"
+              on.click={await Server.building.remove(home.id, @decision.seen)}
+            >
+              "Remove apartment"
+            </button>
+          }
+          <button class="primary">"Save"</button>
+        </footer>
+      </form>
+    </div>
   </dialog.Dialog>
 }
 

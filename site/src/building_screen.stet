@@ -1,9 +1,9 @@
-// The superintendent's drawing of the building, where a click adds an apartment.
+// The superintendent's drawing of the building, where a click adds an apartment or opens one.
 import icons { Icon }
 import ../../share/places { Bounds, Place }
 import ../../src/building { Home }
-import ./apartment_dialogs { NewApartmentDialog }
-import ./facade { Facade }
+import ./apartment_dialogs { ApartmentDialog, NewApartmentDialog }
+import ./facade { Facade, first_names }
 import ./floors_dialog { FloorsDialog }
 import ./layout { Shell }
 
@@ -18,6 +18,7 @@ view BuildingEditor(homes: List<Home>) {
   live bounds = Bounds.around(homes.map(home => home.place)).with_room_to_grow()
   live by_place = Map.of(homes, home => (home.place, home))
   var adding_at: Place? = none
+  var open_id: Text? = none
   var is_adding_floors = false
 
   <header>
@@ -39,7 +40,15 @@ view BuildingEditor(homes: List<Home>) {
     <Facade bounds={@bounds} label="The apartments">
       view opening(place) {
         if @by_place.get(place) is some(home) {
-          <div class="window"><b>{home.name}</b></div>
+          <button
+            class="plain window"
+            class.vacant={home.residents.is_empty()}
+            aria-label="Edit {home.name}"
+            on.click={@open_id = home.id}
+          >
+            <b>{home.name}</b>
+            <small>{first_names(home.residents.map(resident => resident.name))}</small>
+          </button>
         } else {
           <button
             class="plain gap"
@@ -53,6 +62,9 @@ view BuildingEditor(homes: List<Home>) {
     </Facade>
   </div>
   if @is_adding_floors { <FloorsDialog on.close={@is_adding_floors = false}/> }
+  if homes.first_where(home => home.id == @open_id) is some(home) {
+    <ApartmentDialog key={home.id} home={home} on.close={@open_id = none}/>
+  }
   if @adding_at is some(place) {
     <NewApartmentDialog place={place} on.close={@adding_at = none}/>
   }

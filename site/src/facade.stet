@@ -19,3 +19,9 @@ pub view Facade(bounds: Bounds, label: Str, opening: view(Place)) {
 
 // The bare wall at a position that has no apartment.
 pub view Gap() { <span class="gap"></span> }
+
+// A window only has room for first names.
+pub fn first_names(names: [Text]) -> Text {
+  if names.is_empty() { return "Vacant" }
+  names.map(name => Text(name.trim().cut(' ').0)).join(", ")
+}

@@ -4,14 +4,18 @@ import icons { Icon }
 import extra/data_table { DataTable }
 import widgets/dialog
 import widgets/menus
+import ../../src/building { Home }
 import ../../src/people { Person }
+import ../../src/residents
 import ./invite_dialog { InviteDialog }
 import ./layout { Shell }
 
 view PeopleScreen() at "/people" in Shell {
   live everyone = await Server.people.list()
+  live homes = await Server.building.homes()
   live columns = [
     data_table.column("name", "Name"),
+    data_table.column("apartment", "Apartment"),
     data_table.column("email", "Email"),
     data_table.column("role", "Role"),
     data_table.actions_column("Actions"),
@@ -34,12 +38,15 @@ view PeopleScreen() at "/people" in Shell {
     view cell(person, field) {
       match field {
         "name" => <NameCell person={person}/>
+        "apartment" => if not person.is_disabled { <ApartmentMenu person={person} homes={@homes}/> }
         "actions" => if person.may_change { <AccountMenu person={person}/> }
         else => "{@table.cell_text(person, field)}"
       }
     }
   </DataTable>
-  if @is_inviting { <InviteDialog on.close={@is_inviting = false}/> }
+  if @is_inviting {
+    <InviteDialog homes={@homes} on.close={@is_inviting = false}/>
+  }
 }
 
 view NameCell(person: Person) {
@@ -49,6 +56,23 @@ view NameCell(person: Person) {
     if person.is_invited { <span class="badge">"Invited"</span> }
     if person.is_disabled { <span class="badge danger">"Disabled"</span> }
   </span>
+}
+
+// Unlike a plain select, this moves nobody while the arrow keys pass over an apartment.
+view ApartmentMenu(person: Person, homes: List<Home>) {
+  fn move_to(home_id: Text?) { Server.residents.assign(person.id, person.home_id, home_id) }
+
+  <menus.Select class="small" aria-label="Apartment of {person.email}">
+    view label() {
+      if person.home_id is none { "No apartment" } else { {person.apartment} }
+    }
+    <menus.Option selected={person.home_id is none} on.click={move_to(none)}>"None"</menus.Option>
+    for home in homes {
+      <menus.Option selected={person.home_id == home.id} on.click={move_to(home.id)}>
+        {home.name}
+      </menus.Option>
+    }
+  </menus.Select>
 }
 
 view AccountMenu(person: Person) {
