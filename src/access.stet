@@ -1,12 +1,54 @@
 // Who may see and do what. Queries and mutations get their rows from these functions, and don't
 // test the user themselves. The exports that are only for a superintendent take `Staff` instead.
-import server/backend { User }
-import ./roles
-import ./state { Apartment, State }
+import calls
+import server/backend { Tx, User }
+import server/private_rows { Private, Reader }
+import ../share/reach { Reach }
+import ./roles { Role }
+import ./rows { Apartment, Note, Route }
+import ./state { State }
 
 // Returns the apartments by id, from the bottom floor up. Anyone can make an account, so someone
 // who hasn't been given a home sees none.
 pub fn apartments(db: State, user: User) -> Map<Text, Apartment> {
   if not db.homes.has(user.id) and not roles.is_superintendent(user.role) { return Map() }
   db.apartments.all_by(it => it.place).to_map()
+}
+
+// A note can only start from its sender's own home.
+pub fn route(db: State, tx: Tx, reach: Reach) -> Route {
+  if db.homes.get(tx.user_id) is some(origin_id) and db.apartments.get(origin_id) is some(origin) {
+    return Route { origin_id, origin, reach }
+  }
+
+  fail calls.forbidden("You can send notes once the superintendent has given you an apartment.")
+}
+
+// A note that someone may read. Only `thread` makes one, and nothing else can open what's private.
+pub check Thread { pub readonly id: Text, pub readonly note: Note, reader: Reader }
+
+// Everyone else is told the same as if there were no such note.
+pub fn thread(db: State, user: User, id: Str) -> Thread {
+  claim succeeds
+    == (db.notes.row(id) is some(saved)
+      and (saved.sender_id == user.id
+        or user.role >= Role.superintendent.rank()
+        or saved.audience.recipients.has(user.id)))
+  claim if succeeds { result.reader.owner == id }
+
+  if db.notes.get(id) is some(note) and may_read(user, note) {
+    return Thread { id, note, reader: private_rows.read_as(id) }
+  }
+
+  fail calls.not_found("That note doesn't exist, or wasn't sent to you.")
+}
+
+fn may_read(user: User, note: Note) -> Bool {
+  note.sender_id == user.id
+    or note.audience.recipients.has(user.id)
+    or roles.is_superintendent(user.role)
+}
+
+pub fn Thread.open<T: Copy + Owned>(self, stored: Private<T>) -> T {
+  copy (stored.read(@reader) else panic("that belongs to another note"))
 }

@@ -2,8 +2,11 @@ import server/access_test { Customer }
 import server/scenarios { anonymous }
 import server/two_worlds
 import ./account { joined, signed_in }
+import ./building { details }
 import ./main { play }
-import ./people { invited }
+import ./notes { note_to }
+import ./people { id_of, invited }
+import ./residents { resident }
 
 // This fails if a user can see or change what's another's, or use what's only for staff. It finds
 // each export by itself, so keep it when you replace the example. If the app is meant to share
@@ -33,15 +36,20 @@ test "only a superintendent can tell what a resident's email address is" with sc
   })
 }
 
-// This is called for each of two users, on one server. If the test can't make an export work, it
-// prints a line to add here, and a release waits for that.
+// This is called for each of two users, on one server. Each has a floor of their own, and has sent
+// a note to the leaver, who lives next door.
 fn set_up_users(name: Str) -> Customer {
-  (user, signed_out, admin) = (joined(name), joined("old-{name}"), signed_in("admin"))
+  (signed_out, admin) = (joined("old-{name}"), signed_in("admin"))
   expect signed_out.post("/_calls/sign_out", "").status() == 204
 
-  // The leaver tries every write before going. As a superintendent, they'd change the roles that
-  // the test depends on, so people.tests covers that case.
-  (leaver, leaver_id) = invited("left-{name}")
+  floor = if name == access_test.names[0] { 1 } else { 5 }
+  for position in [floor, floor + 1] {
+    _ = admin.send(Server.building.add(details("No. {position}", floor, position)))
+  }
+
+  (user, leaver) = (resident(name, "No. {floor}"), resident("left-{name}", "No. {floor + 1}"))
+  _ = user.send(note_to(["left-{name}"], :floor, "A note from {name}"))
+
   Customer {
     people: [user],
     staff: [copy admin],  // They may see every user's data.
@@ -51,6 +59,8 @@ fn set_up_users(name: Str) -> Customer {
       "/_calls/building/* except /_calls/building/homes",
     ],
     refused: [(signed_out, "/_calls/account/me")],
-    leavers: [(leaver, admin.new_call(Server.people.set_disabled(leaver_id, true)))],
+    leavers: [
+      (leaver, admin.new_call(Server.people.set_disabled(id_of(admin, "left-{name}"), true))),
+    ],
   }
 }

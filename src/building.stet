@@ -5,9 +5,10 @@ import server/backend { Staff, Tx, User }
 import ../share/numbering { Numbering }
 import ../share/places { Bounds, Place }
 import ./access
+import ./rows
 import ./state { State }
 
-pub type ApartmentName = state.ApartmentName
+pub type ApartmentName = rows.ApartmentName
 
 // What the superintendent enters for an apartment.
 pub data Details { name: ApartmentName, place: Place }
@@ -91,5 +92,5 @@ fn save(edit db: State, id: Str, details: Details) {
     fail calls.invalid("There's already an apartment called {other.name}.")
   }
 
-  db.apartments.put(id, state.Apartment { name, place })
+  db.apartments.put(id, rows.Apartment { name, place })
 }

@@ -1,6 +1,6 @@
 import test_tabs { open_tab }
 import server/scenarios { TestClient, anonymous, checkpoint }
-import ./account { mailed_code, signed_in }
+import ./account { email_of, mailed_code, signed_in }
 import ./main { play }
 import ./people
 import ./reset
@@ -9,7 +9,7 @@ import ./roles { Role }
 // Returns someone whom the admin has invited, and their account's id.
 pub fn invited(name: Str, role: Role = :resident) -> (TestClient, Text) {
   (admin, since) = (signed_in("admin"), checkpoint())
-  admin.send(Server.people.invite(name, "{name}@example.com", none))
+  admin.send(Server.people.invite(name, email_of(name), none))
   anonymous().send(Server.reset.set_password(mailed_code(name, since), "a-password"))
   id = id_of(admin, name)
   if role is not :resident { admin.send(Server.people.set_role(id, role)) }
@@ -18,7 +18,7 @@ pub fn invited(name: Str, role: Role = :resident) -> (TestClient, Text) {
 
 pub fn id_of(staff: TestClient, name: Str) -> Text {
   everyone = staff.send(Server.people.list())
-  copy (everyone.first_where(it => it.email == "{name}@example.com") else panic("not listed")).id
+  copy (everyone.first_where(it => it.email == email_of(name)) else panic("not listed")).id
 }
 
 test "a superintendent invites someone, promotes them, demotes them and disables them"

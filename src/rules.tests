@@ -2,7 +2,7 @@
 // one were weakened.
 import ../share/places { Place }
 import ./roles { Role }
-import ./state { Apartment }
+import ./rows { Apartment }
 
 // Ann lives in 2A, Bo is beside her in 2B, and Cy is diagonally below her in 1B. 1A is vacant.
 fn sample_state() -> State {

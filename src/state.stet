@@ -4,18 +4,9 @@ import unicode
 import server/members
 import server/saved_state
 import server/store
-import ../share/places { Place }
 import ./roles { Role }
+import ./rows { Apartment, Note, UserName }
 import ./rules
-
-// A form shows the message that follows each `where`.
-pub type UserName = Text
-  where not it.is_blank() and it.char_count() <= 100, "Enter a name of up to 100 characters."
-
-pub type ApartmentName = Text
-  where not it.is_blank() and it.char_count() <= 12, "Enter a name of up to 12 characters."
-
-pub data Apartment { name: ApartmentName, place: Place }
 
 pub data ApartmentIndexes { place: store.Index<(Int, Int)>, name: store.Index<Text> }
 
@@ -32,6 +23,15 @@ pub HomeIndexes is store.Indexes<Text, Text> {
   fn add_keys(edit self, _user_id: Text, apartment_id: Text) { @apartment.add(apartment_id) }
 }
 
+pub data NoteIndexes { reader: store.Index<Text> }
+
+pub NoteIndexes is store.Indexes<Text, Note> {
+  fn add_keys(edit self, _id: Text, note: Note) {
+    @reader.add(note.sender_id)
+    for user_id, _ in note.audience.recipients { @reader.add(user_id) }
+  }
+}
+
 pub type State {
   // By user id. Show these to others, and not email addresses.
   pub names: store.Table<Text, UserName> = store.Table(),
@@ -39,6 +39,7 @@ pub type State {
 
   // The id of each resident's apartment, by user id, so that nobody can live in two.
   pub homes: store.Table<Text, Text, store.InMemory, HomeIndexes> = store.Table(),
+  pub notes: store.Table<Text, Note, store.InMemory, NoteIndexes> = store.Table(),
 }
 
 pub State is store.Tables
@@ -71,7 +72,7 @@ pub State is saved_state.Stored {
   // nothing is saved.
   fn rules(before: State, after: State, edit tx: saved_state.Tx) {
     // A new table won't compile until it's listed here. Give it a rule too.
-    State { names: _, apartments: _, homes: _ } = after
+    State { names: _, apartments: _, homes: _, notes: _ } = after
 
     kept_names = tx.keeps_rule(
       "only a superintendent sets someone else's name",

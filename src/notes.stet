@@ -1,0 +1,46 @@
+// Sending a note.
+import calls { Seen }
+import server/backend { Tx }
+import server/private_rows { Private }
+import ../share/reach { Reach }
+import ../share/topics { Topic }
+import ./access
+import ./addressing
+import ./rows { Note }
+import ./state { State }
+
+pub type Message = rows.Message
+
+// `previewed` has the ids of the people whom the sender's diagram showed, in order. It comes from
+// the browser, so it's only compared with the real audience.
+export mutation send(
+  edit db: State,
+  edit tx: Tx,
+  reach: Reach,
+  previewed: Seen<List<Text>>,
+  topic: Topic,
+  message: Message,
+) -> Text {
+  route = access.route(db, tx, reach)
+  audience = addressing.audience(db, route)
+  previewed.check_unchanged(
+    audience.recipients.keys().sorted(),
+    message: "The people who would get this have changed. Check the diagram, and send it again.",
+  )
+
+  if audience.recipients.is_empty() {
+    fail calls.invalid("Nobody lives within that reach. Choose another.")
+  }
+
+  id = tx.new_id()
+  db.notes.insert(id, Note {
+    sender_id: tx.user_id,
+    sent: tx.now,
+    topic,
+    route,
+    audience,
+    message: Private(id, message),
+  })
+
+  id
+}

@@ -1,0 +1,98 @@
+import server/scenarios { TestClient, anonymous, kill, start }
+import ./account { joined, signed_in }
+import ./building { apartment_id, details, lay_out }
+import ./main { play }
+import ./people { id_of }
+import ./residents { move, resident }
+import ./threads
+
+// The call that sends a note, from someone whose diagram showed the people named in `to`.
+pub fn note_to(to: [Str], reach: Reach, title: Str = "A drip") -> calls.ExportCall<Text> {
+  admin = signed_in("admin")
+  previewed = Seen.of(to.map(name => id_of(admin, name)).sorted())
+  Server.notes.send(reach, previewed, :leak, Message { title, body: "Is your ceiling dry?" })
+}
+
+// Each line is a recipient's apartment and name.
+fn audience_of(reader: TestClient, id: Str) -> List<Text> {
+  reader.send(Server.threads.one(id)).recipients.map(it => Text("{it.apartment} {it.name}"))
+}
+
+fn is_hidden_from(client: TestClient, id: Str) -> Bool {
+  client.send(Server.threads.one(id)) fails e and e.kind is :not_found
+}
+
+test "each reach is read by its sender, its recipients and the superintendent, and nobody else"
+    with scenarios {
+  play(() => {
+    (admin, ann) = (lay_out(), resident("ann", "2B"))
+
+    // Each neighbor is named after their apartment. 4B is beyond a gap, 1A and 3C are diagonal, and
+    // 2B lives with Ann.
+    names = ["4B", "3C", "2A", "2B", "2C", "2E", "1A", "1B"]
+    neighbors = names.map(name => resident(name, name))
+    cases: List<(Reach, List<Str>)> = [
+      (:adjoining, ["2A", "2C", "1B"]),
+      (:floor, ["2A", "2C", "2E"]),
+      (:above, ["4B"]),
+      (:below, ["1B"]),
+      (:line, ["4B", "1B"]),
+    ]
+
+    for (reach, reached) in cases {
+      id = ann.send(note_to(reached, reach))
+      expect audience_of(ann, id) == reached.map(name => Text("{name} {name}"))
+      expect audience_of(admin, id) == audience_of(ann, id)
+      for i, name in names {
+        if reached.has(name) {
+          expect neighbors[i].send(Server.threads.one(id)).message.title == "A drip"
+        } else {
+          expect is_hidden_from(neighbors[i], id)
+        }
+      }
+
+      expect anonymous().send(Server.threads.one(id)) fails e and e.kind is :signed_out
+    }
+  })
+}
+
+test "a note stays with those who lived there when it was sent" with scenarios {
+  play(() => {
+    (admin, ann, bo) = (lay_out(), resident("ann", "2B"), resident("bo", "1B"))
+    id = ann.send(note_to(["bo"], :below))
+    move("bo", none)
+    move("ann", "4E")
+    expect is_hidden_from(resident("cy", "1B"), id) and is_hidden_from(resident("di", "2B"), id)
+
+    move("cy", none)
+    admin.send(Server.building.remove(apartment_id(admin, "1B"), Seen.of(details("1B", 1, 2))))
+    expect audience_of(bo, id) == ["1B bo"] and audience_of(ann, id) == ["1B bo"]
+  })
+}
+
+test "a note isn't sent to anyone whom the diagram didn't show, or to nobody" with scenarios {
+  play(() => {
+    (_, ann, _) = (lay_out(), resident("ann", "2B"), resident("bo", "1B"))
+    expect ann.send(note_to([], :above)) fails e and e.message.starts_with("Nobody lives")
+    expect ann.send(note_to(["bo"], :floor)) fails e and e.code == "changed_elsewhere"
+    _ = resident("cy", "1B")
+    expect ann.send(note_to(["bo"], :below)) fails e and e.message.contains("Check the diagram")
+  })
+}
+
+test "someone with no apartment can't send a note" with scenarios {
+  play(() => {
+    expect joined("mal").send(note_to([], :floor)) fails e and e.kind is :forbidden
+  })
+}
+
+test "a note is sent once, even if it's sent again after the server is killed" with scenarios {
+  play(() => {
+    (_, ann, bo) = (lay_out(), resident("ann", "2B"), resident("bo", "1B"))
+    (same_call, sending) = (ann.with_header("idempotency-key", "k1"), note_to(["bo"], :below))
+    id = same_call.send(sending)
+    kill()
+    start([])
+    expect same_call.send(sending) == id and audience_of(bo, id) == ["1B bo"]
+  })
+}

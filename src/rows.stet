@@ -1,0 +1,38 @@
+// The rows that the server saves. A form shows the message that follows each `where`.
+import server/private_rows { Private }
+import ../share/places { Place }
+import ../share/reach { Reach }
+import ../share/topics { Topic }
+
+pub type UserName = Text
+  where not it.is_blank() and it.char_count() <= 100, "Enter a name of up to 100 characters."
+
+pub type ApartmentName = Text
+  where not it.is_blank() and it.char_count() <= 12, "Enter a name of up to 12 characters."
+
+pub data Apartment { name: ApartmentName, place: Place }
+
+pub type Title = Text
+  where not it.is_blank() and it.char_count() <= 100, "Enter a headline of up to 100 characters."
+
+pub type Body = Text where it.char_count() <= 2_000, "Keep the details to 2,000 characters."
+
+pub data Message { title: Title, body: Body }
+
+// Where a note came from, and how far it went.
+pub data Route { origin_id: Text, origin: Apartment, reach: Reach }
+
+// The reached apartments by id, and the id of each recipient's apartment by user id. These are
+// copies, so that a later move or a change to the layout makes no difference to who may read a
+// note.
+pub data Audience { apartments: Map<Text, Apartment>, recipients: Map<Text, Text> }
+
+// Whatever is private in a thread has the note's id as its owner, and only access.stet can open it.
+pub data Note {
+  sender_id: Text,
+  sent: Moment,
+  topic: Topic,
+  route: Route,
+  audience: Audience,
+  message: Private<Message>,
+}
