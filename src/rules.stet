@@ -1,5 +1,6 @@
 // The tests behind `State.rules`. Each says whether a change from `before` to `after` keeps a rule.
 import server/saved_state { Tx }
+import ./addressing
 import ./roles { is_superintendent }
 import ./state { State }
 
@@ -24,4 +25,26 @@ pub fn homes_exist(before: State, after: State) -> Bool {
   })
 
   moved_into_real_ones and removed_vacant_ones
+}
+
+// ## Notes
+
+pub fn notes_are_own(before: State, after: State, tx: Tx) -> Bool {
+  after.notes.all_changes(before.notes, (_, _, new_note) => {
+    note = new_note else return true
+    note.sender_id == tx.user_id
+      and before.homes.get(tx.user_id) == note.route.origin_id
+      and before.apartments.get(note.route.origin_id) == note.route.origin
+  })
+}
+
+pub fn notes_follow_reach(before: State, after: State) -> Bool {
+  after.notes.all_changes(before.notes, (_, _, new_note) => {
+    note = new_note else return true
+    note.audience == addressing.audience(before, note.route)
+  })
+}
+
+pub fn notes_never_change(before: State, after: State) -> Bool {
+  after.notes.all_old_rows(before.notes, _ => false)
 }

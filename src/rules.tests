@@ -1,10 +1,12 @@
 // These tests break each rule on purpose. The mutations never do, so nothing else would notice if
 // one were weakened.
+import server/private_rows { Private }
 import ../share/places { Place }
 import ./roles { Role }
-import ./rows { Apartment }
+import ./rows { Apartment, Message, Note, Route }
 
-// Ann lives in 2A, Bo is beside her in 2B, and Cy is diagonally below her in 1B. 1A is vacant.
+// Ann lives in 2A, Bo is beside her in 2B, and Cy is diagonally below her in 1B. 1A is vacant. Ann
+// has sent one note.
 fn sample_state() -> State {
   var sample = State {}
   for (name, floor, position) in [("2A", 2, 1), ("2B", 2, 2), ("1A", 1, 1), ("1B", 1, 2)] {
@@ -15,7 +17,20 @@ fn sample_state() -> State {
     sample.homes.insert(user_id, home)
   }
 
+  sample.notes.insert("first", anns_note(sample))
   sample
+}
+
+fn anns_note(db: State) -> Note {
+  route = Route { origin_id: "2A", origin: db.apartments.get("2A") else never, reach: :adjoining }
+  Note {
+    sender_id: "ann",
+    sent: Moment.epoch(),
+    topic: :party,
+    route,
+    audience: addressing.audience(db, route),
+    message: Private("first", Message { title: "A party", body: "" }),
+  }
 }
 
 // Sue is the superintendent.
@@ -44,4 +59,31 @@ test "only a superintendent changes the apartments, or who lives in them" {
 test "nobody lives in an apartment that doesn't exist" {
   expect not is_allowed("sue", db => db.homes.put("ann", "9Z"))
   expect not is_allowed("sue", db => db.apartments.remove("2A"))
+}
+
+// Whether `user_id` may send Ann's note, once `alter` has changed it.
+fn may_send(user_id: Str, alter: fn(edit Note)) -> Bool {
+  var note = anns_note(sample_state())
+  alter(edit note)
+  is_allowed(user_id, db => db.notes.put("second", note))
+}
+
+test "a note is sent in its sender's name, from their home" {
+  expect may_send("ann", _ => {})
+  expect not may_send(each("bo", "sue"), _ => {})
+  expect not may_send("ann", note => { note.sender_id = "bo" })
+  expect not may_send("bo", note => { note.sender_id = "bo" })
+  expect not may_send("ann", note => { note.route.origin.name = "2B" })
+}
+
+test "a note goes to just those who live within its reach" {
+  expect not may_send("ann", note => { note.audience.recipients["cy"] = "1B" })
+  expect not may_send("ann", note => { note.audience.recipients = Map() })
+}
+
+test "a note's words and audience never change" {
+  var reworded = anns_note(sample_state())
+  reworded.message = Private("first", Message { title: "A quiet dinner", body: "" })
+  expect not is_allowed("ann", db => db.notes.put("first", reworded))
+  expect not is_allowed(each("ann", "sue"), db => db.notes.remove("first"))
 }
