@@ -46,13 +46,13 @@
 }
 
 .window, .gap {
-  container-type: inline-size;
   display: flex;
   flex-direction: column;
   align-items: center;
   justify-content: center;
   gap: 0;
   height: var(--window-height);
+  min-width: 0;
   min-height: 0;
   padding: 0;
   border-radius: 5px 5px 2px 2px;
@@ -71,7 +71,6 @@
 .window > b { font-size: .85rem }
 .window > small { font-size: .7rem; color: inherit }
 .tall .window > small { display: none }
-@container (width < 3.2rem) { .window > small { display: none } }
 
 .window.vacant > small { font-style: italic }
 .window.vacant { --glass: #dcc7b6 }
@@ -79,3 +78,14 @@
 button.window:hover { --glass: var(--lamplight); --ink: #3b2c25 }
 button.gap { border: 1px dashed #ffffff99; color: #fff }
 button.gap:hover { background: #ffffff33 }
+
+/* A note turns on the lights wherever it goes. */
+.shade-plain { --glass: #4d4a55; --ink: #dcd8de }
+.shade-origin { --glass: #fff; --ink: #2f2520; outline: 2px solid #2f2520; outline-offset: -4px }
+.shade-reached { --glass: var(--lamplight) }
+.shade-vacant { --glass: #4d4a55; --ink: var(--lamplight); outline: 2px dashed var(--lamplight); outline-offset: -3px }
+.window.shade-reached { box-shadow: 0 2px 0 #00000038, 0 0 14px #ffd66b99 }
+
+.legend { display: flex; flex-wrap: wrap; justify-content: center; gap: .4rem 1rem; margin: 0; padding: 0; font-size: .8rem }
+.legend > li { display: flex; align-items: center; gap: .35rem; margin: 0 }
+.swatch { width: 1rem; height: 1rem; border-radius: 3px; background: var(--glass); box-shadow: 0 0 0 1px #00000026 }

@@ -1,5 +1,6 @@
 @import "stet/look";
 @import "./facade.css";
+@import "./notes.css";
 
 /* The colors are brick and paper, with lamplight for the windows that a note reaches. */
 @palette { color: #a8452c; gray: warm }

@@ -2,7 +2,7 @@ import server/access_test { Customer }
 import server/scenarios { anonymous }
 import server/two_worlds
 import ./account { joined, signed_in }
-import ./building { details }
+import ./building { lay_out }
 import ./main { play }
 import ./notes { note_to }
 import ./people { id_of, invited }
@@ -13,7 +13,7 @@ import ./residents { resident }
 // something, list that here.
 test "each route keeps users apart" with scenarios {
   set_time_limit(5m)
-  access_test.run(play, set_up_users, [
+  access_test.run(play_in_building, set_up_users, [
     :shared("/_calls/account/join"),
     :shared("/_calls/reset/*"),
     :shared_reply("/_calls/building/homes"),  // Residents see who lives where.
@@ -36,18 +36,22 @@ test "only a superintendent can tell what a resident's email address is" with sc
   })
 }
 
+// The layout is the same for everyone, so it's entered before either user comes.
+fn play_in_building(scene: fn()) {
+  play(() => {
+    _ = lay_out()
+    scene()
+  })
+}
+
 // This is called for each of two users, on one server. Each has a floor of their own, and has sent
 // a note to the leaver, who lives next door.
 fn set_up_users(name: Str) -> Customer {
   (signed_out, admin) = (joined("old-{name}"), signed_in("admin"))
   expect signed_out.post("/_calls/sign_out", "").status() == 204
 
-  floor = if name == access_test.names[0] { 1 } else { 5 }
-  for position in [floor, floor + 1] {
-    _ = admin.send(Server.building.add(details("No. {position}", floor, position)))
-  }
-
-  (user, leaver) = (resident(name, "No. {floor}"), resident("left-{name}", "No. {floor + 1}"))
+  (home, next_door) = if name == access_test.names[0] { ("1A", "1B") } else { ("4D", "4E") }
+  (user, leaver) = (resident(name, home), resident("left-{name}", next_door))
   _ = user.send(note_to(["left-{name}"], :floor, "A note from {name}"))
 
   Customer {

@@ -86,13 +86,22 @@ pub State is saved_state.Stored {
     )
     proved require kept_building
 
-    kept_senders = tx.keeps_rule("a note is sent in its sender's name, from their home", rules.notes_are_own(before, after, tx))
+    kept_senders = tx.keeps_rule(
+      "a note is sent in its sender's name, from their home",
+      rules.notes_are_own(before, after, tx),
+    )
     proved require kept_senders
 
-    kept_reach = tx.keeps_rule("a note goes to just those who live within its reach", rules.notes_follow_reach(before, after))
+    kept_reach = tx.keeps_rule(
+      "a note goes to just those who live within its reach",
+      rules.notes_follow_reach(before, after),
+    )
     proved require kept_reach
 
-    kept_notes = tx.keeps_rule("a note's words and audience never change", rules.notes_never_change(before, after))
+    kept_notes = tx.keeps_rule(
+      "a note's words and audience never change",
+      rules.notes_never_change(before, after),
+    )
     proved require kept_notes
   }
 

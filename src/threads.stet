@@ -2,7 +2,9 @@
 import server/backend { User }
 import ../share/reach { Reach }
 import ../share/topics { Topic }
+import ../share/windows { Window }
 import ./access
+import ./diagram
 import ./rows { Message, Note }
 import ./state { State }
 
@@ -17,6 +19,7 @@ pub data ShownNote {
   reach: Reach,
   message: Message,
   recipients: List<Recipient>,
+  windows: List<Window>,
 }
 
 export query one(user: User, db: State, id: Text) -> ShownNote {
@@ -31,6 +34,7 @@ export query one(user: User, db: State, id: Text) -> ShownNote {
     reach: route.reach,
     message: thread.open(message),
     recipients: recipients(db, thread.note),
+    windows: diagram.windows(db, user, thread),
   }
 }
 

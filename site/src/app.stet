@@ -6,6 +6,7 @@ import ./layout { Lobby }
 import ./account_screen
 import ./board_screen
 import ./building_screen
+import ./note_screen
 import ./people_screen
 import ./reset_screens
 import ./sign_in { SignInForm }

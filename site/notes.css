@@ -1,0 +1,36 @@
+/* The screens on which notes are listed, written and read. */
+
+/* The diagram is beside the rest on a wide screen. On a phone it comes after the first part. */
+.beside-diagram { display: grid; grid-template-columns: minmax(0, 1fr); gap: 1.5rem 2.5rem; align-items: start }
+
+@media (width >= 56rem) {
+  .beside-diagram { grid-template-columns: minmax(0, 1.1fr) minmax(0, 1fr); grid-template-rows: auto 1fr }
+  .beside-diagram > aside { grid-area: 1 / 2 / span 2 }
+}
+
+.topic-icon {
+  display: inline-grid;
+  flex: none;
+  place-items: center;
+  width: 2.5rem;
+  height: 2.5rem;
+  border-radius: .7rem;
+  background: var(--tint);
+  color: #2f2520;
+}
+
+.topic-icon > svg { width: 1.3rem; height: 1.3rem }
+.topic-party { --tint: #f6cde0 }
+.topic-drilling { --tint: #fbd9a5 }
+.topic-leak { --tint: #c3e0f5 }
+.topic-noise { --tint: #dcd2f5 }
+.topic-other { --tint: #dde5c6 }
+
+.letter { display: grid; gap: .9rem }
+.letter > header { display: flex; align-items: center; gap: .75rem }
+.letter > header > p { display: grid; flex: 1; overflow-wrap: anywhere }
+.letter > .written { font-size: 1.05rem }
+.written { white-space: pre-wrap; overflow-wrap: anywhere }
+
+.recipients { max-height: 22rem; overflow-y: auto }
+.recipients p { flex: 1; overflow-wrap: anywhere }

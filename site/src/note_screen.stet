@@ -1,0 +1,49 @@
+// One note, with its diagram and its thread.
+import avatar { Avatar }
+import widgets/relative_time { RelativeTime }
+import ../../src/threads { Recipient, ShownNote }
+import ./diagram { Diagram }
+import ./layout { Shell }
+import ./symbols { TopicIcon }
+
+view NoteScreen(id: Text) at "/notes/{id}" in Shell {
+  live note = await Server.threads.one(id)
+
+  <title>{@note.message.title}</title>
+  <div class="beside-diagram">
+    <div class="stack"><Letter note={@note}/></div>
+    <aside class="panel">
+      <h2>"Who got it"</h2>
+      <Diagram shown={@note.windows} label="The apartments that got this note"/>
+      <RecipientList recipients={@note.recipients}/>
+      <small class="muted">"Only they, the sender and the superintendent can read this."</small>
+    </aside>
+  </div>
+}
+
+view Letter(note: ShownNote) {
+  <article class="letter">
+    <header>
+      <TopicIcon topic={note.topic}/>
+      <p>
+        <b>"{note.sender} in {note.apartment}"</b>
+        <small class="muted">
+          "{note.reach.label} · " <RelativeTime at={note.sent} is_past={true}/>
+        </small>
+      </p>
+    </header>
+    <h1>{note.message.title}</h1>
+    if not note.message.body.is_blank() { <p class="written">{note.message.body.trim()}</p> }
+  </article>
+}
+
+view RecipientList(recipients: List<Recipient>) {
+  <ul class="list recipients" aria-label="Recipients">
+    for recipient in recipients {
+      <li>
+        <Avatar name={recipient.name}/>
+        <p>{recipient.name} <span class="muted">" in {recipient.apartment}"</span></p>
+      </li>
+    }
+  </ul>
+}

@@ -1,0 +1,26 @@
+// The icons that stand for topics and reaches.
+import icons { Icon }
+import ../../share/reach { Reach }
+import ../../share/topics { Topic }
+
+pub view TopicIcon(topic: Topic) {
+  <span class="topic-icon topic-{topic.name}">
+    match topic {
+      :party => <Icon name={icons.party_popper}/>
+      :drilling => <Icon name={icons.drill}/>
+      :leak => <Icon name={icons.droplets}/>
+      :noise => <Icon name={icons.ear}/>
+      :other => <Icon name={icons.sticky_note}/>
+    }
+  </span>
+}
+
+pub view ReachIcon(reach: Reach) {
+  match reach {
+    :adjoining => <Icon name={icons.move}/>
+    :floor => <Icon name={icons.move_horizontal}/>
+    :above => <Icon name={icons.arrow_up_to_line}/>
+    :below => <Icon name={icons.arrow_down_to_line}/>
+    :line => <Icon name={icons.move_vertical}/>
+  }
+}

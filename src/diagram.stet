@@ -1,0 +1,37 @@
+// The diagram of a note that has been sent.
+import server/backend { User }
+import ../share/windows { Window }
+import ./access { Thread }
+import ./rows { Apartment }
+import ./state { State }
+
+// The sender's apartment and the reached ones are drawn as they were when the note was sent. The
+// rest of the building is only a backdrop, so it's drawn as it is now, wherever there's room.
+pub fn windows(db: State, user: User, thread: Thread) -> List<Window> {
+  (route, reached) = (thread.note.route, thread.note.audience.apartments)
+  var drawn = reached.map((id, apartment) => reached_window(db, thread, id, apartment))
+  drawn.push(Window {
+    name: route.origin.name,
+    place: route.origin.place,
+    shade: :origin,
+    residents: [db.name_of(thread.note.sender_id)],
+  })
+
+  taken = Set.of(drawn.map(window => window.place))
+  for id, apartment in access.apartments(db, user) {
+    if id == route.origin_id or reached.has(id) or taken.has(apartment.place) { continue }
+    drawn.push(Window { name: apartment.name, place: apartment.place, shade: :plain })
+  }
+
+  drawn
+}
+
+fn reached_window(db: State, thread: Thread, id: Str, apartment: Apartment) -> Window {
+  user_ids = thread.note.audience.recipients.filter((_, home_id) => home_id == id).keys()
+  Window {
+    name: apartment.name,
+    place: apartment.place,
+    shade: if user_ids.is_empty() { :vacant } else { :reached },
+    residents: user_ids.map(user_id => Text(db.name_of(user_id))).sorted(),
+  }
+}

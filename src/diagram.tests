@@ -1,0 +1,47 @@
+import calls { Edit }
+import test_tabs { BrowserTab, css }
+import server/scenarios
+import ../share/windows { Shade }
+import ./building { apartment_id, details, drawn_floor, lay_out }
+import ./main { play }
+import ./notes { note_to }
+import ./residents { resident }
+
+// The apartments that the page draws in that shade, from the top floor down.
+pub fn shaded(tab: BrowserTab, shade: Shade) -> List<Text> {
+  tab.texts(css(".window.shade-{shade.name} > b"))
+}
+
+test "a note's diagram shows who got it, even after the building has changed"
+    with scenarios, test_tabs {
+  play(() => {
+    (admin, ann, bo) = (lay_out(), resident("ann", "2B"), resident("bo", "1B"))
+    _ = (resident("cy", "2C"), resident("di", "1A"))
+    id = ann.send(note_to(["bo", "cy"], :adjoining))
+
+    _ = resident("newcomer", "2A")
+    moving = Edit.of(details("2C", 2, 3), details("2D", 2, 4))
+    _ = admin.send(Server.building.change(apartment_id(admin, "2C"), moving))
+    _ = admin.send(Server.building.add(details("New", 2, 3)))
+
+    tab = bo.open_tab("/notes/{id}")
+    expect tab.is_visible("A drip") and tab.is_visible("ann in 2B")
+    expect drawn_floor(tab, 3) == ["3A", "", "3C", "3D", "3E"]
+    expect drawn_floor(tab, 2) == ["2A", "2B", "2C", "", "2E"]
+    expect shaded(tab, :origin) == ["2B"]
+    expect shaded(tab, :reached) == ["2C", "1B"] and shaded(tab, :vacant) == ["2A"]
+    expect tab.texts(css(".window > small")) == ["Vacant", "ann", "cy", "bo"]
+    expect tab.texts(css(".recipients p")) == ["cy in 2C", "bo in 1B"]
+  })
+}
+
+test "someone who follows a link to another's note is told that it isn't theirs"
+    with scenarios, test_tabs {
+  play(() => {
+    (_, ann, _) = (lay_out(), resident("ann", "2B"), resident("bo", "1B"))
+    id = ann.send(note_to(["bo"], :below))
+    tab = resident("cy", "1A").open_tab("/notes/{id}")
+    expect tab.is_visible("That note doesn't exist, or wasn't sent to you.")
+    expect not tab.received_text().contains("A drip")
+  })
+}
