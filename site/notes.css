@@ -34,3 +34,16 @@
 
 .recipients { max-height: 22rem; overflow-y: auto }
 .recipients p { flex: 1; overflow-wrap: anywhere }
+
+/* Each choice is a tile, which its invisible radio button covers. */
+.choices { display: grid; gap: .4rem; width: 100% }
+.choices > label { position: relative; display: flex; align-items: center; gap: .75rem; padding: .5rem .8rem; border: 1px solid var(--border); border-radius: .7rem }
+.choices > label:hover { background: var(--paper) }
+.choices > label:has(:checked) { border-color: var(--primary); box-shadow: 0 0 0 1px var(--primary); background: var(--paper) }
+.choices > label:has(:focus-visible) { outline: 2px solid var(--ring); outline-offset: 3px }
+.choices input { position: absolute; inset: 0; width: 100%; height: 100%; margin: 0; opacity: 0; cursor: pointer }
+
+.topics { grid-template-columns: repeat(5, minmax(0, 1fr)) }
+.topics > label { flex-direction: column; gap: .3rem; padding-inline: 0 }
+.reaches small { display: block; font-weight: 400; color: var(--muted-foreground) }
+.reaches .count { margin-inline-start: auto; font-weight: 400; white-space: nowrap; color: var(--muted-foreground) }

@@ -9,10 +9,14 @@ import ./state { database, State }
 
 pub type UserName = rows.UserName
 
-pub data Me { name: UserName, is_superintendent: Bool }
+pub data Me { name: UserName, home_id: Text?, is_superintendent: Bool }
 
 export query me(user: User, db: State) -> Me {
-  Me { name: db.name_of(user.id), is_superintendent: roles.is_superintendent(user.role) }
+  Me {
+    name: db.name_of(user.id),
+    home_id: db.homes.get(user.id),
+    is_superintendent: roles.is_superintendent(user.role),
+  }
 }
 
 export mutation rename(user: User, edit db: State, change: Edit<UserName>) -> UserName {

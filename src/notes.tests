@@ -1,6 +1,8 @@
-import server/scenarios { TestClient, anonymous, kill, start }
+import test_tabs { css }
+import server/scenarios { TestClient, anonymous, becomes_true, kill, start, stored_rows, wait }
 import ./account { joined, signed_in }
 import ./building { apartment_id, details, lay_out }
+import ./diagram { shaded }
 import ./main { play }
 import ./people { id_of }
 import ./residents { move, resident }
@@ -94,5 +96,75 @@ test "a note is sent once, even if it's sent again after the server is killed" w
     kill()
     start([])
     expect same_call.send(sending) == id and audience_of(bo, id) == ["1B bo"]
+  })
+}
+
+// ## Through the page
+
+test "the diagram shows who will get a note, and they're the ones who do"
+    with scenarios, test_tabs {
+  play(() => {
+    (_, ann) = (lay_out(), resident("ann", "2C"))
+    for (name, home) in [
+      ("bo", "2B"), ("cy", "2B"), ("di", "3C"), ("ed", "2E"), ("flo", "1B"), ("gus", "2C"),
+    ] {
+      _ = resident(name, home)
+    }
+
+    tab = ann.open_tab("/write")
+    expect tab.texts(css(".reaches .count"))
+      == ["3 people", "3 people", "1 person", "0 people", "1 person"]
+    expect shaded(tab, :origin) == ["2C"]
+    expect shaded(tab, :reached) == ["3C", "2B"] and shaded(tab, :vacant) == ["1C"]
+    expect tab.is_visible("3 people in 2 homes")
+    expect tab.has_text(css("aside"), "The people you live with won't.")
+
+    tab.click("Leak")
+    expect tab.is_checked("Everything below") and tab.is_disabled("Send the note")
+    expect tab.is_visible("Nobody lives within that reach. Choose another.")
+
+    // A topic no longer changes the reach once one has been chosen.
+    tab.click("The whole floor")
+    tab.click("Drilling")
+    expect shaded(tab, :reached) == ["2B", "2E"] and shaded(tab, :vacant) == ["2A"]
+
+    tab.type("Headline", " ")
+    tab.click("Send the note")
+    expect tab.is_visible("Enter a headline of up to 100 characters.")
+    tab.type("Headline", "Shelves")
+    tab.type("Details, if any", "Sorry!")
+    tab.click("Send the note")
+    expect tab.is_visible("Shelves")
+      and tab.is_visible("Sorry!")
+      and tab.count(css(".topic-drilling")) == 1
+    expect tab.texts(css(".recipients p")) == ["bo in 2B", "cy in 2B", "ed in 2E"]
+  })
+}
+
+test "if someone moves in while a note is being written, its sender is told first"
+    with scenarios, test_tabs {
+  play(() => {
+    (_, ann, _) = (lay_out(), resident("ann", "2B"), resident("bo", "1B"))
+    tab = ann.open_tab("/write")
+    tab.type("Headline", "A party")
+    _ = resident("cy", "2A")
+    expect becomes_true(15s, () => shaded(tab, :reached) == ["2A", "1B"])
+    tab.click("Send the note")
+    expect tab.address() == "/write" and tab.value("Headline") == "A party"
+    expect tab.has_text(css("body"), "changed")
+    tab.click("Send the note")
+    expect tab.texts(css(".recipients p")) == ["cy in 2A", "bo in 1B"]
+  })
+}
+
+test "a note is sent once, whatever the network does" with scenarios, test_tabs {
+  play(() => {
+    (_, ann, _) = (lay_out(), resident("ann", "2B"), resident("bo", "1B"))
+    tab = ann.open_tab("/write")
+    tab.type("Headline", "A party")
+    tab.set_network(each(:lost_request(1), :lost_reply(1), :repeat(5s)))
+    tab.click("Send the note")
+    wait(45s)
+    expect stored_rows("notes").size == 1 and tab.address().starts_with("/notes/")
   })
 }

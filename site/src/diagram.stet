@@ -1,7 +1,6 @@
 // The diagram of who gets a note.
 import locale
 import ../../share/places { Bounds }
-import ../../share/windows
 import ../../share/windows { Shade }
 import ./facade { Facade, Gap, first_names }
 

@@ -43,6 +43,12 @@ pub view Shell(children: view()) in Layout {
           <Icon name={icons.sticky_note}/>
           "Notes"
         </a>
+        if @me.home_id is not none {
+          <a href="/write" aria-current={if @section == "write" { "page" }}>
+            <Icon name={icons.pen_line}/>
+            "Write"
+          </a>
+        }
         if @me.is_superintendent {
           <a href="/building" aria-current={if @section == "building" { "page" }}>
             <Icon name={icons.building}/>
@@ -71,6 +77,12 @@ pub view Shell(children: view()) in Layout {
     </header>
     <main class="flow">children()</main>
   </div>
+}
+
+pub view NoApartment() {
+  <p class="alert">
+    "You can send and get notes once the superintendent has given you an apartment."
+  </p>
 }
 
 // An input and its label. If what's typed is refused, Stet puts the reason after the label, inside

@@ -1,0 +1,52 @@
+// Who will get a note that's being written.
+import ../../share/reach { Reach }
+import ../../share/windows { Shade }
+import ../../src/building { Home }
+import ./diagram { Diagram }
+
+pub fn homes_within(homes: [Home], origin: Home, reach: Reach) -> List<Home> {
+  homes.filter(home => reach.covers(origin.place, home.place))
+}
+
+// These are sorted, since the server compares them with its own list.
+pub fn recipient_ids(reached: [Home]) -> List<Text> {
+  reached.flat_map(home => home.residents.map(resident => resident.id)).sorted()
+}
+
+// `children` is the button that sends the note, so that it's always under the diagram.
+pub view Preview(homes: List<Home>, origin: Home, reach: Reach, children: view()) {
+  live reached = homes_within(homes, origin, reach)
+  live shown = homes.map(home => windows.Window {
+    name: home.name,
+    place: home.place,
+    shade: shade(home.id == origin.id, @reached.has(home), home.residents.is_empty()),
+    residents: home.residents.map(resident => resident.name),
+  })
+
+  <aside class="panel">
+    <hgroup>
+      <h2>"Who will get it"</h2>
+      <p role="status">{summary(@reached)}</p>
+    </hgroup>
+    <Diagram shown={@shown} label="The apartments that will get this note"/>
+    children()
+    <small class="muted">
+      "Only they, you and the superintendent will be able to read it."
+      if origin.residents.size > 1 { " The people you live with won't." }
+    </small>
+  </aside>
+}
+
+table shade(is_origin: Bool, is_reached: Bool, is_vacant: Bool) -> Shade {
+  true  | _     | _     => :origin
+  false | true  | false => :reached
+  false | true  | true  => :vacant
+  false | false | _     => :plain
+}
+
+fn summary(reached: [Home]) -> Text {
+  occupied = reached.count(home => not home.residents.is_empty())
+  if occupied == 0 { return "Nobody lives within that reach. Choose another." }
+  people = reached.sum(home => home.residents.size)
+  "{people.with_noun("person", "people")} in {occupied.with_noun("home", "homes")}"
+}
