@@ -47,3 +47,9 @@
 .topics > label { flex-direction: column; gap: .3rem; padding-inline: 0 }
 .reaches small { display: block; font-weight: 400; color: var(--muted-foreground) }
 .reaches .count { margin-inline-start: auto; font-weight: 400; white-space: nowrap; color: var(--muted-foreground) }
+
+.replies { display: grid; gap: .75rem; margin: 0; padding: 0 }
+.replies > li { display: flex; gap: .6rem; margin: 0 }
+.bubble { flex: 1; min-width: 0; padding: .6rem .85rem; border: 1px solid var(--border); border-radius: .2rem .8rem .8rem }
+.mine > .bubble { background: var(--paper) }
+.byline { display: flex; flex-wrap: wrap; align-items: center; gap: 0 .5rem; margin-bottom: .15rem; overflow-wrap: anywhere }

@@ -7,6 +7,7 @@ import ./main { play }
 import ./notes { note_to }
 import ./people { id_of, invited }
 import ./residents { resident }
+import ./replies
 
 // This fails if a user can see or change what's another's, or use what's only for staff. It finds
 // each export by itself, so keep it when you replace the example. If the app is meant to share
@@ -52,7 +53,8 @@ fn set_up_users(name: Str) -> Customer {
 
   (home, next_door) = if name == access_test.names[0] { ("1A", "1B") } else { ("4D", "4E") }
   (user, leaver) = (resident(name, home), resident("left-{name}", next_door))
-  _ = user.send(note_to(["left-{name}"], :floor, "A note from {name}"))
+  id = user.send(note_to(["left-{name}"], :floor, "A note from {name}"))
+  user.send(Server.replies.add(id, "A reply from {name}"))
 
   Customer {
     people: [user],

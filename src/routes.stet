@@ -6,6 +6,7 @@ import ./account_mail
 import ./building
 import ./notes
 import ./people
+import ./replies
 import ./reset
 import ./residents
 import ./state { database }
@@ -24,6 +25,7 @@ pub fn add(edit router: backend.Router) {
   building.add_routes(edit router)
   notes.add_routes(edit router)
   people.add_routes(edit router)
+  replies.add_routes(edit router)
   reset.add_routes(edit router)
   residents.add_routes(edit router)
   threads.add_routes(edit router)

@@ -27,6 +27,10 @@ pub data Route { origin_id: Text, origin: Apartment, reach: Reach }
 // note.
 pub data Audience { apartments: Map<Text, Apartment>, recipients: Map<Text, Text> }
 
+pub fn Audience.home_of(self, user_id: Str) -> read Apartment? {
+  @apartments.get(try @recipients.get(user_id))
+}
+
 // Whatever is private in a thread has the note's id as its owner, and only access.stet can open it.
 pub data Note {
   sender_id: Text,
@@ -36,3 +40,8 @@ pub data Note {
   audience: Audience,
   message: Private<Message>,
 }
+
+pub type ReplyText = Text
+  where not it.is_blank() and it.char_count() <= 2_000, "Enter a reply of up to 2,000 characters."
+
+pub data Reply { author_id: Text, sent: Moment, text: Private<ReplyText> }

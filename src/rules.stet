@@ -48,3 +48,20 @@ pub fn notes_follow_reach(before: State, after: State) -> Bool {
 pub fn notes_never_change(before: State, after: State) -> Bool {
   after.notes.all_old_rows(before.notes, _ => false)
 }
+
+// ## Threads
+
+pub fn replies_are_from_readers(before: State, after: State, tx: Tx) -> Bool {
+  after.replies.all_changes(before.replies, ((note_id, _), old_reply, new_reply) => {
+    (none, some(reply)) = (old_reply, new_reply) else return true
+    note = before.notes.get(note_id) else return false
+    is_reader = note.sender_id == tx.user_id
+      or note.audience.recipients.has(tx.user_id)
+      or is_superintendent(tx.role)
+    is_reader and reply.author_id == tx.user_id
+  })
+}
+
+pub fn replies_keep_their_words(before: State, after: State) -> Bool {
+  after.replies.all_old_rows(before.replies, _ => false)
+}

@@ -3,10 +3,10 @@
 import server/private_rows { Private }
 import ../share/places { Place }
 import ./roles { Role }
-import ./rows { Apartment, Message, Note, Route }
+import ./rows { Apartment, Message, Note, Reply, Route }
 
 // Ann lives in 2A, Bo is beside her in 2B, and Cy is diagonally below her in 1B. 1A is vacant. Ann
-// has sent one note.
+// has sent one note, and Bo has replied.
 fn sample_state() -> State {
   var sample = State {}
   for (name, floor, position) in [("2A", 2, 1), ("2B", 2, 2), ("1A", 1, 1), ("1B", 1, 2)] {
@@ -18,7 +18,12 @@ fn sample_state() -> State {
   }
 
   sample.notes.insert("first", anns_note(sample))
+  sample.replies.insert(("first", 1), reply_by("bo"))
   sample
+}
+
+fn reply_by(author_id: Str, text: rows.ReplyText = "Have fun") -> Reply {
+  Reply { author_id, sent: Moment.epoch(), text: Private("first", text) }
 }
 
 fn anns_note(db: State) -> Note {
@@ -86,4 +91,16 @@ test "a note's words and audience never change" {
   reworded.message = Private("first", Message { title: "A quiet dinner", body: "" })
   expect not is_allowed("ann", db => db.notes.put("first", reworded))
   expect not is_allowed(each("ann", "sue"), db => db.notes.remove("first"))
+}
+
+test "only a note's readers reply, each in their own name" {
+  reader = each("ann", "bo", "sue")
+  expect is_allowed(reader, db => db.replies.put(("first", 2), reply_by(reader)))
+  expect not is_allowed("cy", db => db.replies.put(("first", 2), reply_by("cy")))
+  expect not is_allowed("sue", db => db.replies.put(("first", 2), reply_by("bo")))
+  expect not is_allowed("sue", db => db.replies.put(("missing", 1), reply_by("sue")))
+}
+
+test "a reply is never reworded" {
+  expect not is_allowed(each("bo", "sue"), db => db.replies.put(("first", 1), reply_by("bo", "No")))
 }

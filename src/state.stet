@@ -5,7 +5,7 @@ import server/members
 import server/saved_state
 import server/store
 import ./roles { Role }
-import ./rows { Apartment, Note, UserName }
+import ./rows { Apartment, Note, Reply, UserName }
 import ./rules
 
 pub data ApartmentIndexes { place: store.Index<(Int, Int)>, name: store.Index<Text> }
@@ -40,6 +40,9 @@ pub type State {
   // The id of each resident's apartment, by user id, so that nobody can live in two.
   pub homes: store.Table<Text, Text, store.InMemory, HomeIndexes> = store.Table(),
   pub notes: store.Table<Text, Note, store.InMemory, NoteIndexes> = store.Table(),
+
+  // By note id, and then by a number that counts from 1 in each thread.
+  pub replies: store.Table<(Text, Int), Reply> = store.Table(),
 }
 
 pub State is store.Tables
@@ -72,7 +75,7 @@ pub State is saved_state.Stored {
   // nothing is saved.
   fn rules(before: State, after: State, edit tx: saved_state.Tx) {
     // A new table won't compile until it's listed here. Give it a rule too.
-    State { names: _, apartments: _, homes: _, notes: _ } = after
+    State { names: _, apartments: _, homes: _, notes: _, replies: _ } = after
 
     kept_names = tx.keeps_rule(
       "only a superintendent sets someone else's name",
@@ -103,6 +106,16 @@ pub State is saved_state.Stored {
       rules.notes_never_change(before, after),
     )
     proved require kept_notes
+
+    kept_replies = tx.keeps_rule(
+      "only a note's readers reply, each in their own name",
+      rules.replies_are_from_readers(before, after, tx),
+    )
+    proved require kept_replies
+
+    kept_wording =
+      tx.keeps_rule("a reply is never reworded", rules.replies_keep_their_words(before, after))
+    proved require kept_wording
   }
 
   fn invariants(before: State, after: State, edit checks: saved_state.Checks) {

@@ -5,6 +5,7 @@ import ../share/topics { Topic }
 import ../share/windows { Window }
 import ./access
 import ./diagram
+import ./replies { ShownReply }
 import ./rows { Message, Note }
 import ./state { State }
 
@@ -20,6 +21,7 @@ pub data ShownNote {
   message: Message,
   recipients: List<Recipient>,
   windows: List<Window>,
+  replies: List<ShownReply>,
 }
 
 export query one(user: User, db: State, id: Text) -> ShownNote {
@@ -35,13 +37,14 @@ export query one(user: User, db: State, id: Text) -> ShownNote {
     message: thread.open(message),
     recipients: recipients(db, thread.note),
     windows: diagram.windows(db, user, thread),
+    replies: replies.shown(db, user, thread),
   }
 }
 
 // They're in the diagram's order, from the top floor down.
 fn recipients(db: State, note: Note) -> List<Recipient> {
-  var placed = note.audience.recipients.map((id, home_id) => {
-    home = note.audience.apartments.get(home_id) else panic("a recipient's home was reached")
+  var placed = note.audience.recipients.map((id, _) => {
+    home = note.audience.home_of(id) else panic("a recipient's home was reached")
     (home.place, Recipient { id, name: db.name_of(id), apartment: home.name })
   })
 

@@ -2,6 +2,7 @@
 import avatar { Avatar }
 import widgets/relative_time { RelativeTime }
 import ../../src/threads { Recipient, ShownNote }
+import ./conversation { Conversation }
 import ./diagram { Diagram }
 import ./layout { Shell }
 import ./symbols { TopicIcon }
@@ -18,6 +19,7 @@ view NoteScreen(id: Text) at "/notes/{id}" in Shell {
       <RecipientList recipients={@note.recipients}/>
       <small class="muted">"Only they, the sender and the superintendent can read this."</small>
     </aside>
+    <Conversation note={@note}/>
   </div>
 }
 

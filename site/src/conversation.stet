@@ -1,0 +1,56 @@
+// A note's replies, and the form for another.
+import avatar { Avatar }
+import widgets/relative_time { RelativeTime }
+import ../../src/replies { ShownReply }
+import ../../src/threads { ShownNote }
+
+pub view Conversation(note: ShownNote) {
+  <div class="stack">
+    <h2>
+      if note.replies.is_empty() {
+        "No replies yet"
+      } else {
+        {note.replies.size.with_noun("reply", "replies")}
+      }
+    </h2>
+    <ol class="replies" aria-label="Replies" aria-live="polite">
+      for reply in note.replies { <ReplyRow reply={reply}/> }
+    </ol>
+    <ReplyForm id={note.id}/>
+  </div>
+}
+
+view ReplyRow(reply: ShownReply) {
+  <li class.mine={reply.is_mine}>
+    <Avatar name={reply.author}/>
+    <div class="bubble">
+      <div class="byline">
+        <b>{reply.author}</b>
+        <span class="badge">{reply.from}</span>
+        <small class="muted"><RelativeTime at={reply.sent} is_past={true}/></small>
+      </div>
+      <p class="written">{reply.text.trim()}</p>
+    </div>
+  </li>
+}
+
+view ReplyForm(id: Text) {
+  <form
+    key={id}
+    on.submit={
+      await Server.replies.add(id, form)
+      form.reset()
+    }
+  >
+    <div>
+      <textarea
+        name="text"
+        aria-label="Your reply"
+        placeholder="Write a reply"
+        rows="2"
+        required
+      ></textarea>
+    </div>
+    <footer><button class="primary">"Reply"</button></footer>
+  </form>
+}

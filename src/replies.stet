@@ -1,0 +1,44 @@
+// The replies in a note's thread.
+import server/backend { Tx, User }
+import server/private_rows { Private }
+import ./access { Thread }
+import ./rows { Note, Reply }
+import ./state { State }
+
+pub type ReplyText = rows.ReplyText
+
+pub data ShownReply {
+  key number: Int,
+  author: Text,
+  from: Text,
+  sent: Moment,
+  text: Text,
+  is_mine: Bool,
+}
+
+export mutation add(user: User, edit db: State, edit tx: Tx, id: Text, text: ReplyText) {
+  _ = access.thread(db, user, id)
+  reply = Reply { author_id: user.id, sent: tx.now, text: Private(id, text) }
+  db.replies.insert((id, db.replies.count_under(id) + 1), reply)
+}
+
+// The oldest comes first.
+pub fn shown(db: State, user: User, thread: Thread) -> List<ShownReply> {
+  db.replies.all().under(thread.id).map(row => {
+    ((_, number), reply) = (row.key(), row.value())
+    ShownReply {
+      number,
+      author: db.name_of(reply.author_id),
+      from: address_of(reply.author_id, thread.note),
+      sent: reply.sent,
+      text: thread.open(reply.text),
+      is_mine: reply.author_id == user.id,
+    }
+  })
+}
+
+// Where someone lived when the note was sent. Unlike a name, this isn't theirs to choose.
+fn address_of(user_id: Str, note: Note) -> Text {
+  if user_id == note.sender_id { return note.route.origin.name }
+  if note.audience.home_of(user_id) is some(home) { home.name } else { "Office" }
+}

@@ -1,0 +1,61 @@
+import tasks
+import test_tabs { css }
+import server/scenarios { becomes_true }
+import ./main { play }
+import ./notes { note_to }
+import ./residents { move }
+import ./threads { Leak, start_leak }
+
+test "replies appear in order, each with where its author lived" with scenarios, test_tabs {
+  play(() => {
+    Leak { id, admin, ann, bo, di, .. } = start_leak()
+    tab = bo.open_tab("/notes/{id}")
+    expect tab.is_visible("No replies yet")
+    tab.type("Your reply", " ")
+    tab.click("Reply")
+    expect tab.is_visible("Enter a reply of up to 2,000 characters.")
+    tab.type("Your reply", "It's wet.")
+    tab.click("Reply")
+    expect tab.value("Your reply") == ""
+
+    move("di", "4A")
+    di.send(Server.replies.add(id, "It was dry."))
+    ann.send(Server.replies.add(ann.send(note_to(["out"], :floor)), "This is another thread."))
+    ann.send(Server.replies.add(id, "Sorry!"))
+    admin.send(Server.replies.add(id, "On my way."))
+    expect becomes_true(15s, () => tab.is_visible("4 replies"))
+    expect tab.texts(css(".replies .written"))
+      == ["It's wet.", "It was dry.", "Sorry!", "On my way."]
+    expect tab.texts(css(".byline > b")) == ["bo", "di", "ann", "Superintendent"]
+    expect tab.texts(css(".byline > .badge")) == ["2C", "1C", "3C", "Office"]
+  })
+}
+
+test "someone who can't read a note can't reply to it" with scenarios {
+  play(() => {
+    Leak { id, outsider, .. } = start_leak()
+    expect outsider.send(Server.replies.add(id, "Hello")) fails e and e.kind is :not_found
+  })
+}
+
+test "replies that are sent at the same moment are all kept" with scenarios {
+  play(() => {
+    Leak { id, ann, bo, cy, di, .. } = start_leak()
+    authors = [bo, cy, di]
+    simulate(only: [], () => {
+      _ = tasks.map_index(3, i => authors[i].post_call(Server.replies.add(id, "Me too")))
+      expect ann.send(Server.threads.one(id)).replies.map(it => it.author).sorted()
+        == ["bo", "cy", "di"]
+    })
+  })
+}
+
+test "a reply is saved once, even if the server crashes or its disk fails" with scenarios {
+  play(() => {
+    Leak { id, ann, bo, .. } = start_leak()
+    same_call = bo.with_header("idempotency-key", "first-reply")
+    _ = simulate(() => same_call.post_call(Server.replies.add(id, "It's wet.")))
+    same_call.send(Server.replies.add(id, "It's wet."))
+    expect ann.send(Server.threads.one(id)).replies.size == 1
+  })
+}
