@@ -4,6 +4,8 @@ import ./places { Place }
 pub table Shade | label: Str {
   origin        | "Sender"
   reached       | "Reached"
+  affected      | "Affected"
+  unaffected    | "Not affected"
   vacant        | "Vacant"
   plain         | "Not reached"
 }

@@ -84,6 +84,12 @@ button.gap:hover { background: #ffffff33 }
 .shade-origin { --glass: #fff; --ink: #2f2520; outline: 2px solid #2f2520; outline-offset: -4px }
 .shade-reached { --glass: var(--lamplight) }
 .shade-vacant { --glass: #4d4a55; --ink: var(--lamplight); outline: 2px dashed var(--lamplight); outline-offset: -3px }
+.shade-unaffected { --glass: #c4e6c3 }
+
+/* The stripes and the check mark tell the two answers apart without color. */
+.shade-affected { --glass: repeating-linear-gradient(135deg, #a3121f 0 5px, #c62a35 5px 10px); --ink: #fff }
+.window.shade-affected { outline: 2px solid #fff; outline-offset: -1px }
+.window.shade-unaffected > b::after { content: " ✓" }
 .window.shade-reached { box-shadow: 0 2px 0 #00000038, 0 0 14px #ffd66b99 }
 
 .legend { display: flex; flex-wrap: wrap; justify-content: center; gap: .4rem 1rem; margin: 0; padding: 0; font-size: .8rem }

@@ -53,3 +53,6 @@
 .bubble { flex: 1; min-width: 0; padding: .6rem .85rem; border: 1px solid var(--border); border-radius: .2rem .8rem .8rem }
 .mine > .bubble { background: var(--paper) }
 .byline { display: flex; flex-wrap: wrap; align-items: center; gap: 0 .5rem; margin-bottom: .15rem; overflow-wrap: anywhere }
+
+.ticks { display: flex; flex-wrap: wrap; align-items: center; gap: .5rem 1.25rem; padding: .8rem 1rem; border: 1px solid #e2b43c; border-radius: .8rem; background: #ffd66b2e }
+.ticks > b { flex: 1 0 11rem }

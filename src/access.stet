@@ -52,3 +52,22 @@ fn may_read(user: User, note: Note) -> Bool {
 pub fn Thread.open<T: Copy + Owned>(self, stored: Private<T>) -> T {
   copy (stored.read(@reader) else panic("that belongs to another note"))
 }
+
+pub type Action = reply | tick
+
+// Returns why a reader of this thread may not do that, or none if they may. The page is sent these
+// answers too, so it offers only what the server would allow.
+pub fn refusal(db: State, user: User, thread: Thread, action: Action) -> Literal? {
+  home_then = thread.note.audience.recipients.get(user.id)
+  match action {
+    :tick if home_then is none => "Only those who got this note can say whether they're affected."
+    :tick if home_then != db.homes.get(user.id) => "You've moved since this note was sent."
+    :reply | :tick => none
+  }
+}
+
+pub fn permit(db: State, user: User, id: Str, action: Action) {
+  if refusal(db, user, thread(db, user, id), action) is some(reason) {
+    fail calls.forbidden(reason)
+  }
+}

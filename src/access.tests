@@ -8,6 +8,7 @@ import ./notes { note_to }
 import ./people { id_of, invited }
 import ./residents { resident }
 import ./replies
+import ./answers
 
 // This fails if a user can see or change what's another's, or use what's only for staff. It finds
 // each export by itself, so keep it when you replace the example. If the app is meant to share
@@ -45,8 +46,8 @@ fn play_in_building(scene: fn()) {
   })
 }
 
-// This is called for each of two users, on one server. Each has a floor of their own, and has sent
-// a note to the leaver, who lives next door.
+// This is called for each of two users, on one server. Each has a floor of their own, and has
+// swapped notes with the leaver, who lives next door.
 fn set_up_users(name: Str) -> Customer {
   (signed_out, admin) = (joined("old-{name}"), signed_in("admin"))
   expect signed_out.post("/_calls/sign_out", "").status() == 204
@@ -55,6 +56,9 @@ fn set_up_users(name: Str) -> Customer {
   (user, leaver) = (resident(name, home), resident("left-{name}", next_door))
   id = user.send(note_to(["left-{name}"], :floor, "A note from {name}"))
   user.send(Server.replies.add(id, "A reply from {name}"))
+  user.send(
+    Server.answers.tick(leaver.send(note_to([name], :floor, "A note for {name}")), :affected)
+  )
 
   Customer {
     people: [user],

@@ -1,8 +1,9 @@
 // The diagram of a note that has been sent.
 import server/backend { User }
-import ../share/windows { Window }
+import ../share/windows { Shade, Window }
 import ./access { Thread }
-import ./rows { Apartment }
+import ./answers
+import ./rows { Answer, Apartment }
 import ./state { State }
 
 // The sender's apartment and the reached ones are drawn as they were when the note was sent. The
@@ -31,7 +32,20 @@ fn reached_window(db: State, thread: Thread, id: Str, apartment: Apartment) -> W
   Window {
     name: apartment.name,
     place: apartment.place,
-    shade: if user_ids.is_empty() { :vacant } else { :reached },
+    shade: shade(user_ids.map(user_id => answers.given_by(db, thread, user_id))),
     residents: user_ids.map(user_id => Text(db.name_of(user_id))).sorted(),
   }
+}
+
+// `ticks` has an item for each recipient in one apartment. One of them may have noticed what
+// another hasn't, so "affected" wins.
+fn shade(ticks: [Answer?]) -> Shade {
+  claim (result is :affected) == any tick in ticks { tick is some(:affected) }
+  claim if result is :unaffected {
+    any tick in ticks { tick is some(:unaffected) }
+  }
+
+  if ticks.has(some(:affected)) { return :affected }
+  if ticks.has(some(:unaffected)) { return :unaffected }
+  if ticks.is_empty() { :vacant } else { :reached }
 }

@@ -17,7 +17,7 @@ pub data ShownReply {
 }
 
 export mutation add(user: User, edit db: State, edit tx: Tx, id: Text, text: ReplyText) {
-  _ = access.thread(db, user, id)
+  access.permit(db, user, id, :reply)
   reply = Reply { author_id: user.id, sent: tx.now, text: Private(id, text) }
   db.replies.insert((id, db.replies.count_under(id) + 1), reply)
 }

@@ -65,3 +65,11 @@ pub fn replies_are_from_readers(before: State, after: State, tx: Tx) -> Bool {
 pub fn replies_keep_their_words(before: State, after: State) -> Bool {
   after.replies.all_old_rows(before.replies, _ => false)
 }
+
+pub fn answers_are_from_recipients(before: State, after: State, tx: Tx) -> Bool {
+  after.answers.all_changes(before.answers, ((note_id, user_id), _, _) => {
+    note = before.notes.get(note_id) else return false
+    home_id = note.audience.recipients.get(user_id) else return false
+    user_id == tx.user_id and before.homes.get(user_id) == home_id
+  })
+}

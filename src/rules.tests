@@ -6,7 +6,7 @@ import ./roles { Role }
 import ./rows { Apartment, Message, Note, Reply, Route }
 
 // Ann lives in 2A, Bo is beside her in 2B, and Cy is diagonally below her in 1B. 1A is vacant. Ann
-// has sent one note, and Bo has replied.
+// has sent one note, and Bo has replied. Di got it too, and has since moved out.
 fn sample_state() -> State {
   var sample = State {}
   for (name, floor, position) in [("2A", 2, 1), ("2B", 2, 2), ("1A", 1, 1), ("1B", 1, 2)] {
@@ -17,7 +17,9 @@ fn sample_state() -> State {
     sample.homes.insert(user_id, home)
   }
 
+  sample.homes.insert("di", "2B")
   sample.notes.insert("first", anns_note(sample))
+  sample.homes.remove("di")
   sample.replies.insert(("first", 1), reply_by("bo"))
   sample
 }
@@ -103,4 +105,12 @@ test "only a note's readers reply, each in their own name" {
 
 test "a reply is never reworded" {
   expect not is_allowed(each("bo", "sue"), db => db.replies.put(("first", 1), reply_by("bo", "No")))
+}
+
+test "only a recipient ticks, for themselves, while they live there" {
+  tick = Private("first", rows.Answer.affected)
+  expect is_allowed("bo", db => db.answers.put(("first", "bo"), tick))
+  other = each("ann", "cy", "di", "sue")
+  expect not is_allowed(other, db => db.answers.put(("first", "bo"), tick))
+  expect not is_allowed(other, db => db.answers.put(("first", other), tick))
 }

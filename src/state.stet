@@ -2,10 +2,11 @@
 // synced to a log on disk before the reply is sent.
 import unicode
 import server/members
+import server/private_rows { Private }
 import server/saved_state
 import server/store
 import ./roles { Role }
-import ./rows { Apartment, Note, Reply, UserName }
+import ./rows { Answer, Apartment, Note, Reply, UserName }
 import ./rules
 
 pub data ApartmentIndexes { place: store.Index<(Int, Int)>, name: store.Index<Text> }
@@ -43,6 +44,9 @@ pub type State {
 
   // By note id, and then by a number that counts from 1 in each thread.
   pub replies: store.Table<(Text, Int), Reply> = store.Table(),
+
+  // By note id and user id.
+  pub answers: store.Table<(Text, Text), Private<Answer>> = store.Table(),
 }
 
 pub State is store.Tables
@@ -75,7 +79,7 @@ pub State is saved_state.Stored {
   // nothing is saved.
   fn rules(before: State, after: State, edit tx: saved_state.Tx) {
     // A new table won't compile until it's listed here. Give it a rule too.
-    State { names: _, apartments: _, homes: _, notes: _, replies: _ } = after
+    State { names: _, apartments: _, homes: _, notes: _, replies: _, answers: _ } = after
 
     kept_names = tx.keeps_rule(
       "only a superintendent sets someone else's name",
@@ -116,6 +120,12 @@ pub State is saved_state.Stored {
     kept_wording =
       tx.keeps_rule("a reply is never reworded", rules.replies_keep_their_words(before, after))
     proved require kept_wording
+
+    kept_answers = tx.keeps_rule(
+      "only a recipient ticks, for themselves, while they live there",
+      rules.answers_are_from_recipients(before, after, tx),
+    )
+    proved require kept_answers
   }
 
   fn invariants(before: State, after: State, edit checks: saved_state.Checks) {

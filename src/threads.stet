@@ -3,13 +3,14 @@ import server/backend { User }
 import ../share/reach { Reach }
 import ../share/topics { Topic }
 import ../share/windows { Window }
-import ./access
+import ./access { Action, Thread }
+import ./answers
 import ./diagram
 import ./replies { ShownReply }
-import ./rows { Message, Note }
+import ./rows { Answer, Message, Note }
 import ./state { State }
 
-pub data Recipient { key id: Text, name: Text, apartment: Text }
+pub data Recipient { key id: Text, name: Text, apartment: Text, answer: Answer? }
 
 pub data ShownNote {
   id: Text,
@@ -22,6 +23,8 @@ pub data ShownNote {
   recipients: List<Recipient>,
   windows: List<Window>,
   replies: List<ShownReply>,
+  my_answer: Answer?,
+  allowed: List<Action>,
 }
 
 export query one(user: User, db: State, id: Text) -> ShownNote {
@@ -35,17 +38,21 @@ export query one(user: User, db: State, id: Text) -> ShownNote {
     apartment: route.origin.name,
     reach: route.reach,
     message: thread.open(message),
-    recipients: recipients(db, thread.note),
+    recipients: recipients(db, thread),
     windows: diagram.windows(db, user, thread),
     replies: replies.shown(db, user, thread),
+    my_answer: answers.given_by(db, thread, user.id),
+    allowed: Action.all.filter(action => access.refusal(db, user, thread, action) is none),
   }
 }
 
 // They're in the diagram's order, from the top floor down.
-fn recipients(db: State, note: Note) -> List<Recipient> {
-  var placed = note.audience.recipients.map((id, _) => {
-    home = note.audience.home_of(id) else panic("a recipient's home was reached")
-    (home.place, Recipient { id, name: db.name_of(id), apartment: home.name })
+fn recipients(db: State, thread: Thread) -> List<Recipient> {
+  audience = thread.note.audience
+  var placed = audience.recipients.map((id, _) => {
+    home = audience.home_of(id) else panic("a recipient's home was reached")
+    answer = answers.given_by(db, thread, id)
+    (home.place, Recipient { id, name: db.name_of(id), apartment: home.name, answer })
   })
 
   placed.sort_by(((place, person)) => (-place.floor, place.position, person.name[..]))

@@ -6,16 +6,21 @@ import ./conversation { Conversation }
 import ./diagram { Diagram }
 import ./layout { Shell }
 import ./symbols { TopicIcon }
+import ./ticks { Ticks }
 
 view NoteScreen(id: Text) at "/notes/{id}" in Shell {
   live note = await Server.threads.one(id)
 
   <title>{@note.message.title}</title>
   <div class="beside-diagram">
-    <div class="stack"><Letter note={@note}/></div>
+    <div class="stack">
+      <Letter note={@note}/>
+      if @note.allowed.has(:tick) { <Ticks note={@note}/> }
+    </div>
     <aside class="panel">
       <h2>"Who got it"</h2>
       <Diagram shown={@note.windows} label="The apartments that got this note"/>
+      <Tally note={@note}/>
       <RecipientList recipients={@note.recipients}/>
       <small class="muted">"Only they, the sender and the superintendent can read this."</small>
     </aside>
@@ -39,12 +44,26 @@ view Letter(note: ShownNote) {
   </article>
 }
 
+view Tally(note: ShownNote) {
+  live shades = note.windows.map(window => window.shade)
+
+  <dl class="tally">
+    <div><dt>"Homes affected"</dt><dd>"{@shades.count(it => it is :affected)}"</dd></div>
+    <div><dt>"Not affected"</dt><dd>"{@shades.count(it => it is :unaffected)}"</dd></div>
+    <div><dt>"Yet to say"</dt><dd>"{@shades.count(it => it is :reached)}"</dd></div>
+  </dl>
+}
+
 view RecipientList(recipients: List<Recipient>) {
   <ul class="list recipients" aria-label="Recipients">
     for recipient in recipients {
       <li>
         <Avatar name={recipient.name}/>
         <p>{recipient.name} <span class="muted">" in {recipient.apartment}"</span></p>
+        if recipient.answer is some(:affected) { <span class="badge danger">"Affected"</span> }
+        if recipient.answer is some(:unaffected) {
+          <span class="badge success">"Not affected"</span>
+        }
       </li>
     }
   </ul>

@@ -1,0 +1,21 @@
+// Each recipient's tick, which says whether they're affected.
+import server/backend { User }
+import server/private_rows { Private }
+import ./access { Thread }
+import ./state { State }
+import ./rows
+
+pub type Answer = rows.Answer
+
+// None takes the tick back.
+export mutation tick(user: User, edit db: State, id: Text, answer: Answer?) {
+  access.permit(db, user, id, :tick)
+  match answer {
+    some(given) => db.answers.put((id, user.id), Private(id, given))
+    none => db.answers.remove((id, user.id))
+  }
+}
+
+pub fn given_by(db: State, thread: Thread, user_id: Str) -> Answer? {
+  thread.open(try db.answers.get((thread.id, user_id)))
+}

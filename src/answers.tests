@@ -1,0 +1,57 @@
+import test_tabs { css }
+import server/scenarios { becomes_true, wait }
+import ./diagram { shaded }
+import ./main { play }
+import ./residents { move }
+import ./threads { Leak, start_leak }
+
+test "a tick shades the apartment on everyone's diagram" with scenarios, test_tabs {
+  play(() => {
+    Leak { id, ann, bo, cy, di, .. } = start_leak()
+    (sender, tab) = (ann.open_tab("/notes/{id}"), bo.open_tab("/notes/{id}"))
+    expect sender.texts(css(".tally dd")) == ["0", "0", "2"]
+
+    // Bo and Cy share 2C, and disagree.
+    tab.click("I'm affected")
+    cy.send(Server.answers.tick(id, :unaffected))
+    di.send(Server.answers.tick(id, :unaffected))
+    expect becomes_true(15s, () => shaded(sender, :unaffected) == ["1C"])
+    expect shaded(sender, :affected) == ["2C"]
+    expect sender.texts(css(".tally dd")) == ["1", "1", "0"]
+    expect sender.texts(css(".recipients .badge")) == ["Affected", "Not affected", "Not affected"]
+
+    tab.click("I'm not affected")
+    expect not tab.is_checked("I'm affected") and shaded(tab, :unaffected) == ["2C", "1C"]
+
+    cy.send(Server.answers.tick(id, none))
+    tab.click("I'm not affected")
+    expect shaded(tab, :reached) == ["2C"] and tab.texts(css(".tally dd")) == ["0", "1", "1"]
+  })
+}
+
+test "only a recipient who still lives there can tick" with scenarios, test_tabs {
+  play(() => {
+    Leak { id, admin, ann, di, outsider, .. } = start_leak()
+    move("di", "2C")
+    for client in [admin, ann, di] {
+      tab = client.open_tab("/notes/{id}")
+      expect tab.is_visible("A drip") and not tab.is_visible("I'm affected")
+      expect client.send(Server.answers.tick(id, :affected)) fails e and e.kind is :forbidden
+    }
+
+    expect outsider.send(Server.answers.tick(id, :affected)) fails e and e.kind is :not_found
+  })
+}
+
+test "a tick shows at once, and goes back if it can't be saved" with scenarios, test_tabs {
+  play(() => {
+    Leak { id, bo, .. } = start_leak()
+    tab = bo.open_tab("/notes/{id}")
+    tab.set_network(:offline)
+    tab.click("I'm affected")
+    expect tab.is_checked("I'm affected")
+    wait(1m)
+    expect not tab.is_checked("I'm affected")
+    expect tab.has_text(css("body"), "The server can't be reached")
+  })
+}
