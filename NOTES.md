@@ -36,7 +36,8 @@
 
 - Only the sender, a superintendent, and the people who lived in the reached apartments when a note was sent can read it, its replies or its ticks.
 - Only those who can read a note reply to it, and only in their own name.
-- Only a recipient ticks whether they're affected, and only for themselves.
+- Only a recipient ticks whether they're affected, only for themselves, and only while they live where they got the note.
+- Only its sender or a superintendent settles or reopens a note. A settled note takes no replies or ticks.
 - An apartment is shaded exactly when someone who got the note there has ticked that they're affected.
 
 ## Other rules that a user would notice

@@ -53,16 +53,20 @@ pub fn Thread.open<T: Copy + Owned>(self, stored: Private<T>) -> T {
   copy (stored.read(@reader) else panic("that belongs to another note"))
 }
 
-pub type Action = reply | tick
+pub type Action = reply | tick | settle
 
 // Returns why a reader of this thread may not do that, or none if they may. The page is sent these
 // answers too, so it offers only what the server would allow.
 pub fn refusal(db: State, user: User, thread: Thread, action: Action) -> Literal? {
   home_then = thread.note.audience.recipients.get(user.id)
+  is_in_charge = thread.note.sender_id == user.id or roles.is_superintendent(user.role)
   match action {
     :tick if home_then is none => "Only those who got this note can say whether they're affected."
     :tick if home_then != db.homes.get(user.id) => "You've moved since this note was sent."
-    :reply | :tick => none
+    :reply | :tick if db.settled.has(thread.id) =>
+      "This note has been settled, so its thread is closed."
+    :settle if not is_in_charge => "Only its sender or the superintendent can settle a note."
+    :reply | :tick | :settle => none
   }
 }
 

@@ -58,7 +58,7 @@ pub fn replies_are_from_readers(before: State, after: State, tx: Tx) -> Bool {
     is_reader = note.sender_id == tx.user_id
       or note.audience.recipients.has(tx.user_id)
       or is_superintendent(tx.role)
-    is_reader and reply.author_id == tx.user_id
+    is_reader and reply.author_id == tx.user_id and not before.settled.has(note_id)
   })
 }
 
@@ -70,6 +70,14 @@ pub fn answers_are_from_recipients(before: State, after: State, tx: Tx) -> Bool 
   after.answers.all_changes(before.answers, ((note_id, user_id), _, _) => {
     note = before.notes.get(note_id) else return false
     home_id = note.audience.recipients.get(user_id) else return false
-    user_id == tx.user_id and before.homes.get(user_id) == home_id
+    user_id == tx.user_id
+      and before.homes.get(user_id) == home_id
+      and not before.settled.has(note_id)
+  })
+}
+
+pub fn senders_settle(before: State, after: State, tx: Tx) -> Bool {
+  after.settled.all_changes(before.settled, (note_id, _, _) => {
+    before.notes.get(note_id)?.sender_id == tx.user_id or is_superintendent(tx.role)
   })
 }

@@ -6,7 +6,8 @@ import ./roles { Role }
 import ./rows { Apartment, Message, Note, Reply, Route }
 
 // Ann lives in 2A, Bo is beside her in 2B, and Cy is diagonally below her in 1B. 1A is vacant. Ann
-// has sent one note, and Bo has replied. Di got it too, and has since moved out.
+// has sent one note, and Bo has replied. Di got it too, and has since moved out. Another note of
+// hers is settled.
 fn sample_state() -> State {
   var sample = State {}
   for (name, floor, position) in [("2A", 2, 1), ("2B", 2, 2), ("1A", 1, 1), ("1B", 1, 2)] {
@@ -21,6 +22,8 @@ fn sample_state() -> State {
   sample.notes.insert("first", anns_note(sample))
   sample.homes.remove("di")
   sample.replies.insert(("first", 1), reply_by("bo"))
+  sample.notes.insert("settled", anns_note(sample))
+  sample.settled.insert("settled", Moment.epoch())
   sample
 }
 
@@ -95,22 +98,32 @@ test "a note's words and audience never change" {
   expect not is_allowed(each("ann", "sue"), db => db.notes.remove("first"))
 }
 
-test "only a note's readers reply, each in their own name" {
+test "only an open note's readers reply, each in their own name" {
   reader = each("ann", "bo", "sue")
   expect is_allowed(reader, db => db.replies.put(("first", 2), reply_by(reader)))
   expect not is_allowed("cy", db => db.replies.put(("first", 2), reply_by("cy")))
   expect not is_allowed("sue", db => db.replies.put(("first", 2), reply_by("bo")))
-  expect not is_allowed("sue", db => db.replies.put(("missing", 1), reply_by("sue")))
+  expect not is_allowed(
+    "sue",
+    db => db.replies.put((each("missing", "settled"), 1), reply_by("sue")),
+  )
 }
 
 test "a reply is never reworded" {
   expect not is_allowed(each("bo", "sue"), db => db.replies.put(("first", 1), reply_by("bo", "No")))
 }
 
-test "only a recipient ticks, for themselves, while they live there" {
+test "only an open note's recipients tick, each for their own home" {
   tick = Private("first", rows.Answer.affected)
   expect is_allowed("bo", db => db.answers.put(("first", "bo"), tick))
+  expect not is_allowed("bo", db => db.answers.put(("settled", "bo"), tick))
   other = each("ann", "cy", "di", "sue")
   expect not is_allowed(other, db => db.answers.put(("first", "bo"), tick))
   expect not is_allowed(other, db => db.answers.put(("first", other), tick))
+}
+
+test "only its sender or a superintendent settles or reopens a note" {
+  expect is_allowed(each("ann", "sue"), db => db.settled.put("first", Moment.epoch()))
+  expect not is_allowed("bo", db => db.settled.put("first", Moment.epoch()))
+  expect not is_allowed("bo", db => db.settled.remove("settled"))
 }

@@ -47,6 +47,9 @@ pub type State {
 
   // By note id and user id.
   pub answers: store.Table<(Text, Text), Private<Answer>> = store.Table(),
+
+  // When each settled note was settled, by note id.
+  pub settled: store.Table<Text, Moment> = store.Table(),
 }
 
 pub State is store.Tables
@@ -79,7 +82,8 @@ pub State is saved_state.Stored {
   // nothing is saved.
   fn rules(before: State, after: State, edit tx: saved_state.Tx) {
     // A new table won't compile until it's listed here. Give it a rule too.
-    State { names: _, apartments: _, homes: _, notes: _, replies: _, answers: _ } = after
+    State { names: _, apartments: _, homes: _, notes: _, replies: _, answers: _, settled: _ } =
+      after
 
     kept_names = tx.keeps_rule(
       "only a superintendent sets someone else's name",
@@ -112,7 +116,7 @@ pub State is saved_state.Stored {
     proved require kept_notes
 
     kept_replies = tx.keeps_rule(
-      "only a note's readers reply, each in their own name",
+      "only an open note's readers reply, each in their own name",
       rules.replies_are_from_readers(before, after, tx),
     )
     proved require kept_replies
@@ -122,10 +126,16 @@ pub State is saved_state.Stored {
     proved require kept_wording
 
     kept_answers = tx.keeps_rule(
-      "only a recipient ticks, for themselves, while they live there",
+      "only an open note's recipients tick, each for their own home",
       rules.answers_are_from_recipients(before, after, tx),
     )
     proved require kept_answers
+
+    kept_settling = tx.keeps_rule(
+      "only its sender or a superintendent settles or reopens a note",
+      rules.senders_settle(before, after, tx),
+    )
+    proved require kept_settling
   }
 
   fn invariants(before: State, after: State, edit checks: saved_state.Checks) {

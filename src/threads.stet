@@ -1,5 +1,5 @@
-// Reading one note.
-import server/backend { User }
+// Reading one note, and settling it.
+import server/backend { Tx, User }
 import ../share/reach { Reach }
 import ../share/topics { Topic }
 import ../share/windows { Window }
@@ -24,6 +24,7 @@ pub data ShownNote {
   windows: List<Window>,
   replies: List<ShownReply>,
   my_answer: Answer?,
+  settled: Moment?,
   allowed: List<Action>,
 }
 
@@ -42,7 +43,17 @@ export query one(user: User, db: State, id: Text) -> ShownNote {
     windows: diagram.windows(db, user, thread),
     replies: replies.shown(db, user, thread),
     my_answer: answers.given_by(db, thread, user.id),
+    settled: db.settled.get(id),
     allowed: Action.all.filter(action => access.refusal(db, user, thread, action) is none),
+  }
+}
+
+export mutation set_settled(user: User, edit db: State, edit tx: Tx, id: Text, is_settled: Bool) {
+  access.permit(db, user, id, :settle)
+  if not is_settled {
+    db.settled.remove(id)
+  } else if not db.settled.has(id) {
+    db.settled.insert(id, tx.now)
   }
 }
 

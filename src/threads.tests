@@ -1,5 +1,7 @@
-import server/scenarios { TestClient }
+import test_tabs { css }
+import server/scenarios { TestClient, becomes_true, wait }
 import ./building { lay_out }
+import ./main { play }
 import ./notes { note_to }
 import ./residents { resident }
 
@@ -20,4 +22,39 @@ pub fn start_leak() -> Leak {
   (bo, cy, di) = (resident("bo", "2C"), resident("cy", "2C"), resident("di", "1C"))
   id = ann.send(note_to(["bo", "cy", "di"], :below))
   Leak { id, admin, ann, bo, cy, di, outsider }
+}
+
+test "a settled note takes no replies or ticks until it's reopened" with scenarios, test_tabs {
+  play(() => {
+    Leak { id, admin, ann, bo, .. } = start_leak()
+    ann.open_tab("/notes/{id}").click("Mark as settled")
+    tab = bo.open_tab("/notes/{id}")
+    expect tab.is_visible("This was settled on Mar 1, 2027, so its thread is closed.")
+    for control in ["Reply", "I'm affected", "Reopen"] { expect not tab.is_visible(control) }
+    for call in [
+      Server.replies.add(id, "Wait"),
+      Server.answers.tick(id, :affected),
+      Server.threads.set_settled(id, false),
+    ] {
+      expect bo.send(call) fails e and e.kind is :forbidden
+    }
+
+    admin.open_tab("/notes/{id}").click("Reopen")
+    expect becomes_true(15s, () => tab.is_visible("Reply") and tab.is_visible("I'm affected"))
+  })
+}
+
+test "someone whose reply arrives just after the note is settled is told so"
+    with scenarios, test_tabs {
+  play(() => {
+    Leak { id, ann, bo, .. } = start_leak()
+    tab = bo.open_tab("/notes/{id}")
+    tab.type("Your reply", "It's still dripping.")
+    tab.set_network(:late_request(2s))
+    tab.click("Reply")
+    ann.send(Server.threads.set_settled(id, true))
+    wait(10s)
+    expect tab.has_text(css("body"), "This note has been settled, so its thread is closed.")
+    expect ann.send(Server.threads.one(id)).replies.is_empty()
+  })
 }

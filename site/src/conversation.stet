@@ -16,7 +16,7 @@ pub view Conversation(note: ShownNote) {
     <ol class="replies" aria-label="Replies" aria-live="polite">
       for reply in note.replies { <ReplyRow reply={reply}/> }
     </ol>
-    <ReplyForm id={note.id}/>
+    if note.allowed.has(:reply) { <ReplyForm id={note.id}/> }
   </div>
 }
 

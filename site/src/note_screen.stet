@@ -1,5 +1,6 @@
 // One note, with its diagram and its thread.
 import avatar { Avatar }
+import locale
 import widgets/relative_time { RelativeTime }
 import ../../src/threads { Recipient, ShownNote }
 import ./conversation { Conversation }
@@ -15,6 +16,11 @@ view NoteScreen(id: Text) at "/notes/{id}" in Shell {
   <div class="beside-diagram">
     <div class="stack">
       <Letter note={@note}/>
+      if @note.settled is some(settled) {
+        <p class="alert success">
+          "This was settled on {locale.moment_date(settled)}, so its thread is closed."
+        </p>
+      }
       if @note.allowed.has(:tick) { <Ticks note={@note}/> }
     </div>
     <aside class="panel">
@@ -38,10 +44,19 @@ view Letter(note: ShownNote) {
           "{note.reach.label} · " <RelativeTime at={note.sent} is_past={true}/>
         </small>
       </p>
+      if note.allowed.has(:settle) {
+        <SettleButton id={note.id} is_settled={note.settled is not none}/>
+      }
     </header>
     <h1>{note.message.title}</h1>
     if not note.message.body.is_blank() { <p class="written">{note.message.body.trim()}</p> }
   </article>
+}
+
+view SettleButton(id: Text, is_settled: Bool) {
+  <button class="small" on.click={await Server.threads.set_settled(id, not is_settled)}>
+    if is_settled { "Reopen" } else { "Mark as settled" }
+  </button>
 }
 
 view Tally(note: ShownNote) {
