@@ -43,6 +43,17 @@ pub fn thread(db: State, user: User, id: Str) -> Thread {
   fail calls.not_found("That note doesn't exist, or wasn't sent to you.")
 }
 
+// Returns every thread that the user may read, oldest first.
+pub fn threads(db: State, user: User) -> List<Thread> {
+  ids = if roles.is_superintendent(user.role) {
+    db.notes.all().keys()
+  } else {
+    db.notes.all_with_key(it => it.reader, user.id).keys()
+  }
+
+  ids.map(id => thread(db, user, id))
+}
+
 fn may_read(user: User, note: Note) -> Bool {
   note.sender_id == user.id
     or note.audience.recipients.has(user.id)

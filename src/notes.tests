@@ -47,7 +47,7 @@ test "each reach is read by its sender, its recipients and the superintendent, a
       expect audience_of(admin, id) == audience_of(ann, id)
       for i, name in names {
         if reached.has(name) {
-          expect neighbors[i].send(Server.threads.one(id)).message.title == "A drip"
+          expect neighbors[i].send(Server.threads.one(id)).letter.message.title == "A drip"
         } else {
           expect is_hidden_from(neighbors[i], id)
         }

@@ -4,6 +4,7 @@ import server/http
 import ./account
 import ./account_mail
 import ./answers
+import ./board
 import ./building
 import ./notes
 import ./people
@@ -24,6 +25,7 @@ pub fn config() -> http.Config {
 pub fn add(edit router: backend.Router) {
   account.add_routes(edit router)
   answers.add_routes(edit router)
+  board.add_routes(edit router)
   building.add_routes(edit router)
   notes.add_routes(edit router)
   people.add_routes(edit router)

@@ -1,6 +1,5 @@
 // Reading one note, and settling it.
 import server/backend { Tx, User }
-import ../share/reach { Reach }
 import ../share/topics { Topic }
 import ../share/windows { Window }
 import ./access { Action, Thread }
@@ -12,14 +11,12 @@ import ./state { State }
 
 pub data Recipient { key id: Text, name: Text, apartment: Text, answer: Answer? }
 
+// A note as it was written, without its thread.
+pub data Letter { from: Text, to: Text, sent: Moment, topic: Topic, message: Message }
+
 pub data ShownNote {
   id: Text,
-  sender: Text,
-  sent: Moment,
-  topic: Topic,
-  apartment: Text,
-  reach: Reach,
-  message: Message,
+  letter: Letter,
   recipients: List<Recipient>,
   windows: List<Window>,
   replies: List<ShownReply>,
@@ -30,15 +27,9 @@ pub data ShownNote {
 
 export query one(user: User, db: State, id: Text) -> ShownNote {
   thread = access.thread(db, user, id)
-  Note { sender_id, sent, topic, route, message, .. } = thread.note
   ShownNote {
     id,
-    sender: db.name_of(sender_id),
-    sent,
-    topic,
-    apartment: route.origin.name,
-    reach: route.reach,
-    message: thread.open(message),
+    letter: letter(db, thread),
     recipients: recipients(db, thread),
     windows: diagram.windows(db, user, thread),
     replies: replies.shown(db, user, thread),
@@ -55,6 +46,12 @@ export mutation set_settled(user: User, edit db: State, edit tx: Tx, id: Text, i
   } else if not db.settled.has(id) {
     db.settled.insert(id, tx.now)
   }
+}
+
+pub fn letter(db: State, thread: Thread) -> Letter {
+  Note { sender_id, sent, topic, route, message, .. } = thread.note
+  from: Text = "{db.name_of(sender_id)} in {route.origin.name}"
+  Letter { from, to: route.reach.label, sent, topic, message: thread.open(message) }
 }
 
 // They're in the diagram's order, from the top floor down.

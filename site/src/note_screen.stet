@@ -12,7 +12,7 @@ import ./ticks { Ticks }
 view NoteScreen(id: Text) at "/notes/{id}" in Shell {
   live note = await Server.threads.one(id)
 
-  <title>{@note.message.title}</title>
+  <title>{@note.letter.message.title}</title>
   <div class="beside-diagram">
     <div class="stack">
       <Letter note={@note}/>
@@ -35,21 +35,23 @@ view NoteScreen(id: Text) at "/notes/{id}" in Shell {
 }
 
 view Letter(note: ShownNote) {
+  live letter = note.letter
+
   <article class="letter">
     <header>
-      <TopicIcon topic={note.topic}/>
+      <TopicIcon topic={@letter.topic}/>
       <p>
-        <b>"{note.sender} in {note.apartment}"</b>
+        <b>{@letter.from}</b>
         <small class="muted">
-          "{note.reach.label} · " <RelativeTime at={note.sent} is_past={true}/>
+          "{@letter.to} · " <RelativeTime at={@letter.sent} is_past={true}/>
         </small>
       </p>
       if note.allowed.has(:settle) {
         <SettleButton id={note.id} is_settled={note.settled is not none}/>
       }
     </header>
-    <h1>{note.message.title}</h1>
-    if not note.message.body.is_blank() { <p class="written">{note.message.body.trim()}</p> }
+    <h1>{@letter.message.title}</h1>
+    if not @letter.message.body.is_blank() { <p class="written">{@letter.message.body.trim()}</p> }
   </article>
 }
 

@@ -1,0 +1,58 @@
+// The list of the notes that someone may read.
+import text_search
+import server/backend { User }
+import ./access { Thread }
+import ./diagram
+import ./state { State }
+import ./threads { Letter }
+
+pub type Folder = open | sent | settled
+
+pub data ListedNote { key id: Text, letter: Letter, reply_count: Int, affected_homes: Int }
+
+// `page` counts from 1, and is the nearest one that there is to the page that was asked for.
+pub data Board { notes: List<ListedNote>, page: Size, page_count: Size }
+
+const page_size = 20
+
+// The note that was sent or replied to most recently comes first.
+export query list(user: User, db: State, folder: Folder, search: Text, page: Int) -> Board {
+  var found = access.threads(db, user)
+  found.retain(thread => is_in(folder, db, user, thread) and matches(db, thread, search))
+  found.sort_by(thread => last_activity(db, thread))
+  found.reverse()
+
+  page_count = max(1, found.size.ceil_div(page_size))
+  number = page.clamp(1, page_count)
+  on_page = found[(number - 1) * page_size..min(number * page_size, found.size)]
+  Board { notes: on_page.map(thread => listed(db, user, thread)), page: number, page_count }
+}
+
+fn is_in(folder: Folder, db: State, user: User, thread: Thread) -> Bool {
+  match folder {
+    :open => not db.settled.has(thread.id)
+    :sent => thread.note.sender_id == user.id
+    :settled => db.settled.has(thread.id)
+  }
+}
+
+fn matches(db: State, thread: Thread, search: Str) -> Bool {
+  if search.is_blank() { return true }
+  Letter { from, topic, message, .. } = threads.letter(db, thread)
+  text: Text = "{from} {topic.label} {message.title} {message.body}"
+  search.words().list().all(word => text_search.contains(text, word))
+}
+
+fn last_activity(db: State, thread: Thread) -> Moment {
+  db.replies.get((thread.id, db.replies.count_under(thread.id)))?.sent else thread.note.sent
+}
+
+fn listed(db: State, user: User, thread: Thread) -> ListedNote {
+  drawn = diagram.windows(db, user, thread)
+  ListedNote {
+    id: thread.id,
+    letter: threads.letter(db, thread),
+    reply_count: db.replies.count_under(thread.id),
+    affected_homes: drawn.count(window => window.shade is :affected),
+  }
+}
