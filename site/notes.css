@@ -56,3 +56,20 @@
 
 .ticks { display: flex; flex-wrap: wrap; align-items: center; gap: .5rem 1.25rem; padding: .8rem 1rem; border: 1px solid #e2b43c; border-radius: .8rem; background: #ffd66b2e }
 .ticks > b { flex: 1 0 11rem }
+
+.board-tools { display: flex; flex-wrap: wrap; align-items: center; gap: .75rem 1.5rem }
+.board-tools > [role=tablist] { flex: 3 0 auto }
+.board-tools > input { flex: 1 0 9rem; width: 9rem }
+
+.note-cards { display: grid; grid-template-columns: minmax(0, 1fr); gap: .6rem; margin: 0; padding: 0 }
+.note-cards > li { position: relative; display: flex; gap: .9rem; margin: 0; padding: .9rem 1rem; border: 1px solid var(--border); border-radius: .8rem }
+.note-cards > li:hover { border-color: var(--primary) }
+.note-cards > li > div { flex: 1; min-width: 0; overflow-wrap: anywhere }
+.note-cards h2 { font-size: 1.1rem }
+.note-cards a { color: inherit; text-decoration: none }
+
+/* The headline's link covers its whole card. */
+.note-cards a::after { content: ""; position: absolute; inset: 0 }
+.excerpt { overflow: hidden; text-overflow: ellipsis; white-space: nowrap }
+.badges { display: flex; flex-wrap: wrap; gap: 0 .4rem }
+.badges > * { margin-top: .4rem }

@@ -1,8 +1,11 @@
+import test_tabs { css }
 import server/scenarios { TestClient }
+import ./account { joined, signed_in }
 import ./main { play }
 import ./notes { note_to }
 import ./threads { Leak, start_leak }
 import ./replies
+import ./answers
 
 fn titles(client: TestClient, folder: Folder, search: Str = "", page: Int = 1) -> List<Text> {
   client.send(Server.board.list(folder, search, page)).notes
@@ -34,7 +37,7 @@ test "a search finds a note by its words or its sender, but never someone else's
   })
 }
 
-test "the second page starts where the first one ends" with scenarios {
+test "the second page starts where the first one ends" with scenarios, test_tabs {
   play(() => {
     Leak { ann, .. } = start_leak()
     for number in 1..=21 { _ = ann.send(note_to(["out"], :floor, "{number}")) }
@@ -42,5 +45,43 @@ test "the second page starts where the first one ends" with scenarios {
     expect first.size == 20 and first[0] == "21" and first[19] == "2"
     expect titles(ann, :open, page: 2) == ["1", "A drip"]
     expect titles(ann, :open, page: 1_000_000) == ["1", "A drip"]
+
+    tab = ann.open_tab("/")
+    tab.click("Next page")
+    expect tab.texts(css(".note-cards h2")) == ["1", "A drip"]
+  })
+}
+
+test "a card counts a note's replies, and its affected homes and not people"
+    with scenarios, test_tabs {
+  play(() => {
+    Leak { id, bo, cy, di, .. } = start_leak()
+    for client in [bo, cy, di] { client.send(Server.replies.add(id, "Noted")) }
+    for client in [bo, cy] { client.send(Server.answers.tick(id, :affected)) }
+    di.send(Server.answers.tick(id, :unaffected))
+    _ = bo.send(note_to(["di"], :below, "Piano"))
+
+    tab = bo.open_tab("/")
+    expect tab.is_visible("You're in 2C.")
+    expect tab.texts(css(".window:not(.vacant) > small")) == ["ann", "out", "bo, cy", "di"]
+    expect tab.texts(css(".note-cards h2")) == ["Piano", "A drip"]
+    expect tab.texts(css(".badges > :not(.unread)")) == ["1 home affected", "3 replies"]
+
+    tab.type("Search", "drip")
+    expect tab.texts(css(".note-cards h2")) == ["A drip"]
+    tab.click("Sent by you")
+    expect tab.is_visible("No note in this folder matches.")
+    tab.click("Open")
+    tab.click("A drip")
+    expect tab.address() == "/notes/{id}"
+  })
+}
+
+test "on a new server, each person is told what comes next" with scenarios, test_tabs {
+  play(() => {
+    expect signed_in("admin").open_tab("/").is_visible("Enter the apartments")
+    tab = joined("ann").open_tab("/")
+    expect tab.has_text(css(".alert"), "once the superintendent has given you an apartment")
+    expect not tab.is_visible("Write a note")
   })
 }
