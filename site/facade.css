@@ -32,10 +32,13 @@
   position: relative;
   display: grid;
   grid-auto-flow: column;
-  grid-auto-columns: minmax(2.3rem, var(--window-width, 5.5rem));
+  grid-auto-columns: minmax(2.3rem, 5.5rem);
   gap: .4rem;
   padding: .25rem .55rem;
 }
+
+.long > .floor { gap: .2rem }
+.long .window > b { font-size: .75rem }
 
 .floor-number {
   position: absolute;

@@ -1,11 +1,12 @@
 /* The screens on which notes are listed, written and read. */
 
 /* The diagram is beside the rest on a wide screen. On a phone it comes after the first part. */
-.beside-diagram { display: grid; grid-template-columns: minmax(0, 1fr); gap: 1.5rem 2.5rem; align-items: start }
+.beside-diagram { display: grid; grid-template-columns: minmax(0, 1fr); gap: 1.5rem 2.5rem; align-items: start; max-width: none }
 
 @media (width >= 56rem) {
   .beside-diagram { grid-template-columns: minmax(0, 1.1fr) minmax(0, 1fr); grid-template-rows: auto 1fr }
   .beside-diagram > aside { grid-area: 1 / 2 / span 2 }
+  .beside-diagram > .form-error { grid-column: 2 }
 }
 
 .topic-icon {
@@ -27,11 +28,18 @@
 .topic-other { --tint: #dde5c6 }
 
 .letter { display: grid; gap: .9rem }
+.letter > * { margin: 0 }
 .letter > header { display: flex; align-items: center; gap: .75rem }
 .letter > header > p { display: grid; flex: 1; overflow-wrap: anywhere }
 .letter > .written { font-size: 1.05rem }
 .written { white-space: pre-wrap; overflow-wrap: anywhere }
 
+.tally { display: grid; grid-template-columns: repeat(3, 1fr); gap: .5rem; text-align: center }
+.tally > div { display: flex; flex-direction: column-reverse; justify-content: start; padding: .5rem .25rem; border-radius: .6rem; background: var(--card) }
+.tally dt { font-size: .8rem }
+.tally dd { margin: 0; font-size: 1.4rem; font-weight: 600 }
+
+.recipients > li { align-items: center; min-height: 0; padding-block: .4rem }
 .recipients { max-height: 22rem; overflow-y: auto }
 .recipients p { flex: 1; overflow-wrap: anywhere }
 
@@ -50,19 +58,21 @@
 
 .replies { display: grid; gap: .75rem; margin: 0; padding: 0 }
 .replies > li { display: flex; gap: .6rem; margin: 0 }
-.bubble { flex: 1; min-width: 0; padding: .6rem .85rem; border: 1px solid var(--border); border-radius: .2rem .8rem .8rem }
+.bubble { flex: 1; min-width: 0; padding: .6rem .85rem; border: 1px solid var(--border); border-radius: .2rem .8rem .8rem; background: var(--card) }
 .mine > .bubble { background: var(--paper) }
+.reply-form { display: grid; gap: .6rem; max-width: none }
+.reply-form > button { justify-self: end }
 .byline { display: flex; flex-wrap: wrap; align-items: center; gap: 0 .5rem; margin-bottom: .15rem; overflow-wrap: anywhere }
 
 .ticks { display: flex; flex-wrap: wrap; align-items: center; gap: .5rem 1.25rem; padding: .8rem 1rem; border: 1px solid #e2b43c; border-radius: .8rem; background: #ffd66b2e }
-.ticks > b { flex: 1 0 11rem }
+.ticks > b { flex: 1 0 14rem }
 
 .board-tools { display: flex; flex-wrap: wrap; align-items: center; gap: .75rem 1.5rem }
 .board-tools > [role=tablist] { flex: 3 0 auto }
 .board-tools > input { flex: 1 0 9rem; width: 9rem }
 
 .note-cards { display: grid; grid-template-columns: minmax(0, 1fr); gap: .6rem; margin: 0; padding: 0 }
-.note-cards > li { position: relative; display: flex; gap: .9rem; margin: 0; padding: .9rem 1rem; border: 1px solid var(--border); border-radius: .8rem }
+.note-cards > li { position: relative; display: flex; gap: .9rem; margin: 0; padding: .9rem 1rem; border: 1px solid var(--border); border-radius: .8rem; background: var(--card) }
 .note-cards > li:hover { border-color: var(--primary) }
 .note-cards > li > div { flex: 1; min-width: 0; overflow-wrap: anywhere }
 .note-cards h2 { font-size: 1.1rem }
@@ -70,6 +80,6 @@
 
 /* The headline's link covers its whole card. */
 .note-cards a::after { content: ""; position: absolute; inset: 0 }
-.excerpt { overflow: hidden; text-overflow: ellipsis; white-space: nowrap }
+.excerpt { margin-block: .15rem; overflow: hidden; text-overflow: ellipsis; white-space: nowrap }
 .badges { display: flex; flex-wrap: wrap; gap: 0 .4rem }
 .badges > * { margin-top: .4rem }

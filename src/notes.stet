@@ -28,9 +28,7 @@ export mutation send(
     message: "The people who would get this have changed. Check the diagram, and send it again.",
   )
 
-  if audience.recipients.is_empty() {
-    fail calls.invalid("Nobody lives within that reach. Choose another.")
-  }
+  if audience.recipients.is_empty() { fail calls.invalid("Nobody lives within that reach.") }
 
   id = tx.new_id()
   db.notes.insert(id, Note {

@@ -116,12 +116,12 @@ test "the diagram shows who will get a note, and they're the ones who do"
       == ["3 people", "3 people", "1 person", "0 people", "1 person"]
     expect shaded(tab, :origin) == ["2C"]
     expect shaded(tab, :reached) == ["3C", "2B"] and shaded(tab, :vacant) == ["1C"]
-    expect tab.is_visible("3 people in 2 homes")
+    expect tab.is_visible("3 people in 2B and 3C")
     expect tab.has_text(css("aside"), "The people you live with won't.")
 
     tab.click("Leak")
     expect tab.is_checked("Everything below") and tab.is_disabled("Send the note")
-    expect tab.is_visible("Nobody lives within that reach. Choose another.")
+    expect tab.is_visible("Nobody lives within that reach.")
 
     // A topic no longer changes the reach once one has been chosen.
     tab.click("The whole floor")

@@ -36,6 +36,7 @@ view ReplyRow(reply: ShownReply) {
 
 view ReplyForm(id: Text) {
   <form
+    class="reply-form"
     key={id}
     on.submit={
       await Server.replies.add(id, form)
@@ -51,6 +52,6 @@ view ReplyForm(id: Text) {
         required
       ></textarea>
     </div>
-    <footer><button class="primary">"Reply"</button></footer>
+    <button class="primary">"Reply"</button>
   </form>
 }

@@ -6,7 +6,7 @@ pub view Facade(bounds: Bounds, label: Str, opening: view(Place)) {
   live floors = bounds.floors()
 
   <div class="street" role="group" aria-label={label} tabindex="0">
-    <div class="facade" class.tall={@floors.size > 9}>
+    <div class="facade" class.tall={@floors.size > 9} class.long={bounds.width > 7}>
       for floor in @floors {
         <div class="floor" role="group" aria-label="Floor {floor}">
           <span class="floor-number" aria-hidden="true">"{floor}"</span>

@@ -1,4 +1,5 @@
 // Who will get a note that's being written.
+import locale
 import ../../share/reach { Reach }
 import ../../share/windows { Shade }
 import ../../src/building { Home }
@@ -20,7 +21,7 @@ pub view Preview(homes: List<Home>, origin: Home, reach: Reach, children: view()
     name: home.name,
     place: home.place,
     shade: shade(home.id == origin.id, @reached.has(home), home.residents.is_empty()),
-    residents: home.residents.map(resident => resident.name),
+    residents: if home.id == origin.id { ["You"] } else { home.residents.map(it => it.name) },
   })
 
   <aside class="panel">
@@ -44,9 +45,13 @@ table shade(is_origin: Bool, is_reached: Bool, is_vacant: Bool) -> Shade {
   false | false | _     => :plain
 }
 
+// The apartments are named here too, since a long hall may not all fit on the screen.
 fn summary(reached: [Home]) -> Text {
-  occupied = reached.count(home => not home.residents.is_empty())
-  if occupied == 0 { return "Nobody lives within that reach. Choose another." }
-  people = reached.sum(home => home.residents.size)
-  "{people.with_noun("person", "people")} in {occupied.with_noun("home", "homes")}"
+  names = reached.filter(home => not home.residents.is_empty()).map(home => Text(home.name))
+  people = reached.sum(home => home.residents.size).with_noun("person", "people")
+  match names.size {
+    0 => "Nobody lives within that reach."
+    1..=12 => "{people} in {locale.list(names)}"
+    else => "{people} in {names.size} homes"
+  }
 }
