@@ -83,3 +83,4 @@
 .excerpt { margin-block: .15rem; overflow: hidden; text-overflow: ellipsis; white-space: nowrap }
 .badges { display: flex; flex-wrap: wrap; gap: 0 .4rem }
 .badges > * { margin-top: .4rem }
+.unread { background: var(--lamplight); color: #3b2c25; font-weight: 600 }

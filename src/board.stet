@@ -5,10 +5,17 @@ import ./access { Thread }
 import ./diagram
 import ./state { State }
 import ./threads { Letter }
+import ./unread { Unread }
 
 pub type Folder = open | sent | settled
 
-pub data ListedNote { key id: Text, letter: Letter, reply_count: Int, affected_homes: Int }
+pub data ListedNote {
+  key id: Text,
+  letter: Letter,
+  reply_count: Int,
+  affected_homes: Int,
+  unread: Unread,
+}
 
 // `page` counts from 1, and is the nearest one that there is to the page that was asked for.
 pub data Board { notes: List<ListedNote>, page: Size, page_count: Size }
@@ -54,5 +61,6 @@ fn listed(db: State, user: User, thread: Thread) -> ListedNote {
     letter: threads.letter(db, thread),
     reply_count: db.replies.count_under(thread.id),
     affected_homes: drawn.count(window => window.shade is :affected),
+    unread: unread.in_thread(db, user, thread),
   }
 }

@@ -81,3 +81,7 @@ pub fn senders_settle(before: State, after: State, tx: Tx) -> Bool {
     before.notes.get(note_id)?.sender_id == tx.user_id or is_superintendent(tx.role)
   })
 }
+
+pub fn marks_are_own(before: State, after: State, tx: Tx) -> Bool {
+  after.read_marks.all_changes(before.read_marks, ((_, user_id), _, _) => user_id == tx.user_id)
+}

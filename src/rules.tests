@@ -127,3 +127,8 @@ test "only its sender or a superintendent settles or reopens a note" {
   expect not is_allowed("bo", db => db.settled.put("first", Moment.epoch()))
   expect not is_allowed("bo", db => db.settled.remove("settled"))
 }
+
+test "nobody marks a note as read for someone else" {
+  expect is_allowed("bo", db => db.read_marks.put(("first", "bo"), 1))
+  expect not is_allowed("sue", db => db.read_marks.put(("first", "bo"), 1))
+}

@@ -50,6 +50,9 @@ pub type State {
 
   // When each settled note was settled, by note id.
   pub settled: store.Table<Text, Moment> = store.Table(),
+
+  // How many replies someone has read, by note id and user id, once they've opened the note.
+  pub read_marks: store.Table<(Text, Text), Int> = store.Table(),
 }
 
 pub State is store.Tables
@@ -82,8 +85,16 @@ pub State is saved_state.Stored {
   // nothing is saved.
   fn rules(before: State, after: State, edit tx: saved_state.Tx) {
     // A new table won't compile until it's listed here. Give it a rule too.
-    State { names: _, apartments: _, homes: _, notes: _, replies: _, answers: _, settled: _ } =
-      after
+    State {
+      names: _,
+      apartments: _,
+      homes: _,
+      notes: _,
+      replies: _,
+      answers: _,
+      settled: _,
+      read_marks: _,
+    } = after
 
     kept_names = tx.keeps_rule(
       "only a superintendent sets someone else's name",
@@ -136,6 +147,12 @@ pub State is saved_state.Stored {
       rules.senders_settle(before, after, tx),
     )
     proved require kept_settling
+
+    kept_marks = tx.keeps_rule(
+      "nobody marks a note as read for someone else",
+      rules.marks_are_own(before, after, tx),
+    )
+    proved require kept_marks
   }
 
   fn invariants(before: State, after: State, edit checks: saved_state.Checks) {

@@ -8,6 +8,7 @@ import ./diagram
 import ./replies { ShownReply }
 import ./rows { Answer, Message, Note }
 import ./state { State }
+import ./unread { Unread }
 
 pub data Recipient { key id: Text, name: Text, apartment: Text, answer: Answer? }
 
@@ -20,6 +21,7 @@ pub data ShownNote {
   recipients: List<Recipient>,
   windows: List<Window>,
   replies: List<ShownReply>,
+  unread: Unread,
   my_answer: Answer?,
   settled: Moment?,
   allowed: List<Action>,
@@ -33,6 +35,7 @@ export query one(user: User, db: State, id: Text) -> ShownNote {
     recipients: recipients(db, thread),
     windows: diagram.windows(db, user, thread),
     replies: replies.shown(db, user, thread),
+    unread: unread.in_thread(db, user, thread),
     my_answer: answers.given_by(db, thread, user.id),
     settled: db.settled.get(id),
     allowed: Action.all.filter(action => access.refusal(db, user, thread, action) is none),

@@ -16,6 +16,11 @@ pub view NoteCard(note: ListedNote) {
         "{@letter.from} · {@letter.to} · " <RelativeTime at={@letter.sent} is_past={true}/>
       </small>
       <div class="badges">
+        if note.unread.is_new {
+          <span class="badge unread">"New"</span>
+        } else if note.unread.replies > 0 {
+          <span class="badge unread">"{note.unread.replies} unread"</span>
+        }
         if note.affected_homes > 0 {
           <span class="badge danger">
             "{note.affected_homes.with_noun("home", "homes")} affected"

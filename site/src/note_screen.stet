@@ -3,6 +3,7 @@ import avatar { Avatar }
 import locale
 import widgets/relative_time { RelativeTime }
 import ../../src/threads { Recipient, ShownNote }
+import ../../src/unread
 import ./conversation { Conversation }
 import ./diagram { Diagram }
 import ./layout { Shell }
@@ -11,6 +12,13 @@ import ./ticks { Ticks }
 
 view NoteScreen(id: Text) at "/notes/{id}" in Shell {
   live note = await Server.threads.one(id)
+
+  task mark_read {
+    run while @note.unread.is_new or @note.unread.replies > 0
+    restart on @note.replies.size
+
+    await Server.unread.mark_read(id, @note.replies.size)
+  }
 
   <title>{@note.letter.message.title}</title>
   <div class="beside-diagram">
