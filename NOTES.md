@@ -16,7 +16,7 @@
 | A visitor | The sign-in form | Joins, signs in, or resets their password |
 | Someone with no apartment | The notes that they sent or got while they had one | Replies to those |
 | A resident | The building, who lives where, and the notes that they sent or got | Sends notes from their apartment, replies, and ticks whether they're affected |
-| A superintendent | All of that, every note, and everyone's email address | Enters the apartments, assigns their residents, looks after accounts, and replies to any note |
+| A superintendent | All of that, every note, and everyone's email address | Enters the apartments, assigns their residents, looks after accounts, writes to the whole building, and replies to any note |
 
 ### The building
 
@@ -27,7 +27,7 @@
 ### Reach
 
 - Adjoining means directly beside, above or below. It never includes a diagonal neighbor, and never skips an empty position.
-- A note is sent in its sender's own name, from the apartment that they live in.
+- A note is sent in its sender's own name, from the apartment that they live in. Only a superintendent can write from the office instead, which reaches the whole building.
 - A note goes to everyone who lives in the reached apartments at that moment, and to nobody else.
 - A note goes to the people whom the diagram showed. If they've changed meanwhile, it isn't sent until the sender has seen that.
 - Once a note is sent, its words and its audience never change, whoever moves and however the apartments are rearranged.

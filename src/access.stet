@@ -8,15 +8,25 @@ import ./roles { Role }
 import ./rows { Apartment, Note, Route }
 import ./state { State }
 
-// Returns the apartments by id, from the bottom floor up. Anyone can make an account, so someone
-// who hasn't been given a home sees none.
+// Anyone can make an account, so that alone doesn't let them see the building or write to it.
+pub fn belongs(db: State, user: User) -> Bool {
+  db.homes.has(user.id) or roles.is_superintendent(user.role)
+}
+
+// Returns the apartments by id, from the bottom floor up.
 pub fn apartments(db: State, user: User) -> Map<Text, Apartment> {
-  if not db.homes.has(user.id) and not roles.is_superintendent(user.role) { return Map() }
+  if not belongs(db, user) { return Map() }
   db.apartments.all_by(it => it.place).to_map()
 }
 
-// A note can only start from its sender's own home.
-pub fn route(db: State, tx: Tx, reach: Reach) -> Route {
+// A note can only start from its sender's own home. With no reach, it's a notice to the whole
+// building, and has no route.
+pub fn route(db: State, tx: Tx, wanted: Reach?) -> Route? {
+  reach = wanted else {
+    if roles.is_superintendent(tx.role) { return none }
+    fail calls.forbidden("Only the superintendent can write to the whole building.")
+  }
+
   if db.homes.get(tx.user_id) is some(origin_id) and db.apartments.get(origin_id) is some(origin) {
     return Route { origin_id, origin, reach }
   }

@@ -2,6 +2,7 @@
 import calls { Edit }
 import server/backend { Password, Session, User }
 import ../share/joining { anyone_may_join }
+import ./access
 import ./account_mail
 import ./roles
 import ./rows
@@ -9,13 +10,14 @@ import ./state { database, State }
 
 pub type UserName = rows.UserName
 
-pub data Me { name: UserName, home_id: Text?, is_superintendent: Bool }
+pub data Me { name: UserName, home_id: Text?, is_superintendent: Bool, may_write: Bool }
 
 export query me(user: User, db: State) -> Me {
   Me {
     name: db.name_of(user.id),
     home_id: db.homes.get(user.id),
     is_superintendent: roles.is_superintendent(user.role),
+    may_write: access.belongs(db, user),
   }
 }
 

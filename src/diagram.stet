@@ -3,7 +3,7 @@ import server/backend { User }
 import ../share/windows { Shade, Window }
 import ./access { Thread }
 import ./answers
-import ./rows { Answer, Apartment }
+import ./rows { Answer, Apartment, Route }
 import ./state { State }
 
 // The sender's apartment and the reached ones are drawn as they were when the note was sent. The
@@ -11,16 +11,19 @@ import ./state { State }
 pub fn windows(db: State, user: User, thread: Thread) -> List<Window> {
   (route, reached) = (thread.note.route, thread.note.audience.apartments)
   var drawn = reached.map((id, apartment) => reached_window(db, thread, id, apartment))
-  drawn.push(Window {
-    name: route.origin.name,
-    place: route.origin.place,
-    shade: :origin,
-    residents: [db.name_of(thread.note.sender_id)],
-  })
+  if route is some(Route { origin, .. }) {
+    sender: Text = db.name_of(thread.note.sender_id)
+    drawn.push(Window {
+      name: origin.name,
+      place: origin.place,
+      shade: :origin,
+      residents: [sender],
+    })
+  }
 
   taken = Set.of(drawn.map(window => window.place))
   for id, apartment in access.apartments(db, user) {
-    if id == route.origin_id or reached.has(id) or taken.has(apartment.place) { continue }
+    if id == route?.origin_id or reached.has(id) or taken.has(apartment.place) { continue }
     drawn.push(Window { name: apartment.name, place: apartment.place, shade: :plain })
   }
 

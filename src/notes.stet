@@ -16,7 +16,7 @@ pub type Message = rows.Message
 export mutation send(
   edit db: State,
   edit tx: Tx,
-  reach: Reach,
+  reach: Reach?,
   previewed: Seen<List<Text>>,
   topic: Topic,
   message: Message,

@@ -9,7 +9,7 @@ import ./residents { move, resident }
 import ./threads
 
 // The call that sends a note, from someone whose diagram showed the people named in `to`.
-pub fn note_to(to: [Str], reach: Reach, title: Str = "A drip") -> calls.ExportCall<Text> {
+pub fn note_to(to: [Str], reach: Reach?, title: Str = "A drip") -> calls.ExportCall<Text> {
   admin = signed_in("admin")
   previewed = Seen.of(to.map(name => id_of(admin, name)).sorted())
   Server.notes.send(reach, previewed, :leak, Message { title, body: "Is your ceiling dry?" })
@@ -166,5 +166,24 @@ test "a note is sent once, whatever the network does" with scenarios, test_tabs 
     tab.click("Send the note")
     wait(45s)
     expect stored_rows("notes").size == 1 and tab.address().starts_with("/notes/")
+  })
+}
+
+test "the superintendent, and nobody else, writes to the whole building" with scenarios, test_tabs {
+  play(() => {
+    (admin, ann, _) = (lay_out(), resident("ann", "4A"), resident("bo", "1E"))
+    stranger = joined("mal")
+    expect not ann.open_tab("/write").is_visible("The whole building")
+    expect ann.send(note_to(["ann", "bo"], none)) fails e and e.kind is :forbidden
+
+    tab = admin.open_tab("/write")
+    expect tab.texts(css(".reaches .count")) == ["2 people"]
+      and shaded(tab, :reached) == ["4A", "1E"]
+    tab.type("Headline", "No water on Tuesday")
+    tab.click("Send the note")
+    expect tab.is_visible("Superintendent in the office") and shaded(tab, :origin).is_empty()
+
+    id = tab.address().replace("/notes/", "")
+    expect audience_of(ann, id) == ["4A ann", "1E bo"] and is_hidden_from(stranger, id)
   })
 }

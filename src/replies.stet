@@ -39,6 +39,6 @@ pub fn shown(db: State, user: User, thread: Thread) -> List<ShownReply> {
 
 // Where someone lived when the note was sent. Unlike a name, this isn't theirs to choose.
 fn address_of(user_id: Str, note: Note) -> Text {
-  if user_id == note.sender_id { return note.route.origin.name }
+  if user_id == note.sender_id and note.route is some(route) { return route.origin.name }
   if note.audience.home_of(user_id) is some(home) { home.name } else { "Office" }
 }

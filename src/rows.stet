@@ -36,7 +36,7 @@ pub data Note {
   sender_id: Text,
   sent: Moment,
   topic: Topic,
-  route: Route,
+  route: Route?,  // This is none for a superintendent's notice to the whole building.
   audience: Audience,
   message: Private<Message>,
 }

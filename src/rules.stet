@@ -32,9 +32,10 @@ pub fn homes_exist(before: State, after: State) -> Bool {
 pub fn notes_are_own(before: State, after: State, tx: Tx) -> Bool {
   after.notes.all_changes(before.notes, (_, _, new_note) => {
     note = new_note else return true
-    note.sender_id == tx.user_id
-      and before.homes.get(tx.user_id) == note.route.origin_id
-      and before.apartments.get(note.route.origin_id) == note.route.origin
+    if note.sender_id != tx.user_id { return false }
+    route = note.route else return is_superintendent(tx.role)
+    before.homes.get(tx.user_id) == route.origin_id
+      and before.apartments.get(route.origin_id) == route.origin
   })
 }
 

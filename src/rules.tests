@@ -78,12 +78,22 @@ fn may_send(user_id: Str, alter: fn(edit Note)) -> Bool {
   is_allowed(user_id, db => db.notes.put("second", note))
 }
 
-test "a note is sent in its sender's name, from their home" {
+test "a note is sent in its sender's name, from their home or their office" {
   expect may_send("ann", _ => {})
   expect not may_send(each("bo", "sue"), _ => {})
   expect not may_send("ann", note => { note.sender_id = "bo" })
   expect not may_send("bo", note => { note.sender_id = "bo" })
-  expect not may_send("ann", note => { note.route.origin.name = "2B" })
+  expect not may_send("ann", note => {
+    if edit note.route is some(route) { route.origin.name = "2B" }
+  })
+
+  sender = each("ann", "sue")
+  everyone = addressing.audience(sample_state(), none)
+  may_post = may_send(sender, note => {
+    note = Note { ..note, sender_id: sender, route: none, audience: everyone }
+  })
+
+  expect may_post == (sender == "sue")
 }
 
 test "a note goes to just those who live within its reach" {

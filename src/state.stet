@@ -109,7 +109,7 @@ pub State is saved_state.Stored {
     proved require kept_building
 
     kept_senders = tx.keeps_rule(
-      "a note is sent in its sender's name, from their home",
+      "a note is sent in its sender's name, from their home or their office",
       rules.notes_are_own(before, after, tx),
     )
     proved require kept_senders

@@ -53,8 +53,14 @@ export mutation set_settled(user: User, edit db: State, edit tx: Tx, id: Text, i
 
 pub fn letter(db: State, thread: Thread) -> Letter {
   Note { sender_id, sent, topic, route, message, .. } = thread.note
-  from: Text = "{db.name_of(sender_id)} in {route.origin.name}"
-  Letter { from, to: route.reach.label, sent, topic, message: thread.open(message) }
+  place: Text = if route is some(given) { given.origin.name } else { "the office" }
+  Letter {
+    from: "{db.name_of(sender_id)} in {place}",
+    to: route?.reach.label else "The whole building",
+    sent,
+    topic,
+    message: thread.open(message),
+  }
 }
 
 // They're in the diagram's order, from the top floor down.

@@ -60,11 +60,11 @@ view Heading(me: Me) {
     <h1>
       if me.is_superintendent { "The building's notes" } else { "Your notes" }
     </h1>
-    if me.home_id is not none {
+    if me.may_write {
       <a class="button primary" href="/write"><Icon name={icons.pen_line}/>"Write a note"</a>
     }
   </header>
-  if me.home_id is none and not me.is_superintendent { <NoApartment/> }
+  if not me.may_write { <NoApartment/> }
 }
 
 table folder_name(folder: Folder) -> Str {

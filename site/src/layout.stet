@@ -43,7 +43,7 @@ pub view Shell(children: view()) in Layout {
           <Icon name={icons.sticky_note}/>
           "Notes"
         </a>
-        if @me.home_id is not none {
+        if @me.may_write {
           <a href="/write" aria-current={if @section == "write" { "page" }}>
             <Icon name={icons.pen_line}/>
             "Write"

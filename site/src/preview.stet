@@ -5,8 +5,10 @@ import ../../share/windows { Shade }
 import ../../src/building { Home }
 import ./diagram { Diagram }
 
-pub fn homes_within(homes: [Home], origin: Home, reach: Reach) -> List<Home> {
-  homes.filter(home => reach.covers(origin.place, home.place))
+// No reach means the whole building.
+pub fn homes_within(homes: [Home], own: Home?, reach: Reach?) -> List<Home> {
+  (some(origin), some(chosen)) = (own, reach) else return homes
+  homes.filter(home => chosen.covers(origin.place, home.place))
 }
 
 // These are sorted, since the server compares them with its own list.
@@ -15,25 +17,24 @@ pub fn recipient_ids(reached: [Home]) -> List<Text> {
 }
 
 // `children` is the button that sends the note, so that it's always under the diagram.
-pub view Preview(homes: List<Home>, origin: Home, reach: Reach, children: view()) {
-  live reached = homes_within(homes, origin, reach)
+pub view Preview(homes: List<Home>, origin: Home?, reached: List<Home>, children: view()) {
   live shown = homes.map(home => windows.Window {
     name: home.name,
     place: home.place,
-    shade: shade(home.id == origin.id, @reached.has(home), home.residents.is_empty()),
-    residents: if home.id == origin.id { ["You"] } else { home.residents.map(it => it.name) },
+    shade: shade(home.id == origin?.id, reached.has(home), home.residents.is_empty()),
+    residents: if home.id == origin?.id { ["You"] } else { home.residents.map(it => it.name) },
   })
 
   <aside class="panel">
     <hgroup>
       <h2>"Who will get it"</h2>
-      <p role="status">{summary(@reached)}</p>
+      <p role="status">{summary(reached)}</p>
     </hgroup>
     <Diagram shown={@shown} label="The apartments that will get this note"/>
     children()
     <small class="muted">
       "Only they, you and the superintendent will be able to read it."
-      if origin.residents.size > 1 { " The people you live with won't." }
+      if origin is some(own) and own.residents.size > 1 { " The people you live with won't." }
     </small>
   </aside>
 }

@@ -15,12 +15,13 @@ pub view TopicIcon(topic: Topic) {
   </span>
 }
 
-pub view ReachIcon(reach: Reach) {
+pub view ReachIcon(reach: Reach?) {
   match reach {
-    :adjoining => <Icon name={icons.move}/>
-    :floor => <Icon name={icons.move_horizontal}/>
-    :above => <Icon name={icons.arrow_up_to_line}/>
-    :below => <Icon name={icons.arrow_down_to_line}/>
-    :line => <Icon name={icons.move_vertical}/>
+    some(:adjoining) => <Icon name={icons.move}/>
+    some(:floor) => <Icon name={icons.move_horizontal}/>
+    some(:above) => <Icon name={icons.arrow_up_to_line}/>
+    some(:below) => <Icon name={icons.arrow_down_to_line}/>
+    some(:line) => <Icon name={icons.move_vertical}/>
+    none => <Icon name={icons.building}/>
   }
 }

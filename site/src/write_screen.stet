@@ -4,12 +4,13 @@ import icons { Icon }
 import router
 import ../../share/reach { Reach }
 import ../../share/topics { Topic }
-import ../../src/account
+import ../../src/account { Me }
 import ../../src/building { Home }
 import ../../src/notes
 import ./layout { Field, NoApartment, Shell }
 import ./preview { Preview, homes_within, recipient_ids }
-import ./symbols { ReachIcon, TopicIcon }
+import ./reach_picker { ReachPicker }
+import ./symbols { TopicIcon }
 
 view WriteScreen() at "/write" in Shell {
   live me = await Server.account.me()
@@ -17,18 +18,24 @@ view WriteScreen() at "/write" in Shell {
 
   <title>"Write a note"</title>
   <h1>"Write a note"</h1>
-  if @homes.first_where(home => home.id == @me.home_id) is some(origin) {
-    <NoteForm homes={@homes} origin={origin}/>
-  } else {
-    <NoApartment/>
-  }
+  if @me.may_write { <NoteForm homes={@homes} me={@me}/> } else { <NoApartment/> }
 }
 
-view NoteForm(homes: List<Home>, origin: Home) {
-  var topic = Topic.party
-  var chosen_reach: Reach? = none
-  live reach = @chosen_reach else @topic.usual_reach
-  live recipients = recipient_ids(homes_within(homes, origin, @reach))
+view NoteForm(homes: List<Home>, me: Me) {
+  live own = homes.first_where(home => home.id == me.home_id)
+  var topic: Topic = if me.home_id is none { :other } else { :party }
+  var picked: Reach? = none
+  var has_picked = false
+  live reach = if @own is none {
+    none
+  } else if @has_picked {
+    @picked
+  } else {
+    some(@topic.usual_reach)
+  }
+
+  live reached = homes_within(homes, @own, @reach)
+  live recipients = recipient_ids(@reached)
   live decision = calls.deciding_on(@recipients)
 
   <form
@@ -49,9 +56,15 @@ view NoteForm(homes: List<Home>, origin: Home) {
         autocomplete="off"
       />
       <div><label>"Details, if any" <textarea name="body" rows="3"></textarea></label></div>
-      <ReachPicker homes={homes} origin={origin} chosen={@reach} on.pick={@chosen_reach = value}/>
+      <ReachPicker
+        homes={homes}
+        own={@own}
+        is_superintendent={me.is_superintendent}
+        chosen={@reach}
+        on.pick={(@picked, @has_picked) = (value, true)}
+      />
     </div>
-    <Preview homes={homes} origin={origin} reach={@reach}>
+    <Preview homes={homes} origin={if @reach is none { none } else { @own }} reached={@reached}>
       <button class="primary" disabled={@recipients.is_empty()}>
         <Icon name={icons.send}/>
         "Send the note"
@@ -75,30 +88,6 @@ view TopicPicker(chosen: Topic, on.pick: Topic) {
           />
           <TopicIcon topic={topic}/>
           {topic.label}
-        </label>
-      }
-    </div>
-  </fieldset>
-}
-
-view ReachPicker(homes: List<Home>, origin: Home, chosen: Reach, on.pick: Reach) {
-  <fieldset>
-    <legend>"How far should it reach?"</legend>
-    <div class="choices reaches">
-      for reach in Reach.all {
-        count = recipient_ids(homes_within(homes, origin, reach)).size
-        <label>
-          <input
-            type="radio"
-            name="reach"
-            value={reach.name}
-            aria-label={reach.label}
-            checked={reach == chosen}
-            on.change={on.pick(reach)}
-          />
-          <ReachIcon reach={reach}/>
-          <span>{reach.label} <small>{reach.hint}</small></span>
-          <span class="count">{count.with_noun("person", "people")}</span>
         </label>
       }
     </div>
