@@ -46,3 +46,5 @@
 - Someone who has been invited to an apartment counts as living there, and finds its notes waiting when they accept.
 - Floors run from -9 to 150, and positions from 1 to 99.
 - Floors are counted without gaps. If a building has no 13th floor, enter 14A on floor 13, or it won't adjoin 12A.
+- A note can say when something starts. That can't be more than an hour ago.
+- A note that would reach nobody isn't sent.

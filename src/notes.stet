@@ -11,6 +11,9 @@ import ./state { State }
 
 pub type Message = rows.Message
 
+// People often write just after they've begun.
+const grace = 1h
+
 // `previewed` has the ids of the people whom the sender's diagram showed, in order. It comes from
 // the browser, so it's only compared with the real audience.
 export mutation send(
@@ -21,6 +24,10 @@ export mutation send(
   topic: Topic,
   message: Message,
 ) -> Text {
+  if message.starts is some(starts) and starts < tx.now - grace {
+    fail calls.invalid("That time has already passed.", field: "starts")
+  }
+
   route = access.route(db, tx, reach)
   audience = addressing.audience(db, route)
   previewed.check_unchanged(

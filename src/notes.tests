@@ -187,3 +187,21 @@ test "the superintendent, and nobody else, writes to the whole building" with sc
     expect audience_of(ann, id) == ["4A ann", "1E bo"] and is_hidden_from(stranger, id)
   })
 }
+
+test "a note can say when something starts, unless that has passed" with scenarios, test_tabs {
+  play(() => {
+    (_, ann, bo) = (lay_out(), resident("ann", "2B"), resident("bo", "1B"))
+    tab = ann.open_tab("/write")
+    tab.type("Headline", "A party")
+    tab.type("When it starts, if it's planned", "2027-03-01T07:59")
+    tab.click("Send the note")
+    expect tab.texts(css(".field-error")) == ["That time has already passed."]
+
+    tab.type("When it starts, if it's planned", "2027-03-01T08:30")
+    tab.click("Send the note")
+    for shown in [tab, bo.open_tab("/")] {
+      expect shown.has_text(css(".starts"), "Monday, March 1, 2027")
+        and shown.has_text(css(".starts"), "8:30")
+    }
+  })
+}

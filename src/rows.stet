@@ -17,7 +17,8 @@ pub type Title = Text
 
 pub type Body = Text where it.char_count() <= 2_000, "Keep the details to 2,000 characters."
 
-pub data Message { title: Title, body: Body }
+// `starts` is for something that's planned, such as a party.
+pub data Message { title: Title, body: Body, starts: Moment? = none }
 
 // Where a note came from, and how far it went.
 pub data Route { origin_id: Text, origin: Apartment, reach: Reach }

@@ -2,7 +2,7 @@
 import icons { Icon }
 import widgets/relative_time { RelativeTime }
 import ../../src/board { ListedNote }
-import ./symbols { TopicIcon }
+import ./symbols { StartBadge, TopicIcon }
 
 pub view NoteCard(note: ListedNote) {
   live letter = note.letter
@@ -21,6 +21,7 @@ pub view NoteCard(note: ListedNote) {
         } else if note.unread.replies > 0 {
           <span class="badge unread">"{note.unread.replies} unread"</span>
         }
+        if @letter.message.starts is some(starts) { <StartBadge starts={starts}/> }
         if note.affected_homes > 0 {
           <span class="badge danger">
             "{note.affected_homes.with_noun("home", "homes")} affected"

@@ -7,7 +7,7 @@ import ../../src/unread
 import ./conversation { Conversation }
 import ./diagram { Diagram }
 import ./layout { Shell }
-import ./symbols { TopicIcon }
+import ./symbols { StartBadge, TopicIcon }
 import ./ticks { Ticks }
 
 view NoteScreen(id: Text) at "/notes/{id}" in Shell {
@@ -59,6 +59,7 @@ view Letter(note: ShownNote) {
       }
     </header>
     <h1>{@letter.message.title}</h1>
+    if @letter.message.starts is some(starts) { <p><StartBadge starts={starts}/></p> }
     if not @letter.message.body.is_blank() { <p class="written">{@letter.message.body.trim()}</p> }
   </article>
 }

@@ -1,5 +1,6 @@
-// The icons that stand for topics and reaches.
+// The small signs for a note's topic, its reach and when it starts.
 import icons { Icon }
+import locale
 import ../../share/reach { Reach }
 import ../../share/topics { Topic }
 
@@ -24,4 +25,11 @@ pub view ReachIcon(reach: Reach?) {
     some(:line) => <Icon name={icons.move_vertical}/>
     none => <Icon name={icons.building}/>
   }
+}
+
+pub view StartBadge(starts: Moment) {
+  <span class="badge primary starts">
+    <Icon name={icons.calendar_clock}/>
+    {locale.date_time(starts, date_style: :full)}
+  </span>
 }

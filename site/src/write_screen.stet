@@ -56,6 +56,7 @@ view NoteForm(homes: List<Home>, me: Me) {
         autocomplete="off"
       />
       <div><label>"Details, if any" <textarea name="body" rows="3"></textarea></label></div>
+      <Field label="When it starts, if it's planned" name="starts" type="datetime-local"/>
       <ReachPicker
         homes={homes}
         own={@own}
