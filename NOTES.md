@@ -48,3 +48,4 @@
 - Floors are counted without gaps. If a building has no 13th floor, enter 14A on floor 13, or it won't adjoin 12A.
 - A note can say when something starts. That can't be more than an hour ago.
 - A note that would reach nobody isn't sent.
+- Each recipient is emailed the sender's name, the topic and a link, unless they've turned that off or have yet to accept their invitation. Replies aren't emailed.

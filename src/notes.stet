@@ -6,6 +6,7 @@ import ../share/reach { Reach }
 import ../share/topics { Topic }
 import ./access
 import ./addressing
+import ./note_mail
 import ./rows { Note }
 import ./state { State }
 
@@ -38,6 +39,7 @@ export mutation send(
   if audience.recipients.is_empty() { fail calls.invalid("Nobody lives within that reach.") }
 
   id = tx.new_id()
+  note_mail.add_for(audience, id, edit tx)
   db.notes.insert(id, Note {
     sender_id: tx.user_id,
     sent: tx.now,

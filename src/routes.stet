@@ -6,6 +6,7 @@ import ./account_mail
 import ./answers
 import ./board
 import ./building
+import ./note_mail
 import ./notes
 import ./people
 import ./replies
@@ -28,6 +29,7 @@ pub fn add(edit router: backend.Router) {
   answers.add_routes(edit router)
   board.add_routes(edit router)
   building.add_routes(edit router)
+  note_mail.add_routes(edit router)
   notes.add_routes(edit router)
   people.add_routes(edit router)
   replies.add_routes(edit router)
@@ -38,6 +40,7 @@ pub fn add(edit router: backend.Router) {
   backend.add_sign_out(edit router, database)
   router.background(() => account_mail.send_codes(database))
   router.background(() => account_mail.send_links(database))
+  router.background(() => note_mail.send_all())
 }
 
 // Says who sent each request.

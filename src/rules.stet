@@ -85,4 +85,5 @@ pub fn senders_settle(before: State, after: State, tx: Tx) -> Bool {
 
 pub fn marks_are_own(before: State, after: State, tx: Tx) -> Bool {
   after.read_marks.all_changes(before.read_marks, ((_, user_id), _, _) => user_id == tx.user_id)
+    and after.wants_mail.all_changes(before.wants_mail, (user_id, _, _) => user_id == tx.user_id)
 }

@@ -138,7 +138,8 @@ test "only its sender or a superintendent settles or reopens a note" {
   expect not is_allowed("bo", db => db.settled.remove("settled"))
 }
 
-test "nobody marks a note as read for someone else" {
+test "nobody changes another's read marks or mail setting" {
+  expect not is_allowed("sue", db => db.wants_mail.put("bo", false))
   expect is_allowed("bo", db => db.read_marks.put(("first", "bo"), 1))
   expect not is_allowed("sue", db => db.read_marks.put(("first", "bo"), 1))
 }

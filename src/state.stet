@@ -36,6 +36,10 @@ pub NoteIndexes is store.Indexes<Text, Note> {
 pub type State {
   // By user id. Show these to others, and not email addresses.
   pub names: store.Table<Text, UserName> = store.Table(),
+
+  // By user id. Someone who isn't here is mailed about each new note.
+  pub wants_mail: store.Table<Text, Bool> = store.Table(),
+
   pub apartments: store.Table<Text, Apartment, store.InMemory, ApartmentIndexes> = store.Table(),
 
   // The id of each resident's apartment, by user id, so that nobody can live in two.
@@ -87,6 +91,7 @@ pub State is saved_state.Stored {
     // A new table won't compile until it's listed here. Give it a rule too.
     State {
       names: _,
+      wants_mail: _,
       apartments: _,
       homes: _,
       notes: _,
@@ -149,7 +154,7 @@ pub State is saved_state.Stored {
     proved require kept_settling
 
     kept_marks = tx.keeps_rule(
-      "nobody marks a note as read for someone else",
+      "nobody changes another's read marks or mail setting",
       rules.marks_are_own(before, after, tx),
     )
     proved require kept_marks

@@ -2,13 +2,24 @@
 import editing { Draft }
 import widgets/toasts
 import ../../src/account
+import ../../src/note_mail
 import ./layout { Field, Shell }
 
 view AccountScreen() at "/account" in Shell {
   live me = await Server.account.me()
+  live is_mail_wanted = await Server.note_mail.is_wanted()
 
   <title>"Your account"</title>
   <h1>"Your account"</h1>
+  <label>
+    <input
+      type="checkbox"
+      role="switch"
+      checked={@is_mail_wanted}
+      on.change={await Server.note_mail.set_wanted(checked)}
+    />
+    "Email me when I get a note"
+  </label>
   <NameForm name={@me.name}/>
   <PasswordForm/>
 }

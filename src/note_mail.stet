@@ -1,0 +1,75 @@
+// The email that tells someone that they have a note. Mail gets forwarded and read over shoulders,
+// so it has a link and none of the note's words.
+import json { Json }
+import smtp
+import server/backend { Tx, User }
+import server/jobs
+import server/mail
+import ../share/topics { Topic }
+import ./mail_settings
+import ./rows { Audience }
+import ./state { database, State }
+
+data Delivery { user_id: Text, note_id: Text }
+
+Delivery is Json { is_saved = true }
+
+data NoteMails {}
+
+NoteMails is jobs.Queue {
+  name = "note_mails"
+  Value = Delivery
+}
+
+export query is_wanted(user: User, db: State) -> Bool { db.wants_mail.get(user.id) else true }
+
+export mutation set_wanted(user: User, edit db: State, is_wanted: Bool) {
+  db.wants_mail.put(user.id, is_wanted)
+}
+
+pub fn add_for(audience: Audience, note_id: Str, edit tx: Tx) {
+  for user_id, _ in audience.recipients {
+    if user_id != tx.user_id {
+      NoteMails {}.add(edit tx, user_id, Delivery { user_id, note_id })
+    }
+  }
+}
+
+// Runs until the server stops.
+pub fn send_all() {
+  NoteMails {}.run_calls(database, :one_peer, job => send(job.value))
+}
+
+fn send(delivery: Delivery) {
+  Delivery { user_id, note_id } = delivery
+  db = database.state()
+  note = db.notes.get(note_id) else return
+  address = address_of(db, user_id) else return
+  mailer = mail_settings.mailer()
+  link: Href = "{mail_settings.site_url()}/notes/{note_id}"
+  message = smtp.Mail {
+    sender: smtp.Mailbox { name: "Notes Through the Wall", address: mailer.sender },
+    to: [smtp.Mailbox { name: "", address }],
+    subject: subject(note.topic),
+    text: "{db.name_of(note.sender_id)} has sent you a note.\n\n{link}\n\n{closing}",
+  }
+
+  with mail.Transport = mailer.relay { jobs.require_sent(mail.try_send("", message)) }
+}
+
+table subject(topic: Topic) -> Str {
+  :party    => "A note about a party"
+  :drilling => "A note about drilling"
+  :leak     => "A note about a leak"
+  :noise    => "A note about noise"
+  :other    => "A note for you"
+}
+
+const closing = "You can turn these emails off on your account's page.\n"
+
+// Returns none if they shouldn't be mailed. An invitation's address may have been mistyped.
+fn address_of(db: State, user_id: Str) -> smtp.Address? {
+  member = try database.members().get(user_id)
+  if member.disabled or member.invited or db.wants_mail.get(user_id) == false { return none }
+  smtp.Address.parse_international(member.name)
+}

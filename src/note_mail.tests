@@ -1,0 +1,43 @@
+import test_tabs
+import server/scenarios { Checkpoint, checkpoint, last_as_reply, wait }
+import ./account { signed_in }
+import ./building { apartment_id }
+import ./main { play }
+import ./notes { note_to }
+import ./people
+import ./threads { Leak, start_leak }
+
+fn note_mails(since: Checkpoint, name: Str) -> Int {
+  since.outgoing_calls("MAIL {name}@").count(sent => sent.contains("has sent you a note"))
+}
+
+test "each recipient is mailed a link, and none of the note's words" with scenarios {
+  play(() => {
+    since = checkpoint()
+    id = start_leak().id
+    wait(1m)
+    expect ["bo", "cy", "di", "ann", "out", "admin"].map(name => note_mails(since, name))
+      == [1, 1, 1, 0, 0, 0]
+    body = last_as_reply(since.outgoing_calls("MAIL bo@")).body
+    expect body.contains("https://app.example/notes/{id}")
+    expect not body.contains("drip") and not body.contains("ceiling")
+  })
+}
+
+test "no mail goes to someone who has turned it off, or has yet to accept"
+    with scenarios, test_tabs {
+  play(() => {
+    Leak { ann, outsider, .. } = start_leak()
+    admin = signed_in("admin")
+    admin.send(Server.people.invite("ed", "ed@example.com", apartment_id(admin, "3A")))
+    tab = outsider.open_tab("/account")
+    tab.click("Email me when I get a note")
+    tab.reload()
+    expect not tab.is_checked("Email me when I get a note")
+
+    since = checkpoint()
+    _ = ann.send(note_to(["out", "ed"], :floor))
+    wait(1m)
+    expect note_mails(since, "out") == 0 and note_mails(since, "ed") == 0
+  })
+}
