@@ -36,6 +36,7 @@
 
 - Only the sender, a superintendent, and the people who lived in the reached apartments when a note was sent can read it, its replies or its ticks.
 - Only those who can read a note reply to it, and only in their own name.
+- A reply is never reworded. Only its author or a superintendent removes it.
 - Only a recipient ticks whether they're affected, only for themselves, and only while they live where they got the note.
 - Only its sender or a superintendent settles or reopens a note. A settled note takes no replies or ticks.
 - An apartment is shaded exactly when someone who got the note there has ticked that they're affected.

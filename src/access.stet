@@ -5,7 +5,7 @@ import server/backend { Tx, User }
 import server/private_rows { Private, Reader }
 import ../share/reach { Reach }
 import ./roles { Role }
-import ./rows { Apartment, Note, Route }
+import ./rows { Apartment, Note, Reply, Route }
 import ./state { State }
 
 // Anyone can make an account, so that alone doesn't let them see the building or write to it.
@@ -95,4 +95,18 @@ pub fn permit(db: State, user: User, id: Str, action: Action) {
   if refusal(db, user, thread(db, user, id), action) is some(reason) {
     fail calls.forbidden(reason)
   }
+}
+
+pub fn may_remove(user: User, reply: Reply) -> Bool {
+  reply.author_id == user.id or roles.is_superintendent(user.role)
+}
+
+pub fn reply_to_remove(db: State, user: User, id: Str, number: Int) -> Reply {
+  _ = thread(db, user, id)
+  reply = db.replies.get((id, number)) else fail calls.not_found("There's no such reply.")
+  if not may_remove(user, reply) {
+    fail calls.forbidden("Only its author or the superintendent can remove a reply.")
+  }
+
+  reply
 }

@@ -18,7 +18,8 @@ test "each route keeps users apart" with scenarios {
   access_test.run(play_in_building, set_up_users, [
     :shared("/_calls/account/join"),
     :shared("/_calls/reset/*"),
-    :shared_reply("/_calls/building/homes"),  // Residents see who lives where.
+    :shared_reply("/_calls/building/homes"),            // Residents see who lives where.
+    :shared_input("/_calls/replies/remove", "number"),  // Every thread numbers its replies from 1.
   ])
 }
 

@@ -12,14 +12,20 @@ pub data ShownReply {
   author: Text,
   from: Text,
   sent: Moment,
-  text: Text,
+  text: Text?,
   is_mine: Bool,
+  may_remove: Bool,
 }
 
 export mutation add(user: User, edit db: State, edit tx: Tx, id: Text, text: ReplyText) {
   access.permit(db, user, id, :reply)
   reply = Reply { author_id: user.id, sent: tx.now, text: Private(id, text) }
   db.replies.insert((id, db.replies.count_under(id) + 1), reply)
+}
+
+export mutation remove(user: User, edit db: State, id: Text, number: Int) {
+  reply = access.reply_to_remove(db, user, id, number)
+  db.replies.put((id, number), Reply { ..reply, text: none })
 }
 
 // The oldest comes first.
@@ -31,8 +37,9 @@ pub fn shown(db: State, user: User, thread: Thread) -> List<ShownReply> {
       author: db.name_of(reply.author_id),
       from: address_of(reply.author_id, thread.note),
       sent: reply.sent,
-      text: thread.open(reply.text),
+      text: reply.text.map(text => Text(thread.open(text))),
       is_mine: reply.author_id == user.id,
+      may_remove: access.may_remove(user, reply),
     }
   })
 }

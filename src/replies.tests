@@ -38,6 +38,23 @@ test "someone who can't read a note can't reply to it" with scenarios {
   })
 }
 
+test "only its author or the superintendent removes a reply" with scenarios, test_tabs {
+  play(() => {
+    Leak { id, admin, ann, bo, cy, outsider, .. } = start_leak()
+    for client in [copy ann, bo, cy] { client.send(Server.replies.add(id, "Rude")) }
+    tab = ann.open_tab("/notes/{id}")
+    expect not tab.is_visible("Remove reply 2")
+    expect ann.send(Server.replies.remove(id, 2)) fails e and e.kind is :forbidden
+    expect outsider.send(Server.replies.remove(id, 2)) fails e and e.kind is :not_found
+
+    admin.send(Server.replies.remove(id, 3))
+    tab.click("Remove reply 1")
+    tab.click("Remove")
+    removed = "This reply was removed."
+    expect tab.texts(css(".replies .written")) == [removed, "Rude", removed]
+  })
+}
+
 test "replies that are sent at the same moment are all kept" with scenarios {
   play(() => {
     Leak { id, ann, bo, cy, di, .. } = start_leak()

@@ -45,6 +45,7 @@ pub data Note {
 pub type ReplyText = Text
   where not it.is_blank() and it.char_count() <= 2_000, "Enter a reply of up to 2,000 characters."
 
-pub data Reply { author_id: Text, sent: Moment, text: Private<ReplyText> }
+// A reply that's removed loses its text, and keeps its place in the thread.
+pub data Reply { author_id: Text, sent: Moment, text: Private<ReplyText>? }
 
 pub type Answer = affected | unaffected

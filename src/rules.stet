@@ -2,6 +2,7 @@
 import server/saved_state { Tx }
 import ./addressing
 import ./roles { is_superintendent }
+import ./rows { Reply }
 import ./state { State }
 
 // ## The building
@@ -63,8 +64,12 @@ pub fn replies_are_from_readers(before: State, after: State, tx: Tx) -> Bool {
   })
 }
 
-pub fn replies_keep_their_words(before: State, after: State) -> Bool {
-  after.replies.all_old_rows(before.replies, _ => false)
+pub fn replies_keep_their_words(before: State, after: State, tx: Tx) -> Bool {
+  after.replies.all_changes(before.replies, (_, old_reply, new_reply) => {
+    reply = old_reply else return true
+    new_reply == Reply { ..reply, text: none }
+      and (reply.author_id == tx.user_id or is_superintendent(tx.role))
+  })
 }
 
 pub fn answers_are_from_recipients(before: State, after: State, tx: Tx) -> Bool {

@@ -119,8 +119,11 @@ test "only an open note's readers reply, each in their own name" {
   )
 }
 
-test "a reply is never reworded" {
+test "a reply is never reworded, and only its author or a superintendent removes it" {
   expect not is_allowed(each("bo", "sue"), db => db.replies.put(("first", 1), reply_by("bo", "No")))
+  removed = Reply { ..reply_by("bo"), text: none }
+  expect is_allowed(each("bo", "sue"), db => db.replies.put(("first", 1), removed))
+  expect not is_allowed("ann", db => db.replies.put(("first", 1), removed))
 }
 
 test "only an open note's recipients tick, each for their own home" {

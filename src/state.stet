@@ -137,8 +137,10 @@ pub State is saved_state.Stored {
     )
     proved require kept_replies
 
-    kept_wording =
-      tx.keeps_rule("a reply is never reworded", rules.replies_keep_their_words(before, after))
+    kept_wording = tx.keeps_rule(
+      "a reply is never reworded, and only its author or a superintendent removes it",
+      rules.replies_keep_their_words(before, after, tx),
+    )
     proved require kept_wording
 
     kept_answers = tx.keeps_rule(

@@ -11,7 +11,7 @@ pub fn in_thread(db: State, user: User, thread: Thread) -> Unread {
   later = db.replies.all().under(thread.id).after((thread.id, mark else 0)).values()
   Unread {
     is_new: mark is none and thread.note.sender_id != user.id,
-    replies: later.count(reply => reply.author_id != user.id),
+    replies: later.count(reply => reply.author_id != user.id and reply.text is not none),
   }
 }
 

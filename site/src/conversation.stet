@@ -1,5 +1,7 @@
 // A note's replies, and the form for another.
 import avatar { Avatar }
+import icons { Icon }
+import widgets/dialog
 import widgets/relative_time { RelativeTime }
 import ../../src/replies { ShownReply }
 import ../../src/threads { ShownNote }
@@ -14,13 +16,13 @@ pub view Conversation(note: ShownNote) {
       }
     </h2>
     <ol class="replies" aria-label="Replies" aria-live="polite">
-      for reply in note.replies { <ReplyRow reply={reply}/> }
+      for reply in note.replies { <ReplyRow id={note.id} reply={reply}/> }
     </ol>
     if note.allowed.has(:reply) { <ReplyForm id={note.id}/> }
   </div>
 }
 
-view ReplyRow(reply: ShownReply) {
+view ReplyRow(id: Text, reply: ShownReply) {
   <li class.mine={reply.is_mine}>
     <Avatar name={reply.author}/>
     <div class="bubble">
@@ -28,10 +30,28 @@ view ReplyRow(reply: ShownReply) {
         <b>{reply.author}</b>
         <span class="badge">{reply.from}</span>
         <small class="muted"><RelativeTime at={reply.sent} is_past={true}/></small>
+        if reply.may_remove and reply.text is not none { <RemoveButton id={id} reply={reply}/> }
       </div>
-      <p class="written">{reply.text.trim()}</p>
+      <p class="written" class.muted={reply.text is none}>
+        {reply.text?.trim() else "This reply was removed."}
+      </p>
     </div>
   </li>
+}
+
+view RemoveButton(id: Text, reply: ShownReply) {
+  <button
+    class="ghost icon small end"
+    aria-label="Remove reply {reply.number}"
+    data-tip="Remove"
+    on.click={
+      if await dialog.confirm("Remove this reply?", accept: "Remove", is_destructive: true) {
+        await Server.replies.remove(id, reply.number)
+      }
+    }
+  >
+    <Icon name={icons.trash}/>
+  </button>
 }
 
 view ReplyForm(id: Text) {
