@@ -21,9 +21,13 @@ pub fn superintendent_runs_building(before: State, after: State, tx: Tx) -> Bool
 pub fn homes_exist(before: State, after: State) -> Bool {
   State { apartments, homes, .. } = after
   moved_into_real_ones = homes.all_new_values(before.homes, id => id, id => apartments.has(id))
-  removed_vacant_ones = apartments.all_changes(before.apartments, (id, _, _) => {
-    apartments.has(id) or homes.count_by(it => it.apartment, id) == 0
-  })
+  removed_vacant_ones = apartments.all_changes(
+    before.apartments,
+    (id, old_apartment, new_apartment) => {
+      is_removed = old_apartment is not none and new_apartment is none
+      not is_removed or homes.count_by(it => it.apartment, id) == 0
+    },
+  )
 
   moved_into_real_ones and removed_vacant_ones
 }
