@@ -43,3 +43,7 @@ pub fn Bounds.positions(self) -> List<Position> {
   for position in 1..=@width { positions.push(position) }
   positions
 }
+
+pub fn Bounds.places(self) -> List<Place> {
+  @floors().flat_map(floor => @positions().map(position => Place { floor, position }))
+}

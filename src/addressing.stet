@@ -16,6 +16,12 @@ pub fn audience(db: State, route: Route?) -> Audience {
         }))
   }
 
+  // Each is recorded in the apartment that they live in.
+  claim every user_id, home_id in result.recipients {
+    db.homes.row(user_id) == home_id
+      and result.apartments.get(home_id) == db.apartments.row(home_id)
+  }
+
   var apartments = db.apartments.all().to_map()
   if route is some(Route { origin, reach, .. }) {
     apartments.retain((_, apartment) => reach.covers(origin.place, apartment.place))

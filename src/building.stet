@@ -49,13 +49,15 @@ export mutation add_floors(
   }
 
   count_before = db.apartments.size()
-  for floor in bounds.floors() {
-    for position in bounds.positions() {
-      if db.apartments.find(it => it.place, (floor, position)) is not none { continue }
-      place = Place { floor, position }
-      name = ApartmentName.of(numbering.name_for(place)) else panic("those names are all short")
-      save(edit db, tx.new_id(), Details { name, place })
+  for place in bounds.places() {
+    // No apartment is removed, so everyone still has their home.
+    invariant every id: Text {
+      if (old db).apartments.row(id) is not none { db.apartments.row(id) is not none }
     }
+
+    if db.apartments.find(it => it.place, (place.floor, place.position)) is not none { continue }
+    name = ApartmentName.of(numbering.name_for(place)) else panic("those names are all short")
+    save(edit db, tx.new_id(), Details { name, place })
   }
 
   db.apartments.size() - count_before
