@@ -83,5 +83,10 @@ test "on a new server, each person is told what comes next" with scenarios, test
     tab = joined("ann").open_tab("/")
     expect tab.has_text(css(".alert"), "once the superintendent has given you an apartment")
     expect not tab.is_visible("Write a note")
+
+    office = signed_in("admin").open_tab("/")
+    expect office.has_text(css(".alert"), "1 person has no apartment")
+    office.click("Assign apartments")
+    expect office.texts(css(".person .badge")) == ["Needs an apartment"]
   })
 }

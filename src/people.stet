@@ -32,6 +32,7 @@ pub data Person {
   role: Role,
   home_id: Text?,
   apartment: Text,
+  is_waiting: Bool,
   is_invited: Bool,
   is_disabled: Bool,
   may_change: Bool,
@@ -48,6 +49,9 @@ export query list(staff: Staff) -> List<Person> {
     role: roles.with_rank(member.role),
     home_id: db.homes.get(member.id),
     apartment: db.home_of(member.id).map(home => Text(home.name)) else "",
+    is_waiting: not (db.homes.has(member.id)
+      or member.disabled
+      or roles.is_superintendent(member.role)),
     is_invited: member.invited,
     is_disabled: member.disabled,
     may_change: member.id != staff.id,

@@ -5,6 +5,7 @@ import widgets/tabs
 import ../../src/account { Me }
 import ../../src/board { Folder }
 import ../../src/building
+import ../../src/people
 import ./directory { Directory }
 import ./layout { NoApartment, Shell }
 import ./note_card { NoteCard }
@@ -65,6 +66,21 @@ view Heading(me: Me) {
     }
   </header>
   if not me.may_write { <NoApartment/> }
+  if me.is_superintendent { <Newcomers/> }
+}
+
+view Newcomers() {
+  live everyone = Server.people.list()
+  live waiting = (@everyone else []).count(person => person.is_waiting)
+
+  if @waiting > 0 {
+    <p class="alert warning">
+      <span>
+        "{@waiting.with_noun("person has", "people have")} no apartment, and won't get any notes. "
+        <a href="/people">"Assign apartments"</a>
+      </span>
+    </p>
+  }
 }
 
 table folder_name(folder: Folder) -> Str {

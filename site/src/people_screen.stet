@@ -13,6 +13,7 @@ import ./layout { Shell }
 view PeopleScreen() at "/people" in Shell {
   live everyone = await Server.people.list()
   live homes = await Server.building.homes()
+  live rows = @everyone.sorted_by(person => (not person.is_waiting, person.name.lower_ascii()))
   live columns = [
     data_table.column("name", "Name"),
     data_table.column("apartment", "Apartment"),
@@ -20,7 +21,7 @@ view PeopleScreen() at "/people" in Shell {
     data_table.column("role", "Role"),
     data_table.actions_column("Actions"),
   ]
-  live table = data_table.table(@everyone, person => person.id, @columns, default_sort: "name")
+  live table = data_table.table(@rows, person => person.id, @columns)
   var is_inviting = false
 
   <title>"People"</title>
@@ -53,6 +54,7 @@ view NameCell(person: Person) {
   <span class="person">
     <Avatar name={person.name}/>
     <span>{person.name}</span>
+    if person.is_waiting { <span class="badge warning">"Needs an apartment"</span> }
     if person.is_invited { <span class="badge">"Invited"</span> }
     if person.is_disabled { <span class="badge danger">"Disabled"</span> }
   </span>
