@@ -1,0 +1,87 @@
+#!/usr/bin/env python3
+"""Runs the largest building that the app allows through the built server."""
+import http.client
+import json
+import os
+import subprocess
+import tempfile
+import time
+
+PORT = int(os.environ["PORT"])
+LOGIN = {"email": "admin@example.com", "password": "a-long-password"}
+headers = {"content-type": "application/json", "origin": f"http://127.0.0.1:{PORT}"}
+slowest = {}
+
+
+def call(export, **arguments):
+    started = time.monotonic()
+    connection = http.client.HTTPConnection("127.0.0.1", PORT, timeout=60)
+    connection.request("POST", f"/_calls/{export}", json.dumps(arguments), headers)
+    reply = connection.getresponse()
+    body = reply.read()
+    connection.close()
+    assert reply.status == 200, (export, reply.status, body)
+    if cookie := reply.getheader("set-cookie"):
+        headers["cookie"] = cookie.split(";")[0]
+    slowest[export] = max(slowest.get(export, 0), time.monotonic() - started)
+    return json.loads(body)
+
+
+def sign_in_when_ready():
+    for _ in range(300):
+        try:
+            return call("account/sign_in", **LOGIN)
+        except ConnectionRefusedError:
+            time.sleep(0.1)
+    raise TimeoutError("the server didn't start")
+
+
+def fill_building():
+    """Puts the superintendent in 50A, and someone in the first two homes of every floor."""
+    bounds = {"bottom": -9, "top": 150, "width": 99}
+    assert call("building/add_floors", bounds=bounds, numbering="letters") == 160 * 99
+    admin_id = call("people/list")[0]["id"]
+    for home in call("building/homes"):
+        name = home["name"]
+        if name == "50A":
+            call("residents/assign", id=admin_id, to=home["id"])
+        elif home["place"]["position"] <= 2:
+            call("people/invite", name=name, email=f"{name}@example.com", home_id=home["id"])
+
+
+def send(reach, people):
+    message = {"title": "t" * 100, "body": "b" * 2000}
+    previewed = sorted(person["id"] for person in people)
+    return call("notes/send", reach=reach, previewed=previewed, topic="leak", message=message)
+
+
+def check_notes():
+    everyone = call("people/list")
+    neighbors = [person for person in everyone if person["apartment"] in ("51A", "50B", "49A")]
+    note = call("threads/one", id=send("adjoining", neighbors))
+    assert [person["apartment"] for person in note["recipients"]] == ["51A", "50B", "49A"]
+
+    notices = [send(None, everyone) for _ in range(19)]
+    assert len(call("threads/one", id=notices[-1])["recipients"]) == 320
+    assert len(call("board/list", folder="open", search="", page=1)["notes"]) == 20
+
+
+settings = {"ADMIN_EMAIL": LOGIN["email"], "ADMIN_PASSWORD": LOGIN["password"], "SMTP": "log"}
+with tempfile.TemporaryDirectory() as folder:
+    server = subprocess.Popen(
+        [os.environ["PROGRAM"]],
+        cwd=folder,
+        env=os.environ | settings,
+        stdout=subprocess.DEVNULL,
+        stderr=subprocess.DEVNULL,
+    )
+    try:
+        sign_in_when_ready()
+        fill_building()
+        check_notes()
+    finally:
+        server.kill()
+        server.wait()
+
+for export, seconds in slowest.items():
+    print(f"{export}: {seconds:.2f} s at most")
