@@ -1,30 +1,34 @@
 /* The drawing of the building. Its colors are the same by day and by night, apart from the wall. */
 
-.street { overflow-x: auto; padding: .9rem .75rem 0 2rem; border-bottom: 4px solid var(--sidewalk) }
+.street { font-size: 1rem; overflow-x: auto; padding: .9em .75em 0 2em; border-bottom: 4px solid var(--sidewalk) }
+
+/* The margin leaves room for the buttons that zoom. */
+.fitted { container-type: inline-size; background: none }
+.fitted .street { width: 100cqw; margin-bottom: 3.25rem; overflow: visible }
 
 .facade {
-  --window-height: 3.1rem;
+  --window-height: 3.1em;
   position: relative;
   display: grid;
   width: fit-content;
   min-width: min-content;
   margin-inline: auto;
-  padding-block: .3rem .5rem;
+  padding-block: .3em .5em;
   background:
     repeating-linear-gradient(transparent 0 7px, #0000000f 7px 8px),
     var(--brick);
 }
 
-.facade.tall { --window-height: 1.9rem }
+aside .tall { --window-height: 1.9em }
 
 /* The cornice. */
 .facade::before {
   content: "";
   position: absolute;
-  inset: -.8rem -.45rem auto;
-  height: .8rem;
+  inset: -.8em -.45em auto;
+  height: .8em;
   border-radius: 3px 3px 0 0;
-  border-top: .4rem solid #5c4036;
+  border-top: .4em solid #5c4036;
   background: repeating-linear-gradient(90deg, #5c4036 0 6px, #8a6555 6px 12px);
 }
 
@@ -32,19 +36,16 @@
   position: relative;
   display: grid;
   grid-auto-flow: column;
-  grid-auto-columns: minmax(2.3rem, 5.5rem);
-  gap: .4rem;
-  padding: .25rem .55rem;
+  grid-auto-columns: minmax(2.3em, 5.5em);
+  gap: .4em;
+  padding: .25em .55em;
 }
-
-.long > .floor { gap: .2rem }
-.long .window > b { font-size: .75rem }
 
 .floor-number {
   position: absolute;
-  inset: 50% calc(100% + .55rem) auto auto;
+  inset: 50% calc(100% + .55em) auto auto;
   translate: 0 -50%;
-  font-size: .75rem;
+  font-size: .75em;
   color: var(--muted-foreground);
 }
 
@@ -59,6 +60,7 @@
   min-height: 0;
   padding: 0;
   border-radius: 5px 5px 2px 2px;
+  font-size: 1em;
   line-height: 1.2;
 }
 
@@ -71,9 +73,9 @@
 }
 
 .window > b, .window > small { max-width: 94%; overflow: hidden; text-overflow: ellipsis; white-space: nowrap }
-.window > b { font-size: .85rem }
-.window > small { font-size: .7rem; color: inherit }
-.tall .window > small { display: none }
+.window > b { font-size: .85em }
+.window > small { font-size: .7em; color: inherit }
+aside .tall .window > small { display: none }
 
 .window.vacant > small { font-style: italic }
 .window.vacant { --glass: #dcc7b6 }

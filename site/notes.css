@@ -30,7 +30,7 @@
 .letter { display: grid; gap: .9rem }
 .letter > * { margin: 0 }
 .letter > header { display: flex; align-items: center; gap: .75rem }
-.letter > header > p { display: grid; flex: 1; overflow-wrap: anywhere }
+.letter > header > p { display: grid; flex: 1 0 13rem; margin: 0; overflow-wrap: anywhere }
 .letter > .written { font-size: 1.05rem }
 .written { white-space: pre-wrap; overflow-wrap: anywhere }
 

@@ -19,8 +19,10 @@
 
 .shell > main { max-width: 76rem }
 .brand { font-family: var(--font-heading); font-size: 1.1rem }
+time { white-space: nowrap }
 h1, h2 { overflow-wrap: anywhere }
 
+td .person { flex-wrap: wrap }
 .person { display: inline-flex; align-items: center; gap: .5rem; color: inherit; text-decoration: none }
 .panel { display: grid; grid-template-columns: minmax(0, 1fr); gap: 1rem; padding: 1.25rem; border-radius: 1rem; background: var(--paper) }
 .panel > * { margin-block: 0 }
@@ -38,6 +40,7 @@ h1, h2 { overflow-wrap: anywhere }
 }
 
 .sign-in { width: 100%; max-width: 24rem; margin-inline: auto }
+.sign-in button { width: 100% }
 .signed-out { visibility: hidden }
 .sign-in-again { width: 26rem; border: 0; background: none; box-shadow: none }
 .sign-in-again[open] { display: grid; gap: 1rem }

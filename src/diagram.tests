@@ -1,6 +1,7 @@
 import calls { Edit }
 import test_tabs { BrowserTab, css }
 import server/scenarios
+import ../share/places { Bounds }
 import ../share/windows { Shade }
 import ./building { apartment_id, details, drawn_floor, lay_out }
 import ./main { play }
@@ -43,5 +44,18 @@ test "someone who follows a link to another's note is told that it isn't theirs"
     tab = resident("cy", "1A").open_tab("/notes/{id}")
     expect tab.is_visible("That note doesn't exist, or wasn't sent to you.")
     expect not tab.received_text().contains("A drip")
+  })
+}
+
+test "a long hall fits on a phone" with scenarios, test_tabs {
+  play(() => {
+    _ = lay_out()
+      .send(Server.building.add_floors(Bounds { bottom: 5, top: 5, width: 14 }, :letters))
+    (ann, _) = (resident("ann", "5M"), resident("bo", "5N"))
+    tab = ann.open_tab("/write")
+    tab.resize(390, 800)
+    expect shaded(tab, :reached) == ["5N"]
+    lit = tab.bounding_box(css(".window.shade-reached"))
+    expect lit.width > 10.0 and lit.x + lit.width < 390.0
   })
 }

@@ -2,16 +2,16 @@
 import locale
 import ../../share/places { Bounds }
 import ../../share/windows { Shade }
-import ./facade { Facade, Gap, first_names }
+import ./facade { FittedFacade, Gap, first_names }
 
 pub view Diagram(shown: List<windows.Window>, label: Str) {
   live by_place = Map.of(shown, window => (window.place, window))
 
-  <Facade bounds={Bounds.around(shown.map(window => window.place))} label={label}>
+  <FittedFacade bounds={Bounds.around(shown.map(window => window.place))} label={label}>
     view opening(place) {
       if @by_place.get(place) is some(window) { <ShadedWindow window={window}/> } else { <Gap/> }
     }
-  </Facade>
+  </FittedFacade>
   <ul class="legend" aria-label="Key">
     for shade in Shade.all if shown.any(window => window.shade == shade) {
       <li><span class="swatch shade-{shade.name}"></span>{shade.label}</li>

@@ -3,7 +3,7 @@ import locale
 import ../../share/places { Bounds }
 import ../../src/account { Me }
 import ../../src/building { Home }
-import ./facade { Facade, Gap, first_names }
+import ./facade { FittedFacade, Gap, first_names }
 
 pub view Directory(homes: List<Home>, me: Me) {
   live by_place = Map.of(homes, home => (home.place, home))
@@ -16,7 +16,7 @@ pub view Directory(homes: List<Home>, me: Me) {
           <p>"You're in {own.name}."</p>
         }
       </hgroup>
-      <Facade bounds={Bounds.around(homes.map(home => home.place))} label="Who lives where">
+      <FittedFacade bounds={Bounds.around(homes.map(home => home.place))} label="Who lives where">
         view opening(place) {
           if @by_place.get(place) is some(home) {
             <Buzzer home={home} is_own={home.id == me.home_id}/>
@@ -24,7 +24,7 @@ pub view Directory(homes: List<Home>, me: Me) {
             <Gap/>
           }
         }
-      </Facade>
+      </FittedFacade>
     </aside>
   } else if me.is_superintendent {
     <aside class="panel">

@@ -16,9 +16,9 @@ view PeopleScreen() at "/people" in Shell {
   live rows = @everyone.sorted_by(person => (not person.is_waiting, person.name.lower_ascii()))
   live columns = [
     data_table.column("name", "Name"),
-    data_table.column("apartment", "Apartment"),
+    data_table.column("apartment", "Apartment", cell_class: "card-top"),
     data_table.column("email", "Email"),
-    data_table.column("role", "Role"),
+    data_table.column("role", "Role", cell_class: "wide-only"),
     data_table.actions_column("Actions"),
   ]
   live table = data_table.table(@rows, person => person.id, @columns)
