@@ -62,7 +62,9 @@ test "a card counts a note's replies, and its affected homes and not people"
     _ = bo.send(note_to(["di"], :below, "Piano"))
 
     tab = bo.open_tab("/")
-    expect tab.is_visible("You're in 2C.")
+    expect tab.is_visible("You're in 2C.") and tab.texts(css(".shade-reached > b")) == ["2C"]
+    expect tab.texts(css(".note-cards small"))
+      == ["bo in 2C · Everything below · now", "ann in 3C · Everything below · now"]
     expect tab.texts(css(".window:not(.vacant) > small")) == ["ann", "out", "bo, cy", "di"]
     expect tab.texts(css(".note-cards h2")) == ["Piano", "A drip"]
     expect tab.texts(css(".badges > :not(.unread)")) == ["1 home affected", "3 replies"]

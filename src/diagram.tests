@@ -33,6 +33,7 @@ test "a note's diagram shows who got it, even after the building has changed"
     expect shaded(tab, :reached) == ["2C", "1B"] and shaded(tab, :vacant) == ["2A"]
     expect tab.texts(css(".window > small")) == ["Vacant", "ann", "cy", "bo"]
     expect tab.texts(css(".recipients p")) == ["cy in 2C", "bo in 1B"]
+    expect tab.texts(css(".tally dd")) == ["0", "0", "2"]
   })
 }
 

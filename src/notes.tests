@@ -147,6 +147,7 @@ test "if someone moves in while a note is being written, its sender is told firs
     (_, ann, _) = (lay_out(), resident("ann", "2B"), resident("bo", "1B"))
     tab = ann.open_tab("/write")
     tab.type("Headline", "A party")
+    expect not tab.has_text(css("aside"), "The people you live with")
     _ = resident("cy", "2A")
     expect becomes_true(15s, () => shaded(tab, :reached) == ["2A", "1B"])
     tab.click("Send the note")

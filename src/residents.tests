@@ -67,17 +67,24 @@ test "disabling an account moves its owner out" with scenarios {
   })
 }
 
-test "an invitation can come with an apartment, until it's withdrawn" with scenarios {
+// ## Through the page
+
+test "an invitation can come with an apartment, until it's withdrawn" with scenarios, test_tabs {
   play(() => {
     admin = lay_out()
-    admin.send(Server.people.invite("ann", "ann@example.com", apartment_id(admin, "1A")))
+    tab = admin.open_tab("/people")
+    tab.click("Invite someone")
+    tab.type("Their name", "ann")
+    tab.type("Their email", "ann@example.com")
+    tab.type("Their apartment", "1A")
+    tab.click("Invite")
     expect directory(admin) == ["1A ann"]
-    admin.send(Server.people.withdraw(id_of(admin, "ann")))
+
+    tab.click("Account of ann@example.com")
+    tab.click("Withdraw invitation")
     expect directory(admin).is_empty()
   })
 }
-
-// ## Through the page
 
 test "the superintendent moves people in and out from an apartment's window"
     with scenarios, test_tabs {
