@@ -5,7 +5,7 @@
 - **Is there one thread for a note, or one for each recipient?** The brief says "a thread of their own", and also "its thread", which everyone who was reached can read. We give each note one thread, which its recipients share.
 - **What is "everything above or below"?** We take it to be the apartments at the sender's position on the other floors, as a leak would travel, and not those floors from end to end. It carries on past an empty position. The sender picks above, below or both.
 - **Can the people who live with the sender read the note?** The brief doesn't list them, and a reach never includes the sender's own apartment, so they can't. The page says so before the note is sent.
-- **Does someone who has moved out keep their old notes?** They lived there when the note was sent, so they do. To shut them out, the superintendent disables their account.
+- **Does someone who has moved out keep their old notes?** They lived there when the note was sent, so they do. They can still reply, but can no longer tick. To shut them out, the superintendent disables their account.
 
 ## Rules that always hold
 
@@ -50,3 +50,9 @@
 - A note can say when something starts. That can't be more than an hour ago.
 - A note that would reach nobody isn't sent.
 - Each recipient is emailed the sender's name, the topic and a link, unless they've turned that off or have yet to accept their invitation. Replies aren't emailed.
+- A note can't be edited or deleted. Its sender corrects it with a reply, or settles it.
+- If two people in one apartment tick differently, it's shaded as affected. A tick stays when its owner moves out.
+- A sent note's diagram has the sender's and the reached apartments as they were then, and the rest of the building as it is now.
+- An apartment with no residents' accounts is shown as vacant. Only such an apartment can be removed.
+- Adding whole floors fills every empty position in them, and adds nothing if one of the new names is taken.
+- The board puts the note that was sent or replied to most recently first. Its search looks at notes, and not at replies.
