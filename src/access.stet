@@ -45,6 +45,9 @@ pub fn thread(db: State, user: User, id: Str) -> Thread {
         or user.role >= Role.superintendent.rank()
         or saved.audience.recipients.has(user.id)))
   claim if succeeds { result.reader.owner == id }
+  claim if succeeds {
+    result.id == id and identical(db.notes.row(id), some(result.note))
+  }
 
   if db.notes.get(id) is some(note) and may_read(user, note) {
     return Thread { id, note, reader: private_rows.read_as(id) }

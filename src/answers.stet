@@ -9,6 +9,12 @@ pub type Answer = rows.Answer
 
 // None takes the tick back.
 export mutation tick(user: User, edit db: State, id: Text, answer: Answer?) {
+  // It's saved as it was given, under the note that was asked for, and no other tick changes.
+  claim if succeeds {
+    db.answers.row((id, user.id)) == answer.map(given => Private(id, given))
+      and db.answers.differs_only_at(old db.answers, (id, user.id))
+  }
+
   access.permit(db, user, id, :tick)
   match answer {
     some(given) => db.answers.put((id, user.id), Private(id, given))

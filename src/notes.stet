@@ -25,6 +25,12 @@ export mutation send(
   topic: Topic,
   message: Message,
 ) -> Text {
+  // The words are saved as they were written, under the id that's returned, and under no other.
+  claim if succeeds {
+    db.notes.row(result)?.message == Private(result, message)
+      and db.notes.differs_only_at(old db.notes, result)
+  }
+
   if message.starts is some(starts) and starts < tx.now - grace {
     fail calls.invalid("That time has already passed.", field: "starts")
   }

@@ -18,6 +18,13 @@ pub data ShownReply {
 }
 
 export mutation add(user: User, edit db: State, edit tx: Tx, id: Text, text: ReplyText) {
+  // It's saved as it was written, under the note that was asked for, and no other reply changes.
+  spec key = (id, (old db).replies.count_in(:under(id)) + 1)
+  claim if succeeds {
+    db.replies.row(key)?.text == Private(id, text)
+      and db.replies.differs_only_at(old db.replies, key)
+  }
+
   access.permit(db, user, id, :reply)
   reply = Reply { author_id: user.id, sent: tx.now, text: Private(id, text) }
   db.replies.insert((id, db.replies.count_under(id) + 1), reply)

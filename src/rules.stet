@@ -96,3 +96,26 @@ pub fn marks_are_own(before: State, after: State, tx: Tx) -> Bool {
   after.read_marks.all_changes(before.read_marks, ((_, user_id), _, _) => user_id == tx.user_id)
     and after.wants_mail.all_changes(before.wants_mail, (user_id, _, _) => user_id == tx.user_id)
 }
+
+// ## What's private
+
+// A Thread opens whatever has its note's id as the owner. So anything that had another note's id
+// could be opened by that note's readers.
+pub fn private_parts_belong_to_their_note(before: State, after: State) -> Bool {
+  words = after.notes.all_changes(before.notes, (note_id, _, new_note) => {
+    note = new_note else return true
+    note.message.owner == note_id
+  })
+
+  replies = after.replies.all_changes(before.replies, ((note_id, _), _, new_reply) => {
+    text = new_reply?.text else return true
+    text.owner == note_id
+  })
+
+  ticks = after.answers.all_changes(before.answers, ((note_id, _), _, new_answer) => {
+    answer = new_answer else return true
+    answer.owner == note_id
+  })
+
+  words and replies and ticks
+}

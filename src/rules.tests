@@ -19,10 +19,10 @@ fn sample_state() -> State {
   }
 
   sample.homes.insert("di", "2B")
-  sample.notes.insert("first", anns_note(sample))
+  sample.notes.insert("first", anns_note(sample, "first"))
   sample.homes.remove("di")
   sample.replies.insert(("first", 1), reply_by("bo"))
-  sample.notes.insert("settled", anns_note(sample))
+  sample.notes.insert("settled", anns_note(sample, "settled"))
   sample.settled.insert("settled", Moment.epoch())
   sample
 }
@@ -31,7 +31,7 @@ fn reply_by(author_id: Str, text: rows.ReplyText = "Have fun") -> Reply {
   Reply { author_id, sent: Moment.epoch(), text: Private("first", text) }
 }
 
-fn anns_note(db: State) -> Note {
+fn anns_note(db: State, id: Str) -> Note {
   route = Route { origin_id: "2A", origin: db.apartments.get("2A") else never, reach: :adjoining }
   Note {
     sender_id: "ann",
@@ -39,7 +39,7 @@ fn anns_note(db: State) -> Note {
     topic: :party,
     route,
     audience: addressing.audience(db, route),
-    message: Private("first", Message { title: "A party", body: "" }),
+    message: Private(id, Message { title: "A party", body: "" }),
   }
 }
 
@@ -73,7 +73,7 @@ test "nobody lives in an apartment that doesn't exist" {
 
 // Whether `user_id` may send Ann's note, once `alter` has changed it.
 fn may_send(user_id: Str, alter: fn(edit Note)) -> Bool {
-  var note = anns_note(sample_state())
+  var note = anns_note(sample_state(), "second")
   alter(edit note)
   is_allowed(user_id, db => db.notes.put("second", note))
 }
@@ -102,7 +102,7 @@ test "a note goes to just those who live within its reach" {
 }
 
 test "a note's words and audience never change" {
-  var reworded = anns_note(sample_state())
+  var reworded = anns_note(sample_state(), "first")
   reworded.message = Private("first", Message { title: "A quiet dinner", body: "" })
   expect not is_allowed("ann", db => db.notes.put("first", reworded))
   expect not is_allowed(each("ann", "sue"), db => db.notes.remove("first"))
@@ -145,4 +145,17 @@ test "nobody changes another's read marks or mail setting" {
   expect not is_allowed("sue", db => db.wants_mail.put("bo", false))
   expect is_allowed("bo", db => db.read_marks.put(("first", "bo"), 1))
   expect not is_allowed("sue", db => db.read_marks.put(("first", "bo"), 1))
+}
+
+test "a note's words, replies and ticks can only be opened through that note" {
+  owner = each("first", "second", "settled", "bo", "")
+  words = Private(owner, Message { title: "A party", body: "" })
+  expect may_send("ann", note => { note.message = words }) == (owner == "second")
+
+  text: rows.ReplyText = "Have fun"
+  reply = Reply { ..reply_by("bo"), text: Private(owner, text) }
+  expect is_allowed("bo", db => db.replies.put(("first", 2), reply)) == (owner == "first")
+
+  tick = Private(owner, rows.Answer.affected)
+  expect is_allowed("bo", db => db.answers.put(("first", "bo"), tick)) == (owner == "first")
 }

@@ -168,5 +168,11 @@ pub State is saved_state.Stored {
       rules.homes_exist(before, after),
     )
     proved require kept_homes
+
+    kept_owners = checks.keeps_rule(
+      "a note's words, replies and ticks can only be opened through that note",
+      rules.private_parts_belong_to_their_note(before, after),
+    )
+    proved require kept_owners
   }
 }
