@@ -27,8 +27,8 @@ fn sample_state() -> State {
   sample
 }
 
-fn reply_by(author_id: Str, text: rows.ReplyText = "Have fun") -> Reply {
-  Reply { author_id, sent: Moment.epoch(), text: Private("first", text) }
+fn reply_by(author_id: Str, text: rows.ReplyText = "Have fun", note_id: Str = "first") -> Reply {
+  Reply { author_id, sent: Moment.epoch(), text: Private(note_id, text) }
 }
 
 fn anns_note(db: State, id: Str) -> Note {
@@ -113,9 +113,10 @@ test "only an open note's readers reply, each in their own name" {
   expect is_allowed(reader, db => db.replies.put(("first", 2), reply_by(reader)))
   expect not is_allowed("cy", db => db.replies.put(("first", 2), reply_by("cy")))
   expect not is_allowed("sue", db => db.replies.put(("first", 2), reply_by("bo")))
+  note_id = each("missing", "settled")
   expect not is_allowed(
     "sue",
-    db => db.replies.put((each("missing", "settled"), 1), reply_by("sue")),
+    db => db.replies.put((note_id, 1), reply_by("sue", note_id: note_id)),
   )
 }
 
@@ -124,12 +125,14 @@ test "a reply is never reworded, and only its author or a superintendent removes
   removed = Reply { ..reply_by("bo"), text: none }
   expect is_allowed(each("bo", "sue"), db => db.replies.put(("first", 1), removed))
   expect not is_allowed("ann", db => db.replies.put(("first", 1), removed))
+  expect not is_allowed(each("bo", "sue"), db => db.replies.remove(("first", 1)))
 }
 
 test "only an open note's recipients tick, each for their own home" {
   tick = Private("first", rows.Answer.affected)
   expect is_allowed("bo", db => db.answers.put(("first", "bo"), tick))
-  expect not is_allowed("bo", db => db.answers.put(("settled", "bo"), tick))
+  late_tick = Private("settled", rows.Answer.affected)
+  expect not is_allowed("bo", db => db.answers.put(("settled", "bo"), late_tick))
   other = each("ann", "cy", "di", "sue")
   expect not is_allowed(other, db => db.answers.put(("first", "bo"), tick))
   expect not is_allowed(other, db => db.answers.put(("first", other), tick))
@@ -152,8 +155,7 @@ test "a note's words, replies and ticks can only be opened through that note" {
   words = Private(owner, Message { title: "A party", body: "" })
   expect may_send("ann", note => { note.message = words }) == (owner == "second")
 
-  text: rows.ReplyText = "Have fun"
-  reply = Reply { ..reply_by("bo"), text: Private(owner, text) }
+  reply = reply_by("bo", note_id: owner)
   expect is_allowed("bo", db => db.replies.put(("first", 2), reply)) == (owner == "first")
 
   tick = Private(owner, rows.Answer.affected)
