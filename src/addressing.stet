@@ -1,19 +1,25 @@
 // Works out who a note goes to, from the building as it is now.
-import ./rows { Audience, Route }
+import ./rows { Apartment, Audience, Route }
 import ./state { State }
 
 // With no route, that's the whole building.
 pub fn audience(db: State, route: Route?) -> Audience {
+  // The apartments are all that the reach covers, vacant or not, and no others.
+  claim every id: Text {
+    result.apartments.get(id)
+      == (if db.apartments.row(id) is some(apartment) and is_reached(route, apartment) {
+        some(apartment)
+      } else {
+        none
+      })
+  }
+
   // The recipients are everyone whose home the reach covers, and nobody else.
   claim every user_id: Text {
     result.recipients.has(user_id)
       == (db.homes.row(user_id) is some(home_id)
         and db.apartments.row(home_id) is some(home)
-        and (if route is some(given) {
-          given.reach.covers(given.origin.place, home.place)
-        } else {
-          true
-        }))
+        and is_reached(route, home))
   }
 
   // Each is recorded in the apartment that they live in.
@@ -30,4 +36,9 @@ pub fn audience(db: State, route: Route?) -> Audience {
   var recipients = db.homes.all().to_map()
   recipients.retain((_, apartment_id) => apartments.has(apartment_id))
   Audience { apartments, recipients }
+}
+
+spec fn is_reached(route: Route?, apartment: Apartment) -> Bool {
+  given = route else return true
+  given.reach.covers(given.origin.place, apartment.place)
 }

@@ -1,8 +1,9 @@
 // The tests behind `State.rules`. Each says whether a change from `before` to `after` keeps a rule.
 import server/saved_state { Tx }
+import ../share/places { Place }
 import ./addressing
 import ./roles { is_superintendent }
-import ./rows { Reply }
+import ./rows { Note, Reply, Route }
 import ./state { State }
 
 // ## The building
@@ -49,6 +50,23 @@ pub fn notes_follow_reach(before: State, after: State) -> Bool {
     note = new_note else return true
     note.audience == addressing.audience(before, note.route)
   })
+}
+
+// This uses neither `addressing.audience` nor `Reach.covers`, so it can't share a slip with them.
+pub fn notes_never_stray(before: State, after: State) -> Bool {
+  after.notes.all_changes(before.notes, (_, _, new_note) => {
+    Note { route, audience, .. } = new_note else return true
+    audience.recipients.all((_, home_id) => audience.apartments.has(home_id))
+      and not audience.apartments.any((_, apartment) => is_astray(route, apartment.place))
+  })
+}
+
+fn is_astray(route: Route?, place: Place) -> Bool {
+  Route { origin, reach, .. } = route else return false
+  floors_away = (place.floor - origin.place.floor).abs()
+  doors_away = (place.position - origin.place.position).abs()
+  is_diagonal = floors_away > 0 and doors_away > 0
+  is_diagonal or place == origin.place or (reach is :adjoining and floors_away + doors_away > 1)
 }
 
 pub fn notes_never_change(before: State, after: State) -> Bool {

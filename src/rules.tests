@@ -2,6 +2,7 @@
 // one were weakened.
 import server/private_rows { Private }
 import ../share/places { Place }
+import ../share/reach { Reach }
 import ./roles { Role }
 import ./rows { Apartment, Message, Note, Reply, Route }
 
@@ -99,6 +100,41 @@ test "a note is sent in its sender's name, from their home or their office" {
 test "a note goes to just those who live within its reach" {
   expect not may_send("ann", note => { note.audience.recipients["cy"] = "1B" })
   expect not may_send("ann", note => { note.audience.recipients = Map() })
+}
+
+test "a note records every reached apartment, even a vacant one, and no other" {
+  expect anns_note(sample_state(), "second").audience.apartments.keys() == ["1A", "2B"]
+  diagonal = sample_state().apartments.get("1B") else never
+  expect not may_send("ann", note => { note.audience.apartments["1B"] = diagonal })
+  expect not may_send("ann", note => { _ = note.audience.apartments.swap_remove("1A") })
+}
+
+// Whether Ann's note strays once `alter` has changed it. This asks the one rule, since the rule
+// about reach would refuse all of these too.
+fn strays(alter: fn(edit Note)) -> Bool {
+  var note = anns_note(sample_state(), "second"), after = sample_state()
+  alter(edit note)
+  after.notes.put("second", note)
+  not notes_never_stray(State {}, after)
+}
+
+test "no note goes diagonally or back home, and an adjoining one goes just one step" {
+  expect strays(note => { note.audience.recipients["cy"] = "1B" })
+  cases: List<(Reach, Int, Int, Bool)> = [
+    (:adjoining, 3, 1, false),
+    (:adjoining, 4, 1, true),
+    (:adjoining, 2, 3, true),
+    (:floor, 2, 3, false),
+    (:floor, 1, 2, true),
+    (:line, 2, 1, true),
+  ]
+
+  for (reach, floor, position, is_stray) in cases {
+    expect is_stray == strays(note => {
+      if edit note.route is some(route) { route.reach = reach }
+      note.audience.apartments["new"] = Apartment { name: "New", place: Place { floor, position } }
+    })
+  }
 }
 
 test "a note's words and audience never change" {

@@ -169,6 +169,12 @@ pub State is saved_state.Stored {
     )
     proved require kept_homes
 
+    kept_near = checks.keeps_rule(
+      "no note goes diagonally or back home, and an adjoining one goes just one step",
+      rules.notes_never_stray(before, after),
+    )
+    proved require kept_near
+
     kept_owners = checks.keeps_rule(
       "a note's words, replies and ticks can only be opened through that note",
       rules.private_parts_belong_to_their_note(before, after),
