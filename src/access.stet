@@ -36,6 +36,7 @@ pub fn route(db: State, tx: Tx, wanted: Reach?) -> Route? {
 
 // A note that someone may read. Only `thread` makes one, and nothing else can open what's private.
 pub check Thread { pub readonly id: Text, pub readonly note: Note, reader: Reader }
+  where reader.owner == id
 
 // Everyone else is told the same as if there were no such note.
 pub fn thread(db: State, user: User, id: Str) -> Thread {

@@ -23,5 +23,8 @@ export mutation tick(user: User, edit db: State, id: Text, answer: Answer?) {
 }
 
 pub fn given_by(db: State, thread: Thread, user_id: Str) -> Answer? {
+  spec saved = db.answers.row((thread.id, user_id))
+  claim if result is some(answer) { saved == Private(thread.id, answer) } else { saved is none }
+
   thread.open(try db.answers.get((thread.id, user_id)))
 }

@@ -2,6 +2,7 @@ import test_tabs { css }
 import server/scenarios { becomes_true, wait }
 import ./diagram { shaded }
 import ./main { play }
+import ./notes { note_to }
 import ./residents { move }
 import ./threads { Leak, start_leak }
 
@@ -26,6 +27,23 @@ test "a tick shades the apartment on everyone's diagram" with scenarios, test_ta
     cy.send(Server.answers.tick(id, none))
     tab.click("I'm not affected")
     expect shaded(tab, :reached) == ["2C"] and tab.texts(css(".tally dd")) == ["0", "1", "1"]
+  })
+}
+
+test "a tick shades only its own note, and stays where it was made when its owner moves"
+    with scenarios, test_tabs {
+  play(() => {
+    Leak { id, ann, bo, di, .. } = start_leak()
+    other_id = ann.send(note_to(["bo", "cy", "di"], :below, "Another drip"))
+    bo.send(Server.answers.tick(id, :affected))
+    di.send(Server.answers.tick(id, :unaffected))
+    move("bo", "1C")
+    move("di", none)
+
+    tab = ann.open_tab("/notes/{id}")
+    expect shaded(tab, :affected) == ["2C"] and shaded(tab, :unaffected) == ["1C"]
+    tab.visit("/notes/{other_id}")
+    expect shaded(tab, :reached) == ["2C", "1C"]
   })
 }
 

@@ -1,5 +1,6 @@
 // The diagram of a note that has been sent.
 import server/backend { User }
+import server/private_rows { Private }
 import ../share/windows { Shade, Window }
 import ./access { Thread }
 import ./answers
@@ -9,6 +10,19 @@ import ./state { State }
 // The sender's apartment and the reached ones are drawn as they were when the note was sent. The
 // rest of the building is only a backdrop, so it's drawn as it is now, wherever there's room.
 pub fn windows(db: State, user: User, thread: Thread) -> List<Window> {
+  // Every reached apartment is drawn, in the shade that its own recipients' ticks call for.
+  claim every id, apartment in thread.note.audience.apartments {
+    any window in result { shows(window, apartment, shade_due(db, thread, id)) }
+  }
+
+  claim if thread.note.route is some(given) {
+    any window in result { shows(window, given.origin, :origin) }
+  }
+
+  // Nothing else is shaded, and the backdrop hides nothing that is.
+  claim every window in result { window.shade is :plain or is_due(db, thread, window) }
+  claim backdrop_hides_nothing(result)
+
   (route, reached) = (thread.note.route, thread.note.audience.apartments)
   var drawn = reached.map((id, apartment) => reached_window(db, thread, id, apartment))
   if route is some(Route { origin, .. }) {
@@ -23,6 +37,9 @@ pub fn windows(db: State, user: User, thread: Thread) -> List<Window> {
 
   taken = Set.of(drawn.map(window => window.place))
   for id, apartment in access.apartments(db, user) {
+    invariant every window in drawn { window.shade is :plain or is_due(db, thread, window) }
+    invariant every window in drawn { (window.shade is :plain) != taken.has(window.place) }
+
     if id == route?.origin_id or reached.has(id) or taken.has(apartment.place) { continue }
     drawn.push(Window { name: apartment.name, place: apartment.place, shade: :plain })
   }
@@ -31,11 +48,23 @@ pub fn windows(db: State, user: User, thread: Thread) -> List<Window> {
 }
 
 fn reached_window(db: State, thread: Thread, id: Str, apartment: Apartment) -> Window {
+  claim shows(result, apartment, shade_due(db, thread, id))
+
   user_ids = thread.note.audience.recipients.filter((_, home_id) => home_id == id).keys()
+  ticks = user_ids.map(user_id => answers.given_by(db, thread, user_id))
+  prove every user_id in user_ids { thread.note.audience.recipients.get(user_id) == id }
+  prove every user_id, home_id in thread.note.audience.recipients {
+    if home_id == id { user_ids.has(user_id) }
+  }
+
+  prove every answer: Answer {
+    ticks.has(some(answer)) == has_ticked(db, thread, id, answer)
+  }
+
   Window {
     name: apartment.name,
     place: apartment.place,
-    shade: shade(user_ids.map(user_id => answers.given_by(db, thread, user_id))),
+    shade: shade(ticks),
     residents: user_ids.map(user_id => Text(db.name_of(user_id))).sorted(),
   }
 }
@@ -44,11 +73,48 @@ fn reached_window(db: State, thread: Thread, id: Str, apartment: Apartment) -> W
 // another hasn't, so "affected" wins.
 fn shade(ticks: [Answer?]) -> Shade {
   claim (result is :affected) == any tick in ticks { tick is some(:affected) }
-  claim if result is :unaffected {
-    any tick in ticks { tick is some(:unaffected) }
-  }
+  claim (result is :unaffected)
+    == (result is not :affected and any tick in ticks { tick is some(:unaffected) })
+  claim (result is :reached) == (ticks.size > 0 and every tick in ticks { tick is none })
+  claim (result is :vacant) == ticks.is_empty()
 
   if ticks.has(some(:affected)) { return :affected }
   if ticks.has(some(:unaffected)) { return :unaffected }
   if ticks.is_empty() { :vacant } else { :reached }
+}
+
+// ## What the claims mean
+
+spec fn shows(window: Window, apartment: Apartment, shade: Shade) -> Bool {
+  window.name == apartment.name and window.place == apartment.place and window.shade == shade
+}
+
+spec fn is_due(db: State, thread: Thread, window: Window) -> Bool {
+  (thread.note.route is some(route) and shows(window, route.origin, :origin))
+    or any id, apartment in thread.note.audience.apartments {
+      shows(window, apartment, shade_due(db, thread, id))
+    }
+}
+
+// The page has room for one window at each place.
+spec fn backdrop_hides_nothing(drawn: [Window]) -> Bool {
+  every a in drawn {
+    every b in drawn {
+      if a.shade is :plain and b.shade is not :plain { a.place != b.place }
+    }
+  }
+}
+
+spec fn shade_due(db: State, thread: Thread, apartment_id: Str) -> Shade {
+  if has_ticked(db, thread, apartment_id, :affected) { return :affected }
+  if has_ticked(db, thread, apartment_id, :unaffected) { return :unaffected }
+  was_lived_in = any _, home_id in thread.note.audience.recipients { home_id == apartment_id }
+  if was_lived_in { :reached } else { :vacant }
+}
+
+// Whether someone who got this note in that apartment has that answer saved for it.
+spec fn has_ticked(db: State, thread: Thread, apartment_id: Str, answer: Answer) -> Bool {
+  any user_id, home_id in thread.note.audience.recipients {
+    home_id == apartment_id and db.answers.row((thread.id, user_id)) == Private(thread.id, answer)
+  }
 }
