@@ -40,11 +40,7 @@ pub check Thread { pub readonly id: Text, pub readonly note: Note, reader: Reade
 
 // Everyone else is told the same as if there were no such note.
 pub fn thread(db: State, user: User, id: Str) -> Thread {
-  claim succeeds
-    == (db.notes.row(id) is some(saved)
-      and (saved.sender_id == user.id
-        or user.role >= Role.superintendent.rank()
-        or saved.audience.recipients.has(user.id)))
+  claim succeeds == is_reader(db, user, id)
   claim if succeeds { result.reader.owner == id }
   claim if succeeds {
     result.id == id and identical(db.notes.row(id), some(result.note))
@@ -59,6 +55,14 @@ pub fn thread(db: State, user: User, id: Str) -> Thread {
 
 // Returns every thread that the user may read, oldest first.
 pub fn threads(db: State, user: User) -> List<Thread> {
+  claim succeeds and every id: Text {
+    is_reader(db, user, id) == any listed in result { listed.id == id }
+  }
+
+  claim succeeds and every i in 0..result.size {
+    every j in 0..i { result[j].id != result[i].id }
+  }
+
   ids = if roles.is_superintendent(user.role) {
     db.notes.all().keys()
   } else {
@@ -66,6 +70,14 @@ pub fn threads(db: State, user: User) -> List<Thread> {
   }
 
   ids.map(id => thread(db, user, id))
+}
+
+// The rule as the spec gives it. Claims use this, and not `may_read`, which they check.
+pub spec fn is_reader(db: State, user: User, id: Str) -> Bool {
+  db.notes.row(id) is some(saved)
+    and (saved.sender_id == user.id
+      or user.role >= Role.superintendent.rank()
+      or saved.audience.recipients.has(user.id))
 }
 
 fn may_read(user: User, note: Note) -> Bool {

@@ -24,6 +24,8 @@ const page_size = 20
 
 // The note that was sent or replied to most recently comes first.
 export query list(user: User, db: State, folder: Folder, search: Text, page: Int) -> Board {
+  claim succeeds and every note in result.notes { access.is_reader(db, user, note.id) }
+
   var found = access.threads(db, user)
   found.retain(thread => is_in(folder, db, user, thread) and matches(db, thread, search))
   found.sort_by(thread => last_activity(db, thread))

@@ -28,6 +28,13 @@ pub data NoteIndexes { reader: store.Index<Text> }
 
 pub NoteIndexes is store.Indexes<Text, Note> {
   fn add_keys(edit self, _id: Text, note: Note) {
+    claim every reader_id: Text {
+      @reader.has(reader_id)
+        == ((old @reader).has(reader_id)
+          or reader_id == note.sender_id
+          or note.audience.recipients.has(reader_id))
+    }
+
     @reader.add(note.sender_id)
     for user_id, _ in note.audience.recipients { @reader.add(user_id) }
   }

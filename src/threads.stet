@@ -1,5 +1,6 @@
 // Reading one note, and settling it.
 import server/backend { Tx, User }
+import server/private_rows { Private }
 import ../share/topics { Topic }
 import ../share/windows { Window }
 import ./access { Action, Thread }
@@ -28,6 +29,11 @@ pub data ShownNote {
 }
 
 export query one(user: User, db: State, id: Text) -> ShownNote {
+  claim succeeds == access.is_reader(db, user, id)
+  claim if succeeds {
+    db.notes.row(id)?.message == Private(id, result.letter.message)
+  }
+
   thread = access.thread(db, user, id)
   ShownNote {
     id,
