@@ -7,7 +7,7 @@ import ./threads { Leak, start_leak }
 import ./replies
 import ./answers
 
-fn titles(client: TestClient, folder: Folder, search: Str = "", page: Int = 1) -> List<Text> {
+pub fn titles(client: TestClient, folder: Folder, search: Str = "", page: Int = 1) -> List<Text> {
   client.send(Server.board.list(folder, search, page)).notes
     .map(it => Text(it.letter.message.title))
 }

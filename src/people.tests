@@ -1,10 +1,17 @@
-import test_tabs { open_tab }
-import server/scenarios { TestClient, anonymous, checkpoint }
+import test_tabs { css, open_tab }
+import server/scenarios { TestClient, anonymous, becomes_true, checkpoint, wait }
 import ./account { email_of, mailed_code, signed_in }
+import ./answers
+import ./board { titles }
 import ./main { play }
+import ./notes { note_to }
 import ./people
+import ./replies
 import ./reset
+import ./residents { move }
 import ./roles { Role }
+import ./threads { Leak, start_leak }
+import ./unread
 
 // Returns someone whom the admin has invited, and their account's id.
 pub fn invited(name: Str, role: Role = :resident) -> (TestClient, Text) {
@@ -44,6 +51,51 @@ test "a superintendent invites someone, promotes them, demotes them and disables
     office.click("Account of ann@example.com")
     office.click("Disable account")
     expect ann.send(Server.people.list()) fails e and e.kind is :signed_out
+  })
+}
+
+test "other people's threads close to a demoted superintendent, and leave their board"
+    with scenarios, test_tabs {
+  play(() => {
+    Leak { id, admin, ann, bo, .. } = start_leak()
+    (sue, sue_id) = invited("sue", :superintendent)
+    move("sue", "4C")
+    settled_id = bo.send(note_to(["di"], :below, "Piano"))
+    own_id = ann.send(note_to(["sue"], :above, "Footsteps"))
+    ann.send(Server.replies.add(own_id, "Mostly at night."))
+    sue.send(Server.threads.set_settled(settled_id, true))
+    sue.send(Server.replies.add(id, "On my way."))
+    (board_tab, note_tab) = (sue.open_tab("/"), sue.open_tab("/notes/{id}"))
+    expect board_tab.texts(css(".note-cards h2")) == ["A drip", "Footsteps"]
+    expect titles(sue, :settled) == ["Piano"] and note_tab.is_visible("On my way.")
+
+    // She stays signed in, with both tabs open.
+    admin.send(Server.people.set_role(sue_id, :resident))
+    expect becomes_true(15s, () => board_tab.texts(css(".note-cards h2")) == ["Footsteps"])
+    expect becomes_true(15s, () => not note_tab.is_visible("On my way."))
+    expect note_tab.is_visible("That note doesn't exist, or wasn't sent to you.")
+    bo.send(Server.replies.add(id, "The key is under the mat."))
+    wait(15s)
+    expect not note_tab.received_text().contains("under the mat")
+    expect titles(sue, :settled).is_empty() and titles(sue, :open, "drip").is_empty()
+
+    // Having read the thread and replied in it gives her no way back in.
+    expect sue.send(Server.threads.one(id)) fails e and e.kind is :not_found
+    for call in [
+      Server.replies.add(id, "Hello?"),
+      Server.replies.remove(id, 1),
+      Server.replies.remove(id, 2),
+      Server.answers.tick(id, :affected),
+      Server.threads.set_settled(id, true),
+      Server.threads.set_settled(settled_id, false),
+      Server.unread.mark_read(id, 2),
+    ] {
+      expect sue.send(call) fails e and e.kind is :not_found
+    }
+
+    // In the note that she got as a neighbor, she's now like any other recipient.
+    expect sue.send(Server.threads.one(own_id)).allowed == [:reply, :tick]
+    expect sue.send(Server.replies.remove(own_id, 1)) fails e and e.kind is :forbidden
   })
 }
 
