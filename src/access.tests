@@ -1,6 +1,6 @@
 import server/access_test { Customer }
 import server/request_search
-import server/scenarios { anonymous }
+import server/scenarios { TestClient, anonymous }
 import server/two_worlds
 import ./account { joined, signed_in }
 import ./building { details, lay_out }
@@ -11,6 +11,8 @@ import ./residents { move, resident }
 import ./replies
 import ./answers
 import ./board
+import ./threads
+import ./unread
 
 // This fails if a user can see or change what's another's, or use what's only for a superintendent.
 // It finds each export by itself.
@@ -30,30 +32,101 @@ test "no request breaks a rule" (seed: request_search.Seed) with scenarios {
   request_search.run(play_in_building, seed, set_up_users)
 }
 
-// The next two play a scene twice, changing only a secret, and fail if any route then sends an
+// The next tests play a scene twice, changing only a secret, and fail if any route then sends an
 // outsider something different.
-test "nothing tells anyone else about a note, its replies or its ticks" with scenarios {
-  set_time_limit(5m)
+test "nothing tells a diagonal neighbor, a housemate or a newcomer about a thread" with scenarios {
+  set_time_limit(15m)
   two_worlds.run(play_in_building, worlds => {
     (ann, bo) = (resident("ann", "2B"), resident("bo", "1B"))
     (diagonal, housemate, newcomer) =
       (resident("cy", "1A"), resident("di", "2B"), resident("ed", "4E"))
     sending = note_to(["bo"], :adjoining)
-    _ = worlds.secretly(owner: ann, outsiders: [diagonal, housemate, newcomer, anonymous()], () => {
-      id = ann.send(sending)
-      bo.send(Server.answers.tick(id, :affected))
-      bo.post_call(Server.replies.add(id, "It's wet."))
-    })
+    hidden = worlds.secretly(
+      owner: ann,
+      outsiders: [diagonal, housemate, newcomer, anonymous()],
+      () => write_two_threads(ann, bo, sending),
+    )
 
     move("ed", "1B")
     _ = diagonal.send(note_to(["bo", "ed"], :floor, "A ladder"))
     _ = housemate.send(note_to(["bo", "ed"], :below, "A piano"))
     _ = newcomer.send(note_to(["ann", "di"], :above, "Hello"))
     for (name, client) in [("cy", diagonal), ("di", housemate), ("ed", newcomer)] {
-      for folder in board.Folder.all { _ = client.send(Server.board.list(folder, "drip", 1)) }
-      _ = client.send(Server.account.rename(calls.Edit.of(name, "bo")))
+      pry(client, name, hidden)
     }
   })
+}
+
+test "nothing tells someone with no apartment, across a gap or just moved out about a thread"
+    with scenarios {
+  set_time_limit(15m)
+  two_worlds.run(play_in_building, worlds => {
+    (ann, bo) = (resident("ann", "2B"), resident("bo", "1B"))
+
+    // There's no 3B. The leaver got an earlier note from Ann, and so keeps that one.
+    (stranger, across_gap, leaver) = (joined("cy"), resident("di", "4B"), resident("ed", "1B"))
+    earlier_id = ann.send(note_to(["bo", "ed"], :adjoining, "A party"))
+    sending = note_to(["bo"], :adjoining)
+    move("ed", none)
+    hidden = worlds.secretly(
+      owner: ann,
+      outsiders: [stranger, across_gap, leaver],
+      () => write_two_threads(ann, bo, sending),
+    )
+
+    _ = across_gap.send(note_to(["ann", "bo"], :below, "A piano"))
+    leaver.send(Server.replies.add(earlier_id, "Goodbye!"))
+    for (name, client) in [("cy", stranger), ("di", across_gap), ("ed", leaver)] {
+      pry(client, name, hidden)
+    }
+  })
+}
+
+// Each thread has a tick, a read mark, a reply and a removed reply. One is settled, and the other
+// has been reopened. Returns the sender's board, which has their ids.
+fn write_two_threads(
+  sender: TestClient,
+  recipient: TestClient,
+  sending: calls.ExportCall<Text>,
+) -> scenarios.Reply {
+  for stays_settled in [true, false] {
+    id = sender.send(sending)
+    recipient.send(Server.answers.tick(id, :affected))
+    recipient.send(Server.replies.add(id, "It's wet."))
+    recipient.send(Server.replies.add(id, "It's your fault."))
+    recipient.send(Server.replies.remove(id, 2))
+    recipient.send(Server.unread.mark_read(id, 2))
+    sender.send(Server.threads.set_settled(id, true))
+    sender.send(Server.threads.set_settled(id, stays_settled))
+  }
+
+  sender.post_call(Server.board.list(:sent, "", 1))
+}
+
+// two_worlds changes one input at a time, so it might never pair a hidden note with the right
+// reply or folder. This expects nothing itself, since two_worlds compares what comes back.
+fn pry(outsider: TestClient, name: Str, hidden: scenarios.Reply) {
+  for folder in board.Folder.all {
+    for search in ["", "drip"] { _ = outsider.send(Server.board.list(folder, search, 1)) }
+  }
+
+  for id in [hidden.text_at("notes.0.id"), hidden.text_at("notes.1.id")] {
+    _ = outsider.post_call(Server.threads.one(id))
+    for call in [
+      Server.replies.add(id, "Hello"),
+      Server.replies.remove(id, 1),
+      Server.replies.remove(id, 2),
+      Server.answers.tick(id, :affected),
+      Server.answers.tick(id, none),
+      Server.threads.set_settled(id, true),
+      Server.threads.set_settled(id, false),
+      Server.unread.mark_read(id, 1),
+    ] {
+      _ = outsider.post_call(call)
+    }
+  }
+
+  _ = outsider.send(Server.account.rename(calls.Edit.of(name, "bo")))  // the recipient's name
 }
 
 test "only a superintendent can tell what a resident's email address is" with scenarios {
