@@ -5,6 +5,7 @@ import server/backend { Staff, Tx, User }
 import ../share/numbering { Numbering }
 import ../share/places { Bounds, Place }
 import ./access
+import ./roles { Role }
 import ./rows
 import ./state { State }
 
@@ -17,6 +18,23 @@ pub data Resident { key id: Text, name: Text }
 pub data Home { key id: Text, name: ApartmentName, place: Place, residents: List<Resident> }
 
 export query homes(user: User, db: State) -> List<Home> {
+  // The page draws its preview from this, so it has every apartment, each with just its residents.
+  claim succeeds
+    and if db.homes.row(user.id) is not none or user.role >= Role.superintendent.rank() {
+      every id: Text {
+        db.apartments.row(id) is none or any home in result { home.id == id }
+      }
+    } else {
+      result.is_empty()
+    }
+
+  claim succeeds and every home in result {
+    db.apartments.row(home.id) is some(saved)
+      and home.name == saved.name
+      and home.place == saved.place
+      and are_residents_of(db, home.id, home.residents)
+  }
+
   access.apartments(db, user).map((id, apartment) => Home {
     id,
     name: apartment.name,
@@ -26,8 +44,16 @@ export query homes(user: User, db: State) -> List<Home> {
 }
 
 fn residents_of(db: State, apartment_id: Str) -> List<Resident> {
+  claim are_residents_of(db, apartment_id, result)
+
   ids = db.homes.all_with_key(it => it.apartment, apartment_id).keys()
   ids.map(id => Resident { id, name: db.name_of(id) }).sorted_by(resident => resident.name[..])
+}
+
+spec fn are_residents_of(db: State, apartment_id: Str, listed: [Resident]) -> Bool {
+  every user_id: Text {
+    (db.homes.row(user_id) == apartment_id) == any person in listed { person.id == user_id }
+  }
 }
 
 export mutation add(_: Staff, edit db: State, edit tx: Tx, details: Details) -> Text {

@@ -31,6 +31,13 @@ export mutation send(
       and db.notes.differs_only_at(old db.notes, result)
   }
 
+  // It goes to everyone whom the diagram showed, and to nobody else, by the reach that was picked.
+  claim if succeeds {
+    db.notes.row(result) is some(note) and note.route?.reach == reach and every user_id: Text {
+      note.audience.recipients.has(user_id) == previewed.value.has(user_id)
+    }
+  }
+
   if message.starts is some(starts) and starts < tx.now - grace {
     fail calls.invalid("That time has already passed.", field: "starts")
   }

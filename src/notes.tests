@@ -1,6 +1,9 @@
+import tasks
 import test_tabs { css }
 import server/scenarios { TestClient, anonymous, becomes_true, kill, start, stored_rows, wait }
+import ../share/windows { Shade }
 import ./account { joined, signed_in }
+import ./board
 import ./building { apartment_id, details, lay_out }
 import ./diagram { shaded }
 import ./main { play }
@@ -82,6 +85,25 @@ test "a note isn't sent to anyone whom the diagram didn't show, or to nobody" wi
   })
 }
 
+test "a note that's sent just as someone moves in never reaches them" with scenarios {
+  play(() => {
+    (admin, ann, _, cy) = (lay_out(), resident("ann", "2B"), resident("bo", "1B"), joined("cy"))
+    sending = note_to(["bo"], :below)
+    moving_in = Server.residents.assign(id_of(admin, "cy"), none, apartment_id(admin, "1B"))
+    simulate(only: [], () => {
+      statuses = tasks.map_index(2, i => {
+        if i == 0 { ann.post_call(sending).status() } else { admin.post_call(moving_in).status() }
+      })
+
+      sent = ann.send(Server.board.list(:sent, "", 1)).notes
+      expect statuses == [if sent.is_empty() { 400 } else { 200 }, 200]
+      expect sent.all(
+        note => audience_of(ann, note.id) == ["1B bo"] and is_hidden_from(cy, note.id)
+      )
+    })
+  })
+}
+
 test "someone with no apartment can't send a note" with scenarios {
   play(() => {
     expect joined("mal").send(note_to([], :floor)) fails e and e.kind is :forbidden
@@ -138,6 +160,37 @@ test "the diagram shows who will get a note, and they're the ones who do"
       and tab.is_visible("Sorry!")
       and tab.count(css(".topic-drilling")) == 1
     expect tab.texts(css(".recipients p")) == ["bo in 2B", "cy in 2B", "ed in 2E"]
+  })
+}
+
+test "whichever reach is picked, the sent note's diagram is the one that was previewed"
+    with scenarios, test_tabs {
+  play(() => {
+    // Ann is a superintendent who lives in the building, so she's offered every reach.
+    (admin, ann) = (lay_out(), resident("ann", "2B"))
+    admin.send(Server.people.set_role(id_of(admin, "ann"), :superintendent))
+    for name in ["4B", "3C", "2A", "2E", "1B"] { _ = resident(name, name) }
+    cases: List<(Text, List<Text>)> = [
+      ("Adjoining homes", ["2A", "1B"]),
+      ("The whole floor", ["2A", "2E"]),
+      ("Everything above", ["4B"]),
+      ("Everything below", ["1B"]),
+      ("Above and below", ["4B", "1B"]),
+      ("The whole building", ["4B", "3C", "2A", "2B", "2E", "1B"]),
+    ]
+
+    for (reach, lit) in cases {
+      tab = ann.open_tab("/write")
+      tab.type("Headline", "Hello")
+      tab.click(reach)
+      expect shaded(tab, :reached) == lit
+      previewed = Shade.all.map(shade => shaded(tab, shade))
+
+      tab.click("Send the note")
+      expect tab.address().starts_with("/notes/") and tab.count(css(".recipients p")) == lit.size
+      expect Shade.all.map(shade => shaded(tab, shade)) == previewed
+      tab.close()
+    }
   })
 }
 

@@ -7,23 +7,59 @@ import ./diagram { Diagram }
 
 // No reach means the whole building.
 pub fn homes_within(homes: [Home], own: Home?, reach: Reach?) -> List<Home> {
-  (some(origin), some(chosen)) = (own, reach) else return homes
+  claim every home: Home {
+    result.has(home) == (homes.has(home) and is_within(home, own, reach))
+  }
+
+  chosen = reach else return homes
+  origin = own else return []
   homes.filter(home => chosen.covers(origin.place, home.place))
+}
+
+spec fn is_within(home: Home, own: Home?, reach: Reach?) -> Bool {
+  if reach is some(chosen) {
+    own is some(origin) and chosen.covers(origin.place, home.place)
+  }
 }
 
 // These are sorted, since the server compares them with its own list.
 pub fn recipient_ids(reached: [Home]) -> List<Text> {
+  claim every id: Text {
+    result.has(id) == any home in reached {
+      any resident in home.residents { resident.id == id }
+    }
+  }
+
+  claim every i in 1..result.size { result[i - 1] <= result[i] }
+
   reached.flat_map(home => home.residents.map(resident => resident.id)).sorted()
 }
 
-// `children` is the button that sends the note, so that it's always under the diagram.
-pub view Preview(homes: List<Home>, origin: Home?, reached: List<Home>, children: view()) {
-  live shown = homes.map(home => windows.Window {
+// `origin` is none for a notice from the office.
+fn windows_for(homes: [Home], origin: Home?, reached: [Home]) -> List<windows.Window> {
+  claim result.size == homes.size
+  claim every i in 0..homes.size { is_drawn_right(result[i], homes[i], origin, reached) }
+
+  homes.map(home => windows.Window {
     name: home.name,
     place: home.place,
     shade: shade(home.id == origin?.id, reached.has(home), home.residents.is_empty()),
     residents: if home.id == origin?.id { ["You"] } else { home.residents.map(it => it.name) },
   })
+}
+
+// Another's window is lit just when it's reached and someone lives there, and names them all.
+spec fn is_drawn_right(window: windows.Window, home: Home, origin: Home?, reached: [Home]) -> Bool {
+  if window.name != home.name or window.place != home.place { return false }
+  if origin is some(own) and own.id == home.id { return window.shade is :origin }
+  if not reached.has(home) { return window.shade is :plain }
+  if home.residents.is_empty() { return window.shade is :vacant }
+  window.shade is :reached and window.residents == home.residents.map(resident => resident.name)
+}
+
+// `children` is the button that sends the note, so that it's always under the diagram.
+pub view Preview(homes: List<Home>, origin: Home?, reached: List<Home>, children: view()) {
+  live shown = windows_for(homes, origin, reached)
 
   <aside class="panel">
     <hgroup>
