@@ -22,6 +22,13 @@ pub fn apartments(db: State, user: User) -> Map<Text, Apartment> {
 // A note can only start from its sender's own home. With no reach, it's a notice to the whole
 // building, and has no route.
 pub fn route(db: State, tx: Tx, wanted: Reach?) -> Route? {
+  claim succeeds
+    == if wanted is none {
+      tx.role >= Role.superintendent.rank()
+    } else {
+      db.homes.row(tx.user_id) is some(home_id) and db.apartments.row(home_id) is not none
+    }
+
   reach = wanted else {
     if roles.is_superintendent(tx.role) { return none }
     fail calls.forbidden("Only the superintendent can write to the whole building.")

@@ -9,6 +9,12 @@ pub type Answer = rows.Answer
 
 // None takes the tick back.
 export mutation tick(user: User, edit db: State, id: Text, answer: Answer?) {
+  claim succeeds
+    == (db.notes.row(id) is some(note)
+      and db.homes.row(user.id) is some(home_id)
+      and note.audience.recipients.get(user.id) == home_id
+      and db.settled.row(id) is none)
+
   // It's saved as it was given, under the note that was asked for, and no other tick changes.
   claim if succeeds {
     db.answers.row((id, user.id)) == answer.map(given => Private(id, given))

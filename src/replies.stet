@@ -2,6 +2,7 @@
 import server/backend { Tx, User }
 import server/private_rows { Private }
 import ./access { Thread }
+import ./roles { Role }
 import ./rows { Note, Reply }
 import ./state { State }
 
@@ -18,6 +19,8 @@ pub data ShownReply {
 }
 
 export mutation add(user: User, edit db: State, edit tx: Tx, id: Text, text: ReplyText) {
+  claim succeeds == (access.is_reader(db, user, id) and db.settled.row(id) is none)
+
   // It's saved as it was written, under the note that was asked for, and no other reply changes.
   spec key = (id, (old db).replies.count_in(:under(id)) + 1)
   claim if succeeds {
@@ -31,6 +34,15 @@ export mutation add(user: User, edit db: State, edit tx: Tx, id: Text, text: Rep
 }
 
 export mutation remove(user: User, edit db: State, id: Text, number: Int) {
+  claim succeeds
+    == (access.is_reader(db, user, id)
+      and (old db).replies.row((id, number)) is some(saved)
+      and (saved.author_id == user.id or user.role >= Role.superintendent.rank()))
+  claim if succeeds {
+    db.replies.row((id, number))?.text is none
+      and db.replies.differs_only_at(old db.replies, (id, number))
+  }
+
   reply = access.reply_to_remove(db, user, id, number)
   db.replies.put((id, number), Reply { ..reply, text: none })
 }

@@ -7,6 +7,7 @@ import ./access { Action, Thread }
 import ./answers
 import ./diagram
 import ./replies { ShownReply }
+import ./roles { Role }
 import ./rows { Answer, Message, Note }
 import ./state { State }
 import ./unread { Unread }
@@ -49,6 +50,14 @@ export query one(user: User, db: State, id: Text) -> ShownNote {
 }
 
 export mutation set_settled(user: User, edit db: State, edit tx: Tx, id: Text, is_settled: Bool) {
+  claim succeeds
+    == (db.notes.row(id) is some(note)
+      and (note.sender_id == user.id or user.role >= Role.superintendent.rank()))
+  claim if succeeds {
+    (db.settled.row(id) is not none) == is_settled
+      and db.settled.differs_only_at(old db.settled, id)
+  }
+
   access.permit(db, user, id, :settle)
   if not is_settled {
     db.settled.remove(id)
