@@ -144,6 +144,27 @@ test "only a superintendent can tell what a resident's email address is" with sc
   })
 }
 
+test "someone with no apartment can't tell what's built or who moves in" with scenarios {
+  set_time_limit(10m)
+  two_worlds.run(play_in_building, worlds => {
+    (admin, ann, leaver) = (signed_in("admin"), resident("ann", "2B"), resident("bo", "1B"))
+    stranger = joined("cy")
+
+    // The leaver keeps this note, whose diagram shows a resident the rest of the building too.
+    id = ann.send(note_to(["bo"], :below))
+    move("bo", none)
+    _ = worlds.secretly(owner: ann, outsiders: [leaver, stranger], () => {
+      move("ann", "1B")
+      admin.post_call(Server.building.add(details("3B", 3, 2)))
+    })
+
+    _ = leaver.send(Server.threads.one(id))
+    for (name, client) in [("bo", leaver), ("cy", stranger)] {
+      _ = client.send(Server.account.rename(calls.Edit.of(name, "ann")))
+    }
+  })
+}
+
 // The layout is the same for everyone, so it's entered before either user comes.
 fn play_in_building(scene: fn()) {
   play(() => {
@@ -166,6 +187,8 @@ fn set_up_users(name: Str) -> Customer {
   (user, leaver) = (resident(name, home), resident("left-{name}", next_door))
   id = user.send(note_to(["left-{name}"], :floor, "A note from {name}"))
   user.send(Server.replies.add(id, "A reply from {name}"))
+  user.send(Server.replies.add(id, "A hasty reply from {name}"))
+  user.send(Server.replies.remove(id, 2))
   user.send(
     Server.answers.tick(leaver.send(note_to([name], :floor, "A note for {name}")), :affected)
   )

@@ -1,13 +1,16 @@
 import tasks
 import test_tabs { css }
-import server/scenarios { TestClient, anonymous, becomes_true, kill, start, stored_rows, wait }
+import server/scenarios {
+  TestClient, anonymous, becomes_true, checkpoint, kill, start, stored_rows, wait,
+}
 import ../share/windows { Shade }
-import ./account { joined, signed_in }
+import ./account { email_of, joined, mailed_code, signed_in }
 import ./board
 import ./building { apartment_id, details, lay_out }
 import ./diagram { shaded }
 import ./main { play }
 import ./people { id_of }
+import ./reset
 import ./residents { move, resident }
 import ./threads
 
@@ -72,6 +75,37 @@ test "a note stays with those who lived there when it was sent" with scenarios {
     move("cy", none)
     admin.send(Server.building.remove(apartment_id(admin, "1B"), Seen.of(details("1B", 1, 2))))
     expect audience_of(bo, id) == ["1B bo"] and audience_of(ann, id) == ["1B bo"]
+  })
+}
+
+test "someone who has been invited finds their apartment's notes waiting" with scenarios {
+  play(() => {
+    (admin, ann, since) = (lay_out(), resident("ann", "2B"), checkpoint())
+    admin.send(Server.people.invite("bo", email_of("bo"), apartment_id(admin, "1B")))
+    id = ann.send(note_to(["bo"], :below))
+    anonymous().send(Server.reset.set_password(mailed_code("bo", since), "a-password"))
+    expect audience_of(signed_in("bo"), id) == ["1B bo"]
+  })
+}
+
+test "a withdrawn invitation's notes don't pass to whoever next has its address" with scenarios {
+  play(() => {
+    (admin, ann) = (lay_out(), resident("ann", "2B"))
+    admin.send(Server.people.invite("bo", email_of("bo"), apartment_id(admin, "1B")))
+    id = ann.send(note_to(["bo"], :below))
+    admin.send(Server.people.withdraw(id_of(admin, "bo")))
+    expect is_hidden_from(resident("bo", "1B"), id)
+    expect audience_of(ann, id) == ["1B A former resident"]
+  })
+}
+
+test "disabling an account shuts its owner out of their old notes" with scenarios {
+  play(() => {
+    (admin, ann, bo) = (lay_out(), resident("ann", "2B"), resident("bo", "1B"))
+    id = ann.send(note_to(["bo"], :below))
+    admin.send(Server.people.set_disabled(id_of(admin, "bo"), true))
+    expect bo.send(Server.threads.one(id)) fails e and e.kind is :signed_out
+    expect bo.send(Server.board.list(:open, "", 1)) fails e and e.kind is :signed_out
   })
 }
 
