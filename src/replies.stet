@@ -49,6 +49,16 @@ export mutation remove(user: User, edit db: State, id: Text, number: Int) {
 
 // The oldest comes first.
 pub fn shown(db: State, user: User, thread: Thread) -> List<ShownReply> {
+  // Each is one of this thread's, with the words that are saved for it, or none once it's removed.
+  claim every listed in result {
+    db.replies.row((thread.id, listed.number)) is some(saved)
+      and if listed.text is some(words) {
+        saved.text is some(stored) and thread.open(stored) == words
+      } else {
+        saved.text is none
+      }
+  }
+
   db.replies.all().under(thread.id).map(row => {
     ((_, number), reply) = (row.key(), row.value())
     ShownReply {
