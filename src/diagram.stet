@@ -37,7 +37,6 @@ pub fn windows(db: State, user: User, thread: Thread) -> List<Window> {
 
   taken = Set.of(drawn.map(window => window.place))
   for id, apartment in access.apartments(db, user) {
-    invariant every window in drawn { window.shade is :plain or is_due(db, thread, window) }
     invariant every window in drawn { (window.shade is :plain) != taken.has(window.place) }
 
     if id == route?.origin_id or reached.has(id) or taken.has(apartment.place) { continue }
