@@ -20,6 +20,7 @@ import ./state { database }
 
 // Only a Thread from access.thread can look inside a note's private parts.
 claim never uses private_rows.read_as except [access.thread]
+claim never uses private_rows.Private.read_for_index
 
 fn main() {
   system.private_file_modes()  // so that this machine's other users can't read what it saves
