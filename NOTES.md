@@ -34,7 +34,7 @@
 
 ### Threads
 
-- Only the sender, a superintendent, and the people who lived in the reached apartments when a note was sent can read it, its replies or its ticks.
+- Only the sender, a superintendent, and the people who lived in the reached apartments when a note was sent can read it, its replies or its ticks. Nobody else can tell that it exists.
 - Only those who can read a note reply to it, and only in their own name.
 - A reply is never reworded. Only its author or a superintendent removes it.
 - Only a recipient ticks whether they're affected, only for themselves, and only while they live where they got the note.
@@ -44,7 +44,8 @@
 ## Other rules that a user would notice
 
 - Disabling an account, or withdrawing an invitation, also moves that person out.
-- Someone who has been invited to an apartment counts as living there, and finds its notes waiting when they accept.
+- Someone who has been invited to an apartment counts as living there, and finds its notes waiting when they accept. If the invitation is withdrawn, a later account with that address doesn't get them.
+- A superintendent who is demoted keeps only the notes that they sent or got, even if they've replied to others.
 - Floors run from -9 to 150, and positions from 1 to 99.
 - Floors are counted without gaps. If a building has no 13th floor, enter 14A on floor 13, or it won't adjoin 12A.
 - A note can say when something starts. That can't be more than an hour ago.
@@ -52,7 +53,7 @@
 - Each recipient is emailed the sender's name, the topic and a link, unless they've turned that off or have yet to accept their invitation. Replies aren't emailed.
 - A note can't be edited or deleted. Its sender corrects it with a reply, or settles it.
 - If two people in one apartment tick differently, it's shaded as affected. A tick stays when its owner moves out.
-- A sent note's diagram has the sender's and the reached apartments as they were then, and the rest of the building as it is now.
+- A sent note's diagram has the sender's and the reached apartments as they were then, and the rest of the building as it is now. Someone who no longer has an apartment isn't shown the rest.
 - An apartment with no residents' accounts is shown as vacant. Only such an apartment can be removed.
 - Adding whole floors fills every empty position in them, and adds nothing if one of the new names is taken.
 - The board puts the note that was sent or replied to most recently first. Its search looks at notes, and not at replies.

@@ -18,23 +18,36 @@ These hold for every change that the server can make:
 
 - A resident's note is saved for exactly the people who then live within its reach. It's in their own name, and from their own apartment. Only a superintendent writes to the whole building.
 - Adjoining means one step along the hall, or one floor up or down. It's never diagonal, and never skips a position. The other reaches are exactly the sender's floor, or the homes straight above them, below them or both.
+- A note records exactly the apartments within its reach, vacant ones included.
 - A note's words and audience never change.
+- A note's words, replies and ticks are locked to that note, so no other note's readers can open them.
 - Only a superintendent changes the apartments or who lives in them, and nobody lives in one that doesn't exist.
 - Only a note's readers reply, each in their own name. A reply is never reworded, and only its author or a superintendent removes it.
 - Only a recipient who still lives there ticks, and only for themselves.
 - Only its sender or a superintendent settles or reopens a note, and a settled one takes no replies or ticks.
 
-These are proved of the function that decides:
+These are proved of today's calls, so a new call needs claims of its own:
 
-- A thread opens for its sender, its recipients and a superintendent, and for nobody else. The compiler checks that there's no other way to a saved note's words, its replies' words or its ticks. That each is saved under the right note is only tested. So is that outsiders can't learn the rest, such as who wrote to whom and on what topic.
-- An apartment is shaded as affected exactly when one of its ticks says so. Collecting its ticks, and drawing it, are only tested.
+- **Reading.** A thread opens for its sender, its recipients and a superintendent, and for nobody else. It shows that note's own words, and each reply in it is one of that note's. That no reply is left out is only tested, and so is the list of recipients.
+- **Refusals.** Anyone else who tries to open a note, reply, remove a reply, tick, settle it or mark it read gets the same refusal as if it didn't exist. src/privacy.stet lists those calls.
+- **The board** starts from every note that a person may read, once each, and never lists another. Narrowing those to a folder, a search and a page is only tested.
+- **Saving.** A note, a reply or a tick is saved as it was given, under the right note, and changes no other.
+- **Accepting.** A reply, a removal, a tick, a settling or a reopening is refused only if the rules forbid it. That a valid note is accepted is only tested.
+- **The diagram before sending.** The server gives a resident or a superintendent every apartment with just its residents, and gives anyone else none. From those, the page picks exactly the homes within reach, lights the ones that are lived in, and lists exactly their residents. A note is saved only for exactly the people on the list that the page sends. That the form passes each of these steps' answers to the next is only tested.
+- **A sent note's diagram** has the sender's apartment and every reached one, and shades no other. An apartment is affected if someone who got the note there has ticked so. Otherwise it's not affected if one of them has ticked that, reached if none has ticked, and vacant if nobody got the note there. Putting either diagram on the screen is only tested.
 
-The proofs trust Stet's store and its sign-in.
+The proofs trust Stet's store, and its sign-in to say who is calling and in what role. They say nothing of a call that panics, or of how long one takes.
+
+The compiler checks that only `access.thread` can unlock a note's words, replies and ticks. Other code could still compare a locked value with a guess, which would give a tick away, or read what isn't locked, such as who wrote to whom. Only the tests of what outsiders can tell would notice a new call that did.
+
+The rules in src/state.stet are also checked on every change. When a release starts on rows that an earlier one saved, it checks three of them: homes exist, no note has strayed, and what's private is locked to its own note.
 
 ## What's only tested
 
-- What the page shows, and that a note isn't sent if its recipients aren't the ones that the diagram showed.
-- That the server accepts what it should, and explains what it refuses.
+- What the page shows.
+- That no answer from the server tells an outsider about a note, its replies, a removed reply, its ticks or its settling. The outsiders are a visitor, a diagonal neighbor, the sender's housemate, someone across an empty position, someone with no apartment, someone who moved out just before, and someone who moved in just after.
+- That other people's threads close to a superintendent as soon as they're demoted, and all threads to an account that's disabled.
+- That the server accepts valid notes and changes to the building, and explains what it refuses.
 - That no two apartments share a place or a name, which the store also checks on every change.
 - The board's order, search and unread marks, the emails, and accounts.
 - Stale screens, people acting at once, lost replies, crashes and restarts.
