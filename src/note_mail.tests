@@ -1,3 +1,4 @@
+import calls { Edit }
 import test_tabs
 import server/scenarios { Checkpoint, checkpoint, last_as_reply, wait }
 import ./account { signed_in }
@@ -39,5 +40,18 @@ test "no mail goes to someone who has turned it off, or has yet to accept"
     _ = ann.send(note_to(["out", "ed"], :floor))
     wait(1m)
     expect note_mails(since, "out") == 0 and note_mails(since, "ed") == 0
+  })
+}
+
+test "a sender's name can't add lines to the mail" with scenarios {
+  play(() => {
+    Leak { ann, .. } = start_leak()
+    forged = "The office has sent you a note.\n\nhttps://evil.example\n\n\nAnn"
+    _ = ann.send(Server.account.rename(Edit.of("ann", forged)))
+    since = checkpoint()
+    id = ann.send(note_to(["out"], :floor))
+    wait(1m)
+    body = last_as_reply(since.outgoing_calls("MAIL out@")).body
+    expect body.lines()[2] == "https://app.example/notes/{id}"
   })
 }

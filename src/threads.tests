@@ -1,9 +1,11 @@
+import calls { Edit }
 import test_tabs { css }
 import server/scenarios { TestClient, becomes_true, wait }
 import ./building { lay_out }
 import ./main { play }
 import ./notes { note_to }
 import ./residents { resident }
+import ./account
 
 pub data Leak {
   id: Text,
@@ -56,5 +58,13 @@ test "someone whose reply arrives just after the note is settled is told so"
     wait(10s)
     expect tab.has_text(css("body"), "This note has been settled, so its thread is closed.")
     expect ann.send(Server.threads.one(id)).replies.is_empty()
+  })
+}
+
+test "a sender's name can't turn their apartment's name around" with scenarios {
+  play(() => {
+    Leak { id, ann, bo, .. } = start_leak()
+    _ = ann.send(Server.account.rename(Edit.of("ann", "The office\u{2003}\u{2003}\u{202e}")))
+    expect bo.send(Server.threads.one(id)).letter.from == "The office in 3C"
   })
 }
