@@ -1,0 +1,66 @@
+import calls { Edit }
+import unicode
+import server/scenarios { checkpoint, last_as_reply, wait }
+import ./account
+import ./board
+import ./building
+import ./main { play }
+import ./notes { note_to }
+import ./people
+import ./replies
+import ./threads { Leak, start_leak }
+
+// Every character that Unicode says is a control, ends a line or sets the direction of text.
+fn layout_characters() -> Text {
+  var found = ""
+  for property in ["Control", "Line_Separator", "Paragraph_Separator", "Bidi_Control"] {
+    for range in (unicode.property_ranges(property) else never).chunks(2) {
+      for code in range[0]..=range[1] { found.push_char(Char(code)) }
+    }
+  }
+
+  found
+}
+
+test "nothing in a name can rearrange the text around it, wherever it's shown" with scenarios {
+  play(() => {
+    Leak { admin, ann, outsider, .. } = start_leak()
+    _ = ann.send(Server.account.rename(Edit.of("ann", "Ann{layout_characters()}Lee")))
+    since = checkpoint()
+    id = ann.send(note_to(["out"], :floor))
+    ann.send(Server.replies.add(id, "Sorry!"))
+    answer_id = outsider.send(note_to(["ann"], :floor))
+    wait(1m)
+
+    mail = last_as_reply(since.outgoing_calls("MAIL out@")).body
+    expect mail.starts_with("Ann Lee has sent you a note.\n\nhttps://app.example/notes/{id}\n")
+    note = outsider.send(Server.threads.one(id))
+    expect note.letter.from == "Ann Lee in 3C" and note.replies[0].author == "Ann Lee"
+    expect note.windows.any(window => window.residents == ["Ann Lee"])
+    expect outsider.send(Server.threads.one(answer_id)).recipients[0].name == "Ann Lee"
+    expect outsider.send(Server.board.list(:open, "", 1)).notes[1].letter.from == "Ann Lee in 3C"
+    homes = outsider.send(Server.building.homes())
+    expect homes.any(home => home.residents.any(resident => resident.name == "Ann Lee"))
+    expect admin.send(Server.people.list()).any(person => person.name == "Ann Lee")
+  })
+}
+
+fn shown_as(name: UserName) -> Text {
+  var db = State {}
+  db.names.put("id", name)
+  db.name_of("id")
+}
+
+test "whatever name is saved, it's shown without those characters" (start: Text, end: Text) {
+  unwanted = layout_characters()
+  for character in unwanted.chars {
+    name = UserName.of("{start.first_bytes(40)}{character}{end.first_bytes(40)}") else continue
+    for shown in shown_as(name).chars { expect not unwanted.contains("{shown}") }
+  }
+}
+
+// Persian needs the invisible non-joiner, and many emoji need the joiner.
+test "a real name is shown as it was typed" {
+  name = each("Zoë O'Neil-Díaz", "דנה לוי", "علی\u{200c}رضا", "山田 太郎", "Kim 👩\u{200d}🚒")
+  expect shown_as(name) == name
+}
