@@ -46,6 +46,7 @@
 - Disabling an account, or withdrawing an invitation, also moves that person out.
 - Someone who has been invited to an apartment counts as living there, and finds its notes waiting when they accept. If the invitation is withdrawn, a later account with that address doesn't get them.
 - A superintendent who is demoted keeps only the notes that they sent or got, even if they've replied to others.
+- A name is shown on one line, with single spaces, and without control characters or marks that set the direction of text. One that has nothing else is shown as "Unnamed".
 - Floors run from -9 to 150, and positions from 1 to 99.
 - Floors are counted without gaps. If a building has no 13th floor, enter 14A on floor 13, or it won't adjoin 12A.
 - A note can say when something starts. That can't be more than an hour ago.

@@ -22,9 +22,8 @@ export query me(user: User, db: State) -> Me {
 }
 
 export mutation rename(user: User, edit db: State, change: Edit<UserName>) -> UserName {
-  name = change.over(db.name_of(user.id))
-  db.names.put(user.id, name)
-  name
+  db.names.put(user.id, change.over(db.name_of(user.id)))
+  db.name_of(user.id)
 }
 
 // The page calls this twice: the first call mails a code, and the second brings it. Without that, a

@@ -100,3 +100,15 @@ test "someone changes their name, and a sign-out clears every tab" with scenario
     expect tab.is_visible("Sign in") and not tab.is_visible("Ann Lee")
   })
 }
+
+test "a name that has been tidied can be changed again" with scenarios, test_tabs {
+  play(() => {
+    tab = joined("ann").open_tab("/account")
+    for (typed, shown) in [(" Ann  Lee", "Ann Lee"), ("Ann  Li", "Ann Li")] {
+      tab.type("The name that your neighbors see", typed)
+      tab.click("Change name")
+      expect tab.value("The name that your neighbors see") == shown
+        and tab.has_text(css(".shell > header"), shown)
+    }
+  })
+}

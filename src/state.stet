@@ -5,6 +5,7 @@ import server/members
 import server/private_rows { Private }
 import server/saved_state
 import server/store
+import ./names { on_one_line }
 import ./roles { Role }
 import ./rows { Answer, Apartment, Note, Reply, UserName }
 import ./rules
@@ -41,7 +42,7 @@ pub NoteIndexes is store.Indexes<Text, Note> {
 }
 
 pub type State {
-  // By user id. Show these to others, and not email addresses.
+  // By user id, as they were typed. Show these to others by `name_of`, and not email addresses.
   pub names: store.Table<Text, UserName> = store.Table(),
 
   // By user id. Someone who isn't here is mailed about each new note.
@@ -70,7 +71,7 @@ pub State is store.Tables
 
 // A name is only missing once an invitation has been withdrawn.
 pub fn State.name_of(self, user_id: Str) -> UserName {
-  @names.get(user_id) else "A former resident"
+  on_one_line(@names.get(user_id) else "A former resident")
 }
 
 pub fn State.home_of(self, user_id: Str) -> Apartment? { @apartments.get(try @homes.get(user_id)) }
