@@ -6,6 +6,7 @@ import os
 import subprocess
 import tempfile
 import time
+from concurrent.futures import ThreadPoolExecutor
 
 PORT = int(os.environ["PORT"])
 LOGIN = {"email": "admin@example.com", "password": "a-long-password"}
@@ -37,16 +38,20 @@ def sign_in_when_ready():
 
 
 def fill_building():
-    """Puts the superintendent in 50A, and someone in the first two homes of every floor."""
+    """Puts the superintendent in 50A, and someone in each of the other homes."""
     bounds = {"bottom": -9, "top": 150, "width": 99}
     assert call("building/add_floors", bounds=bounds, numbering="letters") == 160 * 99
     admin_id = call("people/list")[0]["id"]
-    for home in call("building/homes"):
+
+    def move_in(home):
         name = home["name"]
         if name == "50A":
             call("residents/assign", id=admin_id, to=home["id"])
-        elif home["place"]["position"] <= 2:
+        else:
             call("people/invite", name=name, email=f"{name}@example.com", home_id=home["id"])
+
+    with ThreadPoolExecutor(8) as pool:
+        list(pool.map(move_in, call("building/homes")))
 
 
 def send(reach, people):
@@ -62,8 +67,9 @@ def check_notes():
     assert [person["apartment"] for person in note["recipients"]] == ["51A", "50B", "49A"]
 
     notices = [send(None, everyone) for _ in range(19)]
-    assert len(call("threads/one", id=notices[-1])["recipients"]) == 320
+    assert len(call("threads/one", id=notices[-1])["recipients"]) == 160 * 99
     assert len(call("board/list", folder="open", search="", page=1)["notes"]) == 20
+    assert slowest["board/list"] < 8, slowest
 
 
 settings = {"ADMIN_EMAIL": LOGIN["email"], "ADMIN_PASSWORD": LOGIN["password"], "SMTP": "log"}
