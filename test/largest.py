@@ -6,12 +6,13 @@ import os
 import subprocess
 import tempfile
 import time
+from collections import defaultdict
 from concurrent.futures import ThreadPoolExecutor
 
 PORT = int(os.environ["PORT"])
 LOGIN = {"email": "admin@example.com", "password": "a-long-password"}
 headers = {"content-type": "application/json", "origin": f"http://127.0.0.1:{PORT}"}
-slowest = {}
+times = defaultdict(list)
 
 
 def call(export, **arguments):
@@ -24,7 +25,7 @@ def call(export, **arguments):
     assert reply.status == 200, (export, reply.status, body)
     if cookie := reply.getheader("set-cookie"):
         headers["cookie"] = cookie.split(";")[0]
-    slowest[export] = max(slowest.get(export, 0), time.monotonic() - started)
+    times[export].append(time.monotonic() - started)
     return json.loads(body)
 
 
@@ -69,7 +70,31 @@ def check_notes():
     notices = [send(None, everyone) for _ in range(19)]
     assert len(call("threads/one", id=notices[-1])["recipients"]) == 160 * 99
     assert len(call("board/list", folder="open", search="", page=1)["notes"]) == 20
-    assert slowest["board/list"] < 8, slowest
+    assert times["board/list"][-1] < 8, times["board/list"]
+    return notices[-1]
+
+
+def best_time(export, **arguments):
+    for _ in range(5):
+        call(export, **arguments)
+    return min(times[export][-5:])
+
+
+def check_reads_are_linear(notice_id):
+    """Listing the homes is one pass over the building, so it's a measure that suits any machine.
+
+    These reads take 1 to 3 passes. One that goes over the people for each home takes about 30.
+    """
+    one_pass = best_time("building/homes")
+    assert one_pass < 0.5, one_pass
+    for export, arguments in [
+        ("threads/one", {"id": notice_id}),
+        ("board/list", {"folder": "open", "search": "", "page": 1}),
+        ("board/list", {"folder": "sent", "search": "leak bbb", "page": 1}),
+        ("people/list", {}),
+    ]:
+        passes = best_time(export, **arguments) / one_pass
+        assert passes < 12, f"{export} took as long as {passes:.0f} passes over the building"
 
 
 settings = {"ADMIN_EMAIL": LOGIN["email"], "ADMIN_PASSWORD": LOGIN["password"], "SMTP": "log"}
@@ -84,10 +109,10 @@ with tempfile.TemporaryDirectory() as folder:
     try:
         sign_in_when_ready()
         fill_building()
-        check_notes()
+        check_reads_are_linear(check_notes())
     finally:
         server.kill()
         server.wait()
 
-for export, seconds in slowest.items():
-    print(f"{export}: {seconds:.2f} s at most")
+for export, seconds in times.items():
+    print(f"{export}: {max(seconds):.2f} s at most")
