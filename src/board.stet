@@ -30,6 +30,7 @@ export query list(user: User, db: State, folder: Folder, search: Text, page: Int
   found.retain(thread => is_in(folder, db, user, thread) and matches(db, thread, search))
   found.sort_by(thread => last_activity(db, thread))
   found.reverse()
+  prove every thread in found { access.is_reader(db, user, thread.id) }
 
   page_count = max(1, found.size.ceil_div(page_size))
   number = page.clamp(1, page_count)
@@ -57,12 +58,11 @@ fn last_activity(db: State, thread: Thread) -> Moment {
 }
 
 fn listed(db: State, user: User, thread: Thread) -> ListedNote {
-  drawn = diagram.windows(db, user, thread)
   ListedNote {
     id: thread.id,
     letter: threads.letter(db, thread),
     reply_count: db.replies.count_under(thread.id),
-    affected_homes: drawn.count(window => window.shade is :affected),
+    affected_homes: diagram.affected_homes(db, thread).size,
     unread: unread.in_thread(db, user, thread),
   }
 }

@@ -24,7 +24,11 @@ pub fn windows(db: State, user: User, thread: Thread) -> List<Window> {
   claim backdrop_hides_nothing(result)
 
   (route, reached) = (thread.note.route, thread.note.audience.apartments)
-  var drawn = reached.map((id, apartment) => reached_window(db, thread, id, apartment))
+  households = by_apartment(thread.note.audience.recipients)
+  var drawn = reached.map((id, apartment) => {
+    reached_window(db, thread, id, apartment, households.get(id) else [])
+  })
+
   if route is some(Route { origin, .. }) {
     sender: Text = db.name_of(thread.note.sender_id)
     drawn.push(Window {
@@ -46,10 +50,70 @@ pub fn windows(db: State, user: User, thread: Thread) -> List<Window> {
   drawn
 }
 
-fn reached_window(db: State, thread: Thread, id: Str, apartment: Apartment) -> Window {
+// The ids of the apartments that `windows` shades as affected. This reads only the ticks, so it's
+// cheap enough for every note on a board.
+pub fn affected_homes(db: State, thread: Thread) -> Set<Text> {
+  claim every id: Text { result.has(id) == (shade_due(db, thread, id) is :affected) }
+
+  var homes = Set<Text>()
+  ticked = db.answers.all().under(thread.id).keys()
+  for at, (_, user_id) in ticked {
+    invariant every id in homes { has_ticked(db, thread, id, :affected) }
+    invariant every (_, done) in ticked[..at] {
+      if thread.note.audience.recipients.get(done) is some(id)
+          and db.answers.row((thread.id, done)) == Private(thread.id, Answer.affected) {
+        homes.has(id)
+      }
+    }
+
+    home_id = thread.note.audience.recipients.get(user_id) else continue
+    if answers.given_by(db, thread, user_id) is some(:affected) { homes.add(home_id) }
+  }
+
+  prove every user_id, _ in thread.note.audience.recipients {
+    db.answers.row((thread.id, user_id)) is none or ticked.has((thread.id, user_id))
+  }
+
+  homes
+}
+
+// The recipients' ids, by the id of their apartment.
+fn by_apartment(recipients: Map<Text, Text>) -> Map<Text, List<Text>> {
+  claim every id: Text {
+    every user_id: Text {
+      (result.get(id) is some(household) and household.has(user_id))
+        == (recipients.get(user_id) == id)
+    }
+  }
+
+  var households = Map<Text, List<Text>>()
+  for user_id, home_id in recipients {
+    invariant every id: Text {
+      every other: Text {
+        (households.get(id) is some(household) and household.has(other))
+          == (recipients.get(other) == id and not _rest.has(other))
+      }
+    }
+
+    households.get_or_insert(home_id, []).push(user_id)
+  }
+
+  households
+}
+
+fn reached_window(
+  db: State,
+  thread: Thread,
+  id: Str,
+  apartment: Apartment,
+  user_ids: [Text],
+) -> Window {
+  proved require every user_id: Text {
+    user_ids.has(user_id) == (thread.note.audience.recipients.get(user_id) == id)
+  }
+
   claim shows(result, apartment, shade_due(db, thread, id))
 
-  user_ids = thread.note.audience.recipients.filter((_, home_id) => home_id == id).keys()
   ticks = user_ids.map(user_id => answers.given_by(db, thread, user_id))
   prove every user_id in user_ids { thread.note.audience.recipients.get(user_id) == id }
   prove every user_id, home_id in thread.note.audience.recipients {

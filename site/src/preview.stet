@@ -40,10 +40,11 @@ fn windows_for(homes: [Home], origin: Home?, reached: [Home]) -> List<windows.Wi
   claim result.size == homes.size
   claim every i in 0..homes.size { is_drawn_right(result[i], homes[i], origin, reached) }
 
+  lit = Set.of(reached)
   homes.map(home => windows.Window {
     name: home.name,
     place: home.place,
-    shade: shade(home.id == origin?.id, reached.has(home), home.residents.is_empty()),
+    shade: shade(home.id == origin?.id, lit.has(home), home.residents.is_empty()),
     residents: if home.id == origin?.id { ["You"] } else { home.residents.map(it => it.name) },
   })
 }
