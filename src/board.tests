@@ -92,3 +92,12 @@ test "on a new server, each person is told what comes next" with scenarios, test
     expect office.texts(css(".person .badge")) == ["Needs an apartment"]
   })
 }
+
+test "a search with thousands of words is refused" with scenarios {
+  play(() => {
+    Leak { bo, .. } = start_leak()
+    arguments: Text =
+      "\{\"folder\": \"open\", \"search\": \"{"dry ".repeat(10_000)}\", \"page\": 1}"
+    expect bo.post("/_calls/board/list", arguments).status() == 400
+  })
+}
