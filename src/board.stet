@@ -9,6 +9,9 @@ import ./unread { Unread }
 
 pub type Folder = open | sent | settled
 
+// Each word is looked for in every note, so the length has to be bounded. A whole headline fits.
+pub type Search = Text where it.char_count() <= 100, "Search for up to 100 characters."
+
 pub data ListedNote {
   key id: Text,
   letter: Letter,
@@ -46,7 +49,7 @@ fn is_in(folder: Folder, db: State, user: User, thread: Thread) -> Bool {
   }
 }
 
-fn matches(db: State, thread: Thread, search: Str) -> Bool {
+fn matches(db: State, thread: Thread, search: Search) -> Bool {
   if search.is_blank() { return true }
   Letter { from, topic, message, .. } = threads.letter(db, thread)
   text: Text = "{from} {topic.label} {message.title} {message.body}"
