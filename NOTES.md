@@ -57,4 +57,4 @@
 - A sent note's diagram has the sender's and the reached apartments as they were then, and the rest of the building as it is now. Someone who no longer has an apartment isn't shown the rest.
 - An apartment with no residents' accounts is shown as vacant. Only such an apartment can be removed.
 - Adding whole floors fills every empty position in them, and adds nothing if one of the new names is taken.
-- The board puts the note that was sent or replied to most recently first. Its search looks at notes, and not at replies.
+- The board puts the note that was sent or replied to most recently first. Its search takes up to 100 characters, and looks at notes, and not at replies.

@@ -26,7 +26,7 @@ pub data Board { notes: List<ListedNote>, page: Size, page_count: Size }
 const page_size = 20
 
 // The note that was sent or replied to most recently comes first.
-export query list(user: User, db: State, folder: Folder, search: Text, page: Int) -> Board {
+export query list(user: User, db: State, folder: Folder, search: Search, page: Int) -> Board {
   claim succeeds and every note in result.notes { access.is_reader(db, user, note.id) }
 
   var found = access.threads(db, user)

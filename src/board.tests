@@ -101,3 +101,17 @@ test "a search with thousands of words is refused" with scenarios {
     expect bo.post("/_calls/board/list", arguments).status() == 400
   })
 }
+
+test "the longest headline can be searched for, and a longer paste is cut short"
+    with scenarios, test_tabs {
+  play(() => {
+    Leak { ann, .. } = start_leak()
+    headline = "é".repeat(100)
+    _ = ann.send(note_to(["out"], :floor, headline))
+    tab = ann.open_tab("/")
+    tab.paste("Search", "{headline} and more")
+    expect tab.value("Search") == headline and tab.texts(css(".note-cards h2")) == [headline]
+    tab.visit("/?search={"x".repeat(101)}")
+    expect tab.value("Search") == "" and tab.count(css(".note-cards h2")) == 2
+  })
+}

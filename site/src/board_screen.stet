@@ -3,7 +3,7 @@ import icons { Icon }
 import extra/data_table/pagination { Pagination }
 import widgets/tabs
 import ../../src/account { Me }
-import ../../src/board { Folder }
+import ../../src/board { Folder, Search }
 import ../../src/building
 import ../../src/people
 import ./directory { Directory }
@@ -12,7 +12,7 @@ import ./note_card { NoteCard }
 
 view BoardScreen(
   edit folder: Folder = :open,
-  edit search: Text = "",
+  edit search: Search = "",
   edit page: Int = 1,
 ) at "/" in Shell {
   live me = await Server.account.me()
@@ -36,6 +36,7 @@ view BoardScreen(
           type="search"
           aria-label="Search"
           placeholder="Search"
+          maxlength="100"
           value={edit @search}
           on.input={@page = 1}
         />
