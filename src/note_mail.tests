@@ -1,11 +1,13 @@
-import calls { Edit }
+import calls { Edit, Seen }
 import test_tabs
-import server/scenarios { Checkpoint, checkpoint, last_as_reply, wait }
+import server/scenarios { Checkpoint, checkpoint, last_as_reply, set_peer, wait }
 import ./account { signed_in }
 import ./building { apartment_id }
 import ./main { play }
 import ./notes { note_to }
 import ./people
+import ./residents { resident }
+import ./rows { Message }
 import ./threads { Leak, start_leak }
 
 fn note_mails(since: Checkpoint, name: Str) -> Int {
@@ -53,5 +55,28 @@ test "a sender's name can't add lines to the mail" with scenarios {
     wait(1m)
     body = last_as_reply(since.outgoing_calls("MAIL out@")).body
     expect body.lines()[2] == "https://app.example/notes/{id}"
+  })
+}
+
+test "the mail about a leak doesn't wait for a notice to reach the whole building" with scenarios {
+  play(() => {
+    Leak { ann, .. } = start_leak()
+    for number in 1..=35 { _ = resident("neighbor{number}", "4E") }
+    admin = signed_in("admin")
+    everyone = admin.send(Server.people.list()).filter(person => person.home_id is not none)
+    previewed = Seen.of(everyone.map(person => person.id).sorted())
+    leak = note_to(["out"], :floor)
+    wait(1m)
+
+    set_peer("smtp", :slow(5s))
+    since = checkpoint()
+    _ = admin.send(Server.notes.send(none, previewed, :other, Message { title: "Hi", body: "" }))
+    id = ann.send(leak)
+    wait(10m)
+    mails = since.outgoing_calls("MAIL")
+    expect mails.size == 41
+
+    // The relay is given eight at a time, and the first eight may have begun.
+    expect (mails.find_where(sent => sent.contains(id)) else never) < 16
   })
 }
