@@ -80,3 +80,23 @@ test "the mail about a leak doesn't wait for a notice to reach the whole buildin
     expect (mails.find_where(sent => sent.contains(id)) else never) < 16
   })
 }
+
+test "however much one neighbor sends, another's mail gets the next turn" with scenarios {
+  play(() => {
+    Leak { ann, bo, outsider, .. } = start_leak()
+    (sender, sending) = each(
+      (copy bo, note_to(["di"], :below)),        // to one of those who get the leak
+      (copy bo, note_to(["ann"], :above)),       // to its sender
+      (outsider, note_to(["ann"], :adjoining)),  // from someone who doesn't get it
+    )
+
+    leak = note_to(["bo", "cy", "di"], :below)
+    wait(1m)
+    set_peer("smtp", :slow(5s))
+    since = checkpoint()
+    for _ in 0..each(20, 50) { _ = sender.send(sending) }
+    id = ann.send(leak)
+    wait(10m)
+    expect since.outgoing_calls("MAIL")[..16].count(sent => sent.contains(id)) == 3
+  })
+}
