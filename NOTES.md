@@ -51,7 +51,7 @@
 - Floors are counted without gaps. If a building has no 13th floor, enter 14A on floor 13, or it won't adjoin 12A.
 - A note can say when something starts. That can't be more than an hour ago.
 - A note that would reach nobody isn't sent.
-- Each recipient is emailed the sender's name, the topic and a link, unless they've turned that off or have yet to accept their invitation. Replies aren't emailed.
+- Each recipient is emailed the sender's name, the topic and a link, unless they've turned that off or have yet to accept their invitation. Replies aren't emailed. When mail is backed up, senders take turns.
 - A note can't be edited or deleted. Its sender corrects it with a reply, or settles it.
 - If two people in one apartment tick differently, it's shaded as affected. A tick stays when its owner moves out.
 - A sent note's diagram has the sender's and the reached apartments as they were then, and the rest of the building as it is now. Someone who no longer has an apartment isn't shown the rest.

@@ -27,10 +27,13 @@ export mutation set_wanted(user: User, edit db: State, is_wanted: Bool) {
   db.wants_mail.put(user.id, is_wanted)
 }
 
+// The jobs are the sender's, since a queue's owners take turns. So a notice to the whole building
+// doesn't hold up the news of a leak.
 pub fn add_for(audience: Audience, note_id: Str, edit tx: Tx) {
+  sender_id = copy tx.user_id
   for user_id, _ in audience.recipients {
-    if user_id != tx.user_id {
-      NoteMails {}.add(edit tx, user_id, Delivery { user_id, note_id })
+    if user_id != sender_id {
+      NoteMails {}.add(edit tx, sender_id, Delivery { user_id, note_id })
     }
   }
 }
