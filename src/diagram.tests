@@ -60,3 +60,20 @@ test "a long hall fits on a phone" with scenarios, test_tabs {
     expect lit.width > 10.0 and lit.x + lit.width < 390.0
   })
 }
+
+// Returns all that the screen shows once whatever folds out has been opened with Enter.
+fn read_by_keyboard(tab: BrowserTab) -> Text {
+  if tab.count(css("summary")) > 0 { tab.press_in(css("summary"), "enter") }
+  tab.screen()
+}
+
+test "in a tall building, a sender with no mouse can see who will get their note"
+    with scenarios, test_tabs {
+  play(() => {
+    _ = lay_out()
+      .send(Server.building.add_floors(Bounds { bottom: 5, top: 10, width: 2 }, :letters))
+    (ann, _, _) = (resident("ann", "2B"), resident("Bo Diaz", "1B"), resident("Cy Roy", "1A"))
+    shown = read_by_keyboard(ann.open_tab("/write"))
+    expect shown.contains("Bo Diaz") and not shown.contains("Cy Roy")
+  })
+}
