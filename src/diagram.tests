@@ -77,3 +77,24 @@ test "in a tall building, a sender with no mouse can see who will get their note
     expect shown.contains("Bo Diaz") and not shown.contains("Cy Roy")
   })
 }
+
+test "on each screen, the keyboard finds every name that pointing at a lit window does"
+    with scenarios, test_tabs {
+  play(() => {
+    (top, width) = each((5, 2), (10, 2), (5, 14))
+    _ = lay_out().send(Server.building.add_floors(Bounds { bottom: 5, top, width }, :letters))
+    ann = resident("ann", "2B")
+    for (name, home) in [("Bo Diaz", "1B"), ("Bo Kim", "1B"), ("Cy Roy", "2C")] {
+      _ = resident(name, home)
+    }
+
+    id = ann.send(note_to(["Bo Diaz", "Bo Kim", "Cy Roy"], :adjoining))
+    for address in ["/", "/write", "/notes/{id}"] {
+      tab = ann.open_tab(address)
+      expect tab.attribute(css(".window", showing: "1B"), "data-tip") == "Bo Diaz and Bo Kim"
+      shown = read_by_keyboard(tab)
+      for name in ["Bo Diaz", "Bo Kim", "Cy Roy"] { expect shown.contains(name) }
+      tab.close()
+    }
+  })
+}
