@@ -43,6 +43,8 @@
 .recipients { max-height: 22rem; overflow-y: auto }
 .recipients p { flex: 1; overflow-wrap: anywhere }
 
+.names > ul { max-height: 22rem; overflow-y: auto; margin: .3rem 0 0; padding: 0; list-style: none; overflow-wrap: anywhere }
+
 /* Each choice is a tile, which its invisible radio button covers. */
 .choices { display: grid; gap: .4rem; width: 100% }
 .choices > label { position: relative; display: flex; align-items: center; gap: .75rem; padding: .5rem .8rem; border: 1px solid var(--border); border-radius: .7rem }

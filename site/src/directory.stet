@@ -4,6 +4,7 @@ import ../../share/places { Bounds }
 import ../../src/account { Me }
 import ../../src/building { Home }
 import ./facade { FittedFacade, Gap, first_names }
+import ./name_list { NameList }
 
 pub view Directory(homes: List<Home>, me: Me) {
   live by_place = Map.of(homes, home => (home.place, home))
@@ -25,6 +26,7 @@ pub view Directory(homes: List<Home>, me: Me) {
           }
         }
       </FittedFacade>
+      <NameList homes={homes}/>
     </aside>
   } else if me.is_superintendent {
     <aside class="panel">

@@ -4,6 +4,7 @@ import ../../share/reach { Reach }
 import ../../share/windows { Shade }
 import ../../src/building { Home }
 import ./diagram { Diagram }
+import ./name_list { NameList }
 
 // No reach means the whole building.
 pub fn homes_within(homes: [Home], own: Home?, reach: Reach?) -> List<Home> {
@@ -68,6 +69,7 @@ pub view Preview(homes: List<Home>, origin: Home?, reached: List<Home>, children
       <p role="status">{summary(reached)}</p>
     </hgroup>
     <Diagram shown={@shown} label="The apartments that will get this note"/>
+    <NameList homes={reached}/>
     children()
     <small class="muted">
       "Only they, you and the superintendent will be able to read it."
