@@ -31,6 +31,10 @@ export mutation send(
       and db.notes.differs_only_at(old db.notes, result)
   }
 
+  claim if succeeds {
+    db.notes.row(result) is some(note) and note.topic == topic and note.sent == tx.now
+  }
+
   // It goes to everyone whom the diagram showed, and to nobody else, by the reach that was picked.
   claim if succeeds {
     db.notes.row(result) is some(note) and note.route?.reach == reach and every user_id: Text {
