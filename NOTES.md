@@ -6,6 +6,9 @@
 - **What is "everything above or below"?** We take it to be the apartments at the sender's position on the other floors, as a leak would travel, and not those floors from end to end. It carries on past an empty position. The sender picks above, below or both.
 - **Can the people who live with the sender read the note?** The brief doesn't list them, and a reach never includes the sender's own apartment, so they can't. The page says so before the note is sent.
 - **Does someone who has moved out keep their old notes?** They lived there when the note was sent, so they do. They can still reply, but can no longer tick. To shut them out, the superintendent disables their account.
+- **May a resident take any name?** They may, even "Superintendent" or a neighbor's, and a change shows on their old notes too. The page puts their real apartment beside it. The email has only the name, so it can look just like one from the office. The alternatives are to put the apartment in the email, or to let only a superintendent change names.
+- **Should there be a limit on how much one person writes?** There's none, so a resident can flood their neighbors' boards and inboxes, and notes can't be deleted. The superintendent can only disable the account and settle each note.
+- **Should a new superintendent read the notes from before they were appointed?** They can, including any that their neighbors wrote about them. The alternative is to show them only later ones.
 
 ## Rules that always hold
 
@@ -45,6 +48,7 @@
 
 - Disabling an account, or withdrawing an invitation, also moves that person out.
 - Someone who has been invited to an apartment counts as living there, and finds its notes waiting when they accept. If the invitation is withdrawn, a later account with that address doesn't get them.
+- Inviting an address again before it has accepted sends a new link, and replaces the name. It moves them if an apartment is picked, and otherwise leaves them where they are.
 - A superintendent who is demoted keeps only the notes that they sent or got, even if they've replied to others.
 - A name is shown on one line, with single spaces, and without control characters or marks that set the direction of text. One that has nothing else is shown as "Unnamed".
 - Floors run from -9 to 150, and positions from 1 to 99.
