@@ -34,7 +34,7 @@ These are proved of today's calls, so a new call needs claims of its own:
 - **Saving.** A note, a reply or a tick is saved as it was given, under the right note, and changes no other.
 - **Accepting.** A reply, a removal, a tick, a settling or a reopening is refused only if the rules forbid it. That a valid note is accepted is only tested.
 - **The diagram before sending.** The server gives a resident or a superintendent every apartment with just its residents, and gives anyone else none. From those, the page picks exactly the homes within reach, lights the ones that are lived in, and lists exactly their residents. A note is saved only for exactly the people on the list that the page sends. That the form passes each of these steps' answers to the next is only tested.
-- **A sent note's diagram** has the sender's apartment and every reached one, and shades no other. An apartment is affected if someone who got the note there has ticked so. Otherwise it's not affected if one of them has ticked that, reached if none has ticked, and vacant if nobody got the note there. The board counts the same homes as affected. Putting either diagram on the screen, with its names and its totals, is only tested.
+- **A sent note's diagram** has the sender's apartment and every reached one, and shades no other. An apartment is affected if someone who got the note there has ticked so. Otherwise it's not affected if one of them has ticked that, reached if none has ticked, and vacant if nobody got the note there. The homes that the board counts are exactly the affected ones. Putting that count or either diagram on the screen, with its names and its totals, is only tested.
 
 The proofs trust Stet's store, and its sign-in to say who is calling and in what role. They say nothing of a call that panics, or of how long one takes.
 
@@ -52,7 +52,7 @@ The rules in src/state.stet are also checked on every change. When a release sta
 - The board's order, search and unread marks, the emails, and accounts.
 - That a name can't add lines to an email, or turn the apartment beside it around.
 - Stale screens, people acting at once, lost replies, crashes and restarts.
-- The largest building allowed, with all 15,840 homes lived in, on the built server. The page has only been tried by hand at that size, where a screen takes up to 10 seconds to open. With 1,000 homes it takes up to one.
+- The largest building allowed, with all 15,840 homes lived in, on the built server. The page has only been tried by hand at that size, where a screen takes up to 10 seconds to open. With 1,000 homes it takes about one.
 
 ## Finding your way
 
