@@ -2,16 +2,21 @@ import calls { Edit, Seen }
 import test_tabs
 import server/scenarios { Checkpoint, checkpoint, last_as_reply, set_peer, wait }
 import ./account { signed_in }
-import ./building { apartment_id }
+import ./building { apartment_id, details }
 import ./main { play }
-import ./notes { note_to }
+import ./notes { note_to, the_leak }
 import ./people
-import ./residents { resident }
+import ./residents { Neighbors, move, resident, small_building }
 import ./rows { Message }
 import ./threads { Leak, start_leak }
 
 fn note_mails(since: Checkpoint, name: Str) -> Int {
   since.outgoing_calls("MAIL {name}@").count(sent => sent.contains("has sent you a note"))
+}
+
+// The first line of each mail that they've been sent.
+fn first_lines(since: Checkpoint, name: Str) -> List<Text> {
+  since.outgoing_calls("MAIL {name}@").map(sent => Text(sent.body.lines()[0]))
 }
 
 test "each recipient is mailed a link, and none of the note's words" with scenarios {
@@ -42,6 +47,68 @@ test "no mail goes to someone who has turned it off, or has yet to accept"
     _ = ann.send(note_to(["out", "ed"], :floor))
     wait(1m)
     expect note_mails(since, "out") == 0 and note_mails(since, "ed") == 0
+  })
+}
+
+test "a resident can't take a name that makes their mail pass as the office's"
+    with scenarios, test_tabs {
+  play(() => {
+    Neighbors { ann, bo, .. } = small_building()
+    taken = each("Superintendent", "Pay your rent at https://evil.example today. The office")
+    _ = ann.send(Server.account.rename(Edit.of("ann", taken)))
+    since = checkpoint()
+    id = ann.send(the_leak())
+    wait(1m)
+    for name in ["bo", "cy", "di"] {
+      expect first_lines(since, name) == ["A neighbor in 3C has sent you a note."]
+      sent = since.outgoing_calls("MAIL {name}@")[0]
+      expect sent.header("subject") == "A note about a leak" and not sent.contains(taken)
+      links = sent.text.words().list().filter(word => word.contains("://"))
+      expect links == ["https://app.example/notes/{id}"]
+    }
+
+    expect bo.open_tab("/notes/{id}").is_visible("{taken} in 3C")
+  })
+}
+
+test "a superintendent's mail is from the office only if their note is" with scenarios {
+  play(() => {
+    admin = small_building().admin
+    move("Superintendent", "3B")
+    names = ["ann", "bo", "cy", "di", "ed", "admin"]
+    before_notice = checkpoint()
+    _ = admin.send(note_to(["admin", "ann", "bo", "cy", "di"], none))
+    wait(1m)
+    office: List<Text> = ["The office has sent you a note."]
+    expect names.map(name => first_lines(before_notice, name))
+      == [office, office, office, office, [], []]
+
+    before_note = checkpoint()
+    _ = admin.send(note_to(["ann"], :floor))
+    wait(1m)
+    expect first_lines(before_note, "ann") == ["A neighbor in 3B has sent you a note."]
+    expect before_note.outgoing_calls("MAIL").size == 1
+  })
+}
+
+test "a mail that goes out late names the apartment as it was when the note was sent"
+    with scenarios {
+  play(() => {
+    Neighbors { admin, ann, .. } = small_building()
+    set_peer("smtp", :down)
+    since = checkpoint()
+    _ = ann.send(the_leak())
+    move("ann", "1A")
+    renaming = Edit.of(details("3C", 3, 3), details("Loft", 3, 3))
+    _ = admin.send(Server.building.change(apartment_id(admin, "3C"), renaming))
+    wait(10m)
+    expect since.outgoing_calls("MAIL").is_empty()
+
+    set_peer("smtp", :ok)
+    wait(1h)
+    for name in ["bo", "cy", "di"] {
+      expect first_lines(since, name) == ["A neighbor in 3C has sent you a note."]
+    }
   })
 }
 

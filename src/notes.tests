@@ -21,6 +21,9 @@ pub fn note_to(to: [Str], reach: Reach?, title: Str = "A drip") -> calls.ExportC
   Server.notes.send(reach, previewed, :leak, Message { title, body: "Is your ceiling dry?" })
 }
 
+// Ann's note to everything below her, in `small_building`.
+pub fn the_leak() -> calls.ExportCall<Text> { note_to(["bo", "cy", "di"], :below) }
+
 // Each line is a recipient's apartment and name.
 fn audience_of(reader: TestClient, id: Str) -> List<Text> {
   reader.send(Server.threads.one(id)).recipients.map(it => Text("{it.apartment} {it.name}"))

@@ -1,5 +1,6 @@
 import test_tabs { css, role }
 import server/scenarios { TestClient }
+import ../share/places { Bounds }
 import ./account { joined, signed_in }
 import ./building { apartment_id, lay_out }
 import ./main { play }
@@ -17,6 +18,24 @@ pub fn move(name: Str, apartment: Str?) {
   person = copy (admin.send(Server.people.list()).first_where(it => it.name == name) else never)
   to: Text? = if apartment is some(wanted) { apartment_id(admin, wanted) } else { none }
   admin.send(Server.residents.assign(person.id, person.home_id, to))
+}
+
+pub data Neighbors {
+  admin: TestClient,
+  ann: TestClient,
+  bo: TestClient,
+  cy: TestClient,
+  di: TestClient,
+  ed: TestClient,
+}
+
+// Three floors of three apartments, with no gaps. Ann lives in 3C, Bo and Cy in 2C, and Di in 1C.
+// Ed has an account and no apartment.
+pub fn small_building() -> Neighbors {
+  admin = signed_in("admin")
+  _ = admin.send(Server.building.add_floors(Bounds { bottom: 1, top: 3, width: 3 }, :letters))
+  (ann, di) = (resident("ann", "3C"), resident("di", "1C"))
+  Neighbors { admin, ann, bo: resident("bo", "2C"), cy: resident("cy", "2C"), di, ed: joined("ed") }
 }
 
 // Each line is an apartment and one of its residents.
