@@ -10,9 +10,12 @@ import server/compression
 import server/config
 import server/earlier_pages
 import server/http
+import server/mail
 import server/private_rows
 import server/saved_state
 import ./access
+import ./account_mail
+import ./note_mail
 import ./people
 import ./privacy  // so that it's proved
 import ./routes
@@ -21,6 +24,13 @@ import ./state { database }
 // Only a Thread from access.thread can look inside a note's private parts.
 claim never uses private_rows.read_as except [access.thread]
 claim never uses private_rows.Private.read_for_index
+
+// Only note_mail.send, which claims what it says, sends mail that isn't about an account.
+claim never uses mail.Transport except [
+  note_mail.send,
+  account_mail.send_code,
+  account_mail.send_links,
+]
 
 fn main() {
   system.private_file_modes()  // so that this machine's other users can't read what it saves

@@ -5,9 +5,11 @@ import smtp
 import server/backend { Tx, User }
 import server/jobs
 import server/mail
+import server/saved_state
 import ../share/topics { Topic }
 import ./mail_settings
-import ./rows { Audience }
+import ./names { on_one_line }
+import ./rows { Audience, Note }
 import ./state { database, State }
 
 data Delivery { user_id: Text, note_id: Text }
@@ -44,12 +46,30 @@ pub fn send_all() {
 }
 
 fn send(delivery: Delivery) {
+  // A mail has only fixed words, the link, and where the saved note says that it came from.
+  claim before mail.try_send(_, sent) {
+    any saved_state.Database<State>.state(_) returned saved {
+      any link_to(id) returned url {
+        id == delivery.note_id
+          and saved.notes.row(id) is some(about)
+          and if about.route is some(route) {
+            any on_one_line(name) returned home {
+              name == route.origin.name
+                and says_only(sent, about.topic, "A neighbor in {home}", url)
+            }
+          } else {
+            says_only(sent, about.topic, "The office", url)
+          }
+      }
+    }
+  }
+
   Delivery { user_id, note_id } = delivery
   db = database.state()
   note = db.notes.get(note_id) else return
   address = address_of(db, user_id) else return
   mailer = mail_settings.mailer()
-  link: Href = "{mail_settings.site_url()}/notes/{note_id}"
+  link = link_to(note_id)
   message = smtp.Mail {
     sender: smtp.Mailbox { name: "Notes Through the Wall", address: mailer.sender },
     to: [smtp.Mailbox { name: "", address }],
@@ -59,6 +79,8 @@ fn send(delivery: Delivery) {
 
   with mail.Transport = mailer.relay { jobs.require_sent(mail.try_send("", message)) }
 }
+
+fn link_to(note_id: Str) -> Href { "{mail_settings.site_url()}/notes/{note_id}" }
 
 table subject(topic: Topic) -> Str {
   :party    => "A note about a party"
@@ -75,4 +97,14 @@ fn address_of(db: State, user_id: Str) -> smtp.Address? {
   member = try database.members().get(user_id)
   if member.disabled or member.invited or db.wants_mail.get(user_id) == false { return none }
   smtp.Address.parse_international(member.name)
+}
+
+spec fn says_only(sent: smtp.Mail, topic: Topic, from: Str, link: Href) -> Bool {
+  sent.sender.name == "Notes Through the Wall"
+    and sent.subject == subject(topic)
+    and sent.text == "{from} has sent you a note.\n\n{link}\n\n{closing}"
+    and sent.html is none
+    and sent.reply_to.is_empty()
+    and sent.headers.is_empty()
+    and sent.attachments.is_empty()
 }

@@ -5,9 +5,9 @@ import ./account { signed_in }
 import ./building { apartment_id, details }
 import ./main { play }
 import ./notes { note_to, the_leak }
-import ./people
+import ./people { id_of }
 import ./residents { Neighbors, move, resident, small_building }
-import ./rows { Message }
+import ./rows { Body, Message, Title, UserName }
 import ./threads { Leak, start_leak }
 
 fn note_mails(since: Checkpoint, name: Str) -> Int {
@@ -109,6 +109,48 @@ test "a mail that goes out late names the apartment as it was when the note was 
     for name in ["bo", "cy", "di"] {
       expect first_lines(since, name) == ["A neighbor in 3C has sent you a note."]
     }
+  })
+}
+
+test "whatever people type, a note's mail is the same" (
+  sender_name: UserName,
+  recipient_name: UserName,
+  title: Title,
+  body: Body,
+) with scenarios {
+  play(() => {
+    Neighbors { admin, ann, di, .. } = small_building()
+    move("bo", none)
+    move("cy", none)
+    _ = ann.send(Server.account.rename(Edit.of("ann", sender_name)))
+    _ = di.send(Server.account.rename(Edit.of("di", recipient_name)))
+    since = checkpoint()
+    previewed: List<Text> = [id_of(admin, "di")]
+    id = ann.send(Server.notes.send(:below, Seen.of(previewed), :leak, Message { title, body }))
+    wait(1m)
+
+    [sent] = since.outgoing_calls("MAIL") else never
+    expect ["from", "to", "subject"].map(name => sent.header(name))
+      == ["Notes Through the Wall <app@example.com>", "di@example.com", "A note about a leak"]
+    expect sent.body.lines() == [
+      "A neighbor in 3C has sent you a note.",
+      "",
+      "https://app.example/notes/{id}",
+      "",
+      "You can turn these emails off on your account's page.",
+    ]
+  })
+}
+
+test "an apartment's name can't add a line from the office to the mail" with scenarios {
+  play(() => {
+    Neighbors { admin, ann, .. } = small_building()
+    renaming = Edit.of(details("3C", 3, 3), details("3\nThe office", 3, 3))
+    _ = admin.send(Server.building.change(apartment_id(admin, "3C"), renaming))
+    since = checkpoint()
+    _ = ann.send(the_leak())
+    wait(1m)
+    expect first_lines(since, "bo") == ["A neighbor in 3 The office has sent you a note."]
   })
 }
 
