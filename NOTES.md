@@ -6,7 +6,6 @@
 - **What is "everything above or below"?** We take it to be the apartments at the sender's position on the other floors, as a leak would travel, and not those floors from end to end. It carries on past an empty position. The sender picks above, below or both.
 - **Can the people who live with the sender read the note?** The brief doesn't list them, and a reach never includes the sender's own apartment, so they can't. The page says so before the note is sent.
 - **Does someone who has moved out keep their old notes?** They lived there when the note was sent, so they do. They can still reply, but can no longer tick. To shut them out, the superintendent disables their account.
-- **May a resident take any name?** They may, even "Superintendent" or a neighbor's, and a change shows on their old notes too. The page puts their real apartment beside it. The email has only the name, so it can look just like one from the office. The alternatives are to put the apartment in the email, or to let only a superintendent change names.
 - **Should there be a limit on how much one person writes?** There's none, so a resident can flood their neighbors' boards and inboxes, and notes can't be deleted. The superintendent can only disable the account and settle each note.
 - **Should a new superintendent read the notes from before they were appointed?** They can, including any that their neighbors wrote about them. The alternative is to show them only later ones.
 
@@ -44,18 +43,25 @@
 - Only its sender or a superintendent settles or reopens a note. A settled note takes no replies or ticks.
 - An apartment is shaded exactly when someone who got the note there has ticked that they're affected.
 
+### Email
+
+- Nothing that a resident types appears in the email about a note.
+- An email says that it's from the office only if the note is. It then begins "The office has sent you a note."
+- For a note from an apartment, even a superintendent's, it begins "A neighbor in 3C has sent you a note." That's the sender's apartment when they sent the note, by the name that it had then, however late the email goes out.
+
 ## Other rules that a user would notice
 
 - Disabling an account, or withdrawing an invitation, also moves that person out.
 - Someone who has been invited to an apartment counts as living there, and finds its notes waiting when they accept. If the invitation is withdrawn, a later account with that address doesn't get them.
 - Inviting an address again before it has accepted sends a new link, and replaces the name. It moves them if an apartment is picked, and otherwise leaves them where they are.
 - A superintendent who is demoted keeps only the notes that they sent or got, even if they've replied to others.
-- A name is shown on one line, with single spaces, and without control characters or marks that set the direction of text. One that has nothing else is shown as "Unnamed".
+- People may take any name, even "Superintendent" or a neighbor's, and a change shows on their old notes too. The page puts their apartment beside it.
+- A name is shown on one line, with single spaces, and without control characters or marks that set the direction of text. One that has nothing else is shown as "Unnamed". In an email, an apartment's name is tidied in the same way.
 - Floors run from -9 to 150, and positions from 1 to 99.
 - Floors are counted without gaps. If a building has no 13th floor, enter 14A on floor 13, or it won't adjoin 12A.
 - A note can say when something starts. That can't be more than an hour ago.
 - A note that would reach nobody isn't sent.
-- Each recipient is emailed the sender's name, the topic and a link, unless they've turned that off or have yet to accept their invitation. Replies aren't emailed. When mail is backed up, senders take turns.
+- Each recipient is emailed where the note came from, its topic and a link, unless they've turned that off or have yet to accept their invitation. Replies aren't emailed. When mail is backed up, senders take turns.
 - A note can't be edited or deleted. Its sender corrects it with a reply, or settles it.
 - If two people in one apartment tick differently, it's shaded as affected. A tick stays when its owner moves out.
 - A sent note's diagram has the sender's and the reached apartments as they were then, and the rest of the building as it is now. Someone who no longer has an apartment isn't shown the rest.

@@ -1,5 +1,6 @@
 // How a person's name is shown. They choose it themselves, and it's put in front of words that
-// they mustn't be able to hide or forge, such as their apartment, or the link in a mail.
+// they mustn't be able to hide or forge, such as their apartment. An apartment's name in a mail is
+// tidied in the same way.
 import unicode
 import ./rows { UserName }
 

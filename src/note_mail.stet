@@ -1,5 +1,6 @@
 // The email that tells someone that they have a note. Mail gets forwarded and read over shoulders,
-// so it has a link and none of the note's words.
+// so it has a link and none of the note's words. People trust it, so it has nobody's name either,
+// since they choose their own.
 import json { Json }
 import smtp
 import server/backend { Tx, User }
@@ -74,13 +75,19 @@ fn send(delivery: Delivery) {
     sender: smtp.Mailbox { name: "Notes Through the Wall", address: mailer.sender },
     to: [smtp.Mailbox { name: "", address }],
     subject: subject(note.topic),
-    text: "{db.name_of(note.sender_id)} has sent you a note.\n\n{link}\n\n{closing}",
+    text: "{source(note)} has sent you a note.\n\n{link}\n\n{closing}",
   }
 
   with mail.Transport = mailer.relay { jobs.require_sent(mail.try_send("", message)) }
 }
 
 fn link_to(note_id: Str) -> Href { "{mail_settings.site_url()}/notes/{note_id}" }
+
+// The route is a copy, so a later move or a new name for the apartment makes no difference.
+fn source(note: Note) -> Text {
+  route = note.route else return "The office"
+  "A neighbor in {on_one_line(route.origin.name)}"
+}
 
 table subject(topic: Topic) -> Str {
   :party    => "A note about a party"

@@ -33,7 +33,9 @@ test "nothing in a name can rearrange the text around it, wherever it's shown" w
     wait(1m)
 
     mail = last_as_reply(since.outgoing_calls("MAIL out@")).body
-    expect mail.starts_with("Ann Lee has sent you a note.\n\nhttps://app.example/notes/{id}\n")
+    expect mail.starts_with(
+      "A neighbor in 3C has sent you a note.\n\nhttps://app.example/notes/{id}\n"
+    )
     note = outsider.send(Server.threads.one(id))
     expect note.letter.from == "Ann Lee in 3C" and note.replies[0].author == "Ann Lee"
     expect note.windows.any(window => window.residents == ["Ann Lee"])
