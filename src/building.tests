@@ -1,8 +1,8 @@
-import test_tabs { BrowserTab, css }
+import test_tabs { BrowserTab, css, open_tab }
 import server/scenarios { TestClient }
 import ./account { signed_in }
 import ./main { play }
-import ./residents { resident }
+import ./residents { Neighbors, resident, small_building }
 
 pub fn details(name: Str, floor: Int, position: Int) -> Details {
   Details { name, place: Place { floor, position } }
@@ -90,6 +90,23 @@ test "whole floors are added completely or not at all" with scenarios {
 pub fn drawn_floor(tab: BrowserTab, floor: Int) -> List<Text> {
   row: Text = ".floor[aria-label='Floor {floor}']"
   tab.texts(css("{row} .window > b, {row} .gap"))
+}
+
+test "only the superintendent gets the editor" with scenarios, test_tabs {
+  play(() => {
+    Neighbors { admin, ann, ed, .. } = small_building()
+    for client in [copy ann, ed] {
+      tab = client.open_tab("/building")
+      expect tab.is_visible("You don't have permission to do that.")
+      expect not tab.is_visible("Add floors") and tab.count(css("button.gap")) == 0
+    }
+
+    expect ann.open_tab("/").is_visible("Who lives where")
+    editor = admin.open_tab("/building")
+    expect editor.is_visible("Add floors") and editor.count(css("button.gap")) == 7
+    visitor = open_tab("/building")
+    expect visitor.is_visible("Sign in") and not visitor.is_visible("Add floors")
+  })
 }
 
 test "the superintendent adds apartments where they click, or where they type"
