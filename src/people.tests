@@ -1,4 +1,4 @@
-import test_tabs { css, open_tab }
+import test_tabs { BrowserTab, css, open_tab }
 import server/scenarios { TestClient, anonymous, becomes_true, checkpoint, wait }
 import ./account { email_of, mailed_code, signed_in }
 import ./answers
@@ -8,7 +8,7 @@ import ./notes { note_to }
 import ./people
 import ./replies
 import ./reset
-import ./residents { move }
+import ./residents { Neighbors, move, small_building }
 import ./roles { Role }
 import ./threads { Leak, start_leak }
 import ./unread
@@ -96,6 +96,38 @@ test "other people's threads close to a demoted superintendent, and leave their 
     // In the note that she got as a neighbor, she's now like any other recipient.
     expect sue.send(Server.threads.one(own_id)).allowed == [:reply, :tick]
     expect sue.send(Server.replies.remove(own_id, 1)) fails e and e.kind is :forbidden
+  })
+}
+
+// The addresses in the bar at the top of the page.
+fn linked_screens(tab: BrowserTab) -> List<Text> {
+  tab.texts(css("nav a")).map(label => tab.attribute(css("nav a", text: label), "href") else never)
+}
+
+// This finds the screens by itself, so it covers any that's added to the superintendent's bar.
+test "a screen that only a superintendent is offered refuses everyone else"
+    with scenarios, test_tabs {
+  play(() => {
+    Neighbors { admin, ann, bo, di, ed, .. } = small_building()
+    for_residents = linked_screens(ann.open_tab("/"))
+    addresses = linked_screens(admin.open_tab("/")).filter(it => not for_residents.has(it))
+    expect addresses.has("/building") and addresses.has("/people")
+
+    move("di", none)
+    refusal = "You don't have permission to do that."
+    for address in addresses {
+      for client in [ann, di, ed] {
+        expect client.open_tab(address).texts(css("main > *")) == [refusal, "Go to your notes"]
+      }
+
+      // Bo is demoted while he has the screen open.
+      admin.send(Server.people.set_role(id_of(admin, "bo"), :superintendent))
+      tab = bo.open_tab(address)
+      expect tab.count(css("main button")) > 0 and not tab.is_visible(refusal)
+      admin.send(Server.people.set_role(id_of(admin, "bo"), :resident))
+      expect becomes_true(15s, () => tab.texts(css("main > *")) == [refusal, "Go to your notes"])
+      tab.close()
+    }
   })
 }
 
