@@ -22,7 +22,7 @@
 
 ### The building
 
-- Only a superintendent changes the apartments, or who lives in them.
+- Only a superintendent changes the apartments, or who lives in them. Anyone else who is signed in and opens /building or /people is told "You don't have permission to do that."
 - No two apartments have the same floor and position, or the same name.
 - Nobody lives in two apartments, or in one that doesn't exist.
 

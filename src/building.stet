@@ -43,6 +43,11 @@ export query homes(user: User, db: State) -> List<Home> {
   })
 }
 
+// The editor awaits this, so anyone but a superintendent gets a refusal in place of its screen.
+export query editable_homes(staff: Staff, db: State) -> List<Home> {
+  homes(User.of_staff(staff), db)
+}
+
 fn residents_of(db: State, apartment_id: Str) -> List<Resident> {
   claim are_residents_of(db, apartment_id, result)
 

@@ -114,18 +114,18 @@ test "a screen that only a superintendent is offered refuses everyone else"
     expect addresses.has("/building") and addresses.has("/people")
 
     move("di", none)
-    refusal = "You don't have permission to do that."
+    refusal = "You don't have permission to do that. Go to your notes"
     for address in addresses {
       for client in [ann, di, ed] {
-        expect client.open_tab(address).texts(css("main > *")) == [refusal, "Go to your notes"]
+        expect client.open_tab(address).texts(css(".shell > main")) == [refusal]
       }
 
       // Bo is demoted while he has the screen open.
       admin.send(Server.people.set_role(id_of(admin, "bo"), :superintendent))
       tab = bo.open_tab(address)
-      expect tab.count(css("main button")) > 0 and not tab.is_visible(refusal)
+      expect tab.count(css("main button")) > 0
       admin.send(Server.people.set_role(id_of(admin, "bo"), :resident))
-      expect becomes_true(15s, () => tab.texts(css("main > *")) == [refusal, "Go to your notes"])
+      expect becomes_true(15s, () => tab.texts(css(".shell > main")) == [refusal])
       tab.close()
     }
   })

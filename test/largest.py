@@ -92,6 +92,7 @@ def check_reads_are_linear(notice_id):
         ("board/list", {"folder": "open", "search": "", "page": 1}),
         ("board/list", {"folder": "sent", "search": "leak bbb", "page": 1}),
         ("people/list", {}),
+        ("building/editable_homes", {}),
     ]:
         passes = best_time(export, **arguments) / one_pass
         assert passes < 12, f"{export} took as long as {passes:.0f} passes over the building"

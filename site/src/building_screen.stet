@@ -8,7 +8,7 @@ import ./floors_dialog { FloorsDialog }
 import ./layout { Shell }
 
 view BuildingScreen() at "/building" in Shell {
-  live homes = await Server.building.homes()
+  live homes = await Server.building.editable_homes()
 
   <title>"The building"</title>
   <BuildingEditor homes={@homes}/>
