@@ -2,8 +2,8 @@ import test_tabs { css }
 import server/scenarios { becomes_true, wait }
 import ./diagram { shaded }
 import ./main { play }
-import ./notes { note_to }
-import ./residents { move }
+import ./notes { note_to, the_leak }
+import ./residents { Neighbors, move, small_building }
 import ./threads { Leak, start_leak }
 
 test "a tick shades the apartment on everyone's diagram" with scenarios, test_tabs {
@@ -27,6 +27,41 @@ test "a tick shades the apartment on everyone's diagram" with scenarios, test_ta
     cy.send(Server.answers.tick(id, none))
     tab.click("I'm not affected")
     expect shaded(tab, :reached) == ["2C"] and tab.texts(css(".tally dd")) == ["0", "1", "1"]
+  })
+}
+
+test "two people who are affected in one home count once" with scenarios, test_tabs {
+  play(() => {
+    Neighbors { ann, bo, cy, .. } = small_building()
+    id = ann.send(the_leak())
+    for client in [bo, cy] { client.send(Server.answers.tick(id, :affected)) }
+
+    tab = ann.open_tab("/notes/{id}")
+    expect tab.texts(css(".tally dt")) == ["Homes affected", "Not affected", "Yet to say"]
+    expect tab.texts(css(".tally dd")) == ["1", "0", "1"]
+    tab.visit("/")
+    expect tab.texts(css(".note-cards .badge.danger")) == ["1 home affected"]
+  })
+}
+
+test "however people tick, each home that got the note is in just one total"
+    with scenarios, test_tabs {
+  play(() => {
+    // The note also reaches 4C, which is vacant.
+    Leak { ann, bo, cy, di, .. } = start_leak()
+    id = ann.send(note_to(["bo", "cy", "di"], :line))
+    tab = ann.open_tab("/notes/{id}")
+    choices: List<Answer?> = [none, :affected, :unaffected]
+    for number in 0..27 {
+      ticks = [number % 3, number / 3 % 3, number / 9].map(digit => choices[digit])
+      for i, client in [bo, cy, di] { client.send(Server.answers.tick(id, ticks[i])) }
+
+      homes = [ticks[..2], ticks[2..]]
+      affected = homes.count(home => home.has(some(:affected)))
+      silent = homes.count(home => home.all(tick => tick is none))
+      tab.reload()
+      expect tab.texts(css(".tally dd")) == ["{affected}", "{2 - affected - silent}", "{silent}"]
+    }
   })
 }
 
