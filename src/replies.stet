@@ -59,6 +59,18 @@ pub fn shown(db: State, user: User, thread: Thread) -> List<ShownReply> {
       }
   }
 
+  // Beside each is the apartment that the note was sent from, or that its author got it in.
+  claim every listed in result {
+    db.replies.row((thread.id, listed.number)) is some(saved)
+      and if saved.author_id == thread.note.sender_id and thread.note.route is some(route) {
+        listed.from == route.origin.name
+      } else if thread.note.audience.recipients.get(saved.author_id) is some(home_id) {
+        if thread.note.audience.apartments.get(home_id) is some(home) { listed.from == home.name }
+      } else {
+        listed.from == "Office"
+      }
+  }
+
   db.replies.all().under(thread.id).map(row => {
     ((_, number), reply) = (row.key(), row.value())
     ShownReply {

@@ -1,9 +1,11 @@
+import calls { Edit }
 import tasks
 import test_tabs { css }
 import server/scenarios { becomes_true }
+import ./building { apartment_id, details }
 import ./main { play }
-import ./notes { note_to }
-import ./residents { move }
+import ./notes { note_to, the_leak }
+import ./residents { Neighbors, move, small_building }
 import ./threads { Leak, start_leak }
 
 test "replies appear in order, each with where its author lived" with scenarios, test_tabs {
@@ -28,6 +30,29 @@ test "replies appear in order, each with where its author lived" with scenarios,
       == ["It's wet.", "It was dry.", "Sorry!", "On my way."]
     expect tab.texts(css(".byline > b")) == ["bo", "di", "ann", "Superintendent"]
     expect tab.texts(css(".byline > .badge")) == ["2C", "1C", "3C", "Office"]
+  })
+}
+
+test "a reply is marked with where its author lived when the note was sent, whatever happens next"
+    with scenarios, test_tabs {
+  play(() => {
+    Neighbors { admin, ann, bo, di, .. } = small_building()
+    id = ann.send(the_leak())
+    (name, author, home) = each(("ann", ann, details("3C", 3, 3)), ("di", di, details("1C", 1, 3)))
+    move(name, "1A")
+    author.send(Server.replies.add(id, "I've moved."))
+    tab = bo.open_tab("/notes/{id}")
+    expect tab.texts(css(".byline > .badge")) == [home.name]
+
+    move(name, none)
+    author.send(Server.replies.add(id, "I've left."))
+    tab.reload()
+    expect tab.texts(css(".byline > .badge")) == [home.name, home.name]
+
+    renaming = Edit.of(home, details("Loft", 4, 1))
+    _ = admin.send(Server.building.change(apartment_id(admin, home.name), renaming))
+    tab.reload()
+    expect tab.texts(css(".byline > .badge")) == [home.name, home.name]
   })
 }
 
