@@ -56,6 +56,41 @@ test "a reply is marked with where its author lived when the note was sent, what
   })
 }
 
+const readers = "The sender, the superintendent and everyone who got this note can read your reply, even if they move out."
+
+test "the reply box says who will read a reply, at a desk and on a phone"
+    with scenarios, test_tabs {
+  play(() => {
+    Neighbors { ann, bo, .. } = small_building()
+    id = ann.send(the_leak())
+    tab = bo.open_tab("/notes/{id}")
+    for width in [1280, 390] {
+      tab.resize(width, 800)
+      (box, words) = (tab.bounding_box("Your reply"), tab.bounding_box(css("small", text: readers)))
+      expect tab.is_visible(readers) and 0.0 <= words.y - (box.y + box.height) < 20.0
+      expect words.x == box.x and words.x + words.width <= F64(width)
+    }
+
+    ann.send(Server.threads.set_settled(id, true))
+    expect becomes_true(15s, () => not tab.is_visible("Your reply"))
+    expect not tab.is_visible(readers)
+  })
+}
+
+test "everyone whom the reply box names is told so, and does read the reply"
+    with scenarios, test_tabs {
+  play(() => {
+    Neighbors { admin, ann, bo, cy, di, .. } = small_building()
+    id = ann.send(the_leak())
+    move("di", none)
+    bo.send(Server.replies.add(id, "It's wet."))
+    for client in [ann, admin, cy, di] {
+      tab = client.open_tab("/notes/{id}")
+      expect tab.texts(css(".replies .written")) == ["It's wet."] and tab.is_visible(readers)
+    }
+  })
+}
+
 test "someone who can't read a note can't reply to it" with scenarios {
   play(() => {
     Leak { id, outsider, .. } = start_leak()

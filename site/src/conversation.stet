@@ -67,11 +67,15 @@ view ReplyForm(id: Text) {
       <textarea
         name="text"
         aria-label="Your reply"
+        aria-describedby="reply-readers"
         placeholder="Write a reply"
         rows="2"
         required
       ></textarea>
     </div>
+    <small id="reply-readers" class="muted">
+      "The sender, the superintendent and everyone who got this note can read your reply, even if they move out."
+    </small>
     <button class="primary">"Reply"</button>
   </form>
 }
