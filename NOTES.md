@@ -2,12 +2,7 @@
 
 ## Open questions about the spec
 
-- **Is there one thread for a note, or one for each recipient?** The brief says "a thread of their own", and also "its thread", which everyone who was reached can read. We give each note one thread, which its recipients share.
-- **What is "everything above or below"?** We take it to be the apartments at the sender's position on the other floors, as a leak would travel, and not those floors from end to end. It carries on past an empty position. The sender picks above, below or both.
-- **Can the people who live with the sender read the note?** The brief doesn't list them, and a reach never includes the sender's own apartment, so they can't. The page says so before the note is sent.
-- **Does someone who has moved out keep their old notes?** They lived there when the note was sent, so they do. They can still reply, but can no longer tick. To shut them out, the superintendent disables their account.
-- **Should there be a limit on how much one person writes?** There's none, so a resident can flood their neighbors' boards and inboxes, and notes can't be deleted. The superintendent can only disable the account and settle each note.
-- **Should a new superintendent read the notes from before they were appointed?** They can, including any that their neighbors wrote about them. The alternative is to show them only later ones.
+There are none.
 
 ## Rules that always hold
 
@@ -29,19 +24,27 @@
 ### Reach
 
 - Adjoining means directly beside, above or below. It never includes a diagonal neighbor, and never skips an empty position.
+- Above and below mean the sender's own position on the other floors, past empty positions too.
 - A note is sent in its sender's own name, from the apartment that they live in. Only a superintendent can write from the office instead, which reaches the whole building.
 - A note goes to everyone who lives in the reached apartments at that moment, and to nobody else.
 - A note goes to the people whom the diagram showed. If they've changed meanwhile, it isn't sent until the sender has seen that.
 - Once a note is sent, its words and its audience never change, whoever moves and however the apartments are rearranged.
+- There's no limit on how much one person sends, and a note can't be deleted. Disabling the account is the remedy.
 
 ### Threads
 
 - Only the sender, a superintendent, and the people who lived in the reached apartments when a note was sent can read it, its replies or its ticks. Nobody else can tell that it exists.
+- A note has one thread, which its recipients share. A reply can't be taken back from those who've read it, so wherever the reply box is shown, this is right beside it: "The sender, the superintendent and everyone who got this note can read your reply, even if they move out."
+- The sender's housemates can't read the note. The page says so before it's sent.
+- Someone who moves out keeps their threads, later replies included, and can reply but not tick.
+- A new superintendent reads the earlier notes too.
 - Only those who can read a note reply to it, and only in their own name.
 - A reply is never reworded. Only its author or a superintendent removes it.
 - Only a recipient ticks whether they're affected, only for themselves, and only while they live where they got the note.
 - Only its sender or a superintendent settles or reopens a note. A settled note takes no replies or ticks.
 - An apartment is shaded exactly when someone who got the note there has ticked that they're affected.
+- The totals under a diagram count homes, and not people.
+- Beside a reply is where its author lived when the note was sent.
 
 ### Email
 
@@ -61,8 +64,9 @@
 - Floors are counted without gaps. If a building has no 13th floor, enter 14A on floor 13, or it won't adjoin 12A.
 - A note can say when something starts. That can't be more than an hour ago.
 - A note that would reach nobody isn't sent.
-- Each recipient is emailed where the note came from, its topic and a link, unless they've turned that off or have yet to accept their invitation. Replies aren't emailed. When mail is backed up, senders take turns.
-- A note can't be edited or deleted. Its sender corrects it with a reply, or settles it.
+- Each recipient is emailed where the note came from, its topic and a link, unless they've turned that off or have yet to accept their invitation. Replies aren't emailed. When mail is backed up, senders take turns, and one sender's emails may wait behind their own earlier ones.
+- A note can't be edited. Its sender corrects it with a reply, or settles it.
+- A superintendent's reply is marked "Office", unless they sent the note from their apartment or got it there.
 - If two people in one apartment tick differently, it's shaded as affected. A tick stays when its owner moves out.
 - A sent note's diagram has the sender's and the reached apartments as they were then, and the rest of the building as it is now. Someone who no longer has an apartment isn't shown the rest.
 - An apartment with no residents' accounts is shown as vacant. Only such an apartment can be removed.
