@@ -25,7 +25,7 @@ import ./state { database }
 claim never uses private_rows.read_as except [access.thread]
 claim never uses private_rows.Private.read_for_index
 
-// Only note_mail.send, which claims what it says, sends mail that isn't about an account.
+// Apart from the mail about accounts, only note_mail.send uses this, and it claims what it sends.
 claim never uses mail.Transport except [
   note_mail.send,
   account_mail.send_code,
