@@ -12,8 +12,8 @@ There are none.
 |-|-|-|
 | A visitor | The sign-in form | Joins, signs in, or resets their password |
 | Someone with no apartment | The notes that they sent or got while they had one | Replies to those |
-| A resident | The building, who lives where, and the notes that they sent or got | Sends notes from their apartment, replies, and ticks whether they're affected |
-| A superintendent | All of that, every note, and everyone's email address | Enters the apartments, assigns their residents, looks after accounts, writes to the whole building, and replies to any note |
+| A resident | The building, who lives where, and the notes that they sent or got | Sends notes from their apartment to neighbors or the office, replies, and ticks whether they're affected |
+| A superintendent | All of that, every note, and everyone's email address | Enters the apartments, assigns their residents, looks after accounts, writes to the whole building or about picked apartments, and replies to any note |
 
 ### The building
 
@@ -25,17 +25,19 @@ There are none.
 
 - Adjoining means directly beside, above or below. It never includes a diagonal neighbor, and never skips an empty position.
 - Above and below mean the sender's own position on the other floors, past empty positions too.
-- A note is sent in its sender's own name, from the apartment that they live in. Only a superintendent can write from the office instead, which reaches the whole building.
+- A note is sent in its sender's own name, from the apartment that they live in. Only a superintendent can write from the office instead, to the whole building or about 1 to 20 picked apartments.
+- A note about picked apartments reaches each of them, lived in or vacant, and whatever its reach covers from any of them. "Just these homes" covers nothing more. A home that's covered twice counts once.
+- Anyone with an apartment can write to "The office only". That reaches no apartment, and is the only note that may have no recipients.
 - A note goes to everyone who lives in the reached apartments at that moment, and to nobody else.
-- A note goes to the people whom the diagram showed. If they've changed meanwhile, it isn't sent until the sender has seen that.
-- Once a note is sent, its words and its audience never change, whoever moves and however the apartments are rearranged.
+- A note goes to the people whom the diagram showed. If they've changed meanwhile, it isn't sent until the sender has seen that. Nor is it sent if a picked apartment has been removed. The refusal says which of these happened.
+- Once a note is sent, its words and its audience never change, whoever moves and however the apartments are rearranged. Nor do the names of its picked apartments.
 - There's no limit on how much one person sends, and a note can't be deleted. Disabling the account is the remedy.
 
 ### Threads
 
-- Only the sender, a superintendent, and the people who lived in the reached apartments when a note was sent can read it, its replies or its ticks. Nobody else can tell that it exists.
-- A note has one thread, which its recipients share. A reply can't be taken back from those who've read it, so wherever the reply box is shown, this is right beside it: "The sender, the superintendent and everyone who got this note can read your reply, even if they move out."
-- The sender's housemates can't read the note. The page says so before it's sent.
+- Only the sender, a superintendent, and the people who lived in the reached apartments when a note was sent can read it, its replies or its ticks. Nobody else can tell that it exists. For a note to the office, that leaves just its sender and the superintendents.
+- A note has one thread, which its recipients share. A reply can't be taken back from those who've read it, so wherever the reply box is shown, this is right beside it: "The sender, the superintendent and everyone who got this note can read your reply, even if they move out." On a note to the office, it's "Only the sender and the superintendent can read your reply."
+- The sender's housemates can't read a note from their apartment, unless they're superintendents. The page warns of that before it's sent.
 - Someone who moves out keeps their threads, later replies included, and can reply but not tick.
 - A new superintendent reads the earlier notes too.
 - Only those who can read a note reply to it, and only in their own name.
@@ -48,6 +50,9 @@ There are none.
 
 ### Email
 
+- Nobody is emailed about a note that they can't read when the email goes out. So someone who has been demoted by then gets it only if they're a recipient.
+- Those who are superintendents when it's sent are emailed about each note to the office, and each leak from an apartment. That doesn't make them recipients. Before such a leak is sent, the page says "The office is told about every leak."
+- Nobody is emailed twice about one note, or about their own.
 - Nothing that a resident types appears in the email about a note.
 - An email says that it's from the office only if the note is. It then begins "The office has sent you a note."
 - For a note from an apartment, even a superintendent's, it begins "A neighbor in 3C has sent you a note." That's the sender's apartment when they sent the note, by the name that it had then, however late the email goes out.
@@ -63,12 +68,17 @@ There are none.
 - Floors run from -9 to 150, and positions from 1 to 99.
 - Floors are counted without gaps. If a building has no 13th floor, enter 14A on floor 13, or it won't adjoin 12A.
 - A note can say when something starts. That can't be more than an hour ago.
-- A note that would reach nobody isn't sent.
-- Each recipient is emailed where the note came from, its topic and a link, unless they've turned that off or have yet to accept their invitation. Replies aren't emailed. When mail is backed up, senders take turns, and one sender's emails may wait behind their own earlier ones.
+- A note that would reach nobody isn't sent, unless it's to the office.
+- A superintendent who has an apartment chooses between writing from home and from the office, and starts from home.
+- From the office, a note starts out to the whole building. Picking an apartment, on the diagram or by name, changes that to "Just these homes". Choosing the whole building again unpicks them all, but unpicking the last one never chooses the whole building.
+- A note about picked apartments and its card say, for example, "About 4C, 2B and 2C · Above and below", from the top floor down and then along the hall. Both diagrams mark those apartments, and show none as the sender's.
+- A note to the office has no ticks, totals or list of recipients. Its diagram shows only where it came from.
+- On a phone, a note's replies and reply box come before its diagram.
+- Each recipient, and each superintendent who is told, is emailed where the note came from, its topic and a link, unless they've turned that off or have yet to accept their invitation. Replies aren't emailed. When mail is backed up, senders take turns, and one sender's emails may wait behind their own earlier ones.
 - A note can't be edited. Its sender corrects it with a reply, or settles it.
-- A superintendent's reply is marked "Office", unless they sent the note from their apartment or got it there.
+- A superintendent's reply is marked "Office", unless they sent the note from their apartment or got it there. That goes for their own notes from the office too.
 - If two people in one apartment tick differently, it's shaded as affected. A tick stays when its owner moves out.
 - A sent note's diagram has the sender's and the reached apartments as they were then, and the rest of the building as it is now. Someone who no longer has an apartment isn't shown the rest.
 - An apartment with no residents' accounts is shown as vacant. Only such an apartment can be removed.
 - Adding whole floors fills every empty position in them, and adds nothing if one of the new names is taken.
-- The board puts the note that was sent or replied to most recently first. Its search takes up to 100 characters, and looks at notes, and not at replies.
+- The board puts the note that was sent or replied to most recently first. Its search takes up to 100 characters, and looks at notes, with the names that their picked apartments had, and not at replies.
