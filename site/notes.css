@@ -1,6 +1,6 @@
 /* The screens on which notes are listed, written and read. */
 
-/* The diagram is beside the rest on a wide screen. On a phone it comes after the first part. */
+/* The diagram is beside the rest on a wide screen. On a phone it comes last. */
 .beside-diagram { display: grid; grid-template-columns: minmax(0, 1fr); gap: 1.5rem 2.5rem; align-items: start; max-width: none }
 
 @media (width >= 56rem) {

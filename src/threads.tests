@@ -68,3 +68,23 @@ test "a sender's name can't turn their apartment's name around" with scenarios {
     expect bo.send(Server.threads.one(id)).letter.from == "The office in 3C"
   })
 }
+
+test "a note's replies come before its diagram on a phone, and are beside it at a desk"
+    with scenarios, test_tabs {
+  play(() => {
+    Leak { id, bo, di, .. } = start_leak()
+    di.send(Server.replies.add(id, "It's dry."))
+    tab = bo.open_tab("/notes/{id}")
+    tab.resize(390, 844)
+    parts = [css(".ticks"), css(".replies"), "Your reply", css("aside")]
+    tops = parts.map(part => tab.bounding_box(part).y)
+    expect tops[0] < tops[1] < tops[2] < tops[3]
+    box = tab.bounding_box("Your reply")
+    expect box.y + box.height < tab.bounding_box(css("nav")).y
+
+    tab.resize(1280, 800)
+    (letter, panel) = (tab.bounding_box(css(".letter")), tab.bounding_box(css("aside")))
+    expect panel.y == letter.y and panel.x > letter.x + letter.width
+    expect tab.bounding_box("Your reply").x == letter.x
+  })
+}

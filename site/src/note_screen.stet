@@ -31,6 +31,7 @@ view NoteScreen(id: Text) at "/notes/{id}" in Shell {
       }
       if @note.allowed.has(:tick) { <Ticks note={@note}/> }
     </div>
+    <Conversation note={@note}/>
     <aside class="panel">
       <h2>"Who got it"</h2>
       <Diagram shown={@note.windows} label="The apartments that got this note"/>
@@ -38,7 +39,6 @@ view NoteScreen(id: Text) at "/notes/{id}" in Shell {
       <RecipientList recipients={@note.recipients}/>
       <small class="muted">"Only they, the sender and the superintendent can read this."</small>
     </aside>
-    <Conversation note={@note}/>
   </div>
 }
 
