@@ -53,7 +53,7 @@ pub fn thread(db: State, user: User, id: Str) -> Thread {
     result.id == id and identical(db.notes.row(id), some(result.note))
   }
 
-  if db.notes.get(id) is some(note) and may_read(user, note) {
+  if db.notes.get(id) is some(note) and may_read(user.id, user.role, note) {
     return Thread { id, note, reader: private_rows.read_as(id) }
   }
 
@@ -87,10 +87,10 @@ pub spec fn is_reader(db: State, user: User, id: Str) -> Bool {
       or saved.audience.recipients.has(user.id))
 }
 
-fn may_read(user: User, note: Note) -> Bool {
-  note.sender_id == user.id
-    or note.audience.recipients.has(user.id)
-    or roles.is_superintendent(user.role)
+pub fn may_read(user_id: Str, role: Int, note: Note) -> Bool {
+  note.sender_id == user_id
+    or note.audience.recipients.has(user_id)
+    or roles.is_superintendent(role)
 }
 
 pub fn Thread.open<T: Copy + Owned>(self, stored: Private<T>) -> T {

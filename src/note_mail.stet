@@ -6,11 +6,14 @@ import smtp
 import server/backend { Tx, User }
 import server/jobs
 import server/mail
+import server/members { Member }
 import server/saved_state
 import ../share/topics { Topic }
+import ./access
 import ./mail_settings
 import ./names { on_one_line }
-import ./rows { Audience, Note }
+import ./roles
+import ./rows { Note }
 import ./state { database, State }
 
 data Delivery { user_id: Text, note_id: Text }
@@ -32,13 +35,20 @@ export mutation set_wanted(user: User, edit db: State, is_wanted: Bool) {
 
 // The jobs are the sender's, since a queue's owners take turns. So a notice to the whole building
 // doesn't hold up the news of a leak.
-pub fn add_for(audience: Audience, note_id: Str, edit tx: Tx) {
-  sender_id = copy tx.user_id
-  for user_id, _ in audience.recipients {
-    if user_id != sender_id {
-      NoteMails {}.add(edit tx, sender_id, Delivery { user_id, note_id })
-    }
+pub fn add_for(note: Note, note_id: Str, edit tx: Tx) {
+  for user_id in people_to_tell(note, tx.members.list().items) {
+    NoteMails {}.add(edit tx, note.sender_id, Delivery { user_id, note_id })
   }
+}
+
+// This is a set, so a superintendent who is also a recipient is told once.
+fn people_to_tell(note: Note, everyone: [Member]) -> Set<Text> {
+  var ids = note.audience.recipients.keys()
+  if note.route is not none and note.topic is :leak {
+    ids += everyone.filter(member => roles.is_superintendent(member.role)).map(member => member.id)
+  }
+
+  Set.of(ids.filter(id => id != note.sender_id))
 }
 
 // Runs until the server stops.
@@ -68,7 +78,7 @@ fn send(delivery: Delivery) {
   Delivery { user_id, note_id } = delivery
   db = database.state()
   note = db.notes.get(note_id) else return
-  address = address_of(db, user_id) else return
+  address = address_of(db, user_id, note) else return
   mailer = mail_settings.mailer()
   link = link_to(note_id)
   message = smtp.Mail {
@@ -99,9 +109,11 @@ table subject(topic: Topic) -> Str {
 
 const closing = "You can turn these emails off on your account's page.\n"
 
-// Returns none if they shouldn't be mailed. An invitation's address may have been mistyped.
-fn address_of(db: State, user_id: Str) -> smtp.Address? {
+// Returns none if they shouldn't be mailed. A superintendent may have been demoted while the mail
+// waited, and an invitation's address may have been mistyped.
+fn address_of(db: State, user_id: Str, note: Note) -> smtp.Address? {
   member = try database.members().get(user_id)
+  if not access.may_read(member.id, member.role, note) { return none }
   if member.disabled or member.invited or db.wants_mail.get(user_id) == false { return none }
   smtp.Address.parse_international(member.name)
 }

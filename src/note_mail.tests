@@ -1,12 +1,13 @@
 import calls { Edit, Seen }
-import test_tabs
+import test_tabs { css }
 import server/scenarios { Checkpoint, checkpoint, last_as_reply, set_peer, wait }
 import ./account { signed_in }
 import ./building { apartment_id, details }
 import ./main { play }
-import ./notes { note_to, the_leak }
-import ./people { id_of }
-import ./residents { Neighbors, move, resident, small_building }
+import ./answers
+import ./notes { audience_of, note_to, the_leak }
+import ./people { give_role, id_of }
+import ./residents { Block, Neighbors, four_floors, move, resident, small_building }
 import ./rows { Body, Message, Title, UserName }
 import ./threads { Leak, start_leak }
 
@@ -15,8 +16,14 @@ fn note_mails(since: Checkpoint, name: Str) -> Int {
 }
 
 // The first line of each mail that they've been sent.
-fn first_lines(since: Checkpoint, name: Str) -> List<Text> {
+pub fn first_lines(since: Checkpoint, name: Str) -> List<Text> {
   since.outgoing_calls("MAIL {name}@").map(sent => Text(sent.body.lines()[0]))
+}
+
+// Who has been mailed since then, with a name for each mail.
+pub fn mailed(since: Checkpoint) -> List<Text> {
+  wait(1m)
+  since.outgoing_calls("MAIL").map(sent => Text(sent.header("to").cut('@').0)).sorted()
 }
 
 test "each recipient is mailed a link, and none of the note's words" with scenarios {
@@ -25,7 +32,7 @@ test "each recipient is mailed a link, and none of the note's words" with scenar
     id = start_leak().id
     wait(1m)
     expect ["bo", "cy", "di", "ann", "out", "admin"].map(name => note_mails(since, name))
-      == [1, 1, 1, 0, 0, 0]
+      == [1, 1, 1, 0, 0, 1]
     body = last_as_reply(since.outgoing_calls("MAIL bo@")).body
     expect body.contains("https://app.example/notes/{id}")
     expect not body.contains("drip") and not body.contains("ceiling")
@@ -127,18 +134,20 @@ test "whatever people type, a note's mail is the same" (
     since = checkpoint()
     previewed: List<Text> = [id_of(admin, "di")]
     id = ann.send(Server.notes.send(:below, Seen.of(previewed), :leak, Message { title, body }))
-    wait(1m)
 
-    [sent] = since.outgoing_calls("MAIL") else never
-    expect ["from", "to", "subject"].map(name => sent.header(name))
-      == ["Notes Through the Wall <app@example.com>", "di@example.com", "A note about a leak"]
-    expect sent.body.lines() == [
-      "A neighbor in 3C has sent you a note.",
-      "",
-      "https://app.example/notes/{id}",
-      "",
-      "You can turn these emails off on your account's page.",
-    ]
+    expect mailed(since) == ["admin", "di"]
+    for to in ["admin@example.com", "di@example.com"] {
+      [sent] = since.outgoing_calls("MAIL {to}") else never
+      expect ["from", "to", "subject"].map(name => sent.header(name))
+        == ["Notes Through the Wall <app@example.com>", to, "A note about a leak"]
+      expect sent.body.lines() == [
+        "A neighbor in 3C has sent you a note.",
+        "",
+        "https://app.example/notes/{id}",
+        "",
+        "You can turn these emails off on your account's page.",
+      ]
+    }
   })
 }
 
@@ -183,10 +192,10 @@ test "the mail about a leak doesn't wait for a notice to reach the whole buildin
     id = ann.send(leak)
     wait(10m)
     mails = since.outgoing_calls("MAIL")
-    expect mails.size == 41
+    expect mails.size == 42
 
     // The relay is given eight at a time, and the first eight may have begun.
-    expect (mails.find_where(sent => sent.contains(id)) else never) < 16
+    expect mails[..16].count(sent => sent.contains(id)) == 2
   })
 }
 
@@ -206,6 +215,78 @@ test "however much one neighbor sends, another's mail gets the next turn" with s
     for _ in 0..each(20, 50) { _ = sender.send(sending) }
     id = ann.send(leak)
     wait(10m)
-    expect since.outgoing_calls("MAIL")[..16].count(sent => sent.contains(id)) == 3
+    expect since.outgoing_calls("MAIL")[..16].count(sent => sent.contains(id)) == 4
+  })
+}
+
+// ## Telling the office
+
+test "the office is mailed about a leak, without becoming a recipient" with scenarios, test_tabs {
+  play(() => {
+    Block { sam, ann, bo, .. } = four_floors()
+    give_role("di", :superintendent)
+    before_leak = checkpoint()
+    id = ann.send(note_to(["bo", "di"], :below))
+    expect mailed(before_leak) == ["admin", "bo", "di"]
+    expect first_lines(before_leak, "admin") == ["A neighbor in 4C has sent you a note."]
+    expect audience_of(sam, id) == ["2C bo", "1C di"]
+    expect sam.send(Server.answers.tick(id, :affected)) fails e and e.kind is :forbidden
+
+    tab = bo.open_tab("/notes/{id}")
+    tab.resize(390, 844)
+    expect tab.texts(css(".tally dd")) == ["0", "0", "2"]
+    expect tab.bounding_box("Your reply").y < tab.bounding_box(css(".facade")).y
+
+    for topic in Topic.all.filter(it => it is not :leak) {
+      since = checkpoint()
+      _ = ann.send(note_to(["bo", "di"], :below, topic: topic))
+      expect mailed(since) == ["bo", "di"]
+    }
+  })
+}
+
+test "a leak's late mail goes to those who were in the office, if they can still read it"
+    with scenarios {
+  play(() => {
+    ann = four_floors().ann
+    for name in ["di", "flo"] { give_role(name, :superintendent) }
+    set_peer("smtp", :down)
+    since = checkpoint()
+    _ = ann.send(note_to(["bo", "di"], :below))
+    for name in ["di", "flo"] { give_role(name, :resident) }
+    give_role("hal", :superintendent)
+    expect mailed(since).is_empty()
+
+    set_peer("smtp", :ok)
+    wait(1h)
+    expect mailed(since) == ["admin", "bo", "di"]
+  })
+}
+
+test "a superintendent isn't told if they sent it, turned mail off, are invited or are disabled"
+    with scenarios {
+  play(() => {
+    Block { sam, ann, flo, .. } = four_floors()
+    sam.send(Server.people.invite("ivy", "ivy@example.com", none))
+    for name in ["ann", "flo", "gus", "hal", "ivy"] { give_role(name, :superintendent) }
+    flo.send(Server.note_mail.set_wanted(false))
+    sam.send(Server.people.set_disabled(id_of(sam, "gus"), true))
+    wait(1m)
+    since = checkpoint()
+    _ = ann.send(note_to(["bo", "di"], :below))
+    expect mailed(since) == ["admin", "bo", "di", "hal"]
+  })
+}
+
+test "the page says that the office is told, but only of a leak from an apartment"
+    with scenarios, test_tabs {
+  play(() => {
+    Neighbors { admin, ann, .. } = small_building()
+    (home, office) = (ann.open_tab("/write"), admin.open_tab("/write"))
+    for topic in Topic.all {
+      for tab in [home, office] { tab.click(topic.label) }
+      expect home.is_visible("The office is told about every leak.") == (topic is :leak)
+      expect not office.is_visible("The office is told about every leak.")
+    }
   })
 }

@@ -32,13 +32,13 @@ export mutation send(
   }
 
   claim if succeeds {
-    db.notes.row(result) is some(note) and note.topic == topic and note.sent == tx.now
+    db.notes.row(result) is some(saved) and saved.topic == topic and saved.sent == tx.now
   }
 
   // It goes to everyone whom the diagram showed, and to nobody else, by the reach that was picked.
   claim if succeeds {
-    db.notes.row(result) is some(note) and note.route?.reach == reach and every user_id: Text {
-      note.audience.recipients.has(user_id) == previewed.value.has(user_id)
+    db.notes.row(result) is some(saved) and saved.route?.reach == reach and every user_id: Text {
+      saved.audience.recipients.has(user_id) == previewed.value.has(user_id)
     }
   }
 
@@ -56,15 +56,16 @@ export mutation send(
   if audience.recipients.is_empty() { fail calls.invalid("Nobody lives within that reach.") }
 
   id = tx.new_id()
-  note_mail.add_for(audience, id, edit tx)
-  db.notes.insert(id, Note {
+  note = Note {
     sender_id: tx.user_id,
     sent: tx.now,
     topic,
     route,
     audience,
     message: Private(id, message),
-  })
+  }
 
+  note_mail.add_for(note, id, edit tx)
+  db.notes.insert(id, note)
   id
 }

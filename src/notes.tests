@@ -15,17 +15,22 @@ import ./residents { move, resident }
 import ./threads
 
 // The call that sends a note, from someone whose diagram showed the people named in `to`.
-pub fn note_to(to: [Str], reach: Reach?, title: Str = "A drip") -> calls.ExportCall<Text> {
+pub fn note_to(
+  to: [Str],
+  reach: Reach?,
+  title: Str = "A drip",
+  topic: Topic = :leak,
+) -> calls.ExportCall<Text> {
   admin = signed_in("admin")
   previewed = Seen.of(to.map(name => id_of(admin, name)).sorted())
-  Server.notes.send(reach, previewed, :leak, Message { title, body: "Is your ceiling dry?" })
+  Server.notes.send(reach, previewed, topic, Message { title, body: "Is your ceiling dry?" })
 }
 
 // Ann's note to everything below her, in `small_building`.
 pub fn the_leak() -> calls.ExportCall<Text> { note_to(["bo", "cy", "di"], :below) }
 
 // Each line is a recipient's apartment and name.
-fn audience_of(reader: TestClient, id: Str) -> List<Text> {
+pub fn audience_of(reader: TestClient, id: Str) -> List<Text> {
   reader.send(Server.threads.one(id)).recipients.map(it => Text("{it.apartment} {it.name}"))
 }
 

@@ -23,6 +23,11 @@ pub fn invited(name: Str, role: Role = :resident) -> (TestClient, Text) {
   (signed_in(name), id)
 }
 
+pub fn give_role(name: Str, role: Role) {
+  admin = signed_in("admin")
+  admin.send(Server.people.set_role(id_of(admin, name), role))
+}
+
 pub fn id_of(staff: TestClient, name: Str) -> Text {
   everyone = staff.send(Server.people.list())
   copy (everyone.first_where(it => it.email == email_of(name)) else panic("not listed")).id

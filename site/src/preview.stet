@@ -1,6 +1,7 @@
 // Who will get a note that's being written.
 import locale
 import ../../share/reach { Reach }
+import ../../share/topics { Topic }
 import ../../share/windows { Shade }
 import ../../src/building { Home }
 import ./diagram { Diagram }
@@ -60,7 +61,7 @@ spec fn is_drawn_right(window: windows.Window, home: Home, origin: Home?, reache
 }
 
 // `children` is the button that sends the note, so that it's always under the diagram.
-pub view Preview(homes: List<Home>, origin: Home?, reached: List<Home>, children: view()) {
+pub view Preview(homes: List<Home>, origin: Home?, reached: List<Home>, topic: Topic, children: view()) {
   live shown = windows_for(homes, origin, reached)
 
   <aside class="panel">
@@ -70,6 +71,7 @@ pub view Preview(homes: List<Home>, origin: Home?, reached: List<Home>, children
     </hgroup>
     <Diagram shown={@shown} label="The apartments that will get this note"/>
     <NameList homes={reached}/>
+    if origin is not none and topic is :leak { <p>"The office is told about every leak."</p> }
     children()
     <small class="muted">
       "Only they, you and the superintendent will be able to read it."

@@ -65,7 +65,7 @@ view NoteForm(homes: List<Home>, me: Me) {
         on.pick={(@picked, @has_picked) = (value, true)}
       />
     </div>
-    <Preview homes={homes} origin={if @reach is none { none } else { @own }} reached={@reached}>
+    <Preview homes={homes} origin={if @reach is none { none } else { @own }} reached={@reached} topic={@topic}>
       <button class="primary" disabled={@recipients.is_empty()}>
         <Icon name={icons.send}/>
         "Send the note"
