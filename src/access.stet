@@ -3,9 +3,9 @@
 import calls
 import server/backend { Tx, User }
 import server/private_rows { Private, Reader }
-import ../share/reach { Reach }
+import ../share/aim { Aim }
 import ./roles { Role }
-import ./rows { Apartment, Note, Reply, Route }
+import ./rows { Apartment, Note, Origin, Reply, Route }
 import ./state { State }
 
 // Anyone can make an account, so that alone doesn't let them see the building or write to it.
@@ -19,23 +19,24 @@ pub fn apartments(db: State, user: User) -> Map<Text, Apartment> {
   db.apartments.all_by(it => it.place).to_map()
 }
 
-// A note can only start from its sender's own home. With no reach, it's a notice to the whole
-// building, and has no route.
-pub fn route(db: State, tx: Tx, wanted: Reach?) -> Route? {
-  claim succeeds
-    == if wanted is none {
-      tx.role >= Role.superintendent.rank()
-    } else {
+// A note can only start from its sender's own home, or from the office if they're a superintendent.
+pub fn route(db: State, tx: Tx, aim: Aim) -> Route {
+  claim succeeds == match aim {
+    :neighbors(_) =>
       db.homes.row(tx.user_id) is some(home_id) and db.apartments.row(home_id) is not none
-    }
-
-  reach = wanted else {
-    if roles.is_superintendent(tx.role) { return none }
-    fail calls.forbidden("Only the superintendent can write to the whole building.")
+    :building => tx.role >= Role.superintendent.rank()
   }
 
-  if db.homes.get(tx.user_id) is some(origin_id) and db.apartments.get(origin_id) is some(origin) {
-    return Route { origin_id, origin, reach }
+  match aim {
+    :neighbors(reach) => :neighbors(own_home(db, tx), reach)
+    :building if roles.is_superintendent(tx.role) => :building
+    :building => fail calls.forbidden("Only the superintendent can write to the whole building.")
+  }
+}
+
+fn own_home(db: State, tx: Tx) -> Origin {
+  if db.homes.get(tx.user_id) is some(id) and db.apartments.get(id) is some(apartment) {
+    return Origin { id, apartment }
   }
 
   fail calls.forbidden("You can send notes once the superintendent has given you an apartment.")

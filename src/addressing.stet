@@ -2,8 +2,7 @@
 import ./rows { Apartment, Audience, Route }
 import ./state { State }
 
-// With no route, that's the whole building.
-pub fn audience(db: State, route: Route?) -> Audience {
+pub fn audience(db: State, route: Route) -> Audience {
   // The apartments are all that the reach covers, vacant or not, and no others.
   claim every id: Text {
     result.apartments.get(id)
@@ -29,8 +28,10 @@ pub fn audience(db: State, route: Route?) -> Audience {
   }
 
   var apartments = db.apartments.all().to_map()
-  if route is some(Route { origin, reach, .. }) {
-    apartments.retain((_, apartment) => reach.covers(origin.place, apartment.place))
+  match route {
+    :neighbors(origin, reach) =>
+      apartments.retain((_, apartment) => reach.covers(origin.apartment.place, apartment.place))
+    :building => {}
   }
 
   var recipients = db.homes.all().to_map()
@@ -38,7 +39,9 @@ pub fn audience(db: State, route: Route?) -> Audience {
   Audience { apartments, recipients }
 }
 
-spec fn is_reached(route: Route?, apartment: Apartment) -> Bool {
-  given = route else return true
-  given.reach.covers(given.origin.place, apartment.place)
+spec fn is_reached(route: Route, apartment: Apartment) -> Bool {
+  match route {
+    :neighbors(origin, reach) => reach.covers(origin.apartment.place, apartment.place)
+    :building => true
+  }
 }

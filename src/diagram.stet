@@ -4,7 +4,7 @@ import server/private_rows { Private }
 import ../share/windows { Shade, Window }
 import ./access { Thread }
 import ./answers
-import ./rows { Answer, Apartment, Route }
+import ./rows { Answer, Apartment, Origin }
 import ./state { State }
 
 // The sender's apartment and the reached ones are drawn as they were when the note was sent. The
@@ -15,25 +15,25 @@ pub fn windows(db: State, user: User, thread: Thread) -> List<Window> {
     any window in result { shows(window, apartment, shade_due(db, thread, id)) }
   }
 
-  claim if thread.note.route is some(given) {
-    any window in result { shows(window, given.origin, :origin) }
+  claim if thread.note.route is :neighbors(given, _) {
+    any window in result { shows(window, given.apartment, :origin) }
   }
 
   // Nothing else is shaded, and the backdrop hides nothing that is.
   claim every window in result { window.shade is :plain or is_due(db, thread, window) }
   claim backdrop_hides_nothing(result)
 
-  (route, reached) = (thread.note.route, thread.note.audience.apartments)
+  (origin, reached) = (thread.note.route.origin(), thread.note.audience.apartments)
   households = by_apartment(thread.note.audience.recipients)
   var drawn = reached.map((id, apartment) => {
     reached_window(db, thread, id, apartment, households.get(id) else [])
   })
 
-  if route is some(Route { origin, .. }) {
+  if origin is some(Origin { apartment, .. }) {
     sender: Text = db.name_of(thread.note.sender_id)
     drawn.push(Window {
-      name: origin.name,
-      place: origin.place,
+      name: apartment.name,
+      place: apartment.place,
       shade: :origin,
       residents: [sender],
     })
@@ -43,7 +43,7 @@ pub fn windows(db: State, user: User, thread: Thread) -> List<Window> {
   for id, apartment in access.apartments(db, user) {
     invariant every window in drawn { (window.shade is :plain) != taken.has(window.place) }
 
-    if id == route?.origin_id or reached.has(id) or taken.has(apartment.place) { continue }
+    if id == origin?.id or reached.has(id) or taken.has(apartment.place) { continue }
     drawn.push(Window { name: apartment.name, place: apartment.place, shade: :plain })
   }
 
@@ -153,7 +153,7 @@ spec fn shows(window: Window, apartment: Apartment, shade: Shade) -> Bool {
 }
 
 spec fn is_due(db: State, thread: Thread, window: Window) -> Bool {
-  (thread.note.route is some(route) and shows(window, route.origin, :origin))
+  (thread.note.route is :neighbors(origin, _) and shows(window, origin.apartment, :origin))
     or any id, apartment in thread.note.audience.apartments {
       shows(window, apartment, shade_due(db, thread, id))
     }

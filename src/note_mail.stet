@@ -44,7 +44,7 @@ pub fn add_for(note: Note, note_id: Str, edit tx: Tx) {
 // This is a set, so a superintendent who is also a recipient is told once.
 fn people_to_tell(note: Note, everyone: [Member]) -> Set<Text> {
   var ids = note.audience.recipients.keys()
-  if note.route is not none and note.topic is :leak {
+  if note.route is :neighbors(_, _) and note.topic is :leak {
     ids += everyone.filter(member => roles.is_superintendent(member.role)).map(member => member.id)
   }
 
@@ -63,9 +63,9 @@ fn send(delivery: Delivery) {
       any link_to(id) returned url {
         id == delivery.note_id
           and saved.notes.row(id) is some(about)
-          and if about.route is some(route) {
+          and if about.route is :neighbors(origin, _) {
             any on_one_line(name) returned home {
-              name == route.origin.name
+              name == origin.apartment.name
                 and says_only(sent, about.topic, "A neighbor in {home}", url)
             }
           } else {
@@ -95,8 +95,8 @@ fn link_to(note_id: Str) -> Href { "{mail_settings.site_url()}/notes/{note_id}" 
 
 // The route is a copy, so a later move or a new name for the apartment makes no difference.
 fn source(note: Note) -> Text {
-  route = note.route else return "The office"
-  "A neighbor in {on_one_line(route.origin.name)}"
+  origin = note.route.origin() else return "The office"
+  "A neighbor in {on_one_line(origin.apartment.name)}"
 }
 
 table subject(topic: Topic) -> Str {

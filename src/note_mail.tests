@@ -5,7 +5,7 @@ import ./account { signed_in }
 import ./building { apartment_id, details }
 import ./main { play }
 import ./answers
-import ./notes { audience_of, note_to, the_leak }
+import ./notes { aimed_note, audience_of, note_to, the_leak }
 import ./people { give_role, id_of }
 import ./residents { Block, Neighbors, four_floors, move, resident, small_building }
 import ./rows { Body, Message, Title, UserName }
@@ -84,7 +84,7 @@ test "a superintendent's mail is from the office only if their note is" with sce
     move("Superintendent", "3B")
     names = ["ann", "bo", "cy", "di", "ed", "admin"]
     before_notice = checkpoint()
-    _ = admin.send(note_to(["admin", "ann", "bo", "cy", "di"], none))
+    _ = admin.send(aimed_note(["admin", "ann", "bo", "cy", "di"], :building))
     wait(1m)
     office: List<Text> = ["The office has sent you a note."]
     expect names.map(name => first_lines(before_notice, name))
@@ -133,7 +133,10 @@ test "whatever people type, a note's mail is the same" (
     _ = di.send(Server.account.rename(Edit.of("di", recipient_name)))
     since = checkpoint()
     previewed: List<Text> = [id_of(admin, "di")]
-    id = ann.send(Server.notes.send(:below, Seen.of(previewed), :leak, Message { title, body }))
+    id = ann.send(Server.notes.send(:neighbors(:below), Seen.of(previewed), :leak, Message {
+      title,
+      body,
+    }))
 
     expect mailed(since) == ["admin", "di"]
     for to in ["admin@example.com", "di@example.com"] {
@@ -188,7 +191,11 @@ test "the mail about a leak doesn't wait for a notice to reach the whole buildin
 
     set_peer("smtp", :slow(5s))
     since = checkpoint()
-    _ = admin.send(Server.notes.send(none, previewed, :other, Message { title: "Hi", body: "" }))
+    _ = admin.send(Server.notes.send(:building, previewed, :other, Message {
+      title: "Hi",
+      body: "",
+    }))
+
     id = ann.send(leak)
     wait(10m)
     mails = since.outgoing_calls("MAIL")
@@ -239,7 +246,7 @@ test "the office is mailed about a leak, without becoming a recipient" with scen
 
     for topic in Topic.all.filter(it => it is not :leak) {
       since = checkpoint()
-      _ = ann.send(note_to(["bo", "di"], :below, topic: topic))
+      _ = ann.send(aimed_note(["bo", "di"], :neighbors(:below), topic: topic))
       expect mailed(since) == ["bo", "di"]
     }
   })

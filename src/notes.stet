@@ -2,12 +2,12 @@
 import calls { Seen }
 import server/backend { Tx }
 import server/private_rows { Private }
-import ../share/reach { Reach }
+import ../share/aim { Aim }
 import ../share/topics { Topic }
 import ./access
 import ./addressing
 import ./note_mail
-import ./rows { Note }
+import ./rows { Note, Route }
 import ./state { State }
 
 pub type Message = rows.Message
@@ -20,7 +20,7 @@ const grace = 1h
 export mutation send(
   edit db: State,
   edit tx: Tx,
-  reach: Reach?,
+  aim: Aim,
   previewed: Seen<List<Text>>,
   topic: Topic,
   message: Message,
@@ -37,7 +37,7 @@ export mutation send(
 
   // It goes to everyone whom the diagram showed, and to nobody else, by the reach that was picked.
   claim if succeeds {
-    db.notes.row(result) is some(saved) and saved.route?.reach == reach and every user_id: Text {
+    db.notes.row(result) is some(saved) and is_as_aimed(saved.route, aim) and every user_id: Text {
       saved.audience.recipients.has(user_id) == previewed.value.has(user_id)
     }
   }
@@ -46,7 +46,7 @@ export mutation send(
     fail calls.invalid("That time has already passed.", field: "starts")
   }
 
-  route = access.route(db, tx, reach)
+  route = access.route(db, tx, aim)
   audience = addressing.audience(db, route)
   previewed.check_unchanged(
     audience.recipients.keys().sorted(),
@@ -68,4 +68,11 @@ export mutation send(
   note_mail.add_for(note, id, edit tx)
   db.notes.insert(id, note)
   id
+}
+
+spec fn is_as_aimed(route: Route, aim: Aim) -> Bool {
+  match aim {
+    :neighbors(wanted) => route is :neighbors(_, reach) and reach == wanted
+    :building => route is :building
+  }
 }

@@ -3,6 +3,7 @@ import test_tabs { css }
 import server/scenarios {
   TestClient, anonymous, becomes_true, checkpoint, kill, start, stored_rows, wait,
 }
+import ../share/reach { Reach }
 import ../share/windows { Shade }
 import ./account { email_of, joined, mailed_code, signed_in }
 import ./board
@@ -15,15 +16,19 @@ import ./residents { move, resident }
 import ./threads
 
 // The call that sends a note, from someone whose diagram showed the people named in `to`.
-pub fn note_to(
+pub fn aimed_note(
   to: [Str],
-  reach: Reach?,
+  aim: Aim,
   title: Str = "A drip",
   topic: Topic = :leak,
 ) -> calls.ExportCall<Text> {
   admin = signed_in("admin")
   previewed = Seen.of(to.map(name => id_of(admin, name)).sorted())
-  Server.notes.send(reach, previewed, topic, Message { title, body: "Is your ceiling dry?" })
+  Server.notes.send(aim, previewed, topic, Message { title, body: "Is your ceiling dry?" })
+}
+
+pub fn note_to(to: [Str], reach: Reach, title: Str = "A drip") -> calls.ExportCall<Text> {
+  aimed_note(to, :neighbors(reach), title: title)
 }
 
 // Ann's note to everything below her, in `small_building`.
@@ -270,7 +275,7 @@ test "the superintendent, and nobody else, writes to the whole building" with sc
     (admin, ann, _) = (lay_out(), resident("ann", "4A"), resident("bo", "1E"))
     stranger = joined("mal")
     expect not ann.open_tab("/write").is_visible("The whole building")
-    expect ann.send(note_to(["ann", "bo"], none)) fails e and e.kind is :forbidden
+    expect ann.send(aimed_note(["ann", "bo"], :building)) fails e and e.kind is :forbidden
 
     tab = admin.open_tab("/write")
     expect tab.texts(css(".reaches .count")) == ["2 people"]

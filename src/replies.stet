@@ -62,13 +62,16 @@ pub fn shown(db: State, user: User, thread: Thread) -> List<ShownReply> {
   // Beside each is the apartment that the note was sent from, or that its author got it in.
   claim every listed in result {
     db.replies.row((thread.id, listed.number)) is some(saved)
-      and if saved.author_id == thread.note.sender_id and thread.note.route is some(route) {
-        listed.from == route.origin.name
-      } else if thread.note.audience.recipients.get(saved.author_id) is some(home_id) {
-        if thread.note.audience.apartments.get(home_id) is some(home) { listed.from == home.name }
-      } else {
-        listed.from == "Office"
-      }
+      and if saved.author_id == thread.note.sender_id
+          and thread.note.route is :neighbors(origin, _) {
+            listed.from == origin.apartment.name
+          } else if thread.note.audience.recipients.get(saved.author_id) is some(home_id) {
+            if thread.note.audience.apartments.get(home_id) is some(home) {
+              listed.from == home.name
+            }
+          } else {
+            listed.from == "Office"
+          }
   }
 
   db.replies.all().under(thread.id).map(row => {
@@ -87,6 +90,9 @@ pub fn shown(db: State, user: User, thread: Thread) -> List<ShownReply> {
 
 // Where someone lived when the note was sent. Unlike a name, this isn't theirs to choose.
 fn address_of(user_id: Str, note: Note) -> Text {
-  if user_id == note.sender_id and note.route is some(route) { return route.origin.name }
+  if user_id == note.sender_id and note.route.origin() is some(origin) {
+    return origin.apartment.name
+  }
+
   if note.audience.home_of(user_id) is some(home) { home.name } else { "Office" }
 }

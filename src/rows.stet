@@ -1,5 +1,6 @@
 // The rows that the server saves. A form shows the message that follows each `where`.
 import server/private_rows { Private }
+import server/store
 import ../share/places { Place }
 import ../share/reach { Reach }
 import ../share/topics { Topic }
@@ -20,8 +21,19 @@ pub type Body = Text where it.char_count() <= 2_000, "Keep the details to 2,000 
 // `starts` is for something that's planned, such as a party.
 pub data Message { title: Title, body: Body, starts: Moment? = none }
 
+// The apartment that a note was sent from, as it was then.
+pub data Origin { id: Text, apartment: Apartment }
+
 // Where a note came from, and how far it went.
-pub data Route { origin_id: Text, origin: Apartment, reach: Reach }
+pub type Route = neighbors(origin: Origin, reach: Reach) | building
+
+// This is none for a note from the office.
+pub fn Route.origin(self) -> Origin? {
+  match self {
+    :neighbors(origin, _) => origin
+    :building => none
+  }
+}
 
 // The reached apartments by id, and the id of each recipient's apartment by user id. These are
 // copies, so that a later move or a change to the layout makes no difference to who may read a
@@ -37,10 +49,45 @@ pub data Note {
   sender_id: Text,
   sent: Moment,
   topic: Topic,
-  route: Route?,  // This is none for a superintendent's notice to the whole building.
+  route: Route,
   audience: Audience,
   message: Private<Message>,
 }
+
+pub Note is store.Row {
+  version = 2
+
+  fn upgrade(take old: NoteV1) -> Note {
+    route: Route = match old.route {
+      some(RouteV1 { origin_id, origin, reach }) =>
+        :neighbors(Origin { id: origin_id, apartment: origin }, reach)
+      none => :building
+    }
+
+    Note {
+      sender_id: old.sender_id,
+      sent: old.sent,
+      topic: old.topic,
+      route,
+      audience: old.audience,
+      message: old.message,
+    }
+  }
+}
+
+// A note as earlier releases saved it. With no route, it was a notice to the whole building.
+data NoteV1 {
+  sender_id: Text,
+  sent: Moment,
+  topic: Topic,
+  route: RouteV1?,
+  audience: Audience,
+  message: Private<Message>,
+}
+
+pub NoteV1 is store.Row
+
+data RouteV1 { origin_id: Text, origin: Apartment, reach: Reach }
 
 pub type ReplyText = Text
   where not it.is_blank() and it.char_count() <= 2_000, "Enter a reply of up to 2,000 characters."

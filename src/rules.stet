@@ -1,6 +1,7 @@
 // The tests behind `State.rules`. Each says whether a change from `before` to `after` keeps a rule.
 import server/saved_state { Tx }
 import ../share/places { Place }
+import ../share/reach { Reach }
 import ./addressing
 import ./roles { is_superintendent }
 import ./rows { Note, Reply, Route }
@@ -39,9 +40,11 @@ pub fn notes_are_own(before: State, after: State, tx: Tx) -> Bool {
   after.notes.all_changes(before.notes, (_, _, new_note) => {
     note = new_note else return true
     if note.sender_id != tx.user_id { return false }
-    route = note.route else return is_superintendent(tx.role)
-    before.homes.get(tx.user_id) == route.origin_id
-      and before.apartments.get(route.origin_id) == route.origin
+    match note.route {
+      :neighbors(origin, _) => before.homes.get(tx.user_id) == origin.id
+        and before.apartments.get(origin.id) == origin.apartment
+      :building => is_superintendent(tx.role)
+    }
   })
 }
 
@@ -61,12 +64,18 @@ pub fn notes_never_stray(before: State, after: State) -> Bool {
   })
 }
 
-fn is_astray(route: Route?, place: Place) -> Bool {
-  Route { origin, reach, .. } = route else return false
-  floors_away = (place.floor - origin.place.floor).abs()
-  doors_away = (place.position - origin.place.position).abs()
+fn is_astray(route: Route, place: Place) -> Bool {
+  match route {
+    :neighbors(origin, reach) => is_astray_from(origin.apartment.place, reach, place)
+    :building => false
+  }
+}
+
+fn is_astray_from(origin: Place, reach: Reach, place: Place) -> Bool {
+  floors_away = (place.floor - origin.floor).abs()
+  doors_away = (place.position - origin.position).abs()
   is_diagonal = floors_away > 0 and doors_away > 0
-  is_diagonal or place == origin.place or (reach is :adjoining and floors_away + doors_away > 1)
+  is_diagonal or place == origin or (reach is :adjoining and floors_away + doors_away > 1)
 }
 
 pub fn notes_never_change(before: State, after: State) -> Bool {

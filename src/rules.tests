@@ -4,7 +4,7 @@ import server/private_rows { Private }
 import ../share/places { Place }
 import ../share/reach { Reach }
 import ./roles { Role }
-import ./rows { Apartment, Message, Note, Reply, Route }
+import ./rows { Apartment, Message, Note, Origin, Reply, Route }
 
 // Ann lives in 2A, Bo is beside her in 2B, and Cy is diagonally below her in 1B. 1A is vacant. Ann
 // has sent one note, and Bo has replied. Di got it too, and has since moved out. Another note of
@@ -32,8 +32,12 @@ fn reply_by(author_id: Str, text: rows.ReplyText = "Have fun", note_id: Str = "f
   Reply { author_id, sent: Moment.epoch(), text: Private(note_id, text) }
 }
 
+fn anns_home() -> Origin {
+  Origin { id: "2A", apartment: Apartment { name: "2A", place: Place { floor: 2, position: 1 } } }
+}
+
 fn anns_note(db: State, id: Str) -> Note {
-  route = Route { origin_id: "2A", origin: db.apartments.get("2A") else never, reach: :adjoining }
+  route = Route.neighbors(anns_home(), :adjoining)
   Note {
     sender_id: "ann",
     sent: Moment.epoch(),
@@ -85,13 +89,13 @@ test "a note is sent in its sender's name, from their home or their office" {
   expect not may_send("ann", note => { note.sender_id = "bo" })
   expect not may_send("bo", note => { note.sender_id = "bo" })
   expect not may_send("ann", note => {
-    if edit note.route is some(route) { route.origin.name = "2B" }
+    if edit note.route is :neighbors(origin, _) { origin.apartment.name = "2B" }
   })
 
   sender = each("ann", "sue")
-  everyone = addressing.audience(sample_state(), none)
+  everyone = addressing.audience(sample_state(), :building)
   may_post = may_send(sender, note => {
-    note = Note { ..note, sender_id: sender, route: none, audience: everyone }
+    note = Note { ..note, sender_id: sender, route: :building, audience: everyone }
   })
 
   expect may_post == (sender == "sue")
@@ -131,7 +135,7 @@ test "no note goes diagonally or back home, and an adjoining one goes just one s
 
   for (reach, floor, position, is_stray) in cases {
     expect is_stray == strays(note => {
-      if edit note.route is some(route) { route.reach = reach }
+      note.route = :neighbors(anns_home(), reach)
       note.audience.apartments["new"] = Apartment { name: "New", place: Place { floor, position } }
     })
   }

@@ -1,6 +1,7 @@
 // Reading one note, and settling it.
 import server/backend { Tx, User }
 import server/private_rows { Private }
+import ../share/aim { Aim }
 import ../share/topics { Topic }
 import ../share/windows { Window }
 import ./access { Action, Thread }
@@ -8,7 +9,7 @@ import ./answers
 import ./diagram
 import ./replies { ShownReply }
 import ./roles { Role }
-import ./rows { Answer, Message, Note }
+import ./rows { Answer, Message, Note, Route }
 import ./state { State }
 import ./unread { Unread }
 
@@ -68,13 +69,20 @@ export mutation set_settled(user: User, edit db: State, edit tx: Tx, id: Text, i
 
 pub fn letter(db: State, thread: Thread) -> Letter {
   Note { sender_id, sent, topic, route, message, .. } = thread.note
-  place: Text = if route is some(given) { given.origin.name } else { "the office" }
+  place: Text = if route.origin() is some(origin) { origin.apartment.name } else { "the office" }
   Letter {
     from: "{db.name_of(sender_id)} in {place}",
-    to: route?.reach.label else "The whole building",
+    to: destination(route),
     sent,
     topic,
     message: thread.open(message),
+  }
+}
+
+fn destination(route: Route) -> Text {
+  match route {
+    :neighbors(_, reach) => reach.label
+    :building => Aim.building.label()
   }
 }
 

@@ -55,19 +55,19 @@ def fill_building():
         list(pool.map(move_in, call("building/homes")))
 
 
-def send(reach, people):
+def send(aim, people):
     message = {"title": "t" * 100, "body": "b" * 2000}
     previewed = sorted(person["id"] for person in people)
-    return call("notes/send", reach=reach, previewed=previewed, topic="leak", message=message)
+    return call("notes/send", aim=aim, previewed=previewed, topic="leak", message=message)
 
 
 def check_notes():
     everyone = call("people/list")
     neighbors = [person for person in everyone if person["apartment"] in ("51A", "50B", "49A")]
-    note = call("threads/one", id=send("adjoining", neighbors))
+    note = call("threads/one", id=send({"neighbors": "adjoining"}, neighbors))
     assert [person["apartment"] for person in note["recipients"]] == ["51A", "50B", "49A"]
 
-    notices = [send(None, everyone) for _ in range(19)]
+    notices = [send("building", everyone) for _ in range(19)]
     assert len(call("threads/one", id=notices[-1])["recipients"]) == 160 * 99
     assert len(call("board/list", folder="open", search="", page=1)["notes"]) == 20
     assert times["board/list"][-1] < 8, times["board/list"]

@@ -1,26 +1,30 @@
 // Who will get a note that's being written.
 import locale
-import ../../share/reach { Reach }
+import ../../share/aim { Aim }
 import ../../share/topics { Topic }
 import ../../share/windows { Shade }
 import ../../src/building { Home }
 import ./diagram { Diagram }
 import ./name_list { NameList }
 
-// No reach means the whole building.
-pub fn homes_within(homes: [Home], own: Home?, reach: Reach?) -> List<Home> {
+pub fn homes_within(homes: [Home], own: Home?, aim: Aim) -> List<Home> {
   claim every home: Home {
-    result.has(home) == (homes.has(home) and is_within(home, own, reach))
+    result.has(home) == (homes.has(home) and is_within(home, own, aim))
   }
 
-  chosen = reach else return homes
-  origin = own else return []
-  homes.filter(home => chosen.covers(origin.place, home.place))
+  match aim {
+    :neighbors(reach) => {
+      origin = own else return []
+      homes.filter(home => reach.covers(origin.place, home.place))
+    }
+    :building => homes
+  }
 }
 
-spec fn is_within(home: Home, own: Home?, reach: Reach?) -> Bool {
-  if reach is some(chosen) {
-    own is some(origin) and chosen.covers(origin.place, home.place)
+spec fn is_within(home: Home, own: Home?, aim: Aim) -> Bool {
+  match aim {
+    :neighbors(reach) => own is some(origin) and reach.covers(origin.place, home.place)
+    :building => true
   }
 }
 
@@ -61,7 +65,13 @@ spec fn is_drawn_right(window: windows.Window, home: Home, origin: Home?, reache
 }
 
 // `children` is the button that sends the note, so that it's always under the diagram.
-pub view Preview(homes: List<Home>, origin: Home?, reached: List<Home>, topic: Topic, children: view()) {
+pub view Preview(
+  homes: List<Home>,
+  origin: Home?,
+  reached: List<Home>,
+  topic: Topic,
+  children: view(),
+) {
   live shown = windows_for(homes, origin, reached)
 
   <aside class="panel">

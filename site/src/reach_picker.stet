@@ -1,34 +1,35 @@
 // The choice of how far a note goes, with the number of people that each would reach.
+import ../../share/aim { Aim }
 import ../../share/reach { Reach }
 import ../../src/building { Home }
 import ./preview { homes_within, recipient_ids }
 import ./symbols { ReachIcon }
 
-// `own` is the sender's home. A reach of none is the whole building.
+// `own` is the sender's home.
 pub view ReachPicker(
   homes: List<Home>,
   own: Home?,
   is_superintendent: Bool,
-  chosen: Reach?,
-  on.pick: Reach?,
+  chosen: Aim,
+  on.pick: Aim,
 ) {
   <fieldset>
     <legend>"How far should it reach?"</legend>
     <div class="choices reaches">
-      for i, reach in offered(own is not none, is_superintendent) key i {
-        label = reach?.label else "The whole building"
-        count = recipient_ids(homes_within(homes, own, reach)).size
+      for i, aim in offered(own is not none, is_superintendent) key i {
+        label = aim.label()
+        count = recipient_ids(homes_within(homes, own, aim)).size
         <label>
           <input
             type="radio"
             name="reach"
             value={label}
             aria-label={label}
-            checked={reach == chosen}
-            on.change={on.pick(reach)}
+            checked={aim == chosen}
+            on.change={on.pick(aim)}
           />
-          <ReachIcon reach={reach}/>
-          <span>{label} <small>{reach?.hint else "A notice from the office"}</small></span>
+          <ReachIcon aim={aim}/>
+          <span>{label} <small>{hint(aim)}</small></span>
           <span class="count">{count.with_noun("person", "people")}</span>
         </label>
       }
@@ -36,9 +37,16 @@ pub view ReachPicker(
   </fieldset>
 }
 
-fn offered(has_home: Bool, is_superintendent: Bool) -> List<Reach?> {
-  var reaches = List<Reach?>()
-  if has_home { reaches = Reach.all.map(reach => some(reach)) }
-  if is_superintendent { reaches.push(none) }
-  reaches
+fn offered(has_home: Bool, is_superintendent: Bool) -> List<Aim> {
+  var aims = List<Aim>()
+  if has_home { aims = Reach.all.map(reach => Aim.neighbors(reach)) }
+  if is_superintendent { aims.push(:building) }
+  aims
+}
+
+fn hint(aim: Aim) -> Str {
+  match aim {
+    :neighbors(reach) => reach.hint
+    :building => "A notice from the office"
+  }
 }

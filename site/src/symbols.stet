@@ -1,7 +1,7 @@
 // The small signs for a note's topic, its reach and when it starts.
 import icons { Icon }
 import locale
-import ../../share/reach { Reach }
+import ../../share/aim { Aim }
 import ../../share/topics { Topic }
 
 pub view TopicIcon(topic: Topic) {
@@ -16,14 +16,14 @@ pub view TopicIcon(topic: Topic) {
   </span>
 }
 
-pub view ReachIcon(reach: Reach?) {
-  match reach {
-    some(:adjoining) => <Icon name={icons.move}/>
-    some(:floor) => <Icon name={icons.move_horizontal}/>
-    some(:above) => <Icon name={icons.arrow_up_to_line}/>
-    some(:below) => <Icon name={icons.arrow_down_to_line}/>
-    some(:line) => <Icon name={icons.move_vertical}/>
-    none => <Icon name={icons.building}/>
+pub view ReachIcon(aim: Aim) {
+  match aim {
+    :neighbors(:adjoining) => <Icon name={icons.move}/>
+    :neighbors(:floor) => <Icon name={icons.move_horizontal}/>
+    :neighbors(:above) => <Icon name={icons.arrow_up_to_line}/>
+    :neighbors(:below) => <Icon name={icons.arrow_down_to_line}/>
+    :neighbors(:line) => <Icon name={icons.move_vertical}/>
+    :building => <Icon name={icons.building}/>
   }
 }
 

@@ -2,7 +2,7 @@
 import calls
 import icons { Icon }
 import router
-import ../../share/reach { Reach }
+import ../../share/aim { Aim }
 import ../../share/topics { Topic }
 import ../../src/account { Me }
 import ../../src/building { Home }
@@ -24,24 +24,17 @@ view WriteScreen() at "/write" in Shell {
 view NoteForm(homes: List<Home>, me: Me) {
   live own = homes.first_where(home => home.id == me.home_id)
   var topic: Topic = if me.home_id is none { :other } else { :party }
-  var picked: Reach? = none
-  var has_picked = false
-  live reach = if @own is none {
-    none
-  } else if @has_picked {
-    @picked
-  } else {
-    some(@topic.usual_reach)
-  }
+  var chosen: Aim? = none
+  live aim = if @own is none { Aim.building } else { @chosen else :neighbors(@topic.usual_reach) }
 
-  live reached = homes_within(homes, @own, @reach)
+  live reached = homes_within(homes, @own, @aim)
   live recipients = recipient_ids(@reached)
   live decision = calls.deciding_on(@recipients)
 
   <form
     class="beside-diagram"
     on.submit={
-      id = await Server.notes.send(@reach, @decision.seen, @topic, form)
+      id = await Server.notes.send(@aim, @decision.seen, @topic, form)
       form.reset()
       router.push("/notes/{id}")
     }
@@ -61,11 +54,16 @@ view NoteForm(homes: List<Home>, me: Me) {
         homes={homes}
         own={@own}
         is_superintendent={me.is_superintendent}
-        chosen={@reach}
-        on.pick={(@picked, @has_picked) = (value, true)}
+        chosen={@aim}
+        on.pick={@chosen = value}
       />
     </div>
-    <Preview homes={homes} origin={if @reach is none { none } else { @own }} reached={@reached} topic={@topic}>
+    <Preview
+      homes={homes}
+      origin={if @aim is :building { none } else { @own }}
+      reached={@reached}
+      topic={@topic}
+    >
       <button class="primary" disabled={@recipients.is_empty()}>
         <Icon name={icons.send}/>
         "Send the note"

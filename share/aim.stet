@@ -1,0 +1,13 @@
+// Whom a sender means a note for. The server works out the note's route from this.
+import ./reach { Reach }
+
+pub type Aim =
+  | neighbors(Reach)  // from the sender's apartment
+  | building          // from the office
+
+pub fn Aim.label(self) -> Str {
+  match self {
+    :neighbors(reach) => reach.label
+    :building => "The whole building"
+  }
+}
