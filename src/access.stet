@@ -22,13 +22,14 @@ pub fn apartments(db: State, user: User) -> Map<Text, Apartment> {
 // A note can only start from its sender's own home, or from the office if they're a superintendent.
 pub fn route(db: State, tx: Tx, aim: Aim) -> Route {
   claim succeeds == match aim {
-    :neighbors(_) =>
+    :neighbors(_) | :office =>
       db.homes.row(tx.user_id) is some(home_id) and db.apartments.row(home_id) is not none
     :building => tx.role >= Role.superintendent.rank()
   }
 
   match aim {
     :neighbors(reach) => :neighbors(own_home(db, tx), reach)
+    :office => :office(own_home(db, tx))
     :building if roles.is_superintendent(tx.role) => :building
     :building => fail calls.forbidden("Only the superintendent can write to the whole building.")
   }

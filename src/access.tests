@@ -5,8 +5,8 @@ import server/two_worlds
 import ./account { joined, signed_in }
 import ./building { details, lay_out }
 import ./main { play }
-import ./notes { note_to }
-import ./people { id_of }
+import ./notes { aimed_note, note_to }
+import ./people { give_role, id_of }
 import ./residents { move, resident }
 import ./replies
 import ./answers
@@ -77,6 +77,34 @@ test "nothing tells someone with no apartment, across a gap or just moved out ab
     _ = across_gap.send(note_to(["ann", "bo"], :below, "A piano"))
     leaver.send(Server.replies.add(earlier_id, "Goodbye!"))
     for (name, client) in [("cy", stranger), ("di", across_gap), ("ed", leaver)] {
+      pry(client, name, hidden)
+    }
+  })
+}
+
+test "nothing tells a housemate, a neighbor or a former superintendent about a note to the office"
+    with scenarios {
+  set_time_limit(15m)
+  two_worlds.run(play_in_building, worlds => {
+    (admin, ann) = (signed_in("admin"), resident("ann", "2B"))
+    (housemate, neighbor, demoted) =
+      (resident("cy", "2B"), resident("di", "1B"), resident("ed", "2A"))
+    give_role("ed", :superintendent)
+    give_role("ed", :resident)
+    sending = aimed_note([], :office)
+    hidden = worlds.secretly(owner: ann, outsiders: [housemate, neighbor, demoted], () => {
+      for is_settled in [true, false] {
+        id = ann.send(sending)
+        admin.send(Server.replies.add(id, "I'll come up."))
+        ann.send(Server.unread.mark_read(id, 1))
+        ann.send(Server.threads.set_settled(id, is_settled))
+      }
+
+      ann.post_call(Server.board.list(:sent, "", 1))
+    })
+
+    for (name, client) in [("cy", housemate), ("di", neighbor), ("ed", demoted)] {
+      _ = client.send(aimed_note([], :office, title: "A ladder"))
       pry(client, name, hidden)
     }
   })
@@ -189,6 +217,7 @@ fn set_up_users(name: Str) -> Customer {
   user.send(Server.replies.add(id, "A reply from {name}"))
   user.send(Server.replies.add(id, "A hasty reply from {name}"))
   user.send(Server.replies.remove(id, 2))
+  _ = user.send(aimed_note([], :office, title: "A complaint from {name}"))
   user.send(
     Server.answers.tick(leaver.send(note_to([name], :floor, "A note for {name}")), :affected)
   )

@@ -31,6 +31,7 @@ pub fn audience(db: State, route: Route) -> Audience {
   match route {
     :neighbors(origin, reach) =>
       apartments.retain((_, apartment) => reach.covers(origin.apartment.place, apartment.place))
+    :office(_) => apartments = Map()
     :building => {}
   }
 
@@ -42,6 +43,7 @@ pub fn audience(db: State, route: Route) -> Audience {
 spec fn is_reached(route: Route, apartment: Apartment) -> Bool {
   match route {
     :neighbors(origin, reach) => reach.covers(origin.apartment.place, apartment.place)
+    :office(_) => false
     :building => true
   }
 }

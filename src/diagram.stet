@@ -15,7 +15,7 @@ pub fn windows(db: State, user: User, thread: Thread) -> List<Window> {
     any window in result { shows(window, apartment, shade_due(db, thread, id)) }
   }
 
-  claim if thread.note.route is :neighbors(given, _) {
+  claim if thread.note.route is :neighbors(given, _) | :office(given) {
     any window in result { shows(window, given.apartment, :origin) }
   }
 
@@ -153,7 +153,8 @@ spec fn shows(window: Window, apartment: Apartment, shade: Shade) -> Bool {
 }
 
 spec fn is_due(db: State, thread: Thread, window: Window) -> Bool {
-  (thread.note.route is :neighbors(origin, _) and shows(window, origin.apartment, :origin))
+  (thread.note.route is :neighbors(origin, _) | :office(origin)
+      and shows(window, origin.apartment, :origin))
     or any id, apartment in thread.note.audience.apartments {
       shows(window, apartment, shade_due(db, thread, id))
     }

@@ -13,7 +13,7 @@ import ./access
 import ./mail_settings
 import ./names { on_one_line }
 import ./roles
-import ./rows { Note }
+import ./rows { Note, Route }
 import ./state { database, State }
 
 data Delivery { user_id: Text, note_id: Text }
@@ -44,11 +44,17 @@ pub fn add_for(note: Note, note_id: Str, edit tx: Tx) {
 // This is a set, so a superintendent who is also a recipient is told once.
 fn people_to_tell(note: Note, everyone: [Member]) -> Set<Text> {
   var ids = note.audience.recipients.keys()
-  if note.route is :neighbors(_, _) and note.topic is :leak {
+  if is_office_told(note.route, note.topic) {
     ids += everyone.filter(member => roles.is_superintendent(member.role)).map(member => member.id)
   }
 
   Set.of(ids.filter(id => id != note.sender_id))
+}
+
+table is_office_told(route: Route, topic: Topic) -> Bool {
+  :office(_)       | _     => true
+  :neighbors(_, _) | :leak => true
+  _                | _     => false
 }
 
 // Runs until the server stops.
@@ -63,7 +69,7 @@ fn send(delivery: Delivery) {
       any link_to(id) returned url {
         id == delivery.note_id
           and saved.notes.row(id) is some(about)
-          and if about.route is :neighbors(origin, _) {
+          and if about.route is :neighbors(origin, _) | :office(origin) {
             any on_one_line(name) returned home {
               name == origin.apartment.name
                 and says_only(sent, about.topic, "A neighbor in {home}", url)

@@ -53,7 +53,9 @@ export mutation send(
     message: "The people who would get this have changed. Check the diagram, and send it again.",
   )
 
-  if audience.recipients.is_empty() { fail calls.invalid("Nobody lives within that reach.") }
+  if audience.recipients.is_empty() and route is not :office(_) {
+    fail calls.invalid("Nobody lives within that reach.")
+  }
 
   id = tx.new_id()
   note = Note {
@@ -73,6 +75,7 @@ export mutation send(
 spec fn is_as_aimed(route: Route, aim: Aim) -> Bool {
   match aim {
     :neighbors(wanted) => route is :neighbors(_, reach) and reach == wanted
+    :office => route is :office(_)
     :building => route is :building
   }
 }

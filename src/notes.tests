@@ -6,13 +6,15 @@ import server/scenarios {
 import ../share/reach { Reach }
 import ../share/windows { Shade }
 import ./account { email_of, joined, mailed_code, signed_in }
-import ./board
+import ./answers
+import ./board { titles }
 import ./building { apartment_id, details, lay_out }
 import ./diagram { shaded }
 import ./main { play }
-import ./people { id_of }
+import ./note_mail { first_lines, mailed }
+import ./people { give_role, id_of }
 import ./reset
-import ./residents { move, resident }
+import ./residents { Block, four_floors, move, resident }
 import ./threads
 
 // The call that sends a note, from someone whose diagram showed the people named in `to`.
@@ -39,7 +41,7 @@ pub fn audience_of(reader: TestClient, id: Str) -> List<Text> {
   reader.send(Server.threads.one(id)).recipients.map(it => Text("{it.apartment} {it.name}"))
 }
 
-fn is_hidden_from(client: TestClient, id: Str) -> Bool {
+pub fn is_hidden_from(client: TestClient, id: Str) -> Bool {
   client.send(Server.threads.one(id)) fails e and e.kind is :not_found
 }
 
@@ -153,7 +155,10 @@ test "a note that's sent just as someone moves in never reaches them" with scena
 
 test "someone with no apartment can't send a note" with scenarios {
   play(() => {
-    expect joined("mal").send(note_to([], :floor)) fails e and e.kind is :forbidden
+    for client in [joined("mal"), signed_in("admin")] {
+      expect client.send(note_to([], :floor)) fails e and e.kind is :forbidden
+      expect client.send(aimed_note([], :office)) fails e and e.kind is :forbidden
+    }
   })
 }
 
@@ -303,6 +308,74 @@ test "a note can say when something starts, unless that has passed" with scenari
     for shown in [tab, bo.open_tab("/")] {
       expect shown.has_text(css(".starts"), "Monday, March 1, 2027")
         and shown.has_text(css(".starts"), "8:30")
+    }
+  })
+}
+
+// ## To the office
+
+test "a resident writes to the office alone, and the office replies" with scenarios, test_tabs {
+  play(() => {
+    Block { sam, al, ann, .. } = four_floors()
+    (tab, since) = (ann.open_tab("/write"), checkpoint())
+    tab.click("The office only")
+    tab.click("Noise")
+    expect shaded(tab, :origin) == ["4C"] and shaded(tab, :reached).is_empty()
+    expect tab.texts(css("aside > small")) == [
+      "Only you and the superintendent will be able to read it. The people you live with won't.",
+    ]
+    tab.type("Headline", "A hum")
+    tab.click("Send the note")
+    id = tab.address().replace("/notes/", "")
+    expect mailed(since) == ["admin"]
+    expect since.outgoing_calls("MAIL")[0].header("subject") == "A note about noise"
+    expect first_lines(since, "admin") == ["A neighbor in 4C has sent you a note."]
+    expect al.open_tab("/notes/{id}").is_visible("That note doesn't exist, or wasn't sent to you.")
+
+    tab.visit("/")
+    office = sam.open_tab("/")
+    expect office.texts(css(".note-cards small")) == ["ann in 4C · The office only · 1 minute ago"]
+    expect office.texts(css(".unread")) == ["New"]
+    office.click("A hum")
+    office.type("Your reply", "I'll come up.")
+    office.click("Reply")
+    expect becomes_true(15s, () => tab.texts(css(".unread")) == ["1 unread"])
+
+    tab.click("A hum")
+    tab.type("Your reply", "Thanks!")
+    tab.click("Reply")
+    expect tab.texts(css(".byline > .badge")) == ["Office", "4C"]
+    for shown in [tab, office] {
+      expect shown.count(css(".ticks, .tally, .recipients")) == 0
+        and shaded(shown, :origin) == ["4C"]
+      expect shown.texts(css("#reply-readers"))
+        == ["Only the sender and the superintendent can read your reply."]
+    }
+
+    tab.click("Mark as settled")
+    expect titles(sam, :settled) == ["A hum"]
+  })
+}
+
+test "a note to the office is read by its sender and whoever is a superintendent, and nobody ticks"
+    with scenarios {
+  play(() => {
+    Block { sam, al, ann, bo, di, ed, flo, gus, hal } = four_floors()
+    for name in ["ann", "di"] { give_role(name, :superintendent) }
+    since = checkpoint()
+    id = ann.send(aimed_note([], :office))
+    expect mailed(since) == ["admin", "di"]
+    for reader in [sam, ann, di] {
+      expect audience_of(reader, id).is_empty()
+      expect reader.send(Server.answers.tick(id, :affected)) fails e and e.kind is :forbidden
+    }
+
+    for name in ["ann", "di"] { give_role(name, :resident) }
+    give_role("hal", :superintendent)
+    move("ann", none)
+    for reader in [ann, hal] { expect titles(reader, :open) == ["A drip"] }
+    for outsider in [al, bo, di, ed, flo, gus] {
+      expect is_hidden_from(outsider, id) and titles(outsider, :open).is_empty()
     }
   })
 }

@@ -63,7 +63,7 @@ pub fn shown(db: State, user: User, thread: Thread) -> List<ShownReply> {
   claim every listed in result {
     db.replies.row((thread.id, listed.number)) is some(saved)
       and if saved.author_id == thread.note.sender_id
-          and thread.note.route is :neighbors(origin, _) {
+          and thread.note.route is :neighbors(origin, _) | :office(origin) {
             listed.from == origin.apartment.name
           } else if thread.note.audience.recipients.get(saved.author_id) is some(home_id) {
             if thread.note.audience.apartments.get(home_id) is some(home) {

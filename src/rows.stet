@@ -25,12 +25,12 @@ pub data Message { title: Title, body: Body, starts: Moment? = none }
 pub data Origin { id: Text, apartment: Apartment }
 
 // Where a note came from, and how far it went.
-pub type Route = neighbors(origin: Origin, reach: Reach) | building
+pub type Route = neighbors(origin: Origin, reach: Reach) | office(origin: Origin) | building
 
 // This is none for a note from the office.
 pub fn Route.origin(self) -> Origin? {
   match self {
-    :neighbors(origin, _) => origin
+    :neighbors(origin, _) | :office(origin) => origin
     :building => none
   }
 }

@@ -41,7 +41,7 @@ pub fn notes_are_own(before: State, after: State, tx: Tx) -> Bool {
     note = new_note else return true
     if note.sender_id != tx.user_id { return false }
     match note.route {
-      :neighbors(origin, _) => before.homes.get(tx.user_id) == origin.id
+      :neighbors(origin, _) | :office(origin) => before.homes.get(tx.user_id) == origin.id
         and before.apartments.get(origin.id) == origin.apartment
       :building => is_superintendent(tx.role)
     }
@@ -67,6 +67,7 @@ pub fn notes_never_stray(before: State, after: State) -> Bool {
 fn is_astray(route: Route, place: Place) -> Bool {
   match route {
     :neighbors(origin, reach) => is_astray_from(origin.apartment.place, reach, place)
+    :office(_) => true
     :building => false
   }
 }

@@ -4,7 +4,7 @@ import server/private_rows { Private }
 import ../share/places { Place }
 import ../share/reach { Reach }
 import ./roles { Role }
-import ./rows { Apartment, Message, Note, Origin, Reply, Route }
+import ./rows { Apartment, Audience, Message, Note, Origin, Reply, Route }
 
 // Ann lives in 2A, Bo is beside her in 2B, and Cy is diagonally below her in 1B. 1A is vacant. Ann
 // has sent one note, and Bo has replied. Di got it too, and has since moved out. Another note of
@@ -111,6 +111,18 @@ test "a note records every reached apartment, even a vacant one, and no other" {
   diagonal = sample_state().apartments.get("1B") else never
   expect not may_send("ann", note => { note.audience.apartments["1B"] = diagonal })
   expect not may_send("ann", note => { _ = note.audience.apartments.swap_remove("1A") })
+}
+
+test "a note to the office is from its sender's home, and reaches no other" {
+  nobody = Audience { apartments: Map(), recipients: Map() }
+  sender = each("ann", "bo", "sue")
+  may_write = may_send(sender, note => {
+    note = Note { ..note, sender_id: sender, route: :office(anns_home()), audience: nobody }
+  })
+
+  expect may_write == (sender == "ann")
+  expect not may_send("ann", note => { note.route = :office(anns_home()) })
+  expect strays(note => { note.route = :office(anns_home()) })
 }
 
 // Whether Ann's note strays once `alter` has changed it. This asks the one rule, since the rule

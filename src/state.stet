@@ -178,7 +178,7 @@ pub State is saved_state.Stored {
     proved require kept_homes
 
     kept_near = checks.keeps_rule(
-      "no note goes diagonally or back home, and an adjoining one goes just one step",
+      "no note goes diagonally, back home or past the office, and an adjoining one goes one step",
       rules.notes_never_stray(before, after),
     )
     proved require kept_near

@@ -21,6 +21,7 @@ pub data Letter { from: Text, to: Text, sent: Moment, topic: Topic, message: Mes
 pub data ShownNote {
   id: Text,
   letter: Letter,
+  is_for_office: Bool,
   recipients: List<Recipient>,
   windows: List<Window>,
   replies: List<ShownReply>,
@@ -40,6 +41,7 @@ export query one(user: User, db: State, id: Text) -> ShownNote {
   ShownNote {
     id,
     letter: letter(db, thread),
+    is_for_office: thread.note.route is :office(_),
     recipients: recipients(db, thread),
     windows: diagram.windows(db, user, thread),
     replies: replies.shown(db, user, thread),
@@ -82,6 +84,7 @@ pub fn letter(db: State, thread: Thread) -> Letter {
 fn destination(route: Route) -> Text {
   match route {
     :neighbors(_, reach) => reach.label
+    :office(_) => Aim.office.label()
     :building => Aim.building.label()
   }
 }

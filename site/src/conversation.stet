@@ -18,7 +18,9 @@ pub view Conversation(note: ShownNote) {
     <ol class="replies" aria-label="Replies" aria-live="polite">
       for reply in note.replies { <ReplyRow id={note.id} reply={reply}/> }
     </ol>
-    if note.allowed.has(:reply) { <ReplyForm id={note.id}/> }
+    if note.allowed.has(:reply) {
+      <ReplyForm id={note.id} is_for_office={note.is_for_office}/>
+    }
   </div>
 }
 
@@ -54,7 +56,7 @@ view RemoveButton(id: Text, reply: ShownReply) {
   </button>
 }
 
-view ReplyForm(id: Text) {
+view ReplyForm(id: Text, is_for_office: Bool) {
   <form
     class="reply-form"
     key={id}
@@ -74,7 +76,11 @@ view ReplyForm(id: Text) {
       ></textarea>
     </div>
     <small id="reply-readers" class="muted">
-      "The sender, the superintendent and everyone who got this note can read your reply, even if they move out."
+      if is_for_office {
+        "Only the sender and the superintendent can read your reply."
+      } else {
+        "The sender, the superintendent and everyone who got this note can read your reply, even if they move out."
+      }
     </small>
     <button class="primary">"Reply"</button>
   </form>

@@ -33,11 +33,17 @@ view NoteScreen(id: Text) at "/notes/{id}" in Shell {
     </div>
     <Conversation note={@note}/>
     <aside class="panel">
-      <h2>"Who got it"</h2>
-      <Diagram shown={@note.windows} label="The apartments that got this note"/>
-      <Tally note={@note}/>
-      <RecipientList recipients={@note.recipients}/>
-      <small class="muted">"Only they, the sender and the superintendent can read this."</small>
+      if @note.is_for_office {
+        <h2>"Where it's from"</h2>
+        <Diagram shown={@note.windows} label="The apartment that sent this note"/>
+        <small class="muted">"Only the sender and the superintendent can read this."</small>
+      } else {
+        <h2>"Who got it"</h2>
+        <Diagram shown={@note.windows} label="The apartments that got this note"/>
+        <Tally note={@note}/>
+        <RecipientList recipients={@note.recipients}/>
+        <small class="muted">"Only they, the sender and the superintendent can read this."</small>
+      }
     </aside>
   </div>
 }

@@ -17,6 +17,7 @@ pub fn homes_within(homes: [Home], own: Home?, aim: Aim) -> List<Home> {
       origin = own else return []
       homes.filter(home => reach.covers(origin.place, home.place))
     }
+    :office => []
     :building => homes
   }
 }
@@ -24,6 +25,7 @@ pub fn homes_within(homes: [Home], own: Home?, aim: Aim) -> List<Home> {
 spec fn is_within(home: Home, own: Home?, aim: Aim) -> Bool {
   match aim {
     :neighbors(reach) => own is some(origin) and reach.covers(origin.place, home.place)
+    :office => false
     :building => true
   }
 }
@@ -69,6 +71,7 @@ pub view Preview(
   homes: List<Home>,
   origin: Home?,
   reached: List<Home>,
+  aim: Aim,
   topic: Topic,
   children: view(),
 ) {
@@ -77,14 +80,20 @@ pub view Preview(
   <aside class="panel">
     <hgroup>
       <h2>"Who will get it"</h2>
-      <p role="status">{summary(reached)}</p>
+      <p role="status">
+        if aim is :office { "The office, and no neighbors" } else { {summary(reached)} }
+      </p>
     </hgroup>
     <Diagram shown={@shown} label="The apartments that will get this note"/>
     <NameList homes={reached}/>
     if origin is not none and topic is :leak { <p>"The office is told about every leak."</p> }
     children()
     <small class="muted">
-      "Only they, you and the superintendent will be able to read it."
+      if aim is :office {
+        "Only you and the superintendent will be able to read it."
+      } else {
+        "Only they, you and the superintendent will be able to read it."
+      }
       if origin is some(own) and own.residents.size > 1 { " The people you live with won't." }
     </small>
   </aside>

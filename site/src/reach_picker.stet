@@ -30,7 +30,9 @@ pub view ReachPicker(
           />
           <ReachIcon aim={aim}/>
           <span>{label} <small>{hint(aim)}</small></span>
-          <span class="count">{count.with_noun("person", "people")}</span>
+          if aim is not :office {
+            <span class="count">{count.with_noun("person", "people")}</span>
+          }
         </label>
       }
     </div>
@@ -39,7 +41,10 @@ pub view ReachPicker(
 
 fn offered(has_home: Bool, is_superintendent: Bool) -> List<Aim> {
   var aims = List<Aim>()
-  if has_home { aims = Reach.all.map(reach => Aim.neighbors(reach)) }
+  if has_home {
+    aims = Reach.all.map(reach => Aim.neighbors(reach)) + [Aim.office]
+  }
+
   if is_superintendent { aims.push(:building) }
   aims
 }
@@ -47,6 +52,7 @@ fn offered(has_home: Bool, is_superintendent: Bool) -> List<Aim> {
 fn hint(aim: Aim) -> Str {
   match aim {
     :neighbors(reach) => reach.hint
+    :office => "No neighbor can read it"
     :building => "A notice from the office"
   }
 }

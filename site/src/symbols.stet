@@ -23,6 +23,7 @@ pub view ReachIcon(aim: Aim) {
     :neighbors(:above) => <Icon name={icons.arrow_up_to_line}/>
     :neighbors(:below) => <Icon name={icons.arrow_down_to_line}/>
     :neighbors(:line) => <Icon name={icons.move_vertical}/>
+    :office => <Icon name={icons.lock}/>
     :building => <Icon name={icons.building}/>
   }
 }

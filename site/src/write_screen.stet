@@ -62,9 +62,10 @@ view NoteForm(homes: List<Home>, me: Me) {
       homes={homes}
       origin={if @aim is :building { none } else { @own }}
       reached={@reached}
+      aim={@aim}
       topic={@topic}
     >
-      <button class="primary" disabled={@recipients.is_empty()}>
+      <button class="primary" disabled={@recipients.is_empty() and @aim is not :office}>
         <Icon name={icons.send}/>
         "Send the note"
       </button>
