@@ -1,15 +1,22 @@
 // Whom a sender means a note for. The server works out the note's route from this.
 import ./reach { Reach }
 
+pub const max_picked = 20
+
 pub type Aim =
-  | neighbors(Reach)  // from the sender's apartment
-  | office            // from the sender's apartment
-  | building          // from the office
+  // These are from the sender's apartment.
+  | neighbors(Reach)
+  | office
+
+  // These are from the office. With no reach, a note is for just the picked apartments.
+  | building
+  | picked(ids: List<Text>, reach: Reach?)
 
 pub fn Aim.label(self) -> Str {
   match self {
-    :neighbors(reach) => reach.label
+    :neighbors(reach) | :picked(_, some(reach)) => reach.label
     :office => "The office only"
     :building => "The whole building"
+    :picked(_, none) => "Just these homes"
   }
 }

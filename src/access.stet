@@ -3,7 +3,7 @@
 import calls
 import server/backend { Tx, User }
 import server/private_rows { Private, Reader }
-import ../share/aim { Aim }
+import ../share/aim { Aim, max_picked }
 import ./roles { Role }
 import ./rows { Apartment, Note, Origin, Reply, Route }
 import ./state { State }
@@ -25,6 +25,9 @@ pub fn route(db: State, tx: Tx, aim: Aim) -> Route {
     :neighbors(_) | :office =>
       db.homes.row(tx.user_id) is some(home_id) and db.apartments.row(home_id) is not none
     :building => tx.role >= Role.superintendent.rank()
+    :picked(ids, _) => tx.role >= Role.superintendent.rank()
+      and 1 <= ids.size <= 20
+      and every id in ids { db.apartments.row(id) is not none }
   }
 
   match aim {
@@ -32,7 +35,22 @@ pub fn route(db: State, tx: Tx, aim: Aim) -> Route {
     :office => :office(own_home(db, tx))
     :building if roles.is_superintendent(tx.role) => :building
     :building => fail calls.forbidden("Only the superintendent can write to the whole building.")
+    :picked(ids, reach) if roles.is_superintendent(tx.role) =>
+      :picked(picked_apartments(db, ids), reach)
+    :picked(_, _) => fail calls.forbidden("Only the superintendent can pick apartments for a note.")
   }
+}
+
+fn picked_apartments(db: State, ids: [Text]) -> Map<Text, Apartment> {
+  if not (1 <= ids.size <= max_picked) { fail calls.invalid("Pick 1 to {max_picked} apartments.") }
+
+  var picked = Map<Text, Apartment>()
+  for id in ids {
+    picked[id] = db.apartments.get(id)
+      else fail calls.invalid("An apartment that you picked has been removed.")
+  }
+
+  picked
 }
 
 fn own_home(db: State, tx: Tx) -> Origin {

@@ -52,7 +52,8 @@ fn is_in(folder: Folder, db: State, user: User, thread: Thread) -> Bool {
 fn matches(db: State, thread: Thread, search: Search) -> Bool {
   if search.is_blank() { return true }
   Letter { from, topic, message, .. } = threads.letter(db, thread)
-  text: Text = "{from} {topic.label} {message.title} {message.body}"
+  picked = thread.note.route.picked_names().join(" ")
+  text: Text = "{from} {picked} {topic.label} {message.title} {message.body}"
   search.words().list().all(word => text_search.contains(text, word))
 }
 

@@ -77,5 +77,8 @@ spec fn is_as_aimed(route: Route, aim: Aim) -> Bool {
     :neighbors(wanted) => route is :neighbors(_, reach) and reach == wanted
     :office => route is :office(_)
     :building => route is :building
+    :picked(ids, wanted) => route is :picked(picked, reach)
+      and reach == wanted
+      and every id: Text { picked.has(id) == ids.has(id) }
   }
 }

@@ -24,15 +24,25 @@ pub data Message { title: Title, body: Body, starts: Moment? = none }
 // The apartment that a note was sent from, as it was then.
 pub data Origin { id: Text, apartment: Apartment }
 
-// Where a note came from, and how far it went.
-pub type Route = neighbors(origin: Origin, reach: Reach) | office(origin: Origin) | building
+// Where a note came from, and how far it went. There's a case for each kind of Aim.
+pub type Route =
+  | neighbors(origin: Origin, reach: Reach)
+  | office(origin: Origin)
+  | building
+  | picked(apartments: Map<Text, Apartment>, reach: Reach?)  // by id, as they were then
 
 // This is none for a note from the office.
 pub fn Route.origin(self) -> Origin? {
   match self {
     :neighbors(origin, _) | :office(origin) => origin
-    :building => none
+    :building | :picked(_, _) => none
   }
+}
+
+// The picked apartments' names, from the top floor down and then along the hall.
+pub fn Route.picked_names(self) -> List<Text> {
+  :picked(apartments, _) = self else return []
+  apartments.values().sorted_by(it => (-it.place.floor, it.place.position)).map(it => Text(it.name))
 }
 
 // The reached apartments by id, and the id of each recipient's apartment by user id. These are

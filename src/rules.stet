@@ -43,8 +43,15 @@ pub fn notes_are_own(before: State, after: State, tx: Tx) -> Bool {
     match note.route {
       :neighbors(origin, _) | :office(origin) => before.homes.get(tx.user_id) == origin.id
         and before.apartments.get(origin.id) == origin.apartment
-      :building => is_superintendent(tx.role)
+      :building | :picked(_, _) => is_superintendent(tx.role)
     }
+  })
+}
+
+pub fn picked_apartments_exist(before: State, after: State) -> Bool {
+  after.notes.all_changes(before.notes, (_, _, new_note) => {
+    some(:picked(picked, _)) = new_note?.route else return true
+    1 <= picked.size <= 20 and picked.all((id, apartment) => before.apartments.get(id) == apartment)
   })
 }
 
@@ -60,15 +67,18 @@ pub fn notes_never_stray(before: State, after: State) -> Bool {
   after.notes.all_changes(before.notes, (_, _, new_note) => {
     Note { route, audience, .. } = new_note else return true
     audience.recipients.all((_, home_id) => audience.apartments.has(home_id))
-      and not audience.apartments.any((_, apartment) => is_astray(route, apartment.place))
+      and not audience.apartments.any((id, apartment) => is_astray(route, id, apartment.place))
   })
 }
 
-fn is_astray(route: Route, place: Place) -> Bool {
+fn is_astray(route: Route, id: Str, place: Place) -> Bool {
   match route {
     :neighbors(origin, reach) => is_astray_from(origin.apartment.place, reach, place)
     :office(_) => true
     :building => false
+    :picked(picked, none) => not picked.has(id)
+    :picked(picked, some(reach)) =>
+      not picked.has(id) and picked.all((_, it) => is_astray_from(it.place, reach, place))
   }
 }
 

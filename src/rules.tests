@@ -125,6 +125,22 @@ test "a note to the office is from its sender's home, and reaches no other" {
   expect strays(note => { note.route = :office(anns_home()) })
 }
 
+// Whether `user_id` may send a note about those apartments, to just their homes.
+fn may_pick(user_id: Str, picked: Map<Text, Apartment>) -> Bool {
+  route = Route.picked(picked, none)
+  audience = addressing.audience(sample_state(), route)
+  may_send(user_id, note => { note = Note { ..note, sender_id: user_id, route, audience } })
+}
+
+test "only a superintendent picks apartments, and only real ones" {
+  home = anns_home().apartment
+  sender = each("ann", "sue")
+  expect may_pick(sender, Map.of([home], it => (Text("2A"), it))) == (sender == "sue")
+  expect not may_pick("sue", Map())
+  expect not may_pick("sue", Map.of([home], it => (Text("9Z"), it)))
+  expect not may_pick("sue", Map.of([home], it => (Text("2A"), Apartment { ..it, name: "Loft" })))
+}
+
 // Whether Ann's note strays once `alter` has changed it. This asks the one rule, since the rule
 // about reach would refuse all of these too.
 fn strays(alter: fn(edit Note)) -> Bool {
@@ -150,6 +166,22 @@ test "no note goes diagonally or back home, and an adjoining one goes just one s
       note.route = :neighbors(anns_home(), reach)
       note.audience.apartments["new"] = Apartment { name: "New", place: Place { floor, position } }
     })
+  }
+}
+
+test "a note about picked apartments goes no further than its reach from one of them" {
+  // Ann's note has reached 1A and 2B, which are diagonal to each other.
+  cases: List<(List<Text>, Reach?, Bool)> = [
+    (["1A", "2B"], none, false),
+    (["1A"], none, true),
+    (["2A"], some(:adjoining), false),
+    (["1A"], some(:adjoining), true),
+    (["1A", "1B"], some(:above), false),
+  ]
+
+  for (ids, reach, is_stray) in cases {
+    picked = Map.of(ids, id => (id, sample_state().apartments.get(id) else never))
+    expect is_stray == strays(note => { note.route = :picked(picked, reach) })
   }
 }
 

@@ -127,6 +127,12 @@ pub State is saved_state.Stored {
     )
     proved require kept_senders
 
+    kept_picks = tx.keeps_rule(
+      "a note about picked apartments records 1 to 20 of the building's, as they are",
+      rules.picked_apartments_exist(before, after),
+    )
+    proved require kept_picks
+
     kept_reach = tx.keeps_rule(
       "a note goes to just those who live within its reach",
       rules.notes_follow_reach(before, after),

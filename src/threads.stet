@@ -86,7 +86,14 @@ fn destination(route: Route) -> Text {
     :neighbors(_, reach) => reach.label
     :office(_) => Aim.office.label()
     :building => Aim.building.label()
+    :picked(picked, reach) =>
+      "About {in_words(route.picked_names())} · {Aim.picked(picked.keys(), reach).label()}"
   }
+}
+
+fn in_words(names: [Text]) -> Text {
+  if names.size <= 2 { return names.join(" and ") }
+  "{names[..names.size - 1].join(", ")} and {names[names.size - 1]}"
 }
 
 // They're in the diagram's order, from the top floor down.

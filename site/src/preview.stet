@@ -9,7 +9,7 @@ import ./name_list { NameList }
 
 pub fn homes_within(homes: [Home], own: Home?, aim: Aim) -> List<Home> {
   claim every home: Home {
-    result.has(home) == (homes.has(home) and is_within(home, own, aim))
+    result.has(home) == (homes.has(home) and is_within(home, homes, own, aim))
   }
 
   match aim {
@@ -19,14 +19,26 @@ pub fn homes_within(homes: [Home], own: Home?, aim: Aim) -> List<Home> {
     }
     :office => []
     :building => homes
+    :picked(ids, reach) => {
+      picked = homes.filter(home => ids.has(home.id))
+      homes.filter(home => {
+        picked.any(
+          it => it.id == home.id or (reach is some(given) and given.covers(it.place, home.place))
+        )
+      })
+    }
   }
 }
 
-spec fn is_within(home: Home, own: Home?, aim: Aim) -> Bool {
+spec fn is_within(home: Home, homes: [Home], own: Home?, aim: Aim) -> Bool {
   match aim {
     :neighbors(reach) => own is some(origin) and reach.covers(origin.place, home.place)
     :office => false
     :building => true
+    :picked(ids, none) => ids.has(home.id)
+    :picked(ids, some(reach)) => ids.has(home.id) or any center in homes {
+      ids.has(center.id) and reach.covers(center.place, home.place)
+    }
   }
 }
 

@@ -51,8 +51,9 @@ fn offered(has_home: Bool, is_superintendent: Bool) -> List<Aim> {
 
 fn hint(aim: Aim) -> Str {
   match aim {
-    :neighbors(reach) => reach.hint
+    :neighbors(reach) | :picked(_, some(reach)) => reach.hint
     :office => "No neighbor can read it"
     :building => "A notice from the office"
+    :picked(_, none) => "The picked apartments, and no others"
   }
 }

@@ -18,13 +18,16 @@ pub view TopicIcon(topic: Topic) {
 
 pub view ReachIcon(aim: Aim) {
   match aim {
-    :neighbors(:adjoining) => <Icon name={icons.move}/>
-    :neighbors(:floor) => <Icon name={icons.move_horizontal}/>
-    :neighbors(:above) => <Icon name={icons.arrow_up_to_line}/>
-    :neighbors(:below) => <Icon name={icons.arrow_down_to_line}/>
-    :neighbors(:line) => <Icon name={icons.move_vertical}/>
+    :neighbors(reach) | :picked(_, some(reach)) => match reach {
+      :adjoining => <Icon name={icons.move}/>
+      :floor => <Icon name={icons.move_horizontal}/>
+      :above => <Icon name={icons.arrow_up_to_line}/>
+      :below => <Icon name={icons.arrow_down_to_line}/>
+      :line => <Icon name={icons.move_vertical}/>
+    }
     :office => <Icon name={icons.lock}/>
     :building => <Icon name={icons.building}/>
+    :picked(_, none) => <Icon name={icons.map_pin}/>
   }
 }
 
