@@ -20,3 +20,12 @@ pub fn Aim.label(self) -> Str {
     :picked(_, none) => "Just these homes"
   }
 }
+
+pub fn Aim.picked_ids(self) -> List<Text> {
+  if self is :picked(ids, _) { ids } else { [] }
+}
+
+// Picking an apartment for a notice to the whole building narrows it to just that home.
+pub fn Aim.with_picked(self, ids: [Text]) -> Aim {
+  :picked(ids, if self is :picked(_, reach) { reach } else { none })
+}

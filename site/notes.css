@@ -55,7 +55,8 @@
 
 .topics { grid-template-columns: repeat(5, minmax(0, 1fr)) }
 .topics > label { flex-direction: column; gap: .3rem; padding-inline: 0 }
-.reaches small { display: block; font-weight: 400; color: var(--muted-foreground) }
+.senders { grid-template-columns: repeat(2, minmax(0, 1fr)) }
+.reaches small, .senders small { display: block; font-weight: 400; color: var(--muted-foreground) }
 .reaches .count { margin-inline-start: auto; font-weight: 400; white-space: nowrap; color: var(--muted-foreground) }
 
 .replies { display: grid; gap: .75rem; margin: 0; padding: 0 }

@@ -1,7 +1,8 @@
 // Notes from the office about picked apartments.
 import calls { Edit, Seen }
 import tasks
-import server/scenarios { checkpoint, stored_rows }
+import test_tabs { BrowserTab, css }
+import server/scenarios { becomes_true, checkpoint, stored_rows }
 import ../share/aim { Aim }
 import ../share/places { Bounds }
 import ../share/reach { Reach }
@@ -9,6 +10,7 @@ import ./account { signed_in }
 import ./answers
 import ./board { titles }
 import ./building { apartment_id, details }
+import ./diagram { shaded }
 import ./main { play }
 import ./note_mail { first_lines, mailed }
 import ./notes { aimed_note, audience_of, is_hidden_from }
@@ -135,5 +137,148 @@ test "a note that's sent just as its apartment is removed is saved whole, or not
         expect sent.is_empty() and results[0].contains("that you picked has been removed")
       }
     })
+  })
+}
+
+// ## Through the page
+
+const name_field = "Which apartments is it about?"
+
+fn pick_by_name(tab: BrowserTab, name: Str) {
+  tab.type(name_field, name)
+  tab.press_in(name_field, "enter")
+}
+
+fn chips(tab: BrowserTab) -> List<Text> {
+  tab.texts(css(".chip")).map(chip => Text(chip.replace("×", "").trim()))
+}
+
+test "the office picks a vacant apartment by name, and writes to the homes that adjoin it"
+    with scenarios, test_tabs {
+  play(() => {
+    Block { sam, ed, flo, gus, .. } = four_floors()
+    (tab, since) = (sam.open_tab("/write"), checkpoint())
+    expect tab.is_checked("The whole building") and not tab.is_visible("From home")
+    pick_by_name(tab, "3c")
+    expect tab.is_checked("Just these homes") and tab.is_disabled("Send the note")
+    expect tab.texts(css(".reaches .count"))
+      == ["8 people", "0 people", "3 people", "1 person", "2 people", "2 people", "4 people"]
+
+    tab.click("Adjoining homes")
+    expect tab.is_visible("3 people in 2C and 4C") and shaded(tab, :origin).is_empty()
+    expect tab.texts(css(".window.shade-reached > small")) == ["al, ann", "bo"]
+    tab.type("Headline", "A leak in 3C")
+    tab.click("Send the note")
+    expect tab.has_text(css(".letter small"), "About 3C · Adjoining homes · ")
+    expect tab.texts(css(".tally dd")) == ["0", "0", "2"]
+    expect mailed(since) == ["al", "ann", "bo"]
+    for name in ["al", "ann", "bo"] {
+      expect first_lines(since, name) == ["The office has sent you a note."]
+    }
+
+    for outsider in [gus, ed, flo] {
+      shown = outsider.open_tab(tab.address())
+      expect shown.is_visible("That note doesn't exist, or wasn't sent to you.")
+    }
+
+    tab.visit("/")
+    expect tab.has_text(css(".note-cards small"), "in the office · About 3C · Adjoining homes · ")
+  })
+}
+
+test "a superintendent who has an apartment writes from the office, and then from home"
+    with scenarios, test_tabs {
+  play(() => {
+    Block { sam, ann, .. } = four_floors()
+    move("Superintendent", "2A")
+    for control in ["From the office", name_field, "Just these homes"] {
+      expect not ann.open_tab("/write").is_visible(control)
+    }
+
+    (tab, before_office) = (sam.open_tab("/write"), checkpoint())
+    expect tab.is_checked("From home") and tab.is_visible("The office only")
+    tab.click("From the office")
+    expect not tab.is_visible("The office only")
+    pick_by_name(tab, "2B")
+    tab.click("The whole floor")
+    tab.type("Headline", "Painting")
+    tab.click("Send the note")
+    expect tab.texts(css(".recipients p")) == ["Superintendent in 2A", "ed in 2B", "bo in 2C"]
+    expect mailed(before_office) == ["bo", "ed"] and shaded(tab, :origin).is_empty()
+    for name in ["bo", "ed"] {
+      expect first_lines(before_office, name) == ["The office has sent you a note."]
+    }
+
+    // What was picked for the office has no part in a note from home.
+    before_home = checkpoint()
+    tab.visit("/write")
+    tab.click("From the office")
+    pick_by_name(tab, "4C")
+    tab.click("From home")
+    tab.click("The whole floor")
+    tab.type("Headline", "A ladder")
+    tab.click("Send the note")
+    expect tab.texts(css(".recipients p")) == ["ed in 2B", "bo in 2C"]
+    expect mailed(before_home) == ["bo", "ed"] and shaded(tab, :origin) == ["2A"]
+    for name in ["bo", "ed"] {
+      expect first_lines(before_home, name) == ["A neighbor in 2A has sent you a note."]
+    }
+  })
+}
+
+test "no slip of the keyboard picks the wrong home, or sends to the whole building"
+    with scenarios, test_tabs {
+  play(() => {
+    sam = four_floors().sam
+    _ = sam.send(Server.building.add(details("B2B", -2, 2)))
+    tab = sam.open_tab("/write")
+    tab.type("Headline", "Water off")
+    for typed in ["", "9Z", "2B", "2B"] { pick_by_name(tab, typed) }
+    expect chips(tab) == ["2B"] and stored_rows("notes").is_empty()
+
+    tab.type(name_field, "")
+    tab.press_in(name_field, "backspace")
+    expect chips(tab).is_empty() and tab.is_checked("Just these homes")
+    expect tab.is_visible("Pick the apartments that it's about.")
+      and tab.is_disabled("Send the note")
+
+    pick_by_name(tab, "2B")
+    tab.click("The whole building")
+    expect chips(tab).is_empty() and shaded(tab, :reached).size == 7
+  })
+}
+
+test "if a picked apartment is removed while a note is being written, its sender is told which"
+    with scenarios, test_tabs {
+  play(() => {
+    sam = four_floors().sam
+    tab = sam.open_tab("/write")
+    tab.type("Headline", "Water off")
+    for name in ["3C", "2C"] { pick_by_name(tab, name) }
+    sam.send(Server.building.remove(apartment_id(sam, "3C"), Seen.of(details("3C", 3, 3))))
+    expect becomes_true(
+      15s,
+      () => tab.is_visible("3C has been removed. Unpick it to send the note."),
+    )
+    expect chips(tab) == ["3C", "2C"] and tab.is_disabled("Send the note")
+
+    tab.click("Remove: 3C")
+    tab.click("Send the note")
+    expect tab.has_text(css(".letter small"), "About 2C · Just these homes")
+  })
+}
+
+test "if someone moves into a picked apartment meanwhile, its sender is told first"
+    with scenarios, test_tabs {
+  play(() => {
+    tab = four_floors().sam.open_tab("/write")
+    tab.type("Headline", "Water off")
+    for name in ["3C", "2C"] { pick_by_name(tab, name) }
+    move("gus", "3C")
+    expect becomes_true(15s, () => shaded(tab, :reached) == ["3C", "2C"])
+    tab.click("Send the note")
+    expect tab.address() == "/write" and tab.has_text(css("body"), "changed")
+    tab.click("Send the note")
+    expect tab.texts(css(".recipients p")) == ["gus in 3C", "bo in 2C"]
   })
 }

@@ -217,6 +217,7 @@ test "the diagram shows who will get a note, and they're the ones who do"
 
 test "whichever reach is picked, the sent note's diagram is the one that was previewed"
     with scenarios, test_tabs {
+  set_time_limit(2m)
   play(() => {
     // Ann is a superintendent who lives in the building, so she's offered every reach.
     (admin, ann) = (lay_out(), resident("ann", "2B"))
@@ -234,6 +235,7 @@ test "whichever reach is picked, the sent note's diagram is the one that was pre
     for (reach, lit) in cases {
       tab = ann.open_tab("/write")
       tab.type("Headline", "Hello")
+      if reach == "The whole building" { tab.click("From the office") }
       tab.click(reach)
       expect shaded(tab, :reached) == lit
       previewed = Shade.all.map(shade => shaded(tab, shade))

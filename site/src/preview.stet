@@ -93,7 +93,11 @@ pub view Preview(
     <hgroup>
       <h2>"Who will get it"</h2>
       <p role="status">
-        if aim is :office { "The office, and no neighbors" } else { {summary(reached)} }
+        match aim {
+          :office => "The office, and no neighbors"
+          :picked([], _) => "Pick the apartments that it's about."
+          else => "{summary(reached)}"
+        }
       </p>
     </hgroup>
     <Diagram shown={@shown} label="The apartments that will get this note"/>

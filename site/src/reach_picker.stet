@@ -6,17 +6,11 @@ import ./preview { homes_within, recipient_ids }
 import ./symbols { ReachIcon }
 
 // `own` is the sender's home.
-pub view ReachPicker(
-  homes: List<Home>,
-  own: Home?,
-  is_superintendent: Bool,
-  chosen: Aim,
-  on.pick: Aim,
-) {
+pub view ReachPicker(homes: List<Home>, own: Home?, chosen: Aim, on.pick: Aim) {
   <fieldset>
     <legend>"How far should it reach?"</legend>
     <div class="choices reaches">
-      for i, aim in offered(own is not none, is_superintendent) key i {
+      for i, aim in offered(chosen) key i {
         label = aim.label()
         count = recipient_ids(homes_within(homes, own, aim)).size
         <label>
@@ -30,7 +24,7 @@ pub view ReachPicker(
           />
           <ReachIcon aim={aim}/>
           <span>{label} <small>{hint(aim)}</small></span>
-          if aim is not :office {
+          if aim is not (:office | :picked([], _)) {
             <span class="count">{count.with_noun("person", "people")}</span>
           }
         </label>
@@ -39,14 +33,14 @@ pub view ReachPicker(
   </fieldset>
 }
 
-fn offered(has_home: Bool, is_superintendent: Bool) -> List<Aim> {
-  var aims = List<Aim>()
-  if has_home {
-    aims = Reach.all.map(reach => Aim.neighbors(reach)) + [Aim.office]
+// The choices that are from the same place as `chosen`, whether that's home or the office.
+fn offered(chosen: Aim) -> List<Aim> {
+  if chosen is :neighbors(_) | :office {
+    return Reach.all.map(reach => Aim.neighbors(reach)) + [Aim.office]
   }
 
-  if is_superintendent { aims.push(:building) }
-  aims
+  ids = chosen.picked_ids()
+  [Aim.building, :picked(ids, none)] + Reach.all.map(reach => Aim.picked(ids, reach))
 }
 
 fn hint(aim: Aim) -> Str {

@@ -2,11 +2,13 @@
 import calls
 import icons { Icon }
 import router
+import widgets/combobox { Option }
 import ../../share/aim { Aim }
 import ../../share/topics { Topic }
 import ../../src/account { Me }
 import ../../src/building { Home }
 import ../../src/notes
+import ./apartment_picker { ApartmentPicker }
 import ./layout { Field, NoApartment, Shell }
 import ./preview { Preview, homes_within, recipient_ids }
 import ./reach_picker { ReachPicker }
@@ -24,12 +26,35 @@ view WriteScreen() at "/write" in Shell {
 view NoteForm(homes: List<Home>, me: Me) {
   live own = homes.first_where(home => home.id == me.home_id)
   var topic: Topic = if me.home_id is none { :other } else { :party }
-  var chosen: Aim? = none
-  live aim = if @own is none { Aim.building } else { @chosen else :neighbors(@topic.usual_reach) }
+  var prefers_office = me.home_id is none
+  live is_from_office = @own is none or (me.is_superintendent and @prefers_office)
+  var home_aim: Aim? = none
+  var office_aim = Aim.building
+  live aim = if @is_from_office {
+    @office_aim
+  } else {
+    @home_aim else :neighbors(@topic.usual_reach)
+  }
+
+  // An apartment that's removed stays picked, by the name that it had, until the sender unpicks it.
+  var old_names = Map<Text, Text>()
+  live names = Map.of(homes, home => (home.id, Text(home.name)))
+  live picked =
+    @aim.picked_ids().map(id => Option { value: id, label: @names.get(id) else @old_names[id] })
+  live removed = @picked.filter(option => not @names.has(option.value))
 
   live reached = homes_within(homes, @own, @aim)
   live recipients = recipient_ids(@reached)
   live decision = calls.deciding_on(@recipients)
+  live can_send = @removed.is_empty() and (@aim is :office or not @recipients.is_empty())
+
+  fn pick(ids: [Text]) {
+    for id in ids {
+      if @names.get(id) is some(name) { @old_names[id] = name }
+    }
+
+    @office_aim = @office_aim.with_picked(ids)
+  }
 
   <form
     class="beside-diagram"
@@ -40,6 +65,13 @@ view NoteForm(homes: List<Home>, me: Me) {
     }
   >
     <div class="stack">
+      if me.is_superintendent and @own is some(own) {
+        <SenderPicker
+          home={own.name}
+          is_from_office={@is_from_office}
+          on.pick={@prefers_office = value}
+        />
+      }
       <TopicPicker chosen={@topic} on.pick={@topic = value}/>
       <Field
         label="Headline"
@@ -50,27 +82,60 @@ view NoteForm(homes: List<Home>, me: Me) {
       />
       <div><label>"Details, if any" <textarea name="body" rows="3"></textarea></label></div>
       <Field label="When it starts, if it's planned" name="starts" type="datetime-local"/>
+      if @is_from_office {
+        <ApartmentPicker homes={homes} picked={@picked} on.change={pick(value)}/>
+      }
       <ReachPicker
         homes={homes}
         own={@own}
-        is_superintendent={me.is_superintendent}
         chosen={@aim}
-        on.pick={@chosen = value}
+        on.pick={if @is_from_office { @office_aim = value } else { @home_aim = value }}
       />
     </div>
     <Preview
       homes={homes}
-      origin={if @aim is :building { none } else { @own }}
+      origin={if @is_from_office { none } else { @own }}
       reached={@reached}
       aim={@aim}
       topic={@topic}
     >
-      <button class="primary" disabled={@recipients.is_empty() and @aim is not :office}>
+      for option in @removed key option.value {
+        <p class="alert warning" role="alert">
+          "{option.label} has been removed. Unpick it to send the note."
+        </p>
+      }
+      <button class="primary" disabled={not @can_send}>
         <Icon name={icons.send}/>
         "Send the note"
       </button>
     </Preview>
   </form>
+}
+
+view SenderPicker(home: Str, is_from_office: Bool, on.pick: Bool) {
+  <fieldset>
+    <legend>"Where is it from?"</legend>
+    <div class="choices senders">
+      for is_office in [false, true] {
+        label = if is_office { "From the office" } else { "From home" }
+        <label>
+          <input
+            type="radio"
+            name="from"
+            value={label}
+            aria-label={label}
+            checked={is_office == is_from_office}
+            on.change={on.pick(is_office)}
+          />
+          <span>
+            {label} <small>
+              if is_office { "As the superintendent" } else { "As a neighbor in {home}" }
+            </small>
+          </span>
+        </label>
+      }
+    </div>
+  </fieldset>
 }
 
 view TopicPicker(chosen: Topic, on.pick: Topic) {

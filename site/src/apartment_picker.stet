@@ -1,0 +1,42 @@
+// The field in which the office picks apartments by name.
+import text_search
+import widgets/combobox { MultiSelect, Option }
+import ../../share/aim { max_picked }
+import ../../src/building { Home }
+
+// The list draws every option, so a longer one is narrowed by typing.
+const max_options = 100
+
+pub view ApartmentPicker(homes: List<Home>, picked: List<Option>, on.change: List<Text>) {
+  var typed = ""
+  live is_full = picked.size >= max_picked
+  live limit_reached = "That's {max_picked}, the most that one note can be about."
+
+  // Enter would otherwise send the note when it has nothing to pick.
+  <div on.keydown.enter={if event.in_text_field { event.prevent_default() }}>
+    <label for="apartments">"Which apartments is it about?"</label>
+    <MultiSelect
+      id="apartments"
+      aria-describedby="apartments-hint"
+      placeholder="Type a name"
+      no_options={if @is_full { @limit_reached } else { "No other apartment has that name." }}
+      chosen={picked}
+      options={if @is_full { [] } else { matching(homes, picked, @typed.trim()) }}
+      on.search={@typed = value}
+      on.change={on.change(value.map(option => option.value))}
+    />
+    <small id="apartments-hint" class="muted">
+      if @is_full { {@limit_reached} } else { "Pick up to {max_picked}." }
+    </small>
+  </div>
+}
+
+// Enter picks the first of these. So typing "2B" never puts 12B there, even once 2B is picked.
+fn matching(homes: [Home], picked: [Option], typed: Str) -> List<Option> {
+  if picked.any(option => text_search.equals_no_case(option.label, typed)) { return [] }
+
+  var found = homes.filter(home => text_search.contains(home.name, typed))
+  found.sort_by(home => not text_search.equals_no_case(home.name, typed))
+  found.truncate(max_options)
+  found.map(home => Option { value: home.id, label: home.name })
+}
