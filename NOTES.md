@@ -71,6 +71,7 @@ There are none.
 - A note that would reach nobody isn't sent, unless it's to the office.
 - A superintendent who has an apartment chooses between writing from home and from the office, and starts from home.
 - From the office, a note starts out to the whole building. Picking an apartment, on the diagram or by name, changes that to "Just these homes". Choosing the whole building again unpicks them all, but unpicking the last one never chooses the whole building.
+- Picks don't outlast a reload. What had been typed is then quoted in a notice, and not put back in the form.
 - A note about picked apartments and its card say, for example, "About 4C, 2B and 2C · Above and below", from the top floor down and then along the hall. Both diagrams mark those apartments, and show none as the sender's.
 - A note to the office has no ticks, totals or list of recipients. Its diagram shows only where it came from.
 - On a phone, a note's replies and reply box come before its diagram.

@@ -10,4 +10,11 @@ pub table Shade | label: Str {
   plain         | "Not reached"
 }
 
-pub data Window { name: Text, place: Place, shade: Shade, residents: List<Text> = [] }
+// `is_picked` marks an apartment that a note from the office is about, whatever its shade.
+pub data Window {
+  name: Text,
+  place: Place,
+  shade: Shade,
+  residents: List<Text> = [],
+  is_picked: Bool = false,
+}

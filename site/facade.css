@@ -80,7 +80,8 @@ aside .tall .window > small { display: none }
 .window.vacant > small { font-style: italic }
 .window.vacant { --glass: #dcc7b6 }
 
-button.window:hover { --glass: var(--lamplight); --ink: #3b2c25 }
+button.window:not([aria-pressed]):hover { --glass: var(--lamplight); --ink: #3b2c25 }
+button.window[aria-pressed]:hover { filter: brightness(1.15) }
 button.gap { border: 1px dashed #ffffff99; color: #fff }
 button.gap:hover { background: #ffffff33 }
 
@@ -97,6 +98,12 @@ button.gap:hover { background: #ffffff33 }
 .window.shade-unaffected > b::after { content: " ✓" }
 .window.shade-reached { box-shadow: 0 2px 0 #00000038, 0 0 14px #ffd66b99 }
 
+/* A picked apartment has a frame with a pin in its corner, which go with any shade. */
+.picked { position: relative }
+.picked::before { content: ""; position: absolute; inset: -.2em; border: .2em solid #1747c4; border-radius: .45em; box-shadow: 0 0 0 1px #fff }
+.picked::after { content: ""; position: absolute; inset: -.4em -.4em auto auto; width: .8em; height: .8em; border-radius: 50%; background: #1747c4; box-shadow: 0 0 0 .1em #fff }
+
 .legend { display: flex; flex-wrap: wrap; justify-content: center; gap: .4rem 1rem; margin: 0; padding: 0; font-size: .8rem }
 .legend > li { display: flex; align-items: center; gap: .35rem; margin: 0 }
 .swatch { width: 1rem; height: 1rem; border-radius: 3px; background: var(--glass); box-shadow: 0 0 0 1px #00000026 }
+.swatch.picked { margin-inline: .2rem; font-size: .6rem }

@@ -6,6 +6,7 @@
 @media (width >= 56rem) {
   .beside-diagram { grid-template-columns: minmax(0, 1.1fr) minmax(0, 1fr); grid-template-rows: auto 1fr }
   .beside-diagram > aside { grid-area: 1 / 2 / span 2 }
+  form.beside-diagram > aside { position: sticky; top: 4.5rem }
   .beside-diagram > .form-error { grid-column: 2 }
 }
 
@@ -58,6 +59,8 @@
 .senders { grid-template-columns: repeat(2, minmax(0, 1fr)) }
 .reaches small, .senders small { display: block; font-weight: 400; color: var(--muted-foreground) }
 .reaches .count { margin-inline-start: auto; font-weight: 400; white-space: nowrap; color: var(--muted-foreground) }
+
+.apartment-picker { display: grid; gap: .35rem }
 
 .replies { display: grid; gap: .75rem; margin: 0; padding: 0 }
 .replies > li { display: flex; gap: .6rem; margin: 0 }

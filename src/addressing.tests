@@ -149,6 +149,10 @@ fn pick_by_name(tab: BrowserTab, name: Str) {
   tab.press_in(name_field, "enter")
 }
 
+fn click_window(tab: BrowserTab, name: Str) { tab.click(css(".window > b", text: name)) }
+
+fn marked(tab: BrowserTab) -> List<Text> { tab.texts(css(".window.picked > b")) }
+
 fn chips(tab: BrowserTab) -> List<Text> {
   tab.texts(css(".chip")).map(chip => Text(chip.replace("×", "").trim()))
 }
@@ -167,10 +171,12 @@ test "the office picks a vacant apartment by name, and writes to the homes that 
     tab.click("Adjoining homes")
     expect tab.is_visible("3 people in 2C and 4C") and shaded(tab, :origin).is_empty()
     expect tab.texts(css(".window.shade-reached > small")) == ["al, ann", "bo"]
+    expect marked(tab) == ["3C"] and shaded(tab, :vacant) == ["3C"]
     tab.type("Headline", "A leak in 3C")
     tab.click("Send the note")
     expect tab.has_text(css(".letter small"), "About 3C · Adjoining homes · ")
     expect tab.texts(css(".tally dd")) == ["0", "0", "2"]
+    expect marked(tab) == ["3C"] and shaded(tab, :vacant) == ["3C"]
     expect mailed(since) == ["al", "ann", "bo"]
     for name in ["al", "ann", "bo"] {
       expect first_lines(since, name) == ["The office has sent you a note."]
@@ -280,5 +286,54 @@ test "if someone moves into a picked apartment meanwhile, its sender is told fir
     expect tab.address() == "/write" and tab.has_text(css("body"), "changed")
     tab.click("Send the note")
     expect tab.texts(css(".recipients p")) == ["gus in 3C", "bo in 2C"]
+  })
+}
+
+test "the office picks on the diagram, and a picked home is shaded and counted like any other"
+    with scenarios, test_tabs {
+  play(() => {
+    Block { sam, bo, .. } = four_floors()
+    (tab, key) = (sam.open_tab("/write"), "Picked: what the note is about")
+    tab.type("Headline", "Water off")
+    expect not tab.is_visible(key)
+    for name in ["2C", "3A", "2B", "3A"] { click_window(tab, name) }
+    tab.click("Above and below")
+    expect chips(tab) == ["2C", "2B"] and marked(tab) == ["2B", "2C"] and tab.is_visible(key)
+    expect tab.texts(css(".window[aria-pressed=true] > b")) == ["2B", "2C"]
+    tab.click("Send the note")
+    expect tab.texts(css(".recipients p"))
+      == ["flo in 4B", "al in 4C", "ann in 4C", "ed in 2B", "bo in 2C", "hal in 1B", "di in 1C"]
+
+    shown = bo.open_tab(tab.address())
+    shown.click("I'm affected")
+    expect shown.has_text(css(".letter small"), "About 2B and 2C · Above and below · ")
+    expect shaded(shown, :affected) == ["2C"] and shaded(shown, :origin).is_empty()
+    expect marked(shown) == ["2B", "2C"] and shown.is_visible(key)
+    expect shown.attribute(css(".shade-affected.window"), "aria-label") == "2C: Affected, picked"
+    expect shown.texts(css(".tally dd")) == ["1", "0", "5"]
+    for address in [tab.address(), "/write"] {
+      expect bo.open_tab(address).count(css("button.window")) == 0
+    }
+  })
+}
+
+test "the page lets the office pick 20 apartments but not 21, even in a long hall on a phone"
+    with scenarios, test_tabs {
+  play(() => {
+    sam = four_floors().sam
+    _ = sam.send(Server.building.add_floors(Bounds { bottom: 5, top: 6, width: 10 }, :letters))
+    upstairs = sam.send(Server.building.homes()).filter(home => home.place.floor >= 5)
+    tab = sam.open_tab("/write")
+    tab.resize(390, 844)
+    click_window(tab, "2B")
+    for home in upstairs { click_window(tab, home.name) }
+    pick_by_name(tab, "2C")
+    expect marked(tab).size == 20 and not marked(tab).has("6J") and not marked(tab).has("2C")
+    expect tab.has_text(css(".toasts"), "One note can be about 20 apartments at most.")
+    expect not tab.overflows_horizontally(css("html"))
+
+    tab.type("Headline", "Water off")
+    tab.click("Send the note")
+    expect marked(tab).size == 20 and tab.texts(css(".recipients p")) == ["ed in 2B"]
   })
 }

@@ -129,6 +129,7 @@ fn reached_window(
     place: apartment.place,
     shade: shade(ticks),
     residents: user_ids.map(user_id => Text(db.name_of(user_id))).sorted(),
+    is_picked: thread.note.route is :picked(picked, _) and picked.has(id),
   }
 }
 

@@ -7,26 +7,30 @@ import ../../src/building { Home }
 // The list draws every option, so a longer one is narrowed by typing.
 const max_options = 100
 
+pub const limit_reached = "One note can be about {max_picked} apartments at most."
+
 pub view ApartmentPicker(homes: List<Home>, picked: List<Option>, on.change: List<Text>) {
   var typed = ""
   live is_full = picked.size >= max_picked
-  live limit_reached = "That's {max_picked}, the most that one note can be about."
 
   // Enter would otherwise send the note when it has nothing to pick.
-  <div on.keydown.enter={if event.in_text_field { event.prevent_default() }}>
+  <div
+    class="apartment-picker"
+    on.keydown.enter={if event.in_text_field { event.prevent_default() }}
+  >
     <label for="apartments">"Which apartments is it about?"</label>
     <MultiSelect
       id="apartments"
       aria-describedby="apartments-hint"
       placeholder="Type a name"
-      no_options={if @is_full { @limit_reached } else { "No other apartment has that name." }}
+      no_options={if @is_full { limit_reached } else { "No other apartment has that name." }}
       chosen={picked}
       options={if @is_full { [] } else { matching(homes, picked, @typed.trim()) }}
       on.search={@typed = value}
       on.change={on.change(value.map(option => option.value))}
     />
     <small id="apartments-hint" class="muted">
-      if @is_full { {@limit_reached} } else { "Pick up to {max_picked}." }
+      if @is_full { {limit_reached} } else { "Pick up to {max_picked}, here or on the diagram." }
     </small>
   </div>
 }

@@ -56,9 +56,15 @@ pub fn recipient_ids(reached: [Home]) -> List<Text> {
 }
 
 // `origin` is none for a notice from the office.
-fn windows_for(homes: [Home], origin: Home?, reached: [Home]) -> List<windows.Window> {
+fn windows_for(
+  homes: [Home],
+  origin: Home?,
+  reached: [Home],
+  picked_ids: [Text],
+) -> List<windows.Window> {
   claim result.size == homes.size
   claim every i in 0..homes.size { is_drawn_right(result[i], homes[i], origin, reached) }
+  claim every i in 0..homes.size { result[i].is_picked == picked_ids.has(homes[i].id) }
 
   lit = Set.of(reached)
   homes.map(home => windows.Window {
@@ -66,6 +72,7 @@ fn windows_for(homes: [Home], origin: Home?, reached: [Home]) -> List<windows.Wi
     place: home.place,
     shade: shade(home.id == origin?.id, lit.has(home), home.residents.is_empty()),
     residents: if home.id == origin?.id { ["You"] } else { home.residents.map(it => it.name) },
+    is_picked: picked_ids.has(home.id),
   })
 }
 
@@ -79,6 +86,7 @@ spec fn is_drawn_right(window: windows.Window, home: Home, origin: Home?, reache
 }
 
 // `children` is the button that sends the note, so that it's always under the diagram.
+// `on.toggle` gets the id of an apartment that's clicked, which only the office can do.
 pub view Preview(
   homes: List<Home>,
   origin: Home?,
@@ -86,8 +94,9 @@ pub view Preview(
   aim: Aim,
   topic: Topic,
   children: view(),
+  on.toggle: Text,
 ) {
-  live shown = windows_for(homes, origin, reached)
+  live shown = windows_for(homes, origin, reached, aim.picked_ids())
 
   <aside class="panel">
     <hgroup>
@@ -100,7 +109,12 @@ pub view Preview(
         }
       </p>
     </hgroup>
-    <Diagram shown={@shown} label="The apartments that will get this note"/>
+    <Diagram
+      shown={@shown}
+      label="The apartments that will get this note"
+      for_picking={origin is none}
+      on.toggle={if homes.first_where(it => it.place == value) is some(home) { on.toggle(home.id) }}
+    />
     <NameList homes={reached}/>
     if origin is not none and topic is :leak { <p>"The office is told about every leak."</p> }
     children()

@@ -46,7 +46,7 @@ fn offered(chosen: Aim) -> List<Aim> {
 fn hint(aim: Aim) -> Str {
   match aim {
     :neighbors(reach) | :picked(_, some(reach)) => reach.hint
-    :office => "No neighbor can read it"
+    :office => "Just you and the superintendent"
     :building => "A notice from the office"
     :picked(_, none) => "The picked apartments, and no others"
   }

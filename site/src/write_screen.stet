@@ -3,12 +3,13 @@ import calls
 import icons { Icon }
 import router
 import widgets/combobox { Option }
-import ../../share/aim { Aim }
+import widgets/toasts
+import ../../share/aim { Aim, max_picked }
 import ../../share/topics { Topic }
 import ../../src/account { Me }
 import ../../src/building { Home }
 import ../../src/notes
-import ./apartment_picker { ApartmentPicker }
+import ./apartment_picker { ApartmentPicker, limit_reached }
 import ./layout { Field, NoApartment, Shell }
 import ./preview { Preview, homes_within, recipient_ids }
 import ./reach_picker { ReachPicker }
@@ -49,11 +50,21 @@ view NoteForm(homes: List<Home>, me: Me) {
   live can_send = @removed.is_empty() and (@aim is :office or not @recipients.is_empty())
 
   fn pick(ids: [Text]) {
+    if ids.size > max_picked {
+      toasts.show(limit_reached)
+      return
+    }
+
     for id in ids {
       if @names.get(id) is some(name) { @old_names[id] = name }
     }
 
     @office_aim = @office_aim.with_picked(ids)
+  }
+
+  fn toggle(id: Text) {
+    ids = @aim.picked_ids()
+    pick(if ids.has(id) { ids.filter(other => other != id) } else { ids + [id] })
   }
 
   <form
@@ -98,6 +109,7 @@ view NoteForm(homes: List<Home>, me: Me) {
       reached={@reached}
       aim={@aim}
       topic={@topic}
+      on.toggle={toggle(value)}
     >
       for option in @removed key option.value {
         <p class="alert warning" role="alert">
