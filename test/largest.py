@@ -74,6 +74,22 @@ def check_notes():
     return notices[-1]
 
 
+def check_office_notes():
+    """Picks 20 apartments in different lines and floors, and then writes to the office."""
+    homes = call("building/homes")
+    picked = [home for home in homes if home["place"]["floor"] == home["place"]["position"] <= 20]
+    ids = [home["id"] for home in picked]
+    for reach, side, count in [("line", "position", 20 * 160), ("floor", "floor", 20 * 99)]:
+        reached = [home for home in homes if 1 <= home["place"][side] <= 20]
+        people = [person for home in reached for person in home["residents"]]
+        note = call("threads/one", id=send({"picked": [ids, reach]}, people))
+        assert len(note["recipients"]) == count
+        assert sum(window["is_picked"] for window in note["windows"]) == 20
+
+    assert len(call("board/list", folder="open", search="20T", page=1)["notes"]) == 2
+    assert call("threads/one", id=send("office", []))["recipients"] == []
+
+
 def best_time(export, **arguments):
     for _ in range(5):
         call(export, **arguments)
@@ -110,6 +126,7 @@ with tempfile.TemporaryDirectory() as folder:
     try:
         sign_in_when_ready()
         fill_building()
+        check_office_notes()
         check_reads_are_linear(check_notes())
     finally:
         server.kill()
