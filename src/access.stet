@@ -42,10 +42,23 @@ pub fn route(db: State, tx: Tx, aim: Aim) -> Route {
 }
 
 fn picked_apartments(db: State, ids: [Text]) -> Map<Text, Apartment> {
+  claim succeeds == (1 <= ids.size <= 20 and every id in ids { db.apartments.row(id) is not none })
+  claim if succeeds {
+    1 <= result.size <= 20 and every id: Text {
+      result.get(id) == if ids.has(id) { db.apartments.row(id) } else { none }
+    }
+  }
+
   if not (1 <= ids.size <= max_picked) { fail calls.invalid("Pick 1 to {max_picked} apartments.") }
 
   var picked = Map<Text, Apartment>()
-  for id in ids {
+  for at, id in ids {
+    invariant picked.size <= at and (at == 0 or picked.size >= 1)
+    invariant every done in ids[..at] { db.apartments.row(done) is not none }
+    invariant every other: Text {
+      picked.get(other) == if ids[..at].has(other) { db.apartments.row(other) } else { none }
+    }
+
     picked[id] = db.apartments.get(id)
       else fail calls.invalid("An apartment that you picked has been removed.")
   }
@@ -100,11 +113,15 @@ pub fn threads(db: State, user: User) -> List<Thread> {
 }
 
 // The rule as the spec gives it. Claims use this, and not `may_read`, which they check.
-pub spec fn is_reader(db: State, user: User, id: Str) -> Bool {
+pub spec fn is_reader_as(db: State, user_id: Str, role: Int, id: Str) -> Bool {
   db.notes.row(id) is some(saved)
-    and (saved.sender_id == user.id
-      or user.role >= Role.superintendent.rank()
-      or saved.audience.recipients.has(user.id))
+    and (saved.sender_id == user_id
+      or role >= Role.superintendent.rank()
+      or saved.audience.recipients.has(user_id))
+}
+
+pub spec fn is_reader(db: State, user: User, id: Str) -> Bool {
+  is_reader_as(db, user.id, user.role, id)
 }
 
 pub fn may_read(user_id: Str, role: Int, note: Note) -> Bool {

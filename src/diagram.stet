@@ -10,17 +10,21 @@ import ./state { State }
 // The sender's apartment and the reached ones are drawn as they were when the note was sent. The
 // rest of the building is only a backdrop, so it's drawn as it is now, wherever there's room.
 pub fn windows(db: State, user: User, thread: Thread) -> List<Window> {
-  // Every reached apartment is drawn, in the shade that its own recipients' ticks call for.
+  // Every reached apartment is drawn, in the shade that its own recipients' ticks call for, and is
+  // marked just if it was picked.
   claim every id, apartment in thread.note.audience.apartments {
-    any window in result { shows(window, apartment, shade_due(db, thread, id)) }
+    any window in result { shows_reached(window, db, thread, id, apartment) }
   }
 
   claim if thread.note.route is :neighbors(given, _) | :office(given) {
-    any window in result { shows(window, given.apartment, :origin) }
+    any window in result { shows(window, given.apartment, :origin, false) }
   }
 
-  // Nothing else is shaded, and the backdrop hides nothing that is.
-  claim every window in result { window.shade is :plain or is_due(db, thread, window) }
+  // Nothing else is shaded or marked, and the backdrop hides nothing that is.
+  claim every window in result {
+    (window.shade is :plain and not window.is_picked) or is_due(db, thread, window)
+  }
+
   claim backdrop_hides_nothing(result)
 
   (origin, reached) = (thread.note.route.origin(), thread.note.audience.apartments)
@@ -112,7 +116,7 @@ fn reached_window(
     user_ids.has(user_id) == (thread.note.audience.recipients.get(user_id) == id)
   }
 
-  claim shows(result, apartment, shade_due(db, thread, id))
+  claim shows_reached(result, db, thread, id, apartment)
 
   ticks = user_ids.map(user_id => answers.given_by(db, thread, user_id))
   prove every user_id in user_ids { thread.note.audience.recipients.get(user_id) == id }
@@ -149,15 +153,29 @@ fn shade(ticks: [Answer?]) -> Shade {
 
 // ## What the claims mean
 
-spec fn shows(window: Window, apartment: Apartment, shade: Shade) -> Bool {
-  window.name == apartment.name and window.place == apartment.place and window.shade == shade
+spec fn shows(window: Window, apartment: Apartment, shade: Shade, is_picked: Bool) -> Bool {
+  window.name == apartment.name
+    and window.place == apartment.place
+    and window.shade == shade
+    and window.is_picked == is_picked
+}
+
+spec fn shows_reached(
+  window: Window,
+  db: State,
+  thread: Thread,
+  id: Str,
+  apartment: Apartment,
+) -> Bool {
+  was_picked = thread.note.route is :picked(picked, _) and picked.has(id)
+  shows(window, apartment, shade_due(db, thread, id), was_picked)
 }
 
 spec fn is_due(db: State, thread: Thread, window: Window) -> Bool {
   (thread.note.route is :neighbors(origin, _) | :office(origin)
-      and shows(window, origin.apartment, :origin))
+      and shows(window, origin.apartment, :origin, false))
     or any id, apartment in thread.note.audience.apartments {
-      shows(window, apartment, shade_due(db, thread, id))
+      shows_reached(window, db, thread, id, apartment)
     }
 }
 

@@ -12,7 +12,7 @@ import ../share/topics { Topic }
 import ./access
 import ./mail_settings
 import ./names { on_one_line }
-import ./roles
+import ./roles { Role }
 import ./rows { Note, Route }
 import ./state { database, State }
 
@@ -43,6 +43,18 @@ pub fn add_for(note: Note, note_id: Str, edit tx: Tx) {
 
 // This is a set, so a superintendent who is also a recipient is told once.
 fn people_to_tell(note: Note, everyone: [Member]) -> Set<Text> {
+  spec is_for_office =
+    note.route is :office(_) or (note.route is :neighbors(_, _) and note.topic is :leak)
+  claim every id: Text {
+    spec in_office = any member in everyone {
+      member.id == id and member.role >= Role.superintendent.rank()
+    }
+
+    result.has(id)
+      == (id != note.sender_id
+        and (note.audience.recipients.has(id) or (is_for_office and in_office)))
+  }
+
   var ids = note.audience.recipients.keys()
   if is_office_told(note.route, note.topic) {
     ids += everyone.filter(member => roles.is_superintendent(member.role)).map(member => member.id)
@@ -77,6 +89,17 @@ fn send(delivery: Delivery) {
           } else {
             says_only(sent, about.topic, "The office", url)
           }
+      }
+    }
+  }
+
+  // It goes to one person, who may read the note in the role that they have now.
+  claim before mail.try_send(_, sent) {
+    any saved_state.Database<State>.state(_) returned saved {
+      any saved_state.Database<State>.members(_) returned accounts {
+        accounts.get(delivery.user_id) is some(member)
+          and access.is_reader_as(saved, member.id, member.role, delivery.note_id)
+          and is_only_to(sent, member)
       }
     }
   }
@@ -132,4 +155,11 @@ spec fn says_only(sent: smtp.Mail, topic: Topic, from: Str, link: Href) -> Bool 
     and sent.reply_to.is_empty()
     and sent.headers.is_empty()
     and sent.attachments.is_empty()
+}
+
+spec fn is_only_to(sent: smtp.Mail, member: Member) -> Bool {
+  sent.to is [only]
+    and smtp.Address.parse_international(member.name) == only.address
+    and sent.cc.is_empty()
+    and sent.bcc.is_empty()
 }

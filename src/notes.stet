@@ -42,6 +42,11 @@ export mutation send(
     }
   }
 
+  // A note to the office has no recipients, and every other note has some.
+  claim if succeeds {
+    db.notes.row(result) is some(saved) and saved.audience.recipients.is_empty() == (aim is :office)
+  }
+
   if message.starts is some(starts) and starts < tx.now - grace {
     fail calls.invalid("That time has already passed.", field: "starts")
   }
