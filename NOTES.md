@@ -2,7 +2,7 @@
 
 ## Open questions about the spec
 
-There are none.
+- Should a superintendent's reply to their own note from the office say "Office", even if the note reached their apartment? It shows the apartment, as it always has on a notice to the whole building.
 
 ## Rules that always hold
 

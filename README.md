@@ -2,7 +2,7 @@
 
 A message board for one apartment building, which works out each note's audience from the layout.
 
-The superintendent draws the building and moves people in. A resident writing about a party, drilling or a drip picks a reach, and sees the windows of those who will get it light up. Recipients are emailed a link, reply in the note's thread, and tick whether they're affected, which shades their apartment. NOTES.md has the rules.
+The superintendent draws the building and moves people in. A resident writing about a party, drilling or a drip picks a reach, and sees the windows of those who will get it light up. Recipients are emailed a link, reply in the note's thread, and tick whether they're affected, which shades their apartment. A resident can also write to the office alone, and the office is emailed about that and about every leak. The office writes to the whole building, or picks up to 20 apartments and a reach from them. NOTES.md has the rules.
 
 ## Starting it
 
@@ -17,7 +17,9 @@ To check a change, run `stet prove --thorough`, and then `stet test --thorough -
 These hold for every change that the server can make:
 
 - A resident's note is saved for exactly the people who then live within its reach. It's in their own name, and from their own apartment. Only a superintendent writes to the whole building.
-- Adjoining means one step along the hall, or one floor up or down. It's never diagonal, and never skips a position. The other reaches are exactly the sender's floor, or the homes straight above them, below them or both.
+- Only a superintendent sends a note about picked apartments, which are 1 to 20 of the building's, recorded as they then were. It's saved for exactly the people who then live in one of them, or within the chosen reach of one.
+- A note to the office is from its sender's own apartment, and is saved for no apartment and no recipient. So by the rule for reading, below, it opens for just its sender and the superintendents.
+- Adjoining means one step along the hall, or one floor up or down. It's never diagonal, and never skips a position. The other reaches are exactly the rest of an apartment's floor, or the homes straight above it, below it or both.
 - A note records exactly the apartments within its reach, vacant ones included.
 - A note's words and audience never change.
 - A note's words, replies and ticks are locked to that note, so no other note's readers can open them.
@@ -31,11 +33,12 @@ These are proved of today's calls, so a new call needs claims of its own:
 - **Reading.** A thread opens for its sender, its recipients and a superintendent, and for nobody else. It shows that note's own words, and each reply in it is one of that note's. Beside a reply is the apartment that its author sent the note from or got it in, as it was then, or "Office" if there's none. That no reply is left out is only tested, and so are the people's names beside the replies and the list of recipients.
 - **Refusals.** Anyone else who tries to open a note, reply, remove a reply, tick, settle it or mark it read gets the same refusal as if it didn't exist. src/privacy.stet lists those calls.
 - **The board** starts from every note that a person may read, once each, and never lists another. Narrowing those to a folder, a search and a page is only tested.
-- **Saving.** A note, a reply or a tick is saved as it was given, under the right note, and changes no other.
+- **Saving.** A note, a reply or a tick is saved as it was given, under the right note, and changes no other. For a note, that includes its reach and its picked apartments, and it has recipients unless it's to the office.
 - **Accepting.** A reply, a removal, a tick, a settling or a reopening is refused only if the rules forbid it. That a valid note is accepted is only tested.
-- **The diagram before sending.** The server gives a resident or a superintendent every apartment with just its residents, and gives anyone else none. From those, the page picks exactly the homes within reach, lights the ones that are lived in, and lists exactly their residents. A note is saved only for exactly the people on the list that the page sends. That the form passes each of these steps' answers to the next is only tested.
-- **A sent note's diagram** has the sender's apartment and every reached one, and shades no other. An apartment is affected if someone who got the note there has ticked so. Otherwise it's not affected if one of them has ticked that, reached if none has ticked, and vacant if nobody got the note there. The homes that the board counts are exactly the affected ones. Putting that count or either diagram on the screen, with its names and its totals, is only tested.
-- **A note's email** has only fixed words, a subject that depends on the topic alone, a link, and where the saved note came from. That's the office for a note from the office, and otherwise the apartment by the name that it had then. Who is mailed is only tested, and so are the subject's and the closing's words, building the link, and putting the apartment's name on one line.
+- **The diagram before sending.** The server gives a resident or a superintendent every apartment with just its residents, and gives anyone else none. From those, the page picks exactly the homes within reach, lights the ones that are lived in, marks just the picked ones, and lists exactly their residents. A note is saved only for exactly the people on the list that the page sends. That the form passes each of these steps' answers to the next is only tested.
+- **A sent note's diagram** has every reached apartment and the one that it was sent from, if any, and shades no other. It marks just the picked ones. An apartment is affected if someone who got the note there has ticked so. Otherwise it's not affected if one of them has ticked that, reached if none has ticked, and vacant if nobody got the note there. The homes that the board counts are exactly the affected ones. Putting that count or either diagram on the screen, with its names and its totals, is only tested.
+- **A note's email** has only fixed words, a subject that depends on the topic alone, a link, and where the saved note came from. That's the office for a note from the office, and otherwise the apartment by the name that it had then. The subject's and the closing's words, building the link, and putting the apartment's name on one line are only tested.
+- **Who is emailed.** Each email about a note goes to one person, who may read that note in the role that they have when it's about to go out. The list of people to tell is exactly the recipients, plus the superintendents for a note to the office or a leak from an apartment, and never has the sender. Queuing one email for each of them, and leaving out those who have turned emails off or have yet to accept, are only tested.
 
 The proofs trust Stet's store, and its sign-in to say who is calling and in what role. They say nothing of a call that panics, or of how long one takes.
 
@@ -47,29 +50,30 @@ The rules in src/state.stet are also checked on every change. When a release sta
 
 ## What's only tested
 
-- What the page shows. That includes the totals under a diagram, the sentence beside the reply box, and the refusal that takes the place of a superintendent's screen for anyone else.
-- That no answer from the server tells an outsider about a note, its replies, a removed reply, its ticks or its settling. The outsiders are a visitor, a diagonal neighbor, the sender's housemate, someone across an empty position, someone with no apartment, someone who moved out just before, and someone who moved in just after.
+- What the page shows. That includes the totals under a diagram, the "About 2B and 2C" line, picking apartments, the sentences beside the reply box and before sending, the order on a phone, and the refusal that takes the place of a superintendent's screen for anyone else.
+- That no answer from the server tells an outsider about a note, its replies, a removed reply, its ticks or its settling. The outsiders are a visitor, a diagonal neighbor, the sender's housemate, someone across an empty position, someone with no apartment, someone who moved out just before, and someone who moved in just after. For a note to the office, they're a housemate, a neighbor and a former superintendent.
 - That other people's threads close to a superintendent as soon as they're demoted, and all threads to an account that's disabled.
 - That the server accepts valid notes and changes to the building, and explains what it refuses.
 - That no two apartments share a place or a name, which the store also checks on every change.
 - The board's order, search and unread marks, that emails are delivered, and accounts.
 - That a person's name can't turn the apartment beside it around.
+- That a note which an earlier release saved keeps its route, its audience and its words. Opening that release's data with this one was tried by hand.
 - Stale screens, people acting at once, lost replies, crashes and restarts.
-- The largest building allowed, with all 15,840 homes lived in, on the built server. The page has only been tried by hand at that size, where a screen takes up to 10 seconds to open. With 1,000 homes it takes about one.
+- The largest building allowed, with all 15,840 homes lived in, on the built server. The page has only been tried by hand at that size, where a screen takes 10 to 20 seconds to open, and picking an apartment by name about two. With 1,000 homes a screen takes about one, and a pick about a quarter.
 
 ## Finding your way
 
-- share/reach.stet has the geometry, which the page and the server both use.
+- share/reach.stet has the geometry, and share/aim.stet the choices of whom a note is for. The page and the server both use them.
 - In src/, rows.stet and state.stet say what's saved, rules.stet what every change has to keep, and access.stet who may see and do what. Most other files export one feature's calls, and have their tests beside them.
 - site/src/app.stet lists the screens.
 
-The page uses Stet's look, data table, zoomable, dialogs, menus, tabs, combobox, toasts, tooltips and icons. Two parts that might have fitted were left out. extra/sortable closes up a list as it's reordered, and here an empty position has a meaning. MultiSelect edits a whole list at once, where each move is checked against where that one person lives now.
+The page uses Stet's look, data table, zoomable, dialogs, menus, tabs, combobox with its MultiSelect, toasts, tooltips and icons. extra/sortable was left out, since it closes up a list as it's reordered, and here an empty position has a meaning. MultiSelect isn't used for an apartment's residents, since it edits a whole list at once, where each move is checked against where that one person lives now.
 
 ## Putting it online
 
 For a hosting service, run `stet release --verify --target x86_64-linux-gnu` and then `stet deploy docker`, which adds a Dockerfile and out/backup. Ship everything in out/, and give it these settings. `stet doc DEPLOY BACKUPS` has the rest.
 - HOST=0.0.0.0 serves other machines, and PORT is 8080 by default. HOSTS lists the names that people call it by, separated by commas, such as notes.example.com or a router's nas.lan or nas.fritz.box. The server refuses any other, apart from an address or a local name such as localhost.
 - STET_BEHIND_PROXY=https says that a proxy in front of it handles TLS. With no proxy, as on a local network, set it to `none`. Passwords and cookies then travel unencrypted.
-- DATA is the folder that it saves in, which has to be on a disk that lasts. After the first start, set DATA_THERE=1, so that it won't start empty if that disk is missing. Back it up with `out/backup --from FOLDER --to NEW_FOLDER`, and never with cp.
+- DATA is the folder that it saves in, which has to be on a disk that lasts. After the first start, set DATA_THERE=1, so that it won't start empty if that disk is missing. Back it up with `out/backup --from FOLDER --to NEW_FOLDER`, and never with cp. A release from before picked apartments can't read the notes that this one saves, so going back to one takes a backup.
 - ADMIN_EMAIL and ADMIN_PASSWORD add a superintendent. Use an address that's yours, since its mail can reset the password. If no superintendent can sign in, a new address adds another. A superintendent can appoint more, and each can read every note, and demote or disable the rest.
 - SMTP is the mail relay's HOST:PORT, and SMTP_LOGIN is user:password@HOST if it needs a login. MAIL_FROM is the sender's address, and SITE_URL is where a mail's links lead.
