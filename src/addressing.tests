@@ -79,6 +79,25 @@ test "a note to just one home is from the office, in its mail and beside replies
   })
 }
 
+test "the office's own replies are marked as they are on a notice to the whole building"
+    with scenarios {
+  play(() => {
+    _ = four_floors()
+    move("Superintendent", "2A")
+    sam = signed_in("admin")  // The set-up signs him in so often that his first session ends.
+    everyone: List<Str> = ["admin", "al", "ann", "bo", "di", "ed", "flo", "gus", "hal"]
+    for (sending, mark) in [
+      (aimed_note(everyone, :building), "2A"),
+      (aimed_note(["admin", "ed", "bo"], about(["2B"], :floor)), "2A"),
+      (aimed_note(["ed"], about(["2B"], none)), "Office"),
+    ] {
+      id = sam.send(sending)
+      sam.send(Server.replies.add(id, "It's back on."))
+      expect sam.send(Server.threads.one(id)).replies[0].from == mark
+    }
+  })
+}
+
 test "a refused note says why, and nothing is saved or mailed" with scenarios {
   play(() => {
     Block { sam, ann, .. } = four_floors()
