@@ -33,6 +33,11 @@ pub fn windows(db: State, user: User, thread: Thread) -> List<Window> {
     reached_window(db, thread, id, apartment, households.get(id) else [])
   })
 
+  prove every window in drawn { is_due(db, thread, window) }
+  prove every id, apartment in reached {
+    any window in drawn { shows_reached(window, db, thread, id, apartment) }
+  }
+
   if origin is some(Origin { apartment, .. }) {
     sender: Text = db.name_of(thread.note.sender_id)
     drawn.push(Window {
@@ -46,6 +51,9 @@ pub fn windows(db: State, user: User, thread: Thread) -> List<Window> {
   taken = Set.of(drawn.map(window => window.place))
   for id, apartment in access.apartments(db, user) {
     invariant every window in drawn { (window.shade is :plain) != taken.has(window.place) }
+    invariant every window in drawn {
+      (window.shade is :plain and not window.is_picked) or is_due(db, thread, window)
+    }
 
     if id == origin?.id or reached.has(id) or taken.has(apartment.place) { continue }
     drawn.push(Window { name: apartment.name, place: apartment.place, shade: :plain })
