@@ -38,7 +38,7 @@ These are proved of today's calls, so a new call needs claims of its own:
 - **The diagram before sending.** The server gives a resident or a superintendent every apartment with just its residents, and gives anyone else none. From those, the page picks exactly the homes within reach, lights the ones that are lived in, marks just the picked ones, and lists exactly their residents. A note is saved only for exactly the people on the list that the page sends. That the form passes each of these steps' answers to the next is only tested.
 - **A sent note's diagram** has every reached apartment and the one that it was sent from, if any, and shades no other. It marks just the picked ones. An apartment is affected if someone who got the note there has ticked so. Otherwise it's not affected if one of them has ticked that, reached if none has ticked, and vacant if nobody got the note there. The homes that the board counts are exactly the affected ones. Putting that count or either diagram on the screen, with its names and its totals, is only tested.
 - **A note's email** has only fixed words, a subject that depends on the topic alone, a link, and where the saved note came from. That's the office for a note from the office, and otherwise the apartment by the name that it had then. The subject's and the closing's words, building the link, and putting the apartment's name on one line are only tested.
-- **Who is emailed.** Each email about a note goes to one person, who may read that note in the role that they have when it's about to go out. The list of people to tell is exactly the recipients, plus the superintendents for a note to the office or a leak from an apartment, and never has the sender. Queuing one email for each of them, and leaving out those who have turned emails off or have yet to accept, are only tested.
+- **Who is emailed.** Each email about a note goes to one person, who may read that note in the role that they have when it's about to go out. The list of people to tell is exactly the recipients, plus the superintendents for a note to the office or a leak from an apartment, and never has the sender. Making that list from every account, queuing one email for each person on it, and leaving out those who have turned emails off or have yet to accept, are only tested.
 
 The proofs trust Stet's store, and its sign-in to say who is calling and in what role. They say nothing of a call that panics, or of how long one takes.
 
