@@ -2,7 +2,7 @@
 
 ## Open questions about the spec
 
-- Should a superintendent's reply to their own note from the office say "Office", even if the note reached their apartment? It shows the apartment, as it always has on a notice to the whole building.
+None.
 
 ## Rules that always hold
 
@@ -50,12 +50,24 @@
 
 ### Email
 
-- Nobody is emailed about a note that they can't read when the email goes out. So someone who has been demoted by then gets it only if they're a recipient.
+- Nobody is emailed about a note that they can't read when the email goes out, or about a reply to one. So someone who has been demoted by then gets it only if they sent the note or are a recipient, even if they've replied to it.
+- Ticks, removals, settling and reopening email nobody.
+
+### The email that announces a note
+
 - Those who are superintendents when it's sent are emailed about each note to the office, and each leak from an apartment. That doesn't make them recipients. Before such a leak is sent, the page says "The office is told about every leak."
-- Nobody is emailed twice about one note, or about their own.
-- Nothing that a resident types appears in the email about a note.
-- An email says that it's from the office only if the note is. It then begins "The office has sent you a note."
+- Nobody gets it twice for one note, or for their own.
+- Nothing that a resident types appears in it.
+- It says that it's from the office only if the note is. It then begins "The office has sent you a note."
 - For a note from an apartment, even a superintendent's, it begins "A neighbor in 3C has sent you a note." That's the sender's apartment when they sent the note, by the name that it had then, however late the email goes out.
+
+### The email about a reply
+
+- When a reply is added to any note, its sender and everyone who has replied to it before are emailed. An earlier reply counts even if it has been removed, or its author has moved.
+- Anyone who already has an unread reply in that thread at that moment is left out. As on the board, a removed reply isn't unread, and nor is one's own.
+- Nobody is emailed about their own reply, or twice about one reply.
+- It has nobody's name, and none of the note's or the reply's words. Its subject is "Re: " and then the subject of the note's own email. It says "There's a new reply to a note that you sent or replied to.", and then has the same link and closing line.
+- It waits for a relay that's down. Removing the reply, reading it or settling the note doesn't take it back.
 
 ## Other rules that a user would notice
 
@@ -75,9 +87,12 @@
 - A note about picked apartments and its card say, for example, "About 4C, 2B and 2C · Above and below", from the top floor down and then along the hall. Both diagrams mark those apartments, and show none as the sender's.
 - A note to the office has no ticks, totals or list of recipients. Its diagram shows only where it came from.
 - On a phone, a note's replies and reply box come before its diagram.
-- Each recipient, and each superintendent who is told, is emailed where the note came from, its topic and a link, unless they've turned that off or have yet to accept their invitation. Replies aren't emailed. When mail is backed up, senders take turns, and one sender's emails may wait behind their own earlier ones.
+- Each recipient, and each superintendent who is told, is emailed where the note came from, its topic and a link, unless they've turned that off or have yet to accept their invitation. When mail is backed up, senders take turns, and one sender's emails may wait behind their own earlier ones.
+- One switch, "Email me when I get a note or a reply", covers both kinds of email. It's looked at when an email is about to go out, and a disabled account gets neither kind.
+- Emails about replies wait in a line of their own, where the replies' authors take turns, so they don't hold up the news of a note.
+- An unread reply stops further emails about its thread even if it wasn't emailed itself, as when the switch was off. Someone who has the note open is reading its replies, and so is emailed about each.
 - A note can't be edited. Its sender corrects it with a reply, or settles it.
-- A superintendent's reply is marked "Office", unless they sent the note from their apartment or got it there. That goes for their own notes from the office too.
+- A superintendent's reply is marked "Office", unless they sent the note from their apartment or it reached them there. Then it shows their apartment, even on their own note from the office.
 - If two people in one apartment tick differently, it's shaded as affected. A tick stays when its owner moves out.
 - A sent note's diagram has the sender's and the reached apartments as they were then, and the rest of the building as it is now. Someone who no longer has an apartment isn't shown the rest.
 - An apartment with no residents' accounts is shown as vacant. Only such an apartment can be removed.
