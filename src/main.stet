@@ -18,6 +18,7 @@ import ./account_mail
 import ./note_mail
 import ./people
 import ./privacy  // so that it's proved
+import ./reply_mail
 import ./routes
 import ./state { database }
 
@@ -25,9 +26,10 @@ import ./state { database }
 claim never uses private_rows.read_as except [access.thread]
 claim never uses private_rows.Private.read_for_index
 
-// Apart from the mail about accounts, only note_mail.send uses this, and it claims what it sends.
+// Apart from the mail about accounts, only the two `send`s use this, and each claims what it sends.
 claim never uses mail.Transport except [
   note_mail.send,
+  reply_mail.send,
   account_mail.send_code,
   account_mail.send_links,
 ]

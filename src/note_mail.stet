@@ -16,9 +16,9 @@ import ./roles { Role }
 import ./rows { Note, Route }
 import ./state { database, State }
 
-data Delivery { user_id: Text, note_id: Text }
+pub data Delivery { user_id: Text, note_id: Text }
 
-Delivery is Json { is_saved = true }
+pub Delivery is Json { is_saved = true }
 
 data NoteMails {}
 
@@ -120,7 +120,7 @@ fn send(delivery: Delivery) {
   with mail.Transport = mailer.relay { jobs.require_sent(mail.try_send("", message)) }
 }
 
-fn link_to(note_id: Str) -> Href { "{mail_settings.site_url()}/notes/{note_id}" }
+pub fn link_to(note_id: Str) -> Href { "{mail_settings.site_url()}/notes/{note_id}" }
 
 // The route is a copy, so a later move or a new name for the apartment makes no difference.
 fn source(note: Note) -> Text {
@@ -128,7 +128,7 @@ fn source(note: Note) -> Text {
   "A neighbor in {on_one_line(origin.apartment.name)}"
 }
 
-table subject(topic: Topic) -> Str {
+pub table subject(topic: Topic) -> Str {
   :party    => "A note about a party"
   :drilling => "A note about drilling"
   :leak     => "A note about a leak"
@@ -136,11 +136,11 @@ table subject(topic: Topic) -> Str {
   :other    => "A note for you"
 }
 
-const closing = "You can turn these emails off on your account's page.\n"
+pub const closing = "You can turn these emails off on your account's page.\n"
 
 // Returns none if they shouldn't be mailed. A superintendent may have been demoted while the mail
 // waited, and an invitation's address may have been mistyped.
-fn address_of(db: State, user_id: Str, note: Note) -> smtp.Address? {
+pub fn address_of(db: State, user_id: Str, note: Note) -> smtp.Address? {
   member = try database.members().get(user_id)
   if not access.may_read(member.id, member.role, note) { return none }
   if member.disabled or member.invited or db.wants_mail.get(user_id) == false { return none }

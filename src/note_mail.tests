@@ -46,9 +46,9 @@ test "no mail goes to someone who has turned it off, or has yet to accept"
     admin = signed_in("admin")
     admin.send(Server.people.invite("ed", "ed@example.com", apartment_id(admin, "3A")))
     tab = outsider.open_tab("/account")
-    tab.click("Email me when I get a note")
+    tab.click("Email me when I get a note or a reply")
     tab.reload()
-    expect not tab.is_checked("Email me when I get a note")
+    expect not tab.is_checked("Email me when I get a note or a reply")
 
     since = checkpoint()
     _ = ann.send(note_to(["out", "ed"], :floor))

@@ -2,6 +2,7 @@
 import server/backend { Tx, User }
 import server/private_rows { Private }
 import ./access { Thread }
+import ./reply_mail
 import ./roles { Role }
 import ./rows { Note, Reply }
 import ./state { State }
@@ -29,6 +30,7 @@ export mutation add(user: User, edit db: State, edit tx: Tx, id: Text, text: Rep
   }
 
   access.permit(db, user, id, :reply)
+  reply_mail.add_for(db, id, user.id, edit tx)
   reply = Reply { author_id: user.id, sent: tx.now, text: Private(id, text) }
   db.replies.insert((id, db.replies.count_under(id) + 1), reply)
 }

@@ -10,6 +10,7 @@ import ./note_mail
 import ./notes
 import ./people
 import ./replies
+import ./reply_mail
 import ./reset
 import ./residents
 import ./state { database }
@@ -41,6 +42,7 @@ pub fn add(edit router: backend.Router) {
   router.background(() => account_mail.send_codes(database))
   router.background(() => account_mail.send_links(database))
   router.background(() => note_mail.send_all())
+  router.background(() => reply_mail.send_all())
 }
 
 // Says who sent each request.

@@ -45,7 +45,7 @@ pub type State {
   // By user id, as they were typed. Show these to others by `name_of`, and not email addresses.
   pub names: store.Table<Text, UserName> = store.Table(),
 
-  // By user id. Someone who isn't here is mailed about each new note.
+  // By user id. Someone who isn't here is mailed about notes and replies.
   pub wants_mail: store.Table<Text, Bool> = store.Table(),
 
   pub apartments: store.Table<Text, Apartment, store.InMemory, ApartmentIndexes> = store.Table(),

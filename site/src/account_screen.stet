@@ -18,7 +18,7 @@ view AccountScreen() at "/account" in Shell {
       checked={@is_mail_wanted}
       on.change={await Server.note_mail.set_wanted(checked)}
     />
-    "Email me when I get a note"
+    "Email me when I get a note or a reply"
   </label>
   <NameForm name={@me.name}/>
   <PasswordForm/>

@@ -1,0 +1,154 @@
+import calls { Edit }
+import test_tabs
+import server/scenarios { Checkpoint, TestClient, checkpoint, kill, set_peer, start, wait }
+import ../share/topics { Topic }
+import ./account
+import ./answers
+import ./main { play }
+import ./note_mail { mailed }
+import ./notes { aimed_note, note_to, the_leak }
+import ./people { give_role, id_of }
+import ./replies
+import ./residents { Block, Neighbors, four_floors, move, small_building }
+import ./rows { Body, ReplyText, Title, UserName }
+import ./threads
+
+// Who has been mailed about a reply since then, with a name for each mail.
+fn told(since: Checkpoint) -> List<Text> {
+  wait(1m)
+  mails = since.outgoing_calls("MAIL").filter(sent => not sent.contains("has sent you a note"))
+  mails.map(sent => Text(sent.header("to").cut('@').0)).sorted()
+}
+
+// They open the note, reply and leave. Returns who is mailed about that.
+fn reply(author: TestClient, id: Str) -> List<Text> {
+  (since, tab) = (checkpoint(), author.open_tab("/notes/{id}"))
+  tab.type("Your reply", "Can I come in at three?")
+  tab.click("Reply")
+  expect tab.value("Your reply") == ""
+  tab.close()
+  told(since)
+}
+
+// Ann's note to everything below her, in `four_floors`. Its own mails have gone out.
+fn write_below(ann: TestClient, topic: Topic) -> Text {
+  id = ann.send(aimed_note(["bo", "di"], :neighbors(:below), topic: topic))
+  wait(1m)
+  id
+}
+
+test "whatever people type, a reply's mail is the same" (
+  sender_name: UserName,
+  author_name: UserName,
+  title: Title,
+  text: ReplyText,
+) with scenarios {
+  play(() => {
+    Block { ann, bo, .. } = four_floors()
+    sending = note_to(["bo", "di"], :below, title)
+    _ = ann.send(Server.account.rename(Edit.of("ann", sender_name)))
+    _ = bo.send(Server.account.rename(Edit.of("bo", author_name)))
+    id = ann.send(sending)
+    wait(1m)
+    since = checkpoint()
+    bo.send(Server.replies.add(id, text))
+    expect mailed(since) == ["ann"]
+
+    [sent] = since.outgoing_calls("MAIL") else never
+    expect ["from", "to", "subject"].map(name => sent.header(name))
+      == ["Notes Through the Wall <app@example.com>", "ann@example.com", "Re: A note about a leak"]
+    expect sent.body.lines() == [
+      "There's a new reply to a note that you sent or replied to.",
+      "",
+      "https://app.example/notes/{id}",
+      "",
+      "You can turn these emails off on your account's page.",
+    ]
+  })
+}
+
+test "an earlier reply counts, though it's been removed and its author has moved out"
+    with scenarios, test_tabs {
+  play(() => {
+    Block { ann, bo, di, .. } = four_floors()
+    id = write_below(ann, :party)
+    expect reply(bo, id) == ["ann"]
+    bo.send(Server.replies.remove(id, 1))
+    move("bo", none)
+    expect reply(di, id) == ["ann", "bo"]
+  })
+}
+
+test "the switch covers replies, and ticks, settling and reopening mail nobody"
+    with scenarios, test_tabs {
+  play(() => {
+    Block { ann, bo, di, .. } = four_floors()
+    tab = ann.open_tab("/account")
+    tab.click("Email me when I get a note or a reply")
+    id = write_below(ann, :drilling)
+    since = checkpoint()
+    expect reply(bo, id).is_empty()
+
+    tab.click("Email me when I get a note or a reply")
+    tab.visit("/notes/{id}")
+    tab.click("Mark as settled")
+    expect di.send(Server.replies.add(id, "Wait")) fails e and e.kind is :forbidden
+    tab.click("Reopen")
+    tab.close()
+    di.send(Server.answers.tick(id, :affected))
+    expect mailed(since).is_empty()
+    expect reply(di, id) == ["ann", "bo"]
+  })
+}
+
+test "a reply's mail waits for the relay, whatever happens to the reply or the server"
+    with scenarios, test_tabs {
+  play(() => {
+    Block { ann, bo, .. } = four_floors()
+    id = write_below(ann, :leak)
+    set_peer("smtp", :down)
+    since = checkpoint()
+    expect reply(bo, id).is_empty()
+    if each(false, true) { bo.send(Server.replies.remove(id, 1)) }
+    tab = ann.open_tab("/notes/{id}")
+    tab.click("Mark as settled")
+    tab.close()
+    kill()
+    start([])
+
+    set_peer("smtp", :ok)
+    wait(1h)
+    expect mailed(since) == ["ann"]
+  })
+}
+
+test "someone who has replied isn't mailed once they can't read the note"
+    with scenarios, test_tabs {
+  play(() => {
+    Block { sam, ann, bo, di, flo, gus, .. } = four_floors()
+    for name in ["ann", "di", "flo", "gus"] { give_role(name, :superintendent) }
+    id = write_below(ann, :leak)
+    for author in [di, flo, gus] { _ = reply(author, id) }
+    for reader in [ann, di, flo] { reader.open_tab("/notes/{id}").close() }
+
+    // Gus is demoted before the reply, and the rest while its mails wait.
+    give_role("gus", :resident)
+    set_peer("smtp", :down)
+    since = checkpoint()
+    expect reply(bo, id).is_empty()
+    for name in ["ann", "di", "flo"] { give_role(name, :resident) }
+    set_peer("smtp", :ok)
+    wait(1h)
+    expect mailed(since) == ["ann", "di"]
+  })
+}
+
+test "a disabled account isn't mailed about a reply" with scenarios, test_tabs {
+  play(() => {
+    Block { sam, ann, bo, di, .. } = four_floors()
+    id = write_below(ann, :leak)
+    expect reply(bo, id) == ["ann"]
+    sam.send(Server.people.set_disabled(id_of(sam, "ann"), true))
+    expect reply(di, id) == ["bo"]
+  })
+}
