@@ -7,6 +7,7 @@ import server/mail
 import ./mail_settings
 import ./note_mail { Delivery, closing }
 import ./state { database, State }
+import ./unread
 
 // These have a queue of their own, so that no number of replies holds up the news of a leak.
 data ReplyMails {}
@@ -16,7 +17,8 @@ ReplyMails is jobs.Queue {
   Value = Delivery
 }
 
-// The jobs are the author's, since a queue's owners take turns.
+// Call this before the reply is saved, or everyone would have an unread one. The jobs are the
+// author's, since a queue's owners take turns.
 pub fn add_for(db: State, note_id: Str, author_id: Str, edit tx: Tx) {
   for user_id in people_to_tell(db, note_id, author_id) {
     ReplyMails {}.add(edit tx, author_id, Delivery { user_id, note_id })
@@ -27,7 +29,7 @@ pub fn add_for(db: State, note_id: Str, author_id: Str, edit tx: Tx) {
 fn people_to_tell(db: State, note_id: Str, author_id: Str) -> Set<Text> {
   var ids = db.replies.all().under(note_id).values().map(reply => reply.author_id)
   if db.notes.read(note_id, note => copy note.sender_id) is some(sender_id) { ids.push(sender_id) }
-  Set.of(ids.filter(id => id != author_id))
+  unread.caught_up(db, note_id, Set.of(ids.filter(id => id != author_id)))
 }
 
 // Runs until the server stops.

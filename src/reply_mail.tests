@@ -20,6 +20,10 @@ fn told(since: Checkpoint) -> List<Text> {
   mails.map(sent => Text(sent.header("to").cut('@').0)).sorted()
 }
 
+fn subjects(since: Checkpoint) -> List<Text> {
+  since.outgoing_calls("MAIL").map(sent => sent.header("subject"))
+}
+
 // They open the note, reply and leave. Returns who is mailed about that.
 fn reply(author: TestClient, id: Str) -> List<Text> {
   (since, tab) = (checkpoint(), author.open_tab("/notes/{id}"))
@@ -64,6 +68,59 @@ test "whatever people type, a reply's mail is the same" (
       "",
       "You can turn these emails off on your account's page.",
     ]
+  })
+}
+
+test "whoever already has an unread reply is left out, until they open the note"
+    with scenarios, test_tabs {
+  play(() => {
+    Block { sam, ann, bo, di, .. } = four_floors()
+    id = write_below(ann, :leak)
+    expect reply(bo, id) == ["ann"]
+    expect reply(di, id) == ["bo"]
+    ann.open_tab("/notes/{id}").close()
+    expect reply(sam, id) == ["ann", "di"]
+  })
+}
+
+test "a resident and the office are mailed about each other's replies" with scenarios, test_tabs {
+  play(() => {
+    Block { sam, ann, .. } = four_floors()
+    id = ann.send(aimed_note([], :office, topic: :noise))
+    wait(1m)
+    since = checkpoint()
+    expect reply(sam, id) == ["ann"]
+    expect reply(ann, id) == ["admin"]
+    expect reply(sam, id) == ["ann"]
+    expect reply(sam, id).is_empty()
+    expect subjects(since) == List.filled(3, "Re: A note about noise")
+  })
+}
+
+test "replies to a notice are mailed to those who wrote, and not to the whole building"
+    with scenarios, test_tabs {
+  play(() => {
+    Block { sam, ed, flo, gus, .. } = four_floors()
+    everyone = ["al", "ann", "bo", "di", "ed", "flo", "gus", "hal"]
+    id = sam.send(aimed_note(everyone, :building, topic: :other))
+    wait(1m)
+    since = checkpoint()
+    for author in [gus, ed, flo] { _ = reply(author, id) }
+    expect mailed(since) == ["admin", "ed", "gus"]
+    expect subjects(since) == List.filled(3, "Re: A note for you")
+  })
+}
+
+test "a removed reply doesn't hide an unread one before it, and other threads don't count"
+    with scenarios, test_tabs {
+  play(() => {
+    Block { sam, ann, bo, di, .. } = four_floors()
+    (id, other_id) = (write_below(ann, :leak), write_below(ann, :party))
+    expect reply(bo, id) == ["ann"]
+    expect reply(di, id) == ["bo"]
+    di.send(Server.replies.remove(id, 2))
+    expect reply(sam, id) == ["bo", "di"]
+    expect reply(sam, other_id) == ["ann"]
   })
 }
 

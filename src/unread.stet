@@ -22,3 +22,18 @@ export mutation mark_read(user: User, edit db: State, id: Text, shown: Int) {
   mark = db.read_marks.get((thread.id, user.id)) else 0
   db.read_marks.put((thread.id, user.id), max(mark, min(shown, db.replies.count_under(id))))
 }
+
+// Returns those of these people who have no unread reply in the thread. It reads the thread once
+// for them all, since a whole building may have replied to a notice.
+pub fn caught_up(db: State, id: Str, people: Set<Text>) -> Set<Text> {
+  kept = db.replies.all().under(id).to_list().filter(((_, reply)) => reply.text is not none)
+  var found = Set<Text>()
+  for user_id in people {
+    mark = db.read_marks.get((id, user_id)) else 0
+    latest = kept.last_where(((_, reply)) => reply.author_id != user_id)
+    if latest is some(((_, number), _)) and number > mark { continue }
+    found.add(user_id)
+  }
+
+  found
+}
