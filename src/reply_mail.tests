@@ -1,4 +1,5 @@
 import calls { Edit }
+import tasks
 import test_tabs
 import server/scenarios { Checkpoint, TestClient, checkpoint, kill, set_peer, start, wait }
 import ../share/topics { Topic }
@@ -12,6 +13,7 @@ import ./replies
 import ./residents { Block, Neighbors, four_floors, move, small_building }
 import ./rows { Body, ReplyText, Title, UserName }
 import ./threads
+import ./board
 
 // Who has been mailed about a reply since then, with a name for each mail.
 fn told(since: Checkpoint) -> List<Text> {
@@ -207,5 +209,134 @@ test "a disabled account isn't mailed about a reply" with scenarios, test_tabs {
     expect reply(bo, id) == ["ann"]
     sam.send(Server.people.set_disabled(id_of(sam, "ann"), true))
     expect reply(di, id) == ["bo"]
+  })
+}
+
+// ## Against a plain model
+
+type Person = admin | ann | bo | di
+type Step = write(Person) | open(Person) | remove(u8) | flip_switch(Person)
+type Steps = List<Step> where it.size <= 16
+data ModelReply { author: Person, is_removed: Bool = false, seen_by: List<Person> }
+
+// Here people may reply without opening the note, as they do from a tab that's behind.
+test "who is mailed agrees with the ticket's words, and with the board" (steps: Steps)
+    with scenarios {
+  set_time_limit(5m)
+  play(() => {
+    Neighbors { admin, ann, bo, di, .. } = small_building()
+    id = ann.send(the_leak())
+    wait(1m)
+    clients = [admin, ann, bo, di]
+    var model = List<ModelReply>(), is_off = [false; 4]
+    for step in steps + Person.all.map(person => Step.write(person)) {
+      since = checkpoint()
+      var expected = List<Text>()
+      match step {
+        :write(author) => {
+          for person in Person.all {
+            has_unread = model.any(it => not it.is_removed and not it.seen_by.has(person))
+            [card] = clients[Int(person)].send(Server.board.list(:open, "", 1)).notes else never
+            expect has_unread == (card.unread.replies > 0)
+            is_in = person is :ann or model.any(it => it.author == person)
+            if is_in and person != author and not has_unread and not is_off[Int(person)] {
+              expected.push(person.name)
+            }
+          }
+
+          clients[Int(author)].send(Server.replies.add(id, "Noted"))
+          model.push(ModelReply { author, seen_by: [author] })
+        }
+        :open(person) => {
+          clients[Int(person)].send(Server.unread.mark_read(id, model.size))
+          for edit it in model { it.seen_by.push(person) }
+        }
+        :remove(which) => if not model.is_empty() {
+          at = Int(which) % model.size
+          admin.send(Server.replies.remove(id, at + 1))
+          model[at].is_removed = true
+        }
+        :flip_switch(person) => {
+          clients[Int(person)].send(Server.note_mail.set_wanted(is_off[Int(person)]))
+          is_off[Int(person)] = not is_off[Int(person)]
+        }
+      }
+
+      expect mailed(since) == expected
+    }
+  })
+}
+
+// ## Races, failures and backlogs
+
+test "replies that are sent at the same moment mail each person once" with scenarios {
+  play(() => {
+    Neighbors { ann, bo, cy, di, .. } = small_building()
+    id = ann.send(the_leak())
+    wait(1m)
+    authors = [bo, cy, di]
+    simulate(only: [], () => {
+      since = checkpoint()
+      _ = tasks.map_index(3, i => authors[i].post_call(Server.replies.add(id, "Me too")))
+
+      // Whoever came second hadn't read the first.
+      first = copy ann.send(Server.threads.one(id)).replies[0].author
+      expect mailed(since) == ["ann", first]
+    })
+  })
+}
+
+// A relay can't be asked whether it took a mail, so a crash just then sends a second copy. That has
+// the first one's id, by which a mailbox drops it.
+test "a reply has one mail, even if the server crashes or the call is repeated" with scenarios {
+  set_time_limit(5m)
+  play(() => {
+    Neighbors { ann, bo, .. } = small_building()
+    id = ann.send(the_leak())
+    wait(1m)
+    (since, same_call) = (checkpoint(), bo.with_header("idempotency-key", "first-reply"))
+    simulate(() => {
+      _ = same_call.post_call(Server.replies.add(id, "It's wet."))
+      wait(5s)
+    })
+
+    same_call.send(Server.replies.add(id, "It's wet."))
+    wait(15m)
+    expect Set.of(mailed(since)) == Set.of([Text("ann")]) and message_ids(since).size == 1
+
+    ann.send(Server.unread.mark_read(id, 1))
+    bo.send(Server.replies.add(id, "It's wetter."))
+    wait(1m)
+    expect message_ids(since).size == 2
+  })
+}
+
+fn message_ids(since: Checkpoint) -> Set<Text> {
+  Set.of(since.outgoing_calls("MAIL").map(sent => sent.header("message-id")))
+}
+
+test "one neighbor's replies hold up neither their own note's mail nor another's reply"
+    with scenarios {
+  play(() => {
+    Neighbors { ann, bo, di, .. } = small_building()
+    (busy_id, quiet_id, leak) =
+      (ann.send(the_leak()), ann.send(the_leak()), note_to(["di"], :below))
+    wait(1m)
+    set_peer("smtp", :slow(5s))
+    since = checkpoint()
+    for number in 1..=40 {
+      bo.send(Server.replies.add(busy_id, "And another thing"))
+      ann.send(Server.unread.mark_read(busy_id, number))
+    }
+
+    leak_id = bo.send(leak)
+    di.send(Server.replies.add(quiet_id, "It's wet."))
+    wait(10m)
+    mails = since.outgoing_calls("MAIL")
+    expect mails.size == 43
+
+    // Each queue gives the relay eight at a time, and the first eight may have begun.
+    expect mails[..18].count(sent => sent.contains(leak_id)) == 2
+    expect mails[..18].count(sent => sent.contains(quiet_id)) == 1
   })
 }
