@@ -1,6 +1,7 @@
 import calls { Edit }
 import tasks
 import test_tabs
+import server/private_rows { Private }
 import server/scenarios { Checkpoint, TestClient, checkpoint, kill, set_peer, start, wait }
 import ../share/topics { Topic }
 import ./account
@@ -11,7 +12,7 @@ import ./notes { aimed_note, note_to, the_leak }
 import ./people { give_role, id_of }
 import ./replies
 import ./residents { Block, Neighbors, four_floors, move, small_building }
-import ./rows { Body, ReplyText, Title, UserName }
+import ./rows { Reply, ReplyText, Title, UserName }
 import ./threads
 import ./board
 
@@ -210,6 +211,23 @@ test "a disabled account isn't mailed about a reply" with scenarios, test_tabs {
     sam.send(Server.people.set_disabled(id_of(sam, "ann"), true))
     expect reply(di, id) == ["bo"]
   })
+}
+
+// Every other person has an unread reply, beyond a long run of removed ones. Going over the thread
+// for each of them would take over 100 million steps.
+test "a thread in which the largest building has replied" {
+  var db = State {}
+  homes = 160 * 99
+  for number in 1..=homes {
+    text: Private<ReplyText>? = if number == homes - 1 { Private("id", "Noted") } else { none }
+    db.replies.insert(("id", number), Reply { author_id: "{number}", sent: Moment.epoch(), text })
+    db.read_marks.put(("id", "{number}"), if number % 2 == 0 { homes } else { 0 })
+  }
+
+  found = people_to_tell(db, "id", "2")
+  for number in 1..=homes {
+    expect found.has("{number}") == (number != 2 and (number % 2 == 0 or number == homes - 1))
+  }
 }
 
 // ## Against a plain model

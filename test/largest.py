@@ -90,6 +90,14 @@ def check_office_notes():
     assert call("threads/one", id=send("office", []))["recipients"] == []
 
 
+def check_long_thread(notice_id):
+    """Each reply goes over its thread to find whom to email, and other writers wait for that."""
+    for _ in range(1000):
+        call("replies/add", id=notice_id, text="r" * 2000)
+    assert len(call("threads/one", id=notice_id)["replies"]) == 1000
+    assert min(times["replies/add"][-5:]) < best_time("threads/one", id=notice_id)
+
+
 def best_time(export, **arguments):
     for _ in range(5):
         call(export, **arguments)
@@ -127,7 +135,9 @@ with tempfile.TemporaryDirectory() as folder:
         sign_in_when_ready()
         fill_building()
         check_office_notes()
-        check_reads_are_linear(check_notes())
+        notice_id = check_notes()
+        check_reads_are_linear(notice_id)
+        check_long_thread(notice_id)
     finally:
         server.kill()
         server.wait()
