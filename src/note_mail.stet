@@ -157,7 +157,7 @@ spec fn says_only(sent: smtp.Mail, topic: Topic, from: Str, link: Href) -> Bool 
     and sent.attachments.is_empty()
 }
 
-spec fn is_only_to(sent: smtp.Mail, member: Member) -> Bool {
+pub spec fn is_only_to(sent: smtp.Mail, member: Member) -> Bool {
   sent.to is [only]
     and smtp.Address.parse_international(member.name) == only.address
     and sent.cc.is_empty()

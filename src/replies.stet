@@ -29,6 +29,22 @@ export mutation add(user: User, edit db: State, edit tx: Tx, id: Text, text: Rep
       and db.replies.differs_only_at(old db.replies, key)
   }
 
+  // A mail is queued for just those who are due one.
+  claim before reply_mail.enqueue(_, _, to, about) {
+    about == id and reply_mail.is_due(old db, id, user.id, to)
+  }
+
+  claim if succeeds {
+    every to: Text {
+      if reply_mail.is_due(old db, id, user.id, to) { reply_mail.enqueue(_, _, to, _) called }
+    }
+  }
+
+  // Nobody is mailed about their own reply, or twice about this one.
+  claim before reply_mail.enqueue(_, _, to, _) {
+    to != user.id and not reply_mail.enqueue(_, _, to, _) called
+  }
+
   access.permit(db, user, id, :reply)
   reply_mail.add_for(db, id, user.id, edit tx)
   reply = Reply { author_id: user.id, sent: tx.now, text: Private(id, text) }
