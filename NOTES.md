@@ -90,7 +90,8 @@ None.
 - Each recipient, and each superintendent who is told, is emailed where the note came from, its topic and a link, unless they've turned that off or have yet to accept their invitation. When mail is backed up, senders take turns, and one sender's emails may wait behind their own earlier ones.
 - One switch, "Email me when I get a note or a reply", covers both kinds of email. It's looked at when an email is about to go out, and a disabled account gets neither kind.
 - Emails about replies wait in a line of their own, where the replies' authors take turns, so they don't hold up the news of a note.
-- An unread reply stops further emails about its thread even if it wasn't emailed itself, as when the switch was off. Someone who has the note open is reading its replies, and so is emailed about each.
+- If the relay takes a reply's email and its answer is lost, the same email is sent again, with the same Message-ID so that a mailbox can drop the copy.
+- An unread reply stops further emails about its thread even if it wasn't emailed itself, as when the switch was off. Someone who has the note on their screen is reading its replies, and so is emailed about each.
 - A note can't be edited. Its sender corrects it with a reply, or settles it.
 - A superintendent's reply is marked "Office", unless they sent the note from their apartment or it reached them there. Then it shows their apartment, even on their own note from the office.
 - If two people in one apartment tick differently, it's shaded as affected. A tick stays when its owner moves out.

@@ -2,7 +2,7 @@
 
 A message board for one apartment building, which works out each note's audience from the layout.
 
-The superintendent draws the building and moves people in. A resident writing about a party, drilling or a drip picks a reach, and sees the windows of those who will get it light up. Recipients are emailed a link, reply in the note's thread, and tick whether they're affected, which shades their apartment. A resident can also write to the office alone, and the office is emailed about that and about every leak. The office writes to the whole building, or picks up to 20 apartments and a reach from them. NOTES.md has the rules.
+The superintendent draws the building and moves people in. A resident writing about a party, drilling or a drip picks a reach, and sees the windows of those who will get it light up. Recipients are emailed a link, reply in the note's thread, and tick whether they're affected, which shades their apartment. A reply is emailed to the note's sender and to those who replied before, unless they already have one unread there. A resident can also write to the office alone, and the office is emailed about that and about every leak. The office writes to the whole building, or picks up to 20 apartments and a reach from them. NOTES.md has the rules.
 
 ## Starting it
 
@@ -38,13 +38,15 @@ These are proved of today's calls, so a new call needs claims of its own:
 - **The diagram before sending.** The server gives a resident or a superintendent every apartment with just its residents, and gives anyone else none. From those, the page picks exactly the homes within reach, lights the ones that are lived in, marks just the picked ones, and lists exactly their residents. A note is saved only for exactly the people on the list that the page sends. That the form passes each of these steps' answers to the next is only tested.
 - **A sent note's diagram** has every reached apartment and the one that it was sent from, if any, and shades no other. It marks just the picked ones. An apartment is affected if someone who got the note there has ticked so. Otherwise it's not affected if one of them has ticked that, reached if none has ticked, and vacant if nobody got the note there. The homes that the board counts are exactly the affected ones. Putting that count or either diagram on the screen, with its names and its totals, is only tested.
 - **A note's email** has only fixed words, a subject that depends on the topic alone, a link, and where the saved note came from. That's the office for a note from the office, and otherwise the apartment by the name that it had then. The subject's and the closing's words, building the link, and putting the apartment's name on one line are only tested.
-- **Who is emailed.** Each email about a note goes to one person, who may read that note in the role that they have when it's about to go out. The list of people to tell is exactly the recipients, plus the superintendents for a note to the office or a leak from an apartment, and never has the sender. Making that list from every account, queuing one email for each person on it, and leaving out those who have turned emails off or have yet to accept, are only tested.
+- **Who is emailed about a note.** Each email that announces a note goes to one person, who may read that note in the role that they have when it's about to go out. The list of people to tell is exactly the recipients, plus the superintendents for a note to the office or a leak from an apartment, and never has the sender. Making that list from every account, queuing one email for each person on it, and leaving out those who have turned emails off or have yet to accept, are only tested.
+- **A reply's email** has only fixed words, a link, and a subject that's "Re: " and then the note's own. So it has nobody's name, and nothing that was typed. It goes to one person, who may read the note in the role that they have when it's about to go out. The subject's and the closing's words and building the link are only tested.
+- **Who is emailed about a reply.** Adding a reply queues one email each for exactly the note's sender and its earlier repliers, apart from the reply's author and anyone who already has an unread reply there. That's the same "unread" as the board counts. The queue itself is only tested: that it keeps each email and sends it, and leaves out those who have turned emails off or are disabled. So is that nothing but a reply queues one.
 
 The proofs trust Stet's store, and its sign-in to say who is calling and in what role. They say nothing of a call that panics, or of how long one takes.
 
 The compiler checks that only `access.thread` can unlock a note's words, replies and ticks. Other code could still compare a locked value with a guess, which would give a tick away, or read what isn't locked, such as who wrote to whom. Only the tests of what outsiders can tell would notice a new call that did.
 
-It also checks that only the emails about notes and accounts use `mail.Transport`. Code that called the relay directly would get past that.
+It also checks that only the emails about notes, replies and accounts use `mail.Transport`. Code that called the relay directly would get past that.
 
 The rules in src/state.stet are also checked on every change. When a release starts on rows that an earlier one saved, it checks three of them: homes exist, no note has strayed, and what's private is locked to its own note.
 
@@ -58,8 +60,9 @@ The rules in src/state.stet are also checked on every change. When a release sta
 - The board's order, search and unread marks, that emails are delivered, and accounts.
 - That a person's name can't turn the apartment beside it around.
 - That a note which an earlier release saved keeps its route, its audience and its words. Opening that release's data with this one was tried by hand.
+- That a reply's email waits through an outage and a restart, and doesn't hold up a note's. If the relay takes one and its answer is lost, it's sent again with the same Message-ID, which many mailboxes then hide. No sender can rule that second copy out without risking the first.
 - Stale screens, people acting at once, lost replies, crashes and restarts.
-- The largest building allowed, with all 15,840 homes lived in, on the built server. The page has only been tried by hand at that size, where a screen takes 10 to 20 seconds to open, and picking an apartment by name about two. With 1,000 homes a screen takes about one, and a pick about a quarter.
+- The largest building allowed, with all 15,840 homes lived in and a thread of 1,000 replies, on the built server. The page has only been tried by hand at that size, where a screen takes 10 to 20 seconds to open, and picking an apartment by name about two. With 1,000 homes a screen takes about one, and a pick about a quarter.
 
 ## Finding your way
 
