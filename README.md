@@ -30,19 +30,27 @@ These hold for every change that the server can make:
 
 These are proved of today's calls, so a new call needs claims of its own:
 
-- **Reading.** A thread opens for its sender, its recipients and a superintendent, and for nobody else. It shows that note's own words, and each reply in it is one of that note's. Beside a reply is the apartment that its author sent the note from or got it in, as it was then, or "Office" if there's none. That no reply is left out is only tested, and so are the people's names beside the replies and the list of recipients.
+- **Reading.** A thread opens for its sender, its recipients and a superintendent, and for nobody else. It shows that note's own words, and only that note's replies. Beside a reply is the apartment that its author sent the note from or got it in, as it was then, or "Office" if there's none. It's only tested that no reply is left out, and that the note's heading, the people's names and the list of recipients are right.
 - **Refusals.** Anyone else who tries to open a note, reply, remove a reply, tick, settle it or mark it read gets the same refusal as if it didn't exist. src/privacy.stet lists those calls.
-- **The board** starts from every note that a person may read, once each, and never lists another. Narrowing those to a folder, a search and a page is only tested.
-- **Saving.** A note, a reply or a tick is saved as it was given, under the right note, and changes no other. For a note, that includes its reach and its picked apartments, and it has recipients unless it's to the office.
+- **The board** never lists a note that the person may not read. It starts from all those that they may, once each. Narrowing them to a folder, a search and a page is only tested.
+- **Saving.** A note, a reply or a tick is saved as it was given, under the right note, and changes no other. For a note, that includes its reach and its picked apartments. Every note has recipients, unless it's to the office.
 - **Accepting.** A reply, a removal, a tick, a settling or a reopening is refused only if the rules forbid it. That a valid note is accepted is only tested.
-- **The diagram before sending.** The server gives a resident or a superintendent every apartment with just its residents, and gives anyone else none. From those, the page picks exactly the homes within reach, lights the ones that are lived in, marks just the picked ones, and lists exactly their residents. A note is saved only for exactly the people on the list that the page sends. That the form passes each of these steps' answers to the next is only tested.
-- **A sent note's diagram** has every reached apartment and the one that it was sent from, if any, and shades no other. It marks just the picked ones. An apartment is affected if someone who got the note there has ticked so. Otherwise it's not affected if one of them has ticked that, reached if none has ticked, and vacant if nobody got the note there. The homes that the board counts are exactly the affected ones. Putting that count or either diagram on the screen, with its names and its totals, is only tested.
-- **A note's email** has only fixed words, a subject that depends on the topic alone, a link, and where the saved note came from. That's the office for a note from the office, and otherwise the apartment by the name that it had then. The subject's and the closing's words, building the link, and putting the apartment's name on one line are only tested.
-- **Who is emailed about a note.** Each email that announces a note goes to one person, who may read that note in the role that they have when it's about to go out. The list of people to tell is exactly the recipients, plus the superintendents for a note to the office or a leak from an apartment, and never has the sender. Making that list from every account, queuing one email for each person on it, and leaving out those who have turned emails off or have yet to accept, are only tested.
-- **A reply's email** has only fixed words, a link, and a subject that's "Re: " and then the note's own. So it has nobody's name, and nothing that was typed. It goes to one person, who may read the note in the role that they have when it's about to go out. The subject's and the closing's words and building the link are only tested.
-- **Who is emailed about a reply.** Adding a reply queues one email each for exactly the note's sender and its earlier repliers, apart from the reply's author and anyone who already has an unread reply there. That's the same "unread" as the board counts. The queue itself is only tested: that it keeps each email and sends it, and leaves out those who have turned emails off or are disabled. So is that nothing but a reply queues one.
+- **The diagram before sending.** Residents and superintendents are given every apartment, each with just its residents, and anyone else is given none. The page finds exactly the homes within reach and their residents, lights the homes that are lived in, and marks just the picked ones. A note is saved only if its recipients are exactly the people whom the page says that it showed. Nothing checks that the sender has seen the diagram.
+- **A sent note's diagram** has every reached apartment and the one that it was sent from, if any, and shades no other. It marks just the picked ones. An apartment is affected if anyone who got the note there has ticked so, and the board counts exactly those. Otherwise it's not affected if one of them has ticked that, reached if none has ticked, and vacant if nobody got the note there.
 
-The proofs trust Stet's store, and its sign-in to say who is calling and in what role. They say nothing of a call that panics, or of how long one takes.
+Each diagram's steps are proved one at a time. Joining them up, and putting the result on the screen with its names and totals, is only tested.
+
+These are proved of the emails about notes and replies:
+
+- **Who can get one.** Each goes to one person, who may read the note in the role that they have when it's about to go out.
+- **Who is chosen for a note.** That's exactly its recipients, plus the superintendents for a note to the office or a leak from an apartment, and never its sender. Fetching the accounts, to find the superintendents, is only tested.
+- **Who is chosen for a reply.** That's exactly the note's sender and its earlier repliers, once each, apart from the reply's author and anyone who already has an unread reply there. "Unread" means the same as on the board. It's only tested that opening a note marks its replies as read.
+- **What a note's email says.** It has only fixed words, a link, a subject that depends on the topic alone, and where the note came from. That's the office, or the sender's apartment by the name that it had then.
+- **What a reply's email says.** It has only fixed words, a link, and a subject that's "Re: " and then the subject of the note's email.
+
+No proof says that an email is sent, or sent only once. All that lies between choosing someone and emailing them is only tested: queuing the email for the right person, keeping it, and leaving out those who have turned emails off, are disabled or have yet to accept. So is that nothing else, such as a tick, queues one. The subject's words, the closing line, the link and the tidying of an apartment's name are also only tested, so that's where a slip could add someone's name or words.
+
+The proofs trust Stet's store, and its sign-in to say who is calling and in what role. That only a superintendent can appoint another is only tested. The proofs say nothing of a call that panics, or of how long one takes.
 
 The compiler checks that only `access.thread` can unlock a note's words, replies and ticks. Other code could still compare a locked value with a guess, which would give a tick away, or read what isn't locked, such as who wrote to whom. Only the tests of what outsiders can tell would notice a new call that did.
 
@@ -60,7 +68,7 @@ The rules in src/state.stet are also checked on every change. When a release sta
 - The board's order, search and unread marks, that emails are delivered, and accounts.
 - That a person's name can't turn the apartment beside it around.
 - That a note which an earlier release saved keeps its route, its audience and its words. Opening that release's data with this one was tried by hand.
-- That a reply's email waits through an outage and a restart, and doesn't hold up a note's. If the relay takes one and its answer is lost, it's sent again with the same Message-ID, which many mailboxes then hide. No sender can rule that second copy out without risking the first.
+- That a reply's email waits through an outage and a restart, and doesn't hold up a note's. Either kind is given up after failing for three days. If the relay takes an email and its answer is lost, it's sent again. A reply's copy has the same Message-ID, so many mailboxes hide it, but a note's has a new one. No sender can rule that second copy out without risking the first.
 - Stale screens, people acting at once, lost replies, crashes and restarts.
 - The largest building allowed, with all 15,840 homes lived in and a thread of 1,000 replies, on the built server. The page has only been tried by hand at that size, where a screen takes 10 to 20 seconds to open, and picking an apartment by name about two. With 1,000 homes a screen takes about one, and a pick about a quarter.
 
