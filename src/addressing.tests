@@ -161,18 +161,18 @@ test "a note that's sent just as its apartment is removed is saved whole, or not
 
 // ## Through the page
 
-const name_field = "Which apartments is it about?"
+pub const name_field = "Which apartments is it about?"
 
 fn pick_by_name(tab: BrowserTab, name: Str) {
   tab.type(name_field, name)
   tab.press_in(name_field, "enter")
 }
 
-fn click_window(tab: BrowserTab, name: Str) { tab.click(css(".window > b", text: name)) }
+pub fn click_window(tab: BrowserTab, name: Str) { tab.click(css(".window > b", text: name)) }
 
 fn marked(tab: BrowserTab) -> List<Text> { tab.texts(css(".window.picked > b")) }
 
-fn chips(tab: BrowserTab) -> List<Text> {
+pub fn chips(tab: BrowserTab) -> List<Text> {
   tab.texts(css(".chip")).map(chip => Text(chip.replace("×", "").trim()))
 }
 
