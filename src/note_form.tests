@@ -1,8 +1,10 @@
 // A note can't be taken back, so its form has to tell the truth about what it will send.
 import test_tabs { BrowserTab, css }
 import server/scenarios
-import ./main { play }
+import ../share/topics { Topic }
 import ./addressing { chips, click_window }
+import ./diagram { shaded }
+import ./main { play }
 import ./notes { is_hidden_from }
 import ./people { give_role }
 import ./residents { Block, four_floors }
@@ -76,5 +78,130 @@ test "a reach that was clicked for the office isn't shown on a note from home"
     id = tab.address().replace("/notes/", "")
     for reader in [hal, sam] { expect not is_hidden_from(reader, id) }
     for outsider in [al, ann, bo, di, ed, flo, gus] { expect is_hidden_from(outsider, id) }
+  })
+}
+
+// The choices as NOTES.md describes them, for Ed, who is a superintendent and lives in 2B.
+data Choices {
+  is_from_office: Bool = false,
+  topic: Topic = :party,
+  home_reach: Text? = none,
+  office_reach: Text = "The whole building",
+  picked: List<Text> = [],
+}
+
+fn Choices.origin(self) -> Str {
+  if @is_from_office { "From the office" } else { "From home" }
+}
+
+fn Choices.reach(self) -> Text {
+  if @is_from_office { return @office_reach }
+  @home_reach else match @topic {
+    :leak => "Everything below"
+    :other => "The whole floor"
+    :party | :drilling | :noise => "Adjoining homes"
+  }
+}
+
+fn Choices.offered(self) -> List<Text> {
+  reaches: List<Text> = [
+    "Adjoining homes", "The whole floor", "Everything above", "Everything below", "Above and below",
+  ]
+
+  if @is_from_office {
+    ["The whole building", "Just these homes"] + reaches
+  } else {
+    reaches + ["The office only"]
+  }
+}
+
+fn Choices.choose(edit self, reach: Str) {
+  if not @is_from_office {
+    @home_reach = reach
+    return
+  }
+
+  @office_reach = reach
+  if reach == "The whole building" { @picked.clear() }
+}
+
+fn Choices.toggle(edit self, home: Str) {
+  if @office_reach == "The whole building" { @office_reach = "Just these homes" }
+  if @picked.has(home) { @picked.retain(it => it != home) } else { @picked.push(home) }
+}
+
+type Press =
+  | other_origin
+  | topic(Topic)
+  | reach(u8)
+  | next_reach_by_key
+  | window(is_upstairs: Bool)
+  | same_origin
+  | same_reach
+
+type Presses = List<Press> where it.size <= 16
+
+fn press(tab: BrowserTab, edit choices: Choices, pressed: Press) {
+  offered = choices.offered()
+  match pressed {
+    :other_origin | :same_origin => {
+      if pressed is :other_origin { choices.is_from_office = not choices.is_from_office }
+      tab.click(choices.origin())
+    }
+    :topic(topic) => {
+      choices.topic = topic
+      tab.click(topic.label)
+    }
+    :reach(number) => {
+      choices.choose(offered[Int(number) % offered.size])
+      tab.click(choices.reach())
+    }
+    :same_reach => {
+      choices.choose(choices.reach())
+      tab.click(choices.reach())
+    }
+    :next_reach_by_key => {
+      tab.press_in(choices.reach(), "down")
+      at = offered.find(choices.reach()) else never
+      choices.choose(offered[(at + 1) % offered.size])
+    }
+    :window(is_upstairs) => if choices.is_from_office {
+      home = if is_upstairs { "4C" } else { "2C" }
+      choices.toggle(home)
+      click_window(tab, home)
+    }
+  }
+}
+
+test "after any presses, the form shows what was chosen, and sends just that" (presses: Presses)
+    with scenarios, test_tabs {
+  set_time_limit(5m)
+  play(() => {
+    ed = four_floors().ed
+    give_role("ed", :superintendent)
+    tab = ed.open_tab("/write")
+    tab.type("Headline", "Hello")
+    var choices = Choices {}
+    for pressed in presses {
+      press(tab, edit choices, pressed)
+      for label in [choices.origin(), choices.topic.label, choices.reach()] {
+        expect tab.is_checked(label)
+      }
+
+      expect tab.count(css("form :checked")) == 3
+      expect chips(tab) == if choices.is_from_office { choices.picked } else { [] }
+    }
+
+    if choices.is_from_office and choices.reach() != "The whole building" and choices.picked == [] {
+      expect tab.is_disabled("Send the note")
+      press(tab, edit choices, :window(true))
+    }
+
+    lit = shaded(tab, :reached)
+    _ = send(tab)
+    letter = ed.send(Server.threads.one(tab.address().replace("/notes/", ""))).letter
+    expect letter.from == if choices.is_from_office { "ed in the office" } else { "ed in 2B" }
+    expect letter.topic == choices.topic and letter.to.ends_with(choices.reach())
+    expect shaded(tab, :reached) == lit
   })
 }
