@@ -33,6 +33,10 @@ None.
 - Once a note is sent, its words and its audience never change, whoever moves and however the apartments are rearranged. Nor do the names of its picked apartments.
 - There's no limit on how much one person sends, and a note can't be deleted. Disabling the account is the remedy.
 
+### The form for a note
+
+- A note is sent with the origin, topic and reach that the form shows as chosen, after any clicks in any order.
+
 ### Threads
 
 - Only the sender, a superintendent, and the people who lived in the reached apartments when a note was sent can read it, its replies or its ticks. Nobody else can tell that it exists. For a note to the office, that leaves just its sender and the superintendents.
@@ -82,8 +86,9 @@ None.
 - A note can say when something starts. That can't be more than an hour ago.
 - A note that would reach nobody isn't sent, unless it's to the office.
 - A superintendent who has an apartment chooses between writing from home and from the office, and starts from home.
+- From home, the topic suggests a reach until one is chosen. Clicking the suggested reach chooses it, so a later change of topic leaves it.
 - From the office, a note starts out to the whole building. Picking an apartment, on the diagram or by name, changes that to "Just these homes". Choosing the whole building again unpicks them all, but unpicking the last one never chooses the whole building.
-- Picks don't outlast a reload. What had been typed is then quoted in a notice, and not put back in the form.
+- Picks don't outlast a reload, and nor does a click on the suggested reach. What had been typed is then quoted in a notice, and not put back in the form.
 - A note about picked apartments and its card say, for example, "About 4C, 2B and 2C · Above and below", from the top floor down and then along the hall. Both diagrams mark those apartments, and show none as the sender's.
 - A note to the office has no ticks, totals or list of recipients. Its diagram shows only where it came from.
 - On a phone, a note's replies and reply box come before its diagram.

@@ -88,3 +88,17 @@ pub view NoApartment() {
 // An input and its label. If what's typed is refused, Stet puts the reason after the label, inside
 // the div.
 pub view Field(label: Str, ...input) {<div><label>{label} <input .../></label></div>}
+
+// A radio button that always shows `is_chosen`. It needs a name, to be in a group, and a form's
+// named field only takes `checked` for its default. So `form=""` leaves it out of the form.
+// Clicking one that's already chosen is a choice too, though the browser sends no `change`.
+pub view Radio(is_chosen: Bool, on.choose, ...input) {
+  <input
+    type="radio"
+    form=""
+    checked={is_chosen}
+    on.click={if is_chosen { on.choose() }}
+    on.change={on.choose()}
+    ...
+  />
+}

@@ -2,6 +2,7 @@
 import ../../share/aim { Aim }
 import ../../share/reach { Reach }
 import ../../src/building { Home }
+import ./layout { Radio }
 import ./preview { homes_within, recipient_ids }
 import ./symbols { ReachIcon }
 
@@ -14,13 +15,12 @@ pub view ReachPicker(homes: List<Home>, own: Home?, chosen: Aim, on.pick: Aim) {
         label = aim.label()
         count = recipient_ids(homes_within(homes, own, aim)).size
         <label>
-          <input
-            type="radio"
+          <Radio
             name="reach"
             value={label}
             aria-label={label}
-            checked={aim == chosen}
-            on.change={on.pick(aim)}
+            is_chosen={aim == chosen}
+            on.choose={on.pick(aim)}
           />
           <ReachIcon aim={aim}/>
           <span>{label} <small>{hint(aim)}</small></span>

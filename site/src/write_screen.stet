@@ -10,7 +10,7 @@ import ../../src/account { Me }
 import ../../src/building { Home }
 import ../../src/notes
 import ./apartment_picker { ApartmentPicker, limit_reached }
-import ./layout { Field, NoApartment, Shell }
+import ./layout { Field, NoApartment, Radio, Shell }
 import ./preview { Preview, homes_within, recipient_ids }
 import ./reach_picker { ReachPicker }
 import ./symbols { TopicIcon }
@@ -131,13 +131,12 @@ view SenderPicker(home: Str, is_from_office: Bool, on.pick: Bool) {
       for is_office in [false, true] {
         label = if is_office { "From the office" } else { "From home" }
         <label>
-          <input
-            type="radio"
+          <Radio
             name="from"
             value={label}
             aria-label={label}
-            checked={is_office == is_from_office}
-            on.change={on.pick(is_office)}
+            is_chosen={is_office == is_from_office}
+            on.choose={on.pick(is_office)}
           />
           <span>
             {label} <small>
@@ -156,12 +155,11 @@ view TopicPicker(chosen: Topic, on.pick: Topic) {
     <div class="choices topics">
       for topic in Topic.all {
         <label>
-          <input
-            type="radio"
+          <Radio
             name="topic"
             value={topic.name}
-            checked={topic == chosen}
-            on.change={on.pick(topic)}
+            is_chosen={topic == chosen}
+            on.choose={on.pick(topic)}
           />
           <TopicIcon topic={topic}/>
           {topic.label}
