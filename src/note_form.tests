@@ -1,10 +1,11 @@
 // A note can't be taken back, so its form has to tell the truth about what it will send.
 import test_tabs { BrowserTab, css }
-import server/scenarios
+import server/scenarios { checkpoint, stored_rows }
 import ../share/topics { Topic }
 import ./addressing { chips, click_window }
 import ./diagram { shaded }
 import ./main { play }
+import ./note_mail { mailed }
 import ./notes { is_hidden_from }
 import ./people { give_role }
 import ./residents { Block, four_floors }
@@ -203,5 +204,30 @@ test "after any presses, the form shows what was chosen, and sends just that" (p
     expect letter.from == if choices.is_from_office { "ed in the office" } else { "ed in 2B" }
     expect letter.topic == choices.topic and letter.to.ends_with(choices.reach())
     expect shaded(tab, :reached) == lit
+  })
+}
+
+// ## What sends the note
+
+test "Enter in a field or on a choice doesn't send the note" with scenarios, test_tabs {
+  play(() => {
+    (tab, since) = (four_floors().ann.open_tab("/write"), checkpoint())
+    tab.resize(390, 800)
+    if each(false, true) { use_chromium(tab) }
+    tab.click("Noise")
+    tab.type("Headline", "Flo is too loud")
+    for target in ["Headline", "When it starts, if it's planned", "Noise", "Adjoining homes"] {
+      tab.press_in(target, "enter")
+      expect mailed(since).is_empty() and stored_rows("notes").is_empty()
+    }
+
+    tab.type("Details, if any", "Every night.")
+    tab.press("enter")
+    expect tab.value("Details, if any") == "Every night.\n"
+    expect tab.value("Headline") == "Flo is too loud"
+
+    tab.click("The office only")
+    tab.press_in("Send the note", "enter")
+    expect mailed(since) == ["admin"] and stored_rows("notes").size == 1
   })
 }
