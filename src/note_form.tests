@@ -231,3 +231,33 @@ test "Enter in a field or on a choice doesn't send the note" with scenarios, tes
     expect mailed(since) == ["admin"] and stored_rows("notes").size == 1
   })
 }
+
+// Tab finds each control, so this covers one that's added later too.
+test "no key sends the note until its button has the focus" with scenarios, test_tabs {
+  set_time_limit(2m)
+  play(() => {
+    ed = four_floors().ed
+    give_role("ed", :superintendent)
+    tab = ed.open_tab("/write")
+    use_chromium(tab)
+    tab.type("Headline", "Hello")
+    tab.click(each("From home", "From the office"))
+    for _ in 0..30 {
+      if tab.is_focused("Send the note") { break }
+      for key in ["enter", "shift+enter", "ctrl+enter", "alt+enter", "meta+enter"] {
+        tab.press(key)
+        expect stored_rows("notes").is_empty()
+      }
+
+      tab.press("tab")
+    }
+
+    expect tab.is_focused("Send the note")
+    match each("enter", "space", "touch") {
+      "touch" => tab.tap("Send the note")
+      key => tab.press(key)
+    }
+
+    expect stored_rows("notes").size == 1
+  })
+}
