@@ -36,6 +36,7 @@ None.
 ### The form for a note
 
 - A note is sent with the origin, topic and reach that the form shows as chosen, after any clicks in any order.
+- Only "Send the note" sends it, by click, touch, or keyboard while it has the focus. Enter makes a new line in the details, and picks an apartment in that field.
 
 ### Threads
 

@@ -241,6 +241,9 @@ test "no key sends the note until its button has the focus" with scenarios, test
     tab = ed.open_tab("/write")
     use_chromium(tab)
     tab.type("Headline", "Hello")
+
+    // Enter opens this field's calendar, which would otherwise fill in a time that has passed.
+    tab.type("When it starts, if it's planned", "2027-03-02T18:00")
     tab.click(each("From home", "From the office"))
     for _ in 0..30 {
       if tab.is_focused("Send the note") { break }

@@ -13,11 +13,7 @@ pub view ApartmentPicker(homes: List<Home>, picked: List<Option>, on.change: Lis
   var typed = ""
   live is_full = picked.size >= max_picked
 
-  // Enter would otherwise send the note when it has nothing to pick.
-  <div
-    class="apartment-picker"
-    on.keydown.enter={if event.in_text_field { event.prevent_default() }}
-  >
+  <div class="apartment-picker">
     <label for="apartments">"Which apartments is it about?"</label>
     <MultiSelect
       id="apartments"

@@ -75,6 +75,8 @@ view NoteForm(homes: List<Home>, me: Me) {
       router.push("/notes/{id}")
     }
   >
+    // Enter in a field presses the form's first button, so that's one which does nothing.
+    <button hidden on.click={event.prevent_default()}>"Keep writing"</button>
     <div class="stack">
       if me.is_superintendent and @own is some(own) {
         <SenderPicker
