@@ -163,7 +163,7 @@ test "a note that's sent just as its apartment is removed is saved whole, or not
 
 pub const name_field = "Which apartments is it about?"
 
-fn pick_by_name(tab: BrowserTab, name: Str) {
+pub fn pick_by_name(tab: BrowserTab, name: Str) {
   tab.type(name_field, name)
   tab.press_in(name_field, "enter")
 }

@@ -1,8 +1,8 @@
 // A note can't be taken back, so its form has to tell the truth about what it will send.
-import test_tabs { BrowserTab, css }
+import test_tabs { BrowserTab, css, role }
 import server/scenarios { checkpoint, stored_rows }
 import ../share/topics { Topic }
-import ./addressing { chips, click_window }
+import ./addressing { chips, click_window, name_field, pick_by_name }
 import ./diagram { shaded }
 import ./main { play }
 import ./note_mail { mailed }
@@ -262,5 +262,35 @@ test "no key sends the note until its button has the focus" with scenarios, test
     }
 
     expect stored_rows("notes").size == 1
+  })
+}
+
+// ## An apartment that's typed but not picked
+
+const pick_or_clear = "Pick the apartment that you typed, or clear it, to send the note."
+
+fn expect_held_back(tab: BrowserTab, typed: Str) {
+  tab.click("Details, if any")
+  expect tab.is_disabled("Send the note") and tab.has_text(css("aside"), pick_or_clear)
+  expect tab.value(name_field) == typed and stored_rows("notes").is_empty()
+}
+
+test "a note isn't sent while an apartment is typed but not picked" with scenarios, test_tabs {
+  play(() => {
+    tab = four_floors().sam.open_tab("/write")
+    tab.type("Headline", "Your rent is late")
+    tab.type(name_field, "2C")
+    expect_held_back(tab, "2C")
+
+    pick_by_name(tab, "2B, 2C")
+    expect_held_back(tab, "2B, 2C")
+
+    pick_by_name(tab, "2B")
+    tab.type(name_field, "2C")
+    expect_held_back(tab, "2C")
+
+    tab.click(name_field)
+    tab.click(role(:option, "2C"))
+    expect not tab.is_visible(pick_or_clear) and send(tab) == ["bo", "ed"]
   })
 }
