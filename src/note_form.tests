@@ -1,6 +1,7 @@
 // A note can't be taken back, so its form has to tell the truth about what it will send.
+import random
 import test_tabs { BrowserTab, css, role }
-import server/scenarios { checkpoint, stored_rows }
+import server/scenarios { checkpoint, stored_rows, wait }
 import ../share/topics { Topic }
 import ./addressing { chips, click_window, name_field, pick_by_name }
 import ./diagram { shaded }
@@ -9,6 +10,7 @@ import ./note_mail { mailed }
 import ./notes { is_hidden_from }
 import ./people { give_role }
 import ./residents { Block, four_floors }
+import ./roles { Role }
 import ./threads
 
 // A test that measures an element runs in Chromium, whose forms have habits of their own.
@@ -293,4 +295,46 @@ test "a note isn't sent while an apartment is typed but not picked" with scenari
     tab.click(role(:option, "2C"))
     expect not tab.is_visible(pick_or_clear) and send(tab) == ["bo", "ed"]
   })
+}
+
+// This goes by what's in the field itself, and so also fails if the form loses track of that.
+test "whatever is done to the apartments' field, a note is held back just while it has text"
+    with scenarios, test_tabs {
+  set_time_limit(2m)
+  play(() => {
+    ed = four_floors().ed
+    give_role("ed", :superintendent)
+    tab = ed.open_tab("/write")
+    tab.click("From the office")
+    var rng = random.new(each(0..4))
+    for _ in 0..100 {
+      if tab.is_visible(name_field) { fiddle(tab, edit rng) } else { tab.click("From the office") }
+      has_text = tab.is_visible(name_field) and not tab.value(name_field).is_blank()
+      is_for_someone = not shaded(tab, :reached).is_empty()
+      expect tab.is_visible(pick_or_clear) == has_text
+      expect tab.is_disabled("Send the note") == (has_text or not is_for_someone)
+    }
+  })
+}
+
+fn fiddle(tab: BrowserTab, edit rng: random.Rng) {
+  texts: List<Str> = ["", "  ", "\u{3000}", "2", "2C", " 4c ", "2B, 2C", "9Z"]
+  keys: List<Str> = ["enter", "enter", "escape", "backspace", "down", "tab"]
+  match rng.below(14) {
+    0..=2 => tab.type(name_field, rng.choice(texts) else never)
+    3 => tab.paste(name_field, rng.choice(texts) else never)
+    4..=7 => tab.press_in(name_field, rng.choice(keys) else never)
+    8 => click_window(tab, "2C")
+    9 => tab.press_in("The whole building", "space")
+    10 => tab.press_in("From home", "space")
+    11 => tab.reload()
+    12 => {
+      tab.click("Notes")
+      tab.back()
+    }
+    else => for role_now in [Role.resident, Role.superintendent] {
+      give_role("ed", role_now)
+      wait(3s)
+    }
+  }
 }
