@@ -37,6 +37,7 @@ None.
 
 - A note is sent with the origin, topic and reach that the form shows as chosen, after any clicks in any order.
 - Only "Send the note" sends it, by click, touch, or keyboard while it has the focus. Enter makes a new line in the details, and picks an apartment in that field.
+- While the apartments' field is shown and holds anything but spaces, nothing is sent, whatever else is picked. Leaving the field doesn't clear it. The button is disabled, and beside it the page says "Pick the apartment that you typed, or clear it, to send the note."
 
 ### Threads
 
@@ -89,6 +90,7 @@ None.
 - A superintendent who has an apartment chooses between writing from home and from the office, and starts from home.
 - From home, the topic suggests a reach until one is chosen. Clicking the suggested reach chooses it, so a later change of topic leaves it.
 - From the office, a note starts out to the whole building. Picking an apartment, on the diagram or by name, changes that to "Just these homes". Choosing the whole building again unpicks them all, but unpicking the last one never chooses the whole building.
+- Picking an apartment on the diagram empties the apartments' field if that holds its name. Changing to "From home" empties it too.
 - Picks don't outlast a reload, and nor does a click on the suggested reach. What had been typed is then quoted in a notice, and not put back in the form.
 - A note about picked apartments and its card say, for example, "About 4C, 2B and 2C · Above and below", from the top floor down and then along the hall. Both diagrams mark those apartments, and show none as the sender's.
 - A note to the office has no ticks, totals or list of recipients. Its diagram shows only where it came from.

@@ -168,7 +168,7 @@ pub fn pick_by_name(tab: BrowserTab, name: Str) {
   tab.press_in(name_field, "enter")
 }
 
-pub fn click_window(tab: BrowserTab, name: Str) { tab.click(css(".window > b", text: name)) }
+pub fn click_window(tab: BrowserTab, name: Str) { tab.click(css(".window[aria-label^='{name}:']")) }
 
 fn marked(tab: BrowserTab) -> List<Text> { tab.texts(css(".window.picked > b")) }
 
@@ -352,6 +352,8 @@ test "the page lets the office pick 20 apartments but not 21, even in a long hal
     expect not tab.overflows_horizontally(css("html"))
 
     tab.type("Headline", "Water off")
+    expect tab.is_disabled("Send the note")
+    tab.type(name_field, "")
     tab.click("Send the note")
     expect marked(tab).size == 20 and tab.texts(css(".recipients p")) == ["ed in 2B"]
   })

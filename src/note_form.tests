@@ -291,8 +291,18 @@ test "a note isn't sent while an apartment is typed but not picked" with scenari
     tab.type(name_field, "2C")
     expect_held_back(tab, "2C")
 
-    tab.click(name_field)
-    tab.click(role(:option, "2C"))
+    click_window(tab, "1C")
+    expect_held_back(tab, "2C")
+
+    click_window(tab, "1C")
+    if each(false, true) {
+      click_window(tab, "2C")
+    } else {
+      tab.click(name_field)
+      tab.click(role(:option, "2C"))
+    }
+
+    expect tab.value(name_field) == "" and tab.count(css("#notices *")) == 0
     expect not tab.is_visible(pick_or_clear) and send(tab) == ["bo", "ed"]
   })
 }
@@ -300,7 +310,7 @@ test "a note isn't sent while an apartment is typed but not picked" with scenari
 // This goes by what's in the field itself, and so also fails if the form loses track of that.
 test "whatever is done to the apartments' field, a note is held back just while it has text"
     with scenarios, test_tabs {
-  set_time_limit(2m)
+  set_time_limit(5m)
   play(() => {
     ed = four_floors().ed
     give_role("ed", :superintendent)

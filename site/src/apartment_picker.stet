@@ -9,8 +9,13 @@ const max_options = 100
 
 pub const limit_reached = "One note can be about {max_picked} apartments at most."
 
-pub view ApartmentPicker(homes: List<Home>, picked: List<Option>, on.change: List<Text>) {
-  var typed = ""
+// `typed` follows the text in the field.
+pub view ApartmentPicker(
+  homes: List<Home>,
+  picked: List<Option>,
+  edit typed: Text,
+  on.change: List<Text>,
+) {
   live is_full = picked.size >= max_picked
 
   <div class="apartment-picker">

@@ -2,6 +2,7 @@
 import calls
 import icons { Icon }
 import router
+import text_search
 import widgets/combobox { Option }
 import widgets/toasts
 import ../../share/aim { Aim, max_picked }
@@ -44,10 +45,22 @@ view NoteForm(homes: List<Home>, me: Me) {
     @aim.picked_ids().map(id => Option { value: id, label: @names.get(id) else @old_names[id] })
   live removed = @picked.filter(option => not @names.has(option.value))
 
+  // The apartments' field keeps its own text, and loses it when it's hidden or gets a new key.
+  var typed_name = ""
+  var field_key = 0
+  live has_unpicked = not @typed_name.is_blank()
+
+  task forget_typed_name {
+    run while not @is_from_office
+
+    @typed_name = ""
+  }
+
   live reached = homes_within(homes, @own, @aim)
   live recipients = recipient_ids(@reached)
   live decision = calls.deciding_on(@recipients)
-  live can_send = @removed.is_empty() and (@aim is :office or not @recipients.is_empty())
+  live can_send =
+    @removed.is_empty() and not @has_unpicked and (@aim is :office or not @recipients.is_empty())
 
   fn pick(ids: [Text]) {
     if ids.size > max_picked {
@@ -65,6 +78,13 @@ view NoteForm(homes: List<Home>, me: Me) {
   fn toggle(id: Text) {
     ids = @aim.picked_ids()
     pick(if ids.has(id) { ids.filter(other => other != id) } else { ids + [id] })
+
+    // Picking the typed apartment on the diagram empties the field, as picking it there does.
+    option = @picked.first_where(it => it.value == id) else return
+    if text_search.equals_no_case(option.label, @typed_name.trim()) {
+      @typed_name = ""
+      @field_key += 1
+    }
   }
 
   <form
@@ -96,7 +116,13 @@ view NoteForm(homes: List<Home>, me: Me) {
       <div><label>"Details, if any" <textarea name="body" rows="3"></textarea></label></div>
       <Field label="When it starts, if it's planned" name="starts" type="datetime-local"/>
       if @is_from_office {
-        <ApartmentPicker homes={homes} picked={@picked} on.change={pick(value)}/>
+        <ApartmentPicker
+          key={@field_key}
+          homes={homes}
+          picked={@picked}
+          typed={edit @typed_name}
+          on.change={pick(value)}
+        />
       }
       <ReachPicker
         homes={homes}
@@ -116,6 +142,11 @@ view NoteForm(homes: List<Home>, me: Me) {
       for option in @removed key option.value {
         <p class="alert warning" role="alert">
           "{option.label} has been removed. Unpick it to send the note."
+        </p>
+      }
+      if @has_unpicked {
+        <p class="alert warning" role="status">
+          "Pick the apartment that you typed, or clear it, to send the note."
         </p>
       }
       <button class="primary" disabled={not @can_send}>
