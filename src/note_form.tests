@@ -1,7 +1,7 @@
 // A note can't be taken back, so its form has to tell the truth about what it will send.
 import random
 import test_tabs { BrowserTab, css, role }
-import server/scenarios { checkpoint, stored_rows, wait }
+import server/scenarios { becomes_true, checkpoint, stored_rows, wait }
 import ../share/topics { Topic }
 import ./addressing { chips, click_window, name_field, pick_by_name }
 import ./diagram { shaded }
@@ -347,4 +347,33 @@ fn fiddle(tab: BrowserTab, edit rng: random.Rng) {
       wait(3s)
     }
   }
+}
+
+// ## What it says about housemates
+
+const shut_out = "The people you live with won't."
+const let_in = "Someone you live with is a superintendent, and will be able to read it."
+
+fn said_of_housemates(tab: BrowserTab) -> List<Text> {
+  sentences: List<Text> = [shut_out, let_in]
+  sentences.filter(sentence => tab.has_text(css("aside"), sentence))
+}
+
+test "an open form says when a housemate has become a superintendent" with scenarios, test_tabs {
+  play(() => {
+    Block { ann, al, bo, .. } = four_floors()
+    tab = ann.open_tab("/write")
+    tab.click("The office only")
+    expect said_of_housemates(tab) == [shut_out]
+
+    give_role("al", :superintendent)
+    expect becomes_true(3s, () => said_of_housemates(tab) == [let_in])
+    tab.click("Adjoining homes")
+    expect said_of_housemates(tab) == [let_in]
+    expect said_of_housemates(al.open_tab("/write")) == [shut_out]
+
+    give_role("al", :resident)
+    expect becomes_true(3s, () => said_of_housemates(tab) == [shut_out])
+    expect said_of_housemates(bo.open_tab("/write")).is_empty()
+  })
 }
