@@ -1,15 +1,15 @@
 // A note can't be taken back, so its form has to tell the truth about what it will send.
 import random
 import test_tabs { BrowserTab, css, role }
-import server/scenarios { becomes_true, checkpoint, stored_rows, wait }
+import server/scenarios { TestClient, becomes_true, checkpoint, stored_rows, wait }
 import ../share/topics { Topic }
 import ./addressing { chips, click_window, name_field, pick_by_name }
 import ./diagram { shaded }
 import ./main { play }
 import ./note_mail { mailed }
-import ./notes { is_hidden_from }
+import ./notes { aimed_note, is_hidden_from }
 import ./people { give_role }
-import ./residents { Block, four_floors }
+import ./residents { Block, four_floors, move }
 import ./roles { Role }
 import ./threads
 
@@ -375,5 +375,41 @@ test "an open form says when a housemate has become a superintendent" with scena
     give_role("al", :resident)
     expect becomes_true(3s, () => said_of_housemates(tab) == [shut_out])
     expect said_of_housemates(bo.open_tab("/write")).is_empty()
+  })
+}
+
+// Each bit of `world` is a fact about Ann, Al or Gus, so this tries every way that they can be.
+test "what the form says of housemates agrees with who can open the note"
+    with scenarios, test_tabs {
+  set_time_limit(2m)
+  play(() => {
+    Block { ann, al, gus, .. } = four_floors()
+    tab = ann.open_tab("/write")
+    tab.click("The office only")
+    for world in 0..32 {
+      for bit, name in ["ann", "al", "gus"] {
+        give_role(name, if (world >> bit) % 2 == 1 { :superintendent } else { :resident })
+      }
+
+      var housemates = List<TestClient>()
+      for (bit, name, client) in [(3, "al", al), (4, "gus", gus)] {
+        is_at_home = (world >> bit) % 2 == 1
+        move(name, if is_at_home { "4C" } else { "3A" })
+        if is_at_home { housemates.push(client) }
+      }
+
+      id = ann.send(aimed_note([], :office))
+      readers = housemates.count(client => not is_hidden_from(client, id))
+      wait(3s)
+      expect said_of_housemates(tab) == match (housemates.size, readers) {
+        (0, _) => []
+        (_, 0) => [shut_out]
+        else => [let_in]
+      }
+    }
+
+    // A note from the office has no home to speak of.
+    tab.click("From the office")
+    expect said_of_housemates(tab).is_empty()
   })
 }
