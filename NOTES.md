@@ -38,12 +38,13 @@ None.
 - A note is sent with the origin, topic and reach that the form shows as chosen, after any clicks in any order.
 - Only "Send the note" sends it, by click, touch, or keyboard while it has the focus. Enter makes a new line in the details, and picks an apartment in that field.
 - While the apartments' field is shown and holds anything but spaces, nothing is sent, whatever else is picked. Leaving the field doesn't clear it. The button is disabled, and beside it the page says "Pick the apartment that you typed, or clear it, to send the note."
+- The form never says that someone won't be able to read a note if their present role lets them. On a note from a shared home it says "The people you live with won't.", or, if one of the others is a superintendent, "Someone you live with is a superintendent, and will be able to read it." An open form follows a change of role within about two seconds.
 
 ### Threads
 
 - Only the sender, a superintendent, and the people who lived in the reached apartments when a note was sent can read it, its replies or its ticks. Nobody else can tell that it exists. For a note to the office, that leaves just its sender and the superintendents.
 - A note has one thread, which its recipients share. A reply can't be taken back from those who've read it, so wherever the reply box is shown, this is right beside it: "The sender, the superintendent and everyone who got this note can read your reply, even if they move out." On a note to the office, it's "Only the sender and the superintendent can read your reply."
-- The sender's housemates can't read a note from their apartment, unless they're superintendents. The page warns of that before it's sent.
+- The sender's housemates can't read a note from their apartment, unless they're superintendents.
 - Someone who moves out keeps their threads, later replies included, and can reply but not tick.
 - A new superintendent reads the earlier notes too.
 - Only those who can read a note reply to it, and only in their own name.

@@ -2,6 +2,7 @@
 // test the user themselves. The exports that are only for a superintendent take `Staff` instead.
 import calls
 import server/backend { Tx, User }
+import server/members { Members }
 import server/private_rows { Private, Reader }
 import ../share/aim { Aim, max_picked }
 import ./roles { Role }
@@ -128,6 +129,30 @@ pub fn may_read(user_id: Str, role: Int, note: Note) -> Bool {
   note.sender_id == user_id
     or note.audience.recipients.has(user_id)
     or roles.is_superintendent(role)
+}
+
+// Whether the people that someone lives with can read a note from their home.
+pub type Housemates = nobody | shut_out | some_may_read
+
+// No reach covers the home that it starts from, so only a role can let a housemate in.
+pub fn housemates(db: State, accounts: Members, user: User) -> Housemates {
+  claim (result is :nobody) == every id: Text { not lives_with(db, user, id) }
+  claim (result is :some_may_read) == any id: Text {
+    lives_with(db, user, id)
+      and accounts.get(id) is some(member)
+      and member.role >= Role.superintendent.rank()
+  }
+
+  home_id = db.homes.get(user.id) else return :nobody
+  ids = db.homes.all_with_key(it => it.apartment, home_id).keys().filter(id => id != user.id)
+  if ids.is_empty() { return :nobody }
+  in_office =
+    ids.any(id => accounts.get(id) is some(member) and roles.is_superintendent(member.role))
+  if in_office { :some_may_read } else { :shut_out }
+}
+
+spec fn lives_with(db: State, user: User, id: Str) -> Bool {
+  id != user.id and db.homes.row(user.id) is some(home_id) and db.homes.row(id) == home_id
 }
 
 pub fn Thread.open<T: Copy + Owned>(self, stored: Private<T>) -> T {

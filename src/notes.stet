@@ -1,6 +1,6 @@
 // Sending a note.
 import calls { Seen }
-import server/backend { Tx }
+import server/backend { Tx, User }
 import server/private_rows { Private }
 import ../share/aim { Aim }
 import ../share/topics { Topic }
@@ -8,9 +8,10 @@ import ./access
 import ./addressing
 import ./note_mail
 import ./rows { Note, Route }
-import ./state { State }
+import ./state { database, State }
 
 pub type Message = rows.Message
+pub type Housemates = access.Housemates
 
 // People often write just after they've begun.
 const grace = 1h
@@ -86,4 +87,9 @@ spec fn is_as_aimed(route: Route, aim: Aim) -> Bool {
       and reach == wanted
       and every id: Text { picked.has(id) == ids.has(id) }
   }
+}
+
+// The form tells its sender this. Roles aren't part of State, so the query can't take `db`.
+export query housemates(user: User) -> Housemates {
+  access.housemates(database.state(), database.members(), user)
 }

@@ -4,6 +4,7 @@ import ../../share/aim { Aim }
 import ../../share/topics { Topic }
 import ../../share/windows { Shade }
 import ../../src/building { Home }
+import ../../src/notes { Housemates }
 import ./diagram { Diagram }
 import ./name_list { NameList }
 
@@ -90,6 +91,7 @@ spec fn is_drawn_right(window: windows.Window, home: Home, origin: Home?, reache
 pub view Preview(
   homes: List<Home>,
   origin: Home?,
+  housemates: Housemates,
   reached: List<Home>,
   aim: Aim,
   topic: Topic,
@@ -124,7 +126,13 @@ pub view Preview(
       } else {
         "Only they, you and the superintendent will be able to read it."
       }
-      if origin is some(own) and own.residents.size > 1 { " The people you live with won't." }
+      if origin is not none {
+        match housemates {
+          :nobody => {}
+          :shut_out => " The people you live with won't."
+          :some_may_read => " Someone you live with is a superintendent, and will be able to read it."
+        }
+      }
     </small>
   </aside>
 }

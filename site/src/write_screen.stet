@@ -9,7 +9,7 @@ import ../../share/aim { Aim, max_picked }
 import ../../share/topics { Topic }
 import ../../src/account { Me }
 import ../../src/building { Home }
-import ../../src/notes
+import ../../src/notes { Housemates }
 import ./apartment_picker { ApartmentPicker, limit_reached }
 import ./layout { Field, NoApartment, Radio, Shell }
 import ./preview { Preview, homes_within, recipient_ids }
@@ -19,13 +19,18 @@ import ./symbols { TopicIcon }
 view WriteScreen() at "/write" in Shell {
   live me = await Server.account.me()
   live homes = await Server.building.homes()
+  live housemates = await Server.notes.housemates()
 
   <title>"Write a note"</title>
   <h1>"Write a note"</h1>
-  if @me.may_write { <NoteForm homes={@homes} me={@me}/> } else { <NoApartment/> }
+  if @me.may_write {
+    <NoteForm homes={@homes} me={@me} housemates={@housemates}/>
+  } else {
+    <NoApartment/>
+  }
 }
 
-view NoteForm(homes: List<Home>, me: Me) {
+view NoteForm(homes: List<Home>, me: Me, housemates: Housemates) {
   live own = homes.first_where(home => home.id == me.home_id)
   var topic: Topic = if me.home_id is none { :other } else { :party }
   var prefers_office = me.home_id is none
@@ -134,6 +139,7 @@ view NoteForm(homes: List<Home>, me: Me) {
     <Preview
       homes={homes}
       origin={if @is_from_office { none } else { @own }}
+      housemates={housemates}
       reached={@reached}
       aim={@aim}
       topic={@topic}
