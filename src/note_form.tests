@@ -413,3 +413,65 @@ test "what the form says of housemates agrees with who can open the note"
     expect said_of_housemates(tab).is_empty()
   })
 }
+
+// ## When the people change
+
+const people_changed =
+  "The people who would get this have changed. Check the diagram, and send it again."
+
+// When the building changes. The page may have heard of it by the click, or only the server may.
+type Timing = after_the_click | just_unheard | earlier(Duration)
+
+fn expect_refusal(tab: BrowserTab, timing: Timing, change: fn()) {
+  tab.type("Headline", "A hum")
+  tab.type("Details, if any", "All night.")
+  match timing {
+    :after_the_click => {
+      tab.set_network(:late_request(1s))
+      tab.click("Send the note")
+      change()
+      wait(2s)
+    }
+    :just_unheard => {
+      tab.set_network(:offline)
+      change()
+      tab.set_network(:ok)
+      tab.click("Send the note")
+    }
+    :earlier(delay) => {
+      change()
+      wait(delay)
+      tab.click("Send the note")
+    }
+  }
+
+  expect tab.texts(css(".form-error, .field-error, #notices")).join("") == people_changed
+  expect tab.value("Headline") == "A hum" and tab.value("Details, if any") == "All night."
+  expect stored_rows("notes").is_empty()
+}
+
+test "however long ago someone moved in, the refusal says that the people have changed"
+    with scenarios, test_tabs {
+  play(() => {
+    tab = four_floors().ann.open_tab("/write")
+    timing: Timing = each(:after_the_click, :just_unheard, :earlier(0s), :earlier(3s), :earlier(2m))
+    expect_refusal(tab, timing, () => move("gus", "3C"))
+    expect send(tab) == ["flo", "gus"]
+  })
+}
+
+test "a superintendent who is moved out while writing to the office is told the same"
+    with scenarios, test_tabs {
+  play(() => {
+    hal = four_floors().hal
+    give_role("hal", :superintendent)
+    tab = hal.open_tab("/write")
+    tab.click("The office only")
+    expect_refusal(
+      tab,
+      each(Timing.earlier(5s), :after_the_click, :just_unheard),
+      () => move("hal", none),
+    )
+    expect tab.is_checked("The whole building") and shaded(tab, :reached).size == 6
+  })
+}
