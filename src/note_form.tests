@@ -1,14 +1,16 @@
 // A note can't be taken back, so its form has to tell the truth about what it will send.
+import calls { Edit, Seen }
 import random
 import test_tabs { BrowserTab, css, role }
 import server/scenarios { TestClient, becomes_true, checkpoint, stored_rows, wait }
 import ../share/topics { Topic }
 import ./addressing { chips, click_window, name_field, pick_by_name }
+import ./building { apartment_id, details }
 import ./diagram { shaded }
 import ./main { play }
 import ./note_mail { mailed }
 import ./notes { aimed_note, is_hidden_from }
-import ./people { give_role }
+import ./people { give_role, id_of }
 import ./residents { Block, four_floors, move }
 import ./roles { Role }
 import ./threads
@@ -473,5 +475,71 @@ test "a superintendent who is moved out while writing to the office is told the 
       () => move("hal", none),
     )
     expect tab.is_checked("The whole building") and shaded(tab, :reached).size == 6
+  })
+}
+
+type Change =
+  | moved_in
+  | moved_out
+  | swapped
+  | disabled
+  | rearranged
+  | sender_moved
+  | sender_moved_out
+  | sender_demoted
+
+test "whatever changes the people, and whenever, the sender is told once and sent to the diagram"
+    with scenarios, test_tabs {
+  set_time_limit(2m)
+  play(() => {
+    Block { sam, ann, .. } = four_floors()
+    give_role("ann", :superintendent)
+    (tab, change) = (ann.open_tab("/write"), each(Change.all))
+    tab.click(if change is :sender_demoted { "From the office" } else { "Everything below" })
+    timing = each(Timing.after_the_click, :just_unheard, :earlier(3s), :earlier(2h))
+    expect_refusal(tab, timing, () => match change {
+      :moved_in => move("gus", "3C")
+      :moved_out => move("bo", none)
+      :swapped => for (name, home) in [("bo", "3A"), ("gus", "2C")] { move(name, home) }
+      :disabled => sam.send(Server.people.set_disabled(id_of(sam, "bo"), true))
+      :rearranged => {
+        edited = Edit.of(details("2C", 2, 3), details("2C", 3, 2))
+        _ = sam.send(Server.building.change(apartment_id(sam, "2C"), edited))
+      }
+      :sender_moved => move("ann", "4B")
+      :sender_moved_out => move("ann", none)
+      :sender_demoted => give_role("ann", :resident)
+    })
+
+    lit = shaded(tab, :reached)
+    _ = send(tab)
+    expect shaded(tab, :reached) == lit
+  })
+}
+
+// The first refusal brings the new diagram with it, so it's the only chance to tell the sender.
+test "a change of people is told before a start time that has passed" with scenarios, test_tabs {
+  play(() => {
+    tab = four_floors().ann.open_tab("/write")
+    tab.type("When it starts, if it's planned", "2027-03-01T07:00")
+    expect_refusal(tab, :after_the_click, () => move("gus", "3C"))
+    tab.click("Send the note")
+    expect tab.texts(css(".form-error, .field-error")) == ["That time has already passed."]
+  })
+}
+
+test "a removed apartment keeps its own message, though the people change with it"
+    with scenarios, test_tabs {
+  play(() => {
+    sam = four_floors().sam
+    tab = sam.open_tab("/write")
+    tab.type("Headline", "Water off")
+    for name in ["3C", "1A"] { pick_by_name(tab, name) }
+    tab.click("Adjoining homes")
+    tab.set_network(:late_request(1s))
+    tab.click("Send the note")
+    sam.send(Server.building.remove(apartment_id(sam, "3C"), Seen.of(details("3C", 3, 3))))
+    wait(2s)
+    expect tab.texts(css(".form-error")) == ["An apartment that you picked has been removed."]
   })
 }
