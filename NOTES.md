@@ -29,7 +29,7 @@ None.
 - A note about picked apartments reaches each of them, lived in or vacant, and whatever its reach covers from any of them. "Just these homes" covers nothing more. A home that's covered twice counts once.
 - Anyone with an apartment can write to "The office only". That reaches no apartment, and is the only note that may have no recipients.
 - A note goes to everyone who lives in the reached apartments at that moment, and to nobody else.
-- A note goes to the people whom the diagram showed. If they've changed meanwhile, it isn't sent until the sender has seen that. Nor is it sent if a picked apartment has been removed. The refusal says which of these happened.
+- A note goes to the people whom the diagram showed. If they've changed meanwhile, it isn't sent until the sender has seen that. However long ago they changed, the refusal is "The people who would get this have changed. Check the diagram, and send it again.", and what was typed stays. Nor is it sent if a picked apartment has been removed, which has its own message.
 - Once a note is sent, its words and its audience never change, whoever moves and however the apartments are rearranged. Nor do the names of its picked apartments.
 - There's no limit on how much one person sends, and a note can't be deleted. Disabling the account is the remedy.
 
@@ -89,6 +89,7 @@ None.
 - A note can say when something starts. That can't be more than an hour ago.
 - A note that would reach nobody isn't sent, unless it's to the office.
 - A superintendent who has an apartment chooses between writing from home and from the office, and starts from home.
+- If that superintendent is moved out or demoted while writing, the form goes over to the origin that's left, and refuses the next press if that changes the people. If it happens just as they press, that press is refused too.
 - From home, the topic suggests a reach until one is chosen. Clicking the suggested reach chooses it, so a later change of topic leaves it.
 - From the office, a note starts out to the whole building. Picking an apartment, on the diagram or by name, changes that to "Just these homes". Choosing the whole building again unpicks them all, but unpicking the last one never chooses the whole building.
 - Picking an apartment on the diagram empties the apartments' field if that holds its name. Changing to "From home" empties it too.

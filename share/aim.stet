@@ -3,6 +3,10 @@ import ./reach { Reach }
 
 pub const max_picked = 20
 
+// The page or the server may be the first to find this out.
+pub const people_changed =
+  "The people who would get this have changed. Check the diagram, and send it again."
+
 pub type Aim =
   // These are from the sender's apartment.
   | neighbors(Reach)

@@ -302,7 +302,8 @@ test "if someone moves into a picked apartment meanwhile, its sender is told fir
     move("gus", "3C")
     expect becomes_true(15s, () => shaded(tab, :reached) == ["3C", "2C"])
     tab.click("Send the note")
-    expect tab.address() == "/write" and tab.has_text(css("body"), "changed")
+    expect tab.address() == "/write"
+      and tab.has_text(css(".form-error"), "The people who would get this have changed.")
     tab.click("Send the note")
     expect tab.texts(css(".recipients p")) == ["gus in 3C", "bo in 2C"]
   })

@@ -15,6 +15,8 @@ import ./residents { Block, four_floors, move }
 import ./roles { Role }
 import ./threads
 
+const start_field = "When it starts, if it's planned"
+
 // A test that measures an element runs in Chromium, whose forms have habits of their own.
 fn use_chromium(tab: BrowserTab) { _ = tab.bounding_box(css("form")) }
 
@@ -220,7 +222,7 @@ test "Enter in a field or on a choice doesn't send the note" with scenarios, tes
     if each(false, true) { use_chromium(tab) }
     tab.click("Noise")
     tab.type("Headline", "Flo is too loud")
-    for target in ["Headline", "When it starts, if it's planned", "Noise", "Adjoining homes"] {
+    for target in ["Headline", start_field, "Noise", "Adjoining homes"] {
       tab.press_in(target, "enter")
       expect mailed(since).is_empty() and stored_rows("notes").is_empty()
     }
@@ -247,7 +249,7 @@ test "no key sends the note until its button has the focus" with scenarios, test
     tab.type("Headline", "Hello")
 
     // Enter opens this field's calendar, which would otherwise fill in a time that has passed.
-    tab.type("When it starts, if it's planned", "2027-03-02T18:00")
+    tab.type(start_field, "2027-03-02T18:00")
     tab.click(each("From home", "From the office"))
     for _ in 0..30 {
       if tab.is_focused("Send the note") { break }
@@ -421,6 +423,10 @@ test "what the form says of housemates agrees with who can open the note"
 const people_changed =
   "The people who would get this have changed. Check the diagram, and send it again."
 
+fn told(tab: BrowserTab) -> Text {
+  tab.texts(css(".form-error, .field-error, #notices")).join("")
+}
+
 // When the building changes. The page may have heard of it by the click, or only the server may.
 type Timing = after_the_click | just_unheard | earlier(Duration)
 
@@ -447,7 +453,7 @@ fn expect_refusal(tab: BrowserTab, timing: Timing, change: fn()) {
     }
   }
 
-  expect tab.texts(css(".form-error, .field-error, #notices")).join("") == people_changed
+  expect told(tab) == people_changed
   expect tab.value("Headline") == "A hum" and tab.value("Details, if any") == "All night."
   expect stored_rows("notes").is_empty()
 }
@@ -488,7 +494,7 @@ type Change =
   | sender_moved_out
   | sender_demoted
 
-test "whatever changes the people, and whenever, the sender is told once and sent to the diagram"
+test "whatever changes the people, and whenever, the sender is sent to the diagram"
     with scenarios, test_tabs {
   set_time_limit(2m)
   play(() => {
@@ -511,20 +517,32 @@ test "whatever changes the people, and whenever, the sender is told once and sen
       :sender_demoted => give_role("ann", :resident)
     })
 
+    // The server refused the origin, and never compared the people, so the page stops once more.
+    if timing is :after_the_click and change is :sender_moved_out | :sender_demoted {
+      tab.click("Send the note")
+      expect told(tab) == people_changed and stored_rows("notes").is_empty()
+    }
+
     lit = shaded(tab, :reached)
     _ = send(tab)
     expect shaded(tab, :reached) == lit
   })
 }
 
-// The first refusal brings the new diagram with it, so it's the only chance to tell the sender.
-test "a change of people is told before a start time that has passed" with scenarios, test_tabs {
+test "a change of people that comes with another refusal is still told" with scenarios, test_tabs {
   play(() => {
     tab = four_floors().ann.open_tab("/write")
-    tab.type("When it starts, if it's planned", "2027-03-01T07:00")
-    expect_refusal(tab, :after_the_click, () => move("gus", "3C"))
+    tab.type("Headline", "A hum")
+    tab.type(start_field, "2027-03-01T07:00")
+    tab.set_network(:late_request(1s))
     tab.click("Send the note")
-    expect tab.texts(css(".form-error, .field-error")) == ["That time has already passed."]
+    move("gus", "3C")
+    wait(2s)
+    expect told(tab) == "That time has already passed."
+
+    tab.type(start_field, "2027-03-02T07:00")
+    tab.click("Send the note")
+    expect told(tab) == people_changed and send(tab) == ["flo", "gus"]
   })
 }
 
@@ -540,6 +558,6 @@ test "a removed apartment keeps its own message, though the people change with i
     tab.click("Send the note")
     sam.send(Server.building.remove(apartment_id(sam, "3C"), Seen.of(details("3C", 3, 3))))
     wait(2s)
-    expect tab.texts(css(".form-error")) == ["An apartment that you picked has been removed."]
+    expect told(tab) == "An apartment that you picked has been removed."
   })
 }

@@ -2,7 +2,7 @@
 import calls { Seen }
 import server/backend { Tx, User }
 import server/private_rows { Private }
-import ../share/aim { Aim }
+import ../share/aim { Aim, people_changed }
 import ../share/topics { Topic }
 import ./access
 import ./addressing
@@ -54,10 +54,7 @@ export mutation send(
 
   route = access.route(db, tx, aim)
   audience = addressing.audience(db, route)
-  previewed.check_unchanged(
-    audience.recipients.keys().sorted(),
-    message: "The people who would get this have changed. Check the diagram, and send it again.",
-  )
+  previewed.check_unchanged(audience.recipients.keys().sorted(), message: people_changed)
 
   if audience.recipients.is_empty() and route is not :office(_) {
     fail calls.invalid("Nobody lives within that reach.")

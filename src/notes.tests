@@ -259,7 +259,7 @@ test "if someone moves in while a note is being written, its sender is told firs
     expect becomes_true(15s, () => shaded(tab, :reached) == ["2A", "1B"])
     tab.click("Send the note")
     expect tab.address() == "/write" and tab.value("Headline") == "A party"
-    expect tab.has_text(css("body"), "changed")
+    expect tab.has_text(css(".form-error"), "The people who would get this have changed.")
     tab.click("Send the note")
     expect tab.texts(css(".recipients p")) == ["cy in 2A", "bo in 1B"]
   })

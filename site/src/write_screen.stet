@@ -5,7 +5,7 @@ import router
 import text_search
 import widgets/combobox { Option }
 import widgets/toasts
-import ../../share/aim { Aim, max_picked }
+import ../../share/aim { Aim, max_picked, people_changed }
 import ../../share/topics { Topic }
 import ../../src/account { Me }
 import ../../src/building { Home }
@@ -95,7 +95,14 @@ view NoteForm(homes: List<Home>, me: Me, housemates: Housemates) {
   <form
     class="beside-diagram"
     on.submit={
-      id = await Server.notes.send(@aim, @decision.seen, @topic, form)
+      had_both_origins = me.is_superintendent and @own is not none
+      id = await Server.notes.send(@aim, @decision.seen, @topic, form) catch e {
+        // If they've just lost their home or their role, the form goes over to the other origin.
+        is_rerouted = e.kind is :forbidden and had_both_origins
+        if e.code == "changed_elsewhere" or is_rerouted { fail calls.invalid(people_changed) }
+        fail e
+      }
+
       form.reset()
       router.push("/notes/{id}")
     }
