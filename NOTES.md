@@ -59,11 +59,12 @@ None.
 
 - Nobody is emailed about a note that they can't read when the email goes out, or about a reply to one. So someone who has been demoted by then gets it only if they sent the note or are a recipient, even if they've replied to it.
 - Ticks, removals, settling and reopening email nobody.
+- An email waits for a relay that's down, and is given up after failing for three days.
 
 ### The email that announces a note
 
 - Those who are superintendents when it's sent are emailed about each note to the office, and each leak from an apartment. That doesn't make them recipients. Before such a leak is sent, the page says "The office is told about every leak."
-- Nobody gets it twice for one note, or for their own.
+- Nobody gets it for their own note. Nobody gets it twice, except that it may arrive twice if the relay takes it and its answer is lost, or the server dies at that moment.
 - Nothing that a resident types appears in it.
 - It says that it's from the office only if the note is. It then begins "The office has sent you a note."
 - For a note from an apartment, even a superintendent's, it begins "A neighbor in 3C has sent you a note." That's the sender's apartment when they sent the note, by the name that it had then, however late the email goes out.
@@ -74,7 +75,7 @@ None.
 - Anyone who already has an unread reply in that thread at that moment is left out. As on the board, a removed reply isn't unread, and nor is one's own.
 - Nobody is emailed about their own reply, or twice about one reply.
 - It has nobody's name, and none of the note's or the reply's words. Its subject is "Re: " and then the subject of the note's own email. It says "There's a new reply to a note that you sent or replied to.", and then has the same link and closing line.
-- It waits for a relay that's down. Removing the reply, reading it or settling the note doesn't take it back.
+- While it waits for the relay, removing the reply, reading it or settling the note doesn't take it back.
 
 ## Other rules that a user would notice
 

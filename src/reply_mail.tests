@@ -182,6 +182,22 @@ test "a reply's mail waits for the relay, whatever happens to the reply or the s
   })
 }
 
+test "either kind of mail is given up after failing for three days" with scenarios {
+  play(() => {
+    Block { ann, bo, .. } = four_floors()
+    id = write_below(ann, :leak)
+    set_peer("smtp", :down)
+    (since, outage) = (checkpoint(), each(71h, 73h))
+    bo.send(Server.replies.add(id, "It's wet."))
+    _ = ann.send(aimed_note([], :office))
+    wait(outage)
+
+    set_peer("smtp", :ok)
+    wait(1h)
+    expect mailed(since) == if outage < 72h { ["admin", "ann"] } else { [] }
+  })
+}
+
 test "someone who has replied isn't mailed once they can't read the note"
     with scenarios, test_tabs {
   play(() => {
