@@ -36,6 +36,7 @@ These are proved of today's calls, so a new call needs claims of its own:
 - **Saving.** A note, a reply or a tick is saved as it was given, under the right note, and changes no other. For a note, that includes its reach and its picked apartments. Every note has recipients, unless it's to the office.
 - **Accepting.** A reply, a removal, a tick, a settling or a reopening is refused only if the rules forbid it. That a valid note is accepted is only tested.
 - **The diagram before sending.** Residents and superintendents are given every apartment, each with just its residents, and anyone else is given none. The page finds exactly the homes within reach and their residents, lights the homes that are lived in, and marks just the picked ones. A note is saved only if its recipients are exactly the people whom the page says that it showed. Nothing checks that the sender has seen the diagram.
+- **Housemates.** Given the homes and the accounts, the server works out exactly whether a sender lives alone, and whether anyone else in their home is a superintendent. Fetching those, and the sentence that the form then shows, are only tested.
 - **A sent note's diagram** has every reached apartment and the one that it was sent from, if any, and shades no other. It marks just the picked ones. An apartment is affected if anyone who got the note there has ticked so, and the board counts exactly those. Otherwise it's not affected if one of them has ticked that, reached if none has ticked, and vacant if nobody got the note there.
 
 Each diagram's steps are proved one at a time. Joining them up, and putting the result on the screen with its names and totals, is only tested.
@@ -61,6 +62,7 @@ The rules in src/state.stet are also checked on every change. When a release sta
 ## What's only tested
 
 - What the page shows. That includes the totals under a diagram, the "About 2B and 2C" line, picking apartments, the sentences beside the reply box and before sending, the order on a phone, and the refusal that takes the place of a superintendent's screen for anyone else.
+- That the form for a note tells the truth (src/note_form.tests). It sends the origin, topic and reach that it shows as chosen, only by its button, and not while an apartment is typed but not picked. What it says of housemates agrees with who can open the note, and its refusal says when the people have changed. Chromium is the only real browser that this was tried in.
 - That no answer from the server tells an outsider about a note, its replies, a removed reply, its ticks or its settling. The outsiders are a visitor, a diagonal neighbor, the sender's housemate, someone across an empty position, someone with no apartment, someone who moved out just before, and someone who moved in just after. For a note to the office, they're a housemate, a neighbor and a former superintendent.
 - That other people's threads close to a superintendent as soon as they're demoted, and all threads to an account that's disabled.
 - That the server accepts valid notes and changes to the building, and explains what it refuses.

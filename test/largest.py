@@ -116,6 +116,7 @@ def check_reads_are_linear(notice_id):
         ("board/list", {"folder": "open", "search": "", "page": 1}),
         ("board/list", {"folder": "sent", "search": "leak bbb", "page": 1}),
         ("people/list", {}),
+        ("notes/housemates", {}),
         ("building/editable_homes", {}),
     ]:
         passes = best_time(export, **arguments) / one_pass
