@@ -3,6 +3,7 @@ import server/scenarios { TestClient }
 import ./account { joined, signed_in }
 import ./main { play }
 import ./notes { note_to }
+import ./residents { Block, four_floors }
 import ./threads { Leak, start_leak }
 import ./replies
 import ./answers
@@ -34,6 +35,19 @@ test "a search finds a note by its words or its sender, but never someone else's
     _ = bo.send(note_to(["di"], :below, "Piano"))
     expect titles(di, :open, "PIANO") == ["Piano"] and titles(ann, :open, "piano").is_empty()
     expect titles(di, :open, "ceiling 3c") == ["A drip"]
+  })
+}
+
+test "a search looks at a note's details, and not at its replies" with scenarios, test_tabs {
+  play(() => {
+    Block { ann, bo, .. } = four_floors()
+    id = ann.send(note_to(["bo", "di"], :below))
+    for _ in 0..3 { bo.send(Server.replies.add(id, "Plaster is falling")) }
+    tab = ann.open_tab("/")
+    tab.type("Search", "ceiling")
+    expect tab.texts(css(".note-cards h2")) == ["A drip"]
+    tab.type("Search", "plaster")
+    expect tab.is_visible("No note in this folder matches.")
   })
 }
 

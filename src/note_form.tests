@@ -3,7 +3,9 @@ import calls { Edit, Seen }
 import random
 import test_tabs { BrowserTab, css, role }
 import server/scenarios { TestClient, becomes_true, checkpoint, stored_rows, wait }
+import ../share/places { Bounds }
 import ../share/topics { Topic }
+import ./account { signed_in }
 import ./addressing { chips, click_window, name_field, pick_by_name }
 import ./building { apartment_id, details }
 import ./diagram { shaded }
@@ -11,7 +13,7 @@ import ./main { play }
 import ./note_mail { mailed }
 import ./notes { aimed_note, is_hidden_from }
 import ./people { give_role, id_of }
-import ./residents { Block, four_floors, move }
+import ./residents { Block, four_floors, move, resident }
 import ./roles { Role }
 import ./threads
 
@@ -559,5 +561,66 @@ test "a removed apartment keeps its own message, though the people change with i
     sam.send(Server.building.remove(apartment_id(sam, "3C"), Seen.of(details("3C", 3, 3))))
     wait(2s)
     expect told(tab) == "An apartment that you picked has been removed."
+  })
+}
+
+// ## What it says of who will get the note
+
+test "the form names up to twelve homes, and counts any more" with scenarios, test_tabs {
+  play(() => {
+    sam = four_floors().sam
+    _ = sam.send(Server.building.add_floors(Bounds { bottom: 5, top: 5, width: 6 }, :letters))
+    for home in ["5A", "5B", "5C", "5D", "5E"] { _ = resident(home, home) }
+    tab = signed_in("admin").open_tab("/write")
+    expect summary(tab) == "13 people in 1B, 1C, 2B, 2C, 3A, 4B, 4C, 5A, 5B, 5C, 5D, and 5E"
+    _ = resident("5F", "5F")
+    expect becomes_true(15s, () => summary(tab) == "14 people in 13 homes")
+  })
+}
+
+test "floors from below ground include a floor 0, which a reach counts like any other"
+    with scenarios, test_tabs {
+  play(() => {
+    Block { sam, hal, .. } = four_floors()
+    _ = sam.send(Server.building.add_floors(Bounds { bottom: -1, top: 1, width: 3 }, :letters))
+    added = sam.send(Server.building.homes()).filter(home => home.place.floor < 1)
+    expect added.map(home => Text(home.name)) == ["B1A", "B1B", "B1C", "0A", "0B", "0C"]
+
+    move("gus", "B1B")
+    tab = hal.open_tab("/write")
+    tab.click("Adjoining homes")
+    expect summary(tab) == "2 people in 1C and 2B" and shaded(tab, :vacant) == ["1A", "0B"]
+    tab.click("Everything below")
+    expect summary(tab) == "1 person in B1B"
+  })
+}
+
+// ## A reload
+
+test "a reload keeps the headline, the topic and the reach" with scenarios, test_tabs {
+  play(() => {
+    (tab, since) = (four_floors().ann.open_tab("/write"), checkpoint())
+    for label in ["Noise", "The office only"] { tab.click(label) }
+    tab.type("Headline", "Flo is too loud")
+    tab.reload()
+    expect tab.value("Headline") == "Flo is too loud"
+    expect tab.is_checked("Noise") and tab.is_checked("The office only")
+    expect send(tab).is_empty() and mailed(since) == ["admin"]
+  })
+}
+
+test "a reload after a pick starts the form over, and quotes what was typed"
+    with scenarios, test_tabs {
+  play(() => {
+    tab = four_floors().sam.open_tab("/write")
+    tab.type("Headline", "Water off")
+    if each(false, true) { click_window(tab, "2C") } else { pick_by_name(tab, "2C") }
+    tab.reload()
+    expect tab.value("Headline") == "" and chips(tab).is_empty()
+    expect tab.is_checked("The whole building")
+    expect tab.has_text(
+      css("#notices"),
+      "This page has changed, and your text may not have been saved. You had typed: “Water off”",
+    )
   })
 }

@@ -8,7 +8,9 @@ import ./notes { note_to }
 import ./people
 import ./replies
 import ./reset
-import ./residents { Neighbors, move, small_building }
+import ./building { apartment_id }
+import ./note_mail { mailed }
+import ./residents { Block, Neighbors, four_floors, move, small_building }
 import ./roles { Role }
 import ./threads { Leak, start_leak }
 import ./unread
@@ -56,6 +58,48 @@ test "a superintendent invites someone, promotes them, demotes them and disables
     office.click("Account of ann@example.com")
     office.click("Disable account")
     expect ann.send(Server.people.list()) fails e and e.kind is :signed_out
+  })
+}
+
+test "inviting an address again replaces the name, and moves them only if an apartment is picked"
+    with scenarios {
+  play(() => {
+    (sam, since) = (four_floors().sam, checkpoint())
+    sam.send(Server.people.invite("Ivy", "ivy@example.com", apartment_id(sam, "3C")))
+    wait(1m)
+    sam.send(Server.people.invite("Ivy Lee", "ivy@example.com", none))
+    expect listed_as(sam, "ivy") == ["Ivy Lee in 3C"]
+
+    wait(15m)
+    sam.send(Server.people.invite("Ivy Lee", "ivy@example.com", apartment_id(sam, "2A")))
+    expect listed_as(sam, "ivy") == ["Ivy Lee in 2A"] and mailed(since) == ["ivy", "ivy", "ivy"]
+  })
+}
+
+// A line for each person in the list who has that address.
+fn listed_as(staff: TestClient, name: Str) -> List<Text> {
+  found = staff.send(Server.people.list()).filter(person => person.email == email_of(name))
+  found.map(person => Text("{person.name} in {person.apartment}"))
+}
+
+test "someone who is enabled again has no apartment, and so may reply but not tick"
+    with scenarios, test_tabs {
+  play(() => {
+    Block { sam, ann, .. } = four_floors()
+    id = ann.send(note_to(["bo", "di"], :below))
+    for is_disabled in [true, false] {
+      sam.send(Server.people.set_disabled(id_of(sam, "bo"), is_disabled))
+    }
+
+    office = sam.open_tab("/people")
+    expect office.texts(css(".person .badge")) == ["Needs an apartment"]
+    expect office.has_text(css("tr", showing: "bo@example.com"), "Needs an apartment")
+
+    tab = signed_in("bo").open_tab("/notes/{id}")
+    tab.type("Your reply", "I'm back.")
+    tab.click("Reply")
+    expect tab.texts(css(".replies .written")) == ["I'm back."]
+    expect not tab.is_visible("I'm affected")
   })
 }
 

@@ -4,8 +4,9 @@ import test_tabs { css }
 import server/scenarios { becomes_true }
 import ./building { apartment_id, details }
 import ./main { play }
-import ./notes { note_to, the_leak }
-import ./residents { Neighbors, move, small_building }
+import ./notes { aimed_note, note_to, the_leak }
+import ./people { give_role }
+import ./residents { Block, Neighbors, four_floors, move, small_building }
 import ./threads { Leak, start_leak }
 
 test "replies appear in order, each with where its author lived" with scenarios, test_tabs {
@@ -53,6 +54,19 @@ test "a reply is marked with where its author lived when the note was sent, what
     _ = admin.send(Server.building.change(apartment_id(admin, home.name), renaming))
     tab.reload()
     expect tab.texts(css(".byline > .badge")) == [home.name, home.name]
+  })
+}
+
+test "a note from the office and its sender's replies stay the office's after a demotion"
+    with scenarios, test_tabs {
+  play(() => {
+    Block { sam, ed, hal, .. } = four_floors()
+    give_role("hal", :superintendent)
+    id = hal.send(aimed_note(["ed"], :picked([apartment_id(sam, "2B")], none)))
+    give_role("hal", :resident)
+    hal.send(Server.replies.add(id, "It's back on."))
+    tab = ed.open_tab("/notes/{id}")
+    expect tab.is_visible("hal in the office") and tab.texts(css(".byline > .badge")) == ["Office"]
   })
 }
 

@@ -86,6 +86,21 @@ test "whoever already has an unread reply is left out, until they open the note"
   })
 }
 
+test "someone who has the note on their screen is mailed about every reply"
+    with scenarios, test_tabs {
+  play(() => {
+    Block { ann, bo, .. } = four_floors()
+    id = write_below(ann, :leak)
+    (_, since) = (ann.open_tab("/notes/{id}"), checkpoint())
+    for _ in 0..3 {
+      bo.send(Server.replies.add(id, "Plaster is falling"))
+      wait(1m)
+    }
+
+    expect mailed(since) == ["ann", "ann", "ann"]
+  })
+}
+
 test "a resident and the office are mailed about each other's replies" with scenarios, test_tabs {
   play(() => {
     Block { sam, ann, .. } = four_floors()
