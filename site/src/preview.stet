@@ -1,4 +1,4 @@
-// Who will get a note that's being written.
+// The panel that shows who will get a note that's being written.
 import locale
 import ../../share/aim { Aim }
 import ../../share/topics { Topic }
@@ -7,54 +7,6 @@ import ../../src/building { Home }
 import ../../src/notes { Housemates }
 import ./diagram { Diagram }
 import ./name_list { NameList }
-
-pub fn homes_within(homes: [Home], own: Home?, aim: Aim) -> List<Home> {
-  claim every home: Home {
-    result.has(home) == (homes.has(home) and is_within(home, homes, own, aim))
-  }
-
-  match aim {
-    :neighbors(reach) => {
-      origin = own else return []
-      homes.filter(home => reach.covers(origin.place, home.place))
-    }
-    :office => []
-    :building => homes
-    :picked(ids, reach) => {
-      picked = homes.filter(home => ids.has(home.id))
-      homes.filter(home => {
-        picked.any(
-          it => it.id == home.id or (reach is some(given) and given.covers(it.place, home.place))
-        )
-      })
-    }
-  }
-}
-
-spec fn is_within(home: Home, homes: [Home], own: Home?, aim: Aim) -> Bool {
-  match aim {
-    :neighbors(reach) => own is some(origin) and reach.covers(origin.place, home.place)
-    :office => false
-    :building => true
-    :picked(ids, none) => ids.has(home.id)
-    :picked(ids, some(reach)) => ids.has(home.id) or any center in homes {
-      ids.has(center.id) and reach.covers(center.place, home.place)
-    }
-  }
-}
-
-// These are sorted, since the server compares them with its own list.
-pub fn recipient_ids(reached: [Home]) -> List<Text> {
-  claim every id: Text {
-    result.has(id) == any home in reached {
-      any resident in home.residents { resident.id == id }
-    }
-  }
-
-  claim every i in 1..result.size { result[i - 1] <= result[i] }
-
-  reached.flat_map(home => home.residents.map(resident => resident.id)).sorted()
-}
 
 // `origin` is none for a notice from the office.
 fn windows_for(
@@ -86,7 +38,8 @@ spec fn is_drawn_right(window: windows.Window, home: Home, origin: Home?, reache
   window.shade is :reached and window.residents == home.residents.map(resident => resident.name)
 }
 
-// `children` is the button that sends the note, so that it's always under the diagram.
+// `children` is the button that sends the note, with any warnings that hold it back, so that those
+// are always under the diagram.
 // `on.toggle` gets the id of an apartment that's clicked, which only the office can do.
 pub view Preview(
   homes: List<Home>,

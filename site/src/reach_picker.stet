@@ -2,8 +2,8 @@
 import ../../share/aim { Aim }
 import ../../share/reach { Reach }
 import ../../src/building { Home }
+import ./audience { homes_within, recipient_ids }
 import ./layout { Radio }
-import ./preview { homes_within, recipient_ids }
 import ./symbols { ReachIcon }
 
 // `own` is the sender's home.

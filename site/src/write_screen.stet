@@ -11,8 +11,9 @@ import ../../src/account { Me }
 import ../../src/building { Home }
 import ../../src/notes { Housemates }
 import ./apartment_picker { ApartmentPicker, limit_reached }
+import ./audience { homes_within, recipient_ids }
 import ./layout { Field, NoApartment, Radio, Shell }
-import ./preview { Preview, homes_within, recipient_ids }
+import ./preview { Preview }
 import ./reach_picker { ReachPicker }
 import ./symbols { TopicIcon }
 
