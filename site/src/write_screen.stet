@@ -10,7 +10,7 @@ import ../../share/topics { Topic }
 import ../../src/account { Me }
 import ../../src/building { Home }
 import ../../src/notes { Housemates }
-import ./apartment_picker { ApartmentPicker, limit_reached }
+import ./apartment_picker { ApartmentPicker, PickWarnings, apartment_picks }
 import ./audience { homes_within, recipient_ids }
 import ./layout { Field, NoApartment, Radio, Shell }
 import ./preview { Preview }
@@ -37,61 +37,17 @@ view NoteForm(homes: List<Home>, me: Me, housemates: Housemates) {
   var prefers_office = me.home_id is none
   live is_from_office = @own is none or (me.is_superintendent and @prefers_office)
   var home_aim: Aim? = none
-  var office_aim = Aim.building
+  live picks = apartment_picks(homes, @is_from_office)
   live aim = if @is_from_office {
-    @office_aim
+    @picks.aim
   } else {
     @home_aim else :neighbors(@topic.usual_reach)
-  }
-
-  // An apartment that's removed stays picked, by the name that it had, until the sender unpicks it.
-  var old_names = Map<Text, Text>()
-  live names = Map.of(homes, home => (home.id, Text(home.name)))
-  live picked =
-    @aim.picked_ids().map(id => Option { value: id, label: @names.get(id) else @old_names[id] })
-  live removed = @picked.filter(option => not @names.has(option.value))
-
-  // The apartments' field keeps its own text, and loses it when it's hidden or gets a new key.
-  var typed_name = ""
-  var field_key = 0
-  live has_unpicked = not @typed_name.is_blank()
-
-  task forget_typed_name {
-    run while not @is_from_office
-
-    @typed_name = ""
   }
 
   live reached = homes_within(homes, @own, @aim)
   live recipients = recipient_ids(@reached)
   live decision = calls.deciding_on(@recipients)
-  live can_send =
-    @removed.is_empty() and not @has_unpicked and (@aim is :office or not @recipients.is_empty())
-
-  fn pick(ids: [Text]) {
-    if ids.size > max_picked {
-      toasts.show(limit_reached)
-      return
-    }
-
-    for id in ids {
-      if @names.get(id) is some(name) { @old_names[id] = name }
-    }
-
-    @office_aim = @office_aim.with_picked(ids)
-  }
-
-  fn toggle(id: Text) {
-    ids = @aim.picked_ids()
-    pick(if ids.has(id) { ids.filter(other => other != id) } else { ids + [id] })
-
-    // Picking the typed apartment on the diagram empties the field, as picking it there does.
-    option = @picked.first_where(it => it.value == id) else return
-    if text_search.equals_no_case(option.label, @typed_name.trim()) {
-      @typed_name = ""
-      @field_key += 1
-    }
-  }
+  live can_send = not @picks.holds_note_back and (@aim is :office or not @recipients.is_empty())
 
   <form
     class="beside-diagram"
@@ -128,20 +84,12 @@ view NoteForm(homes: List<Home>, me: Me, housemates: Housemates) {
       />
       <div><label>"Details, if any" <textarea name="body" rows="3"></textarea></label></div>
       <Field label="When it starts, if it's planned" name="starts" type="datetime-local"/>
-      if @is_from_office {
-        <ApartmentPicker
-          key={@field_key}
-          homes={homes}
-          picked={@picked}
-          typed={edit @typed_name}
-          on.change={pick(value)}
-        />
-      }
+      if @is_from_office { <ApartmentPicker homes={homes} picks={@picks}/> }
       <ReachPicker
         homes={homes}
         own={@own}
         chosen={@aim}
-        on.pick={if @is_from_office { @office_aim = value } else { @home_aim = value }}
+        on.pick={if @is_from_office { @picks.choose_reach(value) } else { @home_aim = value }}
       />
     </div>
     <Preview
@@ -151,18 +99,9 @@ view NoteForm(homes: List<Home>, me: Me, housemates: Housemates) {
       reached={@reached}
       aim={@aim}
       topic={@topic}
-      on.toggle={toggle(value)}
+      on.toggle={@picks.toggle(value)}
     >
-      for option in @removed key option.value {
-        <p class="alert warning" role="alert">
-          "{option.label} has been removed. Unpick it to send the note."
-        </p>
-      }
-      if @has_unpicked {
-        <p class="alert warning" role="status">
-          "Pick the apartment that you typed, or clear it, to send the note."
-        </p>
-      }
+      <PickWarnings picks={@picks}/>
       <button class="primary" disabled={not @can_send}>
         <Icon name={icons.send}/>
         "Send the note"
