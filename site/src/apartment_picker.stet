@@ -26,8 +26,10 @@ pub helper apartment_picks(homes: List<Home>, is_from_office: Bool) {
   var names_when_picked = Map<Text, Text>()
   live names = Map.of(homes, home => (home.id, Text(home.name)))
   live ids = if is_from_office { @aim.picked_ids() } else { [] }
+
   pub live picked =
     @ids.map(id => Option { value: id, label: @names.get(id) else @names_when_picked[id] })
+
   pub live removed = @picked.filter(option => not @names.has(option.value))
 
   pub live has_unpicked = not @typed.is_blank()

@@ -51,8 +51,9 @@ view NoteForm(homes: List<Home>, me: Me, housemates: Housemates) {
     class="beside-diagram"
     on.submit={
       had_choice = @origin.has_choice
-      id = await Server.notes.send(@aim, @decision.seen, @topic, form)
-        catch refusal { fail reworded(refusal, had_choice) }
+      id = await Server.notes.send(@aim, @decision.seen, @topic, form) catch refusal {
+        fail reworded(refusal, had_choice)
+      }
       form.reset()
       router.push("/notes/{id}")
     }
@@ -76,7 +77,9 @@ view NoteForm(homes: List<Home>, me: Me, housemates: Housemates) {
         homes={homes}
         own={@origin.home}
         chosen={@aim}
-        on.pick={if @origin.is_office { @picks.choose_reach(value) } else { @aim_from_home = value }}
+        on.pick={
+          if @origin.is_office { @picks.choose_reach(value) } else { @aim_from_home = value }
+        }
       />
     </div>
     <Preview
