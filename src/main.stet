@@ -15,6 +15,7 @@ import server/private_rows
 import server/saved_state
 import ./access
 import ./account_mail
+import ./announcement_mail
 import ./note_mail
 import ./people
 import ./privacy  // so that it's proved
@@ -26,13 +27,15 @@ import ./state { database }
 claim never uses private_rows.read_as except [access.thread]
 claim never uses private_rows.Private.read_for_index
 
-// Apart from the mail about accounts, only the two `send`s use this, and each claims what it sends.
+// Apart from the mail about accounts, only note_mail.send uses this, and it claims who gets a mail.
 claim never uses mail.Transport except [
   note_mail.send,
-  reply_mail.send,
   account_mail.send_code,
   account_mail.send_links,
 ]
+
+// Only these two give it words, and each claims what its mail says.
+claim never uses note_mail.send except [announcement_mail.send, reply_mail.send]
 
 fn main() {
   system.private_file_modes()  // so that this machine's other users can't read what it saves

@@ -10,6 +10,7 @@ import ./people { give_role, id_of }
 import ./residents { Block, Neighbors, four_floors, move, resident, small_building }
 import ./rows { Body, Message, Title, UserName }
 import ./threads { Leak, start_leak }
+import ../share/topics { Topic }
 
 fn note_mails(since: Checkpoint, name: Str) -> Int {
   since.outgoing_calls("MAIL {name}@").count(sent => sent.contains("has sent you a note"))

@@ -6,7 +6,7 @@ import ../share/aim { Aim, people_changed }
 import ../share/topics { Topic }
 import ./access
 import ./addressing
-import ./note_mail
+import ./announcement_mail
 import ./rows { Note, Route }
 import ./state { database, State }
 
@@ -70,7 +70,7 @@ export mutation send(
     message: Private(id, message),
   }
 
-  note_mail.add_for(note, id, edit tx)
+  announcement_mail.add_for(note, id, edit tx)
   db.notes.insert(id, note)
   id
 }

@@ -1,14 +1,12 @@
-// The email that tells someone of a reply, in a thread that they began or have replied in. Like a
-// note's own email, it has a link, and nobody's name or words.
+// The email about a reply: who gets it, and how it begins. note_mail.stet sends it.
 import smtp
 import server/backend { Tx }
 import server/jobs
 import server/mail
 import server/saved_state
 import ../share/topics { Topic }
-import ./access
-import ./mail_settings
-import ./note_mail { Delivery, closing }
+import ./announcement_mail
+import ./note_mail { Delivery, Wording }
 import ./state { database, State }
 import ./unread
 
@@ -59,8 +57,7 @@ pub fn send_all() {
   ReplyMails {}.run_calls(database, :one_peer, job => send(job.value, job.idempotency_key))
 }
 
-// If the relay took a mail and its answer was lost, the next try has the same `key`. That lets a
-// mailbox drop the second copy.
+// Every try of one job has the same `key`, so a mailbox can drop a second copy.
 fn send(delivery: Delivery, key: Str) {
   // A mail has only fixed words, the link, and a subject that depends on the note's topic.
   claim before mail.try_send(_, sent) {
@@ -68,48 +65,18 @@ fn send(delivery: Delivery, key: Str) {
       any note_mail.link_to(id) returned url {
         id == delivery.note_id
           and saved.notes.row(id) is some(about)
-          and says_only(sent, about.topic, url)
+          and tells_of_reply(sent, about.topic, url)
       }
     }
   }
 
-  // It goes to one person, who may read the note in the role that they have now.
-  claim before mail.try_send(_, sent) {
-    any saved_state.Database<State>.state(_) returned saved {
-      any saved_state.Database<State>.members(_) returned accounts {
-        accounts.get(delivery.user_id) is some(member)
-          and access.is_reader_as(saved, member.id, member.role, delivery.note_id)
-          and note_mail.is_only_to(sent, member)
-      }
-    }
-  }
-
-  claim mail.try_send.calls.size <= 1
-
-  Delivery { user_id, note_id } = delivery
-  db = database.state()
-  note = db.notes.get(note_id) else return
-  address = note_mail.address_of(db, user_id, note) else return
-  mailer = mail_settings.mailer()
-  link = note_mail.link_to(note_id)
-  message = smtp.Mail {
-    sender: smtp.Mailbox { name: "Notes Through the Wall", address: mailer.sender },
-    to: [smtp.Mailbox { name: "", address }],
-    subject: "Re: {note_mail.subject(note.topic)}",
-    text: "There's a new reply to a note that you sent or replied to.\n\n{link}\n\n{closing}",
-  }
-
-  with mail.Transport = mailer.relay { jobs.require_sent(mail.try_send(key, message)) }
+  note_mail.send(delivery, key, note => Wording {
+    subject: "Re: {announcement_mail.subject(note.topic)}",
+    first_line: "There's a new reply to a note that you sent or replied to.",
+  })
 }
 
-spec fn says_only(sent: smtp.Mail, topic: Topic, link: Href) -> Bool {
-  sent.sender.name == "Notes Through the Wall"
-    and sent.to.all(mailbox => mailbox.name == "")
-    and sent.subject == "Re: {note_mail.subject(topic)}"
-    and sent.text
-      == "There's a new reply to a note that you sent or replied to.\n\n{link}\n\n{closing}"
-    and sent.html is none
-    and sent.reply_to.is_empty()
-    and sent.headers.is_empty()
-    and sent.attachments.is_empty()
+spec fn tells_of_reply(sent: smtp.Mail, topic: Topic, link: Href) -> Bool {
+  first_line = "There's a new reply to a note that you sent or replied to."
+  note_mail.says_only(sent, "Re: {announcement_mail.subject(topic)}", first_line, link)
 }

@@ -360,6 +360,27 @@ test "a reply has one mail, even if the server crashes or the call is repeated" 
   })
 }
 
+test "if the relay's answer is lost, a reply's copies share a Message-ID, and a note's don't"
+    with scenarios {
+  play(() => {
+    Block { ann, bo, .. } = four_floors()
+    id = write_below(ann, :leak)
+    (since, is_reply) = (checkpoint(), each(true, false))
+    set_peer("smtp", :drop)
+    if is_reply {
+      bo.send(Server.replies.add(id, "It's wet."))
+    } else {
+      _ = ann.send(aimed_note([], :office))
+    }
+
+    wait(1m)
+    set_peer("smtp", :ok)
+    wait(1h)
+    copies = mailed(since).size
+    expect copies > 1 and message_ids(since).size == if is_reply { 1 } else { copies }
+  })
+}
+
 fn message_ids(since: Checkpoint) -> Set<Text> {
   Set.of(since.outgoing_calls("MAIL").map(sent => sent.header("message-id")))
 }

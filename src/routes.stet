@@ -3,6 +3,7 @@ import server/backend
 import server/http
 import ./account
 import ./account_mail
+import ./announcement_mail
 import ./answers
 import ./board
 import ./building
@@ -41,7 +42,7 @@ pub fn add(edit router: backend.Router) {
   backend.add_sign_out(edit router, database)
   router.background(() => account_mail.send_codes(database))
   router.background(() => account_mail.send_links(database))
-  router.background(() => note_mail.send_all())
+  router.background(() => announcement_mail.send_all())
   router.background(() => reply_mail.send_all())
 }
 
