@@ -29,7 +29,7 @@ pub fn add_for(note: Note, note_id: Str, edit tx: Tx) {
 
 // This is a set, so a superintendent who is also a recipient is told once.
 fn people_to_tell(note: Note, everyone: [Member]) -> Set<Text> {
-  spec is_for_office =
+  spec concerns_office =
     note.route is :office(_) or (note.route is :neighbors(_, _) and note.topic is :leak)
   claim every id: Text {
     spec in_office = any member in everyone {
@@ -38,7 +38,7 @@ fn people_to_tell(note: Note, everyone: [Member]) -> Set<Text> {
 
     result.has(id)
       == (id != note.sender_id
-        and (note.audience.recipients.has(id) or (is_for_office and in_office)))
+        and (note.audience.recipients.has(id) or (concerns_office and in_office)))
   }
 
   var ids = note.audience.recipients.keys()

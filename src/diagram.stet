@@ -22,7 +22,7 @@ pub fn windows(db: State, user: User, thread: Thread) -> List<Window> {
 
   // Nothing else is shaded or marked, and the backdrop hides nothing that is.
   claim every window in result {
-    (window.shade is :plain and not window.is_picked) or is_due(db, thread, window)
+    (window.shade is :plain and not window.is_picked) or shows_part_of_note(db, thread, window)
   }
 
   claim backdrop_hides_nothing(result)
@@ -33,7 +33,7 @@ pub fn windows(db: State, user: User, thread: Thread) -> List<Window> {
     reached_window(db, thread, id, apartment, households.get(id) else [])
   })
 
-  prove every window in drawn { is_due(db, thread, window) }
+  prove every window in drawn { shows_part_of_note(db, thread, window) }
   prove every id, apartment in reached {
     any window in drawn { shows_reached(window, db, thread, id, apartment) }
   }
@@ -52,7 +52,7 @@ pub fn windows(db: State, user: User, thread: Thread) -> List<Window> {
   for id, apartment in access.apartments(db, user) {
     invariant every window in drawn { (window.shade is :plain) != taken.has(window.place) }
     invariant every window in drawn {
-      (window.shade is :plain and not window.is_picked) or is_due(db, thread, window)
+      (window.shade is :plain and not window.is_picked) or shows_part_of_note(db, thread, window)
     }
 
     if id == origin?.id or reached.has(id) or taken.has(apartment.place) { continue }
@@ -179,7 +179,8 @@ spec fn shows_reached(
   shows(window, apartment, shade_due(db, thread, id), was_picked)
 }
 
-spec fn is_due(db: State, thread: Thread, window: Window) -> Bool {
+// Whether it's the sender's apartment or a reached one, drawn as it should be.
+spec fn shows_part_of_note(db: State, thread: Thread, window: Window) -> Bool {
   (thread.note.route is :neighbors(origin, _) | :office(origin)
       and shows(window, origin.apartment, :origin, false))
     or any id, apartment in thread.note.audience.apartments {

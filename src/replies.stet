@@ -29,14 +29,16 @@ export mutation add(user: User, edit db: State, edit tx: Tx, id: Text, text: Rep
       and db.replies.differs_only_at(old db.replies, key)
   }
 
-  // A mail is queued for just those who are due one.
+  // A mail is queued for just those who should be told.
   claim before reply_mail.enqueue(_, _, to, about) {
-    about == id and reply_mail.is_due(old db, id, user.id, to)
+    about == id and reply_mail.should_be_told(old db, id, user.id, to)
   }
 
   claim if succeeds {
     every to: Text {
-      if reply_mail.is_due(old db, id, user.id, to) { reply_mail.enqueue(_, _, to, _) called }
+      if reply_mail.should_be_told(old db, id, user.id, to) {
+        reply_mail.enqueue(_, _, to, _) called
+      }
     }
   }
 
@@ -97,7 +99,7 @@ pub fn shown(db: State, user: User, thread: Thread) -> List<ShownReply> {
     ShownReply {
       number,
       author: db.name_of(reply.author_id),
-      from: address_of(reply.author_id, thread.note),
+      from: apartment_then(reply.author_id, thread.note),
       sent: reply.sent,
       text: reply.text.map(text => Text(thread.open(text))),
       is_mine: reply.author_id == user.id,
@@ -107,7 +109,7 @@ pub fn shown(db: State, user: User, thread: Thread) -> List<ShownReply> {
 }
 
 // Where someone lived when the note was sent. Unlike a name, this isn't theirs to choose.
-fn address_of(user_id: Str, note: Note) -> Text {
+fn apartment_then(user_id: Str, note: Note) -> Text {
   if user_id == note.sender_id and note.route.origin() is some(origin) {
     return origin.apartment.name
   }

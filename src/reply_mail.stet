@@ -33,8 +33,7 @@ fn enqueue(edit tx: Tx, author_id: Str, user_id: Str, note_id: Str) {
 
 // This is a set, so someone who has written several times is told once.
 fn people_to_tell(db: State, note_id: Str, author_id: Str) -> Set<Text> {
-  claim every id: Text { result.has(id) == is_due(db, note_id, author_id, id) }
-  claim not result.has(author_id)
+  claim every id: Text { result.has(id) == should_be_told(db, note_id, author_id, id) }
 
   var ids = db.replies.all().under(note_id).values().map(reply => reply.author_id)
   if db.notes.read(note_id, note => copy note.sender_id) is some(sender_id) { ids.push(sender_id) }
@@ -42,7 +41,7 @@ fn people_to_tell(db: State, note_id: Str, author_id: Str) -> Set<Text> {
 }
 
 // Whether someone should hear of a new reply by this author, given what was saved before it.
-pub spec fn is_due(db: State, note_id: Str, author_id: Str, user_id: Str) -> Bool {
+pub spec fn should_be_told(db: State, note_id: Str, author_id: Str, user_id: Str) -> Bool {
   has_replied = any key: (Text, Int) {
     key.0 == note_id and db.replies.row(key)?.author_id == user_id
   }
