@@ -10,9 +10,7 @@ import ./rows
 import ./state { State }
 
 pub type ApartmentName = rows.ApartmentName
-
-// What the superintendent enters for an apartment.
-pub data Details { name: ApartmentName, place: Place }
+pub type Apartment = rows.Apartment
 
 pub data Resident { key id: Text, name: Text }
 pub data Home { key id: Text, name: ApartmentName, place: Place, residents: List<Resident> }
@@ -61,7 +59,8 @@ spec fn are_residents_of(db: State, apartment_id: Str, listed: [Resident]) -> Bo
   }
 }
 
-export mutation add(_: Staff, edit db: State, edit tx: Tx, details: Details) -> Text {
+// allow(mass-assignment): a superintendent enters every field of an apartment.
+export mutation add(_: Staff, edit db: State, edit tx: Tx, details: Apartment) -> Text {
   id = tx.new_id()
   save(edit db, id, details)
   id
@@ -88,23 +87,25 @@ export mutation add_floors(
 
     if db.apartments.find(it => it.place, (place.floor, place.position)) is not none { continue }
     name = ApartmentName.of(numbering.name_for(place)) else panic("those names are all short")
-    save(edit db, tx.new_id(), Details { name, place })
+    save(edit db, tx.new_id(), Apartment { name, place })
   }
 
   db.apartments.size() - count_before
 }
 
 // An apartment's residents move with it.
-export mutation change(_: Staff, edit db: State, id: Text, typed: Edit<Details>) -> Details {
+// allow(mass-assignment): a superintendent enters every field of an apartment.
+export mutation change(_: Staff, edit db: State, id: Text, typed: Edit<Apartment>) -> Apartment {
   saved = db.apartments.get(id) else fail calls.not_found("That apartment has been removed.")
-  details = typed.over(Details { name: saved.name, place: saved.place })
-  save(edit db, id, details)
-  details
+  changed = typed.over(saved)
+  save(edit db, id, changed)
+  changed
 }
 
-export mutation remove(_: Staff, edit db: State, id: Text, seen: Seen<Details>) {
+// allow(mass-assignment): `seen` is only compared.
+export mutation remove(_: Staff, edit db: State, id: Text, seen: Seen<Apartment>) {
   saved = db.apartments.get(id) else return
-  seen.check_unchanged(Details { name: saved.name, place: saved.place })
+  seen.check_unchanged(saved)
   if db.homes.count_by(it => it.apartment, id) > 0 {
     fail calls.invalid("Move everyone out of {saved.name} before you remove it.")
   }
@@ -113,8 +114,8 @@ export mutation remove(_: Staff, edit db: State, id: Text, seen: Seen<Details>) 
 }
 
 // The indexes would refuse a clash too, but couldn't say which apartment is in the way.
-fn save(edit db: State, id: Str, details: Details) {
-  Details { name, place } = details
+fn save(edit db: State, id: Str, apartment: Apartment) {
+  Apartment { name, place } = apartment
   at_place = db.apartments.find(it => it.place, (place.floor, place.position))
   if at_place is some((other_id, other)) and other_id != id {
     fail calls.invalid("{other.name} is already at position {place.position} on that floor.")
@@ -125,5 +126,5 @@ fn save(edit db: State, id: Str, details: Details) {
     fail calls.invalid("There's already an apartment called {other.name}.")
   }
 
-  db.apartments.put(id, rows.Apartment { name, place })
+  db.apartments.put(id, apartment)
 }

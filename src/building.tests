@@ -4,8 +4,8 @@ import ./account { signed_in }
 import ./main { play }
 import ./residents { Neighbors, resident, small_building }
 
-pub fn details(name: Str, floor: Int, position: Int) -> Details {
-  Details { name, place: Place { floor, position } }
+pub fn details(name: Str, floor: Int, position: Int) -> Apartment {
+  Apartment { name, place: Place { floor, position } }
 }
 
 // Enters the building that most scenes use, and returns the superintendent. It has no 2D or 3B.

@@ -1,4 +1,5 @@
 // The rows that the server saves. A form shows the message that follows each `where`.
+import json { Json }
 import server/private_rows { Private }
 import server/store
 import ../share/places { Place }
@@ -11,7 +12,10 @@ pub type UserName = Text
 pub type ApartmentName = Text
   where not it.is_blank() and it.char_count() <= 12, "Enter a name of up to 12 characters."
 
+// Every field is sent to the page and set by the superintendent, so add none that's private.
 pub data Apartment { name: ApartmentName, place: Place }
+
+pub Apartment is Json
 
 pub type Title = Text
   where not it.is_blank() and it.char_count() <= 100, "Enter a headline of up to 100 characters."

@@ -4,12 +4,12 @@ import editing { Draft }
 import icons { Icon }
 import widgets/dialog
 import ../../share/places { Place }
-import ../../src/building { Details, Home }
+import ../../src/building { Apartment, Home }
 import ./layout { Field }
 import ./residents_field { ResidentsField }
 
 pub view NewApartmentDialog(place: Place, on.close) {
-  var draft = Draft<Details>.blank().preset((edit new) => new.place.set(place))
+  var draft = Draft<Apartment>.blank().preset((edit new) => new.place.set(place))
 
   <dialog.Dialog aria-label="New apartment" on.close={on.close()}>
     <form
@@ -31,7 +31,7 @@ pub view NewApartmentDialog(place: Place, on.close) {
 }
 
 pub view ApartmentDialog(home: Home, on.close) {
-  live details = Details { name: home.name, place: home.place }
+  live details = Apartment { name: home.name, place: home.place }
   live decision = calls.deciding_on(@details)
   var draft = Draft.of(@details)
 
@@ -71,7 +71,7 @@ pub view ApartmentDialog(home: Home, on.close) {
   </dialog.Dialog>
 }
 
-view ApartmentFields(edit details: Draft<Details>) {
+view ApartmentFields(edit details: Draft<Apartment>) {
   <div class="side-by-side">
     <Field label="Name" value={edit @details.name} required autocomplete="off"/>
     <Field label="Floor" type="number" value={edit @details.place.floor} required/>
