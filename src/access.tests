@@ -2,15 +2,16 @@ import server/access_test { Customer }
 import server/request_search
 import server/scenarios { TestClient, anonymous }
 import server/two_worlds
-import ./account { joined, signed_in }
-import ./building { details, lay_out }
-import ./main { play }
-import ./notes { aimed_note, note_to }
-import ./people { give_role, id_of }
-import ./residents { move, resident }
-import ./replies
+import ./account
 import ./answers
 import ./board
+import ./building
+import ./main { play }
+import ./people
+import ./replies
+import ./testing/accounts { give_role, id_of, joined, signed_in }
+import ./testing/block { details, lay_out, move, resident }
+import ./testing/sending { aimed_note, note_to }
 import ./threads
 import ./unread
 

@@ -3,25 +3,19 @@ import calls { Edit, Seen }
 import tasks
 import test_tabs { BrowserTab, css }
 import server/scenarios { becomes_true, checkpoint, stored_rows }
-import ../share/aim { Aim }
 import ../share/places { Bounds }
 import ../share/reach { Reach }
-import ./account { signed_in }
 import ./answers
-import ./board { titles }
-import ./building { apartment_id, details }
-import ./diagram { shaded }
+import ./board
+import ./building
 import ./main { play }
-import ./note_mail { first_lines, mailed }
-import ./notes { aimed_note, audience_of, is_hidden_from }
 import ./replies
-import ./residents { Block, four_floors, move }
+import ./testing/accounts { signed_in }
+import ./testing/block { Block, apartment_id, details, four_floors, move }
+import ./testing/inbox { first_lines, mailed }
+import ./testing/screen { chips, click_window, name_field, pick_by_name, shaded }
+import ./testing/sending { about, aimed_note, audience_of, is_hidden_from, titles }
 import ./threads
-
-pub fn about(names: [Str], reach: Reach?) -> Aim {
-  admin = signed_in("admin")
-  :picked(names.map(name => apartment_id(admin, name)), reach)
-}
 
 test "a note reaches the picked apartments, and what its reach covers from each" with scenarios {
   play(() => {
@@ -161,20 +155,7 @@ test "a note that's sent just as its apartment is removed is saved whole, or not
 
 // ## Through the page
 
-pub const name_field = "Which apartments is it about?"
-
-pub fn pick_by_name(tab: BrowserTab, name: Str) {
-  tab.type(name_field, name)
-  tab.press_in(name_field, "enter")
-}
-
-pub fn click_window(tab: BrowserTab, name: Str) { tab.click(css(".window[aria-label^='{name}:']")) }
-
 fn marked(tab: BrowserTab) -> List<Text> { tab.texts(css(".window.picked > b")) }
-
-pub fn chips(tab: BrowserTab) -> List<Text> {
-  tab.texts(css(".chip")).map(chip => Text(chip.replace("×", "").trim()))
-}
 
 test "the office picks a vacant apartment by name, and writes to the homes that adjoin it"
     with scenarios, test_tabs {

@@ -1,10 +1,9 @@
 import test_tabs { css }
 import server/scenarios { becomes_true, wait }
-import ./diagram { shaded }
 import ./main { play }
-import ./notes { note_to, the_leak }
-import ./residents { Neighbors, move, small_building }
-import ./threads { Leak, start_leak }
+import ./testing/block { Neighbors, move, small_building }
+import ./testing/screen { shaded }
+import ./testing/sending { Leak, note_to, start_leak, the_leak }
 
 test "a tick shades the apartment on everyone's diagram" with scenarios, test_tabs {
   play(() => {

@@ -1,17 +1,11 @@
 import test_tabs { css }
-import server/scenarios { TestClient }
-import ./account { joined, signed_in }
-import ./main { play }
-import ./notes { note_to }
-import ./residents { Block, four_floors }
-import ./threads { Leak, start_leak }
-import ./replies
+import server/scenarios
 import ./answers
-
-pub fn titles(client: TestClient, folder: Folder, search: Str = "", page: Int = 1) -> List<Text> {
-  client.send(Server.board.list(folder, search, page)).notes
-    .map(it => Text(it.letter.message.title))
-}
+import ./main { play }
+import ./replies
+import ./testing/accounts { joined, signed_in }
+import ./testing/block { Block, four_floors }
+import ./testing/sending { Leak, note_to, start_leak, titles }
 
 test "each person's board has just their notes, and a reply brings one to the top" with scenarios {
   play(() => {

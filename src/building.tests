@@ -1,36 +1,9 @@
-import test_tabs { BrowserTab, css, open_tab }
-import server/scenarios { TestClient }
-import ./account { signed_in }
+import test_tabs { css, open_tab }
+import server/scenarios
 import ./main { play }
-import ./residents { Neighbors, resident, small_building }
-
-pub fn details(name: Str, floor: Int, position: Int) -> Apartment {
-  Apartment { name, place: Place { floor, position } }
-}
-
-// Enters the building that most scenes use, and returns the superintendent. It has no 2D or 3B.
-//
-//     4A 4B 4C 4D 4E
-//     3A    3C 3D 3E
-//     2A 2B 2C    2E
-//     1A 1B 1C 1D 1E
-pub fn lay_out() -> TestClient {
-  admin = signed_in("admin")
-  for floor in 1..=4 {
-    for index, letter in ["A", "B", "C", "D", "E"] {
-      name: Text = "{floor}{letter}"
-      if name == "2D" or name == "3B" { continue }
-      _ = admin.send(Server.building.add(details(name, floor, index + 1)))
-    }
-  }
-
-  admin
-}
-
-pub fn apartment_id(client: TestClient, name: Str) -> Text {
-  homes = client.send(Server.building.homes())
-  copy (homes.first_where(home => home.name == name) else panic("no such apartment")).id
-}
+import ./testing/accounts { signed_in }
+import ./testing/block { Neighbors, apartment_id, details, lay_out, resident, small_building }
+import ./testing/screen { drawn_floor }
 
 test "two apartments can't have the same place or the same name" with scenarios {
   play(() => {
@@ -85,12 +58,6 @@ test "whole floors are added completely or not at all" with scenarios {
 }
 
 // ## Through the page
-
-// The names on one floor of the diagram, from the first position on.
-pub fn drawn_floor(tab: BrowserTab, floor: Int) -> List<Text> {
-  row: Text = ".floor[aria-label='Floor {floor}']"
-  tab.texts(css("{row} .window > b, {row} .gap"))
-}
 
 test "only the superintendent gets the editor" with scenarios, test_tabs {
   play(() => {

@@ -2,16 +2,11 @@ import calls { Edit }
 import test_tabs { BrowserTab, css }
 import server/scenarios
 import ../share/places { Bounds }
-import ../share/windows { Shade }
-import ./building { apartment_id, details, drawn_floor, lay_out }
+import ./building
 import ./main { play }
-import ./notes { note_to }
-import ./residents { resident }
-
-// The apartments that the page draws in that shade, from the top floor down.
-pub fn shaded(tab: BrowserTab, shade: Shade) -> List<Text> {
-  tab.texts(css(".window.shade-{shade.name} > b"))
-}
+import ./testing/block { apartment_id, details, lay_out, resident }
+import ./testing/screen { drawn_floor, shaded }
+import ./testing/sending { note_to }
 
 test "a note's diagram shows who got it, even after the building has changed"
     with scenarios, test_tabs {

@@ -5,16 +5,15 @@ import test_tabs { BrowserTab, css, role }
 import server/scenarios { TestClient, becomes_true, checkpoint, stored_rows, wait }
 import ../share/places { Bounds }
 import ../share/topics { Topic }
-import ./account { signed_in }
-import ./addressing { chips, click_window, name_field, pick_by_name }
-import ./building { apartment_id, details }
-import ./diagram { shaded }
+import ./building
 import ./main { play }
-import ./note_mail { mailed }
-import ./notes { aimed_note, is_hidden_from }
-import ./people { give_role, id_of }
-import ./residents { Block, four_floors, move, resident }
+import ./people
 import ./roles { Role }
+import ./testing/accounts { give_role, id_of, signed_in }
+import ./testing/block { Block, apartment_id, details, four_floors, move, resident }
+import ./testing/inbox { mailed }
+import ./testing/screen { chips, click_window, name_field, pick_by_name, shaded }
+import ./testing/sending { aimed_note, is_hidden_from }
 import ./threads
 
 const start_field = "When it starts, if it's planned"

@@ -1,30 +1,23 @@
 import calls { Edit, Seen }
 import test_tabs { css }
 import server/scenarios { Checkpoint, checkpoint, last_as_reply, set_peer, wait }
-import ./account { signed_in }
-import ./building { apartment_id, details }
-import ./main { play }
-import ./answers
-import ./notes { aimed_note, audience_of, note_to, the_leak }
-import ./people { give_role, id_of }
-import ./residents { Block, Neighbors, four_floors, move, resident, small_building }
-import ./rows { Body, Message, Title, UserName }
-import ./threads { Leak, start_leak }
 import ../share/topics { Topic }
+import ./account
+import ./answers
+import ./building
+import ./main { play }
+import ./notes
+import ./people
+import ./rows { Body, Message, Title, UserName }
+import ./testing/accounts { give_role, id_of, signed_in }
+import ./testing/block {
+  Block, Neighbors, apartment_id, details, four_floors, move, resident, small_building,
+}
+import ./testing/inbox { first_lines, mailed }
+import ./testing/sending { Leak, aimed_note, audience_of, note_to, start_leak, the_leak }
 
 fn note_mails(since: Checkpoint, name: Str) -> Int {
   since.outgoing_calls("MAIL {name}@").count(sent => sent.contains("has sent you a note"))
-}
-
-// The first line of each mail that they've been sent.
-pub fn first_lines(since: Checkpoint, name: Str) -> List<Text> {
-  since.outgoing_calls("MAIL {name}@").map(sent => Text(sent.body.lines()[0]))
-}
-
-// Who has been mailed since then, with a name for each mail.
-pub fn mailed(since: Checkpoint) -> List<Text> {
-  wait(1m)
-  since.outgoing_calls("MAIL").map(sent => Text(sent.header("to").cut('@').0)).sorted()
 }
 
 test "each recipient is mailed a link, and none of the note's words" with scenarios {

@@ -1,49 +1,21 @@
 import tasks
 import test_tabs { css }
-import server/scenarios {
-  TestClient, anonymous, becomes_true, checkpoint, kill, start, stored_rows, wait,
-}
+import server/scenarios { anonymous, becomes_true, checkpoint, kill, start, stored_rows, wait }
 import ../share/reach { Reach }
 import ../share/windows { Shade }
-import ./account { email_of, joined, mailed_code, signed_in }
 import ./answers
-import ./board { titles }
-import ./building { apartment_id, details, lay_out }
-import ./diagram { shaded }
+import ./board
+import ./building
 import ./main { play }
-import ./note_mail { first_lines, mailed }
-import ./people { give_role, id_of }
+import ./people
 import ./reset
-import ./residents { Block, four_floors, move, resident }
+import ./residents
+import ./testing/accounts { email_of, give_role, id_of, joined, mailed_code, signed_in }
+import ./testing/block { Block, apartment_id, details, four_floors, lay_out, move, resident }
+import ./testing/inbox { first_lines, mailed }
+import ./testing/screen { shaded }
+import ./testing/sending { aimed_note, audience_of, is_hidden_from, note_to, titles }
 import ./threads
-
-// The call that sends a note, from someone whose diagram showed the people named in `to`.
-pub fn aimed_note(
-  to: [Str],
-  aim: Aim,
-  title: Str = "A drip",
-  topic: Topic = :leak,
-) -> calls.ExportCall<Text> {
-  admin = signed_in("admin")
-  previewed = Seen.of(to.map(name => id_of(admin, name)).sorted())
-  Server.notes.send(aim, previewed, topic, Message { title, body: "Is your ceiling dry?" })
-}
-
-pub fn note_to(to: [Str], reach: Reach, title: Str = "A drip") -> calls.ExportCall<Text> {
-  aimed_note(to, :neighbors(reach), title: title)
-}
-
-// Ann's note to everything below her, in `small_building`.
-pub fn the_leak() -> calls.ExportCall<Text> { note_to(["bo", "cy", "di"], :below) }
-
-// Each line is a recipient's apartment and name.
-pub fn audience_of(reader: TestClient, id: Str) -> List<Text> {
-  reader.send(Server.threads.one(id)).recipients.map(it => Text("{it.apartment} {it.name}"))
-}
-
-pub fn is_hidden_from(client: TestClient, id: Str) -> Bool {
-  client.send(Server.threads.one(id)) fails e and e.kind is :not_found
-}
 
 test "each reach is read by its sender, its recipients and the superintendent, and nobody else"
     with scenarios {

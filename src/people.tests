@@ -1,39 +1,15 @@
-import test_tabs { BrowserTab, css, open_tab }
+import test_tabs { BrowserTab, css }
 import server/scenarios { TestClient, anonymous, becomes_true, checkpoint, wait }
-import ./account { email_of, mailed_code, signed_in }
 import ./answers
-import ./board { titles }
 import ./main { play }
-import ./notes { note_to }
-import ./people
 import ./replies
 import ./reset
-import ./building { apartment_id }
-import ./note_mail { mailed }
-import ./residents { Block, Neighbors, four_floors, move, small_building }
-import ./roles { Role }
-import ./threads { Leak, start_leak }
+import ./testing/accounts { email_of, id_of, invited, mailed_code, signed_in }
+import ./testing/block { Block, Neighbors, apartment_id, four_floors, move, small_building }
+import ./testing/inbox { mailed }
+import ./testing/sending { Leak, note_to, start_leak, titles }
+import ./threads
 import ./unread
-
-// Returns someone whom the admin has invited, and their account's id.
-pub fn invited(name: Str, role: Role = :resident) -> (TestClient, Text) {
-  (admin, since) = (signed_in("admin"), checkpoint())
-  admin.send(Server.people.invite(name, email_of(name), none))
-  anonymous().send(Server.reset.set_password(mailed_code(name, since), "a-password"))
-  id = id_of(admin, name)
-  if role is not :resident { admin.send(Server.people.set_role(id, role)) }
-  (signed_in(name), id)
-}
-
-pub fn give_role(name: Str, role: Role) {
-  admin = signed_in("admin")
-  admin.send(Server.people.set_role(id_of(admin, name), role))
-}
-
-pub fn id_of(staff: TestClient, name: Str) -> Text {
-  everyone = staff.send(Server.people.list())
-  copy (everyone.first_where(it => it.email == email_of(name)) else panic("not listed")).id
-}
 
 test "a superintendent invites someone, promotes them, demotes them and disables them"
     with scenarios, test_tabs {

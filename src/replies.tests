@@ -2,12 +2,14 @@ import calls { Edit }
 import tasks
 import test_tabs { css }
 import server/scenarios { becomes_true }
-import ./building { apartment_id, details }
+import ./building
 import ./main { play }
-import ./notes { aimed_note, note_to, the_leak }
-import ./people { give_role }
-import ./residents { Block, Neighbors, four_floors, move, small_building }
-import ./threads { Leak, start_leak }
+import ./testing/accounts { give_role }
+import ./testing/block {
+  Block, Neighbors, apartment_id, details, four_floors, move, small_building,
+}
+import ./testing/sending { Leak, aimed_note, note_to, start_leak, the_leak }
+import ./threads
 
 test "replies appear in order, each with where its author lived" with scenarios, test_tabs {
   play(() => {

@@ -3,18 +3,18 @@ import tasks
 import test_tabs
 import server/private_rows { Private }
 import server/scenarios { Checkpoint, TestClient, checkpoint, kill, set_peer, start, wait }
-import ../share/topics { Topic }
 import ./account
 import ./answers
-import ./main { play }
-import ./note_mail { mailed }
-import ./notes { aimed_note, note_to, the_leak }
-import ./people { give_role, id_of }
-import ./replies
-import ./residents { Block, Neighbors, four_floors, move, small_building }
-import ./rows { Reply, ReplyText, Title, UserName }
-import ./threads
 import ./board
+import ./main { play }
+import ./people
+import ./replies
+import ./rows { Reply, ReplyText, Title, UserName }
+import ./testing/accounts { give_role, id_of }
+import ./testing/block { Block, Neighbors, four_floors, move, small_building }
+import ./testing/inbox { mailed }
+import ./testing/sending { aimed_note, note_to, the_leak }
+import ./threads
 
 // Who has been mailed about a reply since then, with a name for each mail.
 fn told(since: Checkpoint) -> List<Text> {

@@ -1,78 +1,10 @@
-import calls { Seen }
 import test_tabs { css, role }
 import server/scenarios { TestClient }
-import ../share/places { Bounds }
-import ./account { joined, signed_in }
-import ./building { apartment_id, details, lay_out }
+import ./building
 import ./main { play }
-import ./people { id_of, invited }
-
-// Returns a new resident of that apartment.
-pub fn resident(name: Str, apartment: Str) -> TestClient {
-  (client, _) = invited(name)
-  move(name, apartment)
-  client
-}
-
-pub fn move(name: Str, apartment: Str?) {
-  admin = signed_in("admin")
-  person = copy (admin.send(Server.people.list()).first_where(it => it.name == name) else never)
-  to: Text? = if apartment is some(wanted) { apartment_id(admin, wanted) } else { none }
-  admin.send(Server.residents.assign(person.id, person.home_id, to))
-}
-
-pub data Neighbors {
-  admin: TestClient,
-  ann: TestClient,
-  bo: TestClient,
-  cy: TestClient,
-  di: TestClient,
-  ed: TestClient,
-}
-
-// Three floors of three apartments, with no gaps. Ann lives in 3C, Bo and Cy in 2C, and Di in 1C.
-// Ed has an account and no apartment.
-pub fn small_building() -> Neighbors {
-  admin = signed_in("admin")
-  _ = admin.send(Server.building.add_floors(Bounds { bottom: 1, top: 3, width: 3 }, :letters))
-  (ann, di) = (resident("ann", "3C"), resident("di", "1C"))
-  Neighbors { admin, ann, bo: resident("bo", "2C"), cy: resident("cy", "2C"), di, ed: joined("ed") }
-}
-
-pub data Block {
-  sam: TestClient,
-  al: TestClient,
-  ann: TestClient,
-  bo: TestClient,
-  di: TestClient,
-  ed: TestClient,
-  flo: TestClient,
-  gus: TestClient,
-  hal: TestClient,
-}
-
-// Sam is the admin, and has no apartment. There's no 3B.
-//
-//     4A      4B Flo  4C Ann and Al
-//     3A Gus          3C
-//     2A      2B Ed   2C Bo
-//     1A      1B Hal  1C Di
-pub fn four_floors() -> Block {
-  sam = signed_in("admin")
-  _ = sam.send(Server.building.add_floors(Bounds { bottom: 1, top: 4, width: 3 }, :letters))
-  sam.send(Server.building.remove(apartment_id(sam, "3B"), Seen.of(details("3B", 3, 2))))
-  Block {
-    sam,
-    al: resident("al", "4C"),
-    ann: resident("ann", "4C"),
-    bo: resident("bo", "2C"),
-    di: resident("di", "1C"),
-    ed: resident("ed", "2B"),
-    flo: resident("flo", "4B"),
-    gus: resident("gus", "3A"),
-    hal: resident("hal", "1B"),
-  }
-}
+import ./people
+import ./testing/accounts { id_of, joined }
+import ./testing/block { apartment_id, lay_out, move, resident }
 
 // Each line is an apartment and one of its residents.
 fn directory(client: TestClient) -> List<Text> {

@@ -1,14 +1,13 @@
 import calls { Edit }
-import unicode
 import server/scenarios { checkpoint, last_as_reply, wait }
 import ./account
 import ./board
 import ./building
 import ./main { play }
-import ./notes { note_to }
 import ./people
 import ./replies
-import ./threads { Leak, start_leak }
+import ./testing/sending { Leak, note_to, start_leak }
+import ./threads
 
 // Every character that Unicode says is a control, ends a line or sets the direction of text.
 fn layout_characters() -> Text {

@@ -1,30 +1,9 @@
 import calls { Edit }
 import test_tabs { css }
-import server/scenarios { TestClient, becomes_true, wait }
-import ./building { lay_out }
-import ./main { play }
-import ./notes { note_to }
-import ./residents { resident }
+import server/scenarios { becomes_true, wait }
 import ./account
-
-pub data Leak {
-  id: Text,
-  admin: TestClient,
-  ann: TestClient,
-  bo: TestClient,
-  cy: TestClient,
-  di: TestClient,
-  outsider: TestClient,
-}
-
-// Ann in 3C has written to everyone below her, who are Bo and Cy in 2C, and Di in 1C. The outsider
-// lives next door to her.
-pub fn start_leak() -> Leak {
-  (admin, ann, outsider) = (lay_out(), resident("ann", "3C"), resident("out", "3D"))
-  (bo, cy, di) = (resident("bo", "2C"), resident("cy", "2C"), resident("di", "1C"))
-  id = ann.send(note_to(["bo", "cy", "di"], :below))
-  Leak { id, admin, ann, bo, cy, di, outsider }
-}
+import ./main { play }
+import ./testing/sending { Leak, start_leak }
 
 test "a settled note takes no replies or ticks until it's reopened" with scenarios, test_tabs {
   play(() => {

@@ -1,8 +1,9 @@
 import test_tabs { css }
-import server/scenarios { TestClient, becomes_true }
+import server/scenarios { becomes_true }
 import ./main { play }
-import ./threads { Leak, start_leak }
 import ./replies
+import ./testing/sending { Leak, start_leak }
+import ./threads
 
 test "a note is new until it's opened, and then only later replies are" with scenarios, test_tabs {
   play(() => {

@@ -1,0 +1,27 @@
+// Reads a diagram, and picks apartments.
+import test_tabs { BrowserTab, css }
+import ../../share/windows { Shade }
+
+// The apartments that the page draws in that shade, from the top floor down.
+pub fn shaded(tab: BrowserTab, shade: Shade) -> List<Text> {
+  tab.texts(css(".window.shade-{shade.name} > b"))
+}
+
+// The names on one floor of the diagram, from the first position on.
+pub fn drawn_floor(tab: BrowserTab, floor: Int) -> List<Text> {
+  row: Text = ".floor[aria-label='Floor {floor}']"
+  tab.texts(css("{row} .window > b, {row} .gap"))
+}
+
+pub const name_field = "Which apartments is it about?"
+
+pub fn pick_by_name(tab: BrowserTab, name: Str) {
+  tab.type(name_field, name)
+  tab.press_in(name_field, "enter")
+}
+
+pub fn click_window(tab: BrowserTab, name: Str) { tab.click(css(".window[aria-label^='{name}:']")) }
+
+pub fn chips(tab: BrowserTab) -> List<Text> {
+  tab.texts(css(".chip")).map(chip => Text(chip.replace("×", "").trim()))
+}

@@ -1,0 +1,69 @@
+// Sends notes in a scene, and asks who has them.
+import calls { Seen }
+import server/scenarios { TestClient }
+import ../../share/aim { Aim }
+import ../../share/reach { Reach }
+import ../../share/topics { Topic }
+import ../board { Folder }
+import ../notes
+import ../rows { Message }
+import ../threads
+import ./accounts { id_of, signed_in }
+import ./block { apartment_id, lay_out, resident }
+
+// The call that sends a note, from someone whose diagram showed the people named in `to`.
+pub fn aimed_note(
+  to: [Str],
+  aim: Aim,
+  title: Str = "A drip",
+  topic: Topic = :leak,
+) -> calls.ExportCall<Text> {
+  admin = signed_in("admin")
+  previewed = Seen.of(to.map(name => id_of(admin, name)).sorted())
+  Server.notes.send(aim, previewed, topic, Message { title, body: "Is your ceiling dry?" })
+}
+
+pub fn note_to(to: [Str], reach: Reach, title: Str = "A drip") -> calls.ExportCall<Text> {
+  aimed_note(to, :neighbors(reach), title: title)
+}
+
+// Ann's note to everything below her, in `small_building`.
+pub fn the_leak() -> calls.ExportCall<Text> { note_to(["bo", "cy", "di"], :below) }
+
+pub data Leak {
+  id: Text,
+  admin: TestClient,
+  ann: TestClient,
+  bo: TestClient,
+  cy: TestClient,
+  di: TestClient,
+  outsider: TestClient,
+}
+
+// Ann in 3C has written to everyone below her, who are Bo and Cy in 2C, and Di in 1C. The outsider
+// lives next door to her.
+pub fn start_leak() -> Leak {
+  (admin, ann, outsider) = (lay_out(), resident("ann", "3C"), resident("out", "3D"))
+  (bo, cy, di) = (resident("bo", "2C"), resident("cy", "2C"), resident("di", "1C"))
+  id = ann.send(note_to(["bo", "cy", "di"], :below))
+  Leak { id, admin, ann, bo, cy, di, outsider }
+}
+
+pub fn about(names: [Str], reach: Reach?) -> Aim {
+  admin = signed_in("admin")
+  :picked(names.map(name => apartment_id(admin, name)), reach)
+}
+
+// Each line is a recipient's apartment and name.
+pub fn audience_of(reader: TestClient, id: Str) -> List<Text> {
+  reader.send(Server.threads.one(id)).recipients.map(it => Text("{it.apartment} {it.name}"))
+}
+
+pub fn is_hidden_from(client: TestClient, id: Str) -> Bool {
+  client.send(Server.threads.one(id)) fails e and e.kind is :not_found
+}
+
+pub fn titles(client: TestClient, folder: Folder, search: Str = "", page: Int = 1) -> List<Text> {
+  client.send(Server.board.list(folder, search, page)).notes
+    .map(it => Text(it.letter.message.title))
+}
