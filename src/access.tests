@@ -87,7 +87,7 @@ test "nothing tells a housemate, a neighbor or a former superintendent about a n
     with scenarios {
   set_time_limit(15m)
   two_worlds.run(play_in_building, worlds => {
-    (admin, ann) = (signed_in("admin"), resident("ann", "2B"))
+    (sam, ann) = (signed_in("sam"), resident("ann", "2B"))
     (housemate, neighbor, demoted) =
       (resident("cy", "2B"), resident("di", "1B"), resident("ed", "2A"))
     give_role("ed", :superintendent)
@@ -96,7 +96,7 @@ test "nothing tells a housemate, a neighbor or a former superintendent about a n
     hidden = worlds.secretly(owner: ann, outsiders: [housemate, neighbor, demoted], () => {
       for is_settled in [true, false] {
         id = ann.send(sending)
-        admin.send(Server.replies.add(id, "I'll come up."))
+        sam.send(Server.replies.add(id, "I'll come up."))
         ann.send(Server.unread.mark_read(id, 1))
         ann.send(Server.threads.set_settled(id, is_settled))
       }
@@ -161,12 +161,12 @@ fn pry(outsider: TestClient, name: Str, hidden: scenarios.Reply) {
 test "only a superintendent can tell what a resident's email address is" with scenarios {
   set_time_limit(5m)
   two_worlds.run(play_in_building, worlds => {
-    (bo, _, admin) = (resident("bo", "1A"), resident("cy", "1B"), signed_in("admin"))
+    (bo, _, sam) = (resident("bo", "1A"), resident("cy", "1B"), signed_in("sam"))
     _ = worlds.secretly_either(
-      owner: admin,
+      owner: sam,
       outsiders: [bo, anonymous()],
-      () => admin.post_call(Server.people.invite("Ann", "ann@example.com", none)),
-      () => admin.post_call(Server.people.invite("Ann", "amy@example.com", none)),
+      () => sam.post_call(Server.people.invite("Ann", "ann@example.com", none)),
+      () => sam.post_call(Server.people.invite("Ann", "amy@example.com", none)),
     )
 
     _ = bo.send(note_to(["cy"], :floor))
@@ -176,7 +176,7 @@ test "only a superintendent can tell what a resident's email address is" with sc
 test "someone with no apartment can't tell what's built or who moves in" with scenarios {
   set_time_limit(10m)
   two_worlds.run(play_in_building, worlds => {
-    (admin, ann, leaver) = (signed_in("admin"), resident("ann", "2B"), resident("bo", "1B"))
+    (sam, ann, leaver) = (signed_in("sam"), resident("ann", "2B"), resident("bo", "1B"))
     stranger = joined("cy")
 
     // The leaver keeps this note, whose diagram shows a resident the rest of the building too.
@@ -184,7 +184,7 @@ test "someone with no apartment can't tell what's built or who moves in" with sc
     move("bo", none)
     _ = worlds.secretly(owner: ann, outsiders: [leaver, stranger], () => {
       move("ann", "1B")
-      admin.post_call(Server.building.add(details("3B", 3, 2)))
+      sam.post_call(Server.building.add(details("3B", 3, 2)))
     })
 
     _ = leaver.send(Server.threads.one(id))
@@ -205,12 +205,12 @@ fn play_in_building(scene: fn()) {
 // This is called for each of two users, on one server. Each has a floor of their own, and has
 // swapped notes with the leaver, who lives next door.
 fn set_up_users(name: Str) -> Customer {
-  (signed_out, admin) = (joined("old-{name}"), signed_in("admin"))
+  (signed_out, sam) = (joined("old-{name}"), signed_in("sam"))
   expect signed_out.post("/_calls/sign_out", "").status() == 204
 
   // The test copies these requests. The apartment goes again, since everyone would see it.
   cellar = details("Cellar", -1, 1)
-  admin.send(Server.building.remove(admin.send(Server.building.add(cellar)), calls.Seen.of(cellar)))
+  sam.send(Server.building.remove(sam.send(Server.building.add(cellar)), calls.Seen.of(cellar)))
 
   (home, next_door) = if name == access_test.names[0] { ("1A", "1B") } else { ("4D", "4E") }
   (user, leaver) = (resident(name, home), resident("left-{name}", next_door))
@@ -225,15 +225,13 @@ fn set_up_users(name: Str) -> Customer {
 
   Customer {
     people: [user],
-    staff: [copy admin],  // They may see every user's data.
+    staff: [copy sam],  // They may see every user's data.
     staff_only: [
       "/_calls/people/*",
       "/_calls/residents/*",
       "/_calls/building/* except /_calls/building/homes",
     ],
     refused: [(signed_out, "/_calls/account/me")],
-    leavers: [
-      (leaver, admin.new_call(Server.people.set_disabled(id_of(admin, "left-{name}"), true))),
-    ],
+    leavers: [(leaver, sam.new_call(Server.people.set_disabled(id_of(sam, "left-{name}"), true)))],
   }
 }

@@ -10,7 +10,6 @@ import ./board
 import ./building
 import ./main { play }
 import ./replies
-import ./testing/accounts { signed_in }
 import ./testing/block { Block, apartment_id, details, four_floors, move }
 import ./testing/inbox { first_lines, mailed }
 import ./testing/screen { chips, click_window, name_field, pick_by_name, shaded }
@@ -36,7 +35,7 @@ test "a note reaches the picked apartments, and what its reach covers from each"
       note = sam.send(Server.threads.one(id))
       expect note.recipients.map(it => it.name) == people.map(name => Text(name))
       expect note.letter.to == "About 2A, 2B and 1C · {label}"
-      expect note.letter.from == "Superintendent in the office"
+      expect note.letter.from == "sam in the office"
     }
   })
 }
@@ -76,13 +75,12 @@ test "a note to just one home is from the office, in its mail and beside replies
 test "the office's own replies are marked as they are on a notice to the whole building"
     with scenarios {
   play(() => {
-    _ = four_floors()
-    move("Superintendent", "2A")
-    sam = signed_in("admin")  // The set-up signs him in so often that his first session ends.
-    everyone: List<Str> = ["admin", "al", "ann", "bo", "di", "ed", "flo", "gus", "hal"]
+    sam = four_floors().sam
+    move("sam", "2A")
+    everyone: List<Str> = ["al", "ann", "bo", "di", "ed", "flo", "gus", "hal", "sam"]
     for (sending, mark) in [
       (aimed_note(everyone, :building), "2A"),
-      (aimed_note(["admin", "ed", "bo"], about(["2B"], :floor)), "2A"),
+      (aimed_note(["ed", "bo", "sam"], about(["2B"], :floor)), "2A"),
       (aimed_note(["ed"], about(["2B"], none)), "Office"),
     ] {
       id = sam.send(sending)
@@ -196,7 +194,7 @@ test "a superintendent who has an apartment writes from the office, and then fro
     with scenarios, test_tabs {
   play(() => {
     Block { sam, ann, .. } = four_floors()
-    move("Superintendent", "2A")
+    move("sam", "2A")
     for control in ["From the office", name_field, "Just these homes"] {
       expect not ann.open_tab("/write").is_visible(control)
     }
@@ -209,7 +207,7 @@ test "a superintendent who has an apartment writes from the office, and then fro
     tab.click("The whole floor")
     tab.type("Headline", "Painting")
     tab.click("Send the note")
-    expect tab.texts(css(".recipients p")) == ["Superintendent in 2A", "ed in 2B", "bo in 2C"]
+    expect tab.texts(css(".recipients p")) == ["sam in 2A", "ed in 2B", "bo in 2C"]
     expect mailed(before_office) == ["bo", "ed"] and shaded(tab, :origin).is_empty()
     for name in ["bo", "ed"] {
       expect first_lines(before_office, name) == ["The office has sent you a note."]

@@ -83,9 +83,9 @@ test "a tick shades only its own note, and stays where it was made when its owne
 
 test "only a recipient who still lives there can tick" with scenarios, test_tabs {
   play(() => {
-    Leak { id, admin, ann, di, outsider, .. } = start_leak()
+    Leak { id, sam, ann, di, outsider, .. } = start_leak()
     move("di", "2C")
-    for client in [admin, ann, di] {
+    for client in [sam, ann, di] {
       tab = client.open_tab("/notes/{id}")
       expect tab.is_visible("A drip") and not tab.is_visible("I'm affected")
       expect client.send(Server.answers.tick(id, :affected)) fails e and e.kind is :forbidden

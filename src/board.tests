@@ -9,10 +9,10 @@ import ./testing/sending { Leak, note_to, start_leak, titles }
 
 test "each person's board has just their notes, and a reply brings one to the top" with scenarios {
   play(() => {
-    Leak { id, admin, ann, bo, di, outsider, .. } = start_leak()
+    Leak { id, sam, ann, bo, di, outsider, .. } = start_leak()
     _ = bo.send(note_to(["di"], :below, "Piano"))
     expect titles(ann, :open) == ["A drip"] and titles(outsider, :open).is_empty()
-    expect titles(di, :open) == ["Piano", "A drip"] and titles(admin, :open) == ["Piano", "A drip"]
+    expect titles(di, :open) == ["Piano", "A drip"] and titles(sam, :open) == ["Piano", "A drip"]
     expect titles(bo, :sent) == ["Piano"] and titles(di, :sent).is_empty()
 
     di.send(Server.replies.add(id, "It's dry."))
@@ -89,12 +89,12 @@ test "a card counts a note's replies, and its affected homes and not people"
 
 test "on a new server, each person is told what comes next" with scenarios, test_tabs {
   play(() => {
-    expect signed_in("admin").open_tab("/").is_visible("Enter the apartments")
+    expect signed_in("sam").open_tab("/").is_visible("Enter the apartments")
     tab = joined("ann").open_tab("/")
     expect tab.has_text(css(".alert"), "once the superintendent has given you an apartment")
     expect not tab.is_visible("Write a note")
 
-    office = signed_in("admin").open_tab("/")
+    office = signed_in("sam").open_tab("/")
     expect office.has_text(css(".alert"), "1 person has no apartment")
     office.click("Assign apartments")
     expect office.texts(css(".person .badge")) == ["Needs an apartment"]

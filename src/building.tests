@@ -7,15 +7,15 @@ import ./testing/screen { drawn_floor }
 
 test "two apartments can't have the same place or the same name" with scenarios {
   play(() => {
-    admin = signed_in("admin")
-    _ = admin.send(Server.building.add(details("2A", 2, 1)))
-    expect admin.send(Server.building.add(details("2B", 2, 1))) fails e
+    sam = signed_in("sam")
+    _ = sam.send(Server.building.add(details("2A", 2, 1)))
+    expect sam.send(Server.building.add(details("2B", 2, 1))) fails e
       and e.message == "2A is already at position 1 on that floor."
-    expect admin.send(Server.building.add(details(" 2a", 2, 2))) fails e
+    expect sam.send(Server.building.add(details(" 2a", 2, 2))) fails e
       and e.message == "There's already an apartment called 2A."
 
-    _ = admin.send(Server.building.add(details("1B", 1, 2)))
-    expect admin.send(Server.building.homes()).map(home => Text(home.name)) == ["1B", "2A"]
+    _ = sam.send(Server.building.add(details("1B", 1, 2)))
+    expect sam.send(Server.building.homes()).map(home => Text(home.name)) == ["1B", "2A"]
   })
 }
 
@@ -35,25 +35,25 @@ test "only the superintendent adds, changes or removes an apartment" with scenar
 
 test "an apartment isn't removed if it has changed, or someone has moved in" with scenarios {
   play(() => {
-    admin = lay_out()
-    (id, saved, renamed) = (apartment_id(admin, "1A"), details("1A", 1, 1), details("Shop", 1, 1))
-    _ = admin.send(Server.building.change(id, Edit.of(saved, renamed)))
-    expect admin.send(Server.building.remove(id, Seen.of(saved))) fails e
+    sam = lay_out()
+    (id, saved, renamed) = (apartment_id(sam, "1A"), details("1A", 1, 1), details("Shop", 1, 1))
+    _ = sam.send(Server.building.change(id, Edit.of(saved, renamed)))
+    expect sam.send(Server.building.remove(id, Seen.of(saved))) fails e
       and e.code == "changed_elsewhere"
 
     _ = resident("ann", "Shop")
-    expect admin.send(Server.building.remove(id, Seen.of(renamed))) fails e
+    expect sam.send(Server.building.remove(id, Seen.of(renamed))) fails e
       and e.message == "Move everyone out of Shop before you remove it."
   })
 }
 
 test "whole floors are added completely or not at all" with scenarios {
   play(() => {
-    admin = signed_in("admin")
-    _ = admin.send(Server.building.add(details("1B", 5, 1)))
+    sam = signed_in("sam")
+    _ = sam.send(Server.building.add(details("1B", 5, 1)))
     adding = Server.building.add_floors(Bounds { bottom: 1, top: 2, width: 2 }, :letters)
-    expect admin.send(adding) fails e and e.message == "There's already an apartment called 1B."
-    expect admin.send(Server.building.homes()).size == 1
+    expect sam.send(adding) fails e and e.message == "There's already an apartment called 1B."
+    expect sam.send(Server.building.homes()).size == 1
   })
 }
 
@@ -61,7 +61,7 @@ test "whole floors are added completely or not at all" with scenarios {
 
 test "only the superintendent gets the editor" with scenarios, test_tabs {
   play(() => {
-    Neighbors { admin, ann, ed, .. } = small_building()
+    Neighbors { sam, ann, ed, .. } = small_building()
     for client in [copy ann, ed] {
       tab = client.open_tab("/building")
       expect tab.is_visible("You don't have permission to do that.")
@@ -69,7 +69,7 @@ test "only the superintendent gets the editor" with scenarios, test_tabs {
     }
 
     expect ann.open_tab("/").is_visible("Who lives where")
-    editor = admin.open_tab("/building")
+    editor = sam.open_tab("/building")
     expect editor.is_visible("Add floors") and editor.count(css("button.gap")) == 7
     visitor = open_tab("/building")
     expect visitor.is_visible("Sign in") and not visitor.is_visible("Add floors")
@@ -79,7 +79,7 @@ test "only the superintendent gets the editor" with scenarios, test_tabs {
 test "the superintendent adds apartments where they click, or where they type"
     with scenarios, test_tabs {
   play(() => {
-    tab = signed_in("admin").open_tab("/building")
+    tab = signed_in("sam").open_tab("/building")
     tab.click("Add an apartment on floor 1 at position 2")
     tab.type("Name", "1B")
     tab.click("Add")
@@ -102,9 +102,9 @@ test "the superintendent adds apartments where they click, or where they type"
 
 test "whole floors are added around the apartments that are there" with scenarios, test_tabs {
   play(() => {
-    admin = signed_in("admin")
-    _ = admin.send(Server.building.add(details("Office", 1, 2)))
-    tab = admin.open_tab("/building")
+    sam = signed_in("sam")
+    _ = sam.send(Server.building.add(details("Office", 1, 2)))
+    tab = sam.open_tab("/building")
     tab.click("Add floors")
     tab.type("To floor", "0")
     tab.type("Apartments on each", "3")

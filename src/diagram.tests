@@ -11,14 +11,14 @@ import ./testing/sending { note_to }
 test "a note's diagram shows who got it, even after the building has changed"
     with scenarios, test_tabs {
   play(() => {
-    (admin, ann, bo) = (lay_out(), resident("ann", "2B"), resident("bo", "1B"))
+    (sam, ann, bo) = (lay_out(), resident("ann", "2B"), resident("bo", "1B"))
     _ = (resident("cy", "2C"), resident("di", "1A"))
     id = ann.send(note_to(["bo", "cy"], :adjoining))
 
     _ = resident("newcomer", "2A")
     moving = Edit.of(details("2C", 2, 3), details("2D", 2, 4))
-    _ = admin.send(Server.building.change(apartment_id(admin, "2C"), moving))
-    _ = admin.send(Server.building.add(details("New", 2, 3)))
+    _ = sam.send(Server.building.change(apartment_id(sam, "2C"), moving))
+    _ = sam.send(Server.building.add(details("New", 2, 3)))
 
     tab = bo.open_tab("/notes/{id}")
     expect tab.is_visible("A drip") and tab.is_visible("ann in 2B")

@@ -235,7 +235,7 @@ test "Enter in a field or on a choice doesn't send the note" with scenarios, tes
 
     tab.click("The office only")
     tab.press_in("Send the note", "enter")
-    expect mailed(since) == ["admin"] and stored_rows("notes").size == 1
+    expect mailed(since) == ["sam"] and stored_rows("notes").size == 1
   })
 }
 
@@ -570,7 +570,7 @@ test "the form names up to twelve homes, and counts any more" with scenarios, te
     sam = four_floors().sam
     _ = sam.send(Server.building.add_floors(Bounds { bottom: 5, top: 5, width: 6 }, :letters))
     for home in ["5A", "5B", "5C", "5D", "5E"] { _ = resident(home, home) }
-    tab = signed_in("admin").open_tab("/write")
+    tab = signed_in("sam").open_tab("/write")
     expect summary(tab) == "13 people in 1B, 1C, 2B, 2C, 3A, 4B, 4C, 5A, 5B, 5C, 5D, and 5E"
     _ = resident("5F", "5F")
     expect becomes_true(15s, () => summary(tab) == "14 people in 13 homes")
@@ -604,7 +604,7 @@ test "a reload keeps the headline, the topic and the reach" with scenarios, test
     tab.reload()
     expect tab.value("Headline") == "Flo is too loud"
     expect tab.is_checked("Noise") and tab.is_checked("The office only")
-    expect send(tab).is_empty() and mailed(since) == ["admin"]
+    expect send(tab).is_empty() and mailed(since) == ["sam"]
   })
 }
 

@@ -25,7 +25,7 @@ test "each recipient is mailed a link, and none of the note's words" with scenar
     since = checkpoint()
     id = start_leak().id
     wait(1m)
-    expect ["bo", "cy", "di", "ann", "out", "admin"].map(name => note_mails(since, name))
+    expect ["bo", "cy", "di", "ann", "out", "sam"].map(name => note_mails(since, name))
       == [1, 1, 1, 0, 0, 1]
     body = last_as_reply(since.outgoing_calls("MAIL bo@")).body
     expect body.contains("https://app.example/notes/{id}")
@@ -37,8 +37,8 @@ test "no mail goes to someone who has turned it off, or has yet to accept"
     with scenarios, test_tabs {
   play(() => {
     Leak { ann, outsider, .. } = start_leak()
-    admin = signed_in("admin")
-    admin.send(Server.people.invite("ed", "ed@example.com", apartment_id(admin, "3A")))
+    sam = signed_in("sam")
+    sam.send(Server.people.invite("ed", "ed@example.com", apartment_id(sam, "3A")))
     tab = outsider.open_tab("/account")
     tab.click("Email me when I get a note or a reply")
     tab.reload()
@@ -74,18 +74,18 @@ test "a resident can't take a name that makes their mail pass as the office's"
 
 test "a superintendent's mail is from the office only if their note is" with scenarios {
   play(() => {
-    admin = small_building().admin
-    move("Superintendent", "3B")
-    names = ["ann", "bo", "cy", "di", "ed", "admin"]
+    sam = small_building().sam
+    move("sam", "3B")
+    names = ["ann", "bo", "cy", "di", "ed", "sam"]
     before_notice = checkpoint()
-    _ = admin.send(aimed_note(["admin", "ann", "bo", "cy", "di"], :building))
+    _ = sam.send(aimed_note(["ann", "bo", "cy", "di", "sam"], :building))
     wait(1m)
     office: List<Text> = ["The office has sent you a note."]
     expect names.map(name => first_lines(before_notice, name))
       == [office, office, office, office, [], []]
 
     before_note = checkpoint()
-    _ = admin.send(note_to(["ann"], :floor))
+    _ = sam.send(note_to(["ann"], :floor))
     wait(1m)
     expect first_lines(before_note, "ann") == ["A neighbor in 3B has sent you a note."]
     expect before_note.outgoing_calls("MAIL").size == 1
@@ -95,13 +95,13 @@ test "a superintendent's mail is from the office only if their note is" with sce
 test "a mail that goes out late names the apartment as it was when the note was sent"
     with scenarios {
   play(() => {
-    Neighbors { admin, ann, .. } = small_building()
+    Neighbors { sam, ann, .. } = small_building()
     set_peer("smtp", :down)
     since = checkpoint()
     _ = ann.send(the_leak())
     move("ann", "1A")
     renaming = Edit.of(details("3C", 3, 3), details("Loft", 3, 3))
-    _ = admin.send(Server.building.change(apartment_id(admin, "3C"), renaming))
+    _ = sam.send(Server.building.change(apartment_id(sam, "3C"), renaming))
     wait(10m)
     expect since.outgoing_calls("MAIL").is_empty()
 
@@ -120,20 +120,20 @@ test "whatever people type, a note's mail is the same" (
   body: Body,
 ) with scenarios {
   play(() => {
-    Neighbors { admin, ann, di, .. } = small_building()
+    Neighbors { sam, ann, di, .. } = small_building()
     move("bo", none)
     move("cy", none)
     _ = ann.send(Server.account.rename(Edit.of("ann", sender_name)))
     _ = di.send(Server.account.rename(Edit.of("di", recipient_name)))
     since = checkpoint()
-    previewed: List<Text> = [id_of(admin, "di")]
+    previewed: List<Text> = [id_of(sam, "di")]
     id = ann.send(Server.notes.send(:neighbors(:below), Seen.of(previewed), :leak, Message {
       title,
       body,
     }))
 
-    expect mailed(since) == ["admin", "di"]
-    for to in ["admin@example.com", "di@example.com"] {
+    expect mailed(since) == ["di", "sam"]
+    for to in ["sam@example.com", "di@example.com"] {
       [sent] = since.outgoing_calls("MAIL {to}") else never
       expect ["from", "to", "subject"].map(name => sent.header(name))
         == ["Notes Through the Wall <app@example.com>", to, "A note about a leak"]
@@ -150,9 +150,9 @@ test "whatever people type, a note's mail is the same" (
 
 test "an apartment's name can't add a line from the office to the mail" with scenarios {
   play(() => {
-    Neighbors { admin, ann, .. } = small_building()
+    Neighbors { sam, ann, .. } = small_building()
     renaming = Edit.of(details("3C", 3, 3), details("3\nThe office", 3, 3))
-    _ = admin.send(Server.building.change(apartment_id(admin, "3C"), renaming))
+    _ = sam.send(Server.building.change(apartment_id(sam, "3C"), renaming))
     since = checkpoint()
     _ = ann.send(the_leak())
     wait(1m)
@@ -177,18 +177,15 @@ test "the mail about a leak doesn't wait for a notice to reach the whole buildin
   play(() => {
     Leak { ann, .. } = start_leak()
     for number in 1..=35 { _ = resident("neighbor{number}", "4E") }
-    admin = signed_in("admin")
-    everyone = admin.send(Server.people.list()).filter(person => person.home_id is not none)
+    sam = signed_in("sam")
+    everyone = sam.send(Server.people.list()).filter(person => person.home_id is not none)
     previewed = Seen.of(everyone.map(person => person.id).sorted())
     leak = note_to(["out"], :floor)
     wait(1m)
 
     set_peer("smtp", :slow(5s))
     since = checkpoint()
-    _ = admin.send(Server.notes.send(:building, previewed, :other, Message {
-      title: "Hi",
-      body: "",
-    }))
+    _ = sam.send(Server.notes.send(:building, previewed, :other, Message { title: "Hi", body: "" }))
 
     id = ann.send(leak)
     wait(10m)
@@ -228,8 +225,8 @@ test "the office is mailed about a leak, without becoming a recipient" with scen
     give_role("di", :superintendent)
     before_leak = checkpoint()
     id = ann.send(note_to(["bo", "di"], :below))
-    expect mailed(before_leak) == ["admin", "bo", "di"]
-    expect first_lines(before_leak, "admin") == ["A neighbor in 4C has sent you a note."]
+    expect mailed(before_leak) == ["bo", "di", "sam"]
+    expect first_lines(before_leak, "sam") == ["A neighbor in 4C has sent you a note."]
     expect audience_of(sam, id) == ["2C bo", "1C di"]
     expect sam.send(Server.answers.tick(id, :affected)) fails e and e.kind is :forbidden
 
@@ -260,7 +257,7 @@ test "a leak's late mail goes to those who were in the office, if they can still
 
     set_peer("smtp", :ok)
     wait(1h)
-    expect mailed(since) == ["admin", "bo", "di"]
+    expect mailed(since) == ["bo", "di", "sam"]
   })
 }
 
@@ -275,15 +272,15 @@ test "a superintendent isn't told if they sent it, turned mail off, are invited 
     wait(1m)
     since = checkpoint()
     _ = ann.send(note_to(["bo", "di"], :below))
-    expect mailed(since) == ["admin", "bo", "di", "hal"]
+    expect mailed(since) == ["bo", "di", "hal", "sam"]
   })
 }
 
 test "the page says that the office is told, but only of a leak from an apartment"
     with scenarios, test_tabs {
   play(() => {
-    Neighbors { admin, ann, .. } = small_building()
-    (home, office) = (ann.open_tab("/write"), admin.open_tab("/write"))
+    Neighbors { sam, ann, .. } = small_building()
+    (home, office) = (ann.open_tab("/write"), sam.open_tab("/write"))
     for topic in Topic.all {
       for tab in [home, office] { tab.click(topic.label) }
       expect home.is_visible("The office is told about every leak.") == (topic is :leak)

@@ -20,7 +20,7 @@ import ./threads
 test "each reach is read by its sender, its recipients and the superintendent, and nobody else"
     with scenarios {
   play(() => {
-    (admin, ann) = (lay_out(), resident("ann", "2B"))
+    (sam, ann) = (lay_out(), resident("ann", "2B"))
 
     // Each neighbor is named after their apartment. 4B is beyond a gap, 1A and 3C are diagonal, and
     // 2B lives with Ann.
@@ -37,7 +37,7 @@ test "each reach is read by its sender, its recipients and the superintendent, a
     for (reach, reached) in cases {
       id = ann.send(note_to(reached, reach))
       expect audience_of(ann, id) == reached.map(name => Text("{name} {name}"))
-      expect audience_of(admin, id) == audience_of(ann, id)
+      expect audience_of(sam, id) == audience_of(ann, id)
       for i, name in names {
         if reached.has(name) {
           expect neighbors[i].send(Server.threads.one(id)).letter.message.title == "A drip"
@@ -53,22 +53,22 @@ test "each reach is read by its sender, its recipients and the superintendent, a
 
 test "a note stays with those who lived there when it was sent" with scenarios {
   play(() => {
-    (admin, ann, bo) = (lay_out(), resident("ann", "2B"), resident("bo", "1B"))
+    (sam, ann, bo) = (lay_out(), resident("ann", "2B"), resident("bo", "1B"))
     id = ann.send(note_to(["bo"], :below))
     move("bo", none)
     move("ann", "4E")
     expect is_hidden_from(resident("cy", "1B"), id) and is_hidden_from(resident("di", "2B"), id)
 
     move("cy", none)
-    admin.send(Server.building.remove(apartment_id(admin, "1B"), Seen.of(details("1B", 1, 2))))
+    sam.send(Server.building.remove(apartment_id(sam, "1B"), Seen.of(details("1B", 1, 2))))
     expect audience_of(bo, id) == ["1B bo"] and audience_of(ann, id) == ["1B bo"]
   })
 }
 
 test "someone who has been invited finds their apartment's notes waiting" with scenarios {
   play(() => {
-    (admin, ann, since) = (lay_out(), resident("ann", "2B"), checkpoint())
-    admin.send(Server.people.invite("bo", email_of("bo"), apartment_id(admin, "1B")))
+    (sam, ann, since) = (lay_out(), resident("ann", "2B"), checkpoint())
+    sam.send(Server.people.invite("bo", email_of("bo"), apartment_id(sam, "1B")))
     id = ann.send(note_to(["bo"], :below))
     anonymous().send(Server.reset.set_password(mailed_code("bo", since), "a-password"))
     expect audience_of(signed_in("bo"), id) == ["1B bo"]
@@ -77,10 +77,10 @@ test "someone who has been invited finds their apartment's notes waiting" with s
 
 test "a withdrawn invitation's notes don't pass to whoever next has its address" with scenarios {
   play(() => {
-    (admin, ann) = (lay_out(), resident("ann", "2B"))
-    admin.send(Server.people.invite("bo", email_of("bo"), apartment_id(admin, "1B")))
+    (sam, ann) = (lay_out(), resident("ann", "2B"))
+    sam.send(Server.people.invite("bo", email_of("bo"), apartment_id(sam, "1B")))
     id = ann.send(note_to(["bo"], :below))
-    admin.send(Server.people.withdraw(id_of(admin, "bo")))
+    sam.send(Server.people.withdraw(id_of(sam, "bo")))
     expect is_hidden_from(resident("bo", "1B"), id)
     expect audience_of(ann, id) == ["1B A former resident"]
   })
@@ -88,9 +88,9 @@ test "a withdrawn invitation's notes don't pass to whoever next has its address"
 
 test "disabling an account shuts its owner out of their old notes" with scenarios {
   play(() => {
-    (admin, ann, bo) = (lay_out(), resident("ann", "2B"), resident("bo", "1B"))
+    (sam, ann, bo) = (lay_out(), resident("ann", "2B"), resident("bo", "1B"))
     id = ann.send(note_to(["bo"], :below))
-    admin.send(Server.people.set_disabled(id_of(admin, "bo"), true))
+    sam.send(Server.people.set_disabled(id_of(sam, "bo"), true))
     expect bo.send(Server.threads.one(id)) fails e and e.kind is :signed_out
     expect bo.send(Server.board.list(:open, "", 1)) fails e and e.kind is :signed_out
   })
@@ -108,12 +108,12 @@ test "a note isn't sent to anyone whom the diagram didn't show, or to nobody" wi
 
 test "a note that's sent just as someone moves in never reaches them" with scenarios {
   play(() => {
-    (admin, ann, _, cy) = (lay_out(), resident("ann", "2B"), resident("bo", "1B"), joined("cy"))
+    (sam, ann, _, cy) = (lay_out(), resident("ann", "2B"), resident("bo", "1B"), joined("cy"))
     sending = note_to(["bo"], :below)
-    moving_in = Server.residents.assign(id_of(admin, "cy"), none, apartment_id(admin, "1B"))
+    moving_in = Server.residents.assign(id_of(sam, "cy"), none, apartment_id(sam, "1B"))
     simulate(only: [], () => {
       statuses = tasks.map_index(2, i => {
-        if i == 0 { ann.post_call(sending).status() } else { admin.post_call(moving_in).status() }
+        if i == 0 { ann.post_call(sending).status() } else { sam.post_call(moving_in).status() }
       })
 
       sent = ann.send(Server.board.list(:sent, "", 1)).notes
@@ -127,7 +127,7 @@ test "a note that's sent just as someone moves in never reaches them" with scena
 
 test "someone with no apartment can't send a note" with scenarios {
   play(() => {
-    for client in [joined("mal"), signed_in("admin")] {
+    for client in [joined("mal"), signed_in("sam")] {
       expect client.send(note_to([], :floor)) fails e and e.kind is :forbidden
       expect client.send(aimed_note([], :office)) fails e and e.kind is :forbidden
     }
@@ -192,8 +192,8 @@ test "whichever reach is picked, the sent note's diagram is the one that was pre
   set_time_limit(2m)
   play(() => {
     // Ann is a superintendent who lives in the building, so she's offered every reach.
-    (admin, ann) = (lay_out(), resident("ann", "2B"))
-    admin.send(Server.people.set_role(id_of(admin, "ann"), :superintendent))
+    (sam, ann) = (lay_out(), resident("ann", "2B"))
+    sam.send(Server.people.set_role(id_of(sam, "ann"), :superintendent))
     for name in ["4B", "3C", "2A", "2E", "1B"] { _ = resident(name, name) }
     cases: List<(Text, List<Text>)> = [
       ("Adjoining homes", ["2A", "1B"]),
@@ -251,12 +251,12 @@ test "a note is sent once, whatever the network does" with scenarios, test_tabs 
 
 test "the superintendent, and nobody else, writes to the whole building" with scenarios, test_tabs {
   play(() => {
-    (admin, ann, _) = (lay_out(), resident("ann", "4A"), resident("bo", "1E"))
+    (sam, ann, _) = (lay_out(), resident("ann", "4A"), resident("bo", "1E"))
     stranger = joined("mal")
     expect not ann.open_tab("/write").is_visible("The whole building")
     expect ann.send(aimed_note(["ann", "bo"], :building)) fails e and e.kind is :forbidden
 
-    tab = admin.open_tab("/write")
+    tab = sam.open_tab("/write")
     expect tab.texts(css(".reaches .count")) == ["2 people"]
       and shaded(tab, :reached) == ["4A", "1E"]
     tab.type("Headline", "No water on Tuesday")
@@ -301,9 +301,9 @@ test "a resident writes to the office alone, and the office replies" with scenar
     tab.type("Headline", "A hum")
     tab.click("Send the note")
     id = tab.address().replace("/notes/", "")
-    expect mailed(since) == ["admin"]
+    expect mailed(since) == ["sam"]
     expect since.outgoing_calls("MAIL")[0].header("subject") == "A note about noise"
-    expect first_lines(since, "admin") == ["A neighbor in 4C has sent you a note."]
+    expect first_lines(since, "sam") == ["A neighbor in 4C has sent you a note."]
     expect al.open_tab("/notes/{id}").is_visible("That note doesn't exist, or wasn't sent to you.")
 
     tab.visit("/")
@@ -338,7 +338,7 @@ test "a note to the office is read by its sender and whoever is a superintendent
     for name in ["ann", "di"] { give_role(name, :superintendent) }
     since = checkpoint()
     id = ann.send(aimed_note([], :office))
-    expect mailed(since) == ["admin", "di"]
+    expect mailed(since) == ["di", "sam"]
     for reader in [sam, ann, di] {
       expect audience_of(reader, id).is_empty()
       expect reader.send(Server.answers.tick(id, :affected)) fails e and e.kind is :forbidden

@@ -14,7 +14,7 @@ import ./unread
 test "a superintendent invites someone, promotes them, demotes them and disables them"
     with scenarios, test_tabs {
   play(() => {
-    (office, since) = (signed_in("admin").open_tab("/people"), checkpoint())
+    (office, since) = (signed_in("sam").open_tab("/people"), checkpoint())
     office.click("Invite someone")
     office.type("Their name", "ann")
     office.type("Their email", "ann@example.com")
@@ -82,7 +82,7 @@ test "someone who is enabled again has no apartment, and so may reply but not ti
 test "other people's threads close to a demoted superintendent, and leave their board"
     with scenarios, test_tabs {
   play(() => {
-    Leak { id, admin, ann, bo, .. } = start_leak()
+    Leak { id, sam, ann, bo, .. } = start_leak()
     (sue, sue_id) = invited("sue", :superintendent)
     move("sue", "4C")
     settled_id = bo.send(note_to(["di"], :below, "Piano"))
@@ -95,7 +95,7 @@ test "other people's threads close to a demoted superintendent, and leave their 
     expect titles(sue, :settled) == ["Piano"] and note_tab.is_visible("On my way.")
 
     // She stays signed in, with both tabs open.
-    admin.send(Server.people.set_role(sue_id, :resident))
+    sam.send(Server.people.set_role(sue_id, :resident))
     expect becomes_true(15s, () => board_tab.texts(css(".note-cards h2")) == ["Footsteps"])
     expect becomes_true(15s, () => not note_tab.is_visible("On my way."))
     expect note_tab.is_visible("That note doesn't exist, or wasn't sent to you.")
@@ -133,9 +133,9 @@ fn linked_screens(tab: BrowserTab) -> List<Text> {
 test "a screen that only a superintendent is offered refuses everyone else"
     with scenarios, test_tabs {
   play(() => {
-    Neighbors { admin, ann, bo, di, ed, .. } = small_building()
+    Neighbors { sam, ann, bo, di, ed, .. } = small_building()
     for_residents = linked_screens(ann.open_tab("/"))
-    addresses = linked_screens(admin.open_tab("/")).filter(it => not for_residents.has(it))
+    addresses = linked_screens(sam.open_tab("/")).filter(it => not for_residents.has(it))
     expect addresses.has("/building") and addresses.has("/people")
 
     move("di", none)
@@ -146,10 +146,10 @@ test "a screen that only a superintendent is offered refuses everyone else"
       }
 
       // Bo is demoted while he has the screen open.
-      admin.send(Server.people.set_role(id_of(admin, "bo"), :superintendent))
+      sam.send(Server.people.set_role(id_of(sam, "bo"), :superintendent))
       tab = bo.open_tab(address)
       expect tab.count(css("main button")) > 0
-      admin.send(Server.people.set_role(id_of(admin, "bo"), :resident))
+      sam.send(Server.people.set_role(id_of(sam, "bo"), :resident))
       expect becomes_true(15s, () => tab.texts(css(".shell > main")) == [refusal])
       tab.close()
     }
@@ -172,8 +172,8 @@ test "a resident can't invite, promote or disable anyone" with scenarios {
 
 test "a superintendent can disable another, even the first, but not themselves" with scenarios {
   play(() => {
-    ((ann, ann_id), first) = (invited("ann", :superintendent), signed_in("admin"))
-    ann.send(Server.people.set_disabled(id_of(ann, "admin"), true))
+    ((ann, ann_id), first) = (invited("ann", :superintendent), signed_in("sam"))
+    ann.send(Server.people.set_disabled(id_of(ann, "sam"), true))
     expect first.send(Server.people.list()) fails e and e.kind is :signed_out
     expect ann.send(Server.people.set_disabled(ann_id, true)) fails e and e.kind is :forbidden
     expect ann.send(Server.people.set_role(ann_id, :resident)) fails e and e.kind is :forbidden

@@ -13,7 +13,7 @@ import ./threads
 
 test "replies appear in order, each with where its author lived" with scenarios, test_tabs {
   play(() => {
-    Leak { id, admin, ann, bo, di, .. } = start_leak()
+    Leak { id, sam, ann, bo, di, .. } = start_leak()
     tab = bo.open_tab("/notes/{id}")
     expect tab.is_visible("No replies yet")
     tab.type("Your reply", " ")
@@ -27,7 +27,7 @@ test "replies appear in order, each with where its author lived" with scenarios,
     di.send(Server.replies.add(id, "It was dry."))
     ann.send(Server.replies.add(ann.send(note_to(["out"], :floor)), "This is another thread."))
     ann.send(Server.replies.add(id, "Sorry!"))
-    admin.send(Server.replies.add(id, "On my way."))
+    sam.send(Server.replies.add(id, "On my way."))
     expect becomes_true(15s, () => tab.is_visible("4 replies"))
     expect tab.texts(css(".replies .written"))
       == ["It's wet.", "It was dry.", "Sorry!", "On my way."]
@@ -39,7 +39,7 @@ test "replies appear in order, each with where its author lived" with scenarios,
 test "a reply is marked with where its author lived when the note was sent, whatever happens next"
     with scenarios, test_tabs {
   play(() => {
-    Neighbors { admin, ann, bo, di, .. } = small_building()
+    Neighbors { sam, ann, bo, di, .. } = small_building()
     id = ann.send(the_leak())
     (name, author, home) = each(("ann", ann, details("3C", 3, 3)), ("di", di, details("1C", 1, 3)))
     move(name, "1A")
@@ -53,7 +53,7 @@ test "a reply is marked with where its author lived when the note was sent, what
     expect tab.texts(css(".byline > .badge")) == [home.name, home.name]
 
     renaming = Edit.of(home, details("Loft", 4, 1))
-    _ = admin.send(Server.building.change(apartment_id(admin, home.name), renaming))
+    _ = sam.send(Server.building.change(apartment_id(sam, home.name), renaming))
     tab.reload()
     expect tab.texts(css(".byline > .badge")) == [home.name, home.name]
   })
@@ -96,11 +96,11 @@ test "the reply box says who will read a reply, at a desk and on a phone"
 test "everyone whom the reply box names is told so, and does read the reply"
     with scenarios, test_tabs {
   play(() => {
-    Neighbors { admin, ann, bo, cy, di, .. } = small_building()
+    Neighbors { sam, ann, bo, cy, di, .. } = small_building()
     id = ann.send(the_leak())
     move("di", none)
     bo.send(Server.replies.add(id, "It's wet."))
-    for client in [ann, admin, cy, di] {
+    for client in [ann, sam, cy, di] {
       tab = client.open_tab("/notes/{id}")
       expect tab.texts(css(".replies .written")) == ["It's wet."] and tab.is_visible(readers)
     }
@@ -116,14 +116,14 @@ test "someone who can't read a note can't reply to it" with scenarios {
 
 test "only its author or the superintendent removes a reply" with scenarios, test_tabs {
   play(() => {
-    Leak { id, admin, ann, bo, cy, outsider, .. } = start_leak()
+    Leak { id, sam, ann, bo, cy, outsider, .. } = start_leak()
     for client in [copy ann, bo, cy] { client.send(Server.replies.add(id, "Rude")) }
     tab = ann.open_tab("/notes/{id}")
     expect not tab.is_visible("Remove reply 2")
     expect ann.send(Server.replies.remove(id, 2)) fails e and e.kind is :forbidden
     expect outsider.send(Server.replies.remove(id, 2)) fails e and e.kind is :not_found
 
-    admin.send(Server.replies.remove(id, 3))
+    sam.send(Server.replies.remove(id, 3))
     tab.click("Remove reply 1")
     tab.click("Remove")
     removed = "This reply was removed."

@@ -108,7 +108,7 @@ test "a resident and the office are mailed about each other's replies" with scen
     wait(1m)
     since = checkpoint()
     expect reply(sam, id) == ["ann"]
-    expect reply(ann, id) == ["admin"]
+    expect reply(ann, id) == ["sam"]
     expect reply(sam, id) == ["ann"]
     expect reply(sam, id).is_empty()
     expect subjects(since) == List.filled(3, "Re: A note about noise")
@@ -124,7 +124,7 @@ test "replies to a notice are mailed to those who wrote, and not to the whole bu
     wait(1m)
     since = checkpoint()
     for author in [gus, ed, flo] { _ = reply(author, id) }
-    expect mailed(since) == ["admin", "ed", "gus"]
+    expect mailed(since) == ["ed", "gus", "sam"]
     expect subjects(since) == List.filled(3, "Re: A note for you")
   })
 }
@@ -209,7 +209,7 @@ test "either kind of mail is given up after failing for three days" with scenari
 
     set_peer("smtp", :ok)
     wait(1h)
-    expect mailed(since) == if outage < 72h { ["admin", "ann"] } else { [] }
+    expect mailed(since) == if outage < 72h { ["ann", "sam"] } else { [] }
   })
 }
 
@@ -263,7 +263,7 @@ test "a thread in which the largest building has replied" {
 
 // ## Against a plain model
 
-type Person = admin | ann | bo | di
+type Person = ann | bo | di | sam
 type Step = write(Person) | open(Person) | remove(u8) | flip_switch(Person)
 type Steps = List<Step> where it.size <= 16
 data ModelReply { author: Person, is_removed: Bool = false, seen_by: List<Person> }
@@ -273,10 +273,10 @@ test "who is mailed agrees with the ticket's words, and with the board" (steps: 
     with scenarios {
   set_time_limit(5m)
   play(() => {
-    Neighbors { admin, ann, bo, di, .. } = small_building()
+    Neighbors { sam, ann, bo, di, .. } = small_building()
     id = ann.send(the_leak())
     wait(1m)
-    clients = [admin, ann, bo, di]
+    clients = [ann, bo, di, sam]
     var model = List<ModelReply>(), is_off = [false; 4]
     for step in steps + Person.all.map(person => Step.write(person)) {
       since = checkpoint()
@@ -302,7 +302,7 @@ test "who is mailed agrees with the ticket's words, and with the board" (steps: 
         }
         :remove(which) => if not model.is_empty() {
           at = Int(which) % model.size
-          admin.send(Server.replies.remove(id, at + 1))
+          sam.send(Server.replies.remove(id, at + 1))
           model[at].is_removed = true
         }
         :flip_switch(person) => {

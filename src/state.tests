@@ -23,7 +23,7 @@ fn layout_characters() -> Text {
 
 test "nothing in a name can rearrange the text around it, wherever it's shown" with scenarios {
   play(() => {
-    Leak { admin, ann, outsider, .. } = start_leak()
+    Leak { sam, ann, outsider, .. } = start_leak()
     _ = ann.send(Server.account.rename(Edit.of("ann", "Ann{layout_characters()}Lee")))
     since = checkpoint()
     id = ann.send(note_to(["out"], :floor))
@@ -42,7 +42,7 @@ test "nothing in a name can rearrange the text around it, wherever it's shown" w
     expect outsider.send(Server.board.list(:open, "", 1)).notes[1].letter.from == "Ann Lee in 3C"
     homes = outsider.send(Server.building.homes())
     expect homes.any(home => home.residents.any(resident => resident.name == "Ann Lee"))
-    expect admin.send(Server.people.list()).any(person => person.name == "Ann Lee")
+    expect sam.send(Server.people.list()).any(person => person.name == "Ann Lee")
   })
 }
 

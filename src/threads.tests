@@ -7,7 +7,7 @@ import ./testing/sending { Leak, start_leak }
 
 test "a settled note takes no replies or ticks until it's reopened" with scenarios, test_tabs {
   play(() => {
-    Leak { id, admin, ann, bo, .. } = start_leak()
+    Leak { id, sam, ann, bo, .. } = start_leak()
     ann.open_tab("/notes/{id}").click("Mark as settled")
     tab = bo.open_tab("/notes/{id}")
     expect tab.is_visible("This was settled on Mar 1, 2027, so its thread is closed.")
@@ -20,7 +20,7 @@ test "a settled note takes no replies or ticks until it's reopened" with scenari
       expect bo.send(call) fails e and e.kind is :forbidden
     }
 
-    admin.open_tab("/notes/{id}").click("Reopen")
+    sam.open_tab("/notes/{id}").click("Reopen")
     expect becomes_true(15s, () => tab.is_visible("Reply") and tab.is_visible("I'm affected"))
   })
 }

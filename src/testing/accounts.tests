@@ -1,4 +1,7 @@
-// Gives a scene its people.
+// Gives a scene its people. Every helper finds someone by the name in their email address.
+//
+// Sam is the first superintendent, whom `play` adds. The helpers that need a superintendent sign
+// him in afresh, and he only keeps 20 sessions. So after many of those, use `signed_in("sam")`.
 import test_tabs { BrowserTab }
 import server/scenarios {
   Checkpoint, Reply, TestClient, anonymous, as_user, becomes_true, checkpoint, last_as_reply,
@@ -11,7 +14,6 @@ import ../roles { Role }
 
 pub fn email_of(name: Str) -> Text { "{name.lower_ascii().replace(" ", ".")}@example.com" }
 
-// The settings in `play` add an admin, who is `signed_in("admin")`.
 pub fn signed_in(name: Str) -> TestClient {
   signing_in = Server.account.sign_in(email_of(name), "a-password")
   as_user(name).with_login(anonymous().post_call(signing_in))
@@ -61,22 +63,25 @@ pub fn sign_in_by_form(tab: BrowserTab, name: Str, password: Str) {
   tab.click("Sign in")
 }
 
-// Returns someone whom the admin has invited, and their account's id.
+// Returns someone whom Sam has invited, and their account's id.
 pub fn invited(name: Str, role: Role = :resident) -> (TestClient, Text) {
-  (admin, since) = (signed_in("admin"), checkpoint())
-  admin.send(Server.people.invite(name, email_of(name), none))
+  (sam, since) = (signed_in("sam"), checkpoint())
+  sam.send(Server.people.invite(name, email_of(name), none))
   anonymous().send(Server.reset.set_password(mailed_code(name, since), "a-password"))
-  id = id_of(admin, name)
-  if role is not :resident { admin.send(Server.people.set_role(id, role)) }
+  id = id_of(sam, name)
+  if role is not :resident { sam.send(Server.people.set_role(id, role)) }
   (signed_in(name), id)
 }
 
 pub fn give_role(name: Str, role: Role) {
-  admin = signed_in("admin")
-  admin.send(Server.people.set_role(id_of(admin, name), role))
+  sam = signed_in("sam")
+  sam.send(Server.people.set_role(id_of(sam, name), role))
 }
 
-pub fn id_of(staff: TestClient, name: Str) -> Text {
+// Their row in the list of people.
+pub fn listed(staff: TestClient, name: Str) -> people.Person {
   everyone = staff.send(Server.people.list())
-  copy (everyone.first_where(it => it.email == email_of(name)) else panic("not listed")).id
+  copy (everyone.first_where(it => it.email == email_of(name)) else panic("not listed"))
 }
+
+pub fn id_of(staff: TestClient, name: Str) -> Text { listed(staff, name).id }

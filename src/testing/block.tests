@@ -1,12 +1,12 @@
 // Gives a scene its building, and moves people in and out.
-import calls { Seen }
+import calls { Edit, Seen }
 import server/scenarios { TestClient }
 import ../../share/places { Bounds, Place }
+import ../account
 import ../building
-import ../people
 import ../residents
 import ../rows { Apartment }
-import ./accounts { invited, joined, signed_in }
+import ./accounts { invited, joined, listed, signed_in }
 
 pub fn details(name: Str, floor: Int, position: Int) -> Apartment {
   Apartment { name, place: Place { floor, position } }
@@ -19,16 +19,16 @@ pub fn details(name: Str, floor: Int, position: Int) -> Apartment {
 //     2A 2B 2C    2E
 //     1A 1B 1C 1D 1E
 pub fn lay_out() -> TestClient {
-  admin = signed_in("admin")
+  sam = signed_in("sam")
   for floor in 1..=4 {
     for index, letter in ["A", "B", "C", "D", "E"] {
       name: Text = "{floor}{letter}"
       if name == "2D" or name == "3B" { continue }
-      _ = admin.send(Server.building.add(details(name, floor, index + 1)))
+      _ = sam.send(Server.building.add(details(name, floor, index + 1)))
     }
   }
 
-  admin
+  sam
 }
 
 pub fn apartment_id(client: TestClient, name: Str) -> Text {
@@ -44,14 +44,14 @@ pub fn resident(name: Str, apartment: Str) -> TestClient {
 }
 
 pub fn move(name: Str, apartment: Str?) {
-  admin = signed_in("admin")
-  person = copy (admin.send(Server.people.list()).first_where(it => it.name == name) else never)
-  to: Text? = if apartment is some(wanted) { apartment_id(admin, wanted) } else { none }
-  admin.send(Server.residents.assign(person.id, person.home_id, to))
+  sam = signed_in("sam")
+  person = listed(sam, name)
+  to: Text? = if apartment is some(wanted) { apartment_id(sam, wanted) } else { none }
+  sam.send(Server.residents.assign(person.id, person.home_id, to))
 }
 
 pub data Neighbors {
-  admin: TestClient,
+  sam: TestClient,
   ann: TestClient,
   bo: TestClient,
   cy: TestClient,
@@ -62,14 +62,13 @@ pub data Neighbors {
 // Three floors of three apartments, with no gaps. Ann lives in 3C, Bo and Cy in 2C, and Di in 1C.
 // Ed has an account and no apartment.
 pub fn small_building() -> Neighbors {
-  admin = signed_in("admin")
-  _ = admin.send(Server.building.add_floors(Bounds { bottom: 1, top: 3, width: 3 }, :letters))
+  sam = signed_in("sam")
+  _ = sam.send(Server.building.add_floors(Bounds { bottom: 1, top: 3, width: 3 }, :letters))
   (ann, di) = (resident("ann", "3C"), resident("di", "1C"))
-  Neighbors { admin, ann, bo: resident("bo", "2C"), cy: resident("cy", "2C"), di, ed: joined("ed") }
+  Neighbors { sam, ann, bo: resident("bo", "2C"), cy: resident("cy", "2C"), di, ed: joined("ed") }
 }
 
 pub data Block {
-  sam: TestClient,
   al: TestClient,
   ann: TestClient,
   bo: TestClient,
@@ -78,20 +77,23 @@ pub data Block {
   flo: TestClient,
   gus: TestClient,
   hal: TestClient,
+  sam: TestClient,
 }
 
-// Sam is the admin, and has no apartment. There's no 3B.
+// Sam is the superintendent, and has no apartment. There's no 3B.
 //
 //     4A      4B Flo  4C Ann and Al
 //     3A Gus          3C
 //     2A      2B Ed   2C Bo
 //     1A      1B Hal  1C Di
 pub fn four_floors() -> Block {
-  sam = signed_in("admin")
+  sam = signed_in("sam")
   _ = sam.send(Server.building.add_floors(Bounds { bottom: 1, top: 4, width: 3 }, :letters))
   sam.send(Server.building.remove(apartment_id(sam, "3B"), Seen.of(details("3B", 3, 2))))
+
+  // The server calls its first account "Superintendent".
+  _ = sam.send(Server.account.rename(Edit.of("Superintendent", "sam")))
   Block {
-    sam,
     al: resident("al", "4C"),
     ann: resident("ann", "4C"),
     bo: resident("bo", "2C"),
@@ -100,5 +102,6 @@ pub fn four_floors() -> Block {
     flo: resident("flo", "4B"),
     gus: resident("gus", "3A"),
     hal: resident("hal", "1B"),
+    sam: signed_in("sam"),
   }
 }

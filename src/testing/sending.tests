@@ -18,8 +18,8 @@ pub fn aimed_note(
   title: Str = "A drip",
   topic: Topic = :leak,
 ) -> calls.ExportCall<Text> {
-  admin = signed_in("admin")
-  previewed = Seen.of(to.map(name => id_of(admin, name)).sorted())
+  sam = signed_in("sam")
+  previewed = Seen.of(to.map(name => id_of(sam, name)).sorted())
   Server.notes.send(aim, previewed, topic, Message { title, body: "Is your ceiling dry?" })
 }
 
@@ -32,7 +32,7 @@ pub fn the_leak() -> calls.ExportCall<Text> { note_to(["bo", "cy", "di"], :below
 
 pub data Leak {
   id: Text,
-  admin: TestClient,
+  sam: TestClient,
   ann: TestClient,
   bo: TestClient,
   cy: TestClient,
@@ -43,15 +43,15 @@ pub data Leak {
 // Ann in 3C has written to everyone below her, who are Bo and Cy in 2C, and Di in 1C. The outsider
 // lives next door to her.
 pub fn start_leak() -> Leak {
-  (admin, ann, outsider) = (lay_out(), resident("ann", "3C"), resident("out", "3D"))
+  (sam, ann, outsider) = (lay_out(), resident("ann", "3C"), resident("out", "3D"))
   (bo, cy, di) = (resident("bo", "2C"), resident("cy", "2C"), resident("di", "1C"))
   id = ann.send(note_to(["bo", "cy", "di"], :below))
-  Leak { id, admin, ann, bo, cy, di, outsider }
+  Leak { id, sam, ann, bo, cy, di, outsider }
 }
 
 pub fn about(names: [Str], reach: Reach?) -> Aim {
-  admin = signed_in("admin")
-  :picked(names.map(name => apartment_id(admin, name)), reach)
+  sam = signed_in("sam")
+  :picked(names.map(name => apartment_id(sam, name)), reach)
 }
 
 // Each line is a recipient's apartment and name.
