@@ -1,6 +1,6 @@
 import calls { Edit, Seen }
 import test_tabs { css }
-import server/scenarios { Checkpoint, checkpoint, last_as_reply, set_peer, wait }
+import server/scenarios { checkpoint, last_as_reply, set_peer, wait }
 import ../share/topics { Topic }
 import ./account
 import ./answers
@@ -9,25 +9,20 @@ import ./main { play }
 import ./notes
 import ./people
 import ./rows { Body, Message, Title, UserName }
-import ./testing/accounts { give_role, id_of, signed_in }
+import ./testing/accounts { email_of, give_role, id_of, signed_in }
 import ./testing/block {
   Block, Neighbors, apartment_id, details, four_floors, move, resident, small_building,
 }
-import ./testing/inbox { first_lines, mailed }
+import ./testing/inbox { after_earlier_mail, first_lines, mailed, mails }
 import ./testing/sending { Leak, aimed_note, audience_of, note_to, start_leak, the_leak }
-
-fn note_mails(since: Checkpoint, name: Str) -> Int {
-  since.outgoing_calls("MAIL {name}@").count(sent => sent.contains("has sent you a note"))
-}
 
 test "each recipient is mailed a link, and none of the note's words" with scenarios {
   play(() => {
-    since = checkpoint()
-    id = start_leak().id
-    wait(1m)
-    expect ["bo", "cy", "di", "ann", "out", "sam"].map(name => note_mails(since, name))
-      == [1, 1, 1, 0, 0, 1]
-    body = last_as_reply(since.outgoing_calls("MAIL bo@")).body
+    (ann, since) = (small_building().ann, checkpoint())
+    id = ann.send(the_leak())
+    expect mailed(since) == ["bo", "cy", "di", "sam"]
+    expect mails(since).all(sent => sent.contains("has sent you a note"))
+    body = copy mails(since, to: "bo")[0].body
     expect body.contains("https://app.example/notes/{id}")
     expect not body.contains("drip") and not body.contains("ceiling")
   })
@@ -44,10 +39,9 @@ test "no mail goes to someone who has turned it off, or has yet to accept"
     tab.reload()
     expect not tab.is_checked("Email me when I get a note or a reply")
 
-    since = checkpoint()
+    since = after_earlier_mail()
     _ = ann.send(note_to(["out", "ed"], :floor))
-    wait(1m)
-    expect note_mails(since, "out") == 0 and note_mails(since, "ed") == 0
+    expect mailed(since) == ["sam"]
   })
 }
 
@@ -59,10 +53,9 @@ test "a resident can't take a name that makes their mail pass as the office's"
     _ = ann.send(Server.account.rename(Edit.of("ann", taken)))
     since = checkpoint()
     id = ann.send(the_leak())
-    wait(1m)
     for name in ["bo", "cy", "di"] {
       expect first_lines(since, name) == ["A neighbor in 3C has sent you a note."]
-      sent = since.outgoing_calls("MAIL {name}@")[0]
+      sent = copy mails(since, to: name)[0]
       expect sent.header("subject") == "A note about a leak" and not sent.contains(taken)
       links = sent.text.words().list().filter(word => word.contains("://"))
       expect links == ["https://app.example/notes/{id}"]
@@ -79,16 +72,14 @@ test "a superintendent's mail is from the office only if their note is" with sce
     names = ["ann", "bo", "cy", "di", "ed", "sam"]
     before_notice = checkpoint()
     _ = sam.send(aimed_note(["ann", "bo", "cy", "di", "sam"], :building))
-    wait(1m)
     office: List<Text> = ["The office has sent you a note."]
     expect names.map(name => first_lines(before_notice, name))
       == [office, office, office, office, [], []]
 
     before_note = checkpoint()
     _ = sam.send(note_to(["ann"], :floor))
-    wait(1m)
     expect first_lines(before_note, "ann") == ["A neighbor in 3B has sent you a note."]
-    expect before_note.outgoing_calls("MAIL").size == 1
+    expect mails(before_note).size == 1
   })
 }
 
@@ -103,7 +94,7 @@ test "a mail that goes out late names the apartment as it was when the note was 
     renaming = Edit.of(details("3C", 3, 3), details("Loft", 3, 3))
     _ = sam.send(Server.building.change(apartment_id(sam, "3C"), renaming))
     wait(10m)
-    expect since.outgoing_calls("MAIL").is_empty()
+    expect mails(since).is_empty()
 
     set_peer("smtp", :ok)
     wait(1h)
@@ -133,10 +124,10 @@ test "whatever people type, a note's mail is the same" (
     }))
 
     expect mailed(since) == ["di", "sam"]
-    for to in ["sam@example.com", "di@example.com"] {
-      [sent] = since.outgoing_calls("MAIL {to}") else never
-      expect ["from", "to", "subject"].map(name => sent.header(name))
-        == ["Notes Through the Wall <app@example.com>", to, "A note about a leak"]
+    for name in ["di", "sam"] {
+      [sent] = mails(since, to: name) else never
+      expect ["from", "to", "subject"].map(header => sent.header(header))
+        == ["Notes Through the Wall <app@example.com>", email_of(name), "A note about a leak"]
       expect sent.body.lines() == [
         "A neighbor in 3C has sent you a note.",
         "",
@@ -155,7 +146,6 @@ test "an apartment's name can't add a line from the office to the mail" with sce
     _ = sam.send(Server.building.change(apartment_id(sam, "3C"), renaming))
     since = checkpoint()
     _ = ann.send(the_leak())
-    wait(1m)
     expect first_lines(since, "bo") == ["A neighbor in 3 The office has sent you a note."]
   })
 }
@@ -167,8 +157,7 @@ test "a sender's name can't add lines to the mail" with scenarios {
     _ = ann.send(Server.account.rename(Edit.of("ann", forged)))
     since = checkpoint()
     id = ann.send(note_to(["out"], :floor))
-    wait(1m)
-    body = last_as_reply(since.outgoing_calls("MAIL out@")).body
+    body = last_as_reply(mails(since, to: "out")).body
     expect body.lines()[2] == "https://app.example/notes/{id}"
   })
 }
@@ -189,11 +178,11 @@ test "the mail about a leak doesn't wait for a notice to reach the whole buildin
 
     id = ann.send(leak)
     wait(10m)
-    mails = since.outgoing_calls("MAIL")
-    expect mails.size == 42
+    in_order = mails(since)
+    expect in_order.size == 42
 
     // The relay is given eight at a time, and the first eight may have begun.
-    expect mails[..16].count(sent => sent.contains(id)) == 2
+    expect in_order[..16].count(sent => sent.contains(id)) == 2
   })
 }
 
@@ -213,7 +202,7 @@ test "however much one neighbor sends, another's mail gets the next turn" with s
     for _ in 0..each(20, 50) { _ = sender.send(sending) }
     id = ann.send(leak)
     wait(10m)
-    expect since.outgoing_calls("MAIL")[..16].count(sent => sent.contains(id)) == 4
+    expect mails(since)[..16].count(sent => sent.contains(id)) == 4
   })
 }
 
@@ -269,8 +258,7 @@ test "a superintendent isn't told if they sent it, turned mail off, are invited 
     for name in ["ann", "flo", "gus", "hal", "ivy"] { give_role(name, :superintendent) }
     flo.send(Server.note_mail.set_wanted(false))
     sam.send(Server.people.set_disabled(id_of(sam, "gus"), true))
-    wait(1m)
-    since = checkpoint()
+    since = after_earlier_mail()
     _ = ann.send(note_to(["bo", "di"], :below))
     expect mailed(since) == ["bo", "di", "hal", "sam"]
   })

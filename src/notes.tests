@@ -12,7 +12,7 @@ import ./reset
 import ./residents
 import ./testing/accounts { email_of, give_role, id_of, joined, mailed_code, signed_in }
 import ./testing/block { Block, apartment_id, details, four_floors, lay_out, move, resident }
-import ./testing/inbox { first_lines, mailed }
+import ./testing/inbox { first_lines, mailed, mails }
 import ./testing/screen { shaded }
 import ./testing/sending { aimed_note, audience_of, is_hidden_from, note_to, titles }
 import ./threads
@@ -302,13 +302,13 @@ test "a resident writes to the office alone, and the office replies" with scenar
     tab.click("Send the note")
     id = tab.address().replace("/notes/", "")
     expect mailed(since) == ["sam"]
-    expect since.outgoing_calls("MAIL")[0].header("subject") == "A note about noise"
+    expect mails(since)[0].header("subject") == "A note about noise"
     expect first_lines(since, "sam") == ["A neighbor in 4C has sent you a note."]
     expect al.open_tab("/notes/{id}").is_visible("That note doesn't exist, or wasn't sent to you.")
 
     tab.visit("/")
     office = sam.open_tab("/")
-    expect office.texts(css(".note-cards small")) == ["ann in 4C · The office only · 1 minute ago"]
+    expect office.texts(css(".note-cards small")) == ["ann in 4C · The office only · 3 minutes ago"]
     expect office.texts(css(".unread")) == ["New"]
     office.click("A hum")
     office.type("Your reply", "I'll come up.")

@@ -12,29 +12,20 @@ import ./replies
 import ./rows { Reply, ReplyText, Title, UserName }
 import ./testing/accounts { give_role, id_of }
 import ./testing/block { Block, Neighbors, four_floors, move, small_building }
-import ./testing/inbox { mailed }
+import ./testing/inbox { after_earlier_mail, mailed, mails }
 import ./testing/sending { aimed_note, note_to, the_leak }
 import ./threads
 
-// Who has been mailed about a reply since then, with a name for each mail.
-fn told(since: Checkpoint) -> List<Text> {
-  wait(1m)
-  mails = since.outgoing_calls("MAIL").filter(sent => not sent.contains("has sent you a note"))
-  mails.map(sent => Text(sent.header("to").cut('@').0)).sorted()
-}
-
-fn subjects(since: Checkpoint) -> List<Text> {
-  since.outgoing_calls("MAIL").map(sent => sent.header("subject"))
-}
+fn subjects(since: Checkpoint) -> List<Text> { mails(since).map(sent => sent.header("subject")) }
 
 // They open the note, reply and leave. Returns who is mailed about that.
 fn reply(author: TestClient, id: Str) -> List<Text> {
-  (since, tab) = (checkpoint(), author.open_tab("/notes/{id}"))
+  (since, tab) = (after_earlier_mail(), author.open_tab("/notes/{id}"))
   tab.type("Your reply", "Can I come in at three?")
   tab.click("Reply")
   expect tab.value("Your reply") == ""
   tab.close()
-  told(since)
+  mailed(since)
 }
 
 // Ann's note to everything below her, in `four_floors`. Its own mails have gone out.
@@ -56,12 +47,11 @@ test "whatever people type, a reply's mail is the same" (
     _ = ann.send(Server.account.rename(Edit.of("ann", sender_name)))
     _ = bo.send(Server.account.rename(Edit.of("bo", author_name)))
     id = ann.send(sending)
-    wait(1m)
-    since = checkpoint()
+    since = after_earlier_mail()
     bo.send(Server.replies.add(id, text))
     expect mailed(since) == ["ann"]
 
-    [sent] = since.outgoing_calls("MAIL") else never
+    [sent] = mails(since) else never
     expect ["from", "to", "subject"].map(name => sent.header(name))
       == ["Notes Through the Wall <app@example.com>", "ann@example.com", "Re: A note about a leak"]
     expect sent.body.lines() == [
@@ -105,8 +95,7 @@ test "a resident and the office are mailed about each other's replies" with scen
   play(() => {
     Block { sam, ann, .. } = four_floors()
     id = ann.send(aimed_note([], :office, topic: :noise))
-    wait(1m)
-    since = checkpoint()
+    since = after_earlier_mail()
     expect reply(sam, id) == ["ann"]
     expect reply(ann, id) == ["sam"]
     expect reply(sam, id) == ["ann"]
@@ -121,8 +110,7 @@ test "replies to a notice are mailed to those who wrote, and not to the whole bu
     Block { sam, ed, flo, gus, .. } = four_floors()
     everyone = ["al", "ann", "bo", "di", "ed", "flo", "gus", "hal"]
     id = sam.send(aimed_note(everyone, :building, topic: :other))
-    wait(1m)
-    since = checkpoint()
+    since = after_earlier_mail()
     for author in [gus, ed, flo] { _ = reply(author, id) }
     expect mailed(since) == ["ed", "gus", "sam"]
     expect subjects(since) == List.filled(3, "Re: A note for you")
@@ -355,7 +343,6 @@ test "a reply has one mail, even if the server crashes or the call is repeated" 
 
     ann.send(Server.unread.mark_read(id, 1))
     bo.send(Server.replies.add(id, "It's wetter."))
-    wait(1m)
     expect message_ids(since).size == 2
   })
 }
@@ -382,7 +369,7 @@ test "if the relay's answer is lost, a reply's copies share a Message-ID, and a 
 }
 
 fn message_ids(since: Checkpoint) -> Set<Text> {
-  Set.of(since.outgoing_calls("MAIL").map(sent => sent.header("message-id")))
+  Set.of(mails(since).map(sent => sent.header("message-id")))
 }
 
 test "one neighbor's replies hold up neither their own note's mail nor another's reply"
@@ -402,11 +389,11 @@ test "one neighbor's replies hold up neither their own note's mail nor another's
     leak_id = bo.send(leak)
     di.send(Server.replies.add(quiet_id, "It's wet."))
     wait(10m)
-    mails = since.outgoing_calls("MAIL")
-    expect mails.size == 43
+    in_order = mails(since)
+    expect in_order.size == 43
 
     // Each queue gives the relay eight at a time, and the first eight may have begun.
-    expect mails[..18].count(sent => sent.contains(leak_id)) == 2
-    expect mails[..18].count(sent => sent.contains(quiet_id)) == 1
+    expect in_order[..18].count(sent => sent.contains(leak_id)) == 2
+    expect in_order[..18].count(sent => sent.contains(quiet_id)) == 1
   })
 }

@@ -1,11 +1,12 @@
 import calls { Edit }
-import server/scenarios { checkpoint, last_as_reply, wait }
+import server/scenarios { checkpoint, last_as_reply }
 import ./account
 import ./board
 import ./building
 import ./main { play }
 import ./people
 import ./replies
+import ./testing/inbox { mails }
 import ./testing/sending { Leak, note_to, start_leak }
 import ./threads
 
@@ -29,9 +30,8 @@ test "nothing in a name can rearrange the text around it, wherever it's shown" w
     id = ann.send(note_to(["out"], :floor))
     ann.send(Server.replies.add(id, "Sorry!"))
     answer_id = outsider.send(note_to(["ann"], :floor))
-    wait(1m)
 
-    mail = last_as_reply(since.outgoing_calls("MAIL out@")).body
+    mail = last_as_reply(mails(since, to: "out")).body
     expect mail.starts_with(
       "A neighbor in 3C has sent you a note.\n\nhttps://app.example/notes/{id}\n"
     )
