@@ -1,13 +1,15 @@
 import test_tabs { css }
 import server/scenarios { becomes_true, wait }
 import ./main { play }
-import ./testing/block { Neighbors, move, small_building }
+import ./testing/block { Block, four_floors, move, resident }
 import ./testing/screen { shaded }
-import ./testing/sending { Leak, note_to, start_leak, the_leak }
+import ./testing/sending { note_below, note_to }
 
 test "a tick shades the apartment on everyone's diagram" with scenarios, test_tabs {
   play(() => {
-    Leak { id, ann, bo, cy, di, .. } = start_leak()
+    Block { ann, bo, di, .. } = four_floors()
+    cy = resident("cy", "2C")
+    id = ann.send(note_to(["bo", "cy", "di"], :below))
     (sender, tab) = (ann.open_tab("/notes/{id}"), bo.open_tab("/notes/{id}"))
     expect sender.texts(css(".tally dd")) == ["0", "0", "2"]
 
@@ -31,8 +33,9 @@ test "a tick shades the apartment on everyone's diagram" with scenarios, test_ta
 
 test "two people who are affected in one home count once" with scenarios, test_tabs {
   play(() => {
-    Neighbors { ann, bo, cy, .. } = small_building()
-    id = ann.send(the_leak())
+    Block { ann, bo, .. } = four_floors()
+    cy = resident("cy", "2C")
+    id = ann.send(note_to(["bo", "cy", "di"], :below))
     for client in [bo, cy] { client.send(Server.answers.tick(id, :affected)) }
 
     tab = ann.open_tab("/notes/{id}")
@@ -46,8 +49,9 @@ test "two people who are affected in one home count once" with scenarios, test_t
 test "however people tick, each home that got the note is in just one total"
     with scenarios, test_tabs {
   play(() => {
-    // The note also reaches 4C, which is vacant.
-    Leak { ann, bo, cy, di, .. } = start_leak()
+    // The note also reaches 3C, which is vacant.
+    Block { ann, bo, di, .. } = four_floors()
+    cy = resident("cy", "2C")
     id = ann.send(note_to(["bo", "cy", "di"], :line))
     tab = ann.open_tab("/notes/{id}")
     choices: List<Answer?> = [none, :affected, :unaffected]
@@ -67,8 +71,9 @@ test "however people tick, each home that got the note is in just one total"
 test "a tick shades only its own note, and stays where it was made when its owner moves"
     with scenarios, test_tabs {
   play(() => {
-    Leak { id, ann, bo, di, .. } = start_leak()
-    other_id = ann.send(note_to(["bo", "cy", "di"], :below, "Another drip"))
+    Block { ann, bo, di, .. } = four_floors()
+    id = ann.send(note_below())
+    other_id = ann.send(note_below(title: "Another drip"))
     bo.send(Server.answers.tick(id, :affected))
     di.send(Server.answers.tick(id, :unaffected))
     move("bo", "1C")
@@ -83,7 +88,8 @@ test "a tick shades only its own note, and stays where it was made when its owne
 
 test "only a recipient who still lives there can tick" with scenarios, test_tabs {
   play(() => {
-    Leak { id, sam, ann, di, outsider, .. } = start_leak()
+    Block { ann, di, flo, sam, .. } = four_floors()
+    id = ann.send(note_below())
     move("di", "2C")
     for client in [sam, ann, di] {
       tab = client.open_tab("/notes/{id}")
@@ -91,13 +97,14 @@ test "only a recipient who still lives there can tick" with scenarios, test_tabs
       expect client.send(Server.answers.tick(id, :affected)) fails e and e.kind is :forbidden
     }
 
-    expect outsider.send(Server.answers.tick(id, :affected)) fails e and e.kind is :not_found
+    expect flo.send(Server.answers.tick(id, :affected)) fails e and e.kind is :not_found
   })
 }
 
 test "a tick shows at once, and goes back if it can't be saved" with scenarios, test_tabs {
   play(() => {
-    Leak { id, bo, .. } = start_leak()
+    Block { ann, bo, .. } = four_floors()
+    id = ann.send(note_below())
     tab = bo.open_tab("/notes/{id}")
     tab.set_network(:offline)
     tab.click("I'm affected")

@@ -4,14 +4,15 @@ import ./answers
 import ./main { play }
 import ./replies
 import ./testing/accounts { joined, signed_in }
-import ./testing/block { Block, four_floors }
-import ./testing/sending { Leak, note_to, start_leak, titles }
+import ./testing/block { Block, four_floors, resident }
+import ./testing/sending { note_below, note_to, titles }
 
 test "each person's board has just their notes, and a reply brings one to the top" with scenarios {
   play(() => {
-    Leak { id, sam, ann, bo, di, outsider, .. } = start_leak()
+    Block { ann, bo, di, flo, sam, .. } = four_floors()
+    id = ann.send(note_below())
     _ = bo.send(note_to(["di"], :below, "Piano"))
-    expect titles(ann, :open) == ["A drip"] and titles(outsider, :open).is_empty()
+    expect titles(ann, :open) == ["A drip"] and titles(flo, :open).is_empty()
     expect titles(di, :open) == ["Piano", "A drip"] and titles(sam, :open) == ["Piano", "A drip"]
     expect titles(bo, :sent) == ["Piano"] and titles(di, :sent).is_empty()
 
@@ -25,17 +26,18 @@ test "each person's board has just their notes, and a reply brings one to the to
 
 test "a search finds a note by its words or its sender, but never someone else's" with scenarios {
   play(() => {
-    Leak { ann, bo, di, .. } = start_leak()
+    Block { ann, bo, di, .. } = four_floors()
+    _ = ann.send(note_below())
     _ = bo.send(note_to(["di"], :below, "Piano"))
     expect titles(di, :open, "PIANO") == ["Piano"] and titles(ann, :open, "piano").is_empty()
-    expect titles(di, :open, "ceiling 3c") == ["A drip"]
+    expect titles(di, :open, "ceiling 4c") == ["A drip"]
   })
 }
 
 test "a search looks at a note's details, and not at its replies" with scenarios, test_tabs {
   play(() => {
     Block { ann, bo, .. } = four_floors()
-    id = ann.send(note_to(["bo", "di"], :below))
+    id = ann.send(note_below())
     for _ in 0..3 { bo.send(Server.replies.add(id, "Plaster is falling")) }
     tab = ann.open_tab("/")
     tab.type("Search", "ceiling")
@@ -47,8 +49,9 @@ test "a search looks at a note's details, and not at its replies" with scenarios
 
 test "the second page starts where the first one ends" with scenarios, test_tabs {
   play(() => {
-    Leak { ann, .. } = start_leak()
-    for number in 1..=21 { _ = ann.send(note_to(["out"], :floor, "{number}")) }
+    ann = four_floors().ann
+    _ = ann.send(note_below())
+    for number in 1..=21 { _ = ann.send(note_to(["flo"], :floor, "{number}")) }
     first = titles(ann, :open, page: -1)
     expect first.size == 20 and first[0] == "21" and first[19] == "2"
     expect titles(ann, :open, page: 2) == ["1", "A drip"]
@@ -63,7 +66,9 @@ test "the second page starts where the first one ends" with scenarios, test_tabs
 test "a card counts a note's replies, and its affected homes and not people"
     with scenarios, test_tabs {
   play(() => {
-    Leak { id, bo, cy, di, .. } = start_leak()
+    Block { ann, bo, di, .. } = four_floors()
+    cy = resident("cy", "2C")
+    id = ann.send(note_to(["bo", "cy", "di"], :below))
     for client in [bo, cy, di] { client.send(Server.replies.add(id, "Noted")) }
     for client in [bo, cy] { client.send(Server.answers.tick(id, :affected)) }
     di.send(Server.answers.tick(id, :unaffected))
@@ -72,8 +77,9 @@ test "a card counts a note's replies, and its affected homes and not people"
     tab = bo.open_tab("/")
     expect tab.is_visible("You're in 2C.") and tab.texts(css(".shade-reached > b")) == ["2C"]
     expect tab.texts(css(".note-cards small"))
-      == ["bo in 2C · Everything below · now", "ann in 3C · Everything below · now"]
-    expect tab.texts(css(".window:not(.vacant) > small")) == ["ann", "out", "bo, cy", "di"]
+      == ["bo in 2C · Everything below · now", "ann in 4C · Everything below · now"]
+    expect tab.texts(css(".window:not(.vacant) > small"))
+      == ["flo", "al, ann", "gus", "ed", "bo, cy", "hal", "di"]
     expect tab.texts(css(".note-cards h2")) == ["Piano", "A drip"]
     expect tab.texts(css(".badges > :not(.unread)")) == ["1 home affected", "3 replies"]
 
@@ -103,7 +109,7 @@ test "on a new server, each person is told what comes next" with scenarios, test
 
 test "a search with thousands of words is refused" with scenarios {
   play(() => {
-    Leak { bo, .. } = start_leak()
+    bo = four_floors().bo
     arguments: Text =
       "\{\"folder\": \"open\", \"search\": \"{"dry ".repeat(10_000)}\", \"page\": 1}"
     expect bo.post("/_calls/board/list", arguments).status() == 400
@@ -113,9 +119,10 @@ test "a search with thousands of words is refused" with scenarios {
 test "the longest headline can be searched for, and a longer paste is cut short"
     with scenarios, test_tabs {
   play(() => {
-    Leak { ann, .. } = start_leak()
+    ann = four_floors().ann
+    _ = ann.send(note_below())
     headline = "é".repeat(100)
-    _ = ann.send(note_to(["out"], :floor, headline))
+    _ = ann.send(note_to(["flo"], :floor, headline))
     tab = ann.open_tab("/")
     tab.paste("Search", "{headline} and more")
     expect tab.value("Search") == headline and tab.texts(css(".note-cards h2")) == [headline]

@@ -1,8 +1,8 @@
 import test_tabs { css, open_tab }
 import server/scenarios
 import ./main { play }
-import ./testing/accounts { signed_in }
-import ./testing/block { Neighbors, apartment_id, details, lay_out, resident, small_building }
+import ./testing/accounts { joined, signed_in }
+import ./testing/block { Block, apartment_id, details, four_floors, lay_out, resident }
 import ./testing/screen { drawn_floor }
 
 test "two apartments can't have the same place or the same name" with scenarios {
@@ -61,8 +61,8 @@ test "whole floors are added completely or not at all" with scenarios {
 
 test "only the superintendent gets the editor" with scenarios, test_tabs {
   play(() => {
-    Neighbors { sam, ann, ed, .. } = small_building()
-    for client in [copy ann, ed] {
+    Block { ann, sam, .. } = four_floors()
+    for client in [copy ann, joined("mal")] {
       tab = client.open_tab("/building")
       expect tab.is_visible("You don't have permission to do that.")
       expect not tab.is_visible("Add floors") and tab.count(css("button.gap")) == 0
@@ -70,7 +70,7 @@ test "only the superintendent gets the editor" with scenarios, test_tabs {
 
     expect ann.open_tab("/").is_visible("Who lives where")
     editor = sam.open_tab("/building")
-    expect editor.is_visible("Add floors") and editor.count(css("button.gap")) == 7
+    expect editor.is_visible("Add floors") and editor.count(css("button.gap")) == 9
     visitor = open_tab("/building")
     expect visitor.is_visible("Sign in") and not visitor.is_visible("Add floors")
   })

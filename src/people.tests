@@ -4,10 +4,10 @@ import ./answers
 import ./main { play }
 import ./replies
 import ./reset
-import ./testing/accounts { email_of, id_of, invited, mailed_code, signed_in }
-import ./testing/block { Block, Neighbors, apartment_id, four_floors, move, small_building }
+import ./testing/accounts { email_of, id_of, invited, joined, mailed_code, signed_in }
+import ./testing/block { Block, apartment_id, four_floors, move }
 import ./testing/inbox { mailed }
-import ./testing/sending { Leak, note_to, start_leak, titles }
+import ./testing/sending { note_below, note_to, titles }
 import ./threads
 import ./unread
 
@@ -62,7 +62,7 @@ test "someone who is enabled again has no apartment, and so may reply but not ti
     with scenarios, test_tabs {
   play(() => {
     Block { sam, ann, .. } = four_floors()
-    id = ann.send(note_to(["bo", "di"], :below))
+    id = ann.send(note_below())
     for is_disabled in [true, false] {
       sam.send(Server.people.set_disabled(id_of(sam, "bo"), is_disabled))
     }
@@ -82,11 +82,12 @@ test "someone who is enabled again has no apartment, and so may reply but not ti
 test "other people's threads close to a demoted superintendent, and leave their board"
     with scenarios, test_tabs {
   play(() => {
-    Leak { id, sam, ann, bo, .. } = start_leak()
+    Block { ann, bo, sam, .. } = four_floors()
+    id = ann.send(note_below())
     (sue, sue_id) = invited("sue", :superintendent)
-    move("sue", "4C")
+    move("sue", "4A")
     settled_id = bo.send(note_to(["di"], :below, "Piano"))
-    own_id = ann.send(note_to(["sue"], :above, "Footsteps"))
+    own_id = ann.send(note_to(["sue", "flo"], :floor, "Footsteps"))
     ann.send(Server.replies.add(own_id, "Mostly at night."))
     sue.send(Server.threads.set_settled(settled_id, true))
     sue.send(Server.replies.add(id, "On my way."))
@@ -133,7 +134,8 @@ fn linked_screens(tab: BrowserTab) -> List<Text> {
 test "a screen that only a superintendent is offered refuses everyone else"
     with scenarios, test_tabs {
   play(() => {
-    Neighbors { sam, ann, bo, di, ed, .. } = small_building()
+    Block { ann, bo, di, sam, .. } = four_floors()
+    stranger = joined("mal")
     for_residents = linked_screens(ann.open_tab("/"))
     addresses = linked_screens(sam.open_tab("/")).filter(it => not for_residents.has(it))
     expect addresses.has("/building") and addresses.has("/people")
@@ -141,7 +143,7 @@ test "a screen that only a superintendent is offered refuses everyone else"
     move("di", none)
     refusal = "You don't have permission to do that. Go to your notes"
     for address in addresses {
-      for client in [ann, di, ed] {
+      for client in [ann, di, stranger] {
         expect client.open_tab(address).texts(css(".shell > main")) == [refusal]
       }
 

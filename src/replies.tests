@@ -5,15 +5,14 @@ import server/scenarios { becomes_true }
 import ./building
 import ./main { play }
 import ./testing/accounts { give_role }
-import ./testing/block {
-  Block, Neighbors, apartment_id, details, four_floors, move, small_building,
-}
-import ./testing/sending { Leak, aimed_note, note_to, start_leak, the_leak }
+import ./testing/block { Block, apartment_id, details, four_floors, move, resident }
+import ./testing/sending { aimed_note, note_below, note_to }
 import ./threads
 
 test "replies appear in order, each with where its author lived" with scenarios, test_tabs {
   play(() => {
-    Leak { id, sam, ann, bo, di, .. } = start_leak()
+    Block { ann, bo, di, sam, .. } = four_floors()
+    id = ann.send(note_below())
     tab = bo.open_tab("/notes/{id}")
     expect tab.is_visible("No replies yet")
     tab.type("Your reply", " ")
@@ -23,25 +22,25 @@ test "replies appear in order, each with where its author lived" with scenarios,
     tab.click("Reply")
     expect tab.value("Your reply") == ""
 
-    move("di", "4A")
+    move("di", "1A")
     di.send(Server.replies.add(id, "It was dry."))
-    ann.send(Server.replies.add(ann.send(note_to(["out"], :floor)), "This is another thread."))
+    ann.send(Server.replies.add(ann.send(note_to(["flo"], :floor)), "This is another thread."))
     ann.send(Server.replies.add(id, "Sorry!"))
     sam.send(Server.replies.add(id, "On my way."))
     expect becomes_true(15s, () => tab.is_visible("4 replies"))
     expect tab.texts(css(".replies .written"))
       == ["It's wet.", "It was dry.", "Sorry!", "On my way."]
-    expect tab.texts(css(".byline > b")) == ["bo", "di", "ann", "Superintendent"]
-    expect tab.texts(css(".byline > .badge")) == ["2C", "1C", "3C", "Office"]
+    expect tab.texts(css(".byline > b")) == ["bo", "di", "ann", "sam"]
+    expect tab.texts(css(".byline > .badge")) == ["2C", "1C", "4C", "Office"]
   })
 }
 
 test "a reply is marked with where its author lived when the note was sent, whatever happens next"
     with scenarios, test_tabs {
   play(() => {
-    Neighbors { sam, ann, bo, di, .. } = small_building()
-    id = ann.send(the_leak())
-    (name, author, home) = each(("ann", ann, details("3C", 3, 3)), ("di", di, details("1C", 1, 3)))
+    Block { ann, bo, di, sam, .. } = four_floors()
+    id = ann.send(note_below())
+    (name, author, home) = each(("ann", ann, details("4C", 4, 3)), ("di", di, details("1C", 1, 3)))
     move(name, "1A")
     author.send(Server.replies.add(id, "I've moved."))
     tab = bo.open_tab("/notes/{id}")
@@ -52,7 +51,7 @@ test "a reply is marked with where its author lived when the note was sent, what
     tab.reload()
     expect tab.texts(css(".byline > .badge")) == [home.name, home.name]
 
-    renaming = Edit.of(home, details("Loft", 4, 1))
+    renaming = Edit.of(home, details("Loft", 5, 1))
     _ = sam.send(Server.building.change(apartment_id(sam, home.name), renaming))
     tab.reload()
     expect tab.texts(css(".byline > .badge")) == [home.name, home.name]
@@ -77,8 +76,8 @@ const readers = "The sender, the superintendent and everyone who got this note c
 test "the reply box says who will read a reply, at a desk and on a phone"
     with scenarios, test_tabs {
   play(() => {
-    Neighbors { ann, bo, .. } = small_building()
-    id = ann.send(the_leak())
+    Block { ann, bo, .. } = four_floors()
+    id = ann.send(note_below())
     tab = bo.open_tab("/notes/{id}")
     for width in [1280, 390] {
       tab.resize(width, 800)
@@ -96,8 +95,9 @@ test "the reply box says who will read a reply, at a desk and on a phone"
 test "everyone whom the reply box names is told so, and does read the reply"
     with scenarios, test_tabs {
   play(() => {
-    Neighbors { sam, ann, bo, cy, di, .. } = small_building()
-    id = ann.send(the_leak())
+    Block { ann, bo, di, sam, .. } = four_floors()
+    cy = resident("cy", "2C")
+    id = ann.send(note_to(["bo", "cy", "di"], :below))
     move("di", none)
     bo.send(Server.replies.add(id, "It's wet."))
     for client in [ann, sam, cy, di] {
@@ -109,19 +109,22 @@ test "everyone whom the reply box names is told so, and does read the reply"
 
 test "someone who can't read a note can't reply to it" with scenarios {
   play(() => {
-    Leak { id, outsider, .. } = start_leak()
-    expect outsider.send(Server.replies.add(id, "Hello")) fails e and e.kind is :not_found
+    Block { ann, flo, .. } = four_floors()
+    id = ann.send(note_below())
+    expect flo.send(Server.replies.add(id, "Hello")) fails e and e.kind is :not_found
   })
 }
 
 test "only its author or the superintendent removes a reply" with scenarios, test_tabs {
   play(() => {
-    Leak { id, sam, ann, bo, cy, outsider, .. } = start_leak()
+    Block { ann, bo, flo, sam, .. } = four_floors()
+    cy = resident("cy", "2C")
+    id = ann.send(note_to(["bo", "cy", "di"], :below))
     for client in [copy ann, bo, cy] { client.send(Server.replies.add(id, "Rude")) }
     tab = ann.open_tab("/notes/{id}")
     expect not tab.is_visible("Remove reply 2")
     expect ann.send(Server.replies.remove(id, 2)) fails e and e.kind is :forbidden
-    expect outsider.send(Server.replies.remove(id, 2)) fails e and e.kind is :not_found
+    expect flo.send(Server.replies.remove(id, 2)) fails e and e.kind is :not_found
 
     sam.send(Server.replies.remove(id, 3))
     tab.click("Remove reply 1")
@@ -133,7 +136,9 @@ test "only its author or the superintendent removes a reply" with scenarios, tes
 
 test "replies that are sent at the same moment are all kept" with scenarios {
   play(() => {
-    Leak { id, ann, bo, cy, di, .. } = start_leak()
+    Block { ann, bo, di, .. } = four_floors()
+    cy = resident("cy", "2C")
+    id = ann.send(note_to(["bo", "cy", "di"], :below))
     authors = [bo, cy, di]
     simulate(only: [], () => {
       _ = tasks.map_index(3, i => authors[i].post_call(Server.replies.add(id, "Me too")))
@@ -145,7 +150,8 @@ test "replies that are sent at the same moment are all kept" with scenarios {
 
 test "a reply is saved once, even if the server crashes or its disk fails" with scenarios {
   play(() => {
-    Leak { id, ann, bo, .. } = start_leak()
+    Block { ann, bo, .. } = four_floors()
+    id = ann.send(note_below())
     same_call = bo.with_header("idempotency-key", "first-reply")
     _ = simulate(() => same_call.post_call(Server.replies.add(id, "It's wet.")))
     same_call.send(Server.replies.add(id, "It's wet."))

@@ -6,8 +6,9 @@ import ./building
 import ./main { play }
 import ./people
 import ./replies
+import ./testing/block { Block, four_floors }
 import ./testing/inbox { mails }
-import ./testing/sending { Leak, note_to, start_leak }
+import ./testing/sending { note_below, note_to }
 import ./threads
 
 // Every character that Unicode says is a control, ends a line or sets the direction of text.
@@ -24,23 +25,25 @@ fn layout_characters() -> Text {
 
 test "nothing in a name can rearrange the text around it, wherever it's shown" with scenarios {
   play(() => {
-    Leak { sam, ann, outsider, .. } = start_leak()
+    Block { ann, flo, sam, .. } = four_floors()
+    _ = ann.send(note_below())
     _ = ann.send(Server.account.rename(Edit.of("ann", "Ann{layout_characters()}Lee")))
     since = checkpoint()
-    id = ann.send(note_to(["out"], :floor))
+    id = ann.send(note_to(["flo"], :floor))
     ann.send(Server.replies.add(id, "Sorry!"))
-    answer_id = outsider.send(note_to(["ann"], :floor))
+    answer_id = flo.send(note_to(["al", "ann"], :floor))
 
-    mail = last_as_reply(mails(since, to: "out")).body
+    mail = last_as_reply(mails(since, to: "flo")).body
     expect mail.starts_with(
-      "A neighbor in 3C has sent you a note.\n\nhttps://app.example/notes/{id}\n"
+      "A neighbor in 4C has sent you a note.\n\nhttps://app.example/notes/{id}\n"
     )
-    note = outsider.send(Server.threads.one(id))
-    expect note.letter.from == "Ann Lee in 3C" and note.replies[0].author == "Ann Lee"
+    note = flo.send(Server.threads.one(id))
+    expect note.letter.from == "Ann Lee in 4C" and note.replies[0].author == "Ann Lee"
     expect note.windows.any(window => window.residents == ["Ann Lee"])
-    expect outsider.send(Server.threads.one(answer_id)).recipients[0].name == "Ann Lee"
-    expect outsider.send(Server.board.list(:open, "", 1)).notes[1].letter.from == "Ann Lee in 3C"
-    homes = outsider.send(Server.building.homes())
+    expect flo.send(Server.threads.one(answer_id)).recipients.map(it => it.name)
+      == ["Ann Lee", "al"]
+    expect flo.send(Server.board.list(:open, "", 1)).notes[1].letter.from == "Ann Lee in 4C"
+    homes = flo.send(Server.building.homes())
     expect homes.any(home => home.residents.any(resident => resident.name == "Ann Lee"))
     expect sam.send(Server.people.list()).any(person => person.name == "Ann Lee")
   })

@@ -3,11 +3,13 @@ import test_tabs { css }
 import server/scenarios { becomes_true, wait }
 import ./account
 import ./main { play }
-import ./testing/sending { Leak, start_leak }
+import ./testing/block { Block, four_floors }
+import ./testing/sending { note_below }
 
 test "a settled note takes no replies or ticks until it's reopened" with scenarios, test_tabs {
   play(() => {
-    Leak { id, sam, ann, bo, .. } = start_leak()
+    Block { ann, bo, sam, .. } = four_floors()
+    id = ann.send(note_below())
     ann.open_tab("/notes/{id}").click("Mark as settled")
     tab = bo.open_tab("/notes/{id}")
     expect tab.is_visible("This was settled on Mar 1, 2027, so its thread is closed.")
@@ -28,7 +30,8 @@ test "a settled note takes no replies or ticks until it's reopened" with scenari
 test "someone whose reply arrives just after the note is settled is told so"
     with scenarios, test_tabs {
   play(() => {
-    Leak { id, ann, bo, .. } = start_leak()
+    Block { ann, bo, .. } = four_floors()
+    id = ann.send(note_below())
     tab = bo.open_tab("/notes/{id}")
     tab.type("Your reply", "It's still dripping.")
     tab.set_network(:late_request(2s))
@@ -42,16 +45,18 @@ test "someone whose reply arrives just after the note is settled is told so"
 
 test "a sender's name can't turn their apartment's name around" with scenarios {
   play(() => {
-    Leak { id, ann, bo, .. } = start_leak()
+    Block { ann, bo, .. } = four_floors()
+    id = ann.send(note_below())
     _ = ann.send(Server.account.rename(Edit.of("ann", "The office\u{2003}\u{2003}\u{202e}")))
-    expect bo.send(Server.threads.one(id)).letter.from == "The office in 3C"
+    expect bo.send(Server.threads.one(id)).letter.from == "The office in 4C"
   })
 }
 
 test "a note's replies come before its diagram on a phone, and are beside it at a desk"
     with scenarios, test_tabs {
   play(() => {
-    Leak { id, bo, di, .. } = start_leak()
+    Block { ann, bo, di, .. } = four_floors()
+    id = ann.send(note_below())
     di.send(Server.replies.add(id, "It's dry."))
     tab = bo.open_tab("/notes/{id}")
     tab.resize(390, 844)

@@ -2,12 +2,15 @@ import test_tabs { css }
 import server/scenarios { becomes_true }
 import ./main { play }
 import ./replies
-import ./testing/sending { Leak, start_leak }
+import ./testing/block { Block, four_floors, resident }
+import ./testing/sending { note_below, note_to }
 import ./threads
 
 test "a note is new until it's opened, and then only later replies are" with scenarios, test_tabs {
   play(() => {
-    Leak { id, ann, bo, cy, .. } = start_leak()
+    Block { ann, bo, .. } = four_floors()
+    cy = resident("cy", "2C")
+    id = ann.send(note_to(["bo", "cy", "di"], :below))
     ann.send(Server.replies.add(id, "It's off now."))
     expect ann.open_tab("/").texts(css(".unread")).is_empty()
 
@@ -25,12 +28,13 @@ test "a note is new until it's opened, and then only later replies are" with sce
 
 test "a mark doesn't move back, or run ahead of the replies" with scenarios {
   play(() => {
-    Leak { id, ann, bo, outsider, .. } = start_leak()
+    Block { ann, bo, flo, .. } = four_floors()
+    id = ann.send(note_below())
     ann.send(Server.replies.add(id, "First"))
     bo.send(Server.unread.mark_read(id, 99))
     bo.send(Server.unread.mark_read(id, 0))
     ann.send(Server.replies.add(id, "Second"))
     expect bo.send(Server.threads.one(id)).unread == Unread { is_new: false, replies: 1 }
-    expect outsider.send(Server.unread.mark_read(id, 0)) fails e and e.kind is :not_found
+    expect flo.send(Server.unread.mark_read(id, 0)) fails e and e.kind is :not_found
   })
 }

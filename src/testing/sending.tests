@@ -27,6 +27,11 @@ pub fn note_to(to: [Str], reach: Reach, title: Str = "A drip") -> calls.ExportCa
   aimed_note(to, :neighbors(reach), title: title)
 }
 
+// Ann's note to everything below her, in `four_floors`.
+pub fn note_below(title: Str = "A drip", topic: Topic = :leak) -> calls.ExportCall<Text> {
+  aimed_note(["bo", "di"], :neighbors(:below), title: title, topic: topic)
+}
+
 // Ann's note to everything below her, in `small_building`.
 pub fn the_leak() -> calls.ExportCall<Text> { note_to(["bo", "cy", "di"], :below) }
 
