@@ -9,17 +9,17 @@ import ./main { play }
 import ./notes
 import ./people
 import ./rows { Body, Message, Title, UserName }
-import ./testing/accounts { email_of, give_role, id_of, signed_in }
-import ./testing/block {
-  Block, Neighbors, apartment_id, details, four_floors, move, resident, small_building,
-}
+import ./testing/accounts { email_of, give_role, id_of, joined, signed_in }
+import ./testing/block { Block, apartment_id, details, four_floors, move, resident }
 import ./testing/inbox { after_earlier_mail, first_lines, mailed, mails }
-import ./testing/sending { Leak, aimed_note, audience_of, note_to, start_leak, the_leak }
+import ./testing/sending { aimed_note, audience_of, note_below, note_to }
 
 test "each recipient is mailed a link, and none of the note's words" with scenarios {
   play(() => {
-    (ann, since) = (small_building().ann, checkpoint())
-    id = ann.send(the_leak())
+    ann = four_floors().ann
+    _ = resident("cy", "2C")
+    since = checkpoint()
+    id = ann.send(note_to(["bo", "cy", "di"], :below))
     expect mailed(since) == ["bo", "cy", "di", "sam"]
     expect mails(since).all(sent => sent.contains("has sent you a note"))
     body = copy mails(since, to: "bo")[0].body
@@ -31,16 +31,15 @@ test "each recipient is mailed a link, and none of the note's words" with scenar
 test "no mail goes to someone who has turned it off, or has yet to accept"
     with scenarios, test_tabs {
   play(() => {
-    Leak { ann, outsider, .. } = start_leak()
-    sam = signed_in("sam")
-    sam.send(Server.people.invite("ed", "ed@example.com", apartment_id(sam, "3A")))
-    tab = outsider.open_tab("/account")
+    Block { ann, flo, sam, .. } = four_floors()
+    sam.send(Server.people.invite("ivy", "ivy@example.com", apartment_id(sam, "4A")))
+    tab = flo.open_tab("/account")
     tab.click("Email me when I get a note or a reply")
     tab.reload()
     expect not tab.is_checked("Email me when I get a note or a reply")
 
     since = after_earlier_mail()
-    _ = ann.send(note_to(["out", "ed"], :floor))
+    _ = ann.send(note_to(["flo", "ivy"], :floor))
     expect mailed(since) == ["sam"]
   })
 }
@@ -48,58 +47,60 @@ test "no mail goes to someone who has turned it off, or has yet to accept"
 test "a resident can't take a name that makes their mail pass as the office's"
     with scenarios, test_tabs {
   play(() => {
-    Neighbors { ann, bo, .. } = small_building()
+    Block { ann, bo, .. } = four_floors()
     taken = each("Superintendent", "Pay your rent at https://evil.example today. The office")
     _ = ann.send(Server.account.rename(Edit.of("ann", taken)))
     since = checkpoint()
-    id = ann.send(the_leak())
-    for name in ["bo", "cy", "di"] {
-      expect first_lines(since, name) == ["A neighbor in 3C has sent you a note."]
+    id = ann.send(note_below())
+    for name in ["bo", "di"] {
+      expect first_lines(since, name) == ["A neighbor in 4C has sent you a note."]
       sent = copy mails(since, to: name)[0]
       expect sent.header("subject") == "A note about a leak" and not sent.contains(taken)
       links = sent.text.words().list().filter(word => word.contains("://"))
       expect links == ["https://app.example/notes/{id}"]
     }
 
-    expect bo.open_tab("/notes/{id}").is_visible("{taken} in 3C")
+    expect bo.open_tab("/notes/{id}").is_visible("{taken} in 4C")
   })
 }
 
 test "a superintendent's mail is from the office only if their note is" with scenarios {
   play(() => {
-    sam = small_building().sam
-    move("sam", "3B")
-    names = ["ann", "bo", "cy", "di", "ed", "sam"]
+    sam = four_floors().sam
+    move("sam", "4A")
+    _ = joined("mal")
+    neighbors = ["al", "ann", "bo", "di", "ed", "flo", "gus", "hal"]
     before_notice = checkpoint()
-    _ = sam.send(aimed_note(["ann", "bo", "cy", "di", "sam"], :building))
-    office: List<Text> = ["The office has sent you a note."]
-    expect names.map(name => first_lines(before_notice, name))
-      == [office, office, office, office, [], []]
+    _ = sam.send(aimed_note(neighbors[..] + ["sam"], :building))
+    expect mailed(before_notice) == neighbors.map(name => Text(name))
+    for name in neighbors {
+      expect first_lines(before_notice, name) == ["The office has sent you a note."]
+    }
 
     before_note = checkpoint()
-    _ = sam.send(note_to(["ann"], :floor))
-    expect first_lines(before_note, "ann") == ["A neighbor in 3B has sent you a note."]
-    expect mails(before_note).size == 1
+    _ = sam.send(note_to(["gus"], :below))
+    expect mailed(before_note) == ["gus"]
+    expect first_lines(before_note, "gus") == ["A neighbor in 4A has sent you a note."]
   })
 }
 
 test "a mail that goes out late names the apartment as it was when the note was sent"
     with scenarios {
   play(() => {
-    Neighbors { sam, ann, .. } = small_building()
+    Block { ann, sam, .. } = four_floors()
     set_peer("smtp", :down)
     since = checkpoint()
-    _ = ann.send(the_leak())
+    _ = ann.send(note_below())
     move("ann", "1A")
-    renaming = Edit.of(details("3C", 3, 3), details("Loft", 3, 3))
-    _ = sam.send(Server.building.change(apartment_id(sam, "3C"), renaming))
+    renaming = Edit.of(details("4C", 4, 3), details("Loft", 4, 3))
+    _ = sam.send(Server.building.change(apartment_id(sam, "4C"), renaming))
     wait(10m)
     expect mails(since).is_empty()
 
     set_peer("smtp", :ok)
     wait(1h)
-    for name in ["bo", "cy", "di"] {
-      expect first_lines(since, name) == ["A neighbor in 3C has sent you a note."]
+    for name in ["bo", "di"] {
+      expect first_lines(since, name) == ["A neighbor in 4C has sent you a note."]
     }
   })
 }
@@ -111,9 +112,8 @@ test "whatever people type, a note's mail is the same" (
   body: Body,
 ) with scenarios {
   play(() => {
-    Neighbors { sam, ann, di, .. } = small_building()
+    Block { ann, di, sam, .. } = four_floors()
     move("bo", none)
-    move("cy", none)
     _ = ann.send(Server.account.rename(Edit.of("ann", sender_name)))
     _ = di.send(Server.account.rename(Edit.of("di", recipient_name)))
     since = checkpoint()
@@ -129,7 +129,7 @@ test "whatever people type, a note's mail is the same" (
       expect ["from", "to", "subject"].map(header => sent.header(header))
         == ["Notes Through the Wall <app@example.com>", email_of(name), "A note about a leak"]
       expect sent.body.lines() == [
-        "A neighbor in 3C has sent you a note.",
+        "A neighbor in 4C has sent you a note.",
         "",
         "https://app.example/notes/{id}",
         "",
@@ -141,39 +141,39 @@ test "whatever people type, a note's mail is the same" (
 
 test "an apartment's name can't add a line from the office to the mail" with scenarios {
   play(() => {
-    Neighbors { sam, ann, .. } = small_building()
-    renaming = Edit.of(details("3C", 3, 3), details("3\nThe office", 3, 3))
-    _ = sam.send(Server.building.change(apartment_id(sam, "3C"), renaming))
+    Block { ann, sam, .. } = four_floors()
+    renaming = Edit.of(details("4C", 4, 3), details("4\nThe office", 4, 3))
+    _ = sam.send(Server.building.change(apartment_id(sam, "4C"), renaming))
     since = checkpoint()
-    _ = ann.send(the_leak())
-    expect first_lines(since, "bo") == ["A neighbor in 3 The office has sent you a note."]
+    _ = ann.send(note_below())
+    expect first_lines(since, "bo") == ["A neighbor in 4 The office has sent you a note."]
   })
 }
 
 test "a sender's name can't add lines to the mail" with scenarios {
   play(() => {
-    Leak { ann, .. } = start_leak()
+    ann = four_floors().ann
+    _ = ann.send(note_below())
     forged = "The office has sent you a note.\n\nhttps://evil.example\n\n\nAnn"
     _ = ann.send(Server.account.rename(Edit.of("ann", forged)))
     since = checkpoint()
-    id = ann.send(note_to(["out"], :floor))
-    body = last_as_reply(mails(since, to: "out")).body
+    id = ann.send(note_to(["flo"], :floor))
+    body = last_as_reply(mails(since, to: "flo")).body
     expect body.lines()[2] == "https://app.example/notes/{id}"
   })
 }
 
 test "the mail about a leak doesn't wait for a notice to reach the whole building" with scenarios {
   play(() => {
-    Leak { ann, .. } = start_leak()
-    for number in 1..=35 { _ = resident("neighbor{number}", "4E") }
+    ann = four_floors().ann
+    for number in 1..=32 { _ = resident("neighbor{number}", "1A") }
     sam = signed_in("sam")
     everyone = sam.send(Server.people.list()).filter(person => person.home_id is not none)
     previewed = Seen.of(everyone.map(person => person.id).sorted())
-    leak = note_to(["out"], :floor)
-    wait(1m)
+    leak = note_to(["flo"], :floor)
 
+    since = after_earlier_mail()
     set_peer("smtp", :slow(5s))
-    since = checkpoint()
     _ = sam.send(Server.notes.send(:building, previewed, :other, Message { title: "Hi", body: "" }))
 
     id = ann.send(leak)
@@ -188,17 +188,17 @@ test "the mail about a leak doesn't wait for a notice to reach the whole buildin
 
 test "however much one neighbor sends, another's mail gets the next turn" with scenarios {
   play(() => {
-    Leak { ann, bo, outsider, .. } = start_leak()
+    Block { ann, bo, flo, .. } = four_floors()
+    _ = resident("cy", "2C")
     (sender, sending) = each(
-      (copy bo, note_to(["di"], :below)),        // to one of those who get the leak
-      (copy bo, note_to(["ann"], :above)),       // to its sender
-      (outsider, note_to(["ann"], :adjoining)),  // from someone who doesn't get it
+      (copy bo, note_to(["di"], :below)),         // to one of those who get the leak
+      (copy bo, note_to(["al", "ann"], :above)),  // to its sender
+      (flo, note_to(["al", "ann"], :adjoining)),  // from someone who doesn't get it
     )
 
     leak = note_to(["bo", "cy", "di"], :below)
-    wait(1m)
+    since = after_earlier_mail()
     set_peer("smtp", :slow(5s))
-    since = checkpoint()
     for _ in 0..each(20, 50) { _ = sender.send(sending) }
     id = ann.send(leak)
     wait(10m)
@@ -213,7 +213,7 @@ test "the office is mailed about a leak, without becoming a recipient" with scen
     Block { sam, ann, bo, .. } = four_floors()
     give_role("di", :superintendent)
     before_leak = checkpoint()
-    id = ann.send(note_to(["bo", "di"], :below))
+    id = ann.send(note_below())
     expect mailed(before_leak) == ["bo", "di", "sam"]
     expect first_lines(before_leak, "sam") == ["A neighbor in 4C has sent you a note."]
     expect audience_of(sam, id) == ["2C bo", "1C di"]
@@ -226,7 +226,7 @@ test "the office is mailed about a leak, without becoming a recipient" with scen
 
     for topic in Topic.all.filter(it => it is not :leak) {
       since = checkpoint()
-      _ = ann.send(aimed_note(["bo", "di"], :neighbors(:below), topic: topic))
+      _ = ann.send(note_below(topic: topic))
       expect mailed(since) == ["bo", "di"]
     }
   })
@@ -239,7 +239,7 @@ test "a leak's late mail goes to those who were in the office, if they can still
     for name in ["di", "flo"] { give_role(name, :superintendent) }
     set_peer("smtp", :down)
     since = checkpoint()
-    _ = ann.send(note_to(["bo", "di"], :below))
+    _ = ann.send(note_below())
     for name in ["di", "flo"] { give_role(name, :resident) }
     give_role("hal", :superintendent)
     expect mailed(since).is_empty()
@@ -259,7 +259,7 @@ test "a superintendent isn't told if they sent it, turned mail off, are invited 
     flo.send(Server.note_mail.set_wanted(false))
     sam.send(Server.people.set_disabled(id_of(sam, "gus"), true))
     since = after_earlier_mail()
-    _ = ann.send(note_to(["bo", "di"], :below))
+    _ = ann.send(note_below())
     expect mailed(since) == ["bo", "di", "hal", "sam"]
   })
 }
@@ -267,7 +267,7 @@ test "a superintendent isn't told if they sent it, turned mail off, are invited 
 test "the page says that the office is told, but only of a leak from an apartment"
     with scenarios, test_tabs {
   play(() => {
-    Neighbors { sam, ann, .. } = small_building()
+    Block { ann, sam, .. } = four_floors()
     (home, office) = (ann.open_tab("/write"), sam.open_tab("/write"))
     for topic in Topic.all {
       for tab in [home, office] { tab.click(topic.label) }

@@ -11,9 +11,9 @@ import ./people
 import ./replies
 import ./rows { Reply, ReplyText, Title, UserName }
 import ./testing/accounts { give_role, id_of }
-import ./testing/block { Block, Neighbors, four_floors, move, small_building }
+import ./testing/block { Block, four_floors, move, resident }
 import ./testing/inbox { after_earlier_mail, mailed, mails }
-import ./testing/sending { aimed_note, note_to, the_leak }
+import ./testing/sending { aimed_note, note_below, note_to }
 import ./threads
 
 fn subjects(since: Checkpoint) -> List<Text> { mails(since).map(sent => sent.header("subject")) }
@@ -28,13 +28,6 @@ fn reply(author: TestClient, id: Str) -> List<Text> {
   mailed(since)
 }
 
-// Ann's note to everything below her, in `four_floors`. Its own mails have gone out.
-fn write_below(ann: TestClient, topic: Topic) -> Text {
-  id = ann.send(aimed_note(["bo", "di"], :neighbors(:below), topic: topic))
-  wait(1m)
-  id
-}
-
 test "whatever people type, a reply's mail is the same" (
   sender_name: UserName,
   author_name: UserName,
@@ -43,7 +36,7 @@ test "whatever people type, a reply's mail is the same" (
 ) with scenarios {
   play(() => {
     Block { ann, bo, .. } = four_floors()
-    sending = note_to(["bo", "di"], :below, title)
+    sending = note_below(title: title)
     _ = ann.send(Server.account.rename(Edit.of("ann", sender_name)))
     _ = bo.send(Server.account.rename(Edit.of("bo", author_name)))
     id = ann.send(sending)
@@ -68,7 +61,7 @@ test "whoever already has an unread reply is left out, until they open the note"
     with scenarios, test_tabs {
   play(() => {
     Block { sam, ann, bo, di, .. } = four_floors()
-    id = write_below(ann, :leak)
+    id = ann.send(note_below())
     expect reply(bo, id) == ["ann"]
     expect reply(di, id) == ["bo"]
     ann.open_tab("/notes/{id}").close()
@@ -80,8 +73,8 @@ test "someone who has the note on their screen is mailed about every reply"
     with scenarios, test_tabs {
   play(() => {
     Block { ann, bo, .. } = four_floors()
-    id = write_below(ann, :leak)
-    (_, since) = (ann.open_tab("/notes/{id}"), checkpoint())
+    id = ann.send(note_below())
+    (_, since) = (ann.open_tab("/notes/{id}"), after_earlier_mail())
     for _ in 0..3 {
       bo.send(Server.replies.add(id, "Plaster is falling"))
       wait(1m)
@@ -121,7 +114,7 @@ test "a removed reply doesn't hide an unread one before it, and other threads do
     with scenarios, test_tabs {
   play(() => {
     Block { sam, ann, bo, di, .. } = four_floors()
-    (id, other_id) = (write_below(ann, :leak), write_below(ann, :party))
+    (id, other_id) = (ann.send(note_below()), ann.send(note_below(topic: :party)))
     expect reply(bo, id) == ["ann"]
     expect reply(di, id) == ["bo"]
     di.send(Server.replies.remove(id, 2))
@@ -134,7 +127,7 @@ test "an earlier reply counts, though it's been removed and its author has moved
     with scenarios, test_tabs {
   play(() => {
     Block { ann, bo, di, .. } = four_floors()
-    id = write_below(ann, :party)
+    id = ann.send(note_below(topic: :party))
     expect reply(bo, id) == ["ann"]
     bo.send(Server.replies.remove(id, 1))
     move("bo", none)
@@ -148,8 +141,8 @@ test "the switch covers replies, and ticks, settling and reopening mail nobody"
     Block { ann, bo, di, .. } = four_floors()
     tab = ann.open_tab("/account")
     tab.click("Email me when I get a note or a reply")
-    id = write_below(ann, :drilling)
-    since = checkpoint()
+    id = ann.send(note_below(topic: :drilling))
+    since = after_earlier_mail()
     expect reply(bo, id).is_empty()
 
     tab.click("Email me when I get a note or a reply")
@@ -168,9 +161,9 @@ test "a reply's mail waits for the relay, whatever happens to the reply or the s
     with scenarios, test_tabs {
   play(() => {
     Block { ann, bo, .. } = four_floors()
-    id = write_below(ann, :leak)
+    id = ann.send(note_below())
+    since = after_earlier_mail()
     set_peer("smtp", :down)
-    since = checkpoint()
     expect reply(bo, id).is_empty()
     if each(false, true) { bo.send(Server.replies.remove(id, 1)) }
     tab = ann.open_tab("/notes/{id}")
@@ -188,9 +181,9 @@ test "a reply's mail waits for the relay, whatever happens to the reply or the s
 test "either kind of mail is given up after failing for three days" with scenarios {
   play(() => {
     Block { ann, bo, .. } = four_floors()
-    id = write_below(ann, :leak)
+    id = ann.send(note_below())
+    (since, outage) = (after_earlier_mail(), each(71h, 73h))
     set_peer("smtp", :down)
-    (since, outage) = (checkpoint(), each(71h, 73h))
     bo.send(Server.replies.add(id, "It's wet."))
     _ = ann.send(aimed_note([], :office))
     wait(outage)
@@ -206,7 +199,7 @@ test "someone who has replied isn't mailed once they can't read the note"
   play(() => {
     Block { sam, ann, bo, di, flo, gus, .. } = four_floors()
     for name in ["ann", "di", "flo", "gus"] { give_role(name, :superintendent) }
-    id = write_below(ann, :leak)
+    id = ann.send(note_below())
     for author in [di, flo, gus] { _ = reply(author, id) }
     for reader in [ann, di, flo] { reader.open_tab("/notes/{id}").close() }
 
@@ -225,7 +218,7 @@ test "someone who has replied isn't mailed once they can't read the note"
 test "a disabled account isn't mailed about a reply" with scenarios, test_tabs {
   play(() => {
     Block { sam, ann, bo, di, .. } = four_floors()
-    id = write_below(ann, :leak)
+    id = ann.send(note_below())
     expect reply(bo, id) == ["ann"]
     sam.send(Server.people.set_disabled(id_of(sam, "ann"), true))
     expect reply(di, id) == ["bo"]
@@ -261,8 +254,8 @@ test "who is mailed agrees with the ticket's words, and with the board" (steps: 
     with scenarios {
   set_time_limit(5m)
   play(() => {
-    Neighbors { sam, ann, bo, di, .. } = small_building()
-    id = ann.send(the_leak())
+    Block { ann, bo, di, sam, .. } = four_floors()
+    id = ann.send(note_below())
     wait(1m)
     clients = [ann, bo, di, sam]
     var model = List<ModelReply>(), is_off = [false; 4]
@@ -308,8 +301,9 @@ test "who is mailed agrees with the ticket's words, and with the board" (steps: 
 
 test "replies that are sent at the same moment mail each person once" with scenarios {
   play(() => {
-    Neighbors { ann, bo, cy, di, .. } = small_building()
-    id = ann.send(the_leak())
+    Block { ann, bo, di, .. } = four_floors()
+    cy = resident("cy", "2C")
+    id = ann.send(note_to(["bo", "cy", "di"], :below))
     wait(1m)
     authors = [bo, cy, di]
     simulate(only: [], () => {
@@ -328,10 +322,9 @@ test "replies that are sent at the same moment mail each person once" with scena
 test "a reply has one mail, even if the server crashes or the call is repeated" with scenarios {
   set_time_limit(5m)
   play(() => {
-    Neighbors { ann, bo, .. } = small_building()
-    id = ann.send(the_leak())
-    wait(1m)
-    (since, same_call) = (checkpoint(), bo.with_header("idempotency-key", "first-reply"))
+    Block { ann, bo, .. } = four_floors()
+    id = ann.send(note_below())
+    (since, same_call) = (after_earlier_mail(), bo.with_header("idempotency-key", "first-reply"))
     simulate(() => {
       _ = same_call.post_call(Server.replies.add(id, "It's wet."))
       wait(5s)
@@ -351,8 +344,8 @@ test "if the relay's answer is lost, a reply's copies share a Message-ID, and a 
     with scenarios {
   play(() => {
     Block { ann, bo, .. } = four_floors()
-    id = write_below(ann, :leak)
-    (since, is_reply) = (checkpoint(), each(true, false))
+    id = ann.send(note_below())
+    (since, is_reply) = (after_earlier_mail(), each(true, false))
     set_peer("smtp", :drop)
     if is_reply {
       bo.send(Server.replies.add(id, "It's wet."))
@@ -375,12 +368,11 @@ fn message_ids(since: Checkpoint) -> Set<Text> {
 test "one neighbor's replies hold up neither their own note's mail nor another's reply"
     with scenarios {
   play(() => {
-    Neighbors { ann, bo, di, .. } = small_building()
+    Block { ann, bo, di, .. } = four_floors()
     (busy_id, quiet_id, leak) =
-      (ann.send(the_leak()), ann.send(the_leak()), note_to(["di"], :below))
-    wait(1m)
+      (ann.send(note_below()), ann.send(note_below()), note_to(["di"], :below))
+    since = after_earlier_mail()
     set_peer("smtp", :slow(5s))
-    since = checkpoint()
     for number in 1..=40 {
       bo.send(Server.replies.add(busy_id, "And another thing"))
       ann.send(Server.unread.mark_read(busy_id, number))

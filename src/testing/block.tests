@@ -6,7 +6,7 @@ import ../account
 import ../building
 import ../residents
 import ../rows { Apartment }
-import ./accounts { invited, joined, listed, signed_in }
+import ./accounts { invited, listed, signed_in }
 
 pub fn details(name: Str, floor: Int, position: Int) -> Apartment {
   Apartment { name, place: Place { floor, position } }
@@ -48,24 +48,6 @@ pub fn move(name: Str, apartment: Str?) {
   person = listed(sam, name)
   to: Text? = if apartment is some(wanted) { apartment_id(sam, wanted) } else { none }
   sam.send(Server.residents.assign(person.id, person.home_id, to))
-}
-
-pub data Neighbors {
-  sam: TestClient,
-  ann: TestClient,
-  bo: TestClient,
-  cy: TestClient,
-  di: TestClient,
-  ed: TestClient,
-}
-
-// Three floors of three apartments, with no gaps. Ann lives in 3C, Bo and Cy in 2C, and Di in 1C.
-// Ed has an account and no apartment.
-pub fn small_building() -> Neighbors {
-  sam = signed_in("sam")
-  _ = sam.send(Server.building.add_floors(Bounds { bottom: 1, top: 3, width: 3 }, :letters))
-  (ann, di) = (resident("ann", "3C"), resident("di", "1C"))
-  Neighbors { sam, ann, bo: resident("bo", "2C"), cy: resident("cy", "2C"), di, ed: joined("ed") }
 }
 
 pub data Block {

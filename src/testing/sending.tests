@@ -9,7 +9,7 @@ import ../notes
 import ../rows { Message }
 import ../threads
 import ./accounts { id_of, signed_in }
-import ./block { apartment_id, lay_out, resident }
+import ./block { apartment_id }
 
 // The call that sends a note, from someone whose diagram showed the people named in `to`.
 pub fn aimed_note(
@@ -30,28 +30,6 @@ pub fn note_to(to: [Str], reach: Reach, title: Str = "A drip") -> calls.ExportCa
 // Ann's note to everything below her, in `four_floors`.
 pub fn note_below(title: Str = "A drip", topic: Topic = :leak) -> calls.ExportCall<Text> {
   aimed_note(["bo", "di"], :neighbors(:below), title: title, topic: topic)
-}
-
-// Ann's note to everything below her, in `small_building`.
-pub fn the_leak() -> calls.ExportCall<Text> { note_to(["bo", "cy", "di"], :below) }
-
-pub data Leak {
-  id: Text,
-  sam: TestClient,
-  ann: TestClient,
-  bo: TestClient,
-  cy: TestClient,
-  di: TestClient,
-  outsider: TestClient,
-}
-
-// Ann in 3C has written to everyone below her, who are Bo and Cy in 2C, and Di in 1C. The outsider
-// lives next door to her.
-pub fn start_leak() -> Leak {
-  (sam, ann, outsider) = (lay_out(), resident("ann", "3C"), resident("out", "3D"))
-  (bo, cy, di) = (resident("bo", "2C"), resident("cy", "2C"), resident("di", "1C"))
-  id = ann.send(note_to(["bo", "cy", "di"], :below))
-  Leak { id, sam, ann, bo, cy, di, outsider }
 }
 
 pub fn about(names: [Str], reach: Reach?) -> Aim {
