@@ -10,7 +10,7 @@ import ./main { play }
 import ./people
 import ./replies
 import ./testing/accounts { give_role, id_of, joined, signed_in }
-import ./testing/block { details, lay_out, move, resident }
+import ./testing/block { details, lay_out, move, newcomer, resident }
 import ./testing/sending { aimed_note, note_to }
 import ./threads
 import ./unread
@@ -34,25 +34,24 @@ test "no request breaks a rule" (seed: request_search.Seed) with scenarios {
 }
 
 // The next tests play a scene twice, changing only a secret, and fail if any route then sends an
-// outsider something different.
+// outsider something different. Ed writes the notes, since he has a neighbor of every kind.
 test "nothing tells a diagonal neighbor, a housemate or a newcomer about a thread" with scenarios {
   set_time_limit(15m)
   two_worlds.run(play_in_building, worlds => {
-    (ann, bo) = (resident("ann", "2B"), resident("bo", "1B"))
-    (diagonal, housemate, newcomer) =
-      (resident("cy", "1A"), resident("di", "2B"), resident("ed", "4E"))
-    sending = note_to(["bo"], :adjoining)
+    (ed, hal) = (resident("ed"), resident("hal"))
+    (diagonal, housemate, latecomer) = (resident("di"), newcomer("cy", "2B"), resident("gus"))
+    sending = note_to(["hal"], :adjoining)
     hidden = worlds.secretly(
-      owner: ann,
-      outsiders: [diagonal, housemate, newcomer, anonymous()],
-      () => write_two_threads(ann, bo, sending),
+      owner: ed,
+      outsiders: [diagonal, housemate, latecomer, anonymous()],
+      () => write_two_threads(ed, hal, sending),
     )
 
-    move("ed", "1B")
-    _ = diagonal.send(note_to(["bo", "ed"], :floor, "A ladder"))
-    _ = housemate.send(note_to(["bo", "ed"], :below, "A piano"))
-    _ = newcomer.send(note_to(["ann", "di"], :above, "Hello"))
-    for (name, client) in [("cy", diagonal), ("di", housemate), ("ed", newcomer)] {
+    move("gus", "1B")
+    _ = diagonal.send(note_to(["hal", "gus"], :floor, "A ladder"))
+    _ = housemate.send(note_to(["hal", "gus"], :below, "A piano"))
+    _ = latecomer.send(note_to(["ed", "cy"], :above, "Hello"))
+    for (name, client) in [("di", diagonal), ("cy", housemate), ("gus", latecomer)] {
       pry(client, name, hidden)
     }
   })
@@ -62,22 +61,22 @@ test "nothing tells someone with no apartment, across a gap or just moved out ab
     with scenarios {
   set_time_limit(15m)
   two_worlds.run(play_in_building, worlds => {
-    (ann, bo) = (resident("ann", "2B"), resident("bo", "1B"))
+    (ed, hal) = (resident("ed"), resident("hal"))
 
-    // There's no 3B. The leaver got an earlier note from Ann, and so keeps that one.
-    (stranger, across_gap, leaver) = (joined("cy"), resident("di", "4B"), resident("ed", "1B"))
-    earlier_id = ann.send(note_to(["bo", "ed"], :adjoining, "A party"))
-    sending = note_to(["bo"], :adjoining)
-    move("ed", none)
+    // There's no 3B. The leaver got an earlier note from Ed, and so keeps that one.
+    (stranger, across_gap, leaver) = (joined("cy"), resident("flo"), newcomer("ivy", "1B"))
+    earlier_id = ed.send(note_to(["hal", "ivy"], :adjoining, "A party"))
+    sending = note_to(["hal"], :adjoining)
+    move("ivy", none)
     hidden = worlds.secretly(
-      owner: ann,
+      owner: ed,
       outsiders: [stranger, across_gap, leaver],
-      () => write_two_threads(ann, bo, sending),
+      () => write_two_threads(ed, hal, sending),
     )
 
-    _ = across_gap.send(note_to(["ann", "bo"], :below, "A piano"))
+    _ = across_gap.send(note_to(["ed", "hal"], :below, "A piano"))
     leaver.send(Server.replies.add(earlier_id, "Goodbye!"))
-    for (name, client) in [("cy", stranger), ("di", across_gap), ("ed", leaver)] {
+    for (name, client) in [("cy", stranger), ("flo", across_gap), ("ivy", leaver)] {
       pry(client, name, hidden)
     }
   })
@@ -87,24 +86,23 @@ test "nothing tells a housemate, a neighbor or a former superintendent about a n
     with scenarios {
   set_time_limit(15m)
   two_worlds.run(play_in_building, worlds => {
-    (sam, ann) = (signed_in("sam"), resident("ann", "2B"))
-    (housemate, neighbor, demoted) =
-      (resident("cy", "2B"), resident("di", "1B"), resident("ed", "2A"))
-    give_role("ed", :superintendent)
-    give_role("ed", :resident)
+    (sam, ed) = (signed_in("sam"), resident("ed"))
+    (housemate, neighbor, demoted) = (newcomer("cy", "2B"), resident("hal"), resident("bo"))
+    give_role("bo", :superintendent)
+    give_role("bo", :resident)
     sending = aimed_note([], :office)
-    hidden = worlds.secretly(owner: ann, outsiders: [housemate, neighbor, demoted], () => {
+    hidden = worlds.secretly(owner: ed, outsiders: [housemate, neighbor, demoted], () => {
       for is_settled in [true, false] {
-        id = ann.send(sending)
+        id = ed.send(sending)
         sam.send(Server.replies.add(id, "I'll come up."))
-        ann.send(Server.unread.mark_read(id, 1))
-        ann.send(Server.threads.set_settled(id, is_settled))
+        ed.send(Server.unread.mark_read(id, 1))
+        ed.send(Server.threads.set_settled(id, is_settled))
       }
 
-      ann.post_call(Server.board.list(:sent, "", 1))
+      ed.post_call(Server.board.list(:sent, "", 1))
     })
 
-    for (name, client) in [("cy", housemate), ("di", neighbor), ("ed", demoted)] {
+    for (name, client) in [("cy", housemate), ("hal", neighbor), ("bo", demoted)] {
       _ = client.send(aimed_note([], :office, title: "A ladder"))
       pry(client, name, hidden)
     }
@@ -155,41 +153,41 @@ fn pry(outsider: TestClient, name: Str, hidden: scenarios.Reply) {
     }
   }
 
-  _ = outsider.send(Server.account.rename(calls.Edit.of(name, "bo")))  // the recipient's name
+  _ = outsider.send(Server.account.rename(calls.Edit.of(name, "hal")))  // the recipient's name
 }
 
 test "only a superintendent can tell what a resident's email address is" with scenarios {
   set_time_limit(5m)
   two_worlds.run(play_in_building, worlds => {
-    (bo, _, sam) = (resident("bo", "1A"), resident("cy", "1B"), signed_in("sam"))
+    (di, _, sam) = (resident("di"), resident("hal"), signed_in("sam"))
     _ = worlds.secretly_either(
       owner: sam,
-      outsiders: [bo, anonymous()],
+      outsiders: [di, anonymous()],
       () => sam.post_call(Server.people.invite("Ann", "ann@example.com", none)),
       () => sam.post_call(Server.people.invite("Ann", "amy@example.com", none)),
     )
 
-    _ = bo.send(note_to(["cy"], :floor))
+    _ = di.send(note_to(["hal"], :floor))
   })
 }
 
 test "someone with no apartment can't tell what's built or who moves in" with scenarios {
   set_time_limit(10m)
   two_worlds.run(play_in_building, worlds => {
-    (sam, ann, leaver) = (signed_in("sam"), resident("ann", "2B"), resident("bo", "1B"))
+    (sam, ed, leaver) = (signed_in("sam"), resident("ed"), resident("hal"))
     stranger = joined("cy")
 
     // The leaver keeps this note, whose diagram shows a resident the rest of the building too.
-    id = ann.send(note_to(["bo"], :below))
-    move("bo", none)
-    _ = worlds.secretly(owner: ann, outsiders: [leaver, stranger], () => {
-      move("ann", "1B")
+    id = ed.send(note_to(["hal"], :below))
+    move("hal", none)
+    _ = worlds.secretly(owner: ed, outsiders: [leaver, stranger], () => {
+      move("ed", "1B")
       sam.post_call(Server.building.add(details("3B", 3, 2)))
     })
 
     _ = leaver.send(Server.threads.one(id))
-    for (name, client) in [("bo", leaver), ("cy", stranger)] {
-      _ = client.send(Server.account.rename(calls.Edit.of(name, "ann")))
+    for (name, client) in [("hal", leaver), ("cy", stranger)] {
+      _ = client.send(Server.account.rename(calls.Edit.of(name, "ed")))
     }
   })
 }
@@ -212,8 +210,8 @@ fn set_up_users(name: Str) -> Customer {
   cellar = details("Cellar", -1, 1)
   sam.send(Server.building.remove(sam.send(Server.building.add(cellar)), calls.Seen.of(cellar)))
 
-  (home, next_door) = if name == access_test.names[0] { ("1A", "1B") } else { ("4D", "4E") }
-  (user, leaver) = (resident(name, home), resident("left-{name}", next_door))
+  (home, next_door) = if name == access_test.names[0] { ("1A", "1B") } else { ("4A", "4B") }
+  (user, leaver) = (newcomer(name, home), newcomer("left-{name}", next_door))
   id = user.send(note_to(["left-{name}"], :floor, "A note from {name}"))
   user.send(Server.replies.add(id, "A reply from {name}"))
   user.send(Server.replies.add(id, "A hasty reply from {name}"))

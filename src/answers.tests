@@ -1,14 +1,14 @@
 import test_tabs { css }
 import server/scenarios { becomes_true, wait }
 import ./main { play }
-import ./testing/block { Block, four_floors, move, resident }
+import ./testing/block { Block, four_floors, move, newcomer }
 import ./testing/screen { shaded }
 import ./testing/sending { note_below, note_to }
 
 test "a tick shades the apartment on everyone's diagram" with scenarios, test_tabs {
   play(() => {
     Block { ann, bo, di, .. } = four_floors()
-    cy = resident("cy", "2C")
+    cy = newcomer("cy", "2C")
     id = ann.send(note_to(["bo", "cy", "di"], :below))
     (sender, tab) = (ann.open_tab("/notes/{id}"), bo.open_tab("/notes/{id}"))
     expect sender.texts(css(".tally dd")) == ["0", "0", "2"]
@@ -34,7 +34,7 @@ test "a tick shades the apartment on everyone's diagram" with scenarios, test_ta
 test "two people who are affected in one home count once" with scenarios, test_tabs {
   play(() => {
     Block { ann, bo, .. } = four_floors()
-    cy = resident("cy", "2C")
+    cy = newcomer("cy", "2C")
     id = ann.send(note_to(["bo", "cy", "di"], :below))
     for client in [bo, cy] { client.send(Server.answers.tick(id, :affected)) }
 
@@ -51,7 +51,7 @@ test "however people tick, each home that got the note is in just one total"
   play(() => {
     // The note also reaches 3C, which is vacant.
     Block { ann, bo, di, .. } = four_floors()
-    cy = resident("cy", "2C")
+    cy = newcomer("cy", "2C")
     id = ann.send(note_to(["bo", "cy", "di"], :line))
     tab = ann.open_tab("/notes/{id}")
     choices: List<Answer?> = [none, :affected, :unaffected]

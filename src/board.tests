@@ -4,7 +4,7 @@ import ./answers
 import ./main { play }
 import ./replies
 import ./testing/accounts { joined, signed_in }
-import ./testing/block { Block, four_floors, resident }
+import ./testing/block { Block, four_floors, newcomer }
 import ./testing/sending { note_below, note_to, titles }
 
 test "each person's board has just their notes, and a reply brings one to the top" with scenarios {
@@ -67,7 +67,7 @@ test "a card counts a note's replies, and its affected homes and not people"
     with scenarios, test_tabs {
   play(() => {
     Block { ann, bo, di, .. } = four_floors()
-    cy = resident("cy", "2C")
+    cy = newcomer("cy", "2C")
     id = ann.send(note_to(["bo", "cy", "di"], :below))
     for client in [bo, cy, di] { client.send(Server.replies.add(id, "Noted")) }
     for client in [bo, cy] { client.send(Server.answers.tick(id, :affected)) }

@@ -2,7 +2,7 @@ import test_tabs { css, open_tab }
 import server/scenarios
 import ./main { play }
 import ./testing/accounts { joined, signed_in }
-import ./testing/block { Block, apartment_id, details, four_floors, lay_out, resident }
+import ./testing/block { Block, apartment_id, details, four_floors, lay_out, newcomer, resident }
 import ./testing/screen { drawn_floor }
 
 test "two apartments can't have the same place or the same name" with scenarios {
@@ -21,7 +21,7 @@ test "two apartments can't have the same place or the same name" with scenarios 
 
 test "only the superintendent adds, changes or removes an apartment" with scenarios {
   play(() => {
-    (_, ann) = (lay_out(), resident("ann", "2B"))
+    (_, ann) = (lay_out(), resident("ann"))
     (id, saved) = (apartment_id(ann, "1A"), details("1A", 1, 1))
     expect ann.send(Server.building.add(details("2D", 2, 4))) fails e and e.kind is :forbidden
     expect ann.send(
@@ -41,7 +41,7 @@ test "an apartment isn't removed if it has changed, or someone has moved in" wit
     expect sam.send(Server.building.remove(id, Seen.of(saved))) fails e
       and e.code == "changed_elsewhere"
 
-    _ = resident("ann", "Shop")
+    _ = newcomer("cy", "Shop")
     expect sam.send(Server.building.remove(id, Seen.of(renamed))) fails e
       and e.message == "Move everyone out of Shop before you remove it."
   })
@@ -130,8 +130,8 @@ test "the superintendent moves one apartment and removes another" with scenarios
     tab.type("Position", "4")
     tab.click("Save")
 
-    tab.click("Edit 2E")
+    tab.click("Edit 2B")
     tab.click("Remove apartment")
-    expect drawn_floor(tab, 2) == ["", "2B", "2C", "2A", "", ""]
+    expect drawn_floor(tab, 2) == ["", "", "2C", "2A", ""]
   })
 }

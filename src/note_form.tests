@@ -10,7 +10,7 @@ import ./main { play }
 import ./people
 import ./roles { Role }
 import ./testing/accounts { give_role, id_of, signed_in }
-import ./testing/block { Block, apartment_id, details, four_floors, move, resident }
+import ./testing/block { Block, apartment_id, details, four_floors, move, newcomer }
 import ./testing/inbox { mailed }
 import ./testing/screen { chips, click_window, name_field, pick_by_name, shaded }
 import ./testing/sending { aimed_note, is_hidden_from }
@@ -569,10 +569,10 @@ test "the form names up to twelve homes, and counts any more" with scenarios, te
   play(() => {
     sam = four_floors().sam
     _ = sam.send(Server.building.add_floors(Bounds { bottom: 5, top: 5, width: 6 }, :letters))
-    for home in ["5A", "5B", "5C", "5D", "5E"] { _ = resident(home, home) }
+    for home in ["5A", "5B", "5C", "5D", "5E"] { _ = newcomer(home, home) }
     tab = signed_in("sam").open_tab("/write")
     expect summary(tab) == "13 people in 1B, 1C, 2B, 2C, 3A, 4B, 4C, 5A, 5B, 5C, 5D, and 5E"
-    _ = resident("5F", "5F")
+    _ = newcomer("5F", "5F")
     expect becomes_true(15s, () => summary(tab) == "14 people in 13 homes")
   })
 }

@@ -10,14 +10,14 @@ import ./notes
 import ./people
 import ./rows { Body, Message, Title, UserName }
 import ./testing/accounts { email_of, give_role, id_of, joined, signed_in }
-import ./testing/block { Block, apartment_id, details, four_floors, move, resident }
+import ./testing/block { Block, apartment_id, details, four_floors, move, newcomer }
 import ./testing/inbox { after_earlier_mail, first_lines, mailed, mails }
 import ./testing/sending { aimed_note, audience_of, note_below, note_to }
 
 test "each recipient is mailed a link, and none of the note's words" with scenarios {
   play(() => {
     ann = four_floors().ann
-    _ = resident("cy", "2C")
+    _ = newcomer("cy", "2C")
     since = checkpoint()
     id = ann.send(note_to(["bo", "cy", "di"], :below))
     expect mailed(since) == ["bo", "cy", "di", "sam"]
@@ -166,7 +166,7 @@ test "a sender's name can't add lines to the mail" with scenarios {
 test "the mail about a leak doesn't wait for a notice to reach the whole building" with scenarios {
   play(() => {
     ann = four_floors().ann
-    for number in 1..=32 { _ = resident("neighbor{number}", "1A") }
+    for number in 1..=32 { _ = newcomer("neighbor{number}", "1A") }
     sam = signed_in("sam")
     everyone = sam.send(Server.people.list()).filter(person => person.home_id is not none)
     previewed = Seen.of(everyone.map(person => person.id).sorted())
@@ -189,7 +189,7 @@ test "the mail about a leak doesn't wait for a notice to reach the whole buildin
 test "however much one neighbor sends, another's mail gets the next turn" with scenarios {
   play(() => {
     Block { ann, bo, flo, .. } = four_floors()
-    _ = resident("cy", "2C")
+    _ = newcomer("cy", "2C")
     (sender, sending) = each(
       (copy bo, note_to(["di"], :below)),         // to one of those who get the leak
       (copy bo, note_to(["al", "ann"], :above)),  // to its sender

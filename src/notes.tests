@@ -11,7 +11,9 @@ import ./people
 import ./reset
 import ./residents
 import ./testing/accounts { email_of, give_role, id_of, joined, mailed_code, signed_in }
-import ./testing/block { Block, apartment_id, details, four_floors, lay_out, move, resident }
+import ./testing/block {
+  Block, apartment_id, details, four_floors, lay_out, move, newcomer, resident,
+}
 import ./testing/inbox { first_lines, mailed, mails }
 import ./testing/screen { shaded }
 import ./testing/sending { aimed_note, audience_of, is_hidden_from, note_to, titles }
@@ -20,12 +22,13 @@ import ./threads
 test "each reach is read by its sender, its recipients and the superintendent, and nobody else"
     with scenarios {
   play(() => {
-    (sam, ann) = (lay_out(), resident("ann", "2B"))
+    (sam, ed) = (lay_out(), resident("ed"))
+    _ = sam.send(Server.building.add(details("2E", 2, 5)))
 
-    // Each neighbor is named after their apartment. 4B is beyond a gap, 1A and 3C are diagonal, and
-    // 2B lives with Ann.
+    // Each neighbor is named after their apartment. 4B and 2E are beyond gaps, 1A and 3C are
+    // diagonal, and 2B lives with Ed.
     names = ["4B", "3C", "2A", "2B", "2C", "2E", "1A", "1B"]
-    neighbors = names.map(name => resident(name, name))
+    neighbors = names.map(name => newcomer(name, name))
     cases: List<(Reach, List<Str>)> = [
       (:adjoining, ["2A", "2C", "1B"]),
       (:floor, ["2A", "2C", "2E"]),
@@ -35,9 +38,9 @@ test "each reach is read by its sender, its recipients and the superintendent, a
     ]
 
     for (reach, reached) in cases {
-      id = ann.send(note_to(reached, reach))
-      expect audience_of(ann, id) == reached.map(name => Text("{name} {name}"))
-      expect audience_of(sam, id) == audience_of(ann, id)
+      id = ed.send(note_to(reached, reach))
+      expect audience_of(ed, id) == reached.map(name => Text("{name} {name}"))
+      expect audience_of(sam, id) == audience_of(ed, id)
       for i, name in names {
         if reached.has(name) {
           expect neighbors[i].send(Server.threads.one(id)).letter.message.title == "A drip"
@@ -53,73 +56,73 @@ test "each reach is read by its sender, its recipients and the superintendent, a
 
 test "a note stays with those who lived there when it was sent" with scenarios {
   play(() => {
-    (sam, ann, bo) = (lay_out(), resident("ann", "2B"), resident("bo", "1B"))
-    id = ann.send(note_to(["bo"], :below))
-    move("bo", none)
-    move("ann", "4E")
-    expect is_hidden_from(resident("cy", "1B"), id) and is_hidden_from(resident("di", "2B"), id)
+    (sam, ed, hal) = (lay_out(), resident("ed"), resident("hal"))
+    id = ed.send(note_to(["hal"], :below))
+    move("hal", none)
+    move("ed", "4A")
+    expect is_hidden_from(newcomer("cy", "1B"), id) and is_hidden_from(newcomer("ivy", "2B"), id)
 
     move("cy", none)
     sam.send(Server.building.remove(apartment_id(sam, "1B"), Seen.of(details("1B", 1, 2))))
-    expect audience_of(bo, id) == ["1B bo"] and audience_of(ann, id) == ["1B bo"]
+    expect audience_of(hal, id) == ["1B hal"] and audience_of(ed, id) == ["1B hal"]
   })
 }
 
 test "someone who has been invited finds their apartment's notes waiting" with scenarios {
   play(() => {
-    (sam, ann, since) = (lay_out(), resident("ann", "2B"), checkpoint())
-    sam.send(Server.people.invite("bo", email_of("bo"), apartment_id(sam, "1B")))
-    id = ann.send(note_to(["bo"], :below))
-    anonymous().send(Server.reset.set_password(mailed_code("bo", since), "a-password"))
-    expect audience_of(signed_in("bo"), id) == ["1B bo"]
+    (sam, ed, since) = (lay_out(), resident("ed"), checkpoint())
+    sam.send(Server.people.invite("ivy", email_of("ivy"), apartment_id(sam, "1B")))
+    id = ed.send(note_to(["ivy"], :below))
+    anonymous().send(Server.reset.set_password(mailed_code("ivy", since), "a-password"))
+    expect audience_of(signed_in("ivy"), id) == ["1B ivy"]
   })
 }
 
 test "a withdrawn invitation's notes don't pass to whoever next has its address" with scenarios {
   play(() => {
-    (sam, ann) = (lay_out(), resident("ann", "2B"))
-    sam.send(Server.people.invite("bo", email_of("bo"), apartment_id(sam, "1B")))
-    id = ann.send(note_to(["bo"], :below))
-    sam.send(Server.people.withdraw(id_of(sam, "bo")))
-    expect is_hidden_from(resident("bo", "1B"), id)
-    expect audience_of(ann, id) == ["1B A former resident"]
+    (sam, ed) = (lay_out(), resident("ed"))
+    sam.send(Server.people.invite("ivy", email_of("ivy"), apartment_id(sam, "1B")))
+    id = ed.send(note_to(["ivy"], :below))
+    sam.send(Server.people.withdraw(id_of(sam, "ivy")))
+    expect is_hidden_from(newcomer("ivy", "1B"), id)
+    expect audience_of(ed, id) == ["1B A former resident"]
   })
 }
 
 test "disabling an account shuts its owner out of their old notes" with scenarios {
   play(() => {
-    (sam, ann, bo) = (lay_out(), resident("ann", "2B"), resident("bo", "1B"))
-    id = ann.send(note_to(["bo"], :below))
-    sam.send(Server.people.set_disabled(id_of(sam, "bo"), true))
-    expect bo.send(Server.threads.one(id)) fails e and e.kind is :signed_out
-    expect bo.send(Server.board.list(:open, "", 1)) fails e and e.kind is :signed_out
+    (sam, ed, hal) = (lay_out(), resident("ed"), resident("hal"))
+    id = ed.send(note_to(["hal"], :below))
+    sam.send(Server.people.set_disabled(id_of(sam, "hal"), true))
+    expect hal.send(Server.threads.one(id)) fails e and e.kind is :signed_out
+    expect hal.send(Server.board.list(:open, "", 1)) fails e and e.kind is :signed_out
   })
 }
 
 test "a note isn't sent to anyone whom the diagram didn't show, or to nobody" with scenarios {
   play(() => {
-    (_, ann, _) = (lay_out(), resident("ann", "2B"), resident("bo", "1B"))
-    expect ann.send(note_to([], :above)) fails e and e.message.starts_with("Nobody lives")
-    expect ann.send(note_to(["bo"], :floor)) fails e and e.code == "changed_elsewhere"
-    _ = resident("cy", "1B")
-    expect ann.send(note_to(["bo"], :below)) fails e and e.message.contains("Check the diagram")
+    (_, ed, _) = (lay_out(), resident("ed"), resident("hal"))
+    expect ed.send(note_to([], :above)) fails e and e.message.starts_with("Nobody lives")
+    expect ed.send(note_to(["hal"], :floor)) fails e and e.code == "changed_elsewhere"
+    _ = newcomer("cy", "1B")
+    expect ed.send(note_to(["hal"], :below)) fails e and e.message.contains("Check the diagram")
   })
 }
 
 test "a note that's sent just as someone moves in never reaches them" with scenarios {
   play(() => {
-    (sam, ann, _, cy) = (lay_out(), resident("ann", "2B"), resident("bo", "1B"), joined("cy"))
-    sending = note_to(["bo"], :below)
+    (sam, ed, _, cy) = (lay_out(), resident("ed"), resident("hal"), joined("cy"))
+    sending = note_to(["hal"], :below)
     moving_in = Server.residents.assign(id_of(sam, "cy"), none, apartment_id(sam, "1B"))
     simulate(only: [], () => {
       statuses = tasks.map_index(2, i => {
-        if i == 0 { ann.post_call(sending).status() } else { sam.post_call(moving_in).status() }
+        if i == 0 { ed.post_call(sending).status() } else { sam.post_call(moving_in).status() }
       })
 
-      sent = ann.send(Server.board.list(:sent, "", 1)).notes
+      sent = ed.send(Server.board.list(:sent, "", 1)).notes
       expect statuses == [if sent.is_empty() { 400 } else { 200 }, 200]
       expect sent.all(
-        note => audience_of(ann, note.id) == ["1B bo"] and is_hidden_from(cy, note.id)
+        note => audience_of(ed, note.id) == ["1B hal"] and is_hidden_from(cy, note.id)
       )
     })
   })
@@ -136,12 +139,12 @@ test "someone with no apartment can't send a note" with scenarios {
 
 test "a note is sent once, even if it's sent again after the server is killed" with scenarios {
   play(() => {
-    (_, ann, bo) = (lay_out(), resident("ann", "2B"), resident("bo", "1B"))
-    (same_call, sending) = (ann.with_header("idempotency-key", "k1"), note_to(["bo"], :below))
+    (_, ed, hal) = (lay_out(), resident("ed"), resident("hal"))
+    (same_call, sending) = (ed.with_header("idempotency-key", "k1"), note_to(["hal"], :below))
     id = same_call.send(sending)
     kill()
     start([])
-    expect same_call.send(sending) == id and audience_of(bo, id) == ["1B bo"]
+    expect same_call.send(sending) == id and audience_of(hal, id) == ["1B hal"]
   })
 }
 
@@ -150,14 +153,14 @@ test "a note is sent once, even if it's sent again after the server is killed" w
 test "the diagram shows who will get a note, and they're the ones who do"
     with scenarios, test_tabs {
   play(() => {
-    (_, ann) = (lay_out(), resident("ann", "2C"))
-    for (name, home) in [
-      ("bo", "2B"), ("cy", "2B"), ("di", "3C"), ("ed", "2E"), ("flo", "1B"), ("gus", "2C"),
-    ] {
-      _ = resident(name, home)
+    (sam, bo) = (lay_out(), resident("bo"))
+    _ = sam.send(Server.building.add(details("2E", 2, 5)))
+    _ = (resident("ed"), resident("hal"))
+    for (name, home) in [("cy", "2B"), ("ivy", "3C"), ("jo", "2E"), ("kim", "2C")] {
+      _ = newcomer(name, home)
     }
 
-    tab = ann.open_tab("/write")
+    tab = bo.open_tab("/write")
     expect tab.texts(css(".reaches .count"))
       == ["3 people", "3 people", "1 person", "0 people", "1 person"]
     expect shaded(tab, :origin) == ["2C"]
@@ -183,7 +186,7 @@ test "the diagram shows who will get a note, and they're the ones who do"
     expect tab.is_visible("Shelves")
       and tab.is_visible("Sorry!")
       and tab.count(css(".topic-drilling")) == 1
-    expect tab.texts(css(".recipients p")) == ["bo in 2B", "cy in 2B", "ed in 2E"]
+    expect tab.texts(css(".recipients p")) == ["cy in 2B", "ed in 2B", "jo in 2E"]
   })
 }
 
@@ -191,10 +194,11 @@ test "whichever reach is picked, the sent note's diagram is the one that was pre
     with scenarios, test_tabs {
   set_time_limit(2m)
   play(() => {
-    // Ann is a superintendent who lives in the building, so she's offered every reach.
-    (sam, ann) = (lay_out(), resident("ann", "2B"))
-    sam.send(Server.people.set_role(id_of(sam, "ann"), :superintendent))
-    for name in ["4B", "3C", "2A", "2E", "1B"] { _ = resident(name, name) }
+    // Ed is a superintendent who lives in the building, so he's offered every reach.
+    (sam, ed) = (lay_out(), resident("ed"))
+    _ = sam.send(Server.building.add(details("2E", 2, 5)))
+    give_role("ed", :superintendent)
+    for name in ["4B", "3C", "2A", "2E", "1B"] { _ = newcomer(name, name) }
     cases: List<(Text, List<Text>)> = [
       ("Adjoining homes", ["2A", "1B"]),
       ("The whole floor", ["2A", "2E"]),
@@ -205,7 +209,7 @@ test "whichever reach is picked, the sent note's diagram is the one that was pre
     ]
 
     for (reach, lit) in cases {
-      tab = ann.open_tab("/write")
+      tab = ed.open_tab("/write")
       tab.type("Headline", "Hello")
       if reach == "The whole building" { tab.click("From the office") }
       tab.click(reach)
@@ -223,24 +227,24 @@ test "whichever reach is picked, the sent note's diagram is the one that was pre
 test "if someone moves in while a note is being written, its sender is told first"
     with scenarios, test_tabs {
   play(() => {
-    (_, ann, _) = (lay_out(), resident("ann", "2B"), resident("bo", "1B"))
-    tab = ann.open_tab("/write")
+    (_, ed, _) = (lay_out(), resident("ed"), resident("hal"))
+    tab = ed.open_tab("/write")
     tab.type("Headline", "A party")
     expect not tab.has_text(css("aside"), "The people you live with")
-    _ = resident("cy", "2A")
+    _ = newcomer("cy", "2A")
     expect becomes_true(15s, () => shaded(tab, :reached) == ["2A", "1B"])
     tab.click("Send the note")
     expect tab.address() == "/write" and tab.value("Headline") == "A party"
     expect tab.has_text(css(".form-error"), "The people who would get this have changed.")
     tab.click("Send the note")
-    expect tab.texts(css(".recipients p")) == ["cy in 2A", "bo in 1B"]
+    expect tab.texts(css(".recipients p")) == ["cy in 2A", "hal in 1B"]
   })
 }
 
 test "a note is sent once, whatever the network does" with scenarios, test_tabs {
   play(() => {
-    (_, ann, _) = (lay_out(), resident("ann", "2B"), resident("bo", "1B"))
-    tab = ann.open_tab("/write")
+    (_, ed, _) = (lay_out(), resident("ed"), resident("hal"))
+    tab = ed.open_tab("/write")
     tab.type("Headline", "A party")
     tab.set_network(each(:lost_request(1), :lost_reply(1), :repeat(5s)))
     tab.click("Send the note")
@@ -251,27 +255,27 @@ test "a note is sent once, whatever the network does" with scenarios, test_tabs 
 
 test "the superintendent, and nobody else, writes to the whole building" with scenarios, test_tabs {
   play(() => {
-    (sam, ann, _) = (lay_out(), resident("ann", "4A"), resident("bo", "1E"))
+    (sam, ann, _) = (lay_out(), resident("ann"), resident("hal"))
     stranger = joined("mal")
     expect not ann.open_tab("/write").is_visible("The whole building")
-    expect ann.send(aimed_note(["ann", "bo"], :building)) fails e and e.kind is :forbidden
+    expect ann.send(aimed_note(["ann", "hal"], :building)) fails e and e.kind is :forbidden
 
     tab = sam.open_tab("/write")
     expect tab.texts(css(".reaches .count")) == ["2 people"]
-      and shaded(tab, :reached) == ["4A", "1E"]
+      and shaded(tab, :reached) == ["4C", "1B"]
     tab.type("Headline", "No water on Tuesday")
     tab.click("Send the note")
     expect tab.is_visible("Superintendent in the office") and shaded(tab, :origin).is_empty()
 
     id = tab.address().replace("/notes/", "")
-    expect audience_of(ann, id) == ["4A ann", "1E bo"] and is_hidden_from(stranger, id)
+    expect audience_of(ann, id) == ["4C ann", "1B hal"] and is_hidden_from(stranger, id)
   })
 }
 
 test "a note can say when something starts, unless that has passed" with scenarios, test_tabs {
   play(() => {
-    (_, ann, bo) = (lay_out(), resident("ann", "2B"), resident("bo", "1B"))
-    tab = ann.open_tab("/write")
+    (_, ed, hal) = (lay_out(), resident("ed"), resident("hal"))
+    tab = ed.open_tab("/write")
     tab.type("Headline", "A party")
     tab.type("When it starts, if it's planned", "2027-03-01T07:59")
     tab.click("Send the note")
@@ -279,7 +283,7 @@ test "a note can say when something starts, unless that has passed" with scenari
 
     tab.type("When it starts, if it's planned", "2027-03-01T08:30")
     tab.click("Send the note")
-    for shown in [tab, bo.open_tab("/")] {
+    for shown in [tab, hal.open_tab("/")] {
       expect shown.has_text(css(".starts"), "Monday, March 1, 2027")
         and shown.has_text(css(".starts"), "8:30")
     }

@@ -5,7 +5,9 @@ import server/scenarios { becomes_true }
 import ./building
 import ./main { play }
 import ./testing/accounts { give_role }
-import ./testing/block { Block, apartment_id, details, four_floors, move, resident }
+import ./testing/block {
+  Block, apartment_id, details, four_floors, lay_out, move, newcomer, resident,
+}
 import ./testing/sending { aimed_note, note_below, note_to }
 import ./threads
 
@@ -96,7 +98,7 @@ test "everyone whom the reply box names is told so, and does read the reply"
     with scenarios, test_tabs {
   play(() => {
     Block { ann, bo, di, sam, .. } = four_floors()
-    cy = resident("cy", "2C")
+    cy = newcomer("cy", "2C")
     id = ann.send(note_to(["bo", "cy", "di"], :below))
     move("di", none)
     bo.send(Server.replies.add(id, "It's wet."))
@@ -118,7 +120,7 @@ test "someone who can't read a note can't reply to it" with scenarios {
 test "only its author or the superintendent removes a reply" with scenarios, test_tabs {
   play(() => {
     Block { ann, bo, flo, sam, .. } = four_floors()
-    cy = resident("cy", "2C")
+    cy = newcomer("cy", "2C")
     id = ann.send(note_to(["bo", "cy", "di"], :below))
     for client in [copy ann, bo, cy] { client.send(Server.replies.add(id, "Rude")) }
     tab = ann.open_tab("/notes/{id}")
@@ -136,8 +138,8 @@ test "only its author or the superintendent removes a reply" with scenarios, tes
 
 test "replies that are sent at the same moment are all kept" with scenarios {
   play(() => {
-    Block { ann, bo, di, .. } = four_floors()
-    cy = resident("cy", "2C")
+    (_, ann, bo, di) = (lay_out(), resident("ann"), resident("bo"), resident("di"))
+    cy = newcomer("cy", "2C")
     id = ann.send(note_to(["bo", "cy", "di"], :below))
     authors = [bo, cy, di]
     simulate(only: [], () => {
@@ -150,7 +152,7 @@ test "replies that are sent at the same moment are all kept" with scenarios {
 
 test "a reply is saved once, even if the server crashes or its disk fails" with scenarios {
   play(() => {
-    Block { ann, bo, .. } = four_floors()
+    (_, ann, bo, _) = (lay_out(), resident("ann"), resident("bo"), resident("di"))
     id = ann.send(note_below())
     same_call = bo.with_header("idempotency-key", "first-reply")
     _ = simulate(() => same_call.post_call(Server.replies.add(id, "It's wet.")))

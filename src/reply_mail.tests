@@ -11,7 +11,7 @@ import ./people
 import ./replies
 import ./rows { Reply, ReplyText, Title, UserName }
 import ./testing/accounts { give_role, id_of }
-import ./testing/block { Block, four_floors, move, resident }
+import ./testing/block { Block, four_floors, lay_out, move, newcomer, resident }
 import ./testing/inbox { after_earlier_mail, mailed, mails }
 import ./testing/sending { aimed_note, note_below, note_to }
 import ./threads
@@ -301,8 +301,8 @@ test "who is mailed agrees with the ticket's words, and with the board" (steps: 
 
 test "replies that are sent at the same moment mail each person once" with scenarios {
   play(() => {
-    Block { ann, bo, di, .. } = four_floors()
-    cy = resident("cy", "2C")
+    (_, ann, bo, di) = (lay_out(), resident("ann"), resident("bo"), resident("di"))
+    cy = newcomer("cy", "2C")
     id = ann.send(note_to(["bo", "cy", "di"], :below))
     wait(1m)
     authors = [bo, cy, di]
@@ -322,7 +322,7 @@ test "replies that are sent at the same moment mail each person once" with scena
 test "a reply has one mail, even if the server crashes or the call is repeated" with scenarios {
   set_time_limit(5m)
   play(() => {
-    Block { ann, bo, .. } = four_floors()
+    (_, ann, bo, _) = (lay_out(), resident("ann"), resident("bo"), resident("di"))
     id = ann.send(note_below())
     (since, same_call) = (after_earlier_mail(), bo.with_header("idempotency-key", "first-reply"))
     simulate(() => {

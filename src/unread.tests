@@ -2,14 +2,14 @@ import test_tabs { css }
 import server/scenarios { becomes_true }
 import ./main { play }
 import ./replies
-import ./testing/block { Block, four_floors, resident }
+import ./testing/block { Block, four_floors, newcomer }
 import ./testing/sending { note_below, note_to }
 import ./threads
 
 test "a note is new until it's opened, and then only later replies are" with scenarios, test_tabs {
   play(() => {
     Block { ann, bo, .. } = four_floors()
-    cy = resident("cy", "2C")
+    cy = newcomer("cy", "2C")
     id = ann.send(note_to(["bo", "cy", "di"], :below))
     ann.send(Server.replies.add(id, "It's off now."))
     expect ann.open_tab("/").texts(css(".unread")).is_empty()
