@@ -1,4 +1,4 @@
-// Reads a diagram, and picks apartments.
+// Reads a diagram, and works the form for a note.
 import test_tabs { BrowserTab, css }
 import ../../share/windows { Shade }
 
@@ -24,4 +24,18 @@ pub fn click_window(tab: BrowserTab, name: Str) { tab.click(css(".window[aria-la
 
 pub fn chips(tab: BrowserTab) -> List<Text> {
   tab.texts(css(".chip")).map(chip => Text(chip.replace("×", "").trim()))
+}
+
+pub const start_field = "When it starts, if it's planned"
+
+// A test that measures an element runs in Chromium, whose forms have habits of their own.
+pub fn use_chromium(tab: BrowserTab) { _ = tab.bounding_box(css("form")) }
+
+pub fn summary(tab: BrowserTab) -> Text { tab.texts(css("aside hgroup p")).join("") }
+
+// Sends the note, and returns who got it.
+pub fn send_note(tab: BrowserTab) -> List<Text> {
+  tab.click("Send the note")
+  expect tab.address().starts_with("/notes/")
+  tab.texts(css(".recipients p")).map(line => Text(line.cut(' ').0)).sorted()
 }
