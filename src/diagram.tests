@@ -1,11 +1,11 @@
 import calls { Edit }
-import test_tabs { BrowserTab, css }
+import test_tabs { css }
 import server/scenarios
 import ../share/places { Bounds }
 import ./building
 import ./main { play }
 import ./testing/block { apartment_id, details, lay_out, newcomer, resident }
-import ./testing/screen { drawn_floor, shaded }
+import ./testing/screen { drawn_floor, read_by_keyboard, shaded }
 import ./testing/sending { note_to }
 
 test "a note's diagram shows who got it, even after the building has changed"
@@ -40,36 +40,6 @@ test "someone who follows a link to another's note is told that it isn't theirs"
     tab = resident("di").open_tab("/notes/{id}")
     expect tab.is_visible("That note doesn't exist, or wasn't sent to you.")
     expect not tab.received_text().contains("A drip")
-  })
-}
-
-test "a long hall fits on a phone" with scenarios, test_tabs {
-  play(() => {
-    _ = lay_out()
-      .send(Server.building.add_floors(Bounds { bottom: 5, top: 5, width: 14 }, :letters))
-    (cy, _) = (newcomer("cy", "5M"), newcomer("ivy", "5N"))
-    tab = cy.open_tab("/write")
-    tab.resize(390, 800)
-    expect shaded(tab, :reached) == ["5N"]
-    lit = tab.bounding_box(css(".window.shade-reached"))
-    expect lit.width > 10.0 and lit.x + lit.width < 390.0
-  })
-}
-
-// Returns all that the screen shows once whatever folds out has been opened with Enter.
-fn read_by_keyboard(tab: BrowserTab) -> Text {
-  if tab.count(css("summary")) > 0 { tab.press_in(css("summary"), "enter") }
-  tab.screen()
-}
-
-test "in a tall building, a sender with no mouse can see who will get their note"
-    with scenarios, test_tabs {
-  play(() => {
-    _ = lay_out()
-      .send(Server.building.add_floors(Bounds { bottom: 5, top: 10, width: 2 }, :letters))
-    (ed, _, _) = (resident("ed"), newcomer("Jo Diaz", "1B"), newcomer("Cy Roy", "1A"))
-    shown = read_by_keyboard(ed.open_tab("/write"))
-    expect shown.contains("Jo Diaz") and not shown.contains("Cy Roy")
   })
 }
 

@@ -263,16 +263,3 @@ test "a superintendent isn't told if they sent it, turned mail off, are invited 
     expect mailed(since) == ["bo", "di", "hal", "sam"]
   })
 }
-
-test "the page says that the office is told, but only of a leak from an apartment"
-    with scenarios, test_tabs {
-  play(() => {
-    Block { ann, sam, .. } = four_floors()
-    (home, office) = (ann.open_tab("/write"), sam.open_tab("/write"))
-    for topic in Topic.all {
-      for tab in [home, office] { tab.click(topic.label) }
-      expect home.is_visible("The office is told about every leak.") == (topic is :leak)
-      expect not office.is_visible("The office is told about every leak.")
-    }
-  })
-}

@@ -1,8 +1,6 @@
 import tasks
-import test_tabs { css }
-import server/scenarios { anonymous, becomes_true, checkpoint, kill, start, stored_rows, wait }
+import server/scenarios { anonymous, checkpoint, kill, start }
 import ../share/reach { Reach }
-import ../share/windows { Shade }
 import ./answers
 import ./board
 import ./building
@@ -14,8 +12,7 @@ import ./testing/accounts { email_of, give_role, id_of, joined, mailed_code, sig
 import ./testing/block {
   Block, apartment_id, details, four_floors, lay_out, move, newcomer, resident,
 }
-import ./testing/inbox { first_lines, mailed, mails }
-import ./testing/screen { shaded }
+import ./testing/inbox { mailed }
 import ./testing/sending { aimed_note, audience_of, is_hidden_from, note_to, titles }
 import ./threads
 
@@ -148,192 +145,7 @@ test "a note is sent once, even if it's sent again after the server is killed" w
   })
 }
 
-// ## Through the page
-
-test "the diagram shows who will get a note, and they're the ones who do"
-    with scenarios, test_tabs {
-  play(() => {
-    (sam, bo) = (lay_out(), resident("bo"))
-    _ = sam.send(Server.building.add(details("2E", 2, 5)))
-    _ = (resident("ed"), resident("hal"))
-    for (name, home) in [("cy", "2B"), ("ivy", "3C"), ("jo", "2E"), ("kim", "2C")] {
-      _ = newcomer(name, home)
-    }
-
-    tab = bo.open_tab("/write")
-    expect tab.texts(css(".reaches .count"))
-      == ["3 people", "3 people", "1 person", "0 people", "1 person"]
-    expect shaded(tab, :origin) == ["2C"]
-    expect shaded(tab, :reached) == ["3C", "2B"] and shaded(tab, :vacant) == ["1C"]
-    expect tab.is_visible("3 people in 2B and 3C")
-    expect tab.has_text(css("aside"), "The people you live with won't.")
-
-    tab.click("Leak")
-    expect tab.is_checked("Everything below") and tab.is_disabled("Send the note")
-    expect tab.is_visible("Nobody lives within that reach.")
-
-    // A topic no longer changes the reach once one has been chosen.
-    tab.click("The whole floor")
-    tab.click("Drilling")
-    expect shaded(tab, :reached) == ["2B", "2E"] and shaded(tab, :vacant) == ["2A"]
-
-    tab.type("Headline", " ")
-    tab.click("Send the note")
-    expect tab.is_visible("Enter a headline of up to 100 characters.")
-    tab.type("Headline", "Shelves")
-    tab.type("Details, if any", "Sorry!")
-    tab.click("Send the note")
-    expect tab.is_visible("Shelves")
-      and tab.is_visible("Sorry!")
-      and tab.count(css(".topic-drilling")) == 1
-    expect tab.texts(css(".recipients p")) == ["cy in 2B", "ed in 2B", "jo in 2E"]
-  })
-}
-
-test "whichever reach is picked, the sent note's diagram is the one that was previewed"
-    with scenarios, test_tabs {
-  set_time_limit(2m)
-  play(() => {
-    // Ed is a superintendent who lives in the building, so he's offered every reach.
-    (sam, ed) = (lay_out(), resident("ed"))
-    _ = sam.send(Server.building.add(details("2E", 2, 5)))
-    give_role("ed", :superintendent)
-    for name in ["4B", "3C", "2A", "2E", "1B"] { _ = newcomer(name, name) }
-    cases: List<(Text, List<Text>)> = [
-      ("Adjoining homes", ["2A", "1B"]),
-      ("The whole floor", ["2A", "2E"]),
-      ("Everything above", ["4B"]),
-      ("Everything below", ["1B"]),
-      ("Above and below", ["4B", "1B"]),
-      ("The whole building", ["4B", "3C", "2A", "2B", "2E", "1B"]),
-    ]
-
-    for (reach, lit) in cases {
-      tab = ed.open_tab("/write")
-      tab.type("Headline", "Hello")
-      if reach == "The whole building" { tab.click("From the office") }
-      tab.click(reach)
-      expect shaded(tab, :reached) == lit
-      previewed = Shade.all.map(shade => shaded(tab, shade))
-
-      tab.click("Send the note")
-      expect tab.address().starts_with("/notes/") and tab.count(css(".recipients p")) == lit.size
-      expect Shade.all.map(shade => shaded(tab, shade)) == previewed
-      tab.close()
-    }
-  })
-}
-
-test "if someone moves in while a note is being written, its sender is told first"
-    with scenarios, test_tabs {
-  play(() => {
-    (_, ed, _) = (lay_out(), resident("ed"), resident("hal"))
-    tab = ed.open_tab("/write")
-    tab.type("Headline", "A party")
-    expect not tab.has_text(css("aside"), "The people you live with")
-    _ = newcomer("cy", "2A")
-    expect becomes_true(15s, () => shaded(tab, :reached) == ["2A", "1B"])
-    tab.click("Send the note")
-    expect tab.address() == "/write" and tab.value("Headline") == "A party"
-    expect tab.has_text(css(".form-error"), "The people who would get this have changed.")
-    tab.click("Send the note")
-    expect tab.texts(css(".recipients p")) == ["cy in 2A", "hal in 1B"]
-  })
-}
-
-test "a note is sent once, whatever the network does" with scenarios, test_tabs {
-  play(() => {
-    (_, ed, _) = (lay_out(), resident("ed"), resident("hal"))
-    tab = ed.open_tab("/write")
-    tab.type("Headline", "A party")
-    tab.set_network(each(:lost_request(1), :lost_reply(1), :repeat(5s)))
-    tab.click("Send the note")
-    wait(45s)
-    expect stored_rows("notes").size == 1 and tab.address().starts_with("/notes/")
-  })
-}
-
-test "the superintendent, and nobody else, writes to the whole building" with scenarios, test_tabs {
-  play(() => {
-    (sam, ann, _) = (lay_out(), resident("ann"), resident("hal"))
-    stranger = joined("mal")
-    expect not ann.open_tab("/write").is_visible("The whole building")
-    expect ann.send(aimed_note(["ann", "hal"], :building)) fails e and e.kind is :forbidden
-
-    tab = sam.open_tab("/write")
-    expect tab.texts(css(".reaches .count")) == ["2 people"]
-      and shaded(tab, :reached) == ["4C", "1B"]
-    tab.type("Headline", "No water on Tuesday")
-    tab.click("Send the note")
-    expect tab.is_visible("Superintendent in the office") and shaded(tab, :origin).is_empty()
-
-    id = tab.address().replace("/notes/", "")
-    expect audience_of(ann, id) == ["4C ann", "1B hal"] and is_hidden_from(stranger, id)
-  })
-}
-
-test "a note can say when something starts, unless that has passed" with scenarios, test_tabs {
-  play(() => {
-    (_, ed, hal) = (lay_out(), resident("ed"), resident("hal"))
-    tab = ed.open_tab("/write")
-    tab.type("Headline", "A party")
-    tab.type("When it starts, if it's planned", "2027-03-01T07:59")
-    tab.click("Send the note")
-    expect tab.texts(css(".field-error")) == ["That time has already passed."]
-
-    tab.type("When it starts, if it's planned", "2027-03-01T08:30")
-    tab.click("Send the note")
-    for shown in [tab, hal.open_tab("/")] {
-      expect shown.has_text(css(".starts"), "Monday, March 1, 2027")
-        and shown.has_text(css(".starts"), "8:30")
-    }
-  })
-}
-
 // ## To the office
-
-test "a resident writes to the office alone, and the office replies" with scenarios, test_tabs {
-  play(() => {
-    Block { sam, al, ann, .. } = four_floors()
-    (tab, since) = (ann.open_tab("/write"), checkpoint())
-    tab.click("The office only")
-    tab.click("Noise")
-    expect shaded(tab, :origin) == ["4C"] and shaded(tab, :reached).is_empty()
-    expect tab.texts(css("aside > small")) == [
-      "Only you and the superintendent will be able to read it. The people you live with won't.",
-    ]
-    tab.type("Headline", "A hum")
-    tab.click("Send the note")
-    id = tab.address().replace("/notes/", "")
-    expect mailed(since) == ["sam"]
-    expect mails(since)[0].header("subject") == "A note about noise"
-    expect first_lines(since, "sam") == ["A neighbor in 4C has sent you a note."]
-    expect al.open_tab("/notes/{id}").is_visible("That note doesn't exist, or wasn't sent to you.")
-
-    tab.visit("/")
-    office = sam.open_tab("/")
-    expect office.texts(css(".note-cards small")) == ["ann in 4C · The office only · 3 minutes ago"]
-    expect office.texts(css(".unread")) == ["New"]
-    office.click("A hum")
-    office.type("Your reply", "I'll come up.")
-    office.click("Reply")
-    expect becomes_true(15s, () => tab.texts(css(".unread")) == ["1 unread"])
-
-    tab.click("A hum")
-    tab.type("Your reply", "Thanks!")
-    tab.click("Reply")
-    expect tab.texts(css(".byline > .badge")) == ["Office", "4C"]
-    for shown in [tab, office] {
-      expect shown.count(css(".ticks, .tally, .recipients")) == 0
-        and shaded(shown, :origin) == ["4C"]
-      expect shown.texts(css("#reply-readers"))
-        == ["Only the sender and the superintendent can read your reply."]
-    }
-
-    tab.click("Mark as settled")
-    expect titles(sam, :settled) == ["A hum"]
-  })
-}
 
 test "a note to the office is read by its sender and whoever is a superintendent, and nobody ticks"
     with scenarios {

@@ -4,13 +4,13 @@ import test_tabs { BrowserTab, css }
 import server/scenarios { checkpoint }
 import ../../share/topics { Topic }
 import ../main { play }
-import ../testing/accounts { give_role }
-import ../testing/block { Block, four_floors }
-import ../testing/inbox { mailed }
+import ../testing/accounts { give_role, joined }
+import ../testing/block { Block, four_floors, lay_out, move, resident }
+import ../testing/inbox { first_lines, mailed }
 import ../testing/screen {
-  chips, click_window, pick_by_name, send_note, shaded, summary, use_chromium,
+  chips, click_window, name_field, pick_by_name, send_note, shaded, summary, use_chromium,
 }
-import ../testing/sending { is_hidden_from }
+import ../testing/sending { aimed_note, audience_of, is_hidden_from }
 import ../threads
 
 // ## What's shown as chosen
@@ -194,6 +194,67 @@ test "after any presses, the form shows what was chosen, and sends just that" (p
     expect letter.from == if choices.is_from_office { "ed in the office" } else { "ed in 2B" }
     expect letter.topic == choices.topic and letter.to.ends_with(choices.reach())
     expect shaded(tab, :reached) == lit
+  })
+}
+
+// ## From home or from the office
+
+test "the superintendent, and nobody else, writes to the whole building" with scenarios, test_tabs {
+  play(() => {
+    (sam, ann, _) = (lay_out(), resident("ann"), resident("hal"))
+    stranger = joined("mal")
+    expect not ann.open_tab("/write").is_visible("The whole building")
+    expect ann.send(aimed_note(["ann", "hal"], :building)) fails e and e.kind is :forbidden
+
+    tab = sam.open_tab("/write")
+    expect tab.texts(css(".reaches .count")) == ["2 people"]
+      and shaded(tab, :reached) == ["4C", "1B"]
+    tab.type("Headline", "No water on Tuesday")
+    tab.click("Send the note")
+    expect tab.is_visible("Superintendent in the office") and shaded(tab, :origin).is_empty()
+
+    id = tab.address().replace("/notes/", "")
+    expect audience_of(ann, id) == ["4C ann", "1B hal"] and is_hidden_from(stranger, id)
+  })
+}
+
+test "a superintendent who has an apartment writes from the office, and then from home"
+    with scenarios, test_tabs {
+  play(() => {
+    Block { sam, ann, .. } = four_floors()
+    move("sam", "2A")
+    for control in ["From the office", name_field, "Just these homes"] {
+      expect not ann.open_tab("/write").is_visible(control)
+    }
+
+    (tab, before_office) = (sam.open_tab("/write"), checkpoint())
+    expect tab.is_checked("From home") and tab.is_visible("The office only")
+    tab.click("From the office")
+    expect not tab.is_visible("The office only")
+    pick_by_name(tab, "2B")
+    tab.click("The whole floor")
+    tab.type("Headline", "Painting")
+    tab.click("Send the note")
+    expect tab.texts(css(".recipients p")) == ["sam in 2A", "ed in 2B", "bo in 2C"]
+    expect mailed(before_office) == ["bo", "ed"] and shaded(tab, :origin).is_empty()
+    for name in ["bo", "ed"] {
+      expect first_lines(before_office, name) == ["The office has sent you a note."]
+    }
+
+    // What was picked for the office has no part in a note from home.
+    before_home = checkpoint()
+    tab.visit("/write")
+    tab.click("From the office")
+    pick_by_name(tab, "4C")
+    tab.click("From home")
+    tab.click("The whole floor")
+    tab.type("Headline", "A ladder")
+    tab.click("Send the note")
+    expect tab.texts(css(".recipients p")) == ["ed in 2B", "bo in 2C"]
+    expect mailed(before_home) == ["bo", "ed"] and shaded(tab, :origin) == ["2A"]
+    for name in ["bo", "ed"] {
+      expect first_lines(before_home, name) == ["A neighbor in 2A has sent you a note."]
+    }
   })
 }
 

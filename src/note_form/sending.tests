@@ -1,14 +1,15 @@
 // When the form sends a note, and when it refuses to.
 import calls { Edit, Seen }
 import test_tabs { BrowserTab, css }
-import server/scenarios { checkpoint, stored_rows, wait }
+import server/scenarios { becomes_true, checkpoint, stored_rows, wait }
 import ../building
 import ../main { play }
 import ../people
 import ../testing/accounts { give_role, id_of }
-import ../testing/block { Block, apartment_id, details, four_floors, move }
-import ../testing/inbox { mailed }
+import ../testing/block { Block, apartment_id, details, four_floors, lay_out, move, resident }
+import ../testing/inbox { first_lines, mailed, mails }
 import ../testing/screen { pick_by_name, send_note, shaded, start_field, use_chromium }
+import ../testing/sending { titles }
 
 // ## What sends the note
 
@@ -68,6 +69,79 @@ test "no key sends the note until its button has the focus" with scenarios, test
   })
 }
 
+test "a note is sent once, whatever the network does" with scenarios, test_tabs {
+  play(() => {
+    (_, ed, _) = (lay_out(), resident("ed"), resident("hal"))
+    tab = ed.open_tab("/write")
+    tab.type("Headline", "A party")
+    tab.set_network(each(:lost_request(1), :lost_reply(1), :repeat(5s)))
+    tab.click("Send the note")
+    wait(45s)
+    expect stored_rows("notes").size == 1 and tab.address().starts_with("/notes/")
+  })
+}
+
+test "a note can say when something starts, unless that has passed" with scenarios, test_tabs {
+  play(() => {
+    (_, ed, hal) = (lay_out(), resident("ed"), resident("hal"))
+    tab = ed.open_tab("/write")
+    tab.type("Headline", "A party")
+    tab.type("When it starts, if it's planned", "2027-03-01T07:59")
+    tab.click("Send the note")
+    expect tab.texts(css(".field-error")) == ["That time has already passed."]
+
+    tab.type("When it starts, if it's planned", "2027-03-01T08:30")
+    tab.click("Send the note")
+    for shown in [tab, hal.open_tab("/")] {
+      expect shown.has_text(css(".starts"), "Monday, March 1, 2027")
+        and shown.has_text(css(".starts"), "8:30")
+    }
+  })
+}
+
+test "a resident writes to the office alone, and the office replies" with scenarios, test_tabs {
+  play(() => {
+    Block { sam, al, ann, .. } = four_floors()
+    (tab, since) = (ann.open_tab("/write"), checkpoint())
+    tab.click("The office only")
+    tab.click("Noise")
+    expect shaded(tab, :origin) == ["4C"] and shaded(tab, :reached).is_empty()
+    expect tab.texts(css("aside > small")) == [
+      "Only you and the superintendent will be able to read it. The people you live with won't.",
+    ]
+    tab.type("Headline", "A hum")
+    tab.click("Send the note")
+    id = tab.address().replace("/notes/", "")
+    expect mailed(since) == ["sam"]
+    expect mails(since)[0].header("subject") == "A note about noise"
+    expect first_lines(since, "sam") == ["A neighbor in 4C has sent you a note."]
+    expect al.open_tab("/notes/{id}").is_visible("That note doesn't exist, or wasn't sent to you.")
+
+    tab.visit("/")
+    office = sam.open_tab("/")
+    expect office.texts(css(".note-cards small")) == ["ann in 4C · The office only · 3 minutes ago"]
+    expect office.texts(css(".unread")) == ["New"]
+    office.click("A hum")
+    office.type("Your reply", "I'll come up.")
+    office.click("Reply")
+    expect becomes_true(15s, () => tab.texts(css(".unread")) == ["1 unread"])
+
+    tab.click("A hum")
+    tab.type("Your reply", "Thanks!")
+    tab.click("Reply")
+    expect tab.texts(css(".byline > .badge")) == ["Office", "4C"]
+    for shown in [tab, office] {
+      expect shown.count(css(".ticks, .tally, .recipients")) == 0
+        and shaded(shown, :origin) == ["4C"]
+      expect shown.texts(css("#reply-readers"))
+        == ["Only the sender and the superintendent can read your reply."]
+    }
+
+    tab.click("Mark as settled")
+    expect titles(sam, :settled) == ["A hum"]
+  })
+}
+
 // ## When the people change
 
 const people_changed =
@@ -111,10 +185,27 @@ fn expect_refusal(tab: BrowserTab, timing: Timing, change: fn()) {
 test "however long ago someone moved in, the refusal says that the people have changed"
     with scenarios, test_tabs {
   play(() => {
-    tab = four_floors().ann.open_tab("/write")
+    // Ann's adjoining homes are the same two that Sam picks.
+    Block { ann, sam, .. } = four_floors()
+    is_from_office = each(false, true)
+    tab = (if is_from_office { sam } else { ann }).open_tab("/write")
+    if is_from_office {
+      for name in ["3C", "4B"] { pick_by_name(tab, name) }
+    }
+
     timing: Timing = each(:after_the_click, :just_unheard, :earlier(0s), :earlier(3s), :earlier(2m))
-    expect_refusal(tab, timing, () => move("gus", "3C"))
-    expect send_note(tab) == ["flo", "gus"]
+    expect_refusal(tab, timing, () => {
+      move("gus", "3C")
+
+      // Given time, the diagram shows him without any press.
+      if timing == :earlier(2m) {
+        expect becomes_true(15s, () => shaded(tab, :reached) == ["4B", "3C"])
+      }
+    })
+
+    expect tab.address() == "/write" and tab.has_text(css(".form-error"), people_changed)
+    tab.click("Send the note")
+    expect tab.texts(css(".recipients p")) == ["flo in 4B", "gus in 3C"]
   })
 }
 

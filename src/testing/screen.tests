@@ -39,3 +39,9 @@ pub fn send_note(tab: BrowserTab) -> List<Text> {
   expect tab.address().starts_with("/notes/")
   tab.texts(css(".recipients p")).map(line => Text(line.cut(' ').0)).sorted()
 }
+
+// Returns all that the screen shows once whatever folds out has been opened with Enter.
+pub fn read_by_keyboard(tab: BrowserTab) -> Text {
+  if tab.count(css("summary")) > 0 { tab.press_in(css("summary"), "enter") }
+  tab.screen()
+}
