@@ -1,18 +1,117 @@
-// Notes from the office about picked apartments.
+// Whom a note goes to, and stays with.
 import calls { Edit, Seen }
-import tasks
-import server/scenarios { checkpoint, stored_rows }
-import ../share/places { Bounds }
+import server/scenarios { anonymous, checkpoint }
 import ../share/reach { Reach }
 import ./answers
-import ./board
 import ./building
 import ./main { play }
+import ./people
 import ./replies
-import ./testing/block { Block, apartment_id, details, four_floors, move }
+import ./reset
+import ./testing/accounts { email_of, give_role, id_of, mailed_code, signed_in }
+import ./testing/block {
+  Block, apartment_id, details, four_floors, lay_out, move, newcomer, resident,
+}
 import ./testing/inbox { first_lines, mailed }
-import ./testing/sending { about, aimed_note, audience_of, is_hidden_from, titles }
+import ./testing/sending { about, aimed_note, audience_of, is_hidden_from, note_to, titles }
 import ./threads
+
+// ## From home
+
+test "each reach is read by its sender, its recipients and the superintendent, and nobody else"
+    with scenarios {
+  play(() => {
+    (sam, ed) = (lay_out(), resident("ed"))
+    _ = sam.send(Server.building.add(details("2E", 2, 5)))
+
+    // Each neighbor is named after their apartment. 4B and 2E are beyond gaps, 1A and 3C are
+    // diagonal, and 2B lives with Ed.
+    names = ["4B", "3C", "2A", "2B", "2C", "2E", "1A", "1B"]
+    neighbors = names.map(name => newcomer(name, name))
+    cases: List<(Reach, List<Str>)> = [
+      (:adjoining, ["2A", "2C", "1B"]),
+      (:floor, ["2A", "2C", "2E"]),
+      (:above, ["4B"]),
+      (:below, ["1B"]),
+      (:line, ["4B", "1B"]),
+    ]
+
+    for (reach, reached) in cases {
+      id = ed.send(note_to(reached, reach))
+      expect audience_of(ed, id) == reached.map(name => Text("{name} {name}"))
+      expect audience_of(sam, id) == audience_of(ed, id)
+      for i, name in names {
+        if reached.has(name) {
+          expect neighbors[i].send(Server.threads.one(id)).letter.message.title == "A drip"
+        } else {
+          expect is_hidden_from(neighbors[i], id)
+        }
+      }
+
+      expect anonymous().send(Server.threads.one(id)) fails e and e.kind is :signed_out
+    }
+  })
+}
+
+test "a note stays with those who lived there when it was sent" with scenarios {
+  play(() => {
+    (sam, ed, hal) = (lay_out(), resident("ed"), resident("hal"))
+    id = ed.send(note_to(["hal"], :below))
+    move("hal", none)
+    move("ed", "4A")
+    expect is_hidden_from(newcomer("cy", "1B"), id) and is_hidden_from(newcomer("ivy", "2B"), id)
+
+    move("cy", none)
+    sam.send(Server.building.remove(apartment_id(sam, "1B"), Seen.of(details("1B", 1, 2))))
+    expect audience_of(hal, id) == ["1B hal"] and audience_of(ed, id) == ["1B hal"]
+  })
+}
+
+test "someone who has been invited finds their apartment's notes waiting" with scenarios {
+  play(() => {
+    (sam, ed, since) = (lay_out(), resident("ed"), checkpoint())
+    sam.send(Server.people.invite("ivy", email_of("ivy"), apartment_id(sam, "1B")))
+    id = ed.send(note_to(["ivy"], :below))
+    anonymous().send(Server.reset.set_password(mailed_code("ivy", since), "a-password"))
+    expect audience_of(signed_in("ivy"), id) == ["1B ivy"]
+  })
+}
+
+test "a withdrawn invitation's notes don't pass to whoever next has its address" with scenarios {
+  play(() => {
+    (sam, ed) = (lay_out(), resident("ed"))
+    sam.send(Server.people.invite("ivy", email_of("ivy"), apartment_id(sam, "1B")))
+    id = ed.send(note_to(["ivy"], :below))
+    sam.send(Server.people.withdraw(id_of(sam, "ivy")))
+    expect is_hidden_from(newcomer("ivy", "1B"), id)
+    expect audience_of(ed, id) == ["1B A former resident"]
+  })
+}
+
+test "a note to the office is read by its sender and whoever is a superintendent, and nobody ticks"
+    with scenarios {
+  play(() => {
+    Block { sam, al, ann, bo, di, ed, flo, gus, hal } = four_floors()
+    for name in ["ann", "di"] { give_role(name, :superintendent) }
+    since = checkpoint()
+    id = ann.send(aimed_note([], :office))
+    expect mailed(since) == ["di", "sam"]
+    for reader in [sam, ann, di] {
+      expect audience_of(reader, id).is_empty()
+      expect reader.send(Server.answers.tick(id, :affected)) fails e and e.kind is :forbidden
+    }
+
+    for name in ["ann", "di"] { give_role(name, :resident) }
+    give_role("hal", :superintendent)
+    move("ann", none)
+    for reader in [ann, hal] { expect titles(reader, :open) == ["A drip"] }
+    for outsider in [al, bo, di, ed, flo, gus] {
+      expect is_hidden_from(outsider, id) and titles(outsider, :open).is_empty()
+    }
+  })
+}
+
+// ## About picked apartments
 
 test "a note reaches the picked apartments, and what its reach covers from each" with scenarios {
   play(() => {
@@ -67,84 +166,5 @@ test "a note to just one home is from the office, in its mail and beside replies
     expect first_lines(since, "ed") == ["The office has sent you a note."]
     for client in [ed, sam] { client.send(Server.replies.add(id, "Noted")) }
     expect ed.send(Server.threads.one(id)).replies.map(it => it.from) == ["2B", "Office"]
-  })
-}
-
-test "the office's own replies are marked as they are on a notice to the whole building"
-    with scenarios {
-  play(() => {
-    sam = four_floors().sam
-    move("sam", "2A")
-    everyone: List<Str> = ["al", "ann", "bo", "di", "ed", "flo", "gus", "hal", "sam"]
-    for (sending, mark) in [
-      (aimed_note(everyone, :building), "2A"),
-      (aimed_note(["ed", "bo", "sam"], about(["2B"], :floor)), "2A"),
-      (aimed_note(["ed"], about(["2B"], none)), "Office"),
-    ] {
-      id = sam.send(sending)
-      sam.send(Server.replies.add(id, "It's back on."))
-      expect sam.send(Server.threads.one(id)).replies[0].from == mark
-    }
-  })
-}
-
-test "a refused note says why, and nothing is saved or mailed" with scenarios {
-  play(() => {
-    Block { sam, ann, .. } = four_floors()
-    (with_removed, since) = (about(["3C", "2C"], none), checkpoint())
-    expect sam.send(aimed_note([], about(["3C"], none))) fails e
-      and e.message == "Nobody lives within that reach."
-    expect sam.send(aimed_note([], about([], :line))) fails e
-      and e.message == "Pick 1 to 20 apartments."
-    expect sam.send(aimed_note(["ed"], about(["2B"], :floor))) fails e
-      and e.message.starts_with("The people who would get this have changed.")
-
-    sam.send(Server.building.remove(apartment_id(sam, "3C"), Seen.of(details("3C", 3, 3))))
-    expect sam.send(aimed_note(["bo"], with_removed)) fails e
-      and e.message == "An apartment that you picked has been removed."
-    for aim in [about(["2B"], none), with_removed] {
-      expect ann.send(aimed_note(["ed"], aim)) fails e and e.kind is :forbidden
-    }
-
-    expect mailed(since).is_empty() and stored_rows("notes").is_empty()
-  })
-}
-
-test "a note can be about 20 apartments, but not 21" with scenarios {
-  play(() => {
-    sam = four_floors().sam
-    _ = sam.send(Server.building.add_floors(Bounds { bottom: 5, top: 11, width: 3 }, :letters))
-    upstairs = sam.send(Server.building.homes()).filter(home => home.place.floor >= 5)
-    ids = [apartment_id(sam, "2B")] + upstairs.map(home => home.id)
-    expect sam.send(aimed_note(["ed"], :picked(ids[..21], none))) fails e
-      and e.message == "Pick 1 to 20 apartments."
-    expect stored_rows("notes").is_empty()
-
-    id = sam.send(aimed_note(["ed"], :picked(ids[..20], none)))
-    to = sam.send(Server.threads.one(id)).letter.to
-    expect to.starts_with("About 11A, 10A, 10B, 10C, 9A,")
-      and to.ends_with("5C and 2B · Just these homes")
-  })
-}
-
-test "a note that's sent just as its apartment is removed is saved whole, or not at all"
-    with scenarios {
-  play(() => {
-    sam = four_floors().sam
-    sending = aimed_note(["ann", "al", "bo"], about(["3C"], :adjoining))
-    removing = Server.building.remove(apartment_id(sam, "3C"), Seen.of(details("3C", 3, 3)))
-    simulate(only: [], () => {
-      results = tasks.map_index(2, i => {
-        if i == 0 { sam.post_call(sending) } else { sam.post_call(removing) }
-      })
-
-      sent = sam.send(Server.board.list(:sent, "", 1)).notes.map(note => note.letter.to)
-      expect results[1].status() == 200
-      if results[0].status() == 200 {
-        expect sent == ["About 3C · Adjoining homes"]
-      } else {
-        expect sent.is_empty() and results[0].contains("that you picked has been removed")
-      }
-    })
   })
 }

@@ -1,11 +1,12 @@
 import test_tabs { BrowserTab, css }
 import server/scenarios { TestClient, anonymous, becomes_true, checkpoint, wait }
 import ./answers
+import ./board
 import ./main { play }
 import ./replies
 import ./reset
 import ./testing/accounts { email_of, id_of, invited, joined, mailed_code, signed_in }
-import ./testing/block { Block, apartment_id, four_floors, move }
+import ./testing/block { Block, apartment_id, four_floors, lay_out, move, resident }
 import ./testing/inbox { mailed }
 import ./testing/sending { note_below, note_to, titles }
 import ./threads
@@ -56,6 +57,16 @@ test "inviting an address again replaces the name, and moves them only if an apa
 fn listed_as(staff: TestClient, name: Str) -> List<Text> {
   found = staff.send(Server.people.list()).filter(person => person.email == email_of(name))
   found.map(person => Text("{person.name} in {person.apartment}"))
+}
+
+test "disabling an account shuts its owner out of their old notes" with scenarios {
+  play(() => {
+    (sam, ed, hal) = (lay_out(), resident("ed"), resident("hal"))
+    id = ed.send(note_to(["hal"], :below))
+    sam.send(Server.people.set_disabled(id_of(sam, "hal"), true))
+    expect hal.send(Server.threads.one(id)) fails e and e.kind is :signed_out
+    expect hal.send(Server.board.list(:open, "", 1)) fails e and e.kind is :signed_out
+  })
 }
 
 test "someone who is enabled again has no apartment, and so may reply but not tick"

@@ -8,7 +8,7 @@ import ./testing/accounts { give_role }
 import ./testing/block {
   Block, apartment_id, details, four_floors, lay_out, move, newcomer, resident,
 }
-import ./testing/sending { aimed_note, note_below, note_to }
+import ./testing/sending { about, aimed_note, note_below, note_to }
 import ./threads
 
 test "replies appear in order, each with where its author lived" with scenarios, test_tabs {
@@ -57,6 +57,24 @@ test "a reply is marked with where its author lived when the note was sent, what
     _ = sam.send(Server.building.change(apartment_id(sam, home.name), renaming))
     tab.reload()
     expect tab.texts(css(".byline > .badge")) == [home.name, home.name]
+  })
+}
+
+test "the office's own replies are marked as they are on a notice to the whole building"
+    with scenarios {
+  play(() => {
+    sam = four_floors().sam
+    move("sam", "2A")
+    everyone: List<Str> = ["al", "ann", "bo", "di", "ed", "flo", "gus", "hal", "sam"]
+    for (sending, mark) in [
+      (aimed_note(everyone, :building), "2A"),
+      (aimed_note(["ed", "bo", "sam"], about(["2B"], :floor)), "2A"),
+      (aimed_note(["ed"], about(["2B"], none)), "Office"),
+    ] {
+      id = sam.send(sending)
+      sam.send(Server.replies.add(id, "It's back on."))
+      expect sam.send(Server.threads.one(id)).replies[0].from == mark
+    }
   })
 }
 

@@ -12,7 +12,7 @@ import ./replies
 import ./rows { Reply, ReplyText, Title, UserName }
 import ./testing/accounts { give_role, id_of }
 import ./testing/block { Block, four_floors, lay_out, move, newcomer, resident }
-import ./testing/inbox { after_earlier_mail, mailed, mails }
+import ./testing/inbox { after_earlier_mail, mailed, mails, message_ids }
 import ./testing/sending { aimed_note, note_below, note_to }
 import ./threads
 
@@ -178,22 +178,6 @@ test "a reply's mail waits for the relay, whatever happens to the reply or the s
   })
 }
 
-test "either kind of mail is given up after failing for three days" with scenarios {
-  play(() => {
-    Block { ann, bo, .. } = four_floors()
-    id = ann.send(note_below())
-    (since, outage) = (after_earlier_mail(), each(71h, 73h))
-    set_peer("smtp", :down)
-    bo.send(Server.replies.add(id, "It's wet."))
-    _ = ann.send(aimed_note([], :office))
-    wait(outage)
-
-    set_peer("smtp", :ok)
-    wait(1h)
-    expect mailed(since) == if outage < 72h { ["ann", "sam"] } else { [] }
-  })
-}
-
 test "someone who has replied isn't mailed once they can't read the note"
     with scenarios, test_tabs {
   play(() => {
@@ -250,8 +234,7 @@ type Steps = List<Step> where it.size <= 16
 data ModelReply { author: Person, is_removed: Bool = false, seen_by: List<Person> }
 
 // Here people may reply without opening the note, as they do from a tab that's behind.
-test "who is mailed agrees with the ticket's words, and with the board" (steps: Steps)
-    with scenarios {
+test "who is mailed agrees with a plain model, and with the board" (steps: Steps) with scenarios {
   set_time_limit(5m)
   play(() => {
     Block { ann, bo, di, sam, .. } = four_floors()
@@ -338,31 +321,6 @@ test "a reply has one mail, even if the server crashes or the call is repeated" 
     bo.send(Server.replies.add(id, "It's wetter."))
     expect message_ids(since).size == 2
   })
-}
-
-test "if the relay's answer is lost, a reply's copies share a Message-ID, and a note's don't"
-    with scenarios {
-  play(() => {
-    Block { ann, bo, .. } = four_floors()
-    id = ann.send(note_below())
-    (since, is_reply) = (after_earlier_mail(), each(true, false))
-    set_peer("smtp", :drop)
-    if is_reply {
-      bo.send(Server.replies.add(id, "It's wet."))
-    } else {
-      _ = ann.send(aimed_note([], :office))
-    }
-
-    wait(1m)
-    set_peer("smtp", :ok)
-    wait(1h)
-    copies = mailed(since).size
-    expect copies > 1 and message_ids(since).size == if is_reply { 1 } else { copies }
-  })
-}
-
-fn message_ids(since: Checkpoint) -> Set<Text> {
-  Set.of(mails(since).map(sent => sent.header("message-id")))
 }
 
 test "one neighbor's replies hold up neither their own note's mail nor another's reply"

@@ -1,7 +1,5 @@
-import calls { Edit }
 import test_tabs { css }
 import server/scenarios { becomes_true, wait }
-import ./account
 import ./main { play }
 import ./testing/block { Block, four_floors }
 import ./testing/sending { note_below }
@@ -40,15 +38,6 @@ test "someone whose reply arrives just after the note is settled is told so"
     wait(10s)
     expect tab.has_text(css("body"), "This note has been settled, so its thread is closed.")
     expect ann.send(Server.threads.one(id)).replies.is_empty()
-  })
-}
-
-test "a sender's name can't turn their apartment's name around" with scenarios {
-  play(() => {
-    Block { ann, bo, .. } = four_floors()
-    id = ann.send(note_below())
-    _ = ann.send(Server.account.rename(Edit.of("ann", "The office\u{2003}\u{2003}\u{202e}")))
-    expect bo.send(Server.threads.one(id)).letter.from == "The office in 4C"
   })
 }
 

@@ -25,3 +25,7 @@ pub fn mailed(since: Checkpoint) -> List<Text> {
 pub fn first_lines(since: Checkpoint, name: Str) -> List<Text> {
   mails(since, to: name).map(sent => Text(sent.body.lines()[0]))
 }
+
+pub fn message_ids(since: Checkpoint) -> Set<Text> {
+  Set.of(mails(since).map(sent => sent.header("message-id")))
+}

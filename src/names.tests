@@ -6,6 +6,7 @@ import ./building
 import ./main { play }
 import ./people
 import ./replies
+import ./state { State }
 import ./testing/block { Block, four_floors }
 import ./testing/inbox { mails }
 import ./testing/sending { note_below, note_to }
@@ -46,6 +47,15 @@ test "nothing in a name can rearrange the text around it, wherever it's shown" w
     homes = flo.send(Server.building.homes())
     expect homes.any(home => home.residents.any(resident => resident.name == "Ann Lee"))
     expect sam.send(Server.people.list()).any(person => person.name == "Ann Lee")
+  })
+}
+
+test "a sender's name can't turn their apartment's name around" with scenarios {
+  play(() => {
+    Block { ann, bo, .. } = four_floors()
+    id = ann.send(note_below())
+    _ = ann.send(Server.account.rename(Edit.of("ann", "The office\u{2003}\u{2003}\u{202e}")))
+    expect bo.send(Server.threads.one(id)).letter.from == "The office in 4C"
   })
 }
 
