@@ -56,8 +56,7 @@ Only a new note or a new reply causes an email about a thread. Nobody is emailed
 - For a note, it's the recipients. For a note to the office or a leak from an apartment, it's also those who are superintendents when it's sent, which doesn't make them recipients. Before such a leak is sent, the page says "The office is told about every leak."
 - For a reply, it's the note's sender and everyone who has replied before, even if that reply has been removed. Anyone who already has an unread reply in the thread is left out. As on the board, a removed reply isn't unread, and nor is one's own.
 - When an email is about to go out, it's dropped if that person can no longer read the note, is disabled, has yet to accept their invitation, or has turned off "Email me when I get a note or a reply". Removing the reply, reading it or settling the note doesn't take it back.
-- An email waits for a relay that's down, and is given up after failing for three days.
-- An email may arrive twice if the relay takes it and its answer is lost, or the server dies at that moment. A reply's copy has the same Message-ID, so that a mailbox can drop it, and a note's has a new one.
+- An email waits for a relay that's down. README.md's limits say when one is given up, or arrives twice.
 
 ### What an email says
 
@@ -85,14 +84,13 @@ Only a new note or a new reply causes an email about a thread. Nobody is emailed
 ### Writing
 
 - A note can say when something starts. That can't be more than an hour ago.
-- There's no limit on how much one person sends, and a note can't be edited or deleted. Its sender corrects it with a reply, or settles it.
-- A superintendent who has an apartment chooses between writing from home and from the office, and starts from home. If they're moved out or demoted while writing, the form goes over to the origin that's left, and refuses the next press if that changes the people. If it happens just as they press, that press is refused too.
+- A superintendent who has an apartment chooses between writing from home and from the office, and starts from home. If they're demoted while writing from the office, the form goes over to their home, and refuses the next press if that changes the people. If it happens just as they press, that press is refused too. README.md's limits say what happens if they're moved out.
 - From home, the topic suggests a reach until one is chosen. Clicking the suggested reach chooses it, so a later change of topic leaves it.
 - From the office, a note starts out to the whole building. Picking an apartment, on the diagram or by name, changes that to "Just these homes". Choosing the whole building again unpicks them all, but unpicking the last one never chooses the whole building.
 - Picking an apartment on the diagram empties the apartments' field if that holds its name. Changing to "From home" empties it too.
 - A reload keeps what was typed and chosen, unless an apartment was picked or the suggested reach was clicked. The form then starts over, and a notice quotes what had been typed.
 
-### Reading
+### Reading, and email
 
 - The board puts the note that was sent or replied to most recently first. Its search takes up to 100 characters, and looks at notes, with the names that their picked apartments had, and not at replies.
 - A sent note's diagram has the sender's and the reached apartments as they were then, and the rest of the building as it is now. Someone who no longer has an apartment isn't shown the rest.
@@ -100,8 +98,4 @@ Only a new note or a new reply causes an email about a thread. Nobody is emailed
 - A note to the office has no ticks, totals or list of recipients. Its diagram shows only where it came from.
 - On a phone, a note's replies and reply box come before its diagram.
 - Someone who has a note on their screen is reading its replies, and so is emailed about each.
-
-### Email
-
 - When mail is backed up, senders take turns, and one sender's emails may wait behind their own earlier ones. Emails about replies wait in a line of their own, so they don't hold up the news of a note.
-- An unread reply stops further emails about its thread even if it wasn't emailed itself, as when the switch was off.

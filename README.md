@@ -1,84 +1,92 @@
 # Notes Through the Wall
 
-A message board for one apartment building, which works out each note's audience from the layout.
+This is a message board for one apartment building. It works out who should get a note from the building's layout, so that a drip is reported to the homes below it, and a party to those next door.
 
-The superintendent draws the building and moves people in. A resident writing about a party, drilling or a drip picks a reach, and sees the windows of those who will get it light up. Recipients are emailed a link, reply in the note's thread, and tick whether they're affected, which shades their apartment. A reply is emailed to the note's sender and to those who replied before, unless they already have one unread there. A resident can also write to the office alone, and the office is emailed about that and about every leak. The office writes to the whole building, or picks up to 20 apartments and a reach from them. NOTES.md has the rules.
+The superintendent draws the building and moves people in. A resident then writes a note and picks how far it should reach. A diagram shows who will get it before it's sent. Those neighbors are emailed a link, where they can reply and tick whether they're affected. Only they, the sender and the superintendents can read it.
 
-## Starting it
+A resident can also write to the office alone. The office can write to the whole building, or about particular apartments. NOTES.md has the exact rules.
 
-    ADMIN_EMAIL=you@example.com ADMIN_PASSWORD=a-long-password stet run --watch
+## Trying it
 
-Open http://127.0.0.1:8081, and sign in with those two, which make the superintendent's account. Add floors under Building, and invite residents under People. They can also join by themselves, and see nothing until they're given an apartment. With no mail settings, each email is printed instead. This needs Node 22.15 or later.
+You need Stet, and Node 22.15 or later. You don't need a mail relay, since without one each email is printed in the terminal. Start the server from this folder, and wait until it prints `ready 8080`:
 
-To check a change, run `stet prove --thorough`, and then `stet test --thorough --scripts`.
+    ADMIN_EMAIL=sam@example.com ADMIN_PASSWORD=a-long-password stet run
+
+1. Open http://127.0.0.1:8080, and sign in with that address and password. You're now the superintendent.
+2. Under **Building**, press **Add floors**. Go from floor 1 to floor 2, with 2 apartments on each, and press **Add**.
+3. Under **People**, press **Invite someone**, and invite Ann, at ann@example.com, to 2A. Then invite Bo, at bo@example.com, to 1A. The terminal prints each invitation, with a link that begins `http://127.0.0.1:8080/reset#`.
+4. Open Ann's link, without its quotation marks, and set a password, such as `a-long-password`. Press **Sign in with it**, and sign in as ann@example.com.
+5. Press **Write a note**, choose **Leak**, and type the headline "Is your ceiling dry?". The diagram lights 1A, and says "1 person in 1A". Press **Send the note**. The terminal prints an email to the superintendent, who is told about every leak. Bo isn't emailed, since he has yet to accept his invitation.
+6. Open Bo's link, set his password in the same way, and sign in as bo@example.com. Ann's note is waiting for him. Open it, and tick **I'm affected**. 1A is shaded on the diagram, and "Homes affected" goes to 1.
+
+Stop the server with Ctrl+C. It saves everything in data/, so delete that folder to start over. Residents can also create their own accounts, but they see nothing until they're given an apartment.
+
+## Limits
+
+- A note can't be edited or deleted. Its sender can only correct it with a reply, or settle it.
+- Nothing limits how much someone sends, and replying and then removing the reply emails the thread each time. The remedy is to disable their account.
+- An email is given up after failing for three days. One can also arrive twice, if the relay takes it and its answer is lost, or the server dies at that moment. Many mailboxes hide the second copy of a reply's email, which has the same Message-ID, but a note's has a new one.
+- Nobody is emailed about a reply while they have an unread one in that thread. So one missed email silences the thread for them until they open it, even if they missed it because their emails were off.
+- A note's headline stays in the browser's history, even after signing out.
+- Adding floors from below ground makes a floor 0, so floors -1 to 1 are three floors.
+- If an apartment is named "Office", its residents' replies are marked "Office", just as the superintendent's are.
+- A superintendent who is moved out while writing from home is refused once or twice. Their next press sends the note from the office, at first to the whole building. The form shows that before they press.
+- The page is slow in a very large building. With 1,000 homes, a screen takes about a second to open, and picking an apartment about a quarter of a second. The largest building allowed has 15,840. With all of those lived in, a screen takes 10 to 20 seconds to open, and a pick 2 to 8. The first key that's typed after the first pick has been reported to stall the page for over 80 seconds.
 
 ## What's proved
 
-These hold for every change that the server can make:
+A proof covers every input, but only what it says. So each part below also says where its proof stops.
 
-- A resident's note is saved for exactly the people who then live within its reach. It's in their own name, and from their own apartment. Only a superintendent writes to the whole building.
-- Only a superintendent sends a note about picked apartments, which are 1 to 20 of the building's, recorded as they then were. It's saved for exactly the people who then live in one of them, or within the chosen reach of one.
-- A note to the office is from its sender's own apartment, and is saved for no apartment and no recipient. So by the rule for reading, below, it opens for just its sender and the superintendents.
-- Adjoining means one step along the hall, or one floor up or down. It's never diagonal, and never skips a position. The other reaches are exactly the rest of an apartment's floor, or the homes straight above it, below it or both.
-- A note records exactly the apartments within its reach, vacant ones included.
-- A note's words and audience never change.
-- A note's words, replies and ticks are locked to that note, so no other note's readers can open them.
-- Only a superintendent changes the apartments or who lives in them, and nobody lives in one that doesn't exist.
-- Only a note's readers reply, each in their own name. A reply is never reworded, and only its author or a superintendent removes it.
-- Only a recipient who still lives there ticks, and only for themselves.
-- Only its sender or a superintendent settles or reopens a note, and a settled one takes no replies or ticks.
+**A note goes to the right people.** It's saved for exactly those who live within its reach at that moment, and it records the apartments that it reached, even vacant ones. Adjoining homes are one step along the hall, or one floor up or down. They're never diagonal, and never across a gap. The other reaches cover just the rest of the floor, or the homes straight above, below or both. A note about picked apartments goes to those 1 to 20 homes and to whatever its reach covers from each. A note to the office goes to no neighbor, and every other note goes to someone. It's only tested that a valid note is accepted.
 
-These are proved of today's calls, so a new call needs claims of its own:
+**Nobody writes as someone else.** A note is in its sender's own name, and from their own apartment. Only a superintendent can write from the office, change the apartments or move people, and nobody lives in an apartment that doesn't exist. It's only tested that nobody else can appoint a superintendent.
 
-- **Reading.** A thread opens for its sender, its recipients and a superintendent, and for nobody else. It shows that note's own words, and only that note's replies. Beside a reply is the apartment that its author sent the note from or got it in, as it was then, or "Office" if there's none. It's only tested that no reply is left out, and that the note's heading, the people's names and the list of recipients are right.
-- **Refusals.** Anyone else who tries to open a note, reply, remove a reply, tick, settle it or mark it read gets the same refusal as if it didn't exist. src/privacy.stet lists those calls.
-- **The board** never lists a note that the person may not read. It starts from all those that they may, once each. Narrowing them to a folder, a search and a page is only tested.
-- **Saving.** A note, a reply or a tick is saved as it was given, under the right note, and changes no other. For a note, that includes its reach and its picked apartments. Every note has recipients, unless it's to the office.
-- **Accepting.** A reply, a removal, a tick, a settling or a reopening is refused only if the rules forbid it. That a valid note is accepted is only tested.
-- **The diagram before sending.** Residents and superintendents are given every apartment, each with just its residents, and anyone else is given none. The page finds exactly the homes within reach and their residents, lights the homes that are lived in, and marks just the picked ones. A note is saved only if its recipients are exactly the people whom the page says that it showed. Nothing checks that the sender has seen the diagram.
-- **Housemates.** Given the homes and the accounts, the server works out exactly whether a sender lives alone, and whether anyone else in their home is a superintendent. Fetching those, and the sentence that the form then shows, are only tested.
-- **A sent note's diagram** has every reached apartment and the one that it was sent from, if any, and shades no other. It marks just the picked ones. An apartment is affected if anyone who got the note there has ticked so, and the board counts exactly those. Otherwise it's not affected if one of them has ticked that, reached if none has ticked, and vacant if nobody got the note there.
+**A thread is private.** It opens for its sender, its recipients and the superintendents, and for nobody else. It shows only its own words and replies. Anyone else who tries to read it or act on it is told the same as if there were no such note, and it's never on their board. The board starts from every note that someone may read, once each, but its folders, search and pages are only tested. So is that a thread leaves out no reply, and has the right heading, names and list of recipients.
 
-Each diagram's steps are proved one at a time. Joining them up, and putting the result on the screen with its names and totals, is only tested.
+**What people write is kept as they wrote it.** A note, a reply or a tick is saved as it was given, under the right note, and changes no other. A note's words and audience never change afterward, and a reply is never reworded. Beside each reply is the apartment that its author sent the note from or got it in, or else "Office".
 
-These are proved of the emails about notes and replies:
+**Only the right people act in a thread.** Its readers can reply, each in their own name. A reply's author or a superintendent can remove it. A recipient who still lives there can tick, for themselves alone. The sender or a superintendent can settle the note or reopen it, and while it's settled it takes no replies or ticks. Nobody else can do these things, and none is refused unless these rules forbid it.
 
-- **Who can get one.** Each goes to one person, who may read the note in the role that they have when it's about to go out.
-- **Who is chosen for a note.** That's exactly its recipients, plus the superintendents for a note to the office or a leak from an apartment, and never its sender. Fetching the accounts, to find the superintendents, is only tested.
-- **Who is chosen for a reply.** That's exactly the note's sender and its earlier repliers, once each, apart from the reply's author and anyone who already has an unread reply there. "Unread" means the same as on the board. It's only tested that opening a note marks its replies as read.
-- **What a note's email says.** It has only fixed words, a link, a subject that depends on the topic alone, and where the note came from. That's the office, or the sender's apartment by the name that it had then.
-- **What a reply's email says.** It has only fixed words, a link, and a subject that's "Re: " and then the subject of the note's email.
+**The diagram before sending shows who will get the note.** Residents and superintendents are given every apartment with its residents, and nobody else is given any. The page finds just the homes within reach, lights those that are lived in, and marks the picked ones. The server saves a note only if it would go to exactly the people whom the page says that it showed. Nothing checks that the sender looked. The server also works out correctly whether a sender lives alone, or with a superintendent. Fetching the accounts for that, and the sentence that the form shows, are only tested.
 
-No proof says that an email is sent, or sent only once. All that lies between choosing someone and emailing them is only tested: queuing the email for the right person, keeping it, and leaving out those who have turned emails off, are disabled or have yet to accept. So is that nothing else, such as a tick, queues one. The subject's words, the closing line, the link and the tidying of an apartment's name are also only tested, so that's where a slip could add someone's name or words.
+**A sent note's diagram is shaded truthfully.** It shows the sender's apartment and every reached one, marks the picked ones, and shades no other. A home is shown as affected if anyone who got the note there has ticked so, and the board counts just those homes. Otherwise it's shown as not affected if one of them has ticked that, as reached if none has ticked, and as vacant if nobody got the note there. The steps of both diagrams are proved one at a time. Joining them up, and drawing the result with its names and totals, is only tested.
 
-The proofs trust Stet's store, and its sign-in to say who is calling and in what role. That only a superintendent can appoint another is only tested. The proofs say nothing of a call that panics, or of how long one takes.
+**The right people are chosen for an email.** For a note, they're its recipients, plus the superintendents if it's to the office or is a leak from an apartment. For a reply, they're the note's sender and its earlier repliers, apart from those whose board already shows an unread reply there. Nobody is chosen twice, or for what they wrote themselves. Each email goes to one person, who may still read the note when it goes out. No proof says that an email is sent, or sent only once. Finding the superintendents, queuing each email for the right person and keeping it are only tested. So is leaving out those who have turned emails off, are disabled or have yet to accept, that opening a note marks its replies as read, and that nothing else, such as a tick, causes an email.
 
-The compiler checks that only `access.thread` can unlock a note's words, replies and ticks. Other code could still compare a locked value with a guess, which would give a tick away, or read what isn't locked, such as who wrote to whom. Only the tests of what outsiders can tell would notice a new call that did.
+**An email gives away nothing that's in the thread.** It has only fixed words, a link, and a subject that depends on the topic. A note's email also says whether it came from the office, or from which apartment, by the name that it had then. The subject's words, the closing line, the link and the tidying of an apartment's name are only tested, so that's where a slip could add someone's name or words.
 
-It also checks that only the emails about notes, replies and accounts use `mail.Transport`. Code that called the relay directly would get past that.
+### What the proofs rest on
 
-The rules in src/state.stet are also checked on every change. When a release starts on rows that an earlier one saved, it checks three of them: homes exist, no note has strayed, and what's private is locked to its own note.
+They trust Stet's store, and its sign-in to say who is calling and in what role. They say nothing of a call that panics, or of how long one takes.
+
+The rules on who may change what, and on whom a note is saved for, are in src/state.stet. They're proved of every change that the server can make, even one that's added later, and are also checked as each change is made. Rows that an earlier release saved are only checked for three things, when the server starts: that homes exist, that no note has strayed, and that what's private is locked to its own note. All the other proofs are about today's calls, so a new call needs claims of its own.
+
+A note's words, replies and ticks are proved to be locked to that note, and the compiler checks that only `access.thread` can unlock them. Other code could still compare a locked value with a guess, which would give a tick away, or read what isn't locked, such as who wrote to whom. Only the tests of what outsiders can tell would notice a new call that did. The compiler also checks that only the emails about notes, replies and accounts use `mail.Transport`. Code that called the relay directly would get past that.
 
 ## What's only tested
 
-- What the page shows. That includes the totals under a diagram, the "About 2B and 2C" line, picking apartments, the sentences beside the reply box and before sending, the order on a phone, and the refusal that takes the place of a superintendent's screen for anyone else.
-- That the form for a note tells the truth (src/note_form.tests). It sends the origin, topic and reach that it shows as chosen, only by its button, and not while an apartment is typed but not picked. What it says of housemates agrees with who can open the note, and its refusal says when the people have changed. Chromium is the only real browser that this was tried in.
-- That no answer from the server tells an outsider about a note, its replies, a removed reply, its ticks or its settling. The outsiders are a visitor, a diagonal neighbor, the sender's housemate, someone across an empty position, someone with no apartment, someone who moved out just before, and someone who moved in just after. For a note to the office, they're a housemate, a neighbor and a former superintendent.
-- That other people's threads close to a superintendent as soon as they're demoted, and all threads to an account that's disabled.
-- That the server accepts valid notes and changes to the building, and explains what it refuses.
-- That no two apartments share a place or a name, which the store also checks on every change.
-- The board's order, search and unread marks, that emails are delivered, and accounts.
-- That a person's name can't turn the apartment beside it around.
-- That a note which an earlier release saved keeps its route, its audience and its words. Opening that release's data with this one was tried by hand.
-- That a reply's email waits through an outage and a restart, and doesn't hold up a note's. Either kind is given up after failing for three days. If the relay takes an email and its answer is lost, it's sent again. A reply's copy has the same Message-ID, so many mailboxes hide it, but a note's has a new one. No sender can rule that second copy out without risking the first.
-- Stale screens, people acting at once, lost replies, crashes and restarts.
-- The largest building allowed, with all 15,840 homes lived in and a thread of 1,000 replies, on the built server. The page has only been tried by hand at that size, where a screen takes 10 to 20 seconds to open, and picking an apartment by name about two. With 1,000 homes a screen takes about one, and a pick about a quarter.
+Most tests run the real page against the real server, on a simulated network and clock. Chromium is the only real browser that has been tried. Besides what's named above, they check these things:
 
-## Finding your way
+- Each screen shows what it should, at a desk and on a phone, and a superintendent's screens refuse everyone else.
+- The form sends the origin, topic and reach that it shows, and only by its button. It holds a note back while an apartment is typed but not picked, and says when the people have changed.
+- No answer from the server tells an outsider anything about a thread. The outsiders include a visitor, a diagonal neighbor, a neighbor across a gap, the sender's housemate, someone with no apartment, someone who has just moved in or out, and a former superintendent.
+- Other people's threads close to a superintendent who is demoted, and all threads close to an account that's disabled.
+- The server accepts valid changes to the building, and explains what it refuses. No two apartments share a place or a name, which the store also checks on every change.
+- Accounts, invitations, the board's order and its unread marks work as NOTES.md says. A person's name can't rearrange the text around it.
+- Emails are delivered, wait through an outage and a restart, and take turns when they're backed up.
+- Nothing is lost or saved twice when a screen is stale, people act at once, an answer is lost or the server crashes.
+- A note that an earlier release saved keeps its route, its audience and its words. Opening an earlier release's data, with emails waiting in it, has only been tried by hand.
+- The built server copes with the largest building, and with a thread of 1,000 replies. The page has only been tried by hand at that size.
 
-- share/reach.stet has the geometry, and share/aim.stet the choices of whom a note is for. The page and the server both use them.
-- In src/, rows.stet and state.stet say what's saved, rules.stet what every change has to keep, and access.stet who may see and do what. Most other files export one feature's calls, and have their tests beside them.
-- site/src/app.stet lists the screens.
+## Changing it
+
+AGENTS.md says how to work here. With `stet run --watch` in place of `stet run`, the page at http://127.0.0.1:8081 follows each edit. To check a change, run `stet prove --thorough`, and then `stet test --thorough --scripts`.
+
+- share/ has what both the page and the server use. The geometry is in reach.stet, and the choices of whom a note is for are in aim.stet.
+- src/ has the server. rows.stet and state.stet say what's saved, rules.stet what every change has to keep, and access.stet who may see and do what. Most other files export one feature's calls, and have their tests beside them.
+- src/note_mail.stet sends every email about a note. announcement_mail.stet and reply_mail.stet choose the people and the words for the two kinds.
+- site/src/ has the page, and its app.stet lists the screens. The form for a note starts in write_screen.stet, and its tests are in src/note_form/.
+- src/testing/ has the helpers that the tests share, and the building that they use.
 
 The page uses Stet's look, data table, zoomable, dialogs, menus, tabs, combobox with its MultiSelect, toasts, tooltips and icons. extra/sortable was left out, since it closes up a list as it's reordered, and here an empty position has a meaning. MultiSelect isn't used for an apartment's residents, since it edits a whole list at once, where each move is checked against where that one person lives now.
 
